@@ -1,0 +1,103 @@
+// How a designer describes a game. Two players take turns to put a stone on an empty cell.
+
+// A cell goes by its name, such as "b2".
+pub type Cell = Text
+
+pub type Player = first | second
+
+pub fn Player.other(self) -> Player {
+  if self is :first { :second } else { :first }
+}
+
+pub type Outcome = won_by(Player) | draw
+
+// Says who owns each cell that has a stone.
+pub type Stones = Map<Cell, Player>
+
+// A player wins by holding all of these cells.
+pub data Pattern { cells: List<Cell>, only_for: Player? = none }
+
+// A stone that's put on `at` turns over the whole run, if the opponent holds all of it and the
+// mover holds the anchor, where there is one. Every flip is judged on the board as it was before
+// the move, so one never sets off another.
+pub data Flip { at: Cell, run: List<Cell>, anchor: Cell? = none }
+
+// What's on a cell, as the player who is about to move sees it.
+pub type Content = own_stone | opposing_stone | any_stone | no_stone
+
+// The cell can't be played for as long as its neighbor holds this. Any cell can be the neighbor.
+pub data Block { cell: Cell, neighbor: Cell, holds: Content }
+
+// How a game ends when the player whose turn it is has no move. `loses` and `wins` are what
+// happens to that player.
+pub type WhenStuck = draw | loses | wins | most_stones
+
+pub data Rules {
+  cells: List<Cell>,
+  patterns: List<Pattern> = [],
+  flips: List<Flip> = [],
+  blocks: List<Block> = [],
+  start: Stones = Map(),
+  // A move is legal only if it flips something.
+  must_flip: Bool = false,
+  // A player with no move passes, provided that the opponent has one.
+  passes: Bool = false,
+  when_stuck: WhenStuck = :draw,
+}
+
+pub type RulesError =
+  | no_cells
+  | duplicate_cell(Cell)
+  | unknown_cell(Cell)
+  | empty_pattern
+  | malformed_flip(Flip)
+  | won_at_start(Player)
+
+pub RulesError is Shown {
+  fn text(self) -> Text {
+    match self {
+      :no_cells => "the board has no cells"
+      :duplicate_cell(cell) => "two cells are named {cell}"
+      :unknown_cell(cell) => "the board has no cell named {cell}"
+      :empty_pattern => "a winning pattern has no cells"
+      :malformed_flip(flip) => "a flip at {flip.at} has an empty run, or names a cell twice"
+      :won_at_start(player) => "the {player.name} player has won before the first move"
+    }
+  }
+}
+
+// Fails with the first mistake in the description, if it has any.
+pub fn Rules.validate(self) fails RulesError {
+  if @cells.is_empty() { fail :no_cells }
+  var known = Set<Cell>()
+  for cell in @cells {
+    if known.has(cell) { fail :duplicate_cell(cell) }
+    known.add(cell)
+  }
+
+  check_known(known, @start.keys())
+  for block in @blocks { check_known(known, [block.cell, block.neighbor]) }
+
+  for flip in @flips {
+    var named = [flip.at] + flip.run
+    if flip.anchor is some(anchor) { named.push(anchor) }
+    check_known(known, named)
+    if flip.run.is_empty() or Set.of(named).size < named.size { fail :malformed_flip(flip) }
+  }
+
+  for pattern in @patterns {
+    check_known(known, pattern.cells)
+    if pattern.cells.is_empty() { fail :empty_pattern }
+    for player in Player.all {
+      if pattern.is_won_by(player, @start) { fail :won_at_start(player) }
+    }
+  }
+}
+
+fn check_known(known: Set<Cell>, cells: [Cell]) fails RulesError {
+  if cells.first_where(cell => not known.has(cell)) is some(cell) { fail :unknown_cell(cell) }
+}
+
+internal fn Pattern.is_won_by(self, player: Player, stones: Stones) -> Bool {
+  @only_for != player.other() and @cells.all(cell => stones.get(cell) == player)
+}
