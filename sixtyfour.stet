@@ -3,6 +3,7 @@
 
 pub module
 
+import ./game/referee
 import ./game/rules
 
 // Describing a game.
@@ -17,3 +18,13 @@ pub type Content = rules.Content
 pub type WhenStuck = rules.WhenStuck
 pub type Outcome = rules.Outcome
 pub type RulesError = rules.RulesError
+
+// Playing one game by the plain referee.
+pub type Position = referee.Position
+pub type MoveError = referee.MoveError
+
+// Plays these moves from the start, without any of the bit-sliced code, and fails at the first
+// that isn't legal. Passes are made for you.
+pub fn replay(game_rules: Rules, moves: [Cell]) -> Position fails MoveError | RulesError {
+  referee.replay(game_rules, moves)
+}

@@ -1,0 +1,112 @@
+// The plain implementation: one game, one cell at a time, straight from the designer's rules. It's
+// what the bit-sliced engine is checked against, so the two must not share code for playing.
+import ./rules { Block, Cell, Flip, Outcome, Player, Rules, Stones }
+
+pub data Position {
+  stones: Stones,
+  mover: Player,
+  // This is none until the game is over.
+  outcome: Outcome? = none,
+}
+
+pub type MoveError = game_over | illegal(Cell)
+
+pub MoveError is Shown {
+  fn text(self) -> Text {
+    match self {
+      :game_over => "the game is already over"
+      :illegal(cell) => "{cell} isn't a legal move"
+    }
+  }
+}
+
+// Plays these moves from the start. A pass is never a choice, so it isn't written down.
+pub fn replay(rules: Rules, moves: [Cell]) -> Position {
+  rules.validate()
+  var position = Position { stones: rules.start, mover: :first }
+  position.pass_or_end_if_stuck(rules)
+  for cell in moves { position.play(rules, cell) }
+  position
+}
+
+pub fn Position.legal_moves(self, rules: Rules) -> List<Cell> {
+  if @outcome is not none { return [] }
+  rules.cells.filter(cell => can_play(rules, @stones, @mover, cell))
+}
+
+pub fn Position.play(edit self, rules: Rules, cell: Cell) fails MoveError {
+  // Nobody plays on after the end, off the board or on top of a stone.
+  claim if old @outcome is not none { fails }
+  claim if not rules.cells.has(cell) or (old @stones).has(cell) { fails }
+  claim if fails { identical(self, old self) }
+
+  if @outcome is not none { fail :game_over }
+  if not rules.cells.has(cell) or not can_play(rules, @stones, @mover, cell) { fail :illegal(cell) }
+
+  flips = rules.flips.filter(flip => flip.at == cell and can_flip(flip, @stones, @mover))
+  @stones[cell] = @mover
+  for flip in flips {
+    for flipped in flip.run { @stones[flipped] = @mover }
+  }
+
+  // Only the mover has gained stones, so nobody else can have completed a pattern.
+  if rules.patterns.any(pattern => pattern.is_won_by(@mover, @stones)) {
+    @outcome = :won_by(@mover)
+  } else {
+    @mover = @mover.other()
+    @pass_or_end_if_stuck(rules)
+  }
+}
+
+fn Position.pass_or_end_if_stuck(edit self, rules: Rules) {
+  if has_move(rules, @stones, @mover) { return }
+  if rules.passes and has_move(rules, @stones, @mover.other()) {
+    @mover = @mover.other()
+    return
+  }
+
+  @outcome = match rules.when_stuck {
+    :draw => :draw
+    :loses => :won_by(@mover.other())
+    :wins => :won_by(@mover)
+    :most_stones => by_most_stones(@stones)
+  }
+}
+
+fn by_most_stones(stones: Stones) -> Outcome {
+  firsts = stones.count((_, owner) => owner is :first)
+  seconds = stones.size - firsts
+  if firsts == seconds {
+    :draw
+  } else {
+    :won_by(if firsts > seconds { :first } else { :second })
+  }
+}
+
+fn has_move(rules: Rules, stones: Stones, player: Player) -> Bool {
+  rules.cells.any(cell => can_play(rules, stones, player, cell))
+}
+
+fn can_play(rules: Rules, stones: Stones, player: Player, cell: Cell) -> Bool {
+  if stones.has(cell) { return false }
+  if rules.blocks.any(block => block.cell == cell and applies(block, stones, player)) {
+    return false
+  }
+
+  not rules.must_flip or rules.flips.any(flip => flip.at == cell and can_flip(flip, stones, player))
+}
+
+fn applies(block: Block, stones: Stones, player: Player) -> Bool {
+  owner = stones.get(block.neighbor)
+  match block.holds {
+    :own_stone => owner == player
+    :opposing_stone => owner == player.other()
+    :any_stone => owner is not none
+    :no_stone => owner is none
+  }
+}
+
+fn can_flip(flip: Flip, stones: Stones, player: Player) -> Bool {
+  if flip.anchor is some(anchor) and stones.get(anchor) != player { return false }
+  flip.run.all(cell => stones.get(cell) == player.other())
+}

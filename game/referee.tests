@@ -1,0 +1,69 @@
+import ./rules { Content, Pattern, WhenStuck }
+
+const row = Rules { cells: ["a", "b", "c", "d"] }
+
+test "a pattern wins, and nothing can be played after it" {
+  rules = Rules { ..row, patterns: [Pattern { cells: ["a", "b"] }] }
+  expect replay(rules, ["a", "c"]).outcome is none
+  expect replay(rules, ["a", "c", "b"]).outcome == :won_by(:first)
+  expect replay(rules, ["a", "c", "b"]).legal_moves(rules).is_empty()
+  expect replay(rules, ["a", "c", "b", "d"]) fails MoveError.game_over
+  expect replay(rules, ["c", "a", "d", "b"]).outcome == :won_by(:second)
+}
+
+test "a pattern that's for one player does nothing for the other" {
+  rules = Rules { ..row, patterns: [Pattern { cells: ["a"], only_for: :second }] }
+  expect replay(rules, ["a"]).outcome is none
+  expect replay(rules, ["b", "a"]).outcome == :won_by(:second)
+}
+
+test "a move has to be on an empty cell of the board" {
+  expect replay(row, ["a", "a"]) fails MoveError.illegal("a")
+  expect replay(row, ["x"]) fails MoveError.illegal("x")
+}
+
+test "a block looks at its neighbor from the mover's side" {
+  holds = each(Content.all)
+  rules = Rules { ..row, blocks: [Block { cell: "b", neighbor: "a", holds }] }
+  expect replay(rules, []).legal_moves(rules).has("b") == (holds is not :no_stone)
+  expect replay(rules, ["a"]).legal_moves(rules).has("b") == (holds is :own_stone | :no_stone)
+  expect replay(rules, ["a", "d"]).legal_moves(rules).has("b")
+    == (holds is :opposing_stone | :no_stone)
+}
+
+test "a flip needs its whole run and its anchor" {
+  rules = Rules { ..row, flips: [Flip { at: "a", run: ["b", "c"], anchor: "d" }] }
+  expect replay(rules, ["b", "d", "c", "a"]).stones.all((_, owner) => owner is :second)
+  expect replay(rules, ["d", "b", "a"]).stones.get("b") == :second
+
+  unanchored = Rules { ..rules, start: Map.of_pairs([("b", :second), ("c", :second)]) }
+  expect replay(unanchored, ["a"]).stones.get("b") == :second
+}
+
+test "one flip doesn't set off another" {
+  flips = [Flip { at: "a", run: ["b"] }, Flip { at: "a", run: ["c"], anchor: "b" }]
+  rules = Rules { ..row, flips, start: Map.of_pairs([("b", :second), ("c", :second)]) }
+  expect replay(rules, ["a"]).stones == Map.of_pairs([("a", :first), ("b", :first), ("c", :second)])
+}
+
+test "a player with no move passes only if the rules allow it" {
+  blocks = ["b", "c", "d"].map(cell => Block { cell, neighbor: "a", holds: :opposing_stone })
+  expect replay(Rules { ..row, blocks }, ["a"]).outcome == :draw
+
+  rules = Rules { ..row, blocks, passes: true, when_stuck: :loses }
+  expect replay(rules, ["a"]).mover is :first
+  expect replay(rules, ["a", "b", "c", "d"]).outcome == :won_by(:first)
+}
+
+fn outcome_when_full(when_stuck: WhenStuck, cells: [Cell]) -> Outcome? {
+  replay(Rules { cells, when_stuck }, cells).outcome
+}
+
+test "the rules say what being stuck means" {
+  expect outcome_when_full(:draw, ["a"]) == :draw
+  expect outcome_when_full(:loses, ["a"]) == :won_by(:first)
+  expect outcome_when_full(:wins, ["a"]) == :won_by(:second)
+  expect outcome_when_full(:most_stones, ["a"]) == :won_by(:first)
+  expect outcome_when_full(:most_stones, ["a", "b"]) == :draw
+  expect replay(Rules { ..row, must_flip: true }, []).outcome == :draw
+}
