@@ -3,6 +3,7 @@
 
 pub module
 
+import ./game/grid
 import ./game/referee
 import ./game/rules
 
@@ -18,6 +19,8 @@ pub type Content = rules.Content
 pub type WhenStuck = rules.WhenStuck
 pub type Outcome = rules.Outcome
 pub type RulesError = rules.RulesError
+pub type Grid = grid.Grid
+pub type Adjacency = grid.Adjacency
 
 // Playing one game by the plain referee.
 pub type Position = referee.Position

@@ -1,0 +1,127 @@
+// Writes the cells, patterns, flips and blocks of a board that's laid out in rows and columns.
+import ./rules { Block, Cell, Content, Flip, Pattern }
+
+// Which cells touch. A hexagonal board is a rhombus in which a1 touches b1, a2 and b2.
+pub type Adjacency = orthogonal | hexagonal | with_diagonals
+
+// A column and a row, each counted from 0, or else the step from one cell to the next.
+data Point { x: Int, y: Int }
+
+// Cells are named as in chess, with a1 at the bottom left. The column after z is aa.
+pub type Grid { names: Map<Point, Cell> }
+
+pub fn Grid.new(columns: Size, rows: Size) -> Grid {
+  var names = Map<Point, Cell>()
+  for y in 0..rows {
+    for x in 0..columns { names[Point { x, y }] = cell_name(x, y) }
+  }
+
+  Grid { names }
+}
+
+// Makes a board of any shape from its rows, top first. A space is a hole, and any other character
+// is a cell. No line crosses a hole.
+pub fn Grid.drawn(rows: [Str]) -> Grid {
+  var names = Map<Point, Cell>()
+  for y in 0..rows.size {
+    for x, mark in rows[rows.size - 1 - y].char_list() {
+      if mark != ' ' { names[Point { x, y }] = cell_name(x, y) }
+    }
+  }
+
+  Grid { names }
+}
+
+pub fn Grid.cells(self) -> List<Cell> { @names.values() }
+
+// Returns every straight line of this many cells.
+pub fn Grid.lines(self, length: Int, adjacency: Adjacency) -> List<Pattern> {
+  require length >= 1
+
+  var patterns = List<Pattern>()
+  for point, cell in @names {
+    for step in axes(adjacency) {
+      line = [cell] + @ray(point, step)
+      if line.size >= length { patterns.push(Pattern { cells: line[..length] }) }
+    }
+  }
+
+  patterns
+}
+
+// Stones stack up from the bottom, as in Connect Four. A hole is a floor for the cell above it.
+pub fn Grid.gravity(self) -> List<Block> {
+  @names.filter_map((point, cell) => {
+    below = try @names.get(point.plus(Point { x: 0, y: -1 }))
+    Block { cell, neighbor: below, holds: :no_stone }
+  })
+}
+
+// A cell can't be played while any of its neighbors holds this.
+pub fn Grid.neighbor_blocks(self, holds: Content, adjacency: Adjacency) -> List<Block> {
+  var blocks = List<Block>()
+  @each_ray(adjacency, (cell, ray) => blocks.push(Block { cell, neighbor: ray[0], holds }))
+  blocks
+}
+
+// A move flips each opposing stone that it touches.
+pub fn Grid.neighbor_flips(self, adjacency: Adjacency) -> List<Flip> {
+  var flips = List<Flip>()
+  @each_ray(adjacency, (at, ray) => flips.push(Flip { at, run: ray[..1] }))
+  flips
+}
+
+// A move flips each line of opposing stones that ends at one of the mover's, as in Reversi.
+pub fn Grid.sandwich_flips(self, adjacency: Adjacency) -> List<Flip> {
+  var flips = List<Flip>()
+  @each_ray(adjacency, (at, ray) => {
+    for end in 1..ray.size { flips.push(Flip { at, run: ray[..end], anchor: ray[end] }) }
+  })
+
+  flips
+}
+
+// Visits each cell with each ray that leaves it and isn't empty.
+fn Grid.each_ray(self, adjacency: Adjacency, visit: fn(Cell, [Cell])) {
+  steps = axes(adjacency).flat_map(step => [step, Point { x: -step.x, y: -step.y }])
+  for point, cell in @names {
+    for step in steps {
+      ray = @ray(point, step)
+      if not ray.is_empty() { visit(cell, ray) }
+    }
+  }
+}
+
+// Returns the cells beyond a point, nearest first, as far as the edge or a hole.
+fn Grid.ray(self, from: Point, step: Point) -> List<Cell> {
+  var cells = List<Cell>(), point = from
+  for _ in 0..@names.size {
+    point = point.plus(step)
+    cell = @names.get(point) else break
+    cells.push(cell)
+  }
+
+  cells
+}
+
+// Returns one of each pair of opposite directions.
+fn axes(adjacency: Adjacency) -> List<Point> {
+  straight: List<Point> = [Point { x: 1, y: 0 }, Point { x: 0, y: 1 }]
+  match adjacency {
+    :orthogonal => straight
+    :hexagonal => straight + [Point { x: 1, y: 1 }]
+    :with_diagonals => straight + [Point { x: 1, y: 1 }, Point { x: -1, y: 1 }]
+  }
+}
+
+fn Point.plus(self, step: Point) -> Point { Point { x: @x + step.x, y: @y + step.y } }
+
+fn cell_name(x: Size, y: Size) -> Cell {
+  var name = "{y + 1}", column = x + 1
+  while column > 0 {
+    name = "{Char(u8('a' + (column - 1) % 26))}{name}"
+    column = (column - 1) / 26
+  }
+
+  name
+}

@@ -1,0 +1,54 @@
+import ./classics
+import ./referee { Position, replay }
+import ./rules { Rules }
+
+expect Grid(2, 2).cells() == ["a1", "b1", "a2", "b2"]
+expect Grid(28, 1).cells()[25..] == ["z1", "aa1", "ab1"]
+expect Grid(0, 3).cells().is_empty()
+
+expect Grid(3, 3).lines(3, :orthogonal).size == 6
+expect Grid(3, 3).lines(3, :hexagonal).size == 7
+expect Grid(3, 3).lines(4, :with_diagonals).is_empty()
+expect Grid(7, 6).lines(4, :with_diagonals).size == 69
+
+test "nothing reaches across a hole" {
+  ring = Grid.drawn([".. ", ". .", "..."])
+  expect ring.cells() == ["a1", "b1", "c1", "a2", "c2", "a3", "b3"]
+  expect ring.lines(3, :with_diagonals).map(line => line.cells.join(" "))
+    == ["a1 b1 c1", "a1 a2 a3"]
+  expect ring.gravity().map(block => block.cell) == ["a2", "c2", "a3"]
+}
+
+test "a hexagonal cell has six neighbors" {
+  flips = Grid(3, 3).neighbor_flips(:hexagonal).filter(flip => flip.at == "b2")
+  expect flips.flat_map(flip => flip.run).sorted() == ["a1", "a2", "b1", "b3", "c2", "c3"]
+}
+
+fn moves_after(game: Rules, moves: [Cell]) -> Text {
+  replay(game, moves).legal_moves(game).join(" ")
+}
+
+expect moves_after(classics.connect_four(), ["d1"]) == "a1 b1 c1 e1 f1 g1 d2"
+expect moves_after(classics.snort(), ["b2"]) == "a1 c1 a3 c3"
+expect moves_after(classics.small_reversi(), []) == "c1 d2 a3 b4"
+
+test "Reversi has the published number of games at each depth" {
+  board = Grid(8, 8)
+  reversi = Rules {
+    ..classics.small_reversi(),
+    cells: board.cells(),
+    flips: board.sandwich_flips(:with_diagonals),
+    start: Map.of_pairs([("d5", :first), ("e4", :first), ("d4", :second), ("e5", :second)]),
+  }
+
+  var positions: List<Position> = [replay(reversi, [])]
+  for expected in [4, 12, 56, 244] {
+    positions = positions.flat_map(position => position.legal_moves(reversi).map(cell => {
+      var next = position
+      next.play(reversi, cell)
+      next
+    }))
+
+    expect positions.size == expected
+  }
+}
