@@ -1,0 +1,43 @@
+// A row holds one bit from each game of a batch, with 64 games in each of its words. A game's place
+// in the row is its lane.
+
+// Enough words to fill two of the widest vectors, so that decoding an operation costs little beside
+// running it. Changing this changes which games a seed plays.
+pub const words = 16
+pub const lanes = 64 * words
+
+pub type Row = [u64; words]
+pub type Word = Int where 0 <= it < words
+pub type Lane = Int where 0 <= it < lanes
+pub type LaneCount = Int where 0 <= it <= lanes
+
+pub const zeros: Row = [0; words]
+pub const ones: Row = [u64.max_value(); words]
+
+// Inside a `simd fn`, this becomes a few vector instructions.
+pub inline fn build(word: fn(Word) -> u64) -> Row {
+  var row = zeros
+  for k in 0..words { row[k] = word(k) }
+  row
+}
+
+pub fn first_lanes(count: LaneCount) -> Row {
+  build(k => {
+    left = count - 64 * k
+    if left >= 64 { u64.max_value() } else if left > 0 { (u64(1) << left) - 1 } else { 0 }
+  })
+}
+
+pub inline fn has(row: Row, lane: Lane) -> Bool { (row[lane / 64] >> (lane % 64)) & 1 == 1 }
+
+pub inline fn is_empty(row: Row) -> Bool {
+  var seen: u64 = 0
+  for k in 0..words { seen |= row[k] }
+  seen == 0
+}
+
+pub inline fn count(row: Row) -> Int {
+  var total = 0
+  for k in 0..words { total += row[k].count_ones() }
+  total
+}
