@@ -29,7 +29,7 @@ pub inline fn count_group(group: [Row]) -> Small {
   [units, twos, fours]
 }
 
-// The number has to have enough digits for the sum.
+// The sum wraps around if the number has too few digits for it.
 pub inline fn add(edit number: [Row], small: Small) {
   require number.size >= 3
 
