@@ -1,0 +1,98 @@
+// Turns Boolean formulas into a program, and works out each distinct formula only once.
+import ./program { Op, Register, ones, zeros }
+
+// A term is true where all of its registers are.
+pub type Term = List<Register>
+
+const widest_op = 5
+
+type Formula = any_of(List<Term>) | and_nor(Register, Register, Register)
+
+pub type Circuit { pub readonly register_count: Size, ops: List<Op>, known: Map<Formula, Register> }
+
+// The first registers are the caller's, and the circuit adds its own after them.
+pub fn Circuit.new(register_count: Size) -> Circuit {
+  Circuit { register_count, ops: [], known: Map() }
+}
+
+// Adds an operation that writes one of the caller's registers. If an earlier formula has read that
+// register, call `forget` before asking for another.
+pub fn Circuit.emit(edit self, op: Op) { @ops.push(op) }
+
+pub fn Circuit.forget(edit self) { @known = Map() }
+
+// Ends a program. The next one may use its results, so they have to be run in order.
+pub fn Circuit.take_ops(edit self) -> List<Op> { replace(edit @ops, []) }
+
+// Returns a register that's true where a is, and neither b nor c.
+pub fn Circuit.and_nor(edit self, a: Register, b: Register, c: Register) -> Register {
+  @register_for(:and_nor(a, b, c))
+}
+
+// Returns a register that's true where any of the terms is.
+pub fn Circuit.any_of(edit self, terms: [Term]) -> Register {
+  var simple = terms.filter(term => not term.has(zeros)).map(term => @shortened(term))
+  simple.sort()
+  simple.dedup()
+  if simple.any(term => term.is_empty()) { return ones }
+  match simple {
+    [] => zeros
+    [[only]] => only
+    else => @register_for(:any_of(simple))
+  }
+}
+
+// Means the same as `any_of`, but factors out the registers that terms start with. Runs of every
+// length along a line then become one chain, which the other cells of that line share.
+pub fn Circuit.factored(edit self, terms: [Term]) -> Register {
+  if terms.any(term => term.is_empty()) { return ones }
+  var rests = Map<Register, List<Term>>()
+  for term in terms { rests.get_or_insert(term[0], []).push(term[1..]) }
+  @any_of(rests.map((first, rest) => if rest is [only] {
+    [first] + only
+  } else {
+    [first, @factored(rest)]
+  }))
+}
+
+// Returns an equal term that's in order, and fits one operation.
+fn Circuit.shortened(edit self, term: Term) -> Term {
+  var factors = term.filter(factor => factor != ones).sorted()
+  factors.dedup()
+  while factors.size > widest_op {
+    part = @register_for(:any_of([factors.split_off(factors.size - widest_op)]))
+    factors.push(part)
+  }
+
+  factors
+}
+
+fn Circuit.register_for(edit self, formula: Formula) -> Register {
+  if @known.get(formula) is some(register) { return register }
+  to = Register(@register_count)
+  @register_count += 1
+  @known[formula] = to
+  match formula {
+    :and_nor(a, b, c) => @emit(:and_nor(to, a, b, c))
+    :any_of([[a, b]]) => @emit(:and_or(to, a, b, zeros))
+    :any_of([[a], [b]]) => @emit(:and_or(to, a, ones, b))
+    :any_of([[a, b], [c]]) | :any_of([[c], [a, b]]) => @emit(:and_or(to, a, b, c))
+    :any_of(terms) => {
+      for term in terms { @emit(op_for(term)) }
+      @emit(:store(to))
+    }
+  }
+
+  to
+}
+
+fn op_for(term: Term) -> Op {
+  match term {
+    [a] => :all1(a)
+    [a, b] => :all2(a, b)
+    [a, b, c] => :all3(a, b, c)
+    [a, b, c, d] => :all4(a, b, c, d)
+    [a, b, c, d, e] => :all5(a, b, c, d, e)
+    else => panic("a term is shortened before it's emitted")
+  }
+}

@@ -1,0 +1,55 @@
+import ./row { Row }
+
+// The two constants, and eight inputs.
+type Input = u32 where it < 10
+
+// Runs the circuit with a different combination of inputs in each of the first 256 lanes.
+fn truth_table(edit circuit: Circuit) -> List<Row> {
+  var registers = program.new_registers(circuit.register_count)
+  for input in 0..8 {
+    for lane in 0..256 {
+      registers[2 + input][lane / 64] |= u64((lane >> input) & 1) << (lane % 64)
+    }
+  }
+
+  program.run(circuit.take_ops(), edit registers)
+  registers
+}
+
+fn check_formulas(formulas: [List<Term>]) {
+  var circuit = Circuit(10)
+  results = formulas.map(terms => (circuit.any_of(terms), circuit.factored(terms)))
+  registers = truth_table(edit circuit)
+  for i, (flat, factored) in results {
+    expect registers[flat] == registers[factored]
+    for lane in 0..256 {
+      expected = formulas[i].any(term => term.all(input => row.has(registers[input], lane)))
+      expect row.has(registers[flat], lane) == expected
+    }
+  }
+}
+
+test "a program computes its formulas" (formulas: List<List<List<Input>>>) {
+  check_formulas(formulas.map(terms => terms.map(term => term.map(input => Register(input)))))
+}
+
+test "terms of every length, alone and in pairs" {
+  inputs: Term = [2, 3, 4, 5, 6, 7, 8, 9]
+  (front, back) = (copy inputs[..each(0..9)], copy inputs[each(0..9)..])
+  check_formulas([[front], [front, back], [front, inputs]])
+}
+
+test "and_nor needs its first register and neither other" {
+  var circuit = Circuit(10)
+  result = circuit.and_nor(2, 3, 4)
+  expect truth_table(edit circuit)[result][0] == 0x0202_0202_0202_0202  // Lanes 1, 9, 17...
+}
+
+test "a formula is worked out once, until it's forgotten" {
+  var circuit = Circuit(10)
+  first = circuit.any_of([[2, 3], [4]])
+  expect circuit.any_of([[4], [3, 2, 3], [4, ones]]) == first
+  expect circuit.take_ops().size == 1
+  circuit.forget()
+  expect circuit.any_of([[2, 3], [4]]) != first
+}
