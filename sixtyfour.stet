@@ -3,6 +3,7 @@
 
 pub module
 
+import ./engine/compiler
 import ./game/grid
 import ./game/referee
 import ./game/rules
@@ -31,3 +32,9 @@ pub type MoveError = referee.MoveError
 pub fn replay(game_rules: Rules, moves: [Cell]) -> Position fails MoveError | RulesError {
   referee.replay(game_rules, moves)
 }
+
+// Compiling a game.
+pub type Game = compiler.Game
+
+// Checks the rules, and turns them into straight lists of bitwise operations.
+pub fn compile(game_rules: Rules) -> Game fails RulesError { compiler.compile(game_rules) }

@@ -1,0 +1,51 @@
+import ../game/classics
+import ../game/grid { Grid }
+import ../game/invented
+import ../game/rules { Flip, Pattern }
+import ../sliced/dice { Dice }
+import ../sliced/row
+
+expect compile(Rules { cells: [] }) fails :no_cells
+
+test "a small game compiles to these operations" {
+  game = compile(Rules {
+    cells: ["a", "b"],
+    patterns: [Pattern { cells: ["a", "b"] }],
+    flips: [Flip { at: "b", run: ["a"] }],
+    blocks: [Block { cell: "b", neighbor: "a", holds: :own_stone }],
+  })
+
+  expect game.listing(:second) == """
+    legal[a] = ~0 & ~(second[a] | first[a])
+    t0 = ~0 & ~(second[b] | first[b])
+    legal[b] = t0 & ~(second[a] | 0)
+    choose
+    t1 = (first[a] & chosen[b]) | 0
+    second[a] = (second[a] & ~0) | t1
+    first[a] = first[a] & ~(t1 | 0)
+    second[a] = (second[a] & ~0) | chosen[a]
+    second[b] = (second[b] & ~0) | chosen[b]
+    t2 = (second[a] & second[b]) | 0
+    has_pattern = (t2 & ~0) | 0
+    """
+}
+
+test "Reversi's operations grow with its cells, and not with its flips" {
+  side = each(6, 10)
+  board = Grid(side, side)
+  flips = board.sandwich_flips(:with_diagonals)
+  game = compile(Rules { ..classics.small_reversi(), cells: board.cells(), flips })
+  expect game.turn(:first).find_legal.size + game.turn(:first).make_move.size < 38 * side * side
+}
+
+test "a turn in which nothing is chosen changes no stone, on any board" (seed: u64) {
+  game = compile(invented.any_rules(seed))
+  turn = game.turn(each(Player.all))
+  (start, end) = (game.layout.start(:first), game.layout.end(:second))
+  var dice = Dice(1, 0), registers = program.new_registers(turn.register_count)
+  for edit stones in registers[start..end] { stones = dice.roll() }
+  before = copy registers[start..end]
+  program.run(turn.find_legal + turn.make_move, edit registers)
+  expect registers[start..end] == before
+  expect registers[zeros] == row.zeros and registers[ones] == row.ones
+}
