@@ -3,10 +3,12 @@
 
 pub module
 
+import ./engine/batch
 import ./engine/compiler
 import ./game/grid
 import ./game/referee
 import ./game/rules
+import ./sliced/row
 
 // Describing a game.
 pub type Rules = rules.Rules
@@ -38,3 +40,9 @@ pub type Game = compiler.Game
 
 // Checks the rules, and turns them into straight lists of bitwise operations.
 pub fn compile(game_rules: Rules) -> Game fails RulesError { compiler.compile(game_rules) }
+
+// Stepping through a batch of games yourself.
+pub type Batch = batch.Batch
+pub type Lane = row.Lane
+
+pub const games_per_batch = row.lanes

@@ -29,6 +29,15 @@ pub inline fn count_group(group: [Row]) -> Small {
   [units, twos, fours]
 }
 
+// Counts how many of these rows are set in each lane.
+pub inline fn count(rows: [Row]) -> List<Row> {
+  require rows.size % group_size == 0
+
+  var total = zero(rows.size)
+  for group in rows.chunks(group_size) { add(edit total, count_group(group)) }
+  total
+}
+
 // The sum wraps around if the number has too few digits for it.
 pub inline fn add(edit number: [Row], small: Small) {
   require number.size >= 3

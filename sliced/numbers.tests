@@ -12,8 +12,8 @@ fn number_of(limit: Size, value: fn(Lane) -> Int) -> List<Row> {
 }
 
 test "every combination of seven rows is counted" {
-  count = count_group(number_of(127, lane => lane % 128))
-  for lane in 0..row.lanes { expect in_lane(count, lane) == (lane % 128).count_ones() }
+  counted = count_group(number_of(127, lane => lane % 128))
+  for lane in 0..row.lanes { expect in_lane(counted, lane) == (lane % 128).count_ones() }
 }
 
 test "sums, differences and comparisons match ordinary arithmetic" {

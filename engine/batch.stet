@@ -1,0 +1,132 @@
+// Plays a row's worth of games in step. It's the same player's turn in all of them, so a game whose
+// player has to pass sits that turn out.
+import ../game/referee { MoveError }
+import ../game/rules { Cell, Outcome, Player, Stones }
+import ../sliced/chooser { Chooser }
+import ../sliced/dice { Dice }
+import ../sliced/numbers
+import ../sliced/program
+import ../sliced/row { Lane, Row }
+import ./compiler { Game }
+import ./layout { Plane, has_pattern, stones_of }
+import ./standings { Standings }
+
+pub type Batch {
+  game: read Game,
+  registers: List<Row>,
+  chooser: Chooser,
+  dice: Dice,
+  mover: Player,
+  // The live games in which the mover has a legal cell, and those in which it has none.
+  moving: Row,
+  passing: Row,
+  internal standings: Standings,
+  // How many stones have been played in each game.
+  internal lengths: List<Row>,
+}
+
+// The streams of one seed play independent games.
+pub fn Batch.new(game: Game, seed: Int, stream: Int = 0) -> Batch {
+  register_count = max(game.turn(:first).register_count, game.turn(:second).register_count)
+  var registers = program.new_registers(register_count)
+  for position, cell in game.rules.cells {
+    owner = game.rules.start.get(cell) else continue
+    registers[game.layout.register(stones_of(owner), position)] = row.ones
+  }
+
+  var batch = Batch {
+    game,
+    registers,
+    chooser: Chooser(game.layout.plane_size),
+    dice: Dice(seed, stream),
+    mover: :first,
+    moving: row.zeros,
+    passing: row.zeros,
+    standings: Standings(),
+    lengths: numbers.zero(game.rules.cells.size),
+  }
+
+  batch.begin_turn()
+  batch
+}
+
+pub fn Batch.is_over(self) -> Bool { row.is_empty(@standings.live) }
+
+// Makes a random move in every game that has one.
+pub fn Batch.step(edit self) {
+  (legal, chosen) = (@game.layout.start(:legal), @game.layout.start(:chosen))
+  end = @game.layout.end(:chosen)
+  @chooser.choose(edit @dice, @registers[legal..chosen], @moving, edit @registers[chosen..end])
+  @make_move()
+}
+
+// Returns the cell that one game played in the last step, or none if it passed or was over.
+pub fn Batch.last_move(self, lane: Lane) -> Cell? {
+  @game.rules.cells[try @plane(:chosen).find_where(lanes => row.has(lanes, lane))]
+}
+
+pub fn Batch.stones(self, lane: Lane) -> Stones {
+  var stones: Stones = Map()
+  for player in Player.all {
+    for position, lanes in @plane(stones_of(player)) {
+      if row.has(lanes, lane) { stones[@game.rules.cells[position]] = player }
+    }
+  }
+
+  stones
+}
+
+// Returns none until the game is over. Where the rules allow passes, that's once both players have
+// been found to be stuck, which may take a step after the last move.
+pub fn Batch.outcome(self, lane: Lane) -> Outcome? { @standings.outcome(lane) }
+
+fn Batch.plane(self, plane: Plane) -> [Row] {
+  @registers[@game.layout.start(plane)..@game.layout.end(plane)]
+}
+
+simd fn Batch.make_move(edit self) {
+  program.run(@game.turn(@mover).make_move, edit @registers)
+  numbers.increment(edit @lengths, @moving)
+  @standings.end(@registers[has_pattern], :won_by(@mover))
+  @mover = @mover.other()
+  @begin_turn()
+}
+
+// A turn in which every game would pass is skipped, so each step moves in at least one.
+fn Batch.begin_turn(edit self) {
+  @find_moves()
+  if row.is_empty(@moving) and not @is_over() {
+    @mover = @mover.other()
+    @find_moves()
+  }
+}
+
+simd fn Batch.find_moves(edit self) {
+  program.run(@game.turn(@mover).find_legal, edit @registers)
+  has_move = @chooser.count(@registers[@game.layout.start(:legal)..@game.layout.end(:legal)])
+  stuck = row.build(k => @standings.live[k] & ~has_move[k])
+  @moving = row.build(k => @standings.live[k] & has_move[k])
+  if @game.rules.passes {
+    // After two passes in a row, it's the opponent who was stuck first.
+    @end_stuck(row.build(k => stuck[k] & @passing[k]), @mover.other())
+    @passing = row.build(k => stuck[k] & ~@passing[k])
+  } else {
+    @end_stuck(stuck, @mover)
+  }
+}
+
+simd fn Batch.end_stuck(edit self, lanes: Row, stuck_player: Player) {
+  if row.is_empty(lanes) { return }
+  match @game.rules.when_stuck {
+    :draw => @standings.end(lanes, :draw)
+    :loses => @standings.end(lanes, :won_by(stuck_player.other()))
+    :wins => @standings.end(lanes, :won_by(stuck_player))
+    :most_stones => {
+      (firsts, seconds) = (numbers.count(@plane(:first)), numbers.count(@plane(:second)))
+      (ahead, behind) = (numbers.is_less(seconds, firsts), numbers.is_less(firsts, seconds))
+      @standings.end(row.build(k => lanes[k] & ahead[k]), :won_by(:first))
+      @standings.end(row.build(k => lanes[k] & behind[k]), :won_by(:second))
+      @standings.end(lanes, :draw)
+    }
+  }
+}

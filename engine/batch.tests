@@ -1,0 +1,103 @@
+import ../game/classics
+import ../game/invented
+import ../game/referee
+import ../game/rules { Rules }
+import ./compiler { compile }
+
+// Has the referee follow some of a batch's games, and compares them after every step.
+fn follow(game_rules: Rules, lanes: [Int]) {
+  game = compile(game_rules)
+  var batch = Batch(game, 1), lengths = List.filled(lanes.size, 0)
+  var positions = List.filled(lanes.size, referee.replay(game_rules, []))
+  while not batch.is_over() {
+    expect not row.is_empty(batch.moving)
+    before = copy batch
+    batch.step()
+    for i, lane in lanes {
+      edit position = positions[i]
+      expect (batch.last_move(lane) is not none)
+        == (position.outcome is none and position.mover == before.mover)
+      if batch.last_move(lane) is some(cell) {
+        expect before.legal_cells(lane) == position.legal_moves(game_rules)
+        position.play(game_rules, cell)
+        lengths[i] += 1
+      }
+
+      expect batch.stones(lane) == position.stones
+    }
+  }
+
+  for i, lane in lanes {
+    expect batch.outcome(lane) is not none and batch.outcome(lane) == positions[i].outcome
+    expect numbers.in_lane(batch.lengths, lane) == lengths[i]
+  }
+}
+
+fn Batch.legal_cells(self, lane: Lane) -> List<Cell> {
+  var cells = List<Cell>()
+  for position, lanes in @plane(:legal) {
+    if row.has(lanes, lane) { cells.push(@game.rules.cells[position]) }
+  }
+
+  cells
+}
+
+// These reach from the first lane to the last.
+const some_lanes: List<Int> = List.filled_by(12, i => 93 * i)
+
+test "the referee agrees with every lane of tic-tac-toe" {
+  follow(classics.tic_tac_toe(), List.filled_by(row.lanes, lane => lane))
+}
+
+test "the referee agrees on gravity, blocks, flips and passes" {
+  follow(
+    each(classics.connect_four(), classics.snort(), classics.small_reversi()),
+    List.filled_by(94, i => 11 * i),
+  )
+}
+
+test "the referee agrees on invented games" (seed: u64) {
+  follow(invented.any_rules(seed), some_lanes)
+}
+
+// Everything that's kept about the games: their boards, lengths and results.
+fn Batch.record(self) -> List<Row> {
+  var rows = @lengths + @plane(:first) + @plane(:second)
+  rows.extend([@standings.live, @standings.first_won, @standings.second_won, @standings.drawn])
+  rows
+}
+
+// Returns how many steps had finished games beside live ones.
+fn check_finished_games_rest(game_rules: Rules) -> Int {
+  game = compile(game_rules)
+  var batch = Batch(game, 2), mixed_steps = 0
+  for _ in 0..2 * game_rules.cells.size + 2 {
+    (live, before) = (batch.standings.live, batch.record())
+    mixed_steps += Int(live != row.zeros and live != row.ones)
+    batch.step()
+    for i, after in batch.record() {
+      expect row.is_empty(row.build(k => (before[i][k] ^ after[k]) & ~live[k]))
+    }
+
+    for position, firsts in batch.plane(:first) {
+      expect row.is_empty(row.build(k => firsts[k] & batch.plane(:second)[position][k]))
+    }
+  }
+
+  expect batch.is_over()
+  mixed_steps
+}
+
+test "a finished game never changes while its neighbors continue" {
+  game_rules = each(
+    classics.tic_tac_toe(),
+    classics.connect_four(),
+    classics.snort(),
+    classics.small_reversi(),
+  )
+  expect check_finished_games_rest(game_rules) > 0
+}
+
+test "nor does a finished game of invented rules" (seed: u64) {
+  _ = check_finished_games_rest(invented.any_rules(seed))
+}
