@@ -9,6 +9,9 @@ import ./game/grid
 import ./game/referee
 import ./game/rules
 import ./sliced/row
+import ./survey/report
+import ./survey/runner
+import ./survey/tally
 
 // Describing a game.
 pub type Rules = rules.Rules
@@ -41,8 +44,19 @@ pub type Game = compiler.Game
 // Checks the rules, and turns them into straight lists of bitwise operations.
 pub fn compile(game_rules: Rules) -> Game fails RulesError { compiler.compile(game_rules) }
 
+// Measuring a game.
+pub type Plan = runner.Plan
+pub type Report = report.Report
+pub type Opening = report.Opening
+pub type Tally = tally.Tally
+
+// Plays the plan's games at random, on all cores, with an equal share for each legal opening. It
+// fails if the plan's moves aren't legal, or leave no opening to play.
+pub fn survey(game: Game, plan: Plan) -> Report fails MoveError { runner.survey(game, plan) }
+
 // Stepping through a batch of games yourself.
 pub type Batch = batch.Batch
 pub type Lane = row.Lane
+pub type LaneCount = row.LaneCount
 
 pub const games_per_batch = row.lanes

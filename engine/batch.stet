@@ -6,7 +6,8 @@ import ../sliced/chooser { Chooser }
 import ../sliced/dice { Dice }
 import ../sliced/numbers
 import ../sliced/program
-import ../sliced/row { Lane, Row }
+import ../sliced/row { Lane, LaneCount, Row }
+import ../survey/tally { Tally }
 import ./compiler { Game }
 import ./layout { Plane, has_pattern, stones_of }
 import ./standings { Standings }
@@ -20,9 +21,9 @@ pub type Batch {
   // The live games in which the mover has a legal cell, and those in which it has none.
   moving: Row,
   passing: Row,
-  internal standings: Standings,
+  standings: Standings,
   // How many stones have been played in each game.
-  internal lengths: List<Row>,
+  lengths: List<Row>,
 }
 
 // The streams of one seed play independent games.
@@ -50,6 +51,11 @@ pub fn Batch.new(game: Game, seed: Int, stream: Int = 0) -> Batch {
   batch
 }
 
+// Returns the same games, to be carried on with other random choices.
+pub fn Batch.reseeded(self, seed: Int, stream: Int = 0) -> Batch {
+  Batch { ..self, dice: Dice(seed, stream) }
+}
+
 pub fn Batch.is_over(self) -> Bool { row.is_empty(@standings.live) }
 
 // Makes a random move in every game that has one.
@@ -58,6 +64,47 @@ pub fn Batch.step(edit self) {
   end = @game.layout.end(:chosen)
   @chooser.choose(edit @dice, @registers[legal..chosen], @moving, edit @registers[chosen..end])
   @make_move()
+}
+
+// Plays every game to its end.
+pub fn Batch.finish(edit self) {
+  while not @is_over() { @step() }
+}
+
+// Returns the cells that the mover can play in all of the games.
+pub fn Batch.common_moves(self) -> List<Cell> {
+  @game.positions.filter_map((cell, position) => if @is_common_move(position) {
+    cell
+  } else {
+    none
+  })
+}
+
+// Makes the same move in all of the games, or fails and changes nothing.
+pub fn Batch.play_everywhere(edit self, cell: Cell) fails MoveError {
+  if @is_over() { fail :game_over }
+  position = @game.positions.get(cell) else fail :illegal(cell)
+  if not @is_common_move(position) { fail :illegal(cell) }
+  @registers[@game.layout.start(:chosen)..@game.layout.end(:chosen)].fill(row.zeros)
+  @registers[@game.layout.register(:chosen, position)] = row.ones
+  @make_move()
+}
+
+// Adds up the games that have ended in the first lanes.
+pub simd fn Batch.tally(self, lanes: LaneCount = row.lanes) -> Tally {
+  first = row.first_lanes(lanes)
+  ended = row.build(k => first[k] & ~@standings.live[k])
+  var lengths = List.filled(@game.rules.cells.size + 1, 0)
+  for length, edit games in lengths {
+    games = row.count_both(ended, numbers.equals(@lengths, length))
+  }
+
+  Tally {
+    first_wins: row.count_both(first, @standings.first_won),
+    second_wins: row.count_both(first, @standings.second_won),
+    draws: row.count_both(first, @standings.drawn),
+    lengths,
+  }
 }
 
 // Returns the cell that one game played in the last step, or none if it passed or was over.
@@ -82,6 +129,10 @@ pub fn Batch.outcome(self, lane: Lane) -> Outcome? { @standings.outcome(lane) }
 
 fn Batch.plane(self, plane: Plane) -> [Row] {
   @registers[@game.layout.start(plane)..@game.layout.end(plane)]
+}
+
+fn Batch.is_common_move(self, position: Size) -> Bool {
+  @moving == row.ones and @plane(:legal)[position] == row.ones
 }
 
 simd fn Batch.make_move(edit self) {

@@ -41,3 +41,5 @@ pub inline fn count(row: Row) -> Int {
   for k in 0..words { total += row[k].count_ones() }
   total
 }
+
+pub inline fn count_both(a: Row, b: Row) -> Int { count(build(k => a[k] & b[k])) }

@@ -1,0 +1,90 @@
+// Shares out the games that were asked for among the openings, and plays them on all cores.
+import parallel
+import random
+import ../engine/batch { Batch }
+import ../engine/compiler { Game }
+import ../game/referee { MoveError }
+import ../game/rules { Cell }
+import ../sliced/row { lanes }
+import ./report { Opening, Report }
+import ./tally { Tally }
+
+pub data Plan {
+  games: Size,
+  seed: Int = 0,
+  // Every game begins with these moves, and its opening is the one that follows them.
+  after: List<Cell> = [],
+}
+
+// An opening's batches are split into at most this many jobs, for the cores to share.
+const jobs_per_opening = 64
+
+// Settles which games a plan plays, so that they don't depend on the order that they're run in.
+type Schedule { start: Batch, seed: Int, openings: List<Cell>, shares: List<Int> }
+
+pub fn survey(game: Game, plan: Plan) -> Report fails MoveError {
+  schedule = Schedule(game, plan)
+  openings = parallel.filled_by(schedule.openings.size, i => {
+    Opening { cell: schedule.openings[i], tally: schedule.run_opening(i) }
+  })
+
+  var overall = Tally {}
+  for opening in openings { overall.add(opening.tally) }
+  Report { overall, openings }
+}
+
+fn Schedule.new(game: Game, plan: Plan) -> Schedule fails MoveError {
+  var start = Batch(game, plan.seed)
+  for cell in plan.after { start.play_everywhere(cell) }
+  openings = start.common_moves()
+  if openings.is_empty() { fail :game_over }
+  shares = share_out(plan.games, openings.size, plan.seed)
+  Schedule { start, seed: plan.seed, openings, shares }
+}
+
+// The odd games go to a run of openings that starts at a random one, so that none is favored.
+fn share_out(games: Size, openings: Size, seed: Int) -> List<Int> {
+  require openings > 0
+
+  var rng = random.stream(seed, 0)
+  first = rng.below(openings)
+  shares = List.filled(games % openings, games / openings + 1)
+    + List.filled(openings - games % openings, games / openings)
+  shares[first..] + shares[..first]
+}
+
+fn Schedule.run_opening(self, opening: Size) -> Tally {
+  games = @shares[opening]
+  job_size = lanes * (games / (lanes * jobs_per_opening) + 1)
+  tallies = parallel.filled_by(games.ceil_div(job_size), job => {
+    @run_games(opening, job * job_size, min((job + 1) * job_size, games))
+  })
+
+  var total = Tally {}
+  for of_job in tallies { total.add(of_job) }
+  total
+}
+
+// Plays a range of an opening's games. The last batch is played whole, but only counted in part.
+fn Schedule.run_games(self, opening: Size, from: Size, to: Size) -> Tally {
+  require from % lanes == 0, from <= to
+
+  var total = Tally {}, next = from
+  while next < to {
+    count = min(lanes, to - next)
+    var games = @open(opening, next / lanes)
+    games.finish()
+    total.add(games.tally(count))
+    next += count
+  }
+
+  total
+}
+
+// Returns one of an opening's batches, with the opening just played. Each has a random stream of
+// its own, and stream 0 is share_out's.
+fn Schedule.open(self, opening: Size, number: Size) -> Batch {
+  var games = @start.reseeded(@seed, 1 + number * @openings.size + opening)
+  games.play_everywhere(@openings[opening]) catch _ { panic("every opening is a legal move") }
+  games
+}

@@ -1,0 +1,102 @@
+import ../engine/compiler { compile }
+import ../game/classics
+import ../game/invented
+import ../game/referee { Position, replay }
+import ../game/rules { Rules }
+import ../sliced/statistics { looks_uniform }
+
+fn check_totals(found: Report, games: Int) {
+  expect found.overall.first_wins + found.overall.second_wins + found.overall.draws == games
+  expect found.overall.lengths.sum() == games
+  expect found.openings.sum(opening => opening.tally.games()) == games
+  for opening in found.openings {
+    expect opening.tally.lengths.sum() == opening.tally.games()
+    expect opening.tally.games() - games / found.openings.size is 0 | 1
+  }
+}
+
+test "wins, losses and draws add up to the games requested" {
+  games = each(0, 1, 8, 63, 64, 65, 9 * lanes - 1, 9 * lanes, 9 * lanes + 1, 9 * 64 * lanes + 5)
+  check_totals(survey(compile(classics.tic_tac_toe()), Plan { games }), games)
+}
+
+test "they add up under invented rules too" (rules_seed: u64, games: u16, seed: Int) {
+  game_rules = invented.any_rules(rules_seed)
+  moves = replay(game_rules, []).legal_moves(game_rules)
+  if moves.is_empty() {
+    expect survey(compile(game_rules), Plan { games, seed }) fails MoveError.game_over
+    return
+  }
+
+  found = survey(compile(game_rules), Plan { games, seed })
+  expect found.openings.map(opening => opening.cell) == moves
+  check_totals(found, games)
+}
+
+test "the odd games favor no opening" {
+  var counts = List.filled(7, 0)
+  for seed in 0..7000 {
+    for opening, share in share_out(1, 7, seed) { counts[opening] += share }
+  }
+
+  expect looks_uniform(counts)
+}
+
+test "the seed settles the report" {
+  game = compile(classics.connect_four())
+  plan = Plan { games: 20_000, seed: -5 }
+  expect survey(game, plan) == survey(game, plan)
+  expect survey(game, plan) != survey(game, Plan { ..plan, seed: -4 })
+}
+
+test "the moves before the opening have to be legal, and leave one to make" {
+  game = compile(classics.tic_tac_toe())
+  won: List<Cell> = ["a1", "a2", "b1", "b2", "c1"]
+  expect survey(game, Plan { games: 1, after: ["z9"] }) fails :illegal("z9")
+  expect survey(game, Plan { games: 1, after: ["a1", "a1"] }) fails :illegal("a1")
+  expect survey(game, Plan { games: 1, after: won }) fails :game_over
+  expect survey(game, Plan { games: 1, after: won + ["c2"] }) fails :game_over
+}
+
+data Odds { first_wins: F64 = 0.0, second_wins: F64 = 0.0, lengths: List<F64> }
+
+// Works out the exact odds of random play, by having the referee try every game.
+fn add_odds(edit odds: Odds, game_rules: Rules, position: Position, chance: F64) {
+  if position.outcome is some(outcome) {
+    if outcome is :won_by(:first) { odds.first_wins += chance }
+    if outcome is :won_by(:second) { odds.second_wins += chance }
+    odds.lengths[position.stones.size - game_rules.start.size] += chance
+  }
+
+  moves = position.legal_moves(game_rules)
+  for cell in moves {
+    var next = position
+    next.play(game_rules, cell)
+    add_odds(edit odds, game_rules, next, chance / F64(moves.size))
+  }
+}
+
+// Allows five standard deviations, and half a game for rounding.
+fn is_likely(count: Int, games: Int, chance: F64) -> Bool {
+  mean = chance * F64(games)
+  (F64(count) - mean).powi(2) <= 25.0 * mean * (1.0 - chance) + 0.25
+}
+
+fn check_odds(game_rules: Rules, after: [Cell]) {
+  for opening in survey(compile(game_rules), Plan { games: 200_000, after }).openings {
+    var odds = Odds { lengths: List.filled(game_rules.cells.size + 1, 0.0) }
+    add_odds(edit odds, game_rules, replay(game_rules, after + [opening.cell]), 1.0)
+    games = opening.tally.games()
+    expect is_likely(opening.tally.first_wins, games, odds.first_wins)
+    expect is_likely(opening.tally.second_wins, games, odds.second_wins)
+    for length, chance in odds.lengths {
+      expect is_likely(opening.tally.lengths[length], games, chance)
+    }
+  }
+}
+
+test "each opening's results and lengths match the exact odds" {
+  check_odds(classics.tic_tac_toe(), ["a1", "b1"])
+  check_odds(classics.snort(), [])
+  check_odds(classics.small_reversi(), ["c1", "b1", "a1"])
+}
