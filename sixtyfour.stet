@@ -54,6 +54,16 @@ pub type Tally = tally.Tally
 // fails if the plan's moves aren't legal, or leave no opening to play.
 pub fn survey(game: Game, plan: Plan) -> Report fails MoveError { runner.survey(game, plan) }
 
+pub type Playout = runner.Playout
+
+// Returns one of the very games that `survey` counts for this plan, and fails where that would.
+// They're numbered from 0, opening by opening in the report's order.
+pub fn extract(game: Game, plan: Plan, number: Size) -> Playout fails MoveError {
+  require number < plan.games
+
+  runner.extract(game, plan, number)
+}
+
 // Stepping through a batch of games yourself.
 pub type Batch = batch.Batch
 pub type Lane = row.Lane

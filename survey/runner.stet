@@ -4,7 +4,7 @@ import random
 import ../engine/batch { Batch }
 import ../engine/compiler { Game }
 import ../game/referee { MoveError }
-import ../game/rules { Cell }
+import ../game/rules { Cell, Outcome, Stones }
 import ../sliced/row { lanes }
 import ./report { Opening, Report }
 import ./tally { Tally }
@@ -15,6 +15,9 @@ pub data Plan {
   // Every game begins with these moves, and its opening is the one that follows them.
   after: List<Cell> = [],
 }
+
+// One whole game, as the bit-sliced engine played it.
+pub data Playout { moves: List<Cell>, stones: Stones, outcome: Outcome }
 
 // An opening's batches are split into at most this many jobs, for the cores to share.
 const jobs_per_opening = 64
@@ -31,6 +34,25 @@ pub fn survey(game: Game, plan: Plan) -> Report fails MoveError {
   var overall = Tally {}
   for opening in openings { overall.add(opening.tally) }
   Report { overall, openings }
+}
+
+// A survey keeps no moves, so this plays the game's batch again and watches its lane.
+pub fn extract(game: Game, plan: Plan, number: Size) -> Playout fails MoveError {
+  require number < plan.games
+
+  schedule = Schedule(game, plan)
+  (opening, index) = schedule.locate(number)
+  lane = index % lanes
+  var games = schedule.open(opening, index / lanes)
+  var moves = plan.after + [schedule.openings[opening]]
+  loop {
+    if games.outcome(lane) is some(outcome) {
+      return Playout { moves, stones: games.stones(lane), outcome }
+    }
+
+    games.step()
+    if games.last_move(lane) is some(cell) { moves.push(cell) }
+  }
 }
 
 fn Schedule.new(game: Game, plan: Plan) -> Schedule fails MoveError {
@@ -51,6 +73,17 @@ fn share_out(games: Size, openings: Size, seed: Int) -> List<Int> {
   shares = List.filled(games % openings, games / openings + 1)
     + List.filled(openings - games % openings, games / openings)
   shares[first..] + shares[..first]
+}
+
+// Returns a game's opening, and its place among that opening's games.
+fn Schedule.locate(self, number: Size) -> (Size, Size) {
+  var index = number
+  for opening, share in @shares {
+    if index < share { return (opening, index) }
+    index -= share
+  }
+
+  panic("the shares add up to the plan's games")
 }
 
 fn Schedule.run_opening(self, opening: Size) -> Tally {

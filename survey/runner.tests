@@ -100,3 +100,60 @@ test "each opening's results and lengths match the exact odds" {
   check_odds(classics.snort(), [])
   check_odds(classics.small_reversi(), ["c1", "b1", "a1"])
 }
+
+// Extracts a game, has the referee replay it, and tallies what the referee saw.
+fn refereed(game: Game, plan: Plan, number: Size, opening: Cell) -> Tally {
+  playout = extract(game, plan, number)
+  position = replay(game.rules, playout.moves)
+  expect position.stones == playout.stones and position.outcome == playout.outcome
+  expect playout.moves[..plan.after.size + 1] == plan.after + [opening]
+  Tally {
+    first_wins: Int(position.outcome == :won_by(:first)),
+    second_wins: Int(position.outcome == :won_by(:second)),
+    draws: Int(position.outcome == :draw),
+    lengths: List.filled_by(game.rules.cells.size + 1, length => Int(length == playout.moves.size)),
+  }
+}
+
+fn check_every_game(game_rules: Rules, plan: Plan) {
+  game = compile(game_rules)
+  var number = 0
+  for opening in survey(game, plan).openings {
+    var total = Tally {}
+    for _ in 0..opening.tally.games() {
+      total.add(refereed(game, plan, number, opening.cell))
+      number += 1
+    }
+
+    expect total == opening.tally
+  }
+}
+
+test "the extracted games replay legally, and are the ones that the report counted" {
+  game_rules = each(classics.tic_tac_toe(), classics.connect_four(), classics.small_reversi())
+  check_every_game(game_rules, Plan { games: 100, seed: 3 })
+}
+
+test "that holds past the end of a batch" {
+  after: List<Cell> = ["a1", "b2", "c3", "b1", "b3"]
+  check_every_game(classics.tic_tac_toe(), Plan { games: 4 * lanes + 70, after })
+}
+
+test "and under invented rules" (rules_seed: u64, seed: Int) {
+  game_rules = invented.any_rules(rules_seed)
+  if replay(game_rules, []).outcome is none {
+    check_every_game(game_rules, Plan { games: 20, seed })
+  }
+}
+
+test "a game deep in a large survey is the one that was counted" {
+  game = compile(classics.small_reversi())
+  share = (jobs_per_opening + 1) * lanes + each(0, 700)
+  plan = Plan { games: 4 * (share + 1) }
+  without_last = survey(game, Plan { games: 4 * share })
+  for i, opening in survey(game, plan).openings {
+    var total = copy without_last.openings[i].tally
+    total.add(refereed(game, plan, i * (share + 1) + share, opening.cell))
+    expect total == opening.tally
+  }
+}
