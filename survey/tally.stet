@@ -17,3 +17,26 @@ pub fn Tally.add(edit self, other: Tally) {
   @lengths.grow_to(other.lengths.size, 0)
   for length, games in other.lengths { @lengths[length] += games }
 }
+
+// Returns the first player's share of wins less the second's, from -1 to 1. Like the other
+// measures, it's none if there were no games.
+pub fn Tally.edge(self) -> F64? { @per_game(F64(@first_wins - @second_wins)) }
+
+// Returns how far `edge` may be from its true value, with about 95% confidence. It counts one more
+// win for each player, as Bonett and Price do, so that a few equal results don't look certain.
+pub fn Tally.margin(self) -> F64? {
+  if @games() == 0 { return none }
+  games = F64(@games()) + 2.0
+  (first, second) = ((F64(@first_wins) + 1.0) / games, (F64(@second_wins) + 1.0) / games)
+  1.96 * ((first + second - (first - second).powi(2)) / games).sqrt()
+}
+
+pub fn Tally.mean_length(self) -> F64? {
+  var moves = 0.0
+  for length, games in @lengths { moves += F64(length) * F64(games) }
+  @per_game(moves)
+}
+
+internal fn Tally.per_game(self, total: F64) -> F64? {
+  if @games() == 0 { none } else { total / F64(@games()) }
+}

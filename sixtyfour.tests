@@ -1,0 +1,10 @@
+import ./game/classics
+
+// Under random play, the first player wins 737 of 1,260 games and the second wins 363.
+test "a million games of tic-tac-toe give its known odds" {
+  found = survey(compile(classics.tic_tac_toe()), Plan { games: 1_260_000 })
+  expect (found.overall.first_wins - 737_000).abs() < 2500
+  expect (found.overall.second_wins - 363_000).abs() < 2500
+  expect found.most_balanced(4).map(opening => opening.cell).sorted() == ["a2", "b1", "b3", "c2"]
+  expect found.most_balanced(9)[8].cell == "b2"
+}
