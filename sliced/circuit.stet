@@ -44,6 +44,7 @@ pub fn Circuit.any_of(edit self, terms: [Term]) -> Register {
 
 // Means the same as `any_of`, but factors out the registers that terms start with. Runs of every
 // length along a line then become one chain, which the other cells of that line share.
+// allow(may-not-terminate): each call takes a register off every term.
 pub fn Circuit.factored(edit self, terms: [Term]) -> Register {
   if terms.any(term => term.is_empty()) { return ones }
   var rests = Map<Register, List<Term>>()
