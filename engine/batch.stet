@@ -6,7 +6,7 @@ import ../sliced/chooser { Chooser }
 import ../sliced/dice { Dice }
 import ../sliced/numbers
 import ../sliced/program
-import ../sliced/row { Lane, LaneCount, Row }
+import ../sliced/row { Lane, LaneCount, Row, both, without }
 import ../survey/tally { Tally }
 import ./compiler { Game }
 import ./layout { Plane, has_pattern, stones_of }
@@ -93,16 +93,16 @@ pub fn Batch.play_everywhere(edit self, cell: Cell) fails MoveError {
 // Adds up the games that have ended in the first lanes.
 pub simd fn Batch.tally(self, lanes: LaneCount = row.lanes) -> Tally {
   first = row.first_lanes(lanes)
-  ended = row.build(k => first[k] & ~@standings.live[k])
+  ended = without(first, @standings.live)
   var lengths = List.filled(@game.rules.cells.size + 1, 0)
   for length, edit games in lengths {
-    games = row.count_both(ended, numbers.equals(@lengths, length))
+    games = row.count(both(ended, numbers.equals(@lengths, length)))
   }
 
   Tally {
-    first_wins: row.count_both(first, @standings.first_won),
-    second_wins: row.count_both(first, @standings.second_won),
-    draws: row.count_both(first, @standings.drawn),
+    first_wins: row.count(both(first, @standings.first_won)),
+    second_wins: row.count(both(first, @standings.second_won)),
+    draws: row.count(both(first, @standings.drawn)),
     lengths,
   }
 }
@@ -155,12 +155,12 @@ fn Batch.begin_turn(edit self) {
 simd fn Batch.find_moves(edit self) {
   program.run(@game.turn(@mover).find_legal, edit @registers)
   has_move = @chooser.count(@registers[@game.layout.start(:legal)..@game.layout.end(:legal)])
-  stuck = row.build(k => @standings.live[k] & ~has_move[k])
-  @moving = row.build(k => @standings.live[k] & has_move[k])
+  stuck = without(@standings.live, has_move)
+  @moving = both(@standings.live, has_move)
   if @game.rules.passes {
     // After two passes in a row, it's the opponent who was stuck first.
-    @end_stuck(row.build(k => stuck[k] & @passing[k]), @mover.other())
-    @passing = row.build(k => stuck[k] & ~@passing[k])
+    @end_stuck(both(stuck, @passing), @mover.other())
+    @passing = without(stuck, @passing)
   } else {
     @end_stuck(stuck, @mover)
   }
@@ -175,8 +175,8 @@ simd fn Batch.end_stuck(edit self, lanes: Row, stuck_player: Player) {
     :most_stones => {
       (firsts, seconds) = (numbers.count(@plane(:first)), numbers.count(@plane(:second)))
       (ahead, behind) = (numbers.is_less(seconds, firsts), numbers.is_less(firsts, seconds))
-      @standings.end(row.build(k => lanes[k] & ahead[k]), :won_by(:first))
-      @standings.end(row.build(k => lanes[k] & behind[k]), :won_by(:second))
+      @standings.end(both(lanes, ahead), :won_by(:first))
+      @standings.end(both(lanes, behind), :won_by(:second))
       @standings.end(lanes, :draw)
     }
   }

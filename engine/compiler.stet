@@ -114,9 +114,8 @@ fn emit_move(edit circuit: Circuit, rules: Rules, view: View) {
     circuit.emit(:and_nor(view.opposing(cell), view.opposing(cell), lanes, zeros))
   }
 
-  for cell in rules.cells {
-    circuit.emit(:and_or(view.own(cell), view.own(cell), ones, view.register(:chosen, cell)))
-  }
+  first = rules.cells[0]
+  circuit.emit(:or_each(view.own(first), view.register(:chosen, first), u32(rules.cells.size)))
 }
 
 // A flip as one stone of its run sees it: what has to be true from there back to the move, and from

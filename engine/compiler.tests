@@ -23,8 +23,7 @@ test "a small game compiles to these operations" {
     t1 = (first[a] & chosen[b]) | 0
     second[a] = (second[a] & ~0) | t1
     first[a] = first[a] & ~(t1 | 0)
-    second[a] = (second[a] & ~0) | chosen[a]
-    second[b] = (second[b] & ~0) | chosen[b]
+    second[a].. |= chosen[a].., 2 registers
     t2 = (second[a] & second[b]) | 0
     has_pattern = (t2 & ~0) | 0
     """

@@ -1,6 +1,6 @@
 // Which of a batch's games are still going, and how the others ended.
 import ../game/rules { Outcome }
-import ../sliced/row { Lane, Row, Word }
+import ../sliced/row { Lane, Row, Word, both, either, without }
 
 pub type Standings {
   pub readonly live: Row,
@@ -31,12 +31,12 @@ pub inline fn Standings.end(edit self, lanes: Row, outcome: Outcome) {
     }
   }
 
-  ending = row.build(k => @live[k] & lanes[k])
-  @live = row.build(k => @live[k] & ~lanes[k])
+  ending = both(@live, lanes)
+  @live = without(@live, lanes)
   match outcome {
-    :won_by(:first) => @first_won = row.build(k => @first_won[k] | ending[k])
-    :won_by(:second) => @second_won = row.build(k => @second_won[k] | ending[k])
-    :draw => @drawn = row.build(k => @drawn[k] | ending[k])
+    :won_by(:first) => @first_won = either(@first_won, ending)
+    :won_by(:second) => @second_won = either(@second_won, ending)
+    :draw => @drawn = either(@drawn, ending)
   }
 }
 

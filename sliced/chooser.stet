@@ -2,7 +2,7 @@
 // cells, draws a rank below that count, and picks the legal cell that has that rank.
 import ./dice { Dice }
 import ./numbers { Small, group_size }
-import ./row { Row }
+import ./row { Row, both, either, without }
 
 // This is scratch space, which is kept so that a move doesn't allocate.
 pub type Chooser {
@@ -57,25 +57,22 @@ simd fn Chooser.pick(edit self, legal: [Row], lanes: Row, edit chosen: [Row]) {
   var searching = lanes, merged = [row.zeros; group_size], rank_in_group = [row.zeros; 3]
   for group, count in @counts {
     for i in 0..3 {
-      rank_in_group[i] =
-        row.build(k => (@rank[i][k] & searching[k]) | (rank_in_group[i][k] & ~searching[k]))
+      rank_in_group[i] = either(both(@rank[i], searching), without(rank_in_group[i], searching))
     }
 
     ran_out = numbers.subtract(edit @rank, count)
-    found = row.build(k => searching[k] & ran_out[k])
-    searching = row.build(k => searching[k] & ~ran_out[k])
+    found = both(searching, ran_out)
+    searching = without(searching, ran_out)
     @in_group[group] = found
 
     cells = legal.chunk(group, group_size)
-    for i in 0..group_size {
-      merged[i] = row.build(k => merged[i][k] | (cells[i][k] & found[k]))
-    }
+    for i in 0..group_size { merged[i] = either(merged[i], both(cells[i], found)) }
   }
 
   picked = pick_in_group(merged, rank_in_group)
   for group, found in @in_group {
     edit cells = chosen.chunk(group, group_size)
-    for i in 0..group_size { cells[i] = row.build(k => picked[i][k] & found[k]) }
+    for i in 0..group_size { cells[i] = both(picked[i], found) }
   }
 }
 
@@ -87,7 +84,7 @@ inline fn pick_in_group(legal: [Row; group_size], rank: Small) -> [Row; group_si
     var borrow = legal[i]
     for digit in 0..3 {
       left[digit] = row.build(k => left[digit][k] ^ borrow[k])
-      borrow = row.build(k => borrow[k] & left[digit][k])
+      borrow = both(borrow, left[digit])
     }
 
     picked[i] = borrow

@@ -1,7 +1,7 @@
 // Arithmetic on a separate number in each lane. A number is a list of rows, one for each of its
 // binary digits, lowest first.
 import ./dice { Dice }
-import ./row { Lane, Row }
+import ./row { Lane, Row, both, either }
 
 // Rows are counted seven at a time, since that's the most that three digits can hold.
 pub const group_size = 7
@@ -94,7 +94,7 @@ pub simd fn draw(edit dice: Dice, highest: [Row], lanes: Row, edit drawn: [Row])
   require drawn.size == highest.size
 
   var width = highest.size
-  while width > 0 and row.is_empty(row.build(k => highest[width - 1][k] & lanes[k])) {
+  while width > 0 and row.is_empty(both(highest[width - 1], lanes)) {
     width -= 1
     drawn[width] = row.zeros
   }
@@ -105,7 +105,7 @@ pub simd fn draw(edit dice: Dice, highest: [Row], lanes: Row, edit drawn: [Row])
     for i in reverse 0..width {
       limit = highest[i]
       bits = dice.roll()
-      in_use = row.build(k => in_use[k] | limit[k])
+      in_use = either(in_use, limit)
       digit = row.build(k => (bits[k] & in_use[k] & waiting[k]) | (drawn[i][k] & ~waiting[k]))
       drawn[i] = digit
       is_above = row.build(k => is_above[k] | (digit[k] & ~limit[k] & ~is_below[k]))

@@ -1,5 +1,5 @@
 // A straight list of bitwise operations on rows, and the loop that runs one.
-import ./row { Row }
+import ./row { Row, both, either, without }
 
 // The position of a row in the list that a program runs on.
 pub type Register = u32
@@ -20,6 +20,8 @@ pub type Op =
   | store(Register)
   | and_or(Register, Register, Register, Register)
   | and_nor(Register, Register, Register, Register)
+  // ORs this many consecutive registers into as many others.
+  | or_each(Register, Register, u32)
 
 pub fn new_registers(count: Size) -> List<Row> {
   require count > ones
@@ -29,20 +31,27 @@ pub fn new_registers(count: Size) -> List<Row> {
   registers
 }
 
+// Rows are passed to helpers so that their bounds are checked before the loop over their words.
+// With a check inside that loop, each result takes a trip through the stack.
 pub simd fn run(ops: [Op], edit r: [Row]) {
   var sum = row.zeros
   for op in ops {
     match op {
-      :all1(a) => sum = row.build(k => sum[k] | r[a][k])
-      :all2(a, b) => sum = row.build(k => sum[k] | (r[a][k] & r[b][k]))
-      :all3(a, b, c) => sum = row.build(k => sum[k] | (r[a][k] & r[b][k] & r[c][k]))
-      :all4(a, b, c, d) => sum = row.build(k => sum[k] | (r[a][k] & r[b][k] & r[c][k] & r[d][k]))
-      :all5(a, b, c, d, e) => {
-        sum = row.build(k => sum[k] | (r[a][k] & r[b][k] & r[c][k] & r[d][k] & r[e][k]))
+      :all1(a) => sum = either(sum, r[a])
+      :all2(a, b) => sum = either(sum, both(r[a], r[b]))
+      :all3(a, b, c) => sum = either(sum, both(both(r[a], r[b]), r[c]))
+      :all4(a, b, c, d) => sum = either(sum, both(both(r[a], r[b]), both(r[c], r[d])))
+      :all5(a, b, c, d, e) =>
+        sum = either(sum, both(both(both(r[a], r[b]), both(r[c], r[d])), r[e]))
+      :store(to) => {
+        r[to] = row.build(k => sum[k])  // Assigning it whole would keep the sum in memory.
+        sum = row.zeros
       }
-      :store(to) => (r[to], sum) = (sum, row.zeros)
-      :and_or(to, a, b, c) => r[to] = row.build(k => (r[a][k] & r[b][k]) | r[c][k])
-      :and_nor(to, a, b, c) => r[to] = row.build(k => r[a][k] & ~(r[b][k] | r[c][k]))
+      :and_or(to, a, b, c) => r[to] = either(both(r[a], r[b]), r[c])
+      :and_nor(to, a, b, c) => r[to] = without(r[a], either(r[b], r[c]))
+      :or_each(to, from, count) => {
+        for i in 0..Int(count) { r[to + i] = either(r[to + i], r[from + i]) }
+      }
     }
   }
 }
@@ -57,5 +66,6 @@ pub fn Op.describe(self, name: fn(Register) -> Text) -> Text {
     :store(to) => "{name(to)} = sum; sum = 0"
     :and_or(to, a, b, c) => "{name(to)} = ({name(a)} & {name(b)}) | {name(c)}"
     :and_nor(to, a, b, c) => "{name(to)} = {name(a)} & ~({name(b)} | {name(c)})"
+    :or_each(to, from, count) => "{name(to)}.. |= {name(from)}.., {count} registers"
   }
 }

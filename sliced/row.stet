@@ -16,10 +16,16 @@ pub const ones: Row = [u64.max_value(); words]
 
 // Inside a `simd fn`, this becomes a few vector instructions.
 pub inline fn build(word: fn(Word) -> u64) -> Row {
-  var row = zeros
+  var row = [u64(0); words]  // A copy of `zeros` would be loaded from memory.
   for k in 0..words { row[k] = word(k) }
   row
 }
+
+pub inline fn both(a: Row, b: Row) -> Row { build(k => a[k] & b[k]) }
+
+pub inline fn either(a: Row, b: Row) -> Row { build(k => a[k] | b[k]) }
+
+pub inline fn without(a: Row, b: Row) -> Row { build(k => a[k] & ~b[k]) }
 
 pub fn first_lanes(count: LaneCount) -> Row {
   build(k => {
@@ -41,5 +47,3 @@ pub inline fn count(row: Row) -> Int {
   for k in 0..words { total += row[k].count_ones() }
   total
 }
-
-pub inline fn count_both(a: Row, b: Row) -> Int { count(build(k => a[k] & b[k])) }
