@@ -52,7 +52,13 @@ pub type Tally = tally.Tally
 
 // Plays the plan's games at random, on all cores, with an equal share for each legal opening. It
 // fails if the plan's moves aren't legal, or leave no opening to play.
-pub fn survey(game: Game, plan: Plan) -> Report fails MoveError { runner.survey(game, plan) }
+pub fn survey(game: Game, plan: Plan) -> Report fails MoveError {
+  claim if succeeds {
+    result.overall.first_wins + result.overall.second_wins + result.overall.draws == plan.games
+  }
+
+  runner.survey(game, plan)
+}
 
 pub type Playout = runner.Playout
 

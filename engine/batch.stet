@@ -68,6 +68,8 @@ pub fn Batch.step(edit self) {
 
 // Plays every game to its end.
 pub fn Batch.finish(edit self) {
+  claim @is_over()
+
   while not @is_over() { @step() }
 }
 
@@ -92,19 +94,16 @@ pub fn Batch.play_everywhere(edit self, cell: Cell) fails MoveError {
 
 // Adds up the games that have ended in the first lanes.
 pub simd fn Batch.tally(self, lanes: LaneCount = row.lanes) -> Tally {
-  first = row.first_lanes(lanes)
-  ended = without(first, @standings.live)
+  claim if @is_over() { result.games() == lanes }
+
+  ended = without(row.first_lanes(lanes), @standings.live)
   var lengths = List.filled(@game.rules.cells.size + 1, 0)
   for length, edit games in lengths {
     games = row.count(both(ended, numbers.equals(@lengths, length)))
   }
 
-  Tally {
-    first_wins: row.count(both(first, @standings.first_won)),
-    second_wins: row.count(both(first, @standings.second_won)),
-    draws: row.count(both(first, @standings.drawn)),
-    lengths,
-  }
+  (first_wins, second_wins, draws) = @standings.totals(lanes)
+  Tally { first_wins, second_wins, draws, lengths }
 }
 
 // Returns the cell that one game played in the last step, or none if it passed or was over.

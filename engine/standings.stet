@@ -1,6 +1,6 @@
 // Which of a batch's games are still going, and how the others ended.
 import ../game/rules { Outcome }
-import ../sliced/row { Lane, Row, Word, both, either, without }
+import ../sliced/row { Lane, LaneCount, Row, Word, both, either, without }
 
 pub type Standings {
   pub readonly live: Row,
@@ -44,6 +44,40 @@ pub fn Standings.outcome(self, lane: Lane) -> Outcome? {
   if row.has(@first_won, lane) { return :won_by(:first) }
   if row.has(@second_won, lane) { return :won_by(:second) }
   if row.has(@drawn, lane) { :draw } else { none }
+}
+
+// Returns the first player's wins, the second's and the draws in the first lanes.
+pub inline fn Standings.totals(self, lanes: LaneCount) -> (Int, Int, Int) {
+  claim if row.is_empty(@live) { result.0 + result.1 + result.2 == lanes }
+
+  counted = row.first_lanes(lanes)
+  var first_wins = 0, second_wins = 0, draws = 0
+  for k in 0..row.words {
+    invariant if row.is_empty(@live) { first_wins + second_wins + draws == min(lanes, 64 * k) }
+
+    proof parts_add_up(counted[k], @live[k], @first_won[k], @second_won[k], @drawn[k])
+    first_wins += (counted[k] & @first_won[k]).count_ones()
+    second_wins += (counted[k] & @second_won[k]).count_ones()
+    draws += (counted[k] & @drawn[k]).count_ones()
+  }
+
+  (first_wins, second_wins, draws)
+}
+
+proof fn parts_add_up(mask: u64, live: u64, a: u64, b: u64, c: u64) {
+  require is_partition(live, a, b, c)
+  claim if live == 0 {
+    (mask & a).count_ones() + (mask & b).count_ones() + (mask & c).count_ones() == mask.count_ones()
+  }
+
+  disjoint_counts_add(mask & a, mask & b)
+  disjoint_counts_add((mask & a) | (mask & b), mask & c)
+  prove if live == 0 { (mask & a) | (mask & b) | (mask & c) == mask } by bits
+}
+
+proof fn disjoint_counts_add(a: u64, b: u64) {
+  require a & b == 0
+  claim a.count_ones() + b.count_ones() == (a | b).count_ones() by bits
 }
 
 spec fn Standings.ended_in(self, outcome: Outcome, k: Word) -> u64 {

@@ -27,16 +27,23 @@ pub inline fn either(a: Row, b: Row) -> Row { build(k => a[k] | b[k]) }
 
 pub inline fn without(a: Row, b: Row) -> Row { build(k => a[k] & ~b[k]) }
 
-pub fn first_lanes(count: LaneCount) -> Row {
-  build(k => {
-    left = count - 64 * k
-    if left >= 64 { u64.max_value() } else if left > 0 { (u64(1) << left) - 1 } else { 0 }
-  })
+pub fn first_lanes(size: LaneCount) -> Row {
+  claim every k in 0..words { result[k].count_ones() == (size - 64 * k).clamp(0, 64) }
+
+  build(k => low_bits(size - 64 * k))
+}
+
+inline fn low_bits(size: Int) -> u64 {
+  claim result.count_ones() == size.clamp(0, 64) by bits
+
+  if size >= 64 { u64.max_value() } else if size > 0 { (u64(1) << size) - 1 } else { 0 }
 }
 
 pub inline fn has(row: Row, lane: Lane) -> Bool { (row[lane / 64] >> (lane % 64)) & 1 == 1 }
 
 pub inline fn is_empty(row: Row) -> Bool {
+  claim result == every k in 0..words { row[k] == 0 }
+
   var seen: u64 = 0
   for k in 0..words { seen |= row[k] }
   seen == 0

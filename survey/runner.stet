@@ -23,16 +23,23 @@ pub data Playout { moves: List<Cell>, stones: Stones, outcome: Outcome }
 const jobs_per_opening = 64
 
 // Settles which games a plan plays, so that they don't depend on the order that they're run in.
-type Schedule { start: Batch, seed: Int, openings: List<Cell>, shares: List<Int> }
+type Schedule { start: Batch, seed: Int, openings: List<Cell>, shares: List<Size> }
 
 pub fn survey(game: Game, plan: Plan) -> Report fails MoveError {
+  claim if succeeds { result.overall.games() == plan.games }
+
   schedule = Schedule(game, plan)
   openings = parallel.filled_by(schedule.openings.size, i => {
     Opening { cell: schedule.openings[i], tally: schedule.run_opening(i) }
   })
 
   var overall = Tally {}
-  for opening in openings { overall.add(opening.tally) }
+  for i, opening in openings {
+    invariant overall.games() == schedule.shares[..i].sum()
+
+    overall.add(opening.tally)
+  }
+
   Report { overall, openings }
 }
 
@@ -56,6 +63,10 @@ pub fn extract(game: Game, plan: Plan, number: Size) -> Playout fails MoveError 
 }
 
 fn Schedule.new(game: Game, plan: Plan) -> Schedule fails MoveError {
+  claim if succeeds {
+    result.shares.sum() == plan.games and result.shares.size == result.openings.size
+  }
+
   var start = Batch(game, plan.seed)
   for cell in plan.after { start.play_everywhere(cell) }
   openings = start.common_moves()
@@ -65,13 +76,15 @@ fn Schedule.new(game: Game, plan: Plan) -> Schedule fails MoveError {
 }
 
 // The odd games go to a run of openings that starts at a random one, so that none is favored.
-fn share_out(games: Size, openings: Size, seed: Int) -> List<Int> {
+fn share_out(games: Size, openings: Size, seed: Int) -> List<Size> {
   require openings > 0
+  claim result.size == openings and result.sum() == games
+  claim every share in result { games / openings <= share <= games / openings + 1 }
 
   var rng = random.stream(seed, 0)
   first = rng.below(openings)
-  shares = List.filled(games % openings, games / openings + 1)
-    + List.filled(openings - games % openings, games / openings)
+  shares = List<Size>.filled(games % openings, games.ceil_div(openings))
+    + List<Size>.filled(openings - games % openings, games / openings)
   shares[first..] + shares[..first]
 }
 
@@ -87,6 +100,8 @@ fn Schedule.locate(self, number: Size) -> (Size, Size) {
 }
 
 fn Schedule.run_opening(self, opening: Size) -> Tally {
+  claim result.games() == @shares[opening]
+
   games = @shares[opening]
   job_size = lanes * (games / (lanes * jobs_per_opening) + 1)
   tallies = parallel.filled_by(games.ceil_div(job_size), job => {
@@ -94,13 +109,19 @@ fn Schedule.run_opening(self, opening: Size) -> Tally {
   })
 
   var total = Tally {}
-  for of_job in tallies { total.add(of_job) }
+  for job, of_job in tallies {
+    invariant total.games() == min(job * job_size, games)
+
+    total.add(of_job)
+  }
+
   total
 }
 
 // Plays a range of an opening's games. The last batch is played whole, but only counted in part.
 fn Schedule.run_games(self, opening: Size, from: Size, to: Size) -> Tally {
   require from % lanes == 0, from <= to
+  claim result.games() == to - from
 
   var total = Tally {}, next = from
   while next < to {

@@ -11,6 +11,8 @@ pub data Tally {
 pub fn Tally.games(self) -> Int { @first_wins + @second_wins + @draws }
 
 pub fn Tally.add(edit self, other: Tally) {
+  claim @games() == (old self).games() + other.games()
+
   @first_wins += other.first_wins
   @second_wins += other.second_wins
   @draws += other.draws
