@@ -60,6 +60,13 @@ pub fn Batch.is_over(self) -> Bool { row.is_empty(@standings.live) }
 
 // Makes a random move in every game that has one.
 pub fn Batch.step(edit self) {
+  // A finished game keeps its result.
+  claim every lane: Lane {
+    if (old self).outcome(lane) is not none { @outcome(lane) == (old self).outcome(lane) }
+  } by {
+    standings.outcome_stays(old @standings, @standings, lane)
+  }
+
   (legal, chosen) = (@game.layout.start(:legal), @game.layout.start(:chosen))
   end = @game.layout.end(:chosen)
   @chooser.choose(edit @dice, @registers[legal..chosen], @moving, edit @registers[chosen..end])
@@ -135,6 +142,8 @@ fn Batch.is_common_move(self, position: Size) -> Bool {
 }
 
 simd fn Batch.make_move(edit self) {
+  claim @standings.keeps(old @standings)
+
   program.run(@game.turn(@mover).make_move, edit @registers)
   numbers.increment(edit @lengths, @moving)
   @standings.end(@registers[has_pattern], :won_by(@mover))
@@ -144,6 +153,8 @@ simd fn Batch.make_move(edit self) {
 
 // A turn in which every game would pass is skipped, so each step moves in at least one.
 fn Batch.begin_turn(edit self) {
+  claim @standings.keeps(old @standings)
+
   @find_moves()
   if row.is_empty(@moving) and not @is_over() {
     @mover = @mover.other()
@@ -152,6 +163,8 @@ fn Batch.begin_turn(edit self) {
 }
 
 simd fn Batch.find_moves(edit self) {
+  claim @standings.keeps(old @standings)
+
   program.run(@game.turn(@mover).find_legal, edit @registers)
   has_move = @chooser.count(@registers[@game.layout.start(:legal)..@game.layout.end(:legal)])
   stuck = without(@standings.live, has_move)
@@ -166,6 +179,8 @@ simd fn Batch.find_moves(edit self) {
 }
 
 simd fn Batch.end_stuck(edit self, lanes: Row, stuck_player: Player) {
+  claim @standings.keeps(old @standings)
+
   if row.is_empty(lanes) { return }
   match @game.rules.when_stuck {
     :draw => @standings.end(lanes, :draw)

@@ -24,12 +24,7 @@ pub inline fn Standings.end(edit self, lanes: Row, outcome: Outcome) {
     @ended_in(outcome, k) == (old self).ended_in(outcome, k) | ((old @live)[k] & lanes[k])
   }
 
-  // No result is ever taken back.
-  claim every k in 0..row.words {
-    every earlier: Outcome {
-      (old self).ended_in(earlier, k) & ~@ended_in(earlier, k) == 0
-    }
-  }
+  claim @keeps(old self)
 
   ending = both(@live, lanes)
   @live = without(@live, lanes)
@@ -78,6 +73,20 @@ proof fn parts_add_up(mask: u64, live: u64, a: u64, b: u64, c: u64) {
 proof fn disjoint_counts_add(a: u64, b: u64) {
   require a & b == 0
   claim a.count_ones() + b.count_ones() == (a | b).count_ones() by bits
+}
+
+// Says that no result of the earlier standings has been taken back.
+pub spec fn Standings.keeps(self, earlier: Standings) -> Bool {
+  every k in 0..row.words {
+    earlier.first_won[k] & ~@first_won[k] == 0
+      and earlier.second_won[k] & ~@second_won[k] == 0
+      and earlier.drawn[k] & ~@drawn[k] == 0
+  }
+}
+
+pub proof fn outcome_stays(earlier: Standings, later: Standings, lane: Lane) {
+  require later.keeps(earlier)
+  claim if earlier.outcome(lane) is not none { later.outcome(lane) == earlier.outcome(lane) }
 }
 
 spec fn Standings.ended_in(self, outcome: Outcome, k: Word) -> u64 {
