@@ -1,7 +1,7 @@
 import ../game/classics
 import ../game/invented
 import ../game/referee
-import ../game/rules { Rules }
+import ../game/rules { Block, Pattern, Rules }
 import ./compiler { compile }
 
 // Has the referee follow some of a batch's games, and compares them after every step.
@@ -58,6 +58,22 @@ test "the referee agrees on gravity, blocks, flips and passes" {
 
 test "the referee agrees on invented games" (seed: u64) {
   follow(invented.any_rules(seed), some_lanes)
+}
+
+test "a formula that both blocks and wins is worked out again after the move" {
+  patterns = ["a", "b"].map(cell => Pattern { cells: [cell] })
+  blocks = ["a", "b"].map(neighbor => Block { cell: "c", neighbor, holds: :own_stone })
+  follow(Rules { cells: ["a", "b", "c"], patterns, blocks }, some_lanes)
+}
+
+test "a move that's only legal in some games can't be played everywhere" {
+  game = compile(classics.tic_tac_toe())
+  var batch = Batch(game, 1)
+  batch.step()
+  before = batch.record()
+  expect batch.common_moves().is_empty()
+  expect batch.play_everywhere("b2") fails :illegal("b2")
+  expect batch.record() == before
 }
 
 // Everything that's kept about the games: their boards, lengths and results.

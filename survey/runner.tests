@@ -49,6 +49,19 @@ test "the seed settles the report" {
   expect survey(game, plan) != survey(game, Plan { ..plan, seed: -4 })
 }
 
+test "no two batches make the same run of choices" {
+  game = compile(Rules { cells: classics.small_reversi().cells })
+  plan = Plan { games: 48 * lanes }
+  var runs = Set<List<Int>>()
+  for number in 0..plan.games by lanes {
+    // A move's rank is how many of the cells that were still free come before it on the board.
+    places = extract(game, plan, number).moves[1..].filter_map(cell => game.rules.cells.find(cell))
+    runs.add(List.filled_by(places.size, i => places[i..].count(later => later < places[i])))
+  }
+
+  expect runs.size == 48
+}
+
 test "the moves before the opening have to be legal, and leave one to make" {
   game = compile(classics.tic_tac_toe())
   won: List<Cell> = ["a1", "a2", "b1", "b2", "c1"]

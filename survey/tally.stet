@@ -4,7 +4,8 @@ pub data Tally {
   first_wins: Int = 0,
   second_wins: Int = 0,
   draws: Int = 0,
-  // `lengths[n]` games lasted n moves. Passes and starting stones aren't moves.
+  // `lengths[n]` games lasted n moves. Passes and starting stones aren't moves. The list may be
+  // empty if there were no games.
   lengths: List<Int> = [],
 }
 
