@@ -11,3 +11,14 @@
 3. Random choice favors no legal cell, and never picks any other.
 4. Wins, losses and draws add up to the games that I asked for.
 5. The same rules and seed give me the same report, on any number of cores.
+
+## Other rules
+- Every legal opening gets an equal share of the games. The odd ones go to openings that the seed picks, with none favored.
+- An opening that got no games shows dashes in the table, and isn't ranked. Equally balanced openings keep the board's order.
+- The first player is always the one who starts the game, even where `after` or a pass gives the opening to the second.
+- A game's length counts the stones played, including `after`, but not passes or starting stones.
+- A pass is never a choice, so lists of moves leave it out. If neither player can move, the stuck one is the one whose turn it is.
+- A move's flips are all judged on the board before it, so there are no chain reactions. Flipped stones can complete a pattern, and a pattern wins before anyone is found to be stuck.
+- A block lasts only while its condition holds, so a flip can lift it. It stops moves, and not flips.
+- Rules are refused if they have no cells, two cells of one name, an unknown cell, an empty pattern, a flip with no run or a repeated cell, or a start that's already won.
+- A survey of a game that's already over fails with `game_over`.

@@ -1,3 +1,110 @@
 # sixtyfour
 
-A Stet package that compiles the rules of a placement game into bitwise operations, and plays 64 games in each word to measure how fair its board and openings are.
+Is the first move too strong on this board? Describe a two-player placement game, and this Stet package compiles its rules into straight lists of bitwise operations and plays millions of random games. It reports the results by opening move, with game lengths and the most balanced starts. These are the odds of *random* play: they show a board's bias, and not who wins with best play.
+
+## Start here
+
+Add the package with `stet add PATH/TO/THIS/FOLDER games/sixtyfour`, and write:
+
+```stet
+import games/sixtyfour { Grid, Plan, Rules }
+
+fn main() {
+  board = Grid(7, 6)
+  rules = Rules {
+    cells: board.cells(),
+    patterns: board.lines(4, :with_diagonals),
+    blocks: board.gravity(),
+  }
+
+  game = sixtyfour.compile(rules)
+  plan = Plan { games: 7_000_000, seed: 1 }
+  report = sixtyfour.survey(game, plan)
+  Console.print(report.table_text())
+
+  fairest = report.most_balanced(2).map(opening => opening.cell)
+  Console.print("Most balanced: {fairest.join(", ")}")
+
+  // Pull out one of those games, and have the plain referee check it.
+  playout = sixtyfour.extract(game, plan, 1_234_567)
+  position = sixtyfour.replay(rules, playout.moves)
+  Console.print("One game: {playout.moves.join(" ")}")
+  Console.print("The referee agrees: {position.outcome == playout.outcome}")
+}
+```
+
+```text
+opening      games   first  second  drawn    edge  margin  moves
+a1       1,000,000  51.06%  48.68%  0.26%   2.38%   0.20%  21.65
+b1       1,000,000  54.22%  45.52%  0.26%   8.69%   0.20%  21.39
+c1       1,000,000  57.23%  42.51%  0.26%  14.73%   0.19%  21.16
+d1       1,000,000  63.99%  35.76%  0.25%  28.23%   0.19%  20.78
+e1       1,000,000  57.35%  42.40%  0.25%  14.95%   0.19%  21.15
+f1       1,000,000  54.11%  45.63%  0.25%   8.48%   0.20%  21.40
+g1       1,000,000  51.02%  48.72%  0.26%   2.30%   0.20%  21.64
+all      7,000,000  55.57%  44.18%  0.26%  11.39%   0.07%  21.31
+
+Most balanced: g1, a1
+One game: b1 g1 f1 b2 b3 b4 b5 e1 b6 d1 a1 e2 c1 g2 a2 f2 g3 a3 g4 c2 e3 f3 a4 g5 a5 a6 e4 e5 e6 f4 c3 c4 f5 g6 c5 d2
+The referee agrees: true
+```
+
+`edge` is the first player's share of wins less the second's, `margin` is its 95% margin of error, and `moves` is the mean length. Openings whose edges are about a margin apart, as a1 and g1 are, can't be told apart. Each line is a `Tally`, in `report.openings` or `report.overall`, and its `lengths` counts the games of each length.
+
+That program is the demo: `stet build demo/main.stet -o tmp/demo && tmp/demo`.
+
+## Describing a game
+
+A cell is a name, so a board can have any shape. `Grid(columns, rows)` names its cells as in chess and writes the usual rules for you, with `:orthogonal`, `:hexagonal` or `:with_diagonals` neighbors. `Grid.drawn(["...", ". .", "..."])` makes a board with holes.
+
+| Field of `Rules` | What it says | From a `Grid` |
+|-|-|-|
+| `cells` | Where stones can go | `cells()` |
+| `patterns` | Sets of cells that win, for either player or `only_for` one | `lines(length, adjacency)` |
+| `flips` | A move `at` a cell turns over a `run` of opposing stones, perhaps only if the mover holds an `anchor` | `neighbor_flips(adjacency)`, `sandwich_flips(adjacency)` |
+| `blocks` | A `cell` is closed while its `neighbor` holds an `:own_stone`, an `:opposing_stone`, `:any_stone` or `:no_stone` | `neighbor_blocks(holds, adjacency)`, `gravity()` |
+| `start` | Stones that are already on the board | |
+| `must_flip` | A move has to flip something | |
+| `passes` | A player with no move passes, if the opponent has one | |
+| `when_stuck` | Otherwise the game ends: it's a `:draw`, that player `:loses` or `:wins`, or `:most_stones` wins | |
+
+bench/main.stet describes Reversi, Obstruction and Gomoku this way. You can also:
+- compare the replies to a line of play, with `Plan { games: 1_000_000, after: ["d1"] }`
+- read the compiled operations, with `game.listing(:first)`
+- run games yourself, with `sixtyfour.Batch(game, seed)` and its `step()`, `last_move(lane)`, `stones(lane)` and `outcome(lane)`.
+
+## How it works
+
+Each word holds one cell from 64 games, and a batch runs 16 words side by side to fill the processor's vectors. On each turn, one list of operations finds the legal cells. Bit-sliced adders count them, each game draws a rank below its count by rejection, and masks pick the cell of that rank. A second list places and flips stones and looks for patterns. Finished games are masked out of the choice.
+
+game/ has the rules and the plain referee, sliced/ the bit-sliced arithmetic, choice and operations, engine/ the compiler and batches, and survey/ the work across cores and the reports.
+
+Millions of games a second, from bench/main.stet on an AMD EPYC with AVX-512:
+
+| Game | One core | Four cores |
+|-|-:|-:|
+| Tic-tac-toe | 610 | 2,400 |
+| Connect Four | 36 | 140 |
+| Obstruction 8x8 | 42 | 160 |
+| Reversi 8x8 | 4.5 | 17 |
+| Gomoku 15x15 | 1.7 | 6.3 |
+
+With only AVX2, expect about two thirds of that. Every turn visits the whole board, so a game's time grows with the square of its cells. An opening that gets any games costs at least a whole batch of 1,024.
+
+## What's proved
+
+For every call that returns:
+- A survey's overall wins, losses and draws add up to the games requested.
+- A step of a batch never changes the result of a finished game.
+- The referee's `play` refuses a move after the end, off the board or on a stone, and a refusal changes nothing.
+
+## What's only tested
+
+- Extracted games replay legally, to the same board and result, and are the ones that the report counted. The referee also checks the engine's legal cells and board at each step, on well-known games and on randomly invented rules.
+- A finished game's stones and length never change.
+- Random choice favors no legal cell. Each rank picks its own cell in every subset of ten cells, draws pass chi-squared tests, and surveys match the exact odds of small games.
+- Each opening's lengths add up to its games, and the ranking, edges and margins are right.
+- A seed gives the same report on any number of cores.
+- Every survey ends.
+
+`compile` and `replay` fail on rules that name an unknown cell or are otherwise malformed. Indexes and sums are checked at run time, and `extract` panics on a number outside its plan.
