@@ -1,34 +1,7 @@
-// Times surveys of several kinds of game. It also shows how to describe each of them.
+// Times surveys of several kinds of game.
 import sixtyfour { Grid, Plan, Rules }
 import unicode
-
-fn in_a_row(board: Grid, length: Int) -> Rules {
-  Rules { cells: board.cells(), patterns: board.lines(length, :with_diagonals) }
-}
-
-fn connect_four() -> Rules {
-  board = Grid(7, 6)
-  Rules { ..in_a_row(board, 4), blocks: board.gravity() }
-}
-
-// Nobody may play beside a stone, and whoever can't move loses.
-fn obstruction() -> Rules {
-  board = Grid(8, 8)
-  blocks = board.neighbor_blocks(:any_stone, :with_diagonals)
-  Rules { cells: board.cells(), blocks, when_stuck: :loses }
-}
-
-fn reversi() -> Rules {
-  board = Grid(8, 8)
-  Rules {
-    cells: board.cells(),
-    flips: board.sandwich_flips(:with_diagonals),
-    start: Map.of_pairs([("d5", :first), ("e4", :first), ("d4", :second), ("e5", :second)]),
-    must_flip: true,
-    passes: true,
-    when_stuck: :most_stones,
-  }
-}
+import ./games { connect_four, in_a_row, obstruction, reversi }
 
 fn time(name: Str, rules: Rules, games: Size) -> List<Text> {
   start = Clock.monotonic()
