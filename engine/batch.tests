@@ -1,8 +1,10 @@
 import ../game/classics
+import ../game/grid { Grid }
 import ../game/invented
 import ../game/referee
 import ../game/rules { Block, Pattern, Rules }
 import ./compiler { compile }
+import ./plain { PlainBatch }
 
 // Has the referee follow some of a batch's games, and compares them after every step.
 fn follow(game_rules: Rules, lanes: [Int]) {
@@ -58,6 +60,45 @@ test "the referee agrees on gravity, blocks, flips and passes" {
 
 test "the referee agrees on invented games" (seed: u64) {
   follow(invented.any_rules(seed), some_lanes)
+}
+
+fn match_plain_batch(game_rules: Rules, seed: Int) {
+  game = compile(game_rules)
+  var batch = Batch(game, seed), expected = PlainBatch(game_rules, seed)
+  while not row.is_empty(expected.live) {
+    batch.step()
+    expected.step()
+    expect batch.standings.live == expected.live
+    for lane in some_lanes {
+      chosen = expected.chosen.filter((_, lanes) => row.has(lanes, lane))
+      expect batch.last_move(lane) == chosen.keys().first()
+    }
+  }
+
+  for lane in 0..row.lanes { expect batch.outcome(lane) == expected.outcome(lane) }
+  for lane in some_lanes {
+    stones = batch.stones(lane)
+    expect stones.size == expected.stones.count((_, lanes) => row.has(lanes, lane))
+    expect stones.all((cell, owner) => row.has(expected.held(owner, cell), lane))
+  }
+}
+
+test "a seed plays the same well-known games as the plain batch" {
+  match_plain_batch(each(classics.connect_four(), classics.snort(), classics.small_reversi()), 1)
+}
+
+test "and the same games on a large board" {
+  board = each(Grid(15, 15), Grid(33, 4))
+  patterns = board.lines(5, :with_diagonals)
+  match_plain_batch(Rules { cells: board.cells(), patterns, blocks: each([], board.gravity()) }, 2)
+}
+
+test "and the same invented games" (rules_seed: u64, seed: Int) {
+  match_plain_batch(invented.any_rules(rules_seed), seed)
+}
+
+test "and the same games on invented grids" (rules_seed: u64, seed: Int) {
+  match_plain_batch(invented.any_grid_rules(rules_seed), seed)
 }
 
 test "a formula that both blocks and wins is worked out again after the move" {

@@ -1,5 +1,6 @@
 // Makes up games that no designer would, with every kind of rule mixed together.
 import random { Rng }
+import ./grid { Adjacency, Grid }
 import ./rules { Block, Cell, Content, Flip, Pattern, Player, Rules, WhenStuck }
 
 pub fn any_rules(seed: u64) -> Rules {
@@ -35,6 +36,65 @@ pub fn any_rules(seed: u64) -> Rules {
   game
 }
 
+// Makes up a game on a grid. Many have a flaw, such as a hole or a missing rule, so that they only
+// look regular.
+pub fn any_grid_rules(seed: u64) -> Rules {
+  var rng = random.new(seed)
+  board = any_grid(edit rng)
+  adjacency = one_of(edit rng, Adjacency.all)
+  var game = Rules {
+    cells: board.cells(),
+    passes: rng.chance(0.5),
+    when_stuck: one_of(edit rng, WhenStuck.all),
+  }
+
+  for _ in 0..rng.below(3) { game.patterns += board.lines(rng.between(2, 7), adjacency) }
+  if rng.chance(0.3) { game.blocks += board.gravity() }
+  while rng.chance(0.3) {
+    game.blocks += board.neighbor_blocks(one_of(edit rng, Content.all), adjacency)
+  }
+
+  if rng.chance(0.2) { game.flips += board.neighbor_flips(adjacency) }
+  if rng.chance(0.3) { game.flips += board.sandwich_flips(adjacency) }
+  game.must_flip = not game.flips.is_empty() and rng.chance(0.4)
+  if game.must_flip or rng.chance(0.3) {
+    for cell in rng.sample(game.cells, rng.below(game.cells.size / 2 + 2)) {
+      game.start[cell] = one_of(edit rng, Player.all)
+    }
+  }
+
+  if rng.chance(0.4) { add_flaws(edit rng, edit game) }
+  game.patterns.retain(pattern => pattern.cells.any(cell => not game.start.has(cell)))
+  game
+}
+
+fn any_grid(edit rng: Rng) -> Grid {
+  (long, short) = (rng.between(2, 11), rng.between(1, 4))
+  (columns, rows) = if rng.chance(0.5) { (long, short) } else { (short, long) }
+  var drawing = List.filled(rows, ".".repeat(columns))
+  if rng.chance(0.2) { drawing[rng.below(rows)].insert(rng.below(columns), " ") }
+  Grid.drawn(drawing.map(line => line[..]))
+}
+
+fn add_flaws(edit rng: Rng, edit game: Rules) {
+  disturb(edit rng, edit game.patterns)
+  disturb(edit rng, edit game.flips)
+  disturb(edit rng, edit game.blocks)
+  if rng.chance(0.2) { rng.shuffle(edit game.cells) }
+  if rng.chance(0.2) { game.cells.reverse() }
+  if not game.patterns.is_empty() and rng.chance(0.3) {
+    game.patterns[rng.below(game.patterns.size)].only_for = one_of(edit rng, Player.all)
+  }
+}
+
+// May lose a rule, repeat one or change their order.
+fn disturb<T: Copy>(edit rng: Rng, edit items: List<T>) {
+  if items.size < 2 { return }
+  if rng.chance(0.5) { _ = items.remove(rng.below(items.size)) }
+  if rng.chance(0.5) { items.push(one_of(edit rng, items)) }
+  if rng.chance(0.3) { rng.shuffle(edit items) }
+}
+
 fn any_flip(edit rng: Rng, cells: [Cell]) -> Flip {
   var named = rng.sample(cells, rng.between(2, 5))
   anchor = if named.size > 2 and rng.chance(0.6) { named.pop() } else { none }
@@ -43,4 +103,7 @@ fn any_flip(edit rng: Rng, cells: [Cell]) -> Flip {
 
 fn one_of<T: Copy>(edit rng: Rng, items: [T]) -> T { items[rng.below(items.size)] }
 
-test "invented rules are valid" (seed: u64) { any_rules(seed).validate() }
+test "invented rules are valid" (seed: u64) {
+  any_rules(seed).validate()
+  any_grid_rules(seed).validate()
+}

@@ -1,0 +1,203 @@
+// A batch that's played straight from the rules, a cell at a time, with nothing compiled. It
+// settles which games a seed plays, so the fast engine has to match it move for move. They share no
+// code for playing or for drawing.
+import random
+import ../game/rules { Cell, Flip, Outcome, Player, Rules }
+import ../sliced/row { Lane, Row, both, either, without }
+
+// A number in each lane, as binary digits from the lowest. Sums wrap around.
+type Number = List<Row>
+
+pub data PlainBatch {
+  rules: Rules,
+  // The state of a xoshiro256++ generator for each word of a row.
+  generators: List<List<u64>>,
+  stones: Map<(Player, Cell), Row> = Map(),
+  chosen: Map<Cell, Row> = Map(),
+  mover: Player = :first,
+  live: Row = row.ones,
+  moving: Row = row.zeros,
+  passing: Row = row.zeros,
+  endings: List<(Row, Outcome)> = [],
+  legal: List<Row> = [],
+  rank: Number,
+}
+
+pub fn PlainBatch.new(rules: Rules, seed: Int) -> PlainBatch {
+  var source = random.stream(seed, 0), generators = List.filled(row.words, List<u64>())
+  for _ in 0..4 {
+    for edit state in generators { state.push(source.next()) }
+  }
+
+  var batch = PlainBatch { rules, generators, rank: count(rules.cells.map(_ => row.zeros)) }
+  for cell, owner in rules.start { batch.stones[(owner, cell)] = row.ones }
+  batch.begin_turn()
+  batch
+}
+
+pub fn PlainBatch.step(edit self) {
+  @draw()
+  var searching = @moving
+  for i, cell in @rules.cells {
+    ran_out = decrement(edit @rank, @legal[i])
+    @chosen[cell] = both(searching, ran_out)
+    searching = without(searching, ran_out)
+  }
+
+  var gains = @chosen.map((cell, lanes) => (cell, lanes))
+  for flip in @rules.flips {
+    lanes = both(@can_flip(flip), @chosen.get(flip.at) else row.zeros)
+    for cell in flip.run { gains.push((cell, lanes)) }
+  }
+
+  for (cell, lanes) in gains {
+    @stones[(@mover, cell)] = either(@held(@mover, cell), lanes)
+    @stones[(@mover.other(), cell)] = without(@held(@mover.other(), cell), lanes)
+  }
+
+  var won = row.zeros
+  for pattern in @rules.patterns {
+    if pattern.only_for != @mover.other() { won = either(won, @all_held(@mover, pattern.cells)) }
+  }
+
+  @end(won, :won_by(@mover))
+  @mover = @mover.other()
+  @begin_turn()
+}
+
+pub fn PlainBatch.held(self, player: Player, cell: Cell) -> Row {
+  @stones.get((player, cell)) else row.zeros
+}
+
+pub fn PlainBatch.outcome(self, lane: Lane) -> Outcome? {
+  (try @endings.first_where(((lanes, _)) => row.has(lanes, lane))).1
+}
+
+fn PlainBatch.all_held(self, player: Player, cells: [Cell]) -> Row {
+  var lanes = row.ones
+  for cell in cells { lanes = both(lanes, @held(player, cell)) }
+  lanes
+}
+
+fn PlainBatch.can_flip(self, flip: Flip) -> Row {
+  is_anchored = flip.anchor.map(anchor => @held(@mover, anchor)) else row.ones
+  both(is_anchored, @all_held(@mover.other(), flip.run))
+}
+
+fn PlainBatch.can_play(self, cell: Cell) -> Row {
+  var lanes = if @rules.must_flip { row.zeros } else { row.ones }
+  for flip in @rules.flips {
+    if @rules.must_flip and flip.at == cell { lanes = either(lanes, @can_flip(flip)) }
+  }
+
+  for block in @rules.blocks {
+    if block.cell != cell { continue }
+    (own, opposing) = (@held(@mover, block.neighbor), @held(@mover.other(), block.neighbor))
+    lanes = match block.holds {
+      :own_stone => without(lanes, own)
+      :opposing_stone => without(lanes, opposing)
+      :any_stone => without(lanes, either(own, opposing))
+      :no_stone => both(lanes, either(own, opposing))
+    }
+  }
+
+  without(lanes, either(@held(:first, cell), @held(:second, cell)))
+}
+
+fn PlainBatch.end(edit self, lanes: Row, outcome: Outcome) {
+  if not row.is_empty(both(@live, lanes)) { @endings.push((both(@live, lanes), outcome)) }
+  @live = without(@live, lanes)
+}
+
+fn PlainBatch.begin_turn(edit self) {
+  @find_moves()
+  if row.is_empty(@moving) and not row.is_empty(@live) {
+    @mover = @mover.other()
+    @find_moves()
+  }
+}
+
+fn PlainBatch.find_moves(edit self) {
+  @legal = @rules.cells.map(cell => @can_play(cell))
+  var stuck = @live, stuck_player = @mover
+  for lanes in @legal { stuck = without(stuck, lanes) }
+  @moving = without(@live, stuck)
+  if @rules.passes {
+    (stuck, @passing) = (both(stuck, @passing), without(stuck, @passing))
+    stuck_player = @mover.other()
+  }
+
+  match @rules.when_stuck {
+    :draw => {}
+    :loses => @end(stuck, :won_by(stuck_player.other()))
+    :wins => @end(stuck, :won_by(stuck_player))
+    :most_stones => {
+      totals = Player.all.map(player => count(@rules.cells.map(cell => @held(player, cell))))
+      @end(both(stuck, is_above(totals[0], totals[1])), :won_by(:first))
+      @end(both(stuck, is_above(totals[1], totals[0])), :won_by(:second))
+    }
+  }
+
+  @end(stuck, :draw)
+}
+
+fn PlainBatch.draw(edit self) {
+  var highest = count(@legal)
+  _ = decrement(edit highest, row.ones)
+  width = 1 + (highest.find_last_where(digit => not row.is_empty(both(digit, @moving))) else -1)
+  @rank[width..].fill(row.zeros)
+
+  var waiting = @moving
+  while not row.is_empty(waiting) {
+    var in_use = row.zeros
+    for i in reverse 0..width {
+      in_use = either(in_use, highest[i])
+      bits = row.build(k => next_word(edit @generators[k]))
+      @rank[i] = either(both(both(bits, in_use), waiting), without(@rank[i], waiting))
+    }
+
+    waiting = is_above(@rank[..width], highest[..width])
+  }
+}
+
+fn next_word(edit state: [u64]) -> u64 {
+  (word, shifted) = ((state[0] +% state[3]).rotate_left(23) +% state[0], state[1] <<% 17)
+  state[2] ^= state[0]
+  state[3] ^= state[1]
+  state[1] ^= state[2]
+  state[0] ^= state[3]
+  state[2] ^= shifted
+  state[3] = state[3].rotate_left(45)
+  word
+}
+
+fn count(rows: [Row]) -> Number {
+  var total = List.filled(u64(rows.size).bit_width(), row.zeros)
+  for lanes in rows {
+    var carry = lanes
+    for edit digit in total {
+      (digit, carry) = (row.build(k => digit[k] ^ carry[k]), both(digit, carry))
+    }
+  }
+
+  total
+}
+
+// Takes one away in these lanes, and returns those that were at zero.
+fn decrement(edit number: Number, lanes: Row) -> Row {
+  var borrow = lanes
+  for edit digit in number {
+    (digit, borrow) = (row.build(k => digit[k] ^ borrow[k]), without(borrow, digit))
+  }
+
+  borrow
+}
+
+fn is_above(a: [Row], b: [Row]) -> Row {
+  var above = row.zeros
+  for i in 0..a.size {
+    above = without(either(above, without(a[i], b[i])), without(b[i], a[i]))
+  }
+
+  above
+}
