@@ -39,10 +39,11 @@ pub fn Grid.lines(self, length: Int, adjacency: Adjacency) -> List<Pattern> {
   require length >= 1
 
   var patterns = List<Pattern>()
-  for point, cell in @names {
-    for step in axes(adjacency) {
-      line = [cell] + @ray(point, step)
-      if line.size >= length { patterns.push(Pattern { cells: line[..length] }) }
+  steps = axes(adjacency)
+  for point, _ in @names {
+    for step in steps {
+      cells = @line(point, step, length)
+      if cells.size == length { patterns.push(Pattern { cells }) }
     }
   }
 
@@ -86,19 +87,19 @@ fn Grid.each_ray(self, adjacency: Adjacency, visit: fn(Cell, [Cell])) {
   steps = axes(adjacency).flat_map(step => [step, Point { x: -step.x, y: -step.y }])
   for point, cell in @names {
     for step in steps {
-      ray = @ray(point, step)
+      ray = @line(point.plus(step), step, @names.size)
       if not ray.is_empty() { visit(cell, ray) }
     }
   }
 }
 
-// Returns the cells beyond a point, nearest first, as far as the edge or a hole.
-fn Grid.ray(self, from: Point, step: Point) -> List<Cell> {
+// Returns up to this many cells, starting at a point and stopping at the edge or a hole.
+fn Grid.line(self, from: Point, step: Point, limit: Int) -> List<Cell> {
   var cells = List<Cell>(), point = from
-  for _ in 0..@names.size {
-    point = point.plus(step)
+  for _ in 0..limit {
     cell = @names.get(point) else break
     cells.push(cell)
+    point = point.plus(step)
   }
 
   cells

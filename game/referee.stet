@@ -1,6 +1,9 @@
 // The plain implementation: one game, one cell at a time, straight from the designer's rules. It's
 // what the bit-sliced engine is checked against, so the two must not share code for playing.
-import ./rules { Block, Cell, Flip, Outcome, Player, Rules, Stones }
+part replaying
+
+import ./numbered { NumberedFlip, NumberedPattern, NumberedRules }
+import ./rules { Cell, Content, Flip, Outcome, Player, Rules, Stones, WhenStuck }
 
 pub data Position {
   stones: Stones,
@@ -18,15 +21,6 @@ pub MoveError is Shown {
       :illegal(cell) => "{cell} isn't a legal move"
     }
   }
-}
-
-// Plays these moves from the start. A pass is never a choice, so it isn't written down.
-pub fn replay(rules: Rules, moves: [Cell]) -> Position {
-  rules.validate()
-  var position = Position { stones: rules.start, mover: :first }
-  position.pass_or_end_if_stuck(rules)
-  for cell in moves { position.play(rules, cell) }
-  position
 }
 
 pub fn Position.legal_moves(self, rules: Rules) -> List<Cell> {
@@ -65,7 +59,11 @@ fn Position.pass_or_end_if_stuck(edit self, rules: Rules) {
     return
   }
 
-  @outcome = match rules.when_stuck {
+  @outcome = @outcome_when_stuck(rules.when_stuck)
+}
+
+fn Position.outcome_when_stuck(self, when_stuck: WhenStuck) -> Outcome {
+  match when_stuck {
     :draw => :draw
     :loses => :won_by(@mover.other())
     :wins => :won_by(@mover)
@@ -89,16 +87,17 @@ fn has_move(rules: Rules, stones: Stones, player: Player) -> Bool {
 
 fn can_play(rules: Rules, stones: Stones, player: Player, cell: Cell) -> Bool {
   if stones.has(cell) { return false }
-  if rules.blocks.any(block => block.cell == cell and applies(block, stones, player)) {
+  if rules.blocks.any(
+    block => block.cell == cell and is_met(block.holds, stones.get(block.neighbor), player)
+  ) {
     return false
   }
 
   not rules.must_flip or rules.flips.any(flip => flip.at == cell and can_flip(flip, stones, player))
 }
 
-fn applies(block: Block, stones: Stones, player: Player) -> Bool {
-  owner = stones.get(block.neighbor)
-  match block.holds {
+fn is_met(content: Content, owner: Player?, player: Player) -> Bool {
+  match content {
     :own_stone => owner == player
     :opposing_stone => owner == player.other()
     :any_stone => owner is not none

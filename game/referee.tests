@@ -1,4 +1,6 @@
-import ./rules { Content, Pattern, WhenStuck }
+import random
+import ./invented
+import ./rules { Block, Pattern }
 
 const row = Rules { cells: ["a", "b", "c", "d"] }
 
@@ -66,4 +68,28 @@ test "the rules say what being stuck means" {
   expect outcome_when_full(:most_stones, ["a"]) == :won_by(:first)
   expect outcome_when_full(:most_stones, ["a", "b"]) == :draw
   expect replay(Rules { ..row, must_flip: true }, []).outcome == :draw
+}
+
+test "a replay agrees with playing one move at a time, legal or not" (seed: u64) {
+  game = each(invented.any_rules(seed), invented.any_grid_rules(seed))
+  var position = Position { stones: game.start, mover: :first }
+  position.pass_or_end_if_stuck(game)
+
+  var rng = random.new(seed), moves = List<Cell>()
+  loop {
+    replayed = replay(game, moves)
+    expect replayed == position and replayed.stones.keys() == position.stones.keys()
+
+    legal = position.legal_moves(game)
+    wrong = rng.choice(game.cells.filter(cell => not legal.has(cell)) + ["nowhere"]) else break
+    if position.outcome is none {
+      expect replay(game, moves + [wrong]) fails MoveError.illegal(_)
+    } else {
+      expect replay(game, moves + [wrong]) fails MoveError.game_over
+    }
+
+    cell = rng.choice(legal) else break
+    position.play(game, cell)
+    moves.push(cell)
+  }
 }

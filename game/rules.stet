@@ -1,4 +1,5 @@
 // How a designer describes a game. Two players take turns to put a stone on an empty cell.
+import ./numbered { NumberedRules }
 
 // A cell goes by its name, such as "b2".
 pub type Cell = Text
@@ -67,36 +68,7 @@ pub RulesError is Shown {
 }
 
 // Fails with the first mistake in the description, if it has any.
-pub fn Rules.validate(self) fails RulesError {
-  if @cells.is_empty() { fail :no_cells }
-  var known = Set<Cell>()
-  for cell in @cells {
-    if known.has(cell) { fail :duplicate_cell(cell) }
-    known.add(cell)
-  }
-
-  check_known(known, @start.keys())
-  for block in @blocks { check_known(known, [block.cell, block.neighbor]) }
-
-  for flip in @flips {
-    var named = [flip.at] + flip.run
-    if flip.anchor is some(anchor) { named.push(anchor) }
-    check_known(known, named)
-    if flip.run.is_empty() or Set.of(named).size < named.size { fail :malformed_flip(flip) }
-  }
-
-  for pattern in @patterns {
-    check_known(known, pattern.cells)
-    if pattern.cells.is_empty() { fail :empty_pattern }
-    for player in Player.all {
-      if pattern.is_won_by(player, @start) { fail :won_at_start(player) }
-    }
-  }
-}
-
-fn check_known(known: Set<Cell>, cells: [Cell]) fails RulesError {
-  if cells.first_where(cell => not known.has(cell)) is some(cell) { fail :unknown_cell(cell) }
-}
+pub fn Rules.validate(self) fails RulesError { _ = NumberedRules(self) }
 
 internal fn Pattern.is_won_by(self, player: Player, stones: Stones) -> Bool {
   @only_for != player.other() and @cells.all(cell => stones.get(cell) == player)
