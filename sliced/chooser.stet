@@ -2,6 +2,7 @@
 // cells, draws a rank below that count, and picks the legal cell that has that rank.
 import ./dice { Dice }
 import ./numbers { Small, group_size }
+import ./ranks { Ranks }
 import ./row { Row, both, either, without }
 
 // This is scratch space, which is kept so that a move doesn't allocate.
@@ -10,7 +11,8 @@ pub type Chooser {
   counts: List<Small>,
   // The lanes whose pick is in each group.
   in_group: List<Row>,
-  last_rank: List<Row>,
+  total: List<Row>,
+  ranks: Ranks,
   rank: List<Row>,
 }
 
@@ -21,7 +23,8 @@ pub fn Chooser.new(cells: Size) -> Chooser {
   Chooser {
     counts: List.filled(cells / group_size, [row.zeros; 3]),
     in_group: List.filled(cells / group_size, row.zeros),
-    last_rank: numbers.zero(cells),
+    total: numbers.zero(cells),
+    ranks: Ranks(numbers.zero(cells).size),
     rank: numbers.zero(cells),
   }
 }
@@ -31,11 +34,11 @@ pub simd fn Chooser.count(edit self, legal: [Row]) -> Row {
   require legal.size == @counts.size * group_size
 
   var has_any = row.zeros
-  @last_rank.fill(row.ones)  // This is -1, since ranks start at 0.
+  @total.fill(row.zeros)
   for group in 0..@counts.size {
     count = numbers.count_group(legal.chunk(group, group_size))
     @counts[group] = count
-    numbers.add(edit @last_rank, count)
+    numbers.add(edit @total, count)
     has_any = row.build(k => has_any[k] | count[0][k] | count[1][k] | count[2][k])
   }
 
@@ -45,7 +48,8 @@ pub simd fn Chooser.count(edit self, legal: [Row]) -> Row {
 // Chooses one of the cells that were just counted in each of these lanes, which must all have one,
 // and none in any other lane.
 pub fn Chooser.choose(edit self, edit dice: Dice, legal: [Row], lanes: Row, edit chosen: [Row]) {
-  numbers.draw(edit dice, @last_rank, lanes, edit @rank)
+  @ranks.draw(edit dice, @total, lanes)
+  @rank.copy_from(@ranks.drawn)
   @pick(legal, lanes, edit chosen)
 }
 

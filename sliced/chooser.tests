@@ -28,7 +28,7 @@ test "each rank picks its own legal cell, in every subset of ten cells" {
     chooser.pick(legal, lanes, edit chosen)
     for lane in 1..row.lanes {
       options = cells_in(legal, lane)
-      expect numbers.in_lane(chooser.last_rank, lane) == options.size - 1
+      expect numbers.in_lane(chooser.total, lane) == options.size
       expect cells_in(chosen, lane) == if rank < options.size { [options[rank]] } else { [] }
     }
   }

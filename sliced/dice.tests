@@ -1,5 +1,5 @@
 test "each word follows the published sequence of xoshiro256++" {
-  var dice = Dice { a: [1; row.words], b: [2; row.words], c: [3; row.words], d: [4; row.words] }
+  var dice = Dice.from_state([1; row.words], [2; row.words], [3; row.words], [4; row.words])
   for expected in [u64(41_943_041), 58_720_359, 3_588_806_011_781_223, 3_591_011_842_654_386] {
     expect dice.roll() == [expected; row.words]
   }

@@ -1,6 +1,5 @@
 // Arithmetic on a separate number in each lane. A number is a list of rows, one for each of its
 // binary digits, lowest first.
-import ./dice { Dice }
 import ./row { Lane, Row, both, either }
 
 // Rows are counted seven at a time, since that's the most that three digits can hold.
@@ -9,8 +8,13 @@ pub const group_size = 7
 // A number from 0 to 7.
 pub type Small = [Row; 3]
 
-// Returns 0, with enough digits to reach the limit, and at least as many as a Small has.
-pub fn zero(limit: Size) -> List<Row> { List.filled(max(3, u64(limit).bit_width()), row.zeros) }
+// Returns enough digits to reach the limit. The busiest loops have a version for each answer.
+pub fn digits_for(limit: Size) -> Size {
+  needed = u32(limit).bit_width()
+  if needed <= 9 { max(3, needed) } else if needed <= 14 { 14 } else { 32 }
+}
+
+pub fn zero(limit: Size) -> List<Row> { List.filled(digits_for(limit), row.zeros) }
 
 pub fn in_lane(number: [Row], lane: Lane) -> Int {
   var value = 0
@@ -85,35 +89,6 @@ pub inline fn equals(number: [Row], value: Size) -> Row {
   }
 
   if rest == 0 { same } else { row.zeros }
-}
-
-// Gives each of these lanes a number from 0 up to and including its highest, all equally likely.
-// A lane takes as many random digits as its highest has, and tries again if the result is too
-// large. Anything that reused a rejected result, or gave up after some tries, would be biased.
-pub simd fn draw(edit dice: Dice, highest: [Row], lanes: Row, edit drawn: [Row]) {
-  require drawn.size == highest.size
-
-  var width = highest.size
-  while width > 0 and row.is_empty(both(highest[width - 1], lanes)) {
-    width -= 1
-    drawn[width] = row.zeros
-  }
-
-  var waiting = lanes
-  while not row.is_empty(waiting) {
-    var in_use = row.zeros, is_below = row.zeros, is_above = row.zeros
-    for i in reverse 0..width {
-      limit = highest[i]
-      bits = dice.roll()
-      in_use = either(in_use, limit)
-      digit = row.build(k => (bits[k] & in_use[k] & waiting[k]) | (drawn[i][k] & ~waiting[k]))
-      drawn[i] = digit
-      is_above = row.build(k => is_above[k] | (digit[k] & ~limit[k] & ~is_below[k]))
-      is_below = row.build(k => is_below[k] | (limit[k] & ~digit[k]))
-    }
-
-    waiting = is_above
-  }
 }
 
 // Returns the sum's digit and the carry.

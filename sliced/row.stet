@@ -21,11 +21,34 @@ pub inline fn build(word: fn(Word) -> u64) -> Row {
   row
 }
 
-pub inline fn both(a: Row, b: Row) -> Row { build(k => a[k] & b[k]) }
+// These work on a row or on a part of one.
+pub inline fn both<n>(a: [u64; n], b: [u64; n]) -> [u64; n] { of_size<n>(k => a[k] & b[k]) }
 
-pub inline fn either(a: Row, b: Row) -> Row { build(k => a[k] | b[k]) }
+pub inline fn either<n>(a: [u64; n], b: [u64; n]) -> [u64; n] { of_size<n>(k => a[k] | b[k]) }
 
-pub inline fn without(a: Row, b: Row) -> Row { build(k => a[k] & ~b[k]) }
+pub inline fn without<n>(a: [u64; n], b: [u64; n]) -> [u64; n] { of_size<n>(k => a[k] & ~b[k]) }
+
+pub inline fn xor<n>(a: [u64; n], b: [u64; n]) -> [u64; n] { of_size<n>(k => a[k] ^ b[k]) }
+
+pub inline fn inverse<n>(a: [u64; n]) -> [u64; n] { of_size<n>(k => ~a[k]) }
+
+// Takes a's bit in these lanes, and b's in the others.
+pub inline fn select<n>(mask: [u64; n], a: [u64; n], b: [u64; n]) -> [u64; n] {
+  of_size<n>(k => (mask[k] & a[k]) | (~mask[k] & b[k]))
+}
+
+pub inline fn majority<n>(a: [u64; n], b: [u64; n], c: [u64; n]) -> [u64; n] {
+  of_size<n>(k => (a[k] & b[k]) | (c[k] & (a[k] | b[k])))
+}
+
+// Copies a word at a time. Assigning a whole array would keep it in memory, and not in registers.
+pub inline fn held<n>(a: [u64; n]) -> [u64; n] { of_size<n>(k => a[k]) }
+
+inline fn of_size<n>(word: fn(Int) -> u64) -> [u64; n] {
+  var bits = [u64(0); n]
+  for k in 0..n { bits[k] = word(k) }
+  bits
+}
 
 pub fn first_lanes(size: LaneCount) -> Row {
   claim every k in 0..words { result[k].count_ones() == (size - 64 * k).clamp(0, 64) }
@@ -47,6 +70,16 @@ pub inline fn is_empty(row: Row) -> Bool {
   var seen: u64 = 0
   for k in 0..words { seen |= row[k] }
   seen == 0
+}
+
+// The opposite of `is_empty`, in the form that becomes a single vector comparison.
+pub inline fn has_any(row: Row) -> Bool {
+  var found: u8 = 0
+  for k in 0..8 {
+    found |= if row[k] | row[k + 8] != 0 { u8(1) << k } else { 0 }
+  }
+
+  found != 0
 }
 
 pub inline fn count(row: Row) -> Int {

@@ -1,0 +1,77 @@
+// Draws which of its legal cells each game will play, as a rank from 0.
+import hint
+import ./dice { Dice }
+import ./row { Row, both, either, inverse, majority, select, without, xor }
+
+// Both are numbers with as many digits as `numbers.digits_for` gives.
+pub type Ranks { pub readonly drawn: List<Row>, highest: List<Row> }
+  where highest.size == drawn.size
+
+pub fn Ranks.new(digits: Size) -> Ranks {
+  Ranks { drawn: List.filled(digits, row.zeros), highest: List.filled(digits, row.ones) }
+}
+
+// Gives each of these lanes a rank below its count, which mustn't be 0, all equally likely. A lane
+// takes as many random digits as its highest rank has, and tries again if the result is too large.
+// Anything that reused a rejected result, or gave up after some tries, would be biased.
+//
+// Any other lane starts with its last rank less its last count, and also tries again if that's too
+// large. Its rank is never used, but its tries use up rolls, and so affect the games a seed plays.
+pub inline fn Ranks.draw(edit self, edit dice: Dice, counts: [Row], lanes: Row) {
+  match counts.size {
+    3 => @draw_with<3>(edit dice, counts, lanes)
+    4 => @draw_with<4>(edit dice, counts, lanes)
+    5 => @draw_with<5>(edit dice, counts, lanes)
+    6 => @draw_with<6>(edit dice, counts, lanes)
+    7 => @draw_with<7>(edit dice, counts, lanes)
+    8 => @draw_with<8>(edit dice, counts, lanes)
+    9 => @draw_with<9>(edit dice, counts, lanes)
+    14 => @draw_with<14>(edit dice, counts, lanes)
+    else => @draw_with<32>(edit dice, counts, lanes)
+  }
+}
+
+simd fn Ranks.draw_with<digits>(edit self, edit dice: Dice, counts: [Row], lanes: Row) {
+  require counts.size == digits, @drawn.size == digits
+
+  hint.no_inline()
+  var drawn = [[u64(0); row.words]; digits], highest = [[u64(0); row.words]; digits]
+  var carry = row.build(_ => 0), borrow = row.build(_ => u64.max_value())
+  for i in 0..digits {
+    (last, minus_count) = (@drawn[i], inverse(@highest[i]))
+    drawn[i] = xor(xor(last, minus_count), carry)
+    carry = majority(last, minus_count, carry)
+
+    highest[i] = xor(counts[i], borrow)
+    borrow = without(borrow, counts[i])
+    @highest[i] = row.held(highest[i])
+  }
+
+  var width = 0, reached = row.build(_ => 0), in_use = [[u64(0); row.words]; digits]
+  for i in reverse 0..digits {
+    if width == 0 and row.has_any(both(highest[i], lanes)) { width = i + 1 }
+    if width == 0 {
+      drawn[i] = row.build(_ => 0)
+      highest[i] = row.build(_ => 0)
+    }
+
+    reached = either(reached, highest[i])
+    in_use[i] = row.held(reached)
+  }
+
+  var rolling = dice.held(), waiting = row.held(lanes)
+  loop {
+    for i in reverse 0..digits {
+      if i < width {
+        drawn[i] = select(waiting, both(rolling.roll(), in_use[i]), drawn[i])
+      }
+    }
+
+    waiting = row.build(_ => 0)
+    for i in 0..digits { waiting = majority(inverse(highest[i]), drawn[i], waiting) }
+    if not row.has_any(waiting) { break }
+  }
+
+  for i in 0..digits { @drawn[i] = row.held(drawn[i]) }
+  dice = rolling.held()
+}

@@ -1,0 +1,16 @@
+import ./numbers { in_lane }
+import ./samples { number_of }
+import ./statistics { looks_uniform }
+
+test "a draw is uniform, whatever the limits of the lanes beside it" {
+  limits = [0, 1, 2, 4, 5, 7, 8, 40, each(64, 600)]
+  totals = number_of(1023, lane => limits[lane % limits.size] + 1)
+  var dice = Dice(1, 0), ranks = Ranks(totals.size)
+  var counts = limits.map(limit => List.filled(limit + 1, 0))
+  for _ in 0..200 {
+    ranks.draw(edit dice, totals, row.ones)
+    for lane in 0..row.lanes { counts[lane % limits.size][in_lane(ranks.drawn, lane)] += 1 }
+  }
+
+  for of_limit in counts { expect looks_uniform(of_limit) }
+}
