@@ -2,22 +2,24 @@
 // player has to pass sits that turn out.
 import ../game/referee { MoveError }
 import ../game/rules { Cell, Outcome, Player, Stones }
-import ../sliced/chooser { Chooser }
 import ../sliced/dice { Dice }
+import ../sliced/half { Side }
 import ../sliced/numbers
-import ../sliced/program
-import ../sliced/row { Lane, LaneCount, Row, both, without }
+import ../sliced/ranks { Ranks }
+import ../sliced/row { Lane, LaneCount, Row, both, either, without }
 import ../survey/tally { Tally }
+import ./board { Board }
 import ./compiler { Game }
-import ./layout { Plane, has_pattern, stones_of }
 import ./standings { Standings }
 
 pub type Batch {
   game: read Game,
-  registers: List<Row>,
-  chooser: Chooser,
+  boards: [Board; 2],
   dice: Dice,
+  ranks: Ranks,
   mover: Player,
+  // How many legal cells the mover has in each game, even in one that's over.
+  counts: List<Row>,
   // The live games in which the mover has a legal cell, and those in which it has none.
   moving: Row,
   passing: Row,
@@ -28,19 +30,13 @@ pub type Batch {
 
 // The streams of one seed play independent games.
 pub fn Batch.new(game: Game, seed: Int, stream: Int = 0) -> Batch {
-  register_count = max(game.turn(:first).register_count, game.turn(:second).register_count)
-  var registers = program.new_registers(register_count)
-  for position, cell in game.rules.cells {
-    owner = game.rules.start.get(cell) else continue
-    registers[game.layout.register(stones_of(owner), position)] = row.ones
-  }
-
   var batch = Batch {
     game,
-    registers,
-    chooser: Chooser(game.layout.plane_size),
+    boards: [Board(game), Board(game)],
     dice: Dice(seed, stream),
+    ranks: Ranks(game.layout.digits),
     mover: :first,
+    counts: List.filled(game.layout.digits, row.zeros),
     moving: row.zeros,
     passing: row.zeros,
     standings: Standings(),
@@ -67,10 +63,8 @@ pub fn Batch.step(edit self) {
     standings.outcome_stays(old @standings, @standings, lane)
   }
 
-  (legal, chosen) = (@game.layout.start(:legal), @game.layout.start(:chosen))
-  end = @game.layout.end(:chosen)
-  @chooser.choose(edit @dice, @registers[legal..chosen], @moving, edit @registers[chosen..end])
-  @make_move()
+  @ranks.draw(edit @dice, @counts, @moving)
+  @end_turn(play(edit @boards, @game, @mover, @ranks.drawn, @moving))
 }
 
 // Plays every game to its end.
@@ -94,9 +88,15 @@ pub fn Batch.play_everywhere(edit self, cell: Cell) fails MoveError {
   if @is_over() { fail :game_over }
   position = @game.positions.get(cell) else fail :illegal(cell)
   if not @is_common_move(position) { fail :illegal(cell) }
-  @registers[@game.layout.start(:chosen)..@game.layout.end(:chosen)].fill(row.zeros)
-  @registers[@game.layout.register(:chosen, position)] = row.ones
-  @make_move()
+
+  var ranks = List.filled(@counts.size, row.zeros)
+  for side, board in @boards {
+    for i, digit in board.rank_of(@game, position) {
+      half.store(edit ranks[i], side * half.words, digit)
+    }
+  }
+
+  @end_turn(play(edit @boards, @game, @mover, ranks, @moving))
 }
 
 // Adds up the games that have ended in the first lanes.
@@ -115,14 +115,15 @@ pub simd fn Batch.tally(self, lanes: LaneCount = row.lanes) -> Tally {
 
 // Returns the cell that one game played in the last step, or none if it passed or was over.
 pub fn Batch.last_move(self, lane: Lane) -> Cell? {
-  @game.rules.cells[try @plane(:chosen).find_where(lanes => row.has(lanes, lane))]
+  @game.rules.cells[try @boards[lane / half.lanes].chooser.chosen(lane % half.lanes)]
 }
 
 pub fn Batch.stones(self, lane: Lane) -> Stones {
   var stones: Stones = Map()
+  board = @boards[lane / half.lanes]
   for player in Player.all {
-    for position, lanes in @plane(stones_of(player)) {
-      if row.has(lanes, lane) { stones[@game.rules.cells[position]] = player }
+    for position, cell in @game.rules.cells {
+      if half.has(board.held(@game, player, position), lane % half.lanes) { stones[cell] = player }
     }
   }
 
@@ -133,20 +134,31 @@ pub fn Batch.stones(self, lane: Lane) -> Stones {
 // been found to be stuck, which may take a step after the last move.
 pub fn Batch.outcome(self, lane: Lane) -> Outcome? { @standings.outcome(lane) }
 
-fn Batch.plane(self, plane: Plane) -> [Row] {
-  @registers[@game.layout.start(plane)..@game.layout.end(plane)]
-}
-
 fn Batch.is_common_move(self, position: Size) -> Bool {
-  @moving == row.ones and @plane(:legal)[position] == row.ones
+  @moving == row.ones and @boards.all(board => board.legal(@game, position) == half.ones())
 }
 
-simd fn Batch.make_move(edit self) {
+// Returns the games that the move wins.
+simd fn play(edit boards: [Board; 2], game: Game, mover: Player, ranks: [Row], lanes: Row) -> Row {
+  var won = row.zeros
+  for turn in 0..2 {
+    // Starting with the board that was played last finds it still in the cache.
+    side: Side = if mover is :first { turn } else { 1 - turn }
+    half.store(
+      edit won,
+      side * half.words,
+      boards[side].play(game, mover, ranks, side, half.of(lanes, side)),
+    )
+  }
+
+  won
+}
+
+simd fn Batch.end_turn(edit self, won: Row) {
   claim @standings.keeps(old @standings)
 
-  program.run(@game.turn(@mover).make_move, edit @registers)
   numbers.increment(edit @lengths, @moving)
-  @standings.end(@registers[has_pattern], :won_by(@mover))
+  @standings.end(won, :won_by(@mover))
   @mover = @mover.other()
   @begin_turn()
 }
@@ -156,7 +168,7 @@ fn Batch.begin_turn(edit self) {
   claim @standings.keeps(old @standings)
 
   @find_moves()
-  if row.is_empty(@moving) and not @is_over() {
+  if not row.has_any(@moving) and not @is_over() {
     @mover = @mover.other()
     @find_moves()
   }
@@ -165,8 +177,15 @@ fn Batch.begin_turn(edit self) {
 simd fn Batch.find_moves(edit self) {
   claim @standings.keeps(old @standings)
 
-  program.run(@game.turn(@mover).find_legal, edit @registers)
-  has_move = @chooser.count(@registers[@game.layout.start(:legal)..@game.layout.end(:legal)])
+  for side, edit board in @boards {
+    board.find_moves(@game, @mover)
+    for i, digit in board.chooser.totals.overall() {
+      half.store(edit @counts[i], side * half.words, digit)
+    }
+  }
+
+  var has_move = row.build(_ => 0)
+  for digit in @counts { has_move = either(has_move, digit) }
   stuck = without(@standings.live, has_move)
   @moving = both(@standings.live, has_move)
   if @game.rules.passes {
@@ -181,16 +200,15 @@ simd fn Batch.find_moves(edit self) {
 simd fn Batch.end_stuck(edit self, lanes: Row, stuck_player: Player) {
   claim @standings.keeps(old @standings)
 
-  if row.is_empty(lanes) { return }
+  if not row.has_any(lanes) { return }
   match @game.rules.when_stuck {
     :draw => @standings.end(lanes, :draw)
     :loses => @standings.end(lanes, :won_by(stuck_player.other()))
     :wins => @standings.end(lanes, :won_by(stuck_player))
     :most_stones => {
-      (firsts, seconds) = (numbers.count(@plane(:first)), numbers.count(@plane(:second)))
-      (ahead, behind) = (numbers.is_less(seconds, firsts), numbers.is_less(firsts, seconds))
-      @standings.end(both(lanes, ahead), :won_by(:first))
-      @standings.end(both(lanes, behind), :won_by(:second))
+      (low, high) = (@boards[0].leads(@game), @boards[1].leads(@game))
+      @standings.end(both(lanes, half.join(low.0, high.0)), :won_by(:first))
+      @standings.end(both(lanes, half.join(low.1, high.1)), :won_by(:second))
       @standings.end(lanes, :draw)
     }
   }

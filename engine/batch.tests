@@ -37,11 +37,19 @@ fn follow(game_rules: Rules, lanes: [Int]) {
 
 fn Batch.legal_cells(self, lane: Lane) -> List<Cell> {
   var cells = List<Cell>()
-  for position, lanes in @plane(:legal) {
-    if row.has(lanes, lane) { cells.push(@game.rules.cells[position]) }
+  for position, cell in @game.rules.cells {
+    if half.has(@boards[lane / half.lanes].legal(@game, position), lane % half.lanes) {
+      cells.push(cell)
+    }
   }
 
   cells
+}
+
+fn Batch.plane(self, player: Player) -> List<Row> {
+  List.filled_by(@game.rules.cells.size, cell => {
+    half.join(@boards[0].held(@game, player, cell), @boards[1].held(@game, player, cell))
+  })
 }
 
 // These reach from the first lane to the last.
@@ -136,8 +144,9 @@ fn check_finished_games_rest(game_rules: Rules) -> Int {
       expect row.is_empty(row.build(k => (before[i][k] ^ after[k]) & ~live[k]))
     }
 
+    seconds = batch.plane(:second)
     for position, firsts in batch.plane(:first) {
-      expect row.is_empty(row.build(k => firsts[k] & batch.plane(:second)[position][k]))
+      expect row.is_empty(both(firsts, seconds[position]))
     }
   }
 

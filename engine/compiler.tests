@@ -1,9 +1,10 @@
+import random
 import ../game/classics
 import ../game/grid { Grid }
 import ../game/invented
-import ../game/rules { Flip, Pattern }
-import ../sliced/dice { Dice }
-import ../sliced/row
+import ../game/rules { Block, Flip, Pattern }
+import ../sliced/chooser { Chooser }
+import ../sliced/half
 
 expect compile(Rules { cells: [] }) fails :no_cells
 
@@ -20,12 +21,12 @@ test "a small game compiles to these operations" {
     t0 = ~0 & ~(second[b] | first[b])
     legal[b] = t0 & ~(second[a] | 0)
     choose
+    chosen[a].. = choice
     t1 = (first[a] & chosen[b]) | 0
     second[a] = (second[a] & ~0) | t1
     first[a] = first[a] & ~(t1 | 0)
-    second[a].. |= chosen[a].., 2 registers
-    t2 = (second[a] & second[b]) | 0
-    has_pattern = (t2 & ~0) | 0
+    second[a].. |= choice
+    sum |= second[a] & second[b]
     """
 }
 
@@ -34,17 +35,21 @@ test "Reversi's operations grow with its cells, and not with its flips" {
   board = Grid(side, side)
   flips = board.sandwich_flips(:with_diagonals)
   game = compile(Rules { ..classics.small_reversi(), cells: board.cells(), flips })
-  expect game.turn(:first).find_legal.size + game.turn(:first).make_move.size < 38 * side * side
+  expect game.listing(:first).lines().size < 38 * side * side
 }
 
 test "a turn in which nothing is chosen changes no stone, on any board" (seed: u64) {
   game = compile(invented.any_rules(seed))
   turn = game.turn(each(Player.all))
-  (start, end) = (game.layout.start(:first), game.layout.end(:second))
-  var dice = Dice(1, 0), registers = program.new_registers(turn.register_count)
-  for edit stones in registers[start..end] { stones = dice.roll() }
+  (start, end) = (game.layout.register(:first), game.layout.end(:second))
+  var rng = random.new(1), registers = program.new_registers(turn.register_count)
+  for edit stones in registers[start..end] { stones = rng.next() }
   before = copy registers[start..end]
-  program.run(turn.find_legal + turn.make_move, edit registers)
+  _ = program.run(
+    turn.find_legal + turn.make_move,
+    Chooser(game.layout.grouping, game.layout.digits),
+    edit registers,
+  )
   expect registers[start..end] == before
-  expect registers[zeros] == row.zeros and registers[ones] == row.ones
+  expect half.load(registers, zeros) == half.zeros() and half.load(registers, ones) == half.ones()
 }

@@ -1,10 +1,9 @@
 // Says which register holds what, for a board of a given size.
 import ../game/rules { Player }
+import ../sliced/chooser { Grouping }
+import ../sliced/half
 import ../sliced/numbers
 import ../sliced/program { Register }
-
-// The games in which the mover holds a winning pattern.
-pub const has_pattern: Register = program.ones + 1
 
 // Each plane has a register for every cell. The first two hold the players' stones.
 pub table Plane {
@@ -18,31 +17,43 @@ pub fn stones_of(player: Player) -> Plane {
   if player is :first { :first } else { :second }
 }
 
-// A plane is padded to whole groups, by registers that stay empty.
-pub type Layout { pub readonly plane_size: Size }
+// The program's two constants come before the planes.
+const constants = 2
+
+pub type Layout {
+  pub readonly grouping: Grouping,
+  // How many digits it takes to count the legal cells.
+  pub readonly digits: Size,
+  // A plane is padded to whole groups, by cells that are never legal.
+  plane_size: u32,
+}
 
 pub fn Layout.new(cells: Size) -> Layout {
-  Layout { plane_size: cells.round_up(numbers.group_size) }
+  slots = cells.isqrt().round_up(8)
+  Layout {
+    grouping: Grouping { groups: cells.ceil_div(slots), slots },
+    digits: numbers.digits_for(cells),
+    plane_size: u32(cells.round_up(slots)),
+  }
 }
 
-pub fn Layout.start(self, plane: Plane) -> Size { has_pattern + 1 + Int(plane) * @plane_size }
-
-pub fn Layout.end(self, plane: Plane) -> Size { @start(plane) + @plane_size }
-
-pub fn Layout.register(self, plane: Plane, cell: Size) -> Register {
-  Register(@start(plane) + cell)
+pub inline fn Layout.register(self, plane: Plane, cell: Size = 0) -> Register {
+  program.register(constants + Int(plane) * @plane_size + cell)
 }
+
+pub inline fn Layout.end(self, plane: Plane) -> Register { @register(plane, @plane_size) }
 
 // The compiler's working registers come after this many.
-pub fn Layout.size(self) -> Size { @end(:chosen) }
+pub fn Layout.size(self) -> Size { constants + Plane.all.size * @plane_size }
 
 pub fn Layout.name(self, register: Register, cells: [Text]) -> Text {
   if register == program.zeros { return "0" }
   if register == program.ones { return "~0" }
-  if register == has_pattern { return "has_pattern" }
   for plane in Plane.all {
-    if register < @end(plane) { return "{plane.name}[{cells[register - @start(plane)]}]" }
+    if register < @end(plane) {
+      return "{plane.name}[{cells[(register - @register(plane)) / half.words]}]"
+    }
   }
 
-  "t{register - @size()}"
+  "t{register / half.words - @size()}"
 }

@@ -17,13 +17,14 @@ pub type NumberedRules {
   pub readonly patterns: List<NumberedPattern> = [],
   pub readonly flips: List<NumberedFlip> = [],
   pub readonly blocks: List<NumberedBlock> = [],
+  pub readonly must_flip: Bool,
   listed: List<Size> = [],
 }
 
 // Fails with the first mistake in the description, if it has any.
 pub fn NumberedRules.new(rules: Rules) -> NumberedRules fails RulesError {
   if rules.cells.is_empty() { fail :no_cells }
-  var numbered = NumberedRules {}
+  var numbered = NumberedRules { must_flip: rules.must_flip }
   for position, cell in rules.cells {
     if numbered.positions.get_or_insert(cell, position) != position { fail :duplicate_cell(cell) }
   }

@@ -1,98 +1,107 @@
-// Chooses one legal cell in each lane, with no branch on any one game. It counts a lane's legal
-// cells, draws a rank below that count, and picks the legal cell that has that rank.
-import ./dice { Dice }
-import ./numbers { Small, group_size }
-import ./ranks { Ranks }
-import ./row { Row, both, either, without }
+// Picks the legal cell that has a given rank in each lane, with no branch on any one game. The
+// cells come in groups of equal size, so a choice is a group and a slot in that group.
+import hint
+import ./half { Half, HalfLane, Side, load, store }
+import ./numbers
+import ./row { Row, both, either, held, without, xor }
+import ./totals { Found, Totals }
 
-// This is scratch space, which is kept so that a move doesn't allocate.
+pub data Grouping { groups: Size, slots: Size }
+
 pub type Chooser {
-  // How many legal cells each group has.
-  counts: List<Small>,
-  // The lanes whose pick is in each group.
-  in_group: List<Row>,
-  total: List<Row>,
-  ranks: Ranks,
-  rank: List<Row>,
+  pub readonly grouping: Grouping,
+  // Of the legal cells.
+  pub readonly totals: Totals,
+  found: Found,
+  // For each slot, whether it's legal in the lane's group.
+  options: List<u64>,
+  // For each slot, the lanes that chose it. This means nothing in a lane that's in no group.
+  pub readonly in_slot: List<u64>,
 }
 
-// The cells come in whole groups, so pad a board with some that are never legal.
-pub fn Chooser.new(cells: Size) -> Chooser {
-  require cells % group_size == 0
-
+pub fn Chooser.new(grouping: Grouping, digits: Size) -> Chooser {
   Chooser {
-    counts: List.filled(cells / group_size, [row.zeros; 3]),
-    in_group: List.filled(cells / group_size, row.zeros),
-    total: numbers.zero(cells),
-    ranks: Ranks(numbers.zero(cells).size),
-    rank: numbers.zero(cells),
+    grouping,
+    totals: Totals(grouping.groups, digits),
+    found: Found { in_group: half.list(grouping.groups), rank: List.filled(digits, half.zeros()) },
+    options: half.list(grouping.slots),
+    in_slot: half.list(grouping.slots),
   }
 }
 
-// Counts the legal cells, ready for `choose`, and returns the lanes that have any.
-pub simd fn Chooser.count(edit self, legal: [Row]) -> Row {
-  require legal.size == @counts.size * group_size
+// For each group, the lanes that chose it.
+pub inline fn Chooser.in_group(self) -> [u64] { @found.in_group }
 
-  var has_any = row.zeros
-  @total.fill(row.zeros)
-  for group in 0..@counts.size {
-    count = numbers.count_group(legal.chunk(group, group_size))
-    @counts[group] = count
-    numbers.add(edit @total, count)
-    has_any = row.build(k => has_any[k] | count[0][k] | count[1][k] | count[2][k])
+pub inline fn Chooser.count(edit self, legal: [u64]) { @totals.count(legal, @grouping.slots) }
+
+// Chooses among the cells that were just counted, in these lanes and no others.
+pub inline fn Chooser.choose(edit self, ranks: [Row], side: Side, lanes: Half, legal: [u64]) {
+  @totals.find(ranks, side, lanes, edit @found)
+  merge_groups(legal, @found.in_group, edit @options)
+  match @grouping.slots {
+    0..=8 => pick_with<3>(@options, @found.rank, edit @in_slot)
+    9..=16 => pick_with<4>(@options, @found.rank, edit @in_slot)
+    17..=32 => pick_with<5>(@options, @found.rank, edit @in_slot)
+    else => pick(@options, edit @found.rank, edit @in_slot)
+  }
+}
+
+// Returns the position of the cell that a lane chose.
+pub fn Chooser.chosen(self, lane: HalfLane) -> Size? {
+  group = try first_with(@found.in_group, lane)
+  group * @grouping.slots + try first_with(@in_slot, lane)
+}
+
+fn first_with(halves: [u64], lane: HalfLane) -> Size? {
+  for i in 0..halves.size / half.words {
+    if (halves[i * half.words + lane / 64] >> (lane % 64)) & 1 == 1 { return i }
   }
 
-  has_any
+  none
 }
 
-// Chooses one of the cells that were just counted in each of these lanes, which must all have one,
-// and none in any other lane.
-pub fn Chooser.choose(edit self, edit dice: Dice, legal: [Row], lanes: Row, edit chosen: [Row]) {
-  @ranks.draw(edit dice, @total, lanes)
-  @rank.copy_from(@ranks.drawn)
-  @pick(legal, lanes, edit chosen)
-}
+// Takes each lane's cells from its own group, so that the search from slot to slot is only done
+// once.
+simd fn merge_groups(cells: [u64], in_group: [u64], edit merged: [u64]) {
+  hint.no_inline()
+  for block in 0..merged.size / (8 * half.words) {
+    var sums = [[u64(0); half.words]; 8], at = block * 8 * half.words
+    for group in 0..in_group.size / half.words {
+      (lanes, eight) = (load(in_group, group * half.words), cells[at..at + 8 * half.words])
+      for i in 0..8 {
+        sums[i] = either(sums[i], both(lanes, load(eight, i * half.words)))
+      }
 
-// Each lane first finds the group that its rank falls in. Those groups are merged into one, so that
-// the search from cell to cell is only done once.
-simd fn Chooser.pick(edit self, legal: [Row], lanes: Row, edit chosen: [Row]) {
-  require legal.size == @counts.size * group_size, chosen.size == legal.size
-
-  var searching = lanes, merged = [row.zeros; group_size], rank_in_group = [row.zeros; 3]
-  for group, count in @counts {
-    for i in 0..3 {
-      rank_in_group[i] = either(both(@rank[i], searching), without(rank_in_group[i], searching))
+      at += merged.size
     }
 
-    ran_out = numbers.subtract(edit @rank, count)
-    found = both(searching, ran_out)
-    searching = without(searching, ran_out)
-    @in_group[group] = found
-
-    cells = legal.chunk(group, group_size)
-    for i in 0..group_size { merged[i] = either(merged[i], both(cells[i], found)) }
-  }
-
-  picked = pick_in_group(merged, rank_in_group)
-  for group, found in @in_group {
-    edit cells = chosen.chunk(group, group_size)
-    for i in 0..group_size { cells[i] = both(picked[i], found) }
+    for i in 0..8 { store(edit merged, (block * 8 + i) * half.words, sums[i]) }
   }
 }
 
 // Each legal cell takes one from the rank, and the one that finds it at zero is picked. The rank
-// then wraps to 7, and too few cells are left to bring it to zero again.
-inline fn pick_in_group(legal: [Row; group_size], rank: Small) -> [Row; group_size] {
-  var picked = [row.zeros; group_size], left = rank
-  for i in 0..group_size {
-    var borrow = legal[i]
-    for digit in 0..3 {
-      left[digit] = row.build(k => left[digit][k] ^ borrow[k])
-      borrow = both(borrow, left[digit])
+// then wraps around, and too few cells are left to bring it to zero again.
+simd fn pick(options: [u64], edit rank: [Half], edit in_slot: [u64]) {
+  hint.no_inline()
+  for at in 0..options.size by half.words {
+    store(edit in_slot, at, numbers.decrement(edit rank, load(options, at)))
+  }
+}
+
+// The same, for a rank that's small enough to stay in registers.
+simd fn pick_with<digits>(options: [u64], rank: [Half], edit in_slot: [u64]) {
+  require rank.size >= digits, in_slot.size == options.size
+
+  hint.no_inline()
+  var left = [[u64(0); half.words]; digits]
+  for i in 0..digits { left[i] = held(rank[i]) }
+  for slot in 0..options.size / half.words {
+    var borrow = load(options, slot * half.words)
+    for i in 0..digits {
+      left[i] = xor(left[i], borrow)
+      borrow = both(borrow, left[i])
     }
 
-    picked[i] = borrow
+    store(edit in_slot, slot * half.words, borrow)
   }
-
-  picked
 }

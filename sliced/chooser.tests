@@ -1,59 +1,70 @@
-import ./row { Lane }
+import ./dice { Dice }
+import ./ranks { Ranks }
+import ./samples { halves_where, number_of, set_in }
 import ./statistics { looks_uniform }
 
-fn rows_where(cells: Size, is_set: fn(Int, Lane) -> Bool) -> List<Row> {
-  var rows = List.filled(cells, row.zeros)
-  for cell, edit bits in rows {
-    for lane in 0..row.lanes {
-      if is_set(cell, lane) { bits[lane / 64] |= u64(1) << (lane % 64) }
-    }
-  }
-
-  rows
-}
-
-fn cells_in(rows: [Row], lane: Lane) -> List<Int> {
-  List.filled_by(rows.size, cell => cell).filter(cell => row.has(rows[cell], lane))
-}
+fn Chooser.counts(self) -> List<Row> { @totals.overall().map(digit => half.join(digit, digit)) }
 
 // With a uniform rank, this is what makes the choice exactly fair.
 test "each rank picks its own legal cell, in every subset of ten cells" {
-  first = each(0, 6)  // The ten cells span two groups, or three.
-  legal = rows_where(21, (cell, lane) => cell >= first and (lane >> (cell - first)) & 1 == 1)
-  var chooser = Chooser(21), chosen = List.filled(21, row.ones)
-  for rank in 0..10 {
-    lanes = rows_where(1, (_, lane) => rank < lane.count_ones())[0]
-    expect chooser.count(legal) == rows_where(1, (_, lane) => lane != 0)[0]
-    chooser.rank = rows_where(chooser.rank.size, (digit, _) => (rank >> digit) & 1 == 1)
-    chooser.pick(legal, lanes, edit chosen)
-    for lane in 1..row.lanes {
-      options = cells_in(legal, lane)
-      expect numbers.in_lane(chooser.total, lane) == options.size
-      expect cells_in(chosen, lane) == if rank < options.size { [options[rank]] } else { [] }
-    }
+  first = each(0, 7)  // The ten cells span two groups, or three.
+  side: Side = each(0..2)
+  legal = halves_where(
+    24,
+    (cell, lane) => cell >= first and ((2 * lane + side) >> (cell - first)) & 1 == 1,
+  )
+  check_every_rank(Grouping { groups: 3, slots: 8 }, legal, side, 10)
+}
+
+test "and in groups of every size, whether they're sparse or full" {
+  slots = each(8, 16, 24, 32, 40)
+  legal = halves_where(2 * slots, (cell, lane) => (cell + lane) % (1 + lane % 7) == 0)
+  check_every_rank(Grouping { groups: 2, slots }, legal, 0, 2 * slots)
+}
+
+fn check_every_rank(grouping: Grouping, legal: [u64], side: Side, limit: Size) {
+  options = List.filled_by(half.lanes, lane => set_in(legal, lane))
+  var chooser = Chooser(grouping, numbers.digits_for(limit))
+  chooser.count(legal)
+  counts = chooser.counts()
+  for lane, cells in options { expect numbers.in_lane(counts, lane) == cells.size }
+  for rank in 0..limit {
+    lanes = load(halves_where(1, (_, lane) => rank < options[lane].size), 0)
+    chooser.choose(number_of(limit, _ => rank), side, lanes, legal)
+    for lane, cells in options { expect chooser.chosen(lane) == cells.get(rank) }
+    expect chooser.times_chosen(lanes).sum() == options.count(cells => rank < cells.size)
   }
+}
+
+// Returns how many of these lanes chose each cell.
+fn Chooser.times_chosen(self, lanes: Half) -> List<Int> {
+  List.filled_by(@grouping.groups * @grouping.slots, cell => {
+    in_group = load(@in_group(), cell / @grouping.slots * half.words)
+    in_slot = load(@in_slot, cell % @grouping.slots * half.words)
+    both(both(in_group, in_slot), lanes).sum(word => word.count_ones())
+  })
 }
 
 test "no legal cell is favored, on sparse and crowded boards side by side" {
   spacings = [1, 2, 7, 30, 69]
-  legal = rows_where(70, (cell, lane) => cell % spacings[lane % 5] == 0)
-  kinds = rows_where(5, (kind, lane) => lane % 5 == kind)
-  var chooser = Chooser(70), dice = Dice(7, 0), chosen = List.filled(70, row.zeros)
+  legal = halves_where(72, (cell, lane) => cell % spacings[lane % 5] == 0)
+  kinds = halves_where(5, (kind, lane) => lane % 5 == kind)
+  var chooser = Chooser(Grouping { groups: 9, slots: 8 }, 7), dice = Dice(7, 0), ranks = Ranks(7)
   var counts = List.filled(5, Map<Int, Int>())
-  for _ in 0..500 {
-    expect chooser.count(legal) == row.ones
-    chooser.choose(edit dice, legal, row.ones, edit chosen)
-    expect chosen.sum(lanes => row.count(lanes)) == row.lanes
-    for kind, of_kind in kinds {
-      for cell, lanes in chosen {
-        times = row.count(row.build(k => lanes[k] & of_kind[k]))
-        if times > 0 { counts[kind].get_or_insert(cell, 0) += times }
+  for _ in 0..1000 {
+    chooser.count(legal)
+    ranks.draw(edit dice, chooser.counts(), row.ones)
+    chooser.choose(ranks.drawn, 1, half.ones(), legal)
+    expect chooser.times_chosen(half.ones()).sum() == half.lanes
+    for kind, edit by_cell in counts {
+      for cell, times in chooser.times_chosen(load(kinds, kind * half.words)) {
+        if times > 0 { by_cell.get_or_insert(cell, 0) += times }
       }
     }
   }
 
   for kind, by_cell in counts {
-    expect by_cell.keys().sorted() == cells_in(legal, kind)
+    expect by_cell.keys().sorted() == set_in(legal, kind)
     expect looks_uniform(by_cell.values())
   }
 }

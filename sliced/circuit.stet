@@ -1,5 +1,5 @@
 // Turns Boolean formulas into a program, and works out each distinct formula only once.
-import ./program { Op, Register, ones, zeros }
+import ./program { Op, Ops, Register, ones, zeros }
 
 // A term is true where all of its registers are.
 pub type Term = List<Register>
@@ -22,7 +22,7 @@ pub fn Circuit.emit(edit self, op: Op) { @ops.push(op) }
 pub fn Circuit.forget(edit self) { @known = Map() }
 
 // Ends a program. The next one may use its results, so they have to be run in order.
-pub fn Circuit.take_ops(edit self) -> List<Op> { replace(edit @ops, []) }
+pub fn Circuit.take_ops(edit self) -> Ops { Ops(replace(edit @ops, [])) }
 
 // Returns a register that's true where a is, and neither b nor c.
 pub fn Circuit.and_nor(edit self, a: Register, b: Register, c: Register) -> Register {
@@ -40,6 +40,13 @@ pub fn Circuit.any_of(edit self, terms: [Term]) -> Register {
     [[only]] => only
     else => @register_for(:any_of(simple))
   }
+}
+
+// ORs these terms into the accumulator, and leaves them there. None may be always true.
+pub fn Circuit.accumulate(edit self, terms: [Term]) {
+  var short = terms.map(term => @shortened(term))
+  short.sort_by_int(term => term.size)
+  for term in short { @emit(op_for(term)) }
 }
 
 // Means the same as `any_of`, but factors out the registers that terms start with. Runs of every
@@ -70,7 +77,7 @@ fn Circuit.shortened(edit self, term: Term) -> Term {
 
 fn Circuit.register_for(edit self, formula: Formula) -> Register {
   if @known.get(formula) is some(register) { return register }
-  to = Register(@register_count)
+  to = program.register(@register_count)
   @register_count += 1
   @known[formula] = to
   match formula {

@@ -1,12 +1,7 @@
-// Arithmetic on a separate number in each lane. A number is a list of rows, one for each of its
-// binary digits, lowest first.
-import ./row { Lane, Row, both, either }
-
-// Rows are counted seven at a time, since that's the most that three digits can hold.
-pub const group_size = 7
-
-// A number from 0 to 7.
-pub type Small = [Row; 3]
+// Arithmetic on a separate number in each lane. A number is a list of rows, or of halves of rows,
+// with one for each of its binary digits, lowest first. A result wraps around if it has too few
+// digits.
+import ./row { Lane, Row, both, held, inverse, majority, without, xor }
 
 // Returns enough digits to reach the limit. The busiest loops have a version for each answer.
 pub fn digits_for(limit: Size) -> Size {
@@ -22,61 +17,35 @@ pub fn in_lane(number: [Row], lane: Lane) -> Int {
   value
 }
 
-// Counts how many of a group's rows are set in each lane.
-pub inline fn count_group(group: [Row]) -> Small {
-  require group.size == group_size
-
-  (low_a, twos_a) = full_add(group[0], group[1], group[2])
-  (low_b, twos_b) = full_add(group[3], group[4], group[5])
-  (units, twos_c) = full_add(low_a, low_b, group[6])
-  (twos, fours) = full_add(twos_a, twos_b, twos_c)
-  [units, twos, fours]
-}
-
-// Counts how many of these rows are set in each lane.
-pub inline fn count(rows: [Row]) -> List<Row> {
-  require rows.size % group_size == 0
-
-  var total = zero(rows.size)
-  for group in rows.chunks(group_size) { add(edit total, count_group(group)) }
-  total
-}
-
-// The sum wraps around if the number has too few digits for it.
-pub inline fn add(edit number: [Row], small: Small) {
-  require number.size >= 3
-
-  var carry = row.zeros
-  for i in 0..3 { (number[i], carry) = full_add(number[i], small[i], carry) }
-  increment(edit number[3..], carry)
-}
-
 // Adds one in these lanes.
-pub inline fn increment(edit number: [Row], lanes: Row) {
-  var carry = lanes
-  for edit digit in number { (digit, carry) = full_add(digit, row.zeros, carry) }
+pub inline fn increment<n>(edit number: [[u64; n]], lanes: [u64; n]) {
+  var carry = held(lanes)
+  for edit digit in number {
+    before = held(digit)
+    digit = xor(before, carry)
+    carry = both(carry, before)
+  }
 }
 
-// Returns the lanes that went below zero, in which the number has wrapped around.
-pub inline fn subtract(edit number: [Row], small: Small) -> Row {
-  require number.size >= 3
-
-  var borrow = row.zeros
-  for i in 0..3 {
-    (number[i], borrow) = full_subtract(number[i], small[i], borrow)
+// Takes one away in these lanes, and returns those that were at zero.
+pub inline fn decrement<n>(edit number: [[u64; n]], lanes: [u64; n]) -> [u64; n] {
+  var borrow = held(lanes)
+  for edit digit in number {
+    before = held(digit)
+    digit = xor(before, borrow)
+    borrow = without(borrow, before)
   }
 
-  for edit digit in number[3..] { (digit, borrow) = full_subtract(digit, row.zeros, borrow) }
-  borrow
+  held(borrow)
 }
 
 // Returns the lanes in which a is less than b.
-pub inline fn is_less(a: [Row], b: [Row]) -> Row {
+pub inline fn is_less<n>(a: [[u64; n]], b: [[u64; n]]) -> [u64; n] {
   require a.size == b.size
 
-  var borrow = row.zeros
-  for i in 0..a.size { borrow = full_subtract(a[i], b[i], borrow).1 }
-  borrow
+  var borrow = [u64(0); n]
+  for i in 0..a.size { borrow = majority(inverse(a[i]), b[i], borrow) }
+  held(borrow)
 }
 
 // Returns the lanes in which the number is this value.
@@ -90,15 +59,3 @@ pub inline fn equals(number: [Row], value: Size) -> Row {
 
   if rest == 0 { same } else { row.zeros }
 }
-
-// Returns the sum's digit and the carry.
-inline fn full_add(a: Row, b: Row, c: Row) -> (Row, Row) {
-  (row.build(k => a[k] ^ b[k] ^ c[k]), row.build(k => majority(a[k], b[k], c[k])))
-}
-
-// Returns the digit of a - b - c and the borrow.
-inline fn full_subtract(a: Row, b: Row, c: Row) -> (Row, Row) {
-  (row.build(k => a[k] ^ b[k] ^ c[k]), row.build(k => majority(~a[k], b[k], c[k])))
-}
-
-inline fn majority(a: u64, b: u64, c: u64) -> u64 { (a & b) | (c & (a ^ b)) }

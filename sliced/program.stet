@@ -1,12 +1,15 @@
-// A straight list of bitwise operations on rows, and the loop that runs one.
-import ./row { Row, both, either, without }
+// A straight list of bitwise operations, and the loop that runs one.
+import hint
+import ./chooser { Chooser }
+import ./half { Half, load, store }
+import ./row { both, either, held, without }
 
-// The position of a row in the list that a program runs on.
+// A half in the list of words that a program runs on, given by the position of its first word.
 pub type Register = u32
 
 // No program writes to these two.
 pub const zeros: Register = 0
-pub const ones: Register = 1
+pub const ones: Register = half.words
 
 // Most rules have the form "all of these, or all of those". So `all1` to `all5` each AND their
 // registers and OR the result into an accumulator, which never leaves the processor, and `store`
@@ -20,43 +23,105 @@ pub type Op =
   | store(Register)
   | and_or(Register, Register, Register, Register)
   | and_nor(Register, Register, Register, Register)
-  // ORs this many consecutive registers into as many others.
-  | or_each(Register, Register, u32)
 
-pub fn new_registers(count: Size) -> List<Row> {
-  require count > ones
+// The same few operations, on many registers. A plane is given by its first register, and has one
+// for each of the chooser's cells.
+pub type Pass =
+  | ops(Ops)
+  // Sets a plane to the chosen cells.
+  | mark(Register)
+  // Adds the chosen cells to a plane.
+  | place(Register)
 
-  var registers = List.filled(count, row.zeros)
-  registers[ones] = row.ones
+// Knowing how far the operations reach saves checking each index as they run.
+pub type Ops { pub readonly list: List<Op>, reach: Size } where list.all(op => op.reach() <= reach)
+
+pub fn Ops.new(take list: List<Op>) -> Ops {
+  var reach = 0
+  for op in list { reach = max(reach, op.reach()) }
+  Ops { list, reach }
+}
+
+fn Op.reach(self) -> Size {
+  half.words + Int(match self {
+    :all1(a) | :store(a) => a
+    :all2(a, b) => max(a, b)
+    :all3(a, b, c) => max(max(a, b), c)
+    :all4(a, b, c, d) | :and_or(a, b, c, d) | :and_nor(a, b, c, d) => max(max(a, b), max(c, d))
+    :all5(a, b, c, d, e) => max(max(max(a, b), max(c, d)), e)
+  })
+}
+
+pub fn register(number: Size) -> Register { Register(number * half.words) }
+
+pub fn new_registers(count: Size) -> List<u64> {
+  var registers = half.list(count)
+  store(edit registers, ones, half.ones())
   registers
 }
 
-// Rows are passed to helpers so that their bounds are checked before the loop over their words.
-// With a check inside that loop, each result takes a trip through the stack.
-pub simd fn run(ops: [Op], edit r: [Row]) {
-  var sum = row.zeros
-  for op in ops {
-    match op {
-      :all1(a) => sum = either(sum, r[a])
-      :all2(a, b) => sum = either(sum, both(r[a], r[b]))
-      :all3(a, b, c) => sum = either(sum, both(both(r[a], r[b]), r[c]))
-      :all4(a, b, c, d) => sum = either(sum, both(both(r[a], r[b]), both(r[c], r[d])))
-      :all5(a, b, c, d, e) =>
-        sum = either(sum, both(both(both(r[a], r[b]), both(r[c], r[d])), r[e]))
-      :store(to) => {
-        r[to] = row.build(k => sum[k])  // Assigning it whole would keep the sum in memory.
-        sum = row.zeros
-      }
-      :and_or(to, a, b, c) => r[to] = either(both(r[a], r[b]), r[c])
-      :and_nor(to, a, b, c) => r[to] = without(r[a], either(r[b], r[c]))
-      :or_each(to, from, count) => {
-        for i in 0..Int(count) { r[to + i] = either(r[to + i], r[from + i]) }
-      }
+// Returns what's left in the accumulator.
+pub inline fn run(passes: [Pass], choice: Chooser, edit registers: [u64]) -> Half {
+  var sum = half.zeros()
+  for pass in passes {
+    match pass {
+      :ops(ops) => sum = either(sum, ops.run(edit registers))
+      :mark(plane) => update(choice, edit registers[plane..], (_, chosen) => held(chosen))
+      :place(plane) => update(choice, edit registers[plane..], (had, chosen) => either(had, chosen))
+    }
+  }
+
+  held(sum)
+}
+
+inline fn update(choice: Chooser, edit plane: [u64], change: fn(Half, Half) -> Half) {
+  for group in 0..choice.in_group().size / half.words {
+    lanes = load(choice.in_group(), group * half.words)
+    edit cells = plane.chunk(group, choice.in_slot.size)
+    for slot in 0..cells.size / half.words {
+      at = slot * half.words
+      store(edit cells, at, change(load(cells, at), both(lanes, load(choice.in_slot, at))))
     }
   }
 }
 
-pub fn Op.describe(self, name: fn(Register) -> Text) -> Text {
+pub simd fn Ops.run(self, edit r: [u64]) -> Half {
+  hint.no_inline()
+  if r.size < @reach { panic("the operations need more registers") }
+  var sum = half.zeros()
+  for op in @list {
+    match op {
+      :all1(a) => sum = either(sum, load(r, a))
+      :all2(a, b) => sum = either(sum, pair(r, a, b))
+      :all3(a, b, c) => sum = either(sum, both(pair(r, a, b), load(r, c)))
+      :all4(a, b, c, d) => sum = either(sum, both(both(pair(r, a, b), load(r, c)), load(r, d)))
+      :all5(a, b, c, d, e) =>
+        sum = either(sum, both(both(pair(r, a, b), load(r, c)), pair(r, d, e)))
+      :store(to) => {
+        store(edit r, to, sum)
+        sum = half.zeros()
+      }
+      :and_or(to, a, b, c) => store(edit r, to, either(pair(r, a, b), load(r, c)))
+      :and_nor(to, a, b, c) =>
+        store(edit r, to, without(load(r, a), either(load(r, b), load(r, c))))
+    }
+  }
+
+  held(sum)
+}
+
+inline fn pair(r: [u64], a: Register, b: Register) -> Half { both(load(r, a), load(r, b)) }
+
+// Returns a line for each operation.
+pub fn Pass.describe(self, name: fn(Register) -> Text) -> List<Text> {
+  match self {
+    :ops(ops) => ops.list.map(op => op.describe(name))
+    :mark(plane) => ["{name(plane)}.. = choice"]
+    :place(plane) => ["{name(plane)}.. |= choice"]
+  }
+}
+
+fn Op.describe(self, name: fn(Register) -> Text) -> Text {
   match self {
     :all1(a) => "sum |= {name(a)}"
     :all2(a, b) => "sum |= {name(a)} & {name(b)}"
@@ -66,6 +131,5 @@ pub fn Op.describe(self, name: fn(Register) -> Text) -> Text {
     :store(to) => "{name(to)} = sum; sum = 0"
     :and_or(to, a, b, c) => "{name(to)} = ({name(a)} & {name(b)}) | {name(c)}"
     :and_nor(to, a, b, c) => "{name(to)} = {name(a)} & ~({name(b)} | {name(c)})"
-    :or_each(to, from, count) => "{name(to)}.. |= {name(from)}.., {count} registers"
   }
 }

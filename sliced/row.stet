@@ -1,8 +1,7 @@
 // A row holds one bit from each game of a batch, with 64 games in each of its words. A game's place
 // in the row is its lane.
 
-// Enough words to fill two of the widest vectors, so that decoding an operation costs little beside
-// running it. Changing this changes which games a seed plays.
+// Enough words to fill two of the widest vectors. Changing this changes which games a seed plays.
 pub const words = 16
 pub const lanes = 64 * words
 
@@ -44,7 +43,7 @@ pub inline fn majority<n>(a: [u64; n], b: [u64; n], c: [u64; n]) -> [u64; n] {
 // Copies a word at a time. Assigning a whole array would keep it in memory, and not in registers.
 pub inline fn held<n>(a: [u64; n]) -> [u64; n] { of_size<n>(k => a[k]) }
 
-inline fn of_size<n>(word: fn(Int) -> u64) -> [u64; n] {
+pub inline fn of_size<n>(word: fn(Int) -> u64) -> [u64; n] {
   var bits = [u64(0); n]
   for k in 0..n { bits[k] = word(k) }
   bits

@@ -1,4 +1,5 @@
 // Makes rows for the other tests.
+import ./half { HalfLane }
 import ./numbers
 import ./row { Lane, Row }
 
@@ -11,4 +12,22 @@ pub fn number_of(limit: Size, value: fn(Lane) -> Int) -> List<Row> {
   }
 
   number
+}
+
+pub fn halves_where(count: Size, is_set: fn(Int, HalfLane) -> Bool) -> List<u64> {
+  var halves = half.list(count)
+  for i in 0..count {
+    for lane in 0..half.lanes {
+      if is_set(i, lane) { halves[i * half.words + lane / 64] |= u64(1) << (lane % 64) }
+    }
+  }
+
+  halves
+}
+
+// Returns the positions of the halves that have this lane.
+pub fn set_in(halves: [u64], lane: HalfLane) -> List<Int> {
+  List
+    .filled_by(halves.size / half.words, i => i)
+    .filter(i => half.has(half.load(halves, i * half.words), lane))
 }

@@ -1,0 +1,39 @@
+// Half of a row, which is one of the widest vectors. A batch keeps a separate board for each side
+// of its rows, since a board of that width fits in the fastest cache.
+import ./row { Row }
+
+pub const words = row.words / 2
+pub const lanes = 64 * words
+
+pub type Half = [u64; words]
+pub type Side = Int where 0 <= it < 2
+pub type HalfLane = Int where 0 <= it < lanes
+
+pub inline fn zeros() -> Half { row.of_size<words>(_ => 0) }
+
+pub inline fn ones() -> Half { row.of_size<words>(_ => u64.max_value()) }
+
+pub inline fn of(whole: Row, side: Side) -> Half { load(whole, words * side) }
+
+pub inline fn join(low: Half, high: Half) -> Row {
+  var whole = [u64(0); row.words]
+  for k in 0..words { whole[k] = low[k] }
+  for k in 0..words { whole[words + k] = high[k] }
+  whole
+}
+
+pub inline fn has(bits: Half, lane: HalfLane) -> Bool { (bits[lane / 64] >> (lane % 64)) & 1 == 1 }
+
+// Halves are kept in plain lists of words, and found by their first word. A processor can scale
+// such an index as it loads, whereas the position of a whole half would have to be shifted first.
+pub inline fn load(from: [u64], at: Int) -> Half {
+  bits = from[at..at + words]
+  row.of_size<words>(k => bits[k])
+}
+
+pub inline fn store(edit to: [u64], at: Int, bits: Half) {
+  edit place = to[at..at + words]
+  for k in 0..words { place[k] = bits[k] }
+}
+
+pub fn list(count: Size) -> List<u64> { List.filled(words * count, u64(0)) }
