@@ -4,7 +4,7 @@ import ../sliced/chooser { Chooser }
 import ../sliced/half { Half, Side, load, store }
 import ../sliced/numbers
 import ../sliced/program
-import ../sliced/row { Row }
+import ../sliced/row { Row, either, inverse, without }
 import ../sliced/totals { Totals }
 import ./compiler { Game }
 import ./layout { Plane, stones_of }
@@ -19,11 +19,21 @@ pub fn Board.new(game: Game) -> Board {
     store(edit registers, game.layout.register(stones_of(owner), cell), half.ones())
   }
 
-  Board { registers, chooser: Chooser(game.layout.grouping, game.layout.digits) }
+  layout = game.layout
+  var counts = List.filled(layout.grouping.groups, 0)
+  for cell in 0..game.start.size {
+    counts[cell / layout.grouping.slots] += Int(half.has(legal_in(registers, game, cell), 0))
+  }
+
+  Board {
+    registers,
+    chooser: Chooser(layout.grouping, Totals(counts, layout.digits, layout.upkeep)),
+  }
 }
 
 // Works out the mover's legal cells, and counts them.
 pub inline fn Board.find_moves(edit self, game: Game, mover: Player) {
+  if game.layout.upkeep is not :recounted { return }
   _ = program.run(game.turn(mover).find_legal, @chooser, edit @registers)
   @chooser.count(plane_of(@registers, game, :legal))
 }
@@ -38,7 +48,14 @@ pub inline fn Board.play(
   side: Side,
   lanes: Half,
 ) -> Half {
-  @chooser.choose(ranks, side, lanes, plane_of(@registers, game, :legal))
+  if game.layout.upkeep is :recounted {
+    @chooser.choose(ranks, side, lanes, plane_of(@registers, game, :legal))
+  } else {
+    own = plane_of(@registers, game, stones_of(mover))
+    opposing = plane_of(@registers, game, stones_of(mover.other()))
+    @chooser.choose_empty(ranks, side, lanes, own, opposing)
+  }
+
   program.run(game.turn(mover).make_move, @chooser, edit @registers)
 }
 
@@ -46,8 +63,21 @@ pub inline fn Board.held(self, game: Game, player: Player, cell: Size) -> Half {
   load(@registers, game.layout.register(stones_of(player), cell))
 }
 
-pub inline fn Board.legal(self, game: Game, cell: Size) -> Half {
-  load(@registers, game.layout.register(:legal, cell))
+pub inline fn Board.legal(self, game: Game, cell: Size) -> Half { legal_in(@registers, game, cell) }
+
+inline fn legal_in(registers: [u64], game: Game, cell: Size) -> Half {
+  slots = game.layout.grouping.slots
+  match game.layout.upkeep {
+    :recounted => load(registers, game.layout.register(:legal, cell))
+    :raised if cell >= slots =>
+      without(taken(registers, game, cell - slots), taken(registers, game, cell))
+    :raised | :removed => inverse(taken(registers, game, cell))
+  }
+}
+
+inline fn taken(registers: [u64], game: Game, cell: Size) -> Half {
+  (first, second) = (game.layout.register(:first, cell), game.layout.register(:second, cell))
+  either(load(registers, first), load(registers, second))
 }
 
 // Returns how many legal cells come before this one.
@@ -70,7 +100,7 @@ pub simd fn Board.leads(self, game: Game) -> (Half, Half) {
 
 fn Board.count_stones(self, game: Game, plane: Plane) -> Totals {
   stones = plane_of(@registers, game, plane)
-  var totals = Totals(1, numbers.digits_for(stones.size / half.words))
+  var totals = Totals([0], numbers.digits_for(stones.size / half.words))
   totals.count(stones, stones.size / half.words)
   totals
 }

@@ -5,7 +5,7 @@ import ../sliced/circuit { Circuit, Term }
 import ../sliced/program { Ops, Pass, Register, ones, zeros }
 import ./layout { Layout, Plane, stones_of }
 
-// One player's turn. `find_legal` fills the legal plane. Once a cell has been chosen, `make_move`
+// One player's turn. `find_legal` fills any legal plane. Once a cell has been chosen, `make_move`
 // flips and places stones, and leaves the mover's wins in the accumulator. It reuses what
 // `find_legal` worked out, and leaves the stones alone in a lane where nothing was chosen.
 pub data Turn { find_legal: List<Pass>, make_move: List<Pass>, register_count: Size }
@@ -21,7 +21,7 @@ pub type Game {
 
 pub fn compile(rules: Rules) -> Game fails RulesError {
   numbered = NumberedRules(rules)
-  layout = Layout(rules.cells.size)
+  layout = Layout(numbered)
   turns = [
     compile_turn(numbered, View { layout, mover: :first }),
     compile_turn(numbered, View { layout, mover: :second }),
@@ -51,9 +51,12 @@ fn View.opposing(self, cell: Size = 0) -> Register {
 }
 
 fn compile_turn(rules: NumberedRules, view: View) -> Turn {
-  var circuit = Circuit(view.layout.size()), make_move = List<Pass>()
-  emit_legality(edit circuit, rules, view)
-  find_legal: List<Pass> = [:ops(circuit.take_ops())]
+  var circuit = Circuit(view.layout.size()), find_legal = List<Pass>(), make_move = List<Pass>()
+  if view.layout.upkeep is :recounted {
+    emit_legality(edit circuit, rules, view)
+    find_legal.push(:ops(circuit.take_ops()))
+  }
+
   if not rules.flips.is_empty() {
     emit_flips(edit circuit, rules, view)
     make_move = [:mark(view.layout.register(:chosen)), :ops(circuit.take_ops())]

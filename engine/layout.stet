@@ -1,9 +1,11 @@
-// Says which register holds what, for a board of a given size.
+// Says which register holds what, and how the cells are grouped for choosing among them.
+import ../game/numbered { NumberedRules }
 import ../game/rules { Player }
 import ../sliced/chooser { Grouping }
 import ../sliced/half
 import ../sliced/numbers
 import ../sliced/program { Register }
+import ../sliced/totals { Upkeep }
 
 // Each plane has a register for every cell. The first two hold the players' stones.
 pub table Plane {
@@ -22,29 +24,74 @@ const constants = 2
 
 pub type Layout {
   pub readonly grouping: Grouping,
+  // Unless the legal cells are recounted, they're read off the stones and have no plane.
+  pub readonly upkeep: Upkeep,
   // How many digits it takes to count the legal cells.
   pub readonly digits: Size,
   // A plane is padded to whole groups, by cells that are never legal.
   plane_size: u32,
+  // Each plane's first register, and then the end of the last. A plane that isn't needed is empty.
+  bounds: [Register; Plane.all.size + 1],
 }
 
-pub fn Layout.new(cells: Size) -> Layout {
-  slots = cells.isqrt().round_up(8)
+pub fn Layout.new(rules: NumberedRules) -> Layout {
+  cells = rules.cell_count()
+  columns = stacked_columns(rules)
+  upkeep: Upkeep = if columns is not none {
+    :raised
+  } else if rules.blocks.is_empty() and not rules.must_flip {
+    :removed
+  } else {
+    :recounted
+  }
+
+  slots = columns else cells.isqrt().round_up(8)
+  plane_size = u32(cells.round_up(slots))
+  var bounds = [program.register(constants); Plane.all.size + 1]
+  for i, plane in Plane.all {
+    is_needed = match plane {
+      :first | :second => true
+      :legal => upkeep is :recounted
+      :chosen => not rules.flips.is_empty()
+    }
+
+    bounds[i + 1] = bounds[i] + program.register(if is_needed { plane_size } else { 0 })
+  }
+
   Layout {
     grouping: Grouping { groups: cells.ceil_div(slots), slots },
-    digits: numbers.digits_for(cells),
-    plane_size: u32(cells.round_up(slots)),
+    upkeep,
+    digits: numbers.digits_for(columns else cells),
+    plane_size,
+    bounds,
   }
 }
 
-pub inline fn Layout.register(self, plane: Plane, cell: Size = 0) -> Register {
-  program.register(constants + Int(plane) * @plane_size + cell)
+// Returns the number of columns, if the board is a rectangle and its only limit on moves is
+// gravity.
+fn stacked_columns(rules: NumberedRules) -> Size? {
+  first = try rules.blocks.first()
+  columns = first.cell - first.neighbor
+  if rules.must_flip or columns <= 0 or rules.cell_count() % columns != 0 { return none }
+
+  var is_supported = List.filled_by(rules.cell_count(), cell => cell < columns)
+  for block in rules.blocks {
+    if block.holds is not :no_stone or block.cell - block.neighbor != columns { return none }
+    if rules.start[block.cell] is not none and rules.start[block.neighbor] is none { return none }
+    is_supported[block.cell] = true
+  }
+
+  if is_supported.has(false) { none } else { columns }
 }
 
-pub inline fn Layout.end(self, plane: Plane) -> Register { @register(plane, @plane_size) }
+pub inline fn Layout.register(self, plane: Plane, cell: Size = 0) -> Register {
+  @bounds[Int(plane)] + program.register(cell)
+}
+
+pub inline fn Layout.end(self, plane: Plane) -> Register { @bounds[Int(plane) + 1] }
 
 // The compiler's working registers come after this many.
-pub fn Layout.size(self) -> Size { constants + Plane.all.size * @plane_size }
+pub fn Layout.size(self) -> Size { @bounds[Plane.all.size] / half.words }
 
 pub fn Layout.name(self, register: Register, cells: [Text]) -> Text {
   if register == program.zeros { return "0" }

@@ -3,7 +3,7 @@
 import hint
 import ./half { Half, HalfLane, Side, load, store }
 import ./numbers
-import ./row { Row, both, either, held, without, xor }
+import ./row { Row, both, either, held, inverse, xor }
 import ./totals { Found, Totals }
 
 pub data Grouping { groups: Size, slots: Size }
@@ -19,13 +19,16 @@ pub type Chooser {
   pub readonly in_slot: List<u64>,
 }
 
-pub fn Chooser.new(grouping: Grouping, digits: Size) -> Chooser {
+pub fn Chooser.new(grouping: Grouping, take totals: Totals) -> Chooser {
   Chooser {
     grouping,
-    totals: Totals(grouping.groups, digits),
-    found: Found { in_group: half.list(grouping.groups), rank: List.filled(digits, half.zeros()) },
+    found: Found {
+      in_group: half.list(grouping.groups),
+      rank: List.filled(totals.digits, half.zeros()),
+    },
     options: half.list(grouping.slots),
     in_slot: half.list(grouping.slots),
+    totals,
   }
 }
 
@@ -38,6 +41,65 @@ pub inline fn Chooser.count(edit self, legal: [u64]) { @totals.count(legal, @gro
 pub inline fn Chooser.choose(edit self, ranks: [Row], side: Side, lanes: Half, legal: [u64]) {
   @totals.find(ranks, side, lanes, edit @found)
   merge_groups(legal, @found.in_group, edit @options)
+  @pick_slot()
+}
+
+// The same, for totals that follow their cells, and so need no list of the legal ones. If cells are
+// removed, any empty one is legal. If they're raised, it's the first empty one in each slot.
+pub inline fn Chooser.choose_empty(
+  edit self,
+  ranks: [Row],
+  side: Side,
+  lanes: Half,
+  own: [u64],
+  opposing: [u64],
+) {
+  @totals.find(ranks, side, lanes, edit @found)
+  for first in 0..@grouping.slots by 8 {
+    match @grouping.slots - first {
+      1 => @merge_stones<1>(first, own, opposing)
+      2 => @merge_stones<2>(first, own, opposing)
+      3 => @merge_stones<3>(first, own, opposing)
+      4 => @merge_stones<4>(first, own, opposing)
+      5 => @merge_stones<5>(first, own, opposing)
+      6 => @merge_stones<6>(first, own, opposing)
+      7 => @merge_stones<7>(first, own, opposing)
+      else => @merge_stones<8>(first, own, opposing)
+    }
+  }
+
+  @pick_slot()
+}
+
+simd fn Chooser.merge_stones<slots>(edit self, first: Size, own: [u64], opposing: [u64]) {
+  require opposing.size == own.size
+
+  hint.no_inline()
+  in_group = @found.in_group[..]
+  var taken = [[u64(0); half.words]; slots], at = first * half.words
+  is_raised = @totals.upkeep is :raised
+  for group in 0..in_group.size / half.words {
+    // In a stack, a cell is legal if exactly one of it and the cell below has a stone.
+    var lanes = load(in_group, group * half.words)
+    if is_raised and group + 1 < in_group.size / half.words {
+      lanes = either(lanes, load(in_group, (group + 1) * half.words))
+    }
+
+    (ours, theirs) = (own[at..at + slots * half.words], opposing[at..at + slots * half.words])
+    for i in 0..slots {
+      stones = either(load(ours, i * half.words), load(theirs, i * half.words))
+      taken[i] = xor(taken[i], both(lanes, stones))
+    }
+
+    at += @options.size
+  }
+
+  on_floor = if is_raised { load(in_group, 0) } else { half.ones() }
+  edit options = @options[first * half.words..(first + slots) * half.words]
+  for i in 0..slots { store(edit options, i * half.words, xor(taken[i], on_floor)) }
+}
+
+inline fn Chooser.pick_slot(edit self) {
   match @grouping.slots {
     0..=8 => pick_with<3>(@options, @found.rank, edit @in_slot)
     9..=16 => pick_with<4>(@options, @found.rank, edit @in_slot)

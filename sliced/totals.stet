@@ -3,10 +3,23 @@ import hint
 import ./half { Half, Side, load, store }
 import ./row { Row, both, either, held, inverse, majority, select, without, xor }
 
-pub type Totals { pub readonly digits: Size, numbers: List<Half> }
+// What becomes of a cell that's found. It may be `removed`, or `raised` to the next group, and the
+// totals then follow it. Otherwise they have to be `recounted`.
+pub type Upkeep = recounted | removed | raised
 
-pub fn Totals.new(groups: Size, digits: Size) -> Totals {
-  Totals { digits, numbers: List.filled(groups * digits, half.zeros()) }
+pub type Totals { pub readonly digits: Size, pub readonly upkeep: Upkeep, numbers: List<Half> }
+
+// Every lane starts with these counts for its groups.
+pub fn Totals.new(counts: [Int], digits: Size, upkeep: Upkeep = :recounted) -> Totals {
+  var numbers = List.filled(counts.size * digits, half.zeros()), total = 0
+  for group, count in counts {
+    total += count
+    for i, edit digit in numbers.chunk(group, digits) {
+      if (total >> i) & 1 == 1 { digit = half.ones() }
+    }
+  }
+
+  Totals { digits, upkeep, numbers }
 }
 
 // Returns how many cells are set in this group and the ones before it.
@@ -68,32 +81,32 @@ inline fn add_two(edit digit: Half, a: Half, b: Half) -> Half {
 
 // Finds the group that holds the cell of each lane's rank, and that cell's rank within the group.
 // Only the given lanes are in any group.
-pub inline fn Totals.find(self, ranks: [Row], side: Side, lanes: Half, edit found: Found) {
+pub inline fn Totals.find(edit self, ranks: [Row], side: Side, lanes: Half, edit found: Found) {
   match @digits {
-    3 => find_with<3>(@numbers, ranks, side, lanes, edit found)
-    4 => find_with<4>(@numbers, ranks, side, lanes, edit found)
-    5 => find_with<5>(@numbers, ranks, side, lanes, edit found)
-    6 => find_with<6>(@numbers, ranks, side, lanes, edit found)
-    7 => find_with<7>(@numbers, ranks, side, lanes, edit found)
-    8 => find_with<8>(@numbers, ranks, side, lanes, edit found)
-    9 => find_with<9>(@numbers, ranks, side, lanes, edit found)
-    14 => find_with<14>(@numbers, ranks, side, lanes, edit found)
-    else => find_with<32>(@numbers, ranks, side, lanes, edit found)
+    3 => @find_with<3>(ranks, side, lanes, edit found)
+    4 => @find_with<4>(ranks, side, lanes, edit found)
+    5 => @find_with<5>(ranks, side, lanes, edit found)
+    6 => @find_with<6>(ranks, side, lanes, edit found)
+    7 => @find_with<7>(ranks, side, lanes, edit found)
+    8 => @find_with<8>(ranks, side, lanes, edit found)
+    9 => @find_with<9>(ranks, side, lanes, edit found)
+    14 => @find_with<14>(ranks, side, lanes, edit found)
+    else => @find_with<32>(ranks, side, lanes, edit found)
   }
 }
 
 // `in_group` has a half for each group, with the lanes whose cell is in it.
 pub data Found { in_group: List<u64>, rank: List<Half> }
 
-simd fn find_with<digits>(
-  numbers: [Half],
+simd fn Totals.find_with<digits>(
+  edit self,
   ranks: [Row],
   side: Side,
   lanes: Half,
   edit found: Found,
 ) {
   require ranks.size == digits, found.rank.size == digits
-  require numbers.size * half.words == found.in_group.size * digits
+  require @numbers.size * half.words == found.in_group.size * digits
 
   hint.no_inline()
   var rank = [[u64(0); half.words]; digits], passed = [[u64(0); half.words]; digits]
@@ -101,13 +114,24 @@ simd fn find_with<digits>(
   // The other lanes get the largest rank, which is below no total.
   for i in 0..digits { rank[i] = either(half.of(ranks[i], side), inverse(lanes)) }
 
+  // A cell that's raised still counts in the totals of all later groups.
+  is_raised = if @upkeep is :raised { half.ones() } else { half.zeros() }
   var was_below = half.zeros()
   for group in 0..found.in_group.size / half.words {
-    total = numbers.chunk(group, digits)
+    edit total = @numbers.chunk(group, digits)
     var is_below = half.zeros()
     for i in 0..digits { is_below = majority(inverse(rank[i]), total[i], is_below) }
     for i in 0..digits { passed[i] = select(is_below, passed[i], total[i]) }
     store(edit found.in_group, group * half.words, without(is_below, was_below))
+    if @upkeep is not :recounted {
+      var borrow = without(is_below, both(was_below, is_raised))
+      for i in 0..digits {
+        before = held(total[i])
+        total[i] = xor(before, borrow)
+        borrow = without(borrow, before)
+      }
+    }
+
     was_below = held(is_below)
   }
 
