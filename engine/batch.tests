@@ -96,7 +96,7 @@ test "a seed plays the same well-known games as the plain batch" {
 }
 
 test "and the same games on a large board" {
-  board = each(Grid(15, 15), Grid(33, 4))
+  board = each(Grid(15, 15), Grid(33, 4), Grid(4, 21))
   patterns = board.lines(5, :with_diagonals)
   match_plain_batch(Rules { cells: board.cells(), patterns, blocks: each([], board.gravity()) }, 2)
 }

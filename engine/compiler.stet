@@ -2,8 +2,11 @@
 import ../game/numbered { NumberedBlock, NumberedRules }
 import ../game/rules { Cell, Player, Rules, RulesError }
 import ../sliced/circuit { Circuit, Term }
+import ../sliced/lines { longest_line }
 import ../sliced/program { Ops, Pass, Register, ones, zeros }
+import ../sliced/scans { Scan }
 import ./layout { Layout, Plane, stones_of }
+import ./runs { Goals, columns_of, remove_all, rows_of }
 
 // One player's turn. `find_legal` fills any legal plane. Once a cell has been chosen, `make_move`
 // flips and places stones, and leaves the mover's wins in the accumulator. It reuses what
@@ -21,10 +24,13 @@ pub type Game {
 
 pub fn compile(rules: Rules) -> Game fails RulesError {
   numbered = NumberedRules(rules)
-  layout = Layout(numbered)
+  goals = Goals(numbered, :first)
+  is_symmetric = numbered.patterns.all(pattern => pattern.only_for is none)
+  second_goals = if is_symmetric { copy goals } else { Goals(numbered, :second) }
+  layout = Layout(numbered, goals)
   turns = [
-    compile_turn(numbered, View { layout, mover: :first }),
-    compile_turn(numbered, View { layout, mover: :second }),
+    compile_turn(numbered, goals, View { layout, mover: :first }),
+    compile_turn(numbered, second_goals, View { layout, mover: :second }),
   ]
   Game { rules, positions: numbered.positions, start: numbered.start, layout, turns }
 }
@@ -50,7 +56,7 @@ fn View.opposing(self, cell: Size = 0) -> Register {
   @layout.register(stones_of(@mover.other()), cell)
 }
 
-fn compile_turn(rules: NumberedRules, view: View) -> Turn {
+fn compile_turn(rules: NumberedRules, goals: Goals, view: View) -> Turn {
   var circuit = Circuit(view.layout.size()), find_legal = List<Pass>(), make_move = List<Pass>()
   if view.layout.upkeep is :recounted {
     emit_legality(edit circuit, rules, view)
@@ -62,10 +68,15 @@ fn compile_turn(rules: NumberedRules, view: View) -> Turn {
     make_move = [:mark(view.layout.register(:chosen)), :ops(circuit.take_ops())]
   }
 
-  make_move.push(:place(view.own()))
-  circuit.forget()
-  emit_patterns(edit circuit, rules, view)
-  make_move.push(:ops(circuit.take_ops()))
+  make_move.append(place_and_find_runs(rules, goals, view))
+  if not goals.others.is_empty() {
+    circuit.forget()
+    circuit.accumulate(
+      goals.others.map(pattern => rules.cells(pattern).map(cell => view.own(cell)))
+    )
+    make_move.push(:ops(circuit.take_ops()))
+  }
+
   Turn { find_legal, make_move, register_count: circuit.register_count }
 }
 
@@ -154,7 +165,29 @@ fn is_flipped(edit circuit: Circuit, stone: Register, ways: [Way]) -> Register {
   circuit.any_of(terms)
 }
 
-fn emit_patterns(edit circuit: Circuit, rules: NumberedRules, view: View) {
-  patterns = rules.patterns.filter(pattern => (pattern.only_for else view.mover) == view.mover)
-  circuit.accumulate(patterns.map(pattern => rules.cells(pattern).map(cell => view.own(cell))))
+fn place_and_find_runs(rules: NumberedRules, goals: Goals, view: View) -> List<Pass> {
+  (cells, grouping) = (rules.cell_count(), view.layout.grouping)
+  (groups, slots) = (grouping.groups, grouping.slots)
+  chooser_sees_stones = view.layout.upkeep is not :recounted and rules.flips.is_empty()
+  var passes: List<Pass> = [:place(view.own())]
+  for length, all_lines in goals.lines {
+    var lines = copy all_lines
+    if passes[0] is :place(_)
+        and groups <= longest_line
+        and remove_all(edit lines, columns_of(cells, slots)) {
+      passes[0] = :runs(view.own(), length, :while_placing)
+    }
+
+    if chooser_sees_stones
+        and slots <= longest_line
+        and remove_all(edit lines, rows_of(cells, slots)) {
+      passes.push(:runs(view.own(), length, :across_group))
+    }
+
+    if not lines.is_empty() {
+      passes.push(:runs(view.own(), length, Scan.of_lines(lines, length)))
+    }
+  }
+
+  passes
 }

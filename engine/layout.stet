@@ -6,6 +6,7 @@ import ../sliced/half
 import ../sliced/numbers
 import ../sliced/program { Register }
 import ../sliced/totals { Upkeep }
+import ./runs { Goals }
 
 // Each plane has a register for every cell. The first two hold the players' stones.
 pub table Plane {
@@ -28,13 +29,13 @@ pub type Layout {
   pub readonly upkeep: Upkeep,
   // How many digits it takes to count the legal cells.
   pub readonly digits: Size,
-  // A plane is padded to whole groups, by cells that are never legal.
+  // A plane is padded to whole groups and a multiple of eight, by cells that are never chosen.
   plane_size: u32,
   // Each plane's first register, and then the end of the last. A plane that isn't needed is empty.
   bounds: [Register; Plane.all.size + 1],
 }
 
-pub fn Layout.new(rules: NumberedRules) -> Layout {
+pub fn Layout.new(rules: NumberedRules, goals: Goals) -> Layout {
   cells = rules.cell_count()
   columns = stacked_columns(rules)
   upkeep: Upkeep = if columns is not none {
@@ -45,8 +46,13 @@ pub fn Layout.new(rules: NumberedRules) -> Layout {
     :recounted
   }
 
-  slots = columns else cells.isqrt().round_up(8)
-  plane_size = u32(cells.round_up(slots))
+  // Runs are cheapest to find if each of the board's rows is a group, unless it's a very short one.
+  var slots = columns else cells.isqrt().round_up(8)
+  if upkeep is :removed and goals.columns(cells) is some(width) and width >= min(4, cells.isqrt()) {
+    slots = width
+  }
+
+  plane_size = u32(cells.round_up(slots).round_up(8))
   var bounds = [program.register(constants); Plane.all.size + 1]
   for i, plane in Plane.all {
     is_needed = match plane {

@@ -1,7 +1,10 @@
 import ../game/classics { connect_four }
 import ../game/rules { Rules }
 
-fn upkeep_of(game: Rules) -> Upkeep { Layout(NumberedRules(game)).upkeep }
+fn upkeep_of(game: Rules) -> Upkeep {
+  checked = NumberedRules(game)
+  Layout(checked, Goals(checked, :first)).upkeep
+}
 
 expect upkeep_of(classics.tic_tac_toe()) is :removed
 expect upkeep_of(connect_four()) is :raised

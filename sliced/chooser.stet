@@ -15,6 +15,9 @@ pub type Chooser {
   found: Found,
   // For each slot, whether it's legal in the lane's group.
   options: List<u64>,
+  // For each slot, whether the mover has a stone there in the lane's group. Only `choose_empty`
+  // sets it.
+  pub readonly own_in_group: List<u64>,
   // For each slot, the lanes that chose it. This means nothing in a lane that's in no group.
   pub readonly in_slot: List<u64>,
 }
@@ -27,6 +30,7 @@ pub fn Chooser.new(grouping: Grouping, take totals: Totals) -> Chooser {
       rank: List.filled(totals.digits, half.zeros()),
     },
     options: half.list(grouping.slots),
+    own_in_group: half.list(grouping.slots),
     in_slot: half.list(grouping.slots),
     totals,
   }
@@ -75,28 +79,47 @@ simd fn Chooser.merge_stones<slots>(edit self, first: Size, own: [u64], opposing
   require opposing.size == own.size
 
   hint.no_inline()
-  in_group = @found.in_group[..]
-  var taken = [[u64(0); half.words]; slots], at = first * half.words
-  is_raised = @totals.upkeep is :raised
-  for group in 0..in_group.size / half.words {
+  (in_group, size) = (@found.in_group[..], slots * half.words)
+  var ours = [[u64(0); half.words]; slots], others = [[u64(0); half.words]; slots]
+  var at = first * half.words
+  edit options = @options[at..at + size]
+  edit own_in_group = @own_in_group[at..at + size]
+  if @totals.upkeep is :raised {
     // In a stack, a cell is legal if exactly one of it and the cell below has a stone.
-    var lanes = load(in_group, group * half.words)
-    if is_raised and group + 1 < in_group.size / half.words {
-      lanes = either(lanes, load(in_group, (group + 1) * half.words))
+    var above = half.zeros()
+    at += @grouping.groups * @in_slot.size
+    for group in reverse 0..in_group.size / half.words {
+      at -= @in_slot.size
+      lanes = load(in_group, group * half.words)
+      (mine, theirs, near) = (own[at..at + size], opposing[at..at + size], either(lanes, above))
+      for i in 0..slots {
+        stone = load(mine, i * half.words)
+        ours[i] = either(ours[i], both(lanes, stone))
+        others[i] = xor(others[i], both(near, either(stone, load(theirs, i * half.words))))
+      }
+
+      above = held(lanes)
     }
 
-    (ours, theirs) = (own[at..at + slots * half.words], opposing[at..at + slots * half.words])
+    for i in 0..slots { store(edit options, i * half.words, xor(others[i], above)) }
+  } else {
+    for group in 0..in_group.size / half.words {
+      lanes = load(in_group, group * half.words)
+      (mine, theirs) = (own[at..at + size], opposing[at..at + size])
+      for i in 0..slots {
+        ours[i] = either(ours[i], both(lanes, load(mine, i * half.words)))
+        others[i] = either(others[i], both(lanes, load(theirs, i * half.words)))
+      }
+
+      at += @in_slot.size
+    }
+
     for i in 0..slots {
-      stones = either(load(ours, i * half.words), load(theirs, i * half.words))
-      taken[i] = xor(taken[i], both(lanes, stones))
+      store(edit options, i * half.words, inverse(either(ours[i], others[i])))
     }
-
-    at += @options.size
   }
 
-  on_floor = if is_raised { load(in_group, 0) } else { half.ones() }
-  edit options = @options[first * half.words..(first + slots) * half.words]
-  for i in 0..slots { store(edit options, i * half.words, xor(taken[i], on_floor)) }
+  for i in 0..slots { store(edit own_in_group, i * half.words, ours[i]) }
 }
 
 inline fn Chooser.pick_slot(edit self) {

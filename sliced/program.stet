@@ -2,7 +2,9 @@
 import hint
 import ./chooser { Chooser }
 import ./half { Half, load, store }
+import ./lines { Line }
 import ./row { both, either, held, without }
+import ./scans { RunLength, Scan }
 
 // A half in the list of words that a program runs on, given by the position of its first word.
 pub type Register = u32
@@ -32,6 +34,8 @@ pub type Pass =
   | mark(Register)
   // Adds the chosen cells to a plane.
   | place(Register)
+  // ORs into the accumulator the lanes in which a plane has a run.
+  | runs(Register, RunLength, Scan)
 
 // Knowing how far the operations reach saves checking each index as they run.
 pub type Ops { pub readonly list: List<Op>, reach: Size } where list.all(op => op.reach() <= reach)
@@ -68,6 +72,8 @@ pub inline fn run(passes: [Pass], choice: Chooser, edit registers: [u64]) -> Hal
       :ops(ops) => sum = either(sum, ops.run(edit registers))
       :mark(plane) => update(choice, edit registers[plane..], (_, chosen) => held(chosen))
       :place(plane) => update(choice, edit registers[plane..], (had, chosen) => either(had, chosen))
+      :runs(plane, length, scan) =>
+        sum = either(sum, scan.run(length, choice, edit registers[plane..]))
     }
   }
 
@@ -118,7 +124,20 @@ pub fn Pass.describe(self, name: fn(Register) -> Text) -> List<Text> {
     :ops(ops) => ops.list.map(op => op.describe(name))
     :mark(plane) => ["{name(plane)}.. = choice"]
     :place(plane) => ["{name(plane)}.. |= choice"]
+    :runs(plane, length, :along(list)) => list
+      .flat_map(bundle => bundle.lines)
+      .map(line => "sum |= {length} in a row of {describe_line(plane, line, name)}")
+    :runs(plane, length, :across_group) => [
+      "sum |= {length} in a row across the chosen group of {name(plane)}..",
+    ]
+    :runs(plane, length, :while_placing) => [
+      "{name(plane)}.. |= choice; sum |= {length} in a row along each slot",
+    ]
   }
+}
+
+fn describe_line(plane: Register, line: Line, name: fn(Register) -> Text) -> Text {
+  List.filled_by(line.size(), i => name(plane + line.first + u32(i) * line.step)).join(" ")
 }
 
 fn Op.describe(self, name: fn(Register) -> Text) -> Text {

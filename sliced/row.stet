@@ -33,7 +33,7 @@ pub inline fn inverse<n>(a: [u64; n]) -> [u64; n] { of_size<n>(k => ~a[k]) }
 
 // Takes a's bit in these lanes, and b's in the others.
 pub inline fn select<n>(mask: [u64; n], a: [u64; n], b: [u64; n]) -> [u64; n] {
-  of_size<n>(k => (mask[k] & a[k]) | (~mask[k] & b[k]))
+  of_size<n>(k => b[k] ^ (mask[k] & (a[k] ^ b[k])))
 }
 
 pub inline fn majority<n>(a: [u64; n], b: [u64; n], c: [u64; n]) -> [u64; n] {

@@ -1,0 +1,16 @@
+import ../game/classics
+import ../game/rules { Pattern, Rules }
+
+test "Connect Four's 69 patterns make 25 lines" {
+  goals = Goals(NumberedRules(classics.connect_four()), :first)
+  expect goals.lines.get(4)?.size == 25 and goals.others.is_empty()
+  expect goals.columns(42) == 7
+}
+
+test "a missing run breaks a line, and an uneven pattern isn't in one" {
+  named: List<Text> = ["c b a", "b c d", "d e f", "a b d", "c c c", "e"]
+  patterns = named.map(text => Pattern { cells: text.words().map(word => Text(word)) })
+  goals = Goals(NumberedRules(Rules { cells: ["a", "b", "c", "d", "e", "f"], patterns }), :first)
+  expect goals.lines.values() == [[Line.of_cells(0, 3, 1), Line.of_cells(3, 5, 1)]]
+  expect goals.others.size == 3
+}
