@@ -101,6 +101,18 @@ test "and the same games on a large board" {
   match_plain_batch(Rules { cells: board.cells(), patterns, blocks: each([], board.gravity()) }, 2)
 }
 
+test "and the same games of Reversi along a line of any size" {
+  board = Grid(each(3..=21), 1)
+  flips = board.sandwich_flips(:orthogonal)
+  var start: Stones = Map()
+  for i, cell in board.cells() {
+    if i % 3 != 2 { start[cell] = Player.all[i % 2] }
+  }
+
+  match_plain_batch(Rules { ..classics.small_reversi(), cells: board.cells(), flips, start }, 3)
+  match_plain_batch(Rules { cells: board.cells(), flips, when_stuck: :most_stones }, 3)
+}
+
 test "and the same invented games" (rules_seed: u64, seed: Int) {
   match_plain_batch(invented.any_rules(rules_seed), seed)
 }

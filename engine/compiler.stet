@@ -2,11 +2,12 @@
 import ../game/numbered { NumberedBlock, NumberedRules }
 import ../game/rules { Cell, Player, Rules, RulesError }
 import ../sliced/circuit { Circuit, Term }
-import ../sliced/lines { longest_line }
-import ../sliced/program { Ops, Pass, Register, ones, zeros }
+import ../sliced/lines { bundles, longest_line }
+import ../sliced/program { Ops, Pass, Planes, Register, ones, zeros }
+import ../sliced/sandwiches { Listed }
 import ../sliced/scans { Scan }
 import ./layout { Layout, Plane, stones_of }
-import ./runs { Goals, columns_of, remove_all, rows_of }
+import ./runs { Goals, columns_of, remove_all, rows_of, sandwich_lines }
 
 // One player's turn. `find_legal` fills any legal plane. Once a cell has been chosen, `make_move`
 // flips and places stones, and leaves the mover's wins in the accumulator. It reuses what
@@ -28,9 +29,10 @@ pub fn compile(rules: Rules) -> Game fails RulesError {
   is_symmetric = numbered.patterns.all(pattern => pattern.only_for is none)
   second_goals = if is_symmetric { copy goals } else { Goals(numbered, :second) }
   layout = Layout(numbered, goals)
+  sandwiched = sandwich_lines(numbered).map(found => bundles(found).map(bundle => Listed(bundle)))
   turns = [
-    compile_turn(numbered, goals, View { layout, mover: :first }),
-    compile_turn(numbered, second_goals, View { layout, mover: :second }),
+    compile_turn(numbered, goals, sandwiched, View { layout, mover: :first }),
+    compile_turn(numbered, second_goals, sandwiched, View { layout, mover: :second }),
   ]
   Game { rules, positions: numbered.positions, start: numbered.start, layout, turns }
 }
@@ -56,16 +58,30 @@ fn View.opposing(self, cell: Size = 0) -> Register {
   @layout.register(stones_of(@mover.other()), cell)
 }
 
-fn compile_turn(rules: NumberedRules, goals: Goals, view: View) -> Turn {
+fn View.planes(self, third: Plane) -> Planes {
+  size = @layout.end(third) - @layout.register(third)
+  Planes { own: @own(), opposing: @opposing(), third: @layout.register(third), size }
+}
+
+fn compile_turn(rules: NumberedRules, goals: Goals, sandwiched: List<Listed>?, view: View) -> Turn {
   var circuit = Circuit(view.layout.size()), find_legal = List<Pass>(), make_move = List<Pass>()
-  if view.layout.upkeep is :recounted {
+  if rules.must_flip and sandwiched is some(along) {
+    emit_blocks(edit circuit, rules, view)
+    find_legal = [:find_sandwiches(view.planes(:legal), along)] + circuit.take_passes()
+  } else if view.layout.upkeep is :recounted {
     emit_legality(edit circuit, rules, view)
-    find_legal.push(:ops(circuit.take_ops()))
+    emit_blocks(edit circuit, rules, view)
+    find_legal = circuit.take_passes()
   }
 
-  if not rules.flips.is_empty() {
+  if sandwiched is some(along) {
+    make_move = [
+      :mark(view.layout.register(:chosen)),
+      :flip_sandwiches(view.planes(:chosen), along),
+    ]
+  } else if not rules.flips.is_empty() {
     emit_flips(edit circuit, rules, view)
-    make_move = [:mark(view.layout.register(:chosen)), :ops(circuit.take_ops())]
+    make_move = [:mark(view.layout.register(:chosen))] + circuit.take_passes()
   }
 
   make_move.append(place_and_find_runs(rules, goals, view))
@@ -74,14 +90,13 @@ fn compile_turn(rules: NumberedRules, goals: Goals, view: View) -> Turn {
     circuit.accumulate(
       goals.others.map(pattern => rules.cells(pattern).map(cell => view.own(cell)))
     )
-    make_move.push(:ops(circuit.take_ops()))
+    make_move.append(circuit.take_passes())
   }
 
   Turn { find_legal, make_move, register_count: circuit.register_count }
 }
 
 fn emit_legality(edit circuit: Circuit, rules: NumberedRules, view: View) {
-  blocks = rules.blocks.group_by(block => block.cell)
   flips = rules.flips.group_by(flip => flip.at)
   for cell in 0..rules.cell_count() {
     var flips_enough = ones
@@ -90,15 +105,16 @@ fn emit_legality(edit circuit: Circuit, rules: NumberedRules, view: View) {
       flips_enough = circuit.factored(terms)
     }
 
-    (legal, own, opposing) =
-      (view.layout.register(:legal, cell), view.own(cell), view.opposing(cell))
-    if blocks.get(cell) is some(its_blocks) {
-      blocked = circuit.any_of(its_blocks.flat_map(block => block_terms(edit circuit, view, block)))
-      open = circuit.and_nor(flips_enough, own, opposing)
-      circuit.emit(:and_nor(legal, open, blocked, zeros))
-    } else {
-      circuit.emit(:and_nor(legal, flips_enough, own, opposing))
-    }
+    legal = view.layout.register(:legal, cell)
+    circuit.emit(:and_nor(legal, flips_enough, view.own(cell), view.opposing(cell)))
+  }
+}
+
+fn emit_blocks(edit circuit: Circuit, rules: NumberedRules, view: View) {
+  for cell, blocks in rules.blocks.group_by(block => block.cell) {
+    blocked = circuit.any_of(blocks.flat_map(block => block_terms(edit circuit, view, block)))
+    legal = view.layout.register(:legal, cell)
+    circuit.emit(:and_nor(legal, legal, blocked, zeros))
   }
 }
 

@@ -18,13 +18,13 @@ test "a small game compiles to these operations" {
 
   expect game.listing(:second) == """
     legal[a] = ~0 & ~(second[a] | first[a])
-    t0 = ~0 & ~(second[b] | first[b])
-    legal[b] = t0 & ~(second[a] | 0)
+    legal[b] = ~0 & ~(second[b] | first[b])
+    legal[b] = legal[b] & ~(second[a] | 0)
     choose
     chosen[a].. = choice
-    t1 = (first[a] & chosen[b]) | 0
-    second[a] = (second[a] & ~0) | t1
-    first[a] = first[a] & ~(t1 | 0)
+    t0 = (first[a] & chosen[b]) | 0
+    second[a] = (second[a] & ~0) | t0
+    first[a] = first[a] & ~(t0 | 0)
     second[a].. |= choice
     sum |= second[a] & second[b]
     """
@@ -33,7 +33,9 @@ test "a small game compiles to these operations" {
 test "Reversi's operations grow with its cells, and not with its flips" {
   side = each(6, 10)
   board = Grid(side, side)
-  flips = board.sandwich_flips(:with_diagonals)
+
+  // With one flip left out, the rest are compiled to ordinary operations.
+  flips = copy board.sandwich_flips(:with_diagonals)[each(0, 1)..]
   game = compile(Rules { ..classics.small_reversi(), cells: board.cells(), flips })
   expect game.listing(:first).lines().size < 38 * side * side
 }

@@ -1,9 +1,9 @@
-// Finds the winning patterns that are runs along lines. It goes only by the cells' positions, so it
-// doesn't matter whether a Grid wrote the rules.
+// Finds the patterns and flips that are runs along lines. It goes only by the cells' positions, so
+// it doesn't matter whether a Grid wrote the rules.
 import ../game/numbered { NumberedPattern, NumberedRules }
 import ../game/rules { Player }
 import ../sliced/half
-import ../sliced/lines { Line }
+import ../sliced/lines { Line, longest_line }
 import ../sliced/scans { RunLength }
 
 // A player wins with any run of a given length along one of its lines, or by one of the other
@@ -30,7 +30,7 @@ pub fn Goals.new(rules: NumberedRules, player: Player) -> Goals {
 }
 
 // Returns the distance from each cell to the next, if that's always the same and isn't 0.
-pub fn spacing(cells: [Size]) -> Size? {
+fn spacing(cells: [Size]) -> Size? {
   step = try cells.get(1) - cells[0]
   for i in 2..cells.size {
     if cells[i] - cells[i - 1] != step { return none }
@@ -88,3 +88,35 @@ pub fn remove_all(edit from: List<Line>, wanted: List<Line>?) -> Bool {
 }
 
 fn has_all(found: [Line], wanted: [Line]) -> Bool { wanted.all(line => found.has(line)) }
+
+// Returns the lines along which stones are sandwiched as in Reversi, if that's all that the flips
+// do.
+pub fn sandwich_lines(rules: NumberedRules) -> List<Line>? {
+  var ends = Set<(Size, Size, Size)>(), firsts = Map<Size, List<Size>>()
+  for flip in rules.flips {
+    anchor = try flip.anchor
+    step = try spacing([flip.at] + rules.run(flip) + [anchor])
+    ends.add((flip.at, anchor, step))
+    if rules.run(flip).size == 1 { firsts.get_or_insert(step, []).push(min(flip.at, anchor)) }
+  }
+
+  found = firsts.map((step, cells) => join_runs(cells, 3, step, rules.cell_count())).flatten()
+  var pairs = Set<(Size, Size)>()
+  for line in found {
+    if line.size() > longest_line { return none }
+    (first, last, step) =
+      (Int(line.first) / half.words, Int(line.last) / half.words, Int(line.step) / half.words)
+    for a in first..last by step {
+      for b in a + step..=last by step {
+        if pairs.has((a, b)) { return none }
+        pairs.add((a, b))
+        if b > a + step
+            and not (ends.swap_remove((a, b, step)) and ends.swap_remove((b, a, step))) {
+          return none
+        }
+      }
+    }
+  }
+
+  if found.is_empty() or not ends.is_empty() { none } else { found }
+}

@@ -1,5 +1,5 @@
 import ../game/classics
-import ../game/rules { Pattern, Rules }
+import ../game/rules { Flip, Pattern, Rules }
 
 test "Connect Four's 69 patterns make 25 lines" {
   goals = Goals(NumberedRules(classics.connect_four()), :first)
@@ -13,4 +13,19 @@ test "a missing run breaks a line, and an uneven pattern isn't in one" {
   goals = Goals(NumberedRules(Rules { cells: ["a", "b", "c", "d", "e", "f"], patterns }), :first)
   expect goals.lines.values() == [[Line.of_cells(0, 3, 1), Line.of_cells(3, 5, 1)]]
   expect goals.others.size == 3
+}
+
+expect sandwich_lines(NumberedRules(classics.small_reversi()))?.size == 14
+
+test "a line needs every one of its flips" {
+  var game = classics.small_reversi()
+  _ = game.flips.remove(each(0..game.flips.size))
+  expect sandwich_lines(NumberedRules(game)) is none
+}
+
+test "lines that share two cells aren't flipped one after the other" {
+  var game = classics.small_reversi()
+  game.flips.push(Flip { at: "a1", run: ["c1"], anchor: "a2" })
+  game.flips.push(Flip { at: "a2", run: ["c1"], anchor: "a1" })
+  expect sandwich_lines(NumberedRules(game)) is none
 }

@@ -1,5 +1,5 @@
 // Turns Boolean formulas into a program, and works out each distinct formula only once.
-import ./program { Op, Ops, Register, ones, zeros }
+import ./program { Op, Ops, Pass, Register, ones, zeros }
 
 // A term is true where all of its registers are.
 pub type Term = List<Register>
@@ -22,7 +22,11 @@ pub fn Circuit.emit(edit self, op: Op) { @ops.push(op) }
 pub fn Circuit.forget(edit self) { @known = Map() }
 
 // Ends a program. The next one may use its results, so they have to be run in order.
-pub fn Circuit.take_ops(edit self) -> Ops { Ops(replace(edit @ops, [])) }
+pub fn Circuit.take_passes(edit self) -> List<Pass> {
+  if @ops.is_empty() { [] } else { [:ops(@take_ops())] }
+}
+
+fn Circuit.take_ops(edit self) -> Ops { Ops(replace(edit @ops, [])) }
 
 // Returns a register that's true where a is, and neither b nor c.
 pub fn Circuit.and_nor(edit self, a: Register, b: Register, c: Register) -> Register {

@@ -14,6 +14,11 @@ pub fn Line.of_cells(first: Size, last: Size, step: Size) -> Line {
 
 pub fn Line.size(self) -> Size { (@last - @first) / @step + 1 }
 
+pub fn Line.cells(self) -> List<u32> { List.filled_by(@size(), i => @first + u32(i) * @step) }
+
+// Returns the end of this many cells. The prover can tell that each of them comes before it.
+pub inline fn Line.end(self, size: Size) -> Int { Int(@first) + (size - 1) * @step + half.words }
+
 // Lines of one size, which are worked on by straight code for just that size.
 pub data Bundle { size: Size, lines: List<Line> } where 3 <= size <= longest_line
 

@@ -2,8 +2,9 @@
 import hint
 import ./chooser { Chooser }
 import ./half { Half, load, store }
-import ./lines { Line }
+import ./lines { Bundle }
 import ./row { both, either, held, without }
+import ./sandwiches { Listed }
 import ./scans { RunLength, Scan }
 
 // A half in the list of words that a program runs on, given by the position of its first word.
@@ -36,6 +37,27 @@ pub type Pass =
   | place(Register)
   // ORs into the accumulator the lanes in which a plane has a run.
   | runs(Register, RunLength, Scan)
+  // Sets the third plane to the moves that would flip something along these lines.
+  | find_sandwiches(Planes, List<Listed>)
+  // Flips what the third plane's cells sandwich.
+  | flip_sandwiches(Planes, List<Listed>)
+
+// The players' stones, side by side in either order, and a later plane. The size of each is in
+// words.
+pub data Planes { own: Register, opposing: Register, third: Register, size: u32 }
+
+inline fn Planes.open(self, edit r: [u64], work: fn(edit [u64], edit [u64], edit [u64])) {
+  size = @size
+  r.edit_split(@third, (edit stones, edit third) => {
+    stones[min(@own, @opposing)..].edit_split(size, (edit low, edit high) => {
+      if @own < @opposing {
+        work(edit low, edit high[..size], edit third[..size])
+      } else {
+        work(edit high[..size], edit low, edit third[..size])
+      }
+    })
+  })
+}
 
 // Knowing how far the operations reach saves checking each index as they run.
 pub type Ops { pub readonly list: List<Op>, reach: Size } where list.all(op => op.reach() <= reach)
@@ -74,6 +96,18 @@ pub inline fn run(passes: [Pass], choice: Chooser, edit registers: [u64]) -> Hal
       :place(plane) => update(choice, edit registers[plane..], (had, chosen) => either(had, chosen))
       :runs(plane, length, scan) =>
         sum = either(sum, scan.run(length, choice, edit registers[plane..]))
+      :find_sandwiches(planes, along) => planes.open(
+        edit registers,
+        (edit own, edit opposing, edit legal) => {
+          sandwiches.find(along, own, opposing, edit legal)
+        },
+      )
+      :flip_sandwiches(planes, along) => planes.open(
+        edit registers,
+        (edit own, edit opposing, edit chosen) => {
+          sandwiches.flip(along, chosen, edit own, edit opposing)
+        },
+      )
     }
   }
 
@@ -124,20 +158,31 @@ pub fn Pass.describe(self, name: fn(Register) -> Text) -> List<Text> {
     :ops(ops) => ops.list.map(op => op.describe(name))
     :mark(plane) => ["{name(plane)}.. = choice"]
     :place(plane) => ["{name(plane)}.. |= choice"]
-    :runs(plane, length, :along(list)) => list
-      .flat_map(bundle => bundle.lines)
-      .map(line => "sum |= {length} in a row of {describe_line(plane, line, name)}")
+    :runs(plane, length, :along(bundles)) =>
+      describe_lines(plane, bundles, name).map(line => "sum |= {length} in a row of {line}")
     :runs(plane, length, :across_group) => [
       "sum |= {length} in a row across the chosen group of {name(plane)}..",
     ]
     :runs(plane, length, :while_placing) => [
       "{name(plane)}.. |= choice; sum |= {length} in a row along each slot",
     ]
+    :find_sandwiches(planes, along) => describe_lines(
+      planes.third,
+      along.map(listed => listed.bundle),
+      name,
+    ).map(line => "find sandwiches for {line}")
+    :flip_sandwiches(planes, along) => describe_lines(
+      planes.opposing,
+      along.map(listed => listed.bundle),
+      name,
+    ).map(line => "flip sandwiches in {line}")
   }
 }
 
-fn describe_line(plane: Register, line: Line, name: fn(Register) -> Text) -> Text {
-  List.filled_by(line.size(), i => name(plane + line.first + u32(i) * line.step)).join(" ")
+fn describe_lines(plane: Register, bundles: [Bundle], name: fn(Register) -> Text) -> List<Text> {
+  bundles
+    .flat_map(bundle => bundle.lines)
+    .map(line => { line.cells().map(cell => name(plane + cell)).join(" ") })
 }
 
 fn Op.describe(self, name: fn(Register) -> Text) -> Text {

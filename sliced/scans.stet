@@ -49,7 +49,7 @@ simd fn Scan.run_with<length>(self, choice: Chooser, edit plane: [u64]) -> Half 
       for bundle in bundles {
         by_size(bundle.size, size => {
           for line in bundle.lines {
-            cells = plane[line.first..Int(line.first) + (size - 1) * line.step + half.words]
+            cells = plane[line.first..line.end(size)]
             scan<length>(edit found, size, i => load(cells, i * line.step))
           }
         })
