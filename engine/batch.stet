@@ -91,7 +91,7 @@ pub fn Batch.play_everywhere(edit self, cell: Cell) fails MoveError {
 
   var ranks = List.filled(@counts.size, row.zeros)
   for side, board in @boards {
-    for i, digit in board.rank_of(@game, position) {
+    for i, digit in board.rank_of(@game, @mover, position) {
       half.store(edit ranks[i], side * half.words, digit)
     }
   }
@@ -135,7 +135,7 @@ pub fn Batch.stones(self, lane: Lane) -> Stones {
 pub fn Batch.outcome(self, lane: Lane) -> Outcome? { @standings.outcome(lane) }
 
 fn Batch.is_common_move(self, position: Size) -> Bool {
-  @moving == row.ones and @boards.all(board => board.legal(@game, position) == half.ones())
+  @moving == row.ones and @boards.all(board => board.legal(@game, @mover, position) == half.ones())
 }
 
 // Returns the games that the move wins.

@@ -2,7 +2,7 @@ import ../game/classics
 import ../game/grid { Grid }
 import ../game/invented
 import ../game/referee
-import ../game/rules { Block, Pattern, Rules }
+import ../game/rules { Block, Content, Pattern, Rules }
 import ./compiler { compile }
 import ./plain { PlainBatch }
 
@@ -38,7 +38,7 @@ fn follow(game_rules: Rules, lanes: [Int]) {
 fn Batch.legal_cells(self, lane: Lane) -> List<Cell> {
   var cells = List<Cell>()
   for position, cell in @game.rules.cells {
-    if half.has(@boards[lane / half.lanes].legal(@game, position), lane % half.lanes) {
+    if half.has(@boards[lane / half.lanes].legal(@game, @mover, position), lane % half.lanes) {
       cells.push(cell)
     }
   }
@@ -111,6 +111,13 @@ test "and the same games of Reversi along a line of any size" {
 
   match_plain_batch(Rules { ..classics.small_reversi(), cells: board.cells(), flips, start }, 3)
   match_plain_batch(Rules { cells: board.cells(), flips, when_stuck: :most_stones }, 3)
+}
+
+test "and the same games where neighbors block or flip" {
+  board = each(Grid(8, 3), Grid.drawn(["  ...", " ....", ".....", "....", "..."]))
+  blocks = each([], board.neighbor_blocks(each(Content.all), :with_diagonals))
+  flips = each([], board.neighbor_flips(:hexagonal))
+  match_plain_batch(Rules { cells: board.cells(), blocks, flips, passes: true }, 4)
 }
 
 test "and the same invented games" (rules_seed: u64, seed: Int) {

@@ -22,20 +22,27 @@ pub fn Board.new(game: Game) -> Board {
   layout = game.layout
   var counts = List.filled(layout.grouping.groups, 0)
   for cell in 0..game.start.size {
-    counts[cell / layout.grouping.slots] += Int(half.has(legal_in(registers, game, cell), 0))
+    counts[cell / layout.grouping.slots] += Int(
+      half.has(legal_in(registers, game, :first, cell), 0)
+    )
   }
 
-  Board {
-    registers,
-    chooser: Chooser(layout.grouping, Totals(counts, layout.digits, layout.upkeep)),
+  chooser = Chooser(layout.grouping, Totals(counts, layout.digits, layout.upkeep))
+  for player in Player.all {
+    turn = game.turn(player)
+    registers.grow_to(turn.set_up_register_count * half.words, 0)
+    _ = program.run(turn.set_up, chooser, edit registers)
   }
+
+  registers.truncate(register_count * half.words)
+  Board { registers, chooser }
 }
 
 // Works out the mover's legal cells, and counts them.
 pub inline fn Board.find_moves(edit self, game: Game, mover: Player) {
   if game.layout.upkeep is not :recounted { return }
   _ = program.run(game.turn(mover).find_legal, @chooser, edit @registers)
-  @chooser.count(plane_of(@registers, game, :legal))
+  @chooser.count(plane_of(@registers, game, game.layout.legal_for(mover)))
 }
 
 // Plays the legal cell that has each of these lanes' ranks, and returns the lanes in which the
@@ -49,7 +56,7 @@ pub inline fn Board.play(
   lanes: Half,
 ) -> Half {
   if game.layout.upkeep is :recounted {
-    @chooser.choose(ranks, side, lanes, plane_of(@registers, game, :legal))
+    @chooser.choose(ranks, side, lanes, plane_of(@registers, game, game.layout.legal_for(mover)))
   } else {
     own = plane_of(@registers, game, stones_of(mover))
     opposing = plane_of(@registers, game, stones_of(mover.other()))
@@ -63,12 +70,14 @@ pub inline fn Board.held(self, game: Game, player: Player, cell: Size) -> Half {
   load(@registers, game.layout.register(stones_of(player), cell))
 }
 
-pub inline fn Board.legal(self, game: Game, cell: Size) -> Half { legal_in(@registers, game, cell) }
+pub inline fn Board.legal(self, game: Game, mover: Player, cell: Size) -> Half {
+  legal_in(@registers, game, mover, cell)
+}
 
-inline fn legal_in(registers: [u64], game: Game, cell: Size) -> Half {
+inline fn legal_in(registers: [u64], game: Game, mover: Player, cell: Size) -> Half {
   slots = game.layout.grouping.slots
   match game.layout.upkeep {
-    :recounted => load(registers, game.layout.register(:legal, cell))
+    :recounted => load(registers, game.layout.register(game.layout.legal_for(mover), cell))
     :raised if cell >= slots =>
       without(taken(registers, game, cell - slots), taken(registers, game, cell))
     :raised | :removed => inverse(taken(registers, game, cell))
@@ -81,11 +90,14 @@ inline fn taken(registers: [u64], game: Game, cell: Size) -> Half {
 }
 
 // Returns how many legal cells come before this one.
-pub simd fn Board.rank_of(self, game: Game, cell: Size) -> List<Half> {
+pub simd fn Board.rank_of(self, game: Game, mover: Player, cell: Size) -> List<Half> {
   slots = game.layout.grouping.slots
   var rank = List.filled(game.layout.digits, half.zeros())
   if cell >= slots { rank.copy_from(@chooser.totals.through(cell / slots - 1)) }
-  for earlier in cell - cell % slots..cell { numbers.increment(edit rank, @legal(game, earlier)) }
+  for earlier in cell - cell % slots..cell {
+    numbers.increment(edit rank, @legal(game, mover, earlier))
+  }
+
   rank
 }
 

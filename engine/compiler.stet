@@ -1,18 +1,26 @@
 // Compiles a designer's rules into programs of bitwise operations.
 import ../game/numbered { NumberedBlock, NumberedRules }
-import ../game/rules { Cell, Player, Rules, RulesError }
+import ../game/rules { Cell, Content, Player, Rules, RulesError }
 import ../sliced/circuit { Circuit, Term }
 import ../sliced/lines { bundles, longest_line }
 import ../sliced/program { Ops, Pass, Planes, Register, ones, zeros }
 import ../sliced/sandwiches { Listed }
 import ../sliced/scans { Scan }
 import ./layout { Layout, Plane, stones_of }
+import ./links { compile_spread }
 import ./runs { Goals, columns_of, remove_all, rows_of, sandwich_lines }
 
-// One player's turn. `find_legal` fills any legal plane. Once a cell has been chosen, `make_move`
-// flips and places stones, and leaves the mover's wins in the accumulator. It reuses what
-// `find_legal` worked out, and leaves the stones alone in a lane where nothing was chosen.
-pub data Turn { find_legal: List<Pass>, make_move: List<Pass>, register_count: Size }
+// One player's turn. A legal plane is filled either by `find_legal` on every turn, or by `set_up`
+// just once. When a cell has been chosen, `make_move` flips and places stones, and leaves the
+// mover's wins in the accumulator. It reuses what `find_legal` worked out, and changes nothing in a
+// lane where nothing was chosen.
+pub data Turn {
+  set_up: List<Pass> = [],
+  set_up_register_count: Size = 0,
+  find_legal: List<Pass> = [],
+  make_move: List<Pass> = [],
+  register_count: Size = 0,
+}
 
 // Rules that have been checked and compiled.
 pub type Game {
@@ -58,42 +66,76 @@ fn View.opposing(self, cell: Size = 0) -> Register {
   @layout.register(stones_of(@mover.other()), cell)
 }
 
+fn View.legal(self, cell: Size) -> Register { @layout.register(@layout.legal_for(@mover), cell) }
+
 fn View.planes(self, third: Plane) -> Planes {
   size = @layout.end(third) - @layout.register(third)
   Planes { own: @own(), opposing: @opposing(), third: @layout.register(third), size }
 }
 
 fn compile_turn(rules: NumberedRules, goals: Goals, sandwiched: List<Listed>?, view: View) -> Turn {
-  var circuit = Circuit(view.layout.size()), find_legal = List<Pass>(), make_move = List<Pass>()
-  if rules.must_flip and sandwiched is some(along) {
-    emit_blocks(edit circuit, rules, view)
-    find_legal = [:find_sandwiches(view.planes(:legal), along)] + circuit.take_passes()
-  } else if view.layout.upkeep is :recounted {
-    emit_legality(edit circuit, rules, view)
-    emit_blocks(edit circuit, rules, view)
-    find_legal = circuit.take_passes()
+  var circuit = Circuit(view.layout.size()), turn = Turn {}, spreads = List<Pass>()
+  is_recounted = view.layout.upkeep is :recounted
+  keeps_legal = is_recounted and links.only_closes(rules)
+  if keeps_legal {
+    var once = Circuit(view.layout.size())
+    turn.set_up = find_legal(edit once, rules, sandwiched, view)
+    turn.set_up_register_count = once.register_count
+  } else if is_recounted {
+    turn.find_legal = find_legal(edit circuit, rules, sandwiched, view)
   }
 
+  chosen = view.layout.register(:chosen)
   if sandwiched is some(along) {
-    make_move = [
-      :mark(view.layout.register(:chosen)),
-      :flip_sandwiches(view.planes(:chosen), along),
-    ]
-  } else if not rules.flips.is_empty() {
+    turn.make_move = [:mark(chosen), :flip_sandwiches(view.planes(:chosen), along)]
+  } else if links.captures(rules) is some(captured) {
+    if not captured.is_empty() {
+      spread = compile_spread(edit circuit, view.layout, captured)
+      spreads.push(:capture(view.own(), view.opposing(), spread))
+    }
+  } else {
     emit_flips(edit circuit, rules, view)
-    make_move = [:mark(view.layout.register(:chosen))] + circuit.take_passes()
+    turn.make_move = [:mark(chosen)] + circuit.take_passes()
   }
 
-  make_move.append(place_and_find_runs(rules, goals, view))
-  if not goals.others.is_empty() {
-    circuit.forget()
-    circuit.accumulate(
-      goals.others.map(pattern => rules.cells(pattern).map(cell => view.own(cell)))
-    )
-    make_move.append(circuit.take_passes())
+  if keeps_legal { spreads += close_cells(edit circuit, rules, view) }
+  if not spreads.is_empty() {
+    turn.make_move += [:unpack(view.layout.in_group(0))] + circuit.take_passes() + spreads
   }
 
-  Turn { find_legal, make_move, register_count: circuit.register_count }
+  turn.make_move += place_and_find_runs(rules, goals, view)
+  circuit.forget()
+  circuit.accumulate(goals.others.map(pattern => rules.cells(pattern).map(cell => view.own(cell))))
+  turn.make_move += circuit.take_passes()
+  turn.register_count = circuit.register_count
+  turn
+}
+
+fn find_legal(
+  edit circuit: Circuit,
+  rules: NumberedRules,
+  sandwiched: List<Listed>?,
+  view: View,
+) -> List<Pass> {
+  var passes = List<Pass>()
+  if rules.must_flip and sandwiched is some(along) {
+    passes.push(:find_sandwiches(view.planes(:legal), along))
+  } else {
+    emit_legality(edit circuit, rules, view)
+  }
+
+  emit_blocks(edit circuit, rules, view)
+  passes + circuit.take_passes()
+}
+
+fn close_cells(edit circuit: Circuit, rules: NumberedRules, view: View) -> List<Pass> {
+  var seen_as = Map<Plane, Content>()
+  seen_as[view.layout.legal_for(view.mover)] = :own_stone
+  seen_as[view.layout.legal_for(view.mover.other())] = :opposing_stone
+  seen_as.map((plane, stone) => {
+    spread = compile_spread(edit circuit, view.layout, links.closed_by(rules, stone))
+    Pass.clear(view.layout.register(plane), spread)
+  })
 }
 
 fn emit_legality(edit circuit: Circuit, rules: NumberedRules, view: View) {
@@ -105,7 +147,7 @@ fn emit_legality(edit circuit: Circuit, rules: NumberedRules, view: View) {
       flips_enough = circuit.factored(terms)
     }
 
-    legal = view.layout.register(:legal, cell)
+    legal = view.legal(cell)
     circuit.emit(:and_nor(legal, flips_enough, view.own(cell), view.opposing(cell)))
   }
 }
@@ -113,7 +155,7 @@ fn emit_legality(edit circuit: Circuit, rules: NumberedRules, view: View) {
 fn emit_blocks(edit circuit: Circuit, rules: NumberedRules, view: View) {
   for cell, blocks in rules.blocks.group_by(block => block.cell) {
     blocked = circuit.any_of(blocks.flat_map(block => block_terms(edit circuit, view, block)))
-    legal = view.layout.register(:legal, cell)
+    legal = view.legal(cell)
     circuit.emit(:and_nor(legal, legal, blocked, zeros))
   }
 }

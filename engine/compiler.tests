@@ -21,10 +21,8 @@ test "a small game compiles to these operations" {
     legal[b] = ~0 & ~(second[b] | first[b])
     legal[b] = legal[b] & ~(second[a] | 0)
     choose
-    chosen[a].. = choice
-    t0 = (first[a] & chosen[b]) | 0
-    second[a] = (second[a] & ~0) | t0
-    first[a] = first[a] & ~(t0 | 0)
+    group0.. = the choice's groups and slots
+    flip first[a].. where group0 & [slot1 0 0 0 0 0 0 0]
     second[a].. |= choice
     sum |= second[a] & second[b]
     """
@@ -50,4 +48,9 @@ test "a turn in which nothing is chosen changes no stone, on any board" (seed: u
   _ = program.run(turn.find_legal + turn.make_move, Board(game).chooser, edit registers)
   expect registers[start..end] == before
   expect half.load(registers, zeros) == half.zeros() and half.load(registers, ones) == half.ones()
+}
+
+test "any game's operations can be listed" (seed: u64) {
+  game = compile(each(invented.any_rules(seed), invented.any_grid_rules(seed)))
+  expect game.listing(each(Player.all)).lines().has("choose")
 }

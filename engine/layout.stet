@@ -6,13 +6,16 @@ import ../sliced/half
 import ../sliced/numbers
 import ../sliced/program { Register }
 import ../sliced/totals { Upkeep }
+import ./links
 import ./runs { Goals }
 
-// Each plane has a register for every cell. The first two hold the players' stones.
+// Each plane has a register for every cell. The first two hold the players' stones. The second
+// player shares `legal`, unless both have to be kept from turn to turn.
 pub table Plane {
   first
   second
   legal
+  second_legal
   chosen
 }
 
@@ -58,7 +61,9 @@ pub fn Layout.new(rules: NumberedRules, goals: Goals) -> Layout {
     is_needed = match plane {
       :first | :second => true
       :legal => upkeep is :recounted
-      :chosen => not rules.flips.is_empty()
+      :second_legal =>
+        links.only_closes(rules) and rules.blocks.any(block => block.holds is not :any_stone)
+      :chosen => links.captures(rules) is none
     }
 
     bounds[i + 1] = bounds[i] + program.register(if is_needed { plane_size } else { 0 })
@@ -96,8 +101,17 @@ pub inline fn Layout.register(self, plane: Plane, cell: Size = 0) -> Register {
 
 pub inline fn Layout.end(self, plane: Plane) -> Register { @bounds[Int(plane) + 1] }
 
+pub inline fn Layout.legal_for(self, player: Player) -> Plane {
+  if player is :second and @end(:second_legal) > @end(:legal) { :second_legal } else { :legal }
+}
+
+// After the planes, there's room for a copy of the choice.
+pub fn Layout.in_group(self, group: Size) -> Register { @end(:chosen) + program.register(group) }
+
+pub fn Layout.in_slot(self, slot: Size) -> Register { @in_group(@grouping.groups + slot) }
+
 // The compiler's working registers come after this many.
-pub fn Layout.size(self) -> Size { @bounds[Plane.all.size] / half.words }
+pub fn Layout.size(self) -> Size { @in_slot(@grouping.slots) / half.words }
 
 pub fn Layout.name(self, register: Register, cells: [Text]) -> Text {
   if register == program.zeros { return "0" }
@@ -108,5 +122,7 @@ pub fn Layout.name(self, register: Register, cells: [Text]) -> Text {
     }
   }
 
+  if register < @in_slot(0) { return "group{(register - @in_group(0)) / half.words}" }
+  if register / half.words < @size() { return "slot{(register - @in_slot(0)) / half.words}" }
   "t{register / half.words - @size()}"
 }

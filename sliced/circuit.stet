@@ -48,9 +48,21 @@ pub fn Circuit.any_of(edit self, terms: [Term]) -> Register {
 
 // ORs these terms into the accumulator, and leaves them there. None may be always true.
 pub fn Circuit.accumulate(edit self, terms: [Term]) {
-  var short = terms.map(term => @shortened(term))
-  short.sort_by_int(term => term.size)
-  for term in short { @emit(op_for(term)) }
+  @emit_sum(terms.map(term => @shortened(term)))
+}
+
+fn Circuit.emit_sum(edit self, take terms: List<Term>) {
+  terms.sort_by_int(term => term.size)
+  var next = 0
+  while next < terms.size {
+    if terms[next..] is [[a], [b], [c], [d], ..] {
+      @emit(:any4(a, b, c, d))
+      next += 4
+    } else {
+      @emit(op_for(terms[next]))
+      next += 1
+    }
+  }
 }
 
 // Means the same as `any_of`, but factors out the registers that terms start with. Runs of every
@@ -86,11 +98,12 @@ fn Circuit.register_for(edit self, formula: Formula) -> Register {
   @known[formula] = to
   match formula {
     :and_nor(a, b, c) => @emit(:and_nor(to, a, b, c))
-    :any_of([[a, b]]) => @emit(:and_or(to, a, b, zeros))
-    :any_of([[a], [b]]) => @emit(:and_or(to, a, ones, b))
+    :any_of([[a, b]]) => @emit(:and2(to, a, b))
+    :any_of([[a], [b]]) => @emit(:or3(to, a, b, zeros))
+    :any_of([[a], [b], [c]]) => @emit(:or3(to, a, b, c))
     :any_of([[a, b], [c]]) | :any_of([[c], [a, b]]) => @emit(:and_or(to, a, b, c))
     :any_of(terms) => {
-      for term in terms { @emit(op_for(term)) }
+      @emit_sum(terms)
       @emit(:store(to))
     }
   }

@@ -6,6 +6,7 @@ import ./lines { Bundle }
 import ./row { both, either, held, without }
 import ./sandwiches { Listed }
 import ./scans { RunLength, Scan }
+import ./spreads { Spread }
 
 // A half in the list of words that a program runs on, given by the position of its first word.
 pub type Register = u32
@@ -23,9 +24,15 @@ pub type Op =
   | all3(Register, Register, Register)
   | all4(Register, Register, Register, Register)
   | all5(Register, Register, Register, Register, Register)
+  // ORs all four into the accumulator.
+  | any4(Register, Register, Register, Register)
   | store(Register)
+  | and2(Register, Register, Register)
+  | or3(Register, Register, Register, Register)
   | and_or(Register, Register, Register, Register)
   | and_nor(Register, Register, Register, Register)
+  // Moves the third register's lanes to the first from the second.
+  | transfer(Register, Register, Register)
 
 // The same few operations, on many registers. A plane is given by its first register, and has one
 // for each of the chooser's cells.
@@ -41,6 +48,11 @@ pub type Pass =
   | find_sandwiches(Planes, List<Listed>)
   // Flips what the third plane's cells sandwich.
   | flip_sandwiches(Planes, List<Listed>)
+  // Copies the choice's groups and then its slots to registers, for a spread to read.
+  | unpack(Register)
+  | clear(Register, Spread)
+  // Moves the cells that are reached to the first plane from the second.
+  | capture(Register, Register, Spread)
 
 // The players' stones, side by side in either order, and a later plane. The size of each is in
 // words.
@@ -72,8 +84,12 @@ fn Op.reach(self) -> Size {
   half.words + Int(match self {
     :all1(a) | :store(a) => a
     :all2(a, b) => max(a, b)
-    :all3(a, b, c) => max(max(a, b), c)
-    :all4(a, b, c, d) | :and_or(a, b, c, d) | :and_nor(a, b, c, d) => max(max(a, b), max(c, d))
+    :all3(a, b, c) | :and2(a, b, c) | :transfer(a, b, c) => max(max(a, b), c)
+    :all4(a, b, c, d)
+      | :any4(a, b, c, d)
+      | :or3(a, b, c, d)
+      | :and_or(a, b, c, d)
+      | :and_nor(a, b, c, d) => max(max(a, b), max(c, d))
     :all5(a, b, c, d, e) => max(max(max(a, b), max(c, d)), e)
   })
 }
@@ -108,20 +124,51 @@ pub inline fn run(passes: [Pass], choice: Chooser, edit registers: [u64]) -> Hal
           sandwiches.flip(along, chosen, edit own, edit opposing)
         },
       )
+      :unpack(to) => {
+        copy_halves(choice.in_group(), edit registers[to..])
+        copy_halves(choice.in_slot, edit registers[to + choice.in_group().size..])
+      }
+      :clear(plane, spread) => spread.clear(plane, edit registers)
+      :capture(own, opposing, spread) => spread.capture(own, opposing, edit registers)
     }
   }
 
   held(sum)
 }
 
+inline fn copy_halves(from: [u64], edit to: [u64]) {
+  edit room = to[..from.size]
+  for i in 0..from.size / half.words {
+    store(edit room, i * half.words, load(from, i * half.words))
+  }
+}
+
 inline fn update(choice: Chooser, edit plane: [u64], change: fn(Half, Half) -> Half) {
+  slots = choice.grouping.slots
+  for eight in 0..slots / 8 { update_slots<8>(choice, 8 * eight, edit plane, change) }
+  for slot in slots - slots % 8..slots { update_slots<1>(choice, slot, edit plane, change) }
+}
+
+inline fn update_slots<slots>(
+  choice: Chooser,
+  first: Size,
+  edit plane: [u64],
+  change: fn(Half, Half) -> Half,
+) {
+  var in_slot = [[u64(0); half.words]; slots], at = first * half.words
+  for i in 0..slots { in_slot[i] = load(choice.in_slot, at + i * half.words) }
   for group in 0..choice.in_group().size / half.words {
     lanes = load(choice.in_group(), group * half.words)
-    edit cells = plane.chunk(group, choice.in_slot.size)
-    for slot in 0..cells.size / half.words {
-      at = slot * half.words
-      store(edit cells, at, change(load(cells, at), both(lanes, load(choice.in_slot, at))))
+    edit cells = plane[at..at + slots * half.words]
+    for i in 0..slots {
+      store(
+        edit cells,
+        i * half.words,
+        change(load(cells, i * half.words), both(lanes, in_slot[i])),
+      )
     }
+
+    at += choice.in_slot.size
   }
 }
 
@@ -137,13 +184,20 @@ pub simd fn Ops.run(self, edit r: [u64]) -> Half {
       :all4(a, b, c, d) => sum = either(sum, both(both(pair(r, a, b), load(r, c)), load(r, d)))
       :all5(a, b, c, d, e) =>
         sum = either(sum, both(both(pair(r, a, b), load(r, c)), pair(r, d, e)))
+      :any4(a, b, c, d) => sum = either(either(sum, union(r, a, b)), union(r, c, d))
       :store(to) => {
         store(edit r, to, sum)
         sum = half.zeros()
       }
+      :and2(to, a, b) => store(edit r, to, pair(r, a, b))
+      :or3(to, a, b, c) => store(edit r, to, either(union(r, a, b), load(r, c)))
+      :transfer(to, from, a) => {
+        lanes = load(r, a)
+        store(edit r, to, either(load(r, to), lanes))
+        store(edit r, from, without(load(r, from), lanes))
+      }
       :and_or(to, a, b, c) => store(edit r, to, either(pair(r, a, b), load(r, c)))
-      :and_nor(to, a, b, c) =>
-        store(edit r, to, without(load(r, a), either(load(r, b), load(r, c))))
+      :and_nor(to, a, b, c) => store(edit r, to, without(load(r, a), union(r, b, c)))
     }
   }
 
@@ -151,6 +205,8 @@ pub simd fn Ops.run(self, edit r: [u64]) -> Half {
 }
 
 inline fn pair(r: [u64], a: Register, b: Register) -> Half { both(load(r, a), load(r, b)) }
+
+inline fn union(r: [u64], a: Register, b: Register) -> Half { either(load(r, a), load(r, b)) }
 
 // Returns a line for each operation.
 pub fn Pass.describe(self, name: fn(Register) -> Text) -> List<Text> {
@@ -176,6 +232,9 @@ pub fn Pass.describe(self, name: fn(Register) -> Text) -> List<Text> {
       along.map(listed => listed.bundle),
       name,
     ).map(line => "flip sandwiches in {line}")
+    :unpack(to) => ["{name(to)}.. = the choice's groups and slots"]
+    :clear(plane, spread) => spread.describe(plane, name).map(cells => "clear {cells}")
+    :capture(_, opposing, spread) => spread.describe(opposing, name).map(cells => "flip {cells}")
   }
 }
 
@@ -192,7 +251,11 @@ fn Op.describe(self, name: fn(Register) -> Text) -> Text {
     :all3(a, b, c) => "sum |= {name(a)} & {name(b)} & {name(c)}"
     :all4(a, b, c, d) => "sum |= {name(a)} & {name(b)} & {name(c)} & {name(d)}"
     :all5(a, b, c, d, e) => "sum |= {name(a)} & {name(b)} & {name(c)} & {name(d)} & {name(e)}"
+    :any4(a, b, c, d) => "sum |= {name(a)} | {name(b)} | {name(c)} | {name(d)}"
     :store(to) => "{name(to)} = sum; sum = 0"
+    :and2(to, a, b) => "{name(to)} = {name(a)} & {name(b)}"
+    :or3(to, a, b, c) => "{name(to)} = {name(a)} | {name(b)} | {name(c)}"
+    :transfer(to, from, a) => "{name(to)} |= {name(a)}; {name(from)} &= ~{name(a)}"
     :and_or(to, a, b, c) => "{name(to)} = ({name(a)} & {name(b)}) | {name(c)}"
     :and_nor(to, a, b, c) => "{name(to)} = {name(a)} & ~({name(b)} | {name(c)})"
   }
