@@ -3,6 +3,7 @@
 import ../game/referee { MoveError }
 import ../game/rules { Cell, Outcome, Player, Stones }
 import ../sliced/dice { Dice }
+import ../sliced/fold { Fold }
 import ../sliced/half { Side }
 import ../sliced/numbers
 import ../sliced/ranks { Ranks }
@@ -26,13 +27,18 @@ pub type Batch {
   standings: Standings,
   // How many stones have been played in each game.
   lengths: List<Row>,
+  fold: Folded? = none,
 }
+
+// The first board has all of the live games, and the low halves of `ranks` are their ranks there.
+data Folded { fold: Fold, ranks: List<Row> }
 
 // The streams of one seed play independent games.
 pub fn Batch.new(game: Game, seed: Int, stream: Int = 0) -> Batch {
+  empty = Board(game)
   var batch = Batch {
     game,
-    boards: [Board(game), Board(game)],
+    boards: [copy empty, empty],
     dice: Dice(seed, stream),
     ranks: Ranks(game.layout.digits),
     mover: :first,
@@ -55,7 +61,7 @@ pub fn Batch.reseeded(self, seed: Int, stream: Int = 0) -> Batch {
 pub fn Batch.is_over(self) -> Bool { row.is_empty(@standings.live) }
 
 // Makes a random move in every game that has one.
-pub fn Batch.step(edit self) {
+pub simd fn Batch.step(edit self) {
   // A finished game keeps its result.
   claim every lane: Lane {
     if (old self).outcome(lane) is not none { @outcome(lane) == (old self).outcome(lane) }
@@ -64,7 +70,11 @@ pub fn Batch.step(edit self) {
   }
 
   @ranks.draw(edit @dice, @counts, @moving)
-  @end_turn(play(edit @boards, @game, @mover, @ranks.drawn, @moving))
+  if edit @fold is some(folded) {
+    @end_turn(folded.play(edit @boards[0], @game, @mover, @ranks.drawn, @moving, edit @counts))
+  } else {
+    @end_turn(play(edit @boards, @game, @mover, @ranks.drawn, @moving))
+  }
 }
 
 // Plays every game to its end.
@@ -72,6 +82,26 @@ pub fn Batch.finish(edit self) {
   claim @is_over()
 
   while not @is_over() { @step() }
+}
+
+// Plays the games in the first lanes to their ends, and adds them up. That gives what `finish` and
+// `tally` would, but it's quicker, since it needn't keep the boards of finished games.
+pub simd fn play_out(take batch: Batch, lanes: LaneCount) -> Tally {
+  tested claim result.games() == lanes
+
+  counted = row.first_lanes(lanes)
+  while row.has_any(both(batch.standings.live, counted)) {
+    if batch.fold is none and batch.game.layout.upkeep is not :recounted { batch.try_folding() }
+    batch.step()
+  }
+
+  batch.tally(lanes)
+}
+
+inline fn Batch.try_folding(edit self) {
+  fold = Fold.of(@standings.live) else return
+  @boards[0].fold_in(@game, @boards[1], fold)
+  @fold = Folded { fold, ranks: @counts }
 }
 
 // Returns the cells that the mover can play in all of the games.
@@ -103,10 +133,13 @@ pub fn Batch.play_everywhere(edit self, cell: Cell) fails MoveError {
 pub simd fn Batch.tally(self, lanes: LaneCount = row.lanes) -> Tally {
   claim if @is_over() { result.games() == lanes }
 
-  ended = without(row.first_lanes(lanes), @standings.live)
+  var uncounted = without(row.first_lanes(lanes), @standings.live)
   var lengths = List.filled(@game.rules.cells.size + 1, 0)
   for length, edit games in lengths {
-    games = row.count(both(ended, numbers.equals(@lengths, length)))
+    if not row.has_any(uncounted) { break }
+    these = both(uncounted, numbers.equals(@lengths, length))
+    games = row.count(these)
+    uncounted = without(uncounted, these)
   }
 
   (first_wins, second_wins, draws) = @standings.totals(lanes)
@@ -154,6 +187,32 @@ simd fn play(edit boards: [Board; 2], game: Game, mover: Player, ranks: [Row], l
   won
 }
 
+// The draw also reads the counts of finished games, whose totals are gone, so this keeps them
+// itself.
+simd fn Folded.play(
+  edit self,
+  edit board: Board,
+  game: Game,
+  mover: Player,
+  ranks: [Row],
+  lanes: Row,
+  edit counts: [Row],
+) -> Row {
+  for i, digit in ranks {
+    half.store(edit @ranks[i], 0, @fold.apply(half.of(digit, 0), half.of(digit, 1)))
+  }
+
+  won = board.play(game, mover, @ranks, 0, @fold.apply(half.of(lanes, 0), half.of(lanes, 1)))
+  if game.layout.upkeep is :raised {
+    in_group = board.chooser.in_group()
+    _ = numbers.decrement(edit counts, @fold.undo(half.load(in_group, in_group.size - half.words)))
+  } else {
+    _ = numbers.decrement(edit counts, lanes)
+  }
+
+  @fold.undo(won)
+}
+
 simd fn Batch.end_turn(edit self, won: Row) {
   claim @standings.keeps(old @standings)
 
@@ -178,6 +237,7 @@ simd fn Batch.find_moves(edit self) {
   claim @standings.keeps(old @standings)
 
   for side, edit board in @boards {
+    if @fold is not none { break }
     board.find_moves(@game, @mover)
     for i, digit in board.chooser.totals.overall() {
       half.store(edit @counts[i], side * half.words, digit)

@@ -83,6 +83,10 @@ fn match_plain_batch(game_rules: Rules, seed: Int) {
     }
   }
 
+  for lanes in [1, 600, row.lanes] {
+    expect play_out(Batch(game, seed), lanes) == batch.tally(lanes)
+  }
+
   for lane in 0..row.lanes { expect batch.outcome(lane) == expected.outcome(lane) }
   for lane in some_lanes {
     stones = batch.stones(lane)

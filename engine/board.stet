@@ -1,6 +1,7 @@
 // The boards of the games in one side of a batch.
 import ../game/rules { Player }
 import ../sliced/chooser { Chooser }
+import ../sliced/fold { Fold }
 import ../sliced/half { Half, Side, load, store }
 import ../sliced/numbers
 import ../sliced/program
@@ -64,6 +65,15 @@ pub inline fn Board.play(
   }
 
   program.run(game.turn(mover).make_move, @chooser, edit @registers)
+}
+
+// Takes over the other board's games that the fold moves.
+pub simd fn Board.fold_in(edit self, game: Game, high: Board, fold: Fold) {
+  require game.layout.upkeep is not :recounted
+
+  (start, end) = (game.layout.register(:first), game.layout.end(:second))
+  fold.apply_to_all(edit @registers[start..end], high.registers[start..end])
+  @chooser.fold_in(high.chooser, fold)
 }
 
 pub inline fn Board.held(self, game: Game, player: Player, cell: Size) -> Half {

@@ -1,6 +1,7 @@
 // Picks the legal cell that has a given rank in each lane, with no branch on any one game. The
 // cells come in groups of equal size, so a choice is a group and a slot in that group.
 import hint
+import ./fold { Fold }
 import ./half { Half, HalfLane, Side, load, store }
 import ./numbers
 import ./row { Row, both, either, held, inverse, xor }
@@ -40,6 +41,10 @@ pub fn Chooser.new(grouping: Grouping, take totals: Totals) -> Chooser {
 pub inline fn Chooser.in_group(self) -> [u64] { @found.in_group }
 
 pub inline fn Chooser.count(edit self, legal: [u64]) { @totals.count(legal, @grouping.slots) }
+
+pub inline fn Chooser.fold_in(edit self, high: Chooser, fold: Fold) {
+  @totals.fold_in(high.totals, fold)
+}
 
 // Chooses among the cells that were just counted, in these lanes and no others.
 pub inline fn Chooser.choose(edit self, ranks: [Row], side: Side, lanes: Half, legal: [u64]) {

@@ -1,5 +1,6 @@
 // Running totals of the cells that are set in each lane, taken at the end of each group of cells.
 import hint
+import ./fold { Fold }
 import ./half { Half, Side, load, store }
 import ./row { Row, both, either, held, inverse, majority, select, without, xor }
 
@@ -26,6 +27,10 @@ pub fn Totals.new(counts: [Int], digits: Size, upkeep: Upkeep = :recounted) -> T
 pub inline fn Totals.through(self, group: Size) -> [Half] { @numbers.chunk(group, @digits) }
 
 pub inline fn Totals.overall(self) -> [Half] { @numbers.last_items(@digits) }
+
+pub inline fn Totals.fold_in(edit self, high: Totals, fold: Fold) {
+  for i, edit digit in @numbers { digit = fold.apply(digit, high.numbers[i]) }
+}
 
 // Counts the cells afresh. They have to fill the groups exactly.
 pub inline fn Totals.count(edit self, cells: [u64], group_size: Size) {

@@ -50,7 +50,8 @@ pub fn extract(game: Game, plan: Plan, number: Size) -> Playout fails MoveError 
   schedule = Schedule(game, plan)
   (opening, index) = schedule.locate(number)
   lane = index % lanes
-  var games = schedule.open(opening, index / lanes)
+  opened = schedule.open(opening)
+  var games = schedule.deal(opened, opening, index / lanes)
   var moves = plan.after + [schedule.openings[opening]]
   loop {
     if games.outcome(lane) is some(outcome) {
@@ -124,21 +125,24 @@ fn Schedule.run_games(self, opening: Size, from: Size, to: Size) -> Tally {
   claim result.games() == to - from
 
   var total = Tally {}, next = from
+  opened = @open(opening)
   while next < to {
     count = min(lanes, to - next)
-    var games = @open(opening, next / lanes)
-    games.finish()
-    total.add(games.tally(count))
+    total.add(batch.play_out(@deal(opened, opening, next / lanes), count))
     next += count
   }
 
   total
 }
 
-// Returns one of an opening's batches, with the opening just played. Each has a random stream of
-// its own, and stream 0 is share_out's.
-fn Schedule.open(self, opening: Size, number: Size) -> Batch {
-  var games = @start.reseeded(@seed, 1 + number * @openings.size + opening)
+// Returns a batch with an opening just played.
+fn Schedule.open(self, opening: Size) -> Batch {
+  var games = copy @start
   games.play_everywhere(@openings[opening]) catch _ { panic("every opening is a legal move") }
   games
+}
+
+// Each of an opening's batches has a random stream of its own, and stream 0 is share_out's.
+fn Schedule.deal(self, opened: Batch, opening: Size, number: Size) -> Batch {
+  opened.reseeded(@seed, 1 + number * @openings.size + opening)
 }
