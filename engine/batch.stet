@@ -1,5 +1,7 @@
 // Plays a row's worth of games in step. It's the same player's turn in all of them, so a game whose
 // player has to pass sits that turn out.
+part reusing
+
 import ../game/referee { MoveError }
 import ../game/rules { Cell, Outcome, Player, Stones }
 import ../sliced/dice { Dice }
@@ -9,7 +11,7 @@ import ../sliced/numbers
 import ../sliced/ranks { Ranks }
 import ../sliced/row { Lane, LaneCount, Row, both, either, without }
 import ../survey/tally { Tally }
-import ./board { Board }
+import ./board { Board, BoardSnapshot }
 import ./compiler { Game }
 import ./standings { Standings }
 
@@ -30,16 +32,19 @@ pub type Batch {
   fold: Folded? = none,
 }
 
-// The first board has all of the live games, and the low halves of `ranks` are their ranks there.
-data Folded { fold: Fold, ranks: List<Row> }
-
 // The streams of one seed play independent games.
 pub fn Batch.new(game: Game, seed: Int, stream: Int = 0) -> Batch {
-  empty = Board(game)
-  var batch = Batch {
+  var batch = Batch.blank(game, Dice(seed, stream))
+  for edit side in batch.boards { side.set_up(game) }
+  batch.begin_turn()
+  batch
+}
+
+fn Batch.blank(game: Game, take dice: Dice) -> Batch {
+  Batch {
     game,
-    boards: [copy empty, empty],
-    dice: Dice(seed, stream),
+    boards: [Board.blank(game), Board.blank(game)],
+    dice,
     ranks: Ranks(game.layout.digits),
     mover: :first,
     counts: List.filled(game.layout.digits, row.zeros),
@@ -48,9 +53,6 @@ pub fn Batch.new(game: Game, seed: Int, stream: Int = 0) -> Batch {
     standings: Standings(),
     lengths: numbers.zero(game.rules.cells.size),
   }
-
-  batch.begin_turn()
-  batch
 }
 
 // Returns the same games, to be carried on with other random choices.
@@ -82,26 +84,6 @@ pub fn Batch.finish(edit self) {
   claim @is_over()
 
   while not @is_over() { @step() }
-}
-
-// Plays the games in the first lanes to their ends, and adds them up. That gives what `finish` and
-// `tally` would, but it's quicker, since it needn't keep the boards of finished games.
-pub simd fn play_out(take batch: Batch, lanes: LaneCount) -> Tally {
-  tested claim result.games() == lanes
-
-  counted = row.first_lanes(lanes)
-  while row.has_any(both(batch.standings.live, counted)) {
-    if batch.fold is none and batch.game.layout.upkeep is not :recounted { batch.try_folding() }
-    batch.step()
-  }
-
-  batch.tally(lanes)
-}
-
-inline fn Batch.try_folding(edit self) {
-  fold = Fold.of(@standings.live) else return
-  @boards[0].fold_in(@game, @boards[1], fold)
-  @fold = Folded { fold, ranks: @counts }
 }
 
 // Returns the cells that the mover can play in all of the games.
@@ -185,32 +167,6 @@ simd fn play(edit boards: [Board; 2], game: Game, mover: Player, ranks: [Row], l
   }
 
   won
-}
-
-// The draw also reads the counts of finished games, whose totals are gone, so this keeps them
-// itself.
-simd fn Folded.play(
-  edit self,
-  edit board: Board,
-  game: Game,
-  mover: Player,
-  ranks: [Row],
-  lanes: Row,
-  edit counts: [Row],
-) -> Row {
-  for i, digit in ranks {
-    half.store(edit @ranks[i], 0, @fold.apply(half.of(digit, 0), half.of(digit, 1)))
-  }
-
-  won = board.play(game, mover, @ranks, 0, @fold.apply(half.of(lanes, 0), half.of(lanes, 1)))
-  if game.layout.upkeep is :raised {
-    in_group = board.chooser.in_group()
-    _ = numbers.decrement(edit counts, @fold.undo(half.load(in_group, in_group.size - half.words)))
-  } else {
-    _ = numbers.decrement(edit counts, lanes)
-  }
-
-  @fold.undo(won)
 }
 
 simd fn Batch.end_turn(edit self, won: Row) {

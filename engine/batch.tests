@@ -83,8 +83,12 @@ fn match_plain_batch(game_rules: Rules, seed: Int) {
     }
   }
 
+  // A survey's way of playing gives the same tallies, however the batch was last left.
+  start = Snapshot.of(Batch(game, seed))
+  var reused = start.batch(game, Dice(seed, 0))
   for lanes in [1, 600, row.lanes] {
-    expect play_out(Batch(game, seed), lanes) == batch.tally(lanes)
+    expect play_out(edit reused.value, lanes) == batch.tally(lanes)
+    start.restore(edit reused.value, Dice(seed, 0))
   }
 
   for lane in 0..row.lanes { expect batch.outcome(lane) == expected.outcome(lane) }

@@ -12,31 +12,38 @@ import ./layout { Plane, stones_of }
 
 pub type Board { registers: List<u64>, pub readonly chooser: Chooser }
 
-pub fn Board.new(game: Game) -> Board {
+// Has room for a game, but has to be set up or restored.
+pub fn Board.blank(game: Game) -> Board {
+  layout = game.layout
   register_count = max(game.turn(:first).register_count, game.turn(:second).register_count)
-  var registers = program.new_registers(register_count)
+  Board {
+    registers: program.new_registers(register_count),
+    chooser: Chooser(layout.grouping, layout.digits, layout.upkeep),
+  }
+}
+
+pub simd fn Board.set_up(edit self, game: Game) {
+  layout = game.layout
   for cell, start in game.start {
     owner = start else continue
-    store(edit registers, game.layout.register(stones_of(owner), cell), half.ones())
+    store(edit @registers, layout.register(stones_of(owner), cell), half.ones())
   }
 
-  layout = game.layout
-  var counts = List.filled(layout.grouping.groups, 0)
-  for cell in 0..game.start.size {
-    counts[cell / layout.grouping.slots] += Int(
-      half.has(legal_in(registers, game, :first, cell), 0)
-    )
-  }
-
-  chooser = Chooser(layout.grouping, Totals(counts, layout.digits, layout.upkeep))
   for player in Player.all {
     turn = game.turn(player)
-    registers.grow_to(turn.set_up_register_count * half.words, 0)
-    _ = program.run(turn.set_up, chooser, edit registers)
+    if turn.set_up.is_empty() { continue }
+    var roomy = copy @registers
+    roomy.grow_to(turn.set_up_register_count * half.words, 0)
+    _ = program.run(turn.set_up, @chooser, edit roomy)
+    @registers.copy_from(roomy[..@registers.size])
   }
 
-  registers.truncate(register_count * half.words)
-  Board { registers, chooser }
+  var counts = List.filled(layout.grouping.groups, 0)
+  for cell in 0..game.start.size {
+    counts[cell / layout.grouping.slots] += Int(half.has(@legal(game, :first, cell), 0))
+  }
+
+  @chooser.totals.start_at(counts)
 }
 
 // Works out the mover's legal cells, and counts them.
@@ -67,13 +74,26 @@ pub inline fn Board.play(
   program.run(game.turn(mover).make_move, @chooser, edit @registers)
 }
 
+// A board whose games are all alike, with one word in place of each half.
+pub data BoardSnapshot { registers: List<u64>, totals: List<u64> }
+
+pub fn Board.snapshot(self) -> BoardSnapshot {
+  registers = List.filled_by(@registers.size / half.words, i => @registers[i * half.words])
+  BoardSnapshot { registers, totals: @chooser.totals.snapshot() }
+}
+
+pub inline fn Board.restore(edit self, snapshot: BoardSnapshot) {
+  for i, word in snapshot.registers { store(edit @registers, i * half.words, half.filled(word)) }
+  @chooser.totals.restore(snapshot.totals)
+}
+
 // Takes over the other board's games that the fold moves.
 pub simd fn Board.fold_in(edit self, game: Game, high: Board, fold: Fold) {
   require game.layout.upkeep is not :recounted
 
   (start, end) = (game.layout.register(:first), game.layout.end(:second))
   fold.apply_to_all(edit @registers[start..end], high.registers[start..end])
-  @chooser.fold_in(high.chooser, fold)
+  @chooser.totals.fold_in(high.chooser.totals, fold)
 }
 
 pub inline fn Board.held(self, game: Game, player: Player, cell: Size) -> Half {
@@ -81,22 +101,16 @@ pub inline fn Board.held(self, game: Game, player: Player, cell: Size) -> Half {
 }
 
 pub inline fn Board.legal(self, game: Game, mover: Player, cell: Size) -> Half {
-  legal_in(@registers, game, mover, cell)
-}
-
-inline fn legal_in(registers: [u64], game: Game, mover: Player, cell: Size) -> Half {
   slots = game.layout.grouping.slots
   match game.layout.upkeep {
-    :recounted => load(registers, game.layout.register(game.layout.legal_for(mover), cell))
-    :raised if cell >= slots =>
-      without(taken(registers, game, cell - slots), taken(registers, game, cell))
-    :raised | :removed => inverse(taken(registers, game, cell))
+    :recounted => load(@registers, game.layout.register(game.layout.legal_for(mover), cell))
+    :raised if cell >= slots => without(@taken(game, cell - slots), @taken(game, cell))
+    :raised | :removed => inverse(@taken(game, cell))
   }
 }
 
-inline fn taken(registers: [u64], game: Game, cell: Size) -> Half {
-  (first, second) = (game.layout.register(:first, cell), game.layout.register(:second, cell))
-  either(load(registers, first), load(registers, second))
+inline fn Board.taken(self, game: Game, cell: Size) -> Half {
+  either(@held(game, :first, cell), @held(game, :second, cell))
 }
 
 // Returns how many legal cells come before this one.
@@ -122,7 +136,7 @@ pub simd fn Board.leads(self, game: Game) -> (Half, Half) {
 
 fn Board.count_stones(self, game: Game, plane: Plane) -> Totals {
   stones = plane_of(@registers, game, plane)
-  var totals = Totals([0], numbers.digits_for(stones.size / half.words))
+  var totals = Totals(1, numbers.digits_for(stones.size / half.words), :recounted)
   totals.count(stones, stones.size / half.words)
   totals
 }

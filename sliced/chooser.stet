@@ -1,18 +1,17 @@
 // Picks the legal cell that has a given rank in each lane, with no branch on any one game. The
 // cells come in groups of equal size, so a choice is a group and a slot in that group.
 import hint
-import ./fold { Fold }
 import ./half { Half, HalfLane, Side, load, store }
 import ./numbers
 import ./row { Row, both, either, held, inverse, xor }
-import ./totals { Found, Totals }
+import ./totals { Found, Totals, Upkeep }
 
 pub data Grouping { groups: Size, slots: Size }
 
 pub type Chooser {
   pub readonly grouping: Grouping,
   // Of the legal cells.
-  pub readonly totals: Totals,
+  pub totals: Totals,
   found: Found,
   // For each slot, whether it's legal in the lane's group.
   options: List<u64>,
@@ -23,17 +22,14 @@ pub type Chooser {
   pub readonly in_slot: List<u64>,
 }
 
-pub fn Chooser.new(grouping: Grouping, take totals: Totals) -> Chooser {
+pub fn Chooser.new(grouping: Grouping, digits: Size, upkeep: Upkeep) -> Chooser {
   Chooser {
     grouping,
-    found: Found {
-      in_group: half.list(grouping.groups),
-      rank: List.filled(totals.digits, half.zeros()),
-    },
+    totals: Totals(grouping.groups, digits, upkeep),
+    found: Found { in_group: half.list(grouping.groups), rank: List.filled(digits, half.zeros()) },
     options: half.list(grouping.slots),
     own_in_group: half.list(grouping.slots),
     in_slot: half.list(grouping.slots),
-    totals,
   }
 }
 
@@ -41,10 +37,6 @@ pub fn Chooser.new(grouping: Grouping, take totals: Totals) -> Chooser {
 pub inline fn Chooser.in_group(self) -> [u64] { @found.in_group }
 
 pub inline fn Chooser.count(edit self, legal: [u64]) { @totals.count(legal, @grouping.slots) }
-
-pub inline fn Chooser.fold_in(edit self, high: Chooser, fold: Fold) {
-  @totals.fold_in(high.totals, fold)
-}
 
 // Chooses among the cells that were just counted, in these lanes and no others.
 pub inline fn Chooser.choose(edit self, ranks: [Row], side: Side, lanes: Half, legal: [u64]) {

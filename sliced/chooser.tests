@@ -24,8 +24,7 @@ test "and in groups of every size, whether they're sparse or full" {
 
 fn check_every_rank(grouping: Grouping, legal: [u64], side: Side, limit: Size) {
   options = List.filled_by(half.lanes, lane => set_in(legal, lane))
-  var chooser =
-    Chooser(grouping, Totals(List.filled(grouping.groups, 0), numbers.digits_for(limit)))
+  var chooser = Chooser(grouping, numbers.digits_for(limit), :recounted)
   chooser.count(legal)
   counts = chooser.counts()
   for lane, cells in options { expect numbers.in_lane(counts, lane) == cells.size }
@@ -50,7 +49,7 @@ test "no legal cell is favored, on sparse and crowded boards side by side" {
   spacings = [1, 2, 7, 30, 69]
   legal = halves_where(72, (cell, lane) => cell % spacings[lane % 5] == 0)
   kinds = halves_where(5, (kind, lane) => lane % 5 == kind)
-  var chooser = Chooser(Grouping { groups: 9, slots: 8 }, Totals([0; 9], 7))
+  var chooser = Chooser(Grouping { groups: 9, slots: 8 }, 7, :recounted)
   var dice = Dice(7, 0)
   var ranks = Ranks(7)
   var counts = List.filled(5, Map<Int, Int>())

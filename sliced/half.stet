@@ -37,3 +37,5 @@ pub inline fn store(edit to: [u64], at: Int, bits: Half) {
 }
 
 pub fn list(count: Size) -> List<u64> { List.filled(words * count, u64(0)) }
+
+pub inline fn filled(word: u64) -> Half { row.of_size<words>(_ => word) }

@@ -11,6 +11,11 @@ pub fn Ranks.new(digits: Size) -> Ranks {
   Ranks { drawn: List.filled(digits, row.zeros), highest: List.filled(digits, row.ones) }
 }
 
+pub inline fn Ranks.reset(edit self) {
+  @drawn.fill(row.zeros)
+  @highest.fill(row.ones)
+}
+
 // Gives each of these lanes a rank below its count, which mustn't be 0, all equally likely. A lane
 // takes as many random digits as its highest rank has, and tries again if the result is too large.
 // Anything that reused a rejected result, or gave up after some tries, would be biased.

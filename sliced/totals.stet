@@ -10,23 +10,32 @@ pub type Upkeep = recounted | removed | raised
 
 pub type Totals { pub readonly digits: Size, pub readonly upkeep: Upkeep, numbers: List<Half> }
 
-// Every lane starts with these counts for its groups.
-pub fn Totals.new(counts: [Int], digits: Size, upkeep: Upkeep = :recounted) -> Totals {
-  var numbers = List.filled(counts.size * digits, half.zeros()), total = 0
+pub fn Totals.new(groups: Size, digits: Size, upkeep: Upkeep) -> Totals {
+  Totals { digits, upkeep, numbers: List.filled(groups * digits, half.zeros()) }
+}
+
+// Gives every lane these counts for its groups.
+pub inline fn Totals.start_at(edit self, counts: [Int]) {
+  var total = 0
   for group, count in counts {
     total += count
-    for i, edit digit in numbers.chunk(group, digits) {
-      if (total >> i) & 1 == 1 { digit = half.ones() }
+    for i, edit digit in @numbers.chunk(group, @digits) {
+      digit = if (total >> i) & 1 == 1 { half.ones() } else { half.zeros() }
     }
   }
-
-  Totals { digits, upkeep, numbers }
 }
 
 // Returns how many cells are set in this group and the ones before it.
 pub inline fn Totals.through(self, group: Size) -> [Half] { @numbers.chunk(group, @digits) }
 
 pub inline fn Totals.overall(self) -> [Half] { @numbers.last_items(@digits) }
+
+// Where every lane has the same totals, a word of each digit is enough to restore them.
+pub fn Totals.snapshot(self) -> List<u64> { @numbers.map(digit => digit[0]) }
+
+pub inline fn Totals.restore(edit self, snapshot: [u64]) {
+  for i, edit digit in @numbers { digit = half.filled(snapshot[i]) }
+}
 
 pub inline fn Totals.fold_in(edit self, high: Totals, fold: Fold) {
   for i, edit digit in @numbers { digit = fold.apply(digit, high.numbers[i]) }

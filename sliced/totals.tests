@@ -8,7 +8,7 @@ fn value_in(number: [Half], lane: Int) -> Int {
 test "every combination of nine cells is counted and searched, with any number of digits" {
   limit = each(15, 31, 63, 127, 255, 511, 512, 20_000)
   cells = halves_where(16, (cell, lane) => (lane >> cell) & 1 == 1)
-  var totals = Totals([0, 0], digits_for(limit))
+  var totals = Totals(2, digits_for(limit), :recounted)
   totals.count(cells, 8)
 
   var found = Found { in_group: half.list(2), rank: List.filled(totals.digits, half.zeros()) }
@@ -23,7 +23,8 @@ test "every combination of nine cells is counted and searched, with any number o
 
 test "the totals follow a cell that's removed or raised, in the lanes that took one" {
   upkeep = each(Upkeep.removed, Upkeep.raised)
-  var totals = Totals([2, 0, 3], 3, upkeep)
+  var totals = Totals(3, 3, upkeep)
+  totals.start_at([2, 0, 3])
   var found = Found { in_group: half.list(3), rank: List.filled(3, half.zeros()) }
   totals.find(number_of(7, lane => lane % 5), 0, half.of(row.first_lanes(5), 0), edit found)
   after = [0, 2, 5].map(lane => [0, 1, 2].map(group => value_in(totals.through(group), lane)))

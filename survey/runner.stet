@@ -1,10 +1,11 @@
 // Shares out the games that were asked for among the openings, and plays them on all cores.
 import parallel
 import random
-import ../engine/batch { Batch }
+import ../engine/batch { Batch, Snapshot }
 import ../engine/compiler { Game }
 import ../game/referee { MoveError }
 import ../game/rules { Cell, Outcome, Stones }
+import ../sliced/dice { Dice }
 import ../sliced/row { lanes }
 import ./report { Opening, Report }
 import ./tally { Tally }
@@ -23,7 +24,13 @@ pub data Playout { moves: List<Cell>, stones: Stones, outcome: Outcome }
 const jobs_per_opening = 64
 
 // Settles which games a plan plays, so that they don't depend on the order that they're run in.
-type Schedule { start: Batch, seed: Int, openings: List<Cell>, shares: List<Size> }
+type Schedule {
+  game: read Game,
+  start: Snapshot,
+  seed: Int,
+  openings: List<Cell>,
+  shares: List<Size>,
+}
 
 pub fn survey(game: Game, plan: Plan) -> Report fails MoveError {
   claim if succeeds { result.overall.games() == plan.games }
@@ -50,8 +57,7 @@ pub fn extract(game: Game, plan: Plan, number: Size) -> Playout fails MoveError 
   schedule = Schedule(game, plan)
   (opening, index) = schedule.locate(number)
   lane = index % lanes
-  opened = schedule.open(opening)
-  var games = schedule.deal(opened, opening, index / lanes)
+  var games = schedule.open(opening, index / lanes)
   var moves = plan.after + [schedule.openings[opening]]
   loop {
     if games.outcome(lane) is some(outcome) {
@@ -73,7 +79,7 @@ fn Schedule.new(game: Game, plan: Plan) -> Schedule fails MoveError {
   openings = start.common_moves()
   if openings.is_empty() { fail :game_over }
   shares = share_out(plan.games, openings.size, plan.seed)
-  Schedule { start, seed: plan.seed, openings, shares }
+  Schedule { game, start: Snapshot.of(start), seed: plan.seed, openings, shares }
 }
 
 // The odd games go to a run of openings that starts at a random one, so that none is favored.
@@ -124,25 +130,29 @@ fn Schedule.run_games(self, opening: Size, from: Size, to: Size) -> Tally {
   require from % lanes == 0, from <= to
   claim result.games() == to - from
 
-  var total = Tally {}, next = from
-  opened = @open(opening)
+  var total = Tally {}, next = from, games = @open(opening, from / lanes)
+  opened = Snapshot.of(games.value)
   while next < to {
+    if next > from {
+      opened.restore(edit games.value, @dice(opening, next / lanes))
+    }
+
     count = min(lanes, to - next)
-    total.add(batch.play_out(@deal(opened, opening, next / lanes), count))
+    total.add(batch.play_out(edit games.value, count))
     next += count
   }
 
   total
 }
 
-// Returns a batch with an opening just played.
-fn Schedule.open(self, opening: Size) -> Batch {
-  var games = copy @start
+// Returns one of an opening's batches, with the opening just played.
+fn Schedule.open(self, opening: Size, number: Size) -> Box<Batch> {
+  var games = @start.batch(@game, @dice(opening, number))
   games.play_everywhere(@openings[opening]) catch _ { panic("every opening is a legal move") }
   games
 }
 
-// Each of an opening's batches has a random stream of its own, and stream 0 is share_out's.
-fn Schedule.deal(self, opened: Batch, opening: Size, number: Size) -> Batch {
-  opened.reseeded(@seed, 1 + number * @openings.size + opening)
+// Each batch has a random stream of its own, and stream 0 is share_out's.
+fn Schedule.dice(self, opening: Size, number: Size) -> Dice {
+  Dice(@seed, 1 + number * @openings.size + opening)
 }
