@@ -6,7 +6,7 @@ import ../game/referee { MoveError }
 import ../game/rules { Cell, Outcome, Player, Stones }
 import ../sliced/dice { Dice }
 import ../sliced/fold { Fold }
-import ../sliced/half { Side }
+import ../sliced/half { Half, Side }
 import ../sliced/numbers
 import ../sliced/ranks { Ranks }
 import ../sliced/row { Lane, LaneCount, Row, both, either, without }
@@ -73,9 +73,9 @@ pub simd fn Batch.step(edit self) {
 
   @ranks.draw(edit @dice, @counts, @moving)
   if edit @fold is some(folded) {
-    @end_turn(folded.play(edit @boards[0], @game, @mover, @ranks.drawn, @moving, edit @counts))
+    @end_turn(folded.play(edit @boards[0], @game, @mover, @ranks.latest(), @moving, edit @counts))
   } else {
-    @end_turn(play(edit @boards, @game, @mover, @ranks.drawn, @moving))
+    @end_turn(play(edit @boards, @game, @mover, @ranks.latest(), @moving))
   }
 }
 

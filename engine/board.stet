@@ -10,7 +10,11 @@ import ../sliced/totals { Totals }
 import ./compiler { Game }
 import ./layout { Plane, stones_of }
 
-pub type Board { registers: List<u64>, pub readonly chooser: Chooser }
+pub type Board {
+  registers: List<u64>,
+  pub readonly chooser: Chooser,
+  pub is_recording: Bool = true,
+}
 
 // Has room for a game, but has to be set up or restored.
 pub fn Board.blank(game: Game) -> Board {
@@ -71,7 +75,9 @@ pub inline fn Board.play(
     @chooser.choose_empty(ranks, side, lanes, own, opposing)
   }
 
-  program.run(game.turn(mover).make_move, @chooser, edit @registers)
+  turn = game.turn(mover)
+  skipped = Int(turn.ends_by_recording and not @is_recording)
+  program.run(turn.make_move[..turn.make_move.size - skipped], @chooser, edit @registers)
 }
 
 // A board whose games are all alike, with one word in place of each half.

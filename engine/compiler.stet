@@ -19,6 +19,8 @@ pub data Turn {
   set_up_register_count: Size = 0,
   find_legal: List<Pass> = [],
   make_move: List<Pass> = [],
+  // The last pass only places the stone, and the rules never look at it again.
+  ends_by_recording: Bool = false,
   register_count: Size = 0,
 }
 
@@ -103,6 +105,8 @@ fn compile_turn(rules: NumberedRules, goals: Goals, sandwiched: List<Listed>?, v
     turn.make_move += [:unpack(view.layout.in_group(0))] + circuit.take_passes() + spreads
   }
 
+  turn.ends_by_recording =
+    keeps_legal and rules.flips.is_empty() and rules.patterns.is_empty() and not rules.counts_stones
   turn.make_move += place_and_find_runs(rules, goals, view)
   circuit.forget()
   circuit.accumulate(goals.others.map(pattern => rules.cells(pattern).map(cell => view.own(cell))))

@@ -54,6 +54,7 @@ pub simd fn Snapshot.restore(self, edit batch: Batch, dice: Dice) {
 pub simd fn play_out(edit batch: Batch, lanes: LaneCount) -> Tally {
   tested claim result.games() == lanes
 
+  for edit side in batch.boards { side.is_recording = false }
   counted = row.first_lanes(lanes)
   while row.has_any(both(batch.standings.live, counted)) {
     if batch.fold is none and batch.game.layout.upkeep is not :recounted { batch.try_folding() }
@@ -66,11 +67,15 @@ pub simd fn play_out(edit batch: Batch, lanes: LaneCount) -> Tally {
 inline fn Batch.try_folding(edit self) {
   fold = Fold.of(@standings.live) else return
   @boards[0].fold_in(@game, @boards[1], fold)
-  @fold = Folded { fold, ranks: @counts }
+  @fold = Folded {
+    fold,
+    ranks: @counts,
+    live: fold.apply(half.of(@moving, 0), half.of(@moving, 1)),
+  }
 }
 
 // The first board has all of the live games, and the low halves of `ranks` are their ranks there.
-data Folded { fold: Fold, ranks: List<Row> }
+data Folded { fold: Fold, ranks: List<Row>, live: Half }
 
 // The draw also reads the counts of finished games, whose totals are gone, so this keeps them
 // itself.
@@ -87,7 +92,8 @@ simd fn Folded.play(
     half.store(edit @ranks[i], 0, @fold.apply(half.of(digit, 0), half.of(digit, 1)))
   }
 
-  won = board.play(game, mover, @ranks, 0, @fold.apply(half.of(lanes, 0), half.of(lanes, 1)))
+  won = board.play(game, mover, @ranks[..ranks.size], 0, @live)
+  @live = without(@live, won)  // If any game gets stuck, all of them do.
   if game.layout.upkeep is :raised {
     in_group = board.chooser.in_group()
     _ = numbers.decrement(edit counts, @fold.undo(half.load(in_group, in_group.size - half.words)))

@@ -18,13 +18,18 @@ pub type NumberedRules {
   pub readonly flips: List<NumberedFlip> = [],
   pub readonly blocks: List<NumberedBlock> = [],
   pub readonly must_flip: Bool,
+  pub readonly counts_stones: Bool,
   listed: List<Size> = [],
 }
 
 // Fails with the first mistake in the description, if it has any.
 pub fn NumberedRules.new(rules: Rules) -> NumberedRules fails RulesError {
   if rules.cells.is_empty() { fail :no_cells }
-  var numbered = NumberedRules { must_flip: rules.must_flip }
+  var numbered = NumberedRules {
+    must_flip: rules.must_flip,
+    counts_stones: rules.when_stuck is :most_stones,
+  }
+
   for position, cell in rules.cells {
     if numbered.positions.get_or_insert(cell, position) != position { fail :duplicate_cell(cell) }
   }

@@ -13,21 +13,23 @@ pub type Chooser {
   // Of the legal cells.
   pub totals: Totals,
   found: Found,
-  // For each slot, whether it's legal in the lane's group.
-  options: List<u64>,
   // For each slot, whether the mover has a stone there in the lane's group. Only `choose_empty`
   // sets it.
   pub readonly own_in_group: List<u64>,
   // For each slot, the lanes that chose it. This means nothing in a lane that's in no group.
+  // While a choice is being made, it says whether the slot is legal in the lane's group.
   pub readonly in_slot: List<u64>,
 }
 
 pub fn Chooser.new(grouping: Grouping, digits: Size, upkeep: Upkeep) -> Chooser {
+  slot_digits = max(3, u64(grouping.slots - 1).bit_width())
   Chooser {
     grouping,
     totals: Totals(grouping.groups, digits, upkeep),
-    found: Found { in_group: half.list(grouping.groups), rank: List.filled(digits, half.zeros()) },
-    options: half.list(grouping.slots),
+    found: Found {
+      in_group: half.list(grouping.groups),
+      rank: List.filled(slot_digits, half.zeros()),
+    },
     own_in_group: half.list(grouping.slots),
     in_slot: half.list(grouping.slots),
   }
@@ -41,7 +43,7 @@ pub inline fn Chooser.count(edit self, legal: [u64]) { @totals.count(legal, @gro
 // Chooses among the cells that were just counted, in these lanes and no others.
 pub inline fn Chooser.choose(edit self, ranks: [Row], side: Side, lanes: Half, legal: [u64]) {
   @totals.find(ranks, side, lanes, edit @found)
-  merge_groups(legal, @found.in_group, edit @options)
+  merge_groups(legal, @found.in_group, edit @in_slot)
   @pick_slot()
 }
 
@@ -76,17 +78,17 @@ simd fn Chooser.merge_stones<slots>(edit self, first: Size, own: [u64], opposing
   require opposing.size == own.size
 
   hint.no_inline()
-  (in_group, size) = (@found.in_group[..], slots * half.words)
+  (in_group, size, step) = (@found.in_group[..], slots * half.words, @in_slot.size)
   var ours = [[u64(0); half.words]; slots], others = [[u64(0); half.words]; slots]
   var at = first * half.words
-  edit options = @options[at..at + size]
+  edit options = @in_slot[at..at + size]
   edit own_in_group = @own_in_group[at..at + size]
   if @totals.upkeep is :raised {
     // In a stack, a cell is legal if exactly one of it and the cell below has a stone.
     var above = half.zeros()
-    at += @grouping.groups * @in_slot.size
+    at += @grouping.groups * step
     for group in reverse 0..in_group.size / half.words {
-      at -= @in_slot.size
+      at -= step
       lanes = load(in_group, group * half.words)
       (mine, theirs, near) = (own[at..at + size], opposing[at..at + size], either(lanes, above))
       for i in 0..slots {
@@ -108,7 +110,7 @@ simd fn Chooser.merge_stones<slots>(edit self, first: Size, own: [u64], opposing
         others[i] = either(others[i], both(lanes, load(theirs, i * half.words)))
       }
 
-      at += @in_slot.size
+      at += step
     }
 
     for i in 0..slots {
@@ -120,11 +122,11 @@ simd fn Chooser.merge_stones<slots>(edit self, first: Size, own: [u64], opposing
 }
 
 inline fn Chooser.pick_slot(edit self) {
-  match @grouping.slots {
-    0..=8 => pick_with<3>(@options, @found.rank, edit @in_slot)
-    9..=16 => pick_with<4>(@options, @found.rank, edit @in_slot)
-    17..=32 => pick_with<5>(@options, @found.rank, edit @in_slot)
-    else => pick(@options, edit @found.rank, edit @in_slot)
+  match @found.rank.size {
+    3 => pick_with<3>(@found.rank, edit @in_slot)
+    4 => pick_with<4>(@found.rank, edit @in_slot)
+    5 => pick_with<5>(@found.rank, edit @in_slot)
+    else => pick(edit @found.rank, edit @in_slot)
   }
 }
 
@@ -163,22 +165,22 @@ simd fn merge_groups(cells: [u64], in_group: [u64], edit merged: [u64]) {
 
 // Each legal cell takes one from the rank, and the one that finds it at zero is picked. The rank
 // then wraps around, and too few cells are left to bring it to zero again.
-simd fn pick(options: [u64], edit rank: [Half], edit in_slot: [u64]) {
+simd fn pick(edit rank: [Half], edit in_slot: [u64]) {
   hint.no_inline()
-  for at in 0..options.size by half.words {
-    store(edit in_slot, at, numbers.decrement(edit rank, load(options, at)))
+  for at in 0..in_slot.size by half.words {
+    store(edit in_slot, at, numbers.decrement(edit rank, load(in_slot, at)))
   }
 }
 
 // The same, for a rank that's small enough to stay in registers.
-simd fn pick_with<digits>(options: [u64], rank: [Half], edit in_slot: [u64]) {
-  require rank.size >= digits, in_slot.size == options.size
+simd fn pick_with<digits>(rank: [Half], edit in_slot: [u64]) {
+  require rank.size >= digits
 
   hint.no_inline()
   var left = [[u64(0); half.words]; digits]
   for i in 0..digits { left[i] = held(rank[i]) }
-  for slot in 0..options.size / half.words {
-    var borrow = load(options, slot * half.words)
+  for slot in 0..in_slot.size / half.words {
+    var borrow = load(in_slot, slot * half.words)
     for i in 0..digits {
       left[i] = xor(left[i], borrow)
       borrow = both(borrow, left[i])

@@ -56,7 +56,7 @@ test "no legal cell is favored, on sparse and crowded boards side by side" {
   for _ in 0..1000 {
     chooser.count(legal)
     ranks.draw(edit dice, chooser.counts(), row.ones)
-    chooser.choose(ranks.drawn, 1, half.ones(), legal)
+    chooser.choose(ranks.latest(), 1, half.ones(), legal)
     expect chooser.times_chosen(half.ones()).sum() == half.lanes
     for kind, edit by_cell in counts {
       for cell, times in chooser.times_chosen(load(kinds, kind * half.words)) {

@@ -1,15 +1,19 @@
 // Draws which of its legal cells each game will play, as a rank from 0.
 import hint
 import ./dice { Dice }
+import ./numbers
 import ./row { Row, both, either, inverse, majority, select, without, xor }
 
 // Both are numbers with as many digits as `numbers.digits_for` gives.
-pub type Ranks { pub readonly drawn: List<Row>, highest: List<Row> }
+pub type Ranks { drawn: List<Row>, highest: List<Row>, digits_in_use: Size = 0 }
   where highest.size == drawn.size
 
 pub fn Ranks.new(digits: Size) -> Ranks {
   Ranks { drawn: List.filled(digits, row.zeros), highest: List.filled(digits, row.ones) }
 }
+
+// Returns the last draw, without the digits that none of its lanes' counts reached.
+pub inline fn Ranks.latest(self) -> [Row] { @drawn[..@digits_in_use] }
 
 pub inline fn Ranks.reset(edit self) {
   @drawn.fill(row.zeros)
@@ -63,6 +67,9 @@ simd fn Ranks.draw_with<digits>(edit self, edit dice: Dice, counts: [Row], lanes
     reached = either(reached, highest[i])
     in_use[i] = row.held(reached)
   }
+
+  needs_another = width < digits and row.has_any(both(counts[width], lanes))
+  @digits_in_use = numbers.digits_for((1 << (width + Int(needs_another))) - 1)
 
   var rolling = dice.held(), waiting = row.held(lanes)
   loop {

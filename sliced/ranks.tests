@@ -9,7 +9,9 @@ test "a draw is uniform, whatever the limits of the lanes beside it" {
   var counts = limits.map(limit => List.filled(limit + 1, 0))
   for _ in 0..200 {
     ranks.draw(edit dice, totals, row.ones)
-    for lane in 0..row.lanes { counts[lane % limits.size][in_lane(ranks.drawn, lane)] += 1 }
+    for lane in 0..row.lanes {
+      counts[lane % limits.size][in_lane(ranks.latest(), lane)] += 1
+    }
   }
 
   for of_limit in counts { expect looks_uniform(of_limit) }

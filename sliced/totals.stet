@@ -94,9 +94,10 @@ inline fn add_two(edit digit: Half, a: Half, b: Half) -> Half {
 }
 
 // Finds the group that holds the cell of each lane's rank, and that cell's rank within the group.
-// Only the given lanes are in any group.
+// Only the given lanes are in any group. The ranks may leave out digits that none of those lanes'
+// totals reach.
 pub inline fn Totals.find(edit self, ranks: [Row], side: Side, lanes: Half, edit found: Found) {
-  match @digits {
+  match ranks.size {
     3 => @find_with<3>(ranks, side, lanes, edit found)
     4 => @find_with<4>(ranks, side, lanes, edit found)
     5 => @find_with<5>(ranks, side, lanes, edit found)
@@ -109,7 +110,8 @@ pub inline fn Totals.find(edit self, ranks: [Row], side: Side, lanes: Half, edit
   }
 }
 
-// `in_group` has a half for each group, with the lanes whose cell is in it.
+// `in_group` has a half for each group, with the lanes whose cell is in it. `rank` only
+// needs enough digits for one group.
 pub data Found { in_group: List<u64>, rank: List<Half> }
 
 simd fn Totals.find_with<digits>(
@@ -119,8 +121,7 @@ simd fn Totals.find_with<digits>(
   lanes: Half,
   edit found: Found,
 ) {
-  require ranks.size == digits, found.rank.size == digits
-  require @numbers.size * half.words == found.in_group.size * digits
+  require ranks.size == digits, digits <= @digits
 
   hint.no_inline()
   var rank = [[u64(0); half.words]; digits], passed = [[u64(0); half.words]; digits]
@@ -130,12 +131,17 @@ simd fn Totals.find_with<digits>(
 
   // A cell that's raised still counts in the totals of all later groups.
   is_raised = if @upkeep is :raised { half.ones() } else { half.zeros() }
-  var was_below = half.zeros()
+  var was_below = half.zeros(), at = 0
   for group in 0..found.in_group.size / half.words {
-    edit total = @numbers.chunk(group, digits)
+    edit total = @numbers[at..at + digits]
+    at += @digits
     var is_below = half.zeros()
     for i in 0..digits { is_below = majority(inverse(rank[i]), total[i], is_below) }
-    for i in 0..digits { passed[i] = select(is_below, passed[i], total[i]) }
+    for i in 0..min(4, digits) { passed[i] = select(is_below, passed[i], total[i]) }
+    if found.rank.size > 4 {
+      for i in 4..digits { passed[i] = select(is_below, passed[i], total[i]) }
+    }
+
     store(edit found.in_group, group * half.words, without(is_below, was_below))
     if @upkeep is not :recounted {
       var borrow = without(is_below, both(was_below, is_raised))
@@ -151,7 +157,9 @@ simd fn Totals.find_with<digits>(
 
   var borrow = half.zeros()
   for i in 0..digits {
-    found.rank[i] = xor(xor(rank[i], passed[i]), borrow)
+    if i < found.rank.size { found.rank[i] = xor(xor(rank[i], passed[i]), borrow) }
     borrow = majority(inverse(rank[i]), passed[i], borrow)
   }
+
+  for i in digits..found.rank.size { found.rank[i] = half.zeros() }
 }
