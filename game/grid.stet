@@ -39,9 +39,11 @@ pub fn Grid.lines(self, length: Int, adjacency: Adjacency) -> List<Pattern> {
   require length >= 1
 
   var patterns = List<Pattern>()
+  if length > @names.size { return patterns }
   steps = axes(adjacency)
   for point, _ in @names {
     for step in steps {
+      if not @names.has(point.plus(step, length - 1)) { continue }
       cells = @line(point, step, length)
       if cells.size == length { patterns.push(Pattern { cells }) }
     }
@@ -96,6 +98,7 @@ fn Grid.each_ray(self, adjacency: Adjacency, visit: fn(Cell, [Cell])) {
 // Returns up to this many cells, starting at a point and stopping at the edge or a hole.
 fn Grid.line(self, from: Point, step: Point, limit: Int) -> List<Cell> {
   var cells = List<Cell>(), point = from
+  if limit < @names.size { cells.reserve_exact(limit) }
   for _ in 0..limit {
     cell = @names.get(point) else break
     cells.push(cell)
@@ -115,7 +118,9 @@ fn axes(adjacency: Adjacency) -> List<Point> {
   }
 }
 
-fn Point.plus(self, step: Point) -> Point { Point { x: @x + step.x, y: @y + step.y } }
+fn Point.plus(self, step: Point, times: Int = 1) -> Point {
+  Point { x: @x + times * step.x, y: @y + times * step.y }
+}
 
 fn cell_name(x: Size, y: Size) -> Cell {
   var name = "{y + 1}", column = x + 1

@@ -52,3 +52,5 @@ test "Reversi has the published number of games at each depth" {
     expect positions.size == expected
   }
 }
+
+expect Grid(3, 3).lines(Int.max_value(), :with_diagonals).is_empty()

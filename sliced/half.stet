@@ -36,6 +36,6 @@ pub inline fn store(edit to: [u64], at: Int, bits: Half) {
   for k in 0..words { place[k] = bits[k] }
 }
 
-pub fn list(count: Size) -> List<u64> { List.filled(words * count, u64(0)) }
+pub fn list(count: Size) -> List<u64> { row.buffer(words * count, u64(0)) }
 
 pub inline fn filled(word: u64) -> Half { row.of_size<words>(_ => word) }

@@ -86,3 +86,12 @@ pub inline fn count(row: Row) -> Int {
   for k in 0..words { total += row[k].count_ones() }
   total
 }
+
+// Returns a filled list whose capacity is a power of two. With so few sizes, a board can reuse the
+// memory that one of another shape has freed.
+pub fn buffer<T: Plain>(size: Size, item: T) -> List<T> {
+  var items = List<T>()
+  items.reserve_exact(1 << u64(max(1, size) - 1).bit_width())
+  items.grow_to(size, item)
+  items
+}

@@ -11,7 +11,7 @@ pub type Upkeep = recounted | removed | raised
 pub type Totals { pub readonly digits: Size, pub readonly upkeep: Upkeep, numbers: List<Half> }
 
 pub fn Totals.new(groups: Size, digits: Size, upkeep: Upkeep) -> Totals {
-  Totals { digits, upkeep, numbers: List.filled(groups * digits, half.zeros()) }
+  Totals { digits, upkeep, numbers: row.buffer(groups * digits, half.zeros()) }
 }
 
 // Gives every lane these counts for its groups.

@@ -1,5 +1,4 @@
 // Shares out the games that were asked for among the openings, and plays them on all cores.
-import parallel
 import random
 import ../engine/batch { Batch, Snapshot }
 import ../engine/compiler { Game }
@@ -23,6 +22,9 @@ pub data Playout { moves: List<Cell>, stones: Stones, outcome: Outcome }
 // An opening's batches are split into at most this many jobs, for the cores to share.
 const jobs_per_opening = 64
 
+// Each job has to set up a batch and a tally, so openings are split less where there are many.
+const enough_jobs = 512
+
 // Settles which games a plan plays, so that they don't depend on the order that they're run in.
 type Schedule {
   game: read Game,
@@ -36,9 +38,14 @@ pub fn survey(game: Game, plan: Plan) -> Report fails MoveError {
   claim if succeeds { result.overall.games() == plan.games }
 
   schedule = Schedule(game, plan)
-  openings = parallel.filled_by(schedule.openings.size, i => {
-    Opening { cell: schedule.openings[i], tally: schedule.run_opening(i) }
+  var openings = List.filled_by(schedule.openings.size, i => {
+    Opening {
+      cell: schedule.openings[i],
+      tally: if schedule.shares[i] > 0 { schedule.blank_tally() } else { Tally {} },
+    }
   })
+
+  openings.parallel_each((i, edit opening) => schedule.run_opening(i, edit opening.tally))
 
   var overall = Tally {}
   for i, opening in openings {
@@ -106,31 +113,36 @@ fn Schedule.locate(self, number: Size) -> (Size, Size) {
   panic("the shares add up to the plan's games")
 }
 
-fn Schedule.run_opening(self, opening: Size) -> Tally {
-  claim result.games() == @shares[opening]
+// Tallies are made by the thread that will drop them. Memory that's freed by another thread is slow
+// to be reused.
+fn Schedule.blank_tally(self) -> Tally {
+  Tally { lengths: List.filled(@game.rules.cells.size + 1, 0) }
+}
+
+fn Schedule.run_opening(self, opening: Size, edit total: Tally) {
+  claim total.games() == (old total).games() + @shares[opening]
 
   games = @shares[opening]
-  job_size = lanes * (games / (lanes * jobs_per_opening) + 1)
-  tallies = parallel.filled_by(games.ceil_div(job_size), job => {
-    @run_games(opening, job * job_size, min((job + 1) * job_size, games))
+  jobs = min(jobs_per_opening, enough_jobs.ceil_div(@openings.size))
+  job_size = lanes * (games / (lanes * jobs) + 1)
+  var tallies = List.filled_by(games.ceil_div(job_size), _ => @blank_tally())
+  tallies.parallel_each((job, edit of_job) => {
+    @run_games(opening, job * job_size, min((job + 1) * job_size, games), edit of_job)
   })
 
-  var total = Tally {}
   for job, of_job in tallies {
-    invariant total.games() == min(job * job_size, games)
+    invariant total.games() == (old total).games() + min(job * job_size, games)
 
     total.add(of_job)
   }
-
-  total
 }
 
 // Plays a range of an opening's games. The last batch is played whole, but only counted in part.
-fn Schedule.run_games(self, opening: Size, from: Size, to: Size) -> Tally {
+fn Schedule.run_games(self, opening: Size, from: Size, to: Size, edit total: Tally) {
   require from % lanes == 0, from <= to
-  claim result.games() == to - from
+  claim total.games() == (old total).games() + to - from
 
-  var total = Tally {}, next = from, games = @open(opening, from / lanes)
+  var next = from, games = @open(opening, from / lanes)
   opened = Snapshot.of(games.value)
   while next < to {
     if next > from {
@@ -141,8 +153,6 @@ fn Schedule.run_games(self, opening: Size, from: Size, to: Size) -> Tally {
     total.add(batch.play_out(edit games.value, count))
     next += count
   }
-
-  total
 }
 
 // Returns one of an opening's batches, with the opening just played.

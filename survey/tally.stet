@@ -17,6 +17,7 @@ pub fn Tally.add(edit self, other: Tally) {
   @first_wins += other.first_wins
   @second_wins += other.second_wins
   @draws += other.draws
+  @lengths.reserve_exact(max(0, other.lengths.size - @lengths.size))
   @lengths.grow_to(other.lengths.size, 0)
   for length, games in other.lengths { @lengths[length] += games }
 }
