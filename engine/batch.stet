@@ -113,7 +113,7 @@ pub fn Batch.play_everywhere(edit self, cell: Cell) fails MoveError {
 
 // Adds up the games that have ended in the first lanes.
 pub simd fn Batch.tally(self, lanes: LaneCount = row.lanes) -> Tally {
-  claim if @is_over() { result.games() == lanes }
+  claim if @is_over() or @standings.have_ended(lanes) { result.games() == lanes }
 
   var uncounted = without(row.first_lanes(lanes), @standings.live)
   var lengths = List.filled(@game.rules.cells.size + 1, 0)

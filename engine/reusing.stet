@@ -52,11 +52,10 @@ pub simd fn Snapshot.restore(self, edit batch: Batch, dice: Dice) {
 // `tally` would, but it's quicker, since it needn't keep the boards of finished games. So the
 // batch is only fit to be restored afterward.
 pub simd fn play_out(edit batch: Batch, lanes: LaneCount) -> Tally {
-  tested claim result.games() == lanes
+  claim result.games() == lanes
 
   for edit side in batch.boards { side.is_recording = false }
-  counted = row.first_lanes(lanes)
-  while row.has_any(both(batch.standings.live, counted)) {
+  while not batch.standings.have_ended(lanes) {
     if batch.fold is none and batch.game.layout.upkeep is not :recounted { batch.try_folding() }
     batch.step()
   }

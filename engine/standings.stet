@@ -41,14 +41,21 @@ pub fn Standings.outcome(self, lane: Lane) -> Outcome? {
   if row.has(@drawn, lane) { :draw } else { none }
 }
 
+// Says whether all of the games in the first lanes are over.
+pub inline fn Standings.have_ended(self, lanes: LaneCount) -> Bool {
+  claim result == every k in 0..row.words { @live[k] & row.first_lanes(lanes)[k] == 0 }
+
+  not row.has_any(both(@live, row.first_lanes(lanes)))
+}
+
 // Returns the first player's wins, the second's and the draws in the first lanes.
 pub inline fn Standings.totals(self, lanes: LaneCount) -> (Int, Int, Int) {
-  claim if row.is_empty(@live) { result.0 + result.1 + result.2 == lanes }
+  claim if @have_ended(lanes) { result.0 + result.1 + result.2 == lanes }
 
   counted = row.first_lanes(lanes)
   var first_wins = 0, second_wins = 0, draws = 0
   for k in 0..row.words {
-    invariant if row.is_empty(@live) { first_wins + second_wins + draws == min(lanes, 64 * k) }
+    invariant if @have_ended(lanes) { first_wins + second_wins + draws == min(lanes, 64 * k) }
 
     proof parts_add_up(counted[k], @live[k], @first_won[k], @second_won[k], @drawn[k])
     first_wins += (counted[k] & @first_won[k]).count_ones()
@@ -61,13 +68,13 @@ pub inline fn Standings.totals(self, lanes: LaneCount) -> (Int, Int, Int) {
 
 proof fn parts_add_up(mask: u64, live: u64, a: u64, b: u64, c: u64) {
   require is_partition(live, a, b, c)
-  claim if live == 0 {
+  claim if live & mask == 0 {
     (mask & a).count_ones() + (mask & b).count_ones() + (mask & c).count_ones() == mask.count_ones()
   }
 
   disjoint_counts_add(mask & a, mask & b)
   disjoint_counts_add((mask & a) | (mask & b), mask & c)
-  prove if live == 0 { (mask & a) | (mask & b) | (mask & c) == mask } by bits
+  prove if live & mask == 0 { (mask & a) | (mask & b) | (mask & c) == mask } by bits
 }
 
 proof fn disjoint_counts_add(a: u64, b: u64) {

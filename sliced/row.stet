@@ -73,6 +73,8 @@ pub inline fn is_empty(row: Row) -> Bool {
 
 // The opposite of `is_empty`, in the form that becomes a single vector comparison.
 pub inline fn has_any(row: Row) -> Bool {
+  claim result == not is_empty(row)
+
   var found: u8 = 0
   for k in 0..8 {
     found |= if row[k] | row[k + 8] != 0 { u8(1) << k } else { 0 }
