@@ -222,10 +222,19 @@ simd fn Batch.end_stuck(edit self, lanes: Row, stuck_player: Player) {
     :loses => @standings.end(lanes, :won_by(stuck_player.other()))
     :wins => @standings.end(lanes, :won_by(stuck_player))
     :most_stones => {
-      (low, high) = (@boards[0].leads(@game), @boards[1].leads(@game))
-      @standings.end(both(lanes, half.join(low.0, high.0)), :won_by(:first))
-      @standings.end(both(lanes, half.join(low.1, high.1)), :won_by(:second))
+      (ahead, behind) = @leads()
+      @standings.end(both(lanes, ahead), :won_by(:first))
+      @standings.end(both(lanes, behind), :won_by(:second))
       @standings.end(lanes, :draw)
     }
   }
+}
+
+// Returns the live games in which the first player has more stones, and those in which the second
+// has.
+inline fn Batch.leads(self) -> (Row, Row) {
+  low = @boards[0].leads(@game)
+  if @fold is some(folded) { return (folded.fold.undo(low.0), folded.fold.undo(low.1)) }
+  high = @boards[1].leads(@game)
+  (half.join(low.0, high.0), half.join(low.1, high.1))
 }

@@ -2,7 +2,7 @@ import ../game/classics
 import ../game/grid { Grid }
 import ../game/invented
 import ../game/referee
-import ../game/rules { Block, Content, Pattern, Rules }
+import ../game/rules { Block, Content, Pattern, Rules, WhenStuck }
 import ./compiler { compile }
 import ./plain { PlainBatch }
 
@@ -126,6 +126,20 @@ test "and the same games where neighbors block or flip" {
   blocks = each([], board.neighbor_blocks(each(Content.all), :with_diagonals))
   flips = each([], board.neighbor_flips(:hexagonal))
   match_plain_batch(Rules { cells: board.cells(), blocks, flips, passes: true }, 4)
+}
+
+test "and the same endings, for games that fill the board after most others are won" {
+  board = Grid(4, 4)
+  game_rules = Rules {
+    cells: board.cells(),
+    patterns: board.lines(4, :with_diagonals),
+    flips: each([], board.neighbor_flips(:orthogonal), board.sandwich_flips(:orthogonal)),
+    blocks: each([], board.gravity()),
+    passes: each(false, true),
+    when_stuck: each(WhenStuck.all),
+  }
+
+  match_plain_batch(game_rules, 5)
 }
 
 test "and the same invented games" (rules_seed: u64, seed: Int) {
