@@ -21,6 +21,7 @@ pub type Batch {
   dice: Dice,
   ranks: Ranks,
   mover: Player,
+  turns: Size = 0,
   // How many legal cells the mover has in each game, even in one that's over.
   counts: List<Row>,
   // The live games in which the mover has a legal cell, and those in which it has none.
@@ -172,6 +173,7 @@ simd fn play(edit boards: [Board; 2], game: Game, mover: Player, ranks: [Row], l
 simd fn Batch.end_turn(edit self, won: Row) {
   claim @standings.keeps(old @standings)
 
+  @turns += 1
   numbers.increment(edit @lengths, @moving)
   @standings.end(won, :won_by(@mover))
   @mover = @mover.other()

@@ -6,6 +6,7 @@ part of batch
 pub type Snapshot {
   board: BoardSnapshot,
   mover: Player,
+  turns: Size,
   counts: List<Row>,
   moving: Row,
   passing: Row,
@@ -17,6 +18,7 @@ pub fn Snapshot.of(batch: Batch) -> Snapshot {
   Snapshot {
     board: batch.boards[0].snapshot(),
     mover: batch.mover,
+    turns: batch.turns,
     counts: batch.counts,
     moving: batch.moving,
     passing: batch.passing,
@@ -40,6 +42,7 @@ pub simd fn Snapshot.restore(self, edit batch: Batch, dice: Dice) {
   batch.dice = dice.held()
   batch.ranks.reset()
   batch.mover = @mover
+  batch.turns = @turns
   batch.counts.copy_from(@counts)
   batch.moving = @moving
   batch.passing = @passing
@@ -64,6 +67,8 @@ pub simd fn play_out(edit batch: Batch, lanes: LaneCount) -> Tally {
 }
 
 inline fn Batch.try_folding(edit self) {
+  // Folding costs as much as a few turns, so it's too late for it once the board is nearly full.
+  if @game.rules.cells.size - @game.rules.start.size - @turns < 8 { return }
   fold = Fold.of(@standings.live) else return
   @boards[0].fold_in(@game, @boards[1], fold)
   @fold = Folded {
