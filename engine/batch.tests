@@ -124,7 +124,7 @@ test "and the same games of Reversi along a line of any size" {
 test "and the same games where neighbors block or flip" {
   board = each(Grid(8, 3), Grid.drawn(["  ...", " ....", ".....", "....", "..."]))
   blocks = each([], board.neighbor_blocks(each(Content.all), :with_diagonals))
-  flips = each([], board.neighbor_flips(:hexagonal))
+  flips = each([], board.neighbor_flips(:hexagonal), board.sandwich_flips(:hexagonal))
   match_plain_batch(Rules { cells: board.cells(), blocks, flips, passes: true }, 4)
 }
 

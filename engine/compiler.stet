@@ -2,8 +2,8 @@
 import ../game/numbered { NumberedBlock, NumberedRules }
 import ../game/rules { Cell, Content, Player, Rules, RulesError }
 import ../sliced/circuit { Circuit, Term }
-import ../sliced/lines { bundles, longest_line }
-import ../sliced/program { Ops, Pass, Planes, Register, ones, zeros }
+import ../sliced/lines { longest_line }
+import ../sliced/program { Pass, Planes, Register, ones, zeros }
 import ../sliced/sandwiches { Listed }
 import ../sliced/scans { Scan }
 import ./layout { Layout, Plane, stones_of }
@@ -39,7 +39,7 @@ pub fn compile(rules: Rules) -> Game fails RulesError {
   is_symmetric = numbered.patterns.all(pattern => pattern.only_for is none)
   second_goals = if is_symmetric { copy goals } else { Goals(numbered, :second) }
   layout = Layout(numbered, goals)
-  sandwiched = sandwich_lines(numbered).map(found => bundles(found).map(bundle => Listed(bundle)))
+  sandwiched = sandwich_lines(numbered).map(found => sandwiches.by_line_size(found))
   turns = [
     compile_turn(numbered, goals, sandwiched, View { layout, mover: :first }),
     compile_turn(numbered, second_goals, sandwiched, View { layout, mover: :second }),

@@ -91,32 +91,32 @@ fn has_all(found: [Line], wanted: [Line]) -> Bool { wanted.all(line => found.has
 
 // Returns the lines along which stones are sandwiched as in Reversi, if that's all that the flips
 // do.
-pub fn sandwich_lines(rules: NumberedRules) -> List<Line>? {
-  var ends = Set<(Size, Size, Size)>(), firsts = Map<Size, List<Size>>()
-  for flip in rules.flips {
-    anchor = try flip.anchor
-    step = try spacing([flip.at] + rules.run(flip) + [anchor])
-    ends.add((flip.at, anchor, step))
-    if rules.run(flip).size == 1 { firsts.get_or_insert(step, []).push(min(flip.at, anchor)) }
-  }
+// They needn't be evenly spaced, but no two may share more than one cell.
+pub fn sandwich_lines(rules: NumberedRules) -> List<List<Size>>? {
+  var spans = List<List<Size>>()
+  for flip in rules.flips { spans.push([flip.at] + rules.run(flip) + [try flip.anchor]) }
+  spans.sort_by_int(span => -span.size)
 
-  found = firsts.map((step, cells) => join_runs(cells, 3, step, rules.cell_count())).flatten()
-  var pairs = Set<(Size, Size)>()
-  for line in found {
-    if line.size() > longest_line { return none }
-    (first, last, step) =
-      (Int(line.first) / half.words, Int(line.last) / half.words, Int(line.step) / half.words)
-    for a in first..last by step {
-      for b in a + step..=last by step {
-        if pairs.has((a, b)) { return none }
-        pairs.add((a, b))
-        if b > a + step
-            and not (ends.swap_remove((a, b, step)) and ends.swap_remove((b, a, step))) {
+  var unexplained = Set.of(spans), pairs = Set<(Size, Size)>(), found = List<List<Size>>()
+  for line in spans {
+    if not unexplained.has(line) { continue }
+    if line.size > longest_line { return none }
+    for from, a in line {
+      for to in from + 1..line.size {
+        pair = (min(a, line[to]), max(a, line[to]))
+        if pairs.has(pair) { return none }
+        pairs.add(pair)
+
+        span = line[from..to + 1]
+        if span.size > 2
+            and not (unexplained.swap_remove(span) and unexplained.swap_remove(span.reversed())) {
           return none
         }
       }
     }
+
+    found.push(line)
   }
 
-  if found.is_empty() or not ends.is_empty() { none } else { found }
+  if found.is_empty() { none } else { found }
 }

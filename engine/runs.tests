@@ -1,4 +1,5 @@
 import ../game/classics
+import ../game/grid { Grid }
 import ../game/rules { Flip, Pattern, Rules }
 
 test "Connect Four's 69 patterns make 25 lines" {
@@ -28,4 +29,10 @@ test "lines that share two cells aren't flipped one after the other" {
   game.flips.push(Flip { at: "a1", run: ["c1"], anchor: "a2" })
   game.flips.push(Flip { at: "a2", run: ["c1"], anchor: "a1" })
   expect sandwich_lines(NumberedRules(game)) is none
+}
+
+test "a hexagon's lines are found, though they aren't evenly spaced" {
+  board = Grid.drawn(["  ...", " ....", ".....", "....", "..."])
+  game = Rules { cells: board.cells(), flips: board.sandwich_flips(:hexagonal) }
+  expect sandwich_lines(NumberedRules(game))?.size == 15
 }

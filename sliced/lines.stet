@@ -28,7 +28,7 @@ pub fn bundles(lines: [Line]) -> List<Bundle> {
   lines.group_by(line => line.size()).map((size, same) => Bundle { size, lines: same })
 }
 
-// Passes on a bundle's size as a constant, so that `work` is compiled separately for each.
+// Passes on a line's size as a constant, so that `work` is compiled separately for each.
 pub inline fn by_size(size: Size, work: fn(Size)) {
   match size {
     3 => work(3)
@@ -48,6 +48,6 @@ pub inline fn by_size(size: Size, work: fn(Size)) {
     17 => work(17)
     18 => work(18)
     19 => work(19)
-    else => panic("no bundle has this size")
+    else => panic("longer and shorter lines are compiled another way")
   }
 }

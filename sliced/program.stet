@@ -222,16 +222,10 @@ pub fn Pass.describe(self, name: fn(Register) -> Text) -> List<Text> {
     :runs(plane, length, :while_placing) => [
       "{name(plane)}.. |= choice; sum |= {length} in a row along each slot",
     ]
-    :find_sandwiches(planes, along) => describe_lines(
-      planes.third,
-      along.map(listed => listed.bundle),
-      name,
-    ).map(line => "find sandwiches for {line}")
-    :flip_sandwiches(planes, along) => describe_lines(
-      planes.opposing,
-      along.map(listed => listed.bundle),
-      name,
-    ).map(line => "flip sandwiches in {line}")
+    :find_sandwiches(planes, along) =>
+      describe_listed(planes.third, along, name).map(line => "find sandwiches for {line}")
+    :flip_sandwiches(planes, along) =>
+      describe_listed(planes.opposing, along, name).map(line => "flip sandwiches in {line}")
     :unpack(to) => ["{name(to)}.. = the choice's groups and slots"]
     :clear(plane, spread) => spread.describe(plane, name).map(cells => "clear {cells}")
     :capture(_, opposing, spread) => spread.describe(opposing, name).map(cells => "flip {cells}")
@@ -242,6 +236,12 @@ fn describe_lines(plane: Register, bundles: [Bundle], name: fn(Register) -> Text
   bundles
     .flat_map(bundle => bundle.lines)
     .map(line => { line.cells().map(cell => name(plane + cell)).join(" ") })
+}
+
+fn describe_listed(plane: Register, along: [Listed], name: fn(Register) -> Text) -> List<Text> {
+  along.flat_map(listed => {
+    listed.cells.chunks(listed.size).map(line => line.map(cell => name(plane + cell)).join(" "))
+  })
 }
 
 fn Op.describe(self, name: fn(Register) -> Text) -> Text {

@@ -2,23 +2,25 @@
 // the mover's.
 import hint
 import ./half { Half, load, store }
-import ./lines { Bundle, by_size, longest_line }
+import ./lines { by_size, longest_line }
 import ./row { both, either, held, without }
 
-// A bundle with its cells listed, line after line. Each is used in three planes, so loading its
-// position is cheaper than working it out.
-pub type Listed { pub readonly bundle: Bundle, cells: List<u32>, reach: Size }
+// Lines of one size, with their cells listed one line after another and counted in words.
+pub type Listed { pub readonly size: Size, pub readonly cells: List<u32>, reach: Size }
   where cells.all(cell => cell + half.words <= reach)
 
-pub fn Listed.new(bundle: Bundle) -> Listed {
-  cells = bundle.lines.flat_map(line => line.cells())
-  Listed { bundle, reach: Int(cells.max() else 0) + half.words, cells }
+// Each line needs from 3 to `longest_line` cells.
+pub fn by_line_size(all: [List<Size>]) -> List<Listed> {
+  all.group_by(line => line.size).map((size, same) => {
+    cells = same.flatten().map(cell => u32(cell * half.words))
+    Listed { size, reach: Int(cells.max() else 0) + half.words, cells }
+  })
 }
 
 inline fn each_line(all: [Listed], plane_size: Size, work: fn(Size, [u32])) {
   for listed in all {
     if listed.reach > plane_size { panic("a line leaves the plane") }
-    by_size(listed.bundle.size, size => {
+    by_size(listed.size, size => {
       for line in 0..listed.cells.size / size { work(size, listed.cells.chunk(line, size)) }
     })
   }
