@@ -86,8 +86,8 @@ fn match_plain_batch(game_rules: Rules, seed: Int) {
   // A survey's way of playing gives the same tallies, however the batch was last left.
   start = Snapshot.of(Batch(game, seed))
   var reused = start.batch(game, Dice(seed, 0))
-  for lanes in [1, 600, row.lanes] {
-    expect play_out(edit reused.value, lanes) == batch.tally(lanes)
+  for (lanes, enough_empty) in [(1, 0), (600, 8), (row.lanes, 0)] {
+    expect play_out(edit reused.value, lanes, enough_empty) == batch.tally(lanes)
     start.restore(edit reused.value, Dice(seed, 0))
   }
 
@@ -148,6 +148,18 @@ test "and the same invented games" (rules_seed: u64, seed: Int) {
 
 test "and the same games on invented grids" (rules_seed: u64, seed: Int) {
   match_plain_batch(invented.any_grid_rules(rules_seed), seed)
+}
+
+test "a reseeded batch carries on from the same boards with its new stream" {
+  game = compile(classics.connect_four())
+  var batch = Batch(game, 1), expected = Batch(game, 2, 3)
+  batch.play_everywhere("d1")
+  expected.play_everywhere("d1")
+  expected.finish()
+
+  var other = batch.reseeded(2, 3)
+  other.finish()
+  expect other.record() == expected.record()
 }
 
 test "a formula that both blocks and wins is worked out again after the move" {

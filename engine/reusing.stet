@@ -54,12 +54,15 @@ pub simd fn Snapshot.restore(self, edit batch: Batch, dice: Dice) {
 // Plays the games in the first lanes to their ends, and adds them up. That gives what `finish` and
 // `tally` would, but it's quicker, since it needn't keep the boards of finished games. So the
 // batch is only fit to be restored afterward.
-pub simd fn play_out(edit batch: Batch, lanes: LaneCount) -> Tally {
+//
+// Folding costs as much as a few turns, so it's only done while enough cells are empty.
+pub simd fn play_out(edit batch: Batch, lanes: LaneCount, enough_empty: Size = 8) -> Tally {
   claim result.games() == lanes
 
   for edit side in batch.boards { side.is_recording = false }
   while not batch.standings.have_ended(lanes) {
-    if batch.fold is none and batch.game.layout.upkeep is not :recounted { batch.try_folding() }
+    empty = batch.game.rules.cells.size - batch.game.rules.start.size - batch.turns
+    if empty >= enough_empty { batch.try_folding() }
     batch.step()
   }
 
@@ -67,8 +70,7 @@ pub simd fn play_out(edit batch: Batch, lanes: LaneCount) -> Tally {
 }
 
 inline fn Batch.try_folding(edit self) {
-  // Folding costs as much as a few turns, so it's too late for it once the board is nearly full.
-  if @game.rules.cells.size - @game.rules.start.size - @turns < 8 { return }
+  if @fold is not none or @game.layout.upkeep is :recounted { return }
   fold = Fold.of(@standings.live) else return
   @boards[0].fold_in(@game, @boards[1], fold)
   @fold = Folded {
