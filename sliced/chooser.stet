@@ -1,6 +1,5 @@
 // Picks the legal cell that has a given rank in each lane, with no branch on any one game. The
 // cells come in groups of equal size, so a choice is a group and a slot in that group.
-import hint
 import ./half { Half, HalfLane, Side, load, store }
 import ./numbers
 import ./row { Row, both, either, held, inverse, xor }
@@ -77,7 +76,6 @@ pub inline fn Chooser.choose_empty(
 simd fn Chooser.merge_stones<slots>(edit self, first: Size, own: [u64], opposing: [u64]) {
   require opposing.size == own.size
 
-  hint.no_inline()
   (in_group, size, step) = (@found.in_group[..], slots * half.words, @in_slot.size)
   var ours = [[u64(0); half.words]; slots], others = [[u64(0); half.words]; slots]
   var at = first * half.words
@@ -147,7 +145,6 @@ fn first_with(halves: [u64], lane: HalfLane) -> Size? {
 // Takes each lane's cells from its own group, so that the search from slot to slot is only done
 // once.
 simd fn merge_groups(cells: [u64], in_group: [u64], edit merged: [u64]) {
-  hint.no_inline()
   for block in 0..merged.size / (8 * half.words) {
     var sums = [[u64(0); half.words]; 8], at = block * 8 * half.words
     for group in 0..in_group.size / half.words {
@@ -166,7 +163,6 @@ simd fn merge_groups(cells: [u64], in_group: [u64], edit merged: [u64]) {
 // Each legal cell takes one from the rank, and the one that finds it at zero is picked. The rank
 // then wraps around, and too few cells are left to bring it to zero again.
 simd fn pick(edit rank: [Half], edit in_slot: [u64]) {
-  hint.no_inline()
   for at in 0..in_slot.size by half.words {
     store(edit in_slot, at, numbers.decrement(edit rank, load(in_slot, at)))
   }
@@ -176,7 +172,6 @@ simd fn pick(edit rank: [Half], edit in_slot: [u64]) {
 simd fn pick_with<digits>(rank: [Half], edit in_slot: [u64]) {
   require rank.size >= digits
 
-  hint.no_inline()
   var left = [[u64(0); half.words]; digits]
   for i in 0..digits { left[i] = held(rank[i]) }
   for slot in 0..in_slot.size / half.words {

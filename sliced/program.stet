@@ -1,5 +1,4 @@
 // A straight list of bitwise operations, and the loop that runs one.
-import hint
 import ./chooser { Chooser }
 import ./half { Half, load, store }
 import ./lines { Bundle }
@@ -173,7 +172,6 @@ inline fn update_slots<slots>(
 }
 
 pub simd fn Ops.run(self, edit r: [u64]) -> Half {
-  hint.no_inline()
   if r.size < @reach { panic("the operations need more registers") }
   var sum = half.zeros()
   for op in @list {

@@ -1,5 +1,4 @@
 // Draws which of its legal cells each game will play, as a rank from 0.
-import hint
 import ./dice { Dice }
 import ./numbers
 import ./row { Row, both, either, inverse, majority, select, without, xor }
@@ -43,7 +42,6 @@ pub inline fn Ranks.draw(edit self, edit dice: Dice, counts: [Row], lanes: Row) 
 simd fn Ranks.draw_with<digits>(edit self, edit dice: Dice, counts: [Row], lanes: Row) {
   require counts.size == digits, @drawn.size == digits
 
-  hint.no_inline()
   var drawn = [[u64(0); row.words]; digits], highest = [[u64(0); row.words]; digits]
   var carry = row.build(_ => 0), borrow = row.build(_ => u64.max_value())
   for i in 0..digits {

@@ -1,6 +1,5 @@
 // Reversi's rule, a line at a time: a move flips each run of opposing stones that ends at one of
 // the mover's.
-import hint
 import ./half { Half, load, store }
 import ./lines { by_size, longest_line }
 import ./row { both, either, held, without }
@@ -30,7 +29,6 @@ inline fn each_line(all: [Listed], plane_size: Size, work: fn(Size, [u32])) {
 pub simd fn find(along: [Listed], own: [u64], opposing: [u64], edit legal: [u64]) {
   require opposing.size == own.size, legal.size == own.size
 
-  hint.no_inline()
   for cell in 0..legal.size / half.words { store(edit legal, cell * half.words, half.zeros()) }
   each_line(along, own.size, (size, at) => {
     var ours = [[u64(0); half.words]; longest_line], theirs = [[u64(0); half.words]; longest_line]
@@ -61,7 +59,6 @@ pub simd fn find(along: [Listed], own: [u64], opposing: [u64], edit legal: [u64]
 pub simd fn flip(along: [Listed], chosen: [u64], edit own: [u64], edit opposing: [u64]) {
   require own.size == chosen.size, opposing.size == chosen.size
 
-  hint.no_inline()
   each_line(along, own.size, (size, at) => {
     var ours = [[u64(0); half.words]; longest_line], theirs = [[u64(0); half.words]; longest_line]
 

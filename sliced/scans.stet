@@ -1,5 +1,4 @@
 // Looks for runs of set cells along lines, and loads each cell once however many runs it's in.
-import hint
 import ./chooser { Chooser }
 import ./half { Half, load, store }
 import ./lines { Bundle, Line, by_size, longest_line }
@@ -41,7 +40,6 @@ pub inline fn Scan.run(self, length: RunLength, choice: Chooser, edit plane: [u6
 }
 
 simd fn Scan.run_with<length>(self, choice: Chooser, edit plane: [u64]) -> Half {
-  hint.no_inline()
   var found = half.zeros()
   (in_group, in_slot) = (choice.in_group(), choice.in_slot[..])
   match self {

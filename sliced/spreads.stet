@@ -1,6 +1,5 @@
 // Changes the cells that the chosen one is linked to, such as its neighbors. Since a choice is a
 // group and a slot, that takes a few operations for each cell, however many links it has.
-import hint
 import ./half { Half, load, store }
 import ./program { Register }
 import ./row { both, either, without }
@@ -23,7 +22,6 @@ pub fn Spread.new(take spans: List<List<Reach>>, end: Size) -> Spread { Spread {
 
 // Clears the cells that are reached.
 pub simd fn Spread.clear(self, plane: Register, edit r: [u64]) {
-  hint.no_inline()
   @each_span(edit r, (edit words, at, reached) => {
     edit cells = words[plane + at..plane + at + span_size * half.words]
     for i in 0..span_size {
@@ -34,7 +32,6 @@ pub simd fn Spread.clear(self, plane: Register, edit r: [u64]) {
 
 // Moves the opposing stones that are reached to the mover's plane.
 pub simd fn Spread.capture(self, own: Register, opposing: Register, edit r: [u64]) {
-  hint.no_inline()
   @each_span(edit r, (edit words, at, reached) => {
     var taken = [[u64(0); half.words]; span_size]
     edit theirs = words[opposing + at..opposing + at + span_size * half.words]

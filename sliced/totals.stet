@@ -1,5 +1,4 @@
 // Running totals of the cells that are set in each lane, taken at the end of each group of cells.
-import hint
 import ./fold { Fold }
 import ./half { Half, Side, load, store }
 import ./row { Row, both, either, held, inverse, majority, select, without, xor }
@@ -60,7 +59,6 @@ pub inline fn Totals.count(edit self, cells: [u64], group_size: Size) {
 simd fn count_with<digits>(cells: [u64], group_size: Size, edit numbers: [Half]) {
   require group_size % 8 == 0
 
-  hint.no_inline()
   var total = [[u64(0); half.words]; digits], at = 0
   for group in 0..numbers.size / digits {
     for _ in 0..group_size / 8 {
@@ -123,7 +121,6 @@ simd fn Totals.find_with<digits>(
 ) {
   require ranks.size == digits, digits <= @digits
 
-  hint.no_inline()
   var rank = [[u64(0); half.words]; digits], passed = [[u64(0); half.words]; digits]
 
   // The other lanes get the largest rank, which is below no total.
