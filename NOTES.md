@@ -4,6 +4,7 @@
 - The spec doesn't say how many players there are. There are two, and a report's wins and losses are the first player's.
 - It doesn't define "most balanced". Here that is the smallest gap between the two players' shares of wins, so an opening that is always drawn is perfectly balanced.
 - It speaks of sixty-four games in step. Each word does hold one cell of 64 games, but a batch runs several words side by side, since a processor's vectors make that much faster.
+- It doesn't say whether a seed has to play the same games from one version to the next. Here it does. That has a price: a batch's games share their tries at a draw, so a finished game's lane can't be given a new one. If seeds may change, surveys could be faster.
 
 ## Rules that must always hold
 1. Any game that was counted can be pulled out, and the plain referee replays it legally to the same board and result.
@@ -21,4 +22,5 @@
 - A move's flips are all judged on the board before it, so there are no chain reactions. Flipped stones can complete a pattern, and a pattern wins before anyone is found to be stuck.
 - A block lasts only while its condition holds, so a flip can lift it. It stops moves, and not flips.
 - Rules are refused if they have no cells, two cells of one name, an unknown cell, an empty pattern, a flip with no run or a repeated cell, or a start that's already won.
+- `listing` shows what the compiler makes today, so its text may change between versions. It leaves out what's done once before the first turn.
 - A survey of a game that's already over fails with `game_over`.

@@ -68,39 +68,54 @@ A cell is a name, so a board can have any shape. `Grid(columns, rows)` names its
 | `passes` | A player with no move passes, if the opponent has one | |
 | `when_stuck` | Otherwise the game ends: it's a `:draw`, that player `:loses` or `:wins`, or `:most_stones` wins | |
 
-bench/main.stet describes Reversi, Obstruction and Gomoku this way. You can also:
+bench/games.stet describes Reversi, Obstruction, Gomoku and a game on a hexagon this way. You can also:
 - compare the replies to a line of play, with `Plan { games: 1_000_000, after: ["d1"] }`
 - read the compiled operations, with `game.listing(:first)`
 - run games yourself, with `sixtyfour.Batch(game, seed)` and its `step()`, `last_move(lane)`, `stones(lane)` and `outcome(lane)`.
 
 ## How it works
 
-Each word holds one cell from 64 games, and a batch runs 16 words side by side to fill the processor's vectors. On each turn, one list of operations finds the legal cells. Bit-sliced adders count them, each game draws a rank below its count by rejection, and masks pick the cell of that rank. A second list places and flips stones and looks for patterns. Finished games are masked out of the choice.
+Each word holds one cell from 64 games. A batch has two boards of 8 words each, which is one AVX-512 vector. On each turn, every game draws a rank below its number of legal cells, by rejection. Running totals find the group of cells that has that rank, and masks find the slot in the group. A list of operations then places and flips stones and looks for patterns. Finished games are masked out of the choice.
+
+The compiler looks for these shapes in the rules, whether or not a `Grid` wrote them, and turns anything else into ordinary ANDs and ORs:
+
+| Rules | What they become |
+|-|-|
+| Any empty cell is legal, or there's only gravity on a rectangle | Totals that follow each move, with nothing to count |
+| Three to six in a row, evenly spaced in the list of cells | One scan of each line, and of only the row that was played in where it can |
+| Whole lines of sandwich flips, of up to 19 cells | One pass along each line to find moves, and one to flip |
+| Flips of single neighbors, and blocks that never lift | One mask for each cell, made from the chosen group and slot |
+
+Where totals follow the moves, a survey also folds a batch's last live games onto one board.
 
 game/ has the rules and the plain referee, sliced/ the bit-sliced arithmetic, choice and operations, engine/ the compiler and batches, and survey/ the work across cores and the reports.
 
-Millions of games a second, from bench/main.stet on an AMD EPYC with AVX-512:
+Millions of games a second, from bench/main.stet on a busy, shared Xeon with AVX-512. When it's quiet, it's about half as fast again.
 
 | Game | One core | Four cores |
 |-|-:|-:|
-| Tic-tac-toe | 610 | 2,400 |
-| Connect Four | 36 | 140 |
-| Obstruction 8x8 | 42 | 160 |
-| Reversi 8x8 | 4.5 | 17 |
-| Gomoku 15x15 | 1.7 | 6.3 |
+| Tic-tac-toe | 450 | 1,800 |
+| Connect Four | 60 | 225 |
+| Obstruction 8x8 | 85 | 320 |
+| Reversi 8x8 | 7.5 | 27 |
+| Gomoku 15x15 | 2.9 | 11 |
 
-With only AVX2, expect about two thirds of that. Every turn visits the whole board, so a game's time grows with the square of its cells. An opening that gets any games costs at least a whole batch of 1,024.
+bench/study.stet is a whole study: 290 million games in 411 surveys, and 1,200 replays. It takes 3 to 5 seconds there, and peaks at 6 MB.
+
+With only AVX2, expect about 40% of those speeds. Flips that fit none of the shapes are about three times slower than Reversi's. Every turn visits the whole board, so a game's time grows with the square of its cells. An opening that gets any games costs most of a batch of 1,024.
 
 ## What's proved
 
 For every call that returns:
 - A survey's overall wins, losses and draws add up to the games requested.
 - A step of a batch never changes the result of a finished game.
-- The referee's `play` refuses a move after the end, off the board or on a stone, and a refusal changes nothing.
+- The referee's `Position.play` refuses a move after the end, off the board or on a stone, and a refusal changes nothing.
 
 ## What's only tested
 
 - Extracted games replay legally, to the same board and result, and are the ones that the report counted. The referee also checks the engine's legal cells and board at each step, on well-known games and on randomly invented rules.
+- `replay` agrees with `Position.play`, on legal moves and illegal ones. It sorts the rules by cell first, and doesn't call `play`.
+- A seed plays the same games as a plain batch that compiles nothing (engine/plain.tests), and a survey's shortcuts don't change their tallies.
 - A finished game's stones and length never change.
 - Random choice favors no legal cell. Each rank picks its own cell in every subset of ten cells, draws pass chi-squared tests, and surveys match the exact odds of small games.
 - Each opening's lengths add up to its games, and the ranking, edges and margins are right.
