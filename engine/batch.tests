@@ -67,21 +67,30 @@ test "the referee agrees on gravity, blocks, flips and passes" {
 }
 
 test "the referee agrees on invented games" (seed: u64) {
-  follow(invented.any_rules(seed), some_lanes)
+  follow(each(invented.any_rules(seed), invented.any_grid_rules(seed)), some_lanes)
+}
+
+fn step_both(edit batch: Batch, edit expected: PlainBatch) {
+  batch.step()
+  expected.step()
+  expect batch.standings.live == expected.live
+  for lane in some_lanes {
+    chosen = expected.chosen.filter((_, lanes) => row.has(lanes, lane))
+    expect batch.last_move(lane) == chosen.keys().first()
+  }
+}
+
+fn match_stones(batch: Batch, expected: PlainBatch) {
+  for player in Player.all {
+    expect batch.plane(player) == expected.rules.cells.map(cell => expected.held(player, cell))
+  }
 }
 
 fn match_plain_batch(game_rules: Rules, seed: Int) {
   game = compile(game_rules)
   var batch = Batch(game, seed), expected = PlainBatch(game_rules, seed)
-  while not row.is_empty(expected.live) {
-    batch.step()
-    expected.step()
-    expect batch.standings.live == expected.live
-    for lane in some_lanes {
-      chosen = expected.chosen.filter((_, lanes) => row.has(lanes, lane))
-      expect batch.last_move(lane) == chosen.keys().first()
-    }
-  }
+  while not row.is_empty(expected.live) { step_both(edit batch, edit expected) }
+  match_stones(batch, expected)
 
   // A survey's way of playing gives the same tallies, however the batch was last left.
   start = Snapshot.of(Batch(game, seed))
@@ -107,6 +116,33 @@ test "and the same games on a large board" {
   board = each(Grid(15, 15), Grid(33, 4), Grid(4, 21))
   patterns = board.lines(5, :with_diagonals)
   match_plain_batch(Rules { cells: board.cells(), patterns, blocks: each([], board.gravity()) }, 2)
+}
+
+test "and where counts take 9 digits, or 14" {
+  set_time_limit(120s)
+  board = each(Grid(16, 16), Grid(19, 19), Grid(32, 16))
+
+  // Any block but gravity has the legal cells counted afresh on each turn.
+  blocks = each([], board.neighbor_blocks(:opposing_stone, :orthogonal))
+  patterns = board.lines(5, :with_diagonals)
+  match_plain_batch(Rules { cells: board.cells(), patterns, blocks, when_stuck: :most_stones }, 6)
+}
+
+// A whole game there is too slow for the plain batch, so test/large.sh plays those.
+test "and the same first moves, as counts fall from one number of digits to the next" {
+  set_time_limit(120s)
+  cells = List.filled_by(each(257, 513, 16_385), i => "c{i}")
+  blocks: List<Block> = each([], [Block { cell: "c0", neighbor: "c1", holds: :any_stone }])
+  game = compile(Rules { cells, blocks })
+  var batch = Batch(game, 7), expected = PlainBatch(game.rules, 7)
+  for _ in 0..4 { step_both(edit batch, edit expected) }
+  match_stones(batch, expected)
+}
+
+test "and on boards of every width, with diagonals of five and six" {
+  board = Grid(each(1..=17), 6)
+  patterns = board.lines(each(5, 6), :with_diagonals)
+  match_plain_batch(Rules { cells: board.cells(), patterns, blocks: each([], board.gravity()) }, 8)
 }
 
 test "and the same games of Reversi along a line of any size" {
@@ -148,6 +184,10 @@ test "and the same invented games" (rules_seed: u64, seed: Int) {
 
 test "and the same games on invented grids" (rules_seed: u64, seed: Int) {
   match_plain_batch(invented.any_grid_rules(rules_seed), seed)
+}
+
+test "and on wide invented grids" (rules_seed: u64, seed: Int) {
+  match_plain_batch(invented.any_wide_rules(rules_seed), seed)
 }
 
 test "a reseeded batch carries on from the same boards with its new stream" {
@@ -218,5 +258,5 @@ test "a finished game never changes while its neighbors continue" {
 }
 
 test "nor does a finished game of invented rules" (seed: u64) {
-  _ = check_finished_games_rest(invented.any_rules(seed))
+  _ = check_finished_games_rest(each(invented.any_rules(seed), invented.any_grid_rules(seed)))
 }

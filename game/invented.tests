@@ -40,7 +40,19 @@ pub fn any_rules(seed: u64) -> Rules {
 // look regular.
 pub fn any_grid_rules(seed: u64) -> Rules {
   var rng = random.new(seed)
-  board = any_grid(edit rng)
+  (long, short) = (rng.between(2, 11), rng.between(1, 4))
+  rules_on_grid(edit rng, long, short)
+}
+
+// The same, on a grid that has room for diagonals of five or more.
+pub fn any_wide_rules(seed: u64) -> Rules {
+  var rng = random.new(seed)
+  (long, short) = (rng.between(6, 9), rng.between(5, 7))
+  rules_on_grid(edit rng, long, short)
+}
+
+fn rules_on_grid(edit rng: Rng, long: Size, short: Size) -> Rules {
+  board = any_grid(edit rng, long, short)
   adjacency = one_of(edit rng, Adjacency.all)
   var game = Rules {
     cells: board.cells(),
@@ -68,8 +80,7 @@ pub fn any_grid_rules(seed: u64) -> Rules {
   game
 }
 
-fn any_grid(edit rng: Rng) -> Grid {
-  (long, short) = (rng.between(2, 11), rng.between(1, 4))
+fn any_grid(edit rng: Rng, long: Size, short: Size) -> Grid {
   (columns, rows) = if rng.chance(0.5) { (long, short) } else { (short, long) }
   var drawing = List.filled(rows, ".".repeat(columns))
   if rng.chance(0.2) { drawing[rng.below(rows)].insert(rng.below(columns), " ") }
@@ -106,4 +117,5 @@ fn one_of<T: Copy>(edit rng: Rng, items: [T]) -> T { items[rng.below(items.size)
 test "invented rules are valid" (seed: u64) {
   any_rules(seed).validate()
   any_grid_rules(seed).validate()
+  any_wide_rules(seed).validate()
 }
