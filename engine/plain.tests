@@ -21,15 +21,18 @@ pub data PlainBatch {
   endings: List<(Row, Outcome)> = [],
   legal: List<Row> = [],
   rank: Number,
+  // How many stones have been played.
+  length: Number,
 }
 
-pub fn PlainBatch.new(rules: Rules, seed: Int) -> PlainBatch {
-  var source = random.stream(seed, 0), generators = List.filled(row.words, List<u64>())
+pub fn PlainBatch.new(rules: Rules, seed: Int, stream: Int = 0) -> PlainBatch {
+  var source = random.stream(seed, stream), generators = List.filled(row.words, List<u64>())
   for _ in 0..4 {
     for edit state in generators { state.push(source.next()) }
   }
 
-  var batch = PlainBatch { rules, generators, rank: count(rules.cells.map(_ => row.zeros)) }
+  zero = count(rules.cells.map(_ => row.zeros))
+  var batch = PlainBatch { rules, generators, rank: zero, length: zero }
   for cell, owner in rules.start { batch.stones[(owner, cell)] = row.ones }
   batch.begin_turn()
   batch
@@ -44,6 +47,17 @@ pub fn PlainBatch.step(edit self) {
     searching = without(searching, ran_out)
   }
 
+  @play_chosen()
+}
+
+// The move has to be legal in all of the games.
+pub fn PlainBatch.play_everywhere(edit self, cell: Cell) {
+  @chosen = Map.of_pairs([(cell, row.ones)])
+  @play_chosen()
+}
+
+fn PlainBatch.play_chosen(edit self) {
+  increment(edit @length, @moving)
   var gains = @chosen.map((cell, lanes) => (cell, lanes))
   for flip in @rules.flips {
     lanes = both(@can_flip(flip), @chosen.get(flip.at) else row.zeros)
@@ -71,6 +85,12 @@ pub fn PlainBatch.held(self, player: Player, cell: Cell) -> Row {
 
 pub fn PlainBatch.outcome(self, lane: Lane) -> Outcome? {
   (try @endings.first_where(((lanes, _)) => row.has(lanes, lane))).1
+}
+
+pub fn PlainBatch.length_of(self, lane: Lane) -> Int {
+  var length = 0
+  for i, digit in @length { length += Int(row.has(digit, lane)) << i }
+  length
 }
 
 fn PlainBatch.all_held(self, player: Player, cells: [Cell]) -> Row {
@@ -173,14 +193,15 @@ fn next_word(edit state: [u64]) -> u64 {
 
 fn count(rows: [Row]) -> Number {
   var total = List.filled(u64(rows.size).bit_width(), row.zeros)
-  for lanes in rows {
-    var carry = lanes
-    for edit digit in total {
-      (digit, carry) = (row.build(k => digit[k] ^ carry[k]), both(digit, carry))
-    }
-  }
-
+  for lanes in rows { increment(edit total, lanes) }
   total
+}
+
+fn increment(edit number: Number, lanes: Row) {
+  var carry = lanes
+  for edit digit in number {
+    (digit, carry) = (row.build(k => digit[k] ^ carry[k]), both(digit, carry))
+  }
 }
 
 // Takes one away in these lanes, and returns those that were at zero.

@@ -1,8 +1,10 @@
 import ../engine/compiler { compile }
+import ../engine/plain { PlainBatch }
 import ../game/classics
+import ../game/grid { Grid }
 import ../game/invented
 import ../game/referee { Position, replay }
-import ../game/rules { Rules }
+import ../game/rules { Pattern, Rules, WhenStuck }
 import ../sliced/statistics { looks_uniform }
 
 fn check_totals(found: Report, games: Int) {
@@ -169,4 +171,94 @@ test "a game deep in a large survey is the one that was counted" {
     total.add(refereed(game, plan, i * (share + 1) + share, opening.cell))
     expect total == opening.tally
   }
+}
+
+// Plays one of a survey's batches to its end, and returns the moves of one of its games.
+fn finish_plainly(edit games: PlainBatch, first_moves: [Cell], lane: Int) -> List<Cell> {
+  var moves = copy first_moves
+  for cell in first_moves { games.play_everywhere(cell) }
+  while not row.is_empty(games.live) {
+    games.step()
+    moves += games.chosen.filter((_, chosen_by) => row.has(chosen_by, lane)).keys()
+  }
+
+  moves
+}
+
+fn count_plainly(games: PlainBatch, lane: Int, edit total: Tally) {
+  total.first_wins += Int(games.outcome(lane) == :won_by(:first))
+  total.second_wins += Int(games.outcome(lane) == :won_by(:second))
+  total.draws += Int(games.outcome(lane) == :draw)
+  total.lengths.grow_to(games.rules.cells.size + 1, 0)
+  total.lengths[games.length_of(lane)] += 1
+}
+
+// `survey` and `extract` play by different paths, so this holds both to plain batches, which have
+// no folds or snapshots. It compares every tally, and the last game of each batch.
+fn match_plain_survey(game_rules: Rules, plan: Plan) {
+  game = compile(game_rules)
+  openings = survey(game, plan).openings
+  var counted = 0
+  for i, opening in openings {
+    var total = Tally {}
+    for number in 0..opening.tally.games().ceil_div(lanes) {
+      count = min(lanes, opening.tally.games() - number * lanes)
+      var games = PlainBatch(game_rules, plan.seed, 1 + number * openings.size + i)
+      moves = finish_plainly(edit games, plan.after + [opening.cell], count - 1)
+      for lane in 0..count { count_plainly(games, lane, edit total) }
+
+      counted += count
+      expect extract(game, plan, counted - 1).moves == moves
+      _ = refereed(game, plan, counted - 1, opening.cell)
+    }
+
+    expect total == opening.tally
+  }
+}
+
+// Starts after some random moves. It's none if the game is over before it begins.
+fn any_plan(game_rules: Rules, seed: Int) -> Plan? {
+  var position = replay(game_rules, []), after = List<Cell>(), rng = random.stream(seed, 0)
+  for _ in 0..rng.below(game_rules.cells.size / 2 + 1) {
+    cell = try rng.choice(position.legal_moves(game_rules))
+    var next = position
+    next.play(game_rules, cell)
+    if next.outcome is not none { break }
+    position = next
+    after.push(cell)
+  }
+
+  openings = position.legal_moves(game_rules).size
+  if openings == 0 { none } else { Plan { games: min(openings, 6) * (lanes + 99), seed, after } }
+}
+
+test "a survey of invented rules counts and extracts the plain games" (rules_seed: u64, seed: Int) {
+  set_time_limit(120s)
+  game_rules = each(invented.any_rules(rules_seed), invented.any_grid_rules(rules_seed))
+  if any_plan(game_rules, seed) is some(plan) { match_plain_survey(game_rules, plan) }
+}
+
+test "so does one whose last games are folded, and then fill the board" {
+  board = Grid(5, 5)
+  game_rules = Rules {
+    cells: board.cells(),
+    // Most games are soon won by one of these, and the rest can't be won at all.
+    patterns: ["a1", "b1", "c1", "d1"].map(cell => Pattern { cells: [cell], only_for: :second }),
+    flips: each([], board.neighbor_flips(:orthogonal)),
+    blocks: each([], board.gravity()),
+    when_stuck: each(WhenStuck.all),
+  }
+
+  match_plain_survey(game_rules, Plan { games: 5 * lanes, seed: 9 })
+}
+
+test "and one that's large enough to play several batches in the same memory" {
+  board = Grid(3, 5)
+  game_rules = Rules {
+    cells: board.cells(),
+    patterns: board.lines(3, :hexagonal),
+    blocks: board.gravity(),
+  }
+
+  match_plain_survey(game_rules, Plan { games: 3 * (jobs_per_opening + 2) * lanes - 5 })
 }
