@@ -57,6 +57,11 @@ pub fn survey(game: Game, plan: Plan) -> Report fails MoveError {
     result.overall.first_wins + result.overall.second_wins + result.overall.draws == plan.games
   }
 
+  claim if succeeds { result.overall.lengths.sum() == plan.games }
+  claim if succeeds {
+    result.sums_its_openings() and result.is_shared_equally(plan.games)
+  }
+
   runner.survey(game, plan)
 }
 

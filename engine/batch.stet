@@ -114,17 +114,12 @@ pub fn Batch.play_everywhere(edit self, cell: Cell) fails MoveError {
 
 // Adds up the games that have ended in the first lanes.
 pub simd fn Batch.tally(self, lanes: LaneCount = row.lanes) -> Tally {
-  claim if @is_over() or @standings.have_ended(lanes) { result.games() == lanes }
+  claim if @is_over() or @standings.have_ended(lanes) { result.adds_up_to(lanes) }
 
-  var uncounted = without(row.first_lanes(lanes), @standings.live)
-  var lengths = List.filled(@game.rules.cells.size + 1, 0)
-  for length, edit games in lengths {
-    if not row.has_any(uncounted) { break }
-    these = both(uncounted, numbers.equals(@lengths, length))
-    games = row.count(these)
-    uncounted = without(uncounted, these)
-  }
-
+  ended = without(row.first_lanes(lanes), @standings.live)
+  prove if @standings.have_ended(lanes) { ended == row.first_lanes(lanes) }
+  lengths = numbers.histogram(@lengths, ended, @game.rules.cells.size)
+    else panic("no game has more moves than the board has cells")
   (first_wins, second_wins, draws) = @standings.totals(lanes)
   Tally { first_wins, second_wins, draws, lengths }
 }

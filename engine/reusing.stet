@@ -57,7 +57,7 @@ pub simd fn Snapshot.restore(self, edit batch: Batch, dice: Dice) {
 //
 // Folding costs as much as a few turns, so it's only done while enough cells are empty.
 pub simd fn play_out(edit batch: Batch, lanes: LaneCount, enough_empty: Size = 8) -> Tally {
-  claim result.games() == lanes
+  claim result.adds_up_to(lanes)
 
   for edit side in batch.boards { side.is_recording = false }
   while not batch.standings.have_ended(lanes) {

@@ -72,14 +72,9 @@ proof fn parts_add_up(mask: u64, live: u64, a: u64, b: u64, c: u64) {
     (mask & a).count_ones() + (mask & b).count_ones() + (mask & c).count_ones() == mask.count_ones()
   }
 
-  disjoint_counts_add(mask & a, mask & b)
-  disjoint_counts_add((mask & a) | (mask & b), mask & c)
+  row.disjoint_counts_add(mask & a, mask & b)
+  row.disjoint_counts_add((mask & a) | (mask & b), mask & c)
   prove if live & mask == 0 { (mask & a) | (mask & b) | (mask & c) == mask } by bits
-}
-
-proof fn disjoint_counts_add(a: u64, b: u64) {
-  require a & b == 0
-  claim a.count_ones() + b.count_ones() == (a | b).count_ones() by bits
 }
 
 // Says that no result of the earlier standings has been taken back.

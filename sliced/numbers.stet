@@ -59,3 +59,22 @@ pub inline fn equals(number: [Row], value: Size) -> Row {
 
   if rest == 0 { same } else { row.zeros }
 }
+
+// Returns how many of these lanes have each value up to the limit, or none if any is above it.
+pub inline fn histogram(number: [Row], lanes: Row, limit: Size) -> List<Int>? {
+  claim if result is some(counts) { counts.sum() == row.size_of(lanes) }
+
+  var uncounted = held(lanes), counts = List.filled(limit + 1, 0)
+  for value in 0..counts.size {
+    invariant counts.sum() + row.size_of(uncounted) == row.size_of(lanes)
+    invariant every later in value..counts.size { counts[later] == 0 }
+
+    these = both(uncounted, equals(number, value))
+    counts[value] = row.count(these)
+    proof row.sizes_add(uncounted, these, without(uncounted, these), row.words)
+    uncounted = without(uncounted, these)
+    if not row.has_any(uncounted) { return counts }
+  }
+
+  none
+}

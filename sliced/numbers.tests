@@ -18,3 +18,11 @@ test "sums, differences and comparisons match ordinary arithmetic" {
     expect row.has(equals(large, 37), lane) == (a == 37)
   }
 }
+
+test "a histogram counts only the given lanes, and leaves none of them out" {
+  number = number_of(7, lane => lane % 4)
+  expect histogram(number, row.first_lanes(6), 4) == [2, 2, 1, 1, 0]
+  expect histogram(number, row.first_lanes(3), 2) == [1, 1, 1]
+  expect histogram(number, row.first_lanes(4), 2) is none
+  expect histogram(number, row.zeros, 0) == [0]
+}

@@ -51,6 +51,7 @@ pub inline fn of_size<n>(word: fn(Int) -> u64) -> [u64; n] {
 
 pub fn first_lanes(size: LaneCount) -> Row {
   claim every k in 0..words { result[k].count_ones() == (size - 64 * k).clamp(0, 64) }
+  claim size_of(result) == size
 
   build(k => low_bits(size - 64 * k))
 }
@@ -83,10 +84,36 @@ pub inline fn has_any(row: Row) -> Bool {
   found != 0
 }
 
+// The number of lanes that are set.
+pub spec fn size_of(row: [u64]) -> Int { row.sum(word => word.count_ones()) }
+
 pub inline fn count(row: Row) -> Int {
+  claim result == size_of(row)
+
   var total = 0
-  for k in 0..words { total += row[k].count_ones() }
+  for k in 0..words {
+    invariant total == size_of(row[..k])
+
+    total += row[k].count_ones()
+  }
+
   total
+}
+
+pub proof fn sizes_add(whole: Row, a: Row, b: Row, end: Int) {
+  require 0 <= end <= words
+  require every k in 0..words { a[k] & b[k] == 0 and a[k] | b[k] == whole[k] }
+  claim size_of(a[..end]) + size_of(b[..end]) == size_of(whole[..end])
+
+  if end > 0 {
+    sizes_add(whole, a, b, end - 1)
+    disjoint_counts_add(a[end - 1], b[end - 1])
+  }
+}
+
+pub proof fn disjoint_counts_add(a: u64, b: u64) {
+  require a & b == 0
+  claim a.count_ones() + b.count_ones() == (a | b).count_ones() by bits
 }
 
 // Returns a filled list whose capacity is a power of two. With so few sizes, a board can reuse the

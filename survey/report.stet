@@ -8,6 +8,40 @@ pub data Opening { cell: Cell, tally: Tally }
 // There's an opening for each legal first move, in the order of the board's cells.
 pub data Report { overall: Tally, openings: List<Opening> }
 
+// Says that no opening has two games more than another, and that each one's tally adds up.
+pub spec fn Report.is_shared_equally(self, games: Int) -> Bool {
+  @openings.size > 0 and every opening in @openings {
+    opening.tally.adds_up_to(games / @openings.size)
+      or opening.tally.adds_up_to(games / @openings.size + 1)
+  }
+}
+
+// Says that each number in `overall` is the sum of that number in the openings.
+pub spec fn Report.sums_its_openings(self) -> Bool { is_total_of(@overall, @openings) }
+
+spec fn is_total_of(total: Tally, openings: [Opening]) -> Bool {
+  total.first_wins == openings.sum(opening => opening.tally.first_wins)
+    and total.second_wins == openings.sum(opening => opening.tally.second_wins)
+    and total.draws == openings.sum(opening => opening.tally.draws)
+    and total.lengths.sum() == openings.sum(opening => opening.tally.lengths.sum())
+    and every n: Size {
+      total.of_length(n) == openings.sum(opening => opening.tally.of_length(n))
+    }
+}
+
+internal fn total_of(openings: [Opening]) -> Tally {
+  claim is_total_of(result, openings)
+
+  var total = Tally {}
+  for i, opening in openings {
+    invariant is_total_of(total, openings[..i])
+
+    total.add(opening.tally)
+  }
+
+  total
+}
+
 // Returns up to this many openings, starting with the one whose edge is nearest to zero. Ties keep
 // the board's order. An opening that got no games is left out, since nothing is known about it.
 pub fn Report.most_balanced(self, count: Size) -> List<Opening> {

@@ -35,7 +35,10 @@ type Schedule {
 }
 
 pub fn survey(game: Game, plan: Plan) -> Report fails MoveError {
-  claim if succeeds { result.overall.games() == plan.games }
+  claim if succeeds { result.overall.adds_up_to(plan.games) }
+  claim if succeeds {
+    result.sums_its_openings() and result.is_shared_equally(plan.games)
+  }
 
   schedule = Schedule(game, plan)
   var openings = List.filled_by(schedule.openings.size, i => {
@@ -46,15 +49,22 @@ pub fn survey(game: Game, plan: Plan) -> Report fails MoveError {
   })
 
   openings.parallel_each((i, edit opening) => schedule.run_opening(i, edit opening.tally))
+  proof shares_add_up(openings, schedule.shares)
+  Report { overall: report.total_of(openings), openings }
+}
 
-  var overall = Tally {}
-  for i, opening in openings {
-    invariant overall.games() == schedule.shares[..i].sum()
+proof fn shares_add_up(openings: [Opening], shares: [Size]) {
+  require openings.size == shares.size
+  require every i, opening in openings { opening.tally.adds_up_to(shares[i]) }
+  claim shares.sum() == openings.sum(opening => opening.tally.lengths.sum())
+  claim shares.sum()
+    == openings.sum(opening => opening.tally.first_wins)
+      + openings.sum(opening => opening.tally.second_wins)
+      + openings.sum(opening => opening.tally.draws)
 
-    overall.add(opening.tally)
+  if shares.size > 0 {
+    shares_add_up(openings[..shares.size - 1], shares[..shares.size - 1])
   }
-
-  Report { overall, openings }
 }
 
 // A survey keeps no moves, so this plays the game's batch again and watches its lane.
@@ -81,6 +91,12 @@ fn Schedule.new(game: Game, plan: Plan) -> Schedule fails MoveError {
     result.shares.sum() == plan.games and result.shares.size == result.openings.size
   }
 
+  claim if succeeds {
+    result.shares.size > 0 and every share in result.shares {
+      plan.games / result.shares.size <= share <= plan.games / result.shares.size + 1
+    }
+  }
+
   var start = Batch(game, plan.seed)
   for cell in plan.after { start.play_everywhere(cell) }
   openings = start.common_moves()
@@ -104,8 +120,13 @@ fn share_out(games: Size, openings: Size, seed: Int) -> List<Size> {
 
 // Returns a game's opening, and its place among that opening's games.
 fn Schedule.locate(self, number: Size) -> (Size, Size) {
+  claim result.0 < @shares.size and result.1 < @shares[result.0]
+  claim result.0 < @shares.size and @shares[..result.0].sum() + result.1 == number
+
   var index = number
   for opening, share in @shares {
+    invariant @shares[..opening].sum() + index == number
+
     if index < share { return (opening, index) }
     index -= share
   }
@@ -116,11 +137,13 @@ fn Schedule.locate(self, number: Size) -> (Size, Size) {
 // Tallies are made by the thread that will drop them. Memory that's freed by another thread is slow
 // to be reused.
 fn Schedule.blank_tally(self) -> Tally {
+  claim result.adds_up_to(0)
+
   Tally { lengths: List.filled(@game.rules.cells.size + 1, 0) }
 }
 
 fn Schedule.run_opening(self, opening: Size, edit total: Tally) {
-  claim total.games() == (old total).games() + @shares[opening]
+  claim if (old total).adds_up_to(0) { total.adds_up_to(@shares[opening]) }
 
   games = @shares[opening]
   jobs = min(jobs_per_opening, enough_jobs.ceil_div(@openings.size))
@@ -131,7 +154,7 @@ fn Schedule.run_opening(self, opening: Size, edit total: Tally) {
   })
 
   for job, of_job in tallies {
-    invariant total.games() == (old total).games() + min(job * job_size, games)
+    invariant if (old total).adds_up_to(0) { total.adds_up_to(min(job * job_size, games)) }
 
     total.add(of_job)
   }
@@ -140,11 +163,13 @@ fn Schedule.run_opening(self, opening: Size, edit total: Tally) {
 // Plays a range of an opening's games. The last batch is played whole, but only counted in part.
 fn Schedule.run_games(self, opening: Size, from: Size, to: Size, edit total: Tally) {
   require from % lanes == 0, from <= to
-  claim total.games() == (old total).games() + to - from
+  claim if (old total).adds_up_to(0) { total.adds_up_to(to - from) }
 
   var next = from, games = @open(opening, from / lanes)
   opened = Snapshot.of(games.value)
   while next < to {
+    invariant if (old total).adds_up_to(0) { total.adds_up_to(next - from) }
+
     if next > from {
       opened.restore(edit games.value, @dice(opening, next / lanes))
     }

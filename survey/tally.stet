@@ -11,15 +11,38 @@ pub data Tally {
 
 pub fn Tally.games(self) -> Int { @first_wins + @second_wins + @draws }
 
+// Says that it has this many games, whether they're counted by result or by length.
+pub spec fn Tally.adds_up_to(self, games: Int) -> Bool {
+  @first_wins + @second_wins + @draws == games and @lengths.sum() == games
+}
+
+pub spec fn Tally.of_length(self, length: Int) -> Int {
+  if 0 <= length < @lengths.size { @lengths[length] } else { 0 }
+}
+
 pub fn Tally.add(edit self, other: Tally) {
-  claim @games() == (old self).games() + other.games()
+  claim @first_wins == old @first_wins + other.first_wins
+  claim @second_wins == old @second_wins + other.second_wins
+  claim @draws == old @draws + other.draws
+  claim every n: Size {
+    @of_length(n) == (old self).of_length(n) + other.of_length(n)
+  }
+
+  claim @lengths.sum() == (old @lengths).sum() + other.lengths.sum()
 
   @first_wins += other.first_wins
   @second_wins += other.second_wins
   @draws += other.draws
   @lengths.reserve_exact(max(0, other.lengths.size - @lengths.size))
   @lengths.grow_to(other.lengths.size, 0)
-  for length, games in other.lengths { @lengths[length] += games }
+  for length, games in other.lengths {
+    invariant @lengths.sum() == (old @lengths).sum() + other.lengths[..length].sum()
+    invariant every n, total in @lengths {
+      total == (old self).of_length(n) + if n < length { other.lengths[n] } else { 0 }
+    }
+
+    @lengths[length] += games
+  }
 }
 
 // Returns the first player's share of wins less the second's, from -1 to 1. Like the other
