@@ -35,6 +35,9 @@ pub type MoveError = referee.MoveError
 // Plays these moves from the start, without any of the bit-sliced code, and fails at the first
 // that isn't legal. Passes are made for you.
 pub fn replay(game_rules: Rules, moves: [Cell]) -> Position fails MoveError | RulesError {
+  claim same as referee.replay_plainly
+  claim if succeeds { referee.are_on_empty_cells(game_rules, moves) }
+
   referee.replay(game_rules, moves)
 }
 

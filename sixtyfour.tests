@@ -8,3 +8,11 @@ test "a million games of tic-tac-toe give its known odds" {
   expect found.most_balanced(4).map(opening => opening.cell).sorted() == ["a2", "b1", "b3", "c2"]
   expect found.most_balanced(9)[8].cell == "b2"
 }
+
+test "the referee accepts an extracted game, and no move after it" {
+  game_rules = classics.connect_four()
+  playout = extract(compile(game_rules), Plan { games: 7_000_000, seed: 1 }, 1_234_567)
+  position = replay(game_rules, playout.moves)
+  expect position.outcome == playout.outcome and position.stones == playout.stones
+  expect replay(game_rules, playout.moves + ["d3"]) fails MoveError.game_over
+}

@@ -2,7 +2,7 @@
 // what the bit-sliced engine is checked against, so the two must not share code for playing.
 part replaying
 
-import ./numbered { NumberedFlip, NumberedPattern, NumberedRules }
+import ./numbered { NumberedRules, are_owners }
 import ./rules { Cell, Content, Flip, Outcome, Player, Rules, Stones, WhenStuck }
 
 pub data Position {
@@ -37,11 +37,8 @@ pub fn Position.play(edit self, rules: Rules, cell: Cell) fails MoveError {
   if @outcome is not none { fail :game_over }
   if not rules.cells.has(cell) or not can_play(rules, @stones, @mover, cell) { fail :illegal(cell) }
 
-  flips = rules.flips.filter(flip => flip.at == cell and can_flip(flip, @stones, @mover))
-  @stones[cell] = @mover
-  for flip in flips {
-    for flipped in flip.run { @stones[flipped] = @mover }
-  }
+  flips = flips_made(rules.flips, @stones, @mover, cell)
+  @stones = placed(replace(edit @stones, Map()), @mover, cell, flips)
 
   // Only the mover has gained stones, so nobody else can have completed a pattern.
   if rules.patterns.any(pattern => pattern.is_won_by(@mover, @stones)) {
@@ -50,6 +47,41 @@ pub fn Position.play(edit self, rules: Rules, cell: Cell) fails MoveError {
     @mover = @mover.other()
     @pass_or_end_if_stuck(rules)
   }
+}
+
+fn flips_made(flips: [Flip], stones: Stones, player: Player, cell: Cell) -> List<Flip> {
+  flips.filter(flip => flip.at == cell and can_flip(flip, stones, player))
+}
+
+// Gives the player the cell, and the runs of these flips.
+fn placed(take stones: Stones, player: Player, cell: Cell, flips: [Flip]) -> Stones {
+  claim every other: Cell {
+    result.get(other) == if is_taken(other, cell, flips) { player } else { stones.get(other) }
+  }
+
+  spec before = stones
+  stones[cell] = player
+  for i, flip in flips {
+    invariant every other: Cell {
+      stones.get(other)
+        == if is_taken(other, cell, flips[..i]) { player } else { before.get(other) }
+    }
+
+    spec earlier = stones
+    for j, flipped in flip.run {
+      invariant every other: Cell {
+        stones.get(other) == if flip.run[..j].has(other) { player } else { earlier.get(other) }
+      }
+
+      stones[flipped] = player
+    }
+  }
+
+  stones
+}
+
+spec fn is_taken(cell: Cell, move: Cell, flips: [Flip]) -> Bool {
+  cell == move or any flip in flips { flip.run.has(cell) }
 }
 
 fn Position.pass_or_end_if_stuck(edit self, rules: Rules) {

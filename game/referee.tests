@@ -83,8 +83,10 @@ test "a replay agrees with playing one move at a time, legal or not" (seed: u64)
     legal = position.legal_moves(game)
     wrong = rng.choice(game.cells.filter(cell => not legal.has(cell)) + ["nowhere"]) else break
     if position.outcome is none {
+      expect position.play(game, wrong) fails MoveError.illegal(_)
       expect replay(game, moves + [wrong]) fails MoveError.illegal(_)
     } else {
+      expect position.play(game, wrong) fails MoveError.game_over
       expect replay(game, moves + [wrong]) fails MoveError.game_over
     }
 
