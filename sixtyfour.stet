@@ -37,6 +37,7 @@ pub type MoveError = referee.MoveError
 pub fn replay(game_rules: Rules, moves: [Cell]) -> Position fails MoveError | RulesError {
   claim same as referee.replay_plainly
   claim if succeeds { referee.are_on_empty_cells(game_rules, moves) }
+  claim terminates
 
   referee.replay(game_rules, moves)
 }
@@ -45,7 +46,11 @@ pub fn replay(game_rules: Rules, moves: [Cell]) -> Position fails MoveError | Ru
 pub type Game = compiler.Game
 
 // Checks the rules, and turns them into straight lists of bitwise operations.
-pub fn compile(game_rules: Rules) -> Game fails RulesError { compiler.compile(game_rules) }
+pub fn compile(game_rules: Rules) -> Game fails RulesError {
+  claim terminates
+
+  compiler.compile(game_rules)
+}
 
 // Measuring a game.
 pub type Plan = runner.Plan
@@ -74,6 +79,7 @@ pub type Playout = runner.Playout
 // They're numbered from 0, opening by opening in the report's order.
 pub fn extract(game: Game, plan: Plan, number: Size) -> Playout fails MoveError {
   require number < plan.games
+  claim terminates
 
   runner.extract(game, plan, number)
 }

@@ -83,9 +83,17 @@ pub simd fn Batch.step(edit self) {
 // Plays every game to its end.
 pub fn Batch.finish(edit self) {
   claim @is_over()
+  claim terminates
 
-  while not @is_over() { @step() }
+  for _ in 0..=compiler.most_steps(@game) {
+    if @is_over() { return }
+    @step()
+  }
+
+  overran()
 }
+
+pub fn overran() -> never { panic("a game outlasted its board") }
 
 // Returns the cells that the mover can play in all of the games.
 pub fn Batch.common_moves(self) -> List<Cell> {

@@ -260,3 +260,19 @@ test "a finished game never changes while its neighbors continue" {
 test "nor does a finished game of invented rules" (seed: u64) {
   _ = check_finished_games_rest(each(invented.any_rules(seed), invented.any_grid_rules(seed)))
 }
+
+test "games that are all passes for one player still end within the limit on steps" {
+  // Whoever takes the key is the only one who can play the other cells.
+  others = List.filled_by(each(0..8), i => "c{i}")
+  blocks = others.flat_map(cell => [
+    Block { cell, neighbor: "key", holds: :no_stone },
+    Block { cell, neighbor: "key", holds: :opposing_stone },
+  ])
+
+  game_rules = Rules { cells: others + ["key", "spare"], blocks, passes: true }
+  match_plain_batch(game_rules, 1)
+  game = compile(game_rules)
+  var batch = Batch(game, 1)
+  batch.finish()
+  expect batch.tally().lengths.last() == row.lanes
+}

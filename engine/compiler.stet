@@ -49,6 +49,9 @@ pub fn compile(rules: Rules) -> Game fails RulesError {
 
 internal fn Game.turn(self, player: Player) -> read Turn { @turns[Int(player is :second)] }
 
+// Each move fills a cell, and a game ends at its second pass in a row.
+pub fn most_steps(game: Game) -> Int { 2 * game.rules.cells.size + 1 }
+
 // Returns the operations of one player's turn, one to a line.
 pub fn Game.listing(self, player: Player) -> Text {
   turn = @turn(player)

@@ -60,13 +60,14 @@ pub simd fn play_out(edit batch: Batch, lanes: LaneCount, enough_empty: Size = 8
   claim result.adds_up_to(lanes)
 
   for edit side in batch.boards { side.is_recording = false }
-  while not batch.standings.have_ended(lanes) {
+  for _ in 0..=compiler.most_steps(batch.game) {
+    if batch.standings.have_ended(lanes) { return batch.tally(lanes) }
     empty = batch.game.rules.cells.size - batch.game.rules.start.size - batch.turns
     if empty >= enough_empty { batch.try_folding() }
     batch.step()
   }
 
-  batch.tally(lanes)
+  overran()
 }
 
 inline fn Batch.try_folding(edit self) {

@@ -44,7 +44,12 @@ fn join_runs(firsts: [Size], length: RunLength, step: Size, cell_count: Size) ->
   for first in firsts { starts_run[first] = true }
   for first in 0..cell_count {
     var next = first
-    while replace(edit starts_run[next], false) { next += step }
+    while replace(edit starts_run[next], false) {
+      decreases starts_run.count(starts => starts)
+
+      next += step
+    }
+
     if next > first {
       joined.push(Line.of_cells(first, next + (length - 2) * step, step))
     }

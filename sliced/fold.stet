@@ -1,5 +1,7 @@
 // Moves the lanes that are still needed in a row's high half into free lanes of its low half. Once
 // most of a batch's games are over, one board can then play all the rest.
+part proofs/fold
+
 import ./half { Half, load, store }
 import ./row { Row, both, either, held, inverse, select, without }
 
@@ -10,19 +12,32 @@ pub type Fold { shifts: List<Shift> }
 
 // Returns none if any word of the low half has too few free lanes.
 pub inline fn Fold.of(needed: Row) -> Fold? {
+  claim terminates
+
   for k in 0..half.words {
     if needed[k].count_ones() + needed[half.words + k].count_ones() > 64 { return none }
   }
 
   var shifts = List<Shift>(), free = inverse(half.of(needed, 0)), left = half.of(needed, 1)
   while left != half.zeros() {
+    invariant every k in 0..half.words { left[k].count_ones() <= free[k].count_ones() }
+    decreases row.size_of(left)
+
     // Each word's first lane is aimed at a free one, and any other that meets a free one goes too.
     distance =
       row.of_size<half.words>(k => u64((free[k].trailing_zeros() - left[k].trailing_zeros()) & 63))
     arrivals = both(rotated(left, distance), free)
+    prove every k in 0..half.words {
+      makes_progress(left[k], free[k], Int(distance[k] & 63), arrivals[k])
+    } by {
+      shift_makes_progress(left[k], free[k], Int(distance[k] & 63), arrivals[k])
+    }
+
     shifts.push(Shift { distance, arrivals })
     free = without(free, arrivals)
+    spec before = left
     left = without(left, rotated_back(arrivals, distance))
+    proof fewer_lanes(left, before)
   }
 
   Fold { shifts }

@@ -3,6 +3,10 @@ import ./dice { Dice }
 import ./numbers
 import ./row { Row, both, either, inverse, majority, select, without, xor }
 
+// More than half of a lane's tries succeed, so fair dice need this many less than once in 2^1000
+// draws.
+const most_tries = 1024
+
 // Both are numbers with as many digits as `numbers.digits_for` gives.
 pub type Ranks { drawn: List<Row>, highest: List<Row>, digits_in_use: Size = 0 }
   where highest.size == drawn.size
@@ -21,7 +25,7 @@ pub inline fn Ranks.reset(edit self) {
 
 // Gives each of these lanes a rank below its count, which mustn't be 0, all equally likely. A lane
 // takes as many random digits as its highest rank has, and tries again if the result is too large.
-// Anything that reused a rejected result, or gave up after some tries, would be biased.
+// Anything that reused a rejected result, or settled for one after some tries, would be biased.
 //
 // Any other lane starts with its last rank less its last count, and also tries again if that's too
 // large. Its rank is never used, but its tries use up rolls, and so affect the games a seed plays.
@@ -70,7 +74,7 @@ simd fn Ranks.draw_with<digits>(edit self, edit dice: Dice, counts: [Row], lanes
   @digits_in_use = numbers.digits_for((1 << (width + Int(needs_another))) - 1)
 
   var rolling = dice.held(), waiting = row.held(lanes)
-  loop {
+  for tries in 1..=most_tries {
     for i in reverse 0..digits {
       if i < width {
         drawn[i] = select(waiting, both(rolling.roll(), in_use[i]), drawn[i])
@@ -80,6 +84,7 @@ simd fn Ranks.draw_with<digits>(edit self, edit dice: Dice, counts: [Row], lanes
     waiting = row.build(_ => 0)
     for i in 0..digits { waiting = majority(inverse(highest[i]), drawn[i], waiting) }
     if not row.has_any(waiting) { break }
+    if tries == most_tries { panic("the dice are stuck") }
   }
 
   for i in 0..digits { @drawn[i] = row.held(drawn[i]) }

@@ -76,7 +76,7 @@ pub fn extract(game: Game, plan: Plan, number: Size) -> Playout fails MoveError 
   lane = index % lanes
   var games = schedule.open(opening, index / lanes)
   var moves = plan.after + [schedule.openings[opening]]
-  loop {
+  for _ in 0..=compiler.most_steps(game) {
     if games.outcome(lane) is some(outcome) {
       return Playout { moves, stones: games.stones(lane), outcome }
     }
@@ -84,6 +84,8 @@ pub fn extract(game: Game, plan: Plan, number: Size) -> Playout fails MoveError 
     games.step()
     if games.last_move(lane) is some(cell) { moves.push(cell) }
   }
+
+  batch.overran()
 }
 
 fn Schedule.new(game: Game, plan: Plan) -> Schedule fails MoveError {
@@ -96,6 +98,8 @@ fn Schedule.new(game: Game, plan: Plan) -> Schedule fails MoveError {
       plan.games / result.shares.size <= share <= plan.games / result.shares.size + 1
     }
   }
+
+  claim terminates
 
   var start = Batch(game, plan.seed)
   for cell in plan.after { start.play_everywhere(cell) }
@@ -164,6 +168,9 @@ fn Schedule.run_opening(self, opening: Size, edit total: Tally) {
 fn Schedule.run_games(self, opening: Size, from: Size, to: Size, edit total: Tally) {
   require from % lanes == 0, from <= to
   claim if (old total).adds_up_to(0) { total.adds_up_to(to - from) }
+
+  // `survey` can't claim this itself, since a parallel loop would also have to be free of guards.
+  claim terminates
 
   var next = from, games = @open(opening, from / lanes)
   opened = Snapshot.of(games.value)
