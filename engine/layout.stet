@@ -3,7 +3,7 @@ import ../game/numbered { NumberedRules }
 import ../game/rules { Player }
 import ../sliced/chooser { Grouping }
 import ../sliced/half
-import ../sliced/numbers
+import ../sliced/numbers { Digits }
 import ../sliced/program { Register }
 import ../sliced/totals { Upkeep }
 import ./links
@@ -31,7 +31,7 @@ pub type Layout {
   // Unless the legal cells are recounted, they're read off the stones and have no plane.
   pub readonly upkeep: Upkeep,
   // How many digits it takes to count the legal cells.
-  pub readonly digits: Size,
+  pub readonly digits: Digits,
   // A plane is padded to whole groups and a multiple of eight, by cells that are never chosen.
   plane_size: u32,
   // Each plane's first register, and then the end of the last. A plane that isn't needed is empty.

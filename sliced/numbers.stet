@@ -1,20 +1,40 @@
 // Arithmetic on a separate number in each lane. A number is a list of rows, or of halves of rows,
 // with one for each of its binary digits, lowest first. A result wraps around if it has too few
 // digits.
-import ./row { Lane, Row, both, held, inverse, majority, without, xor }
+part proofs/numbers
 
-// Returns enough digits to reach the limit. The busiest loops have a version for each answer.
-pub fn digits_for(limit: Size) -> Size {
-  needed = u32(limit).bit_width()
+import ./row { Lane, Row, both, held, inverse, is_set, majority, without, xor }
+
+// How many digits a number may have. The busiest loops have a version for each.
+pub type Digits = Int where 3 <= it <= 9 or it == 14 or it == 32
+
+// Returns enough digits to reach the limit.
+pub fn digits_for(limit: Size) -> Digits { at_least(u32(limit).bit_width()) }
+
+pub inline fn at_least(needed: Int) -> Digits {
+  require needed <= 32
+
   if needed <= 9 { max(3, needed) } else if needed <= 14 { 14 } else { 32 }
 }
 
 pub fn zero(limit: Size) -> List<Row> { List.filled(digits_for(limit), row.zeros) }
 
+// What the first digits of a number come to in one lane.
+pub spec fn low_value<n>(number: [[u64; n]], digits: Int, lane: Int) -> Int {
+  require 0 <= digits <= number.size
+  claim 0 <= result < 1 << digits
+
+  if digits == 0 { return 0 }
+  low_value(number, digits - 1, lane)
+    + if is_set(number[digits - 1], lane) { 1 << (digits - 1) } else { 0 }
+}
+
+pub spec fn value<n>(number: [[u64; n]], lane: Int) -> Int { low_value(number, number.size, lane) }
+
 pub fn in_lane(number: [Row], lane: Lane) -> Int {
-  var value = 0
-  for digit in reverse number { value = 2 * value + Int(row.has(digit, lane)) }
-  value
+  var sum = 0
+  for digit in reverse number { sum = 2 * sum + Int(row.has(digit, lane)) }
+  sum
 }
 
 // Adds one in these lanes.
@@ -27,10 +47,28 @@ pub inline fn increment<n>(edit number: [[u64; n]], lanes: [u64; n]) {
   }
 }
 
+pub spec fn is_decrement<n>(
+  before: [[u64; n]],
+  after: [[u64; n]],
+  lanes: [u64],
+  wrapped: [u64],
+  lane: Int,
+) -> Bool {
+  exact = value(before, lane) - Int(is_set(lanes, lane))
+  is_set(wrapped, lane) == (exact < 0)
+    and value(after, lane) == if exact < 0 { (1 << before.size) - 1 } else { exact }
+}
+
 // Takes one away in these lanes, and returns those that were at zero.
 pub inline fn decrement<n>(edit number: [[u64; n]], lanes: [u64; n]) -> [u64; n] {
+  claim every lane in 0..64 * n { is_decrement(old number, number, lanes, result, lane) } by {
+    digits_of_decrement(old number, number, lanes, number.size, lane)
+  }
+
   var borrow = held(lanes)
-  for edit digit in number {
+  for i, edit digit in number {
+    invariant is_decrementing(old number, number, lanes, borrow, i)
+
     before = held(digit)
     digit = xor(before, borrow)
     borrow = without(borrow, before)
@@ -42,18 +80,26 @@ pub inline fn decrement<n>(edit number: [[u64; n]], lanes: [u64; n]) -> [u64; n]
 // Returns the lanes in which a is less than b.
 pub inline fn is_less<n>(a: [[u64; n]], b: [[u64; n]]) -> [u64; n] {
   require a.size == b.size
+  claim every lane in 0..64 * n { is_set(result, lane) == (value(a, lane) < value(b, lane)) }
 
   var borrow = [u64(0); n]
-  for i in 0..a.size { borrow = majority(inverse(a[i]), b[i], borrow) }
+  for i in 0..a.size {
+    invariant every lane in 0..64 * n {
+      is_set(borrow, lane) == (low_value(a, i, lane) < low_value(b, i, lane))
+    }
+
+    borrow = majority(inverse(a[i]), b[i], borrow)
+  }
+
   held(borrow)
 }
 
 // Returns the lanes in which the number is this value.
-pub inline fn equals(number: [Row], value: Size) -> Row {
-  var same = row.ones, rest = value
+pub inline fn equals(number: [Row], wanted: Size) -> Row {
+  var same = row.ones, rest = wanted
   for digit in number {
-    wanted: u64 = if rest % 2 == 1 { u64.max_value() } else { 0 }
-    same = row.build(k => same[k] & ~(digit[k] ^ wanted))
+    bit: u64 = if rest % 2 == 1 { u64.max_value() } else { 0 }
+    same = row.build(k => same[k] & ~(digit[k] ^ bit))
     rest /= 2
   }
 
@@ -65,12 +111,12 @@ pub inline fn histogram(number: [Row], lanes: Row, limit: Size) -> List<Int>? {
   claim if result is some(counts) { counts.sum() == row.size_of(lanes) }
 
   var uncounted = held(lanes), counts = List.filled(limit + 1, 0)
-  for value in 0..counts.size {
+  for at in 0..counts.size {
     invariant counts.sum() + row.size_of(uncounted) == row.size_of(lanes)
-    invariant every later in value..counts.size { counts[later] == 0 }
+    invariant every later in at..counts.size { counts[later] == 0 }
 
-    these = both(uncounted, equals(number, value))
-    counts[value] = row.count(these)
+    these = both(uncounted, equals(number, at))
+    counts[at] = row.count(these)
     proof row.sizes_add(uncounted, these, without(uncounted, these), row.words)
     uncounted = without(uncounted, these)
     if not row.has_any(uncounted) { return counts }

@@ -64,6 +64,11 @@ inline fn low_bits(size: Int) -> u64 {
 
 pub inline fn has(row: Row, lane: Lane) -> Bool { (row[lane / 64] >> (lane % 64)) & 1 == 1 }
 
+// The same as `has`, for a row or a part of one.
+pub spec fn is_set(bits: [u64], lane: Int) -> Bool {
+  0 <= lane < 64 * bits.size and (bits[lane / 64] >> (lane % 64)) & 1 == 1
+}
+
 pub inline fn is_empty(row: Row) -> Bool {
   claim result == every k in 0..words { row[k] == 0 }
 

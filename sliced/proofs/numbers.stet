@@ -1,0 +1,69 @@
+part of numbers
+
+// Whether taking one away borrows from this digit.
+spec fn borrows<n>(number: [[u64; n]], lanes: [u64], digit: Int, lane: Int) -> Bool {
+  require 0 <= digit <= number.size
+
+  is_set(lanes, lane) and low_value(number, digit, lane) == 0
+}
+
+// Describes a decrement that has got as far as this digit.
+pub spec fn is_decrementing<n>(
+  before: [[u64; n]],
+  now: [[u64; n]],
+  lanes: [u64],
+  borrow: [u64],
+  digit: Int,
+) -> Bool {
+  0 <= digit <= before.size
+    and now.size == before.size
+    and (every i in digit..now.size { now[i] == before[i] })
+    and (every lane in 0..64 * n { is_set(borrow, lane) == borrows(before, lanes, digit, lane) })
+    and every i in 0..digit {
+      every lane in 0..64 * n {
+        is_set(now[i], lane) == (is_set(before[i], lane) != borrows(before, lanes, i, lane))
+      }
+    }
+}
+
+pub proof fn digits_of_decrement<n>(
+  before: [[u64; n]],
+  after: [[u64; n]],
+  lanes: [u64],
+  digits: Int,
+  lane: Int,
+) {
+  require 0 <= digits <= before.size, digits <= after.size
+  require every j in 0..digits {
+    is_set(after[j], lane) == (is_set(before[j], lane) != borrows(before, lanes, j, lane))
+  }
+
+  claim low_value(after, digits, lane)
+    == if borrows(before, lanes, digits, lane) {
+      (1 << digits) - 1
+    } else {
+      low_value(before, digits, lane) - Int(is_set(lanes, lane))
+    }
+
+  if digits > 0 { digits_of_decrement(before, after, lanes, digits - 1, lane) }
+}
+
+pub proof fn fits_low_digits<n>(number: [[u64; n]], low: Int, digits: Int, lane: Int) {
+  require 0 <= low <= digits <= number.size
+
+  spec fits = low_value(number, digits, lane) < 1 << low
+  claim fits == every i in low..digits { not is_set(number[i], lane) }
+  claim if fits {
+    low_value(number, digits, lane) == low_value(number, low, lane)
+  }
+
+  if digits > low { fits_low_digits(number, low, digits - 1, lane) }
+}
+
+pub proof fn same_digits<m, n>(a: [[u64; m]], in_a: Int, b: [[u64; n]], in_b: Int, digits: Int) {
+  require 0 <= digits <= a.size, digits <= b.size
+  require every i in 0..digits { is_set(a[i], in_a) == is_set(b[i], in_b) }
+  claim low_value(a, digits, in_a) == low_value(b, digits, in_b)
+
+  if digits > 0 { same_digits(a, in_a, b, in_b, digits - 1) }
+}
