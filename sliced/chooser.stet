@@ -1,7 +1,7 @@
 // Picks the legal cell that has a given rank in each lane, with no branch on any one game. The
 // cells come in groups of equal size, so a choice is a group and a slot in that group.
 import ./half { Half, HalfLane, Side, load, store }
-import ./numbers
+import ./numbers { Digits }
 import ./row { Row, both, either, held, inverse, xor }
 import ./totals { Found, Totals, Upkeep }
 
@@ -20,7 +20,7 @@ pub type Chooser {
   pub readonly in_slot: List<u64>,
 }
 
-pub fn Chooser.new(grouping: Grouping, digits: Size, upkeep: Upkeep) -> Chooser {
+pub fn Chooser.new(grouping: Grouping, digits: Digits, upkeep: Upkeep) -> Chooser {
   slot_digits = max(3, u64(grouping.slots - 1).bit_width())
   Chooser {
     grouping,

@@ -39,3 +39,20 @@ pub inline fn store(edit to: [u64], at: Int, bits: Half) {
 pub fn list(count: Size) -> List<u64> { row.buffer(words * count, u64(0)) }
 
 pub inline fn filled(word: u64) -> Half { row.of_size<words>(_ => word) }
+
+// Says whether a lane is set in one of a list's halves.
+pub spec fn has_at(halves: [u64], i: Int, lane: Int) -> Bool {
+  0 <= lane < lanes
+    and 0 <= i < halves.size / words
+    and (halves[i * words + lane / 64] >> (lane % 64)) & 1 == 1
+}
+
+// What one game sees of a list of halves.
+pub spec fn column(halves: [u64], lane: Int) -> [Bool] {
+  opaque
+
+  claim result.size == halves.size / words
+  claim every i, is_set in result { is_set == has_at(halves, i, lane) }
+
+  range_list(0, halves.size / words).map(i => has_at(halves, i, lane))
+}

@@ -1,16 +1,41 @@
 // Running totals of the cells that are set in each lane, taken at the end of each group of cells.
+part proofs/totals
+
+import ./fixed
 import ./fold { Fold }
-import ./half { Half, Side, load, store }
-import ./row { Row, both, either, held, inverse, majority, select, without, xor }
+import ./half { Half, Side, column, has_at, load, store }
+import ./numbers { Digits, low_value, value }
+import ./ranking { rank_of }
+import ./row { Row, both, either, held, inverse, is_set, majority, select, without, xor }
 
 // What becomes of a cell that's found. It may be `removed`, or `raised` to the next group, and the
 // totals then follow it. Otherwise they have to be `recounted`.
 pub type Upkeep = recounted | removed | raised
 
-pub type Totals { pub readonly digits: Size, pub readonly upkeep: Upkeep, numbers: List<Half> }
+pub type Totals {
+  pub readonly groups: Size,
+  pub readonly digits: Digits,
+  pub readonly upkeep: Upkeep,
+  sums: List<Half>,
+} where sums.size == groups * digits
 
-pub fn Totals.new(groups: Size, digits: Size, upkeep: Upkeep) -> Totals {
-  Totals { digits, upkeep, numbers: row.buffer(groups * digits, half.zeros()) }
+pub fn Totals.new(groups: Size, digits: Digits, upkeep: Upkeep) -> Totals {
+  Totals { groups, digits, upkeep, sums: row.buffer(groups * digits, half.zeros()) }
+}
+
+// A lane's total for the groups that come before this one.
+pub spec fn Totals.before(self, group: Int, lane: Int) -> Int {
+  sum_before(@sums, @digits, group, lane)
+}
+
+spec fn sum_before(sums: [Half], digits: Int, group: Int, lane: Int) -> Int {
+  end = group * digits
+  if 0 < digits <= end <= sums.size { value(sums[end - digits..end], lane) } else { 0 }
+}
+
+// Says that a lane's totals are right for these cells.
+pub spec fn Totals.are_of(self, cells: [Bool], group_size: Int, lane: Int) -> Bool {
+  every group in 0..=@groups { @before(group, lane) == rank_of(cells, group * group_size) }
 }
 
 // Gives every lane these counts for its groups.
@@ -18,74 +43,188 @@ pub inline fn Totals.start_at(edit self, counts: [Int]) {
   var total = 0
   for group, count in counts {
     total += count
-    for i, edit digit in @numbers.chunk(group, @digits) {
+    for i, edit digit in @sums.chunk(group, @digits) {
       digit = if (total >> i) & 1 == 1 { half.ones() } else { half.zeros() }
     }
   }
 }
 
 // Returns how many cells are set in this group and the ones before it.
-pub inline fn Totals.through(self, group: Size) -> [Half] { @numbers.chunk(group, @digits) }
+pub inline fn Totals.through(self, group: Size) -> [Half] { @sums.chunk(group, @digits) }
 
-pub inline fn Totals.overall(self) -> [Half] { @numbers.last_items(@digits) }
+pub inline fn Totals.overall(self) -> [Half] { @sums.last_items(@digits) }
 
 // Where every lane has the same totals, a word of each digit is enough to restore them.
-pub fn Totals.snapshot(self) -> List<u64> { @numbers.map(digit => digit[0]) }
+pub fn Totals.snapshot(self) -> List<u64> { @sums.map(digit => digit[0]) }
 
 pub inline fn Totals.restore(edit self, snapshot: [u64]) {
-  for i, edit digit in @numbers { digit = half.filled(snapshot[i]) }
+  for i, edit digit in @sums { digit = half.filled(snapshot[i]) }
 }
 
 pub inline fn Totals.fold_in(edit self, high: Totals, fold: Fold) {
-  for i, edit digit in @numbers { digit = fold.apply(digit, high.numbers[i]) }
+  for i, edit digit in @sums { digit = fold.apply(digit, high.sums[i]) }
 }
 
 // Counts the cells afresh. They have to fill the groups exactly.
 pub inline fn Totals.count(edit self, cells: [u64], group_size: Size) {
+  require group_size % 8 == 0
+  claim every lane in 0..half.lanes {
+    legal = column(cells, lane)
+    if rank_of(legal, @groups * group_size) < 1 << @digits { @are_of(legal, group_size, lane) }
+  }
+
   match @digits {
-    3 => count_with<3>(cells, group_size, edit @numbers)
-    4 => count_with<4>(cells, group_size, edit @numbers)
-    5 => count_with<5>(cells, group_size, edit @numbers)
-    6 => count_with<6>(cells, group_size, edit @numbers)
-    7 => count_with<7>(cells, group_size, edit @numbers)
-    8 => count_with<8>(cells, group_size, edit @numbers)
-    9 => count_with<9>(cells, group_size, edit @numbers)
-    14 => count_with<14>(cells, group_size, edit @numbers)
-    else => count_with<32>(cells, group_size, edit @numbers)
+    3 => @count_with<3>(cells, group_size)
+    4 => @count_with<4>(cells, group_size)
+    5 => @count_with<5>(cells, group_size)
+    6 => @count_with<6>(cells, group_size)
+    7 => @count_with<7>(cells, group_size)
+    8 => @count_with<8>(cells, group_size)
+    9 => @count_with<9>(cells, group_size)
+    14 => @count_with<14>(cells, group_size)
+    else => @count_with<32>(cells, group_size)
+  }
+}
+
+simd fn Totals.count_with<digits>(edit self, cells: [u64], group_size: Size) {
+  require group_size % 8 == 0, @digits == digits
+  claim every lane in 0..half.lanes {
+    legal = column(cells, lane)
+    if rank_of(legal, @groups * group_size) < 1 << digits { @are_of(legal, group_size, lane) }
+  } by {
+    prove every group in 0..=@groups {
+      rank_of(column(cells, lane), group * group_size)
+        <= rank_of(column(cells, lane), @groups * group_size)
+    } by {
+      ranking.ranks_rise(column(cells, lane), group * group_size, @groups * group_size)
+    }
+  }
+
+  var total = [[u64(0); half.words]; digits], cell: Size = 0
+  prove every lane in 0..half.lanes { value(total, lane) == 0 } by {
+    numbers.fits_low_digits(total, 0, digits, lane)
+  }
+
+  edit sums = @sums[..]
+  for group in 0..sums.size / digits {
+    invariant cell == group * group_size
+    invariant every lane in 0..half.lanes {
+      is_count(value(total, lane), cells, cell, digits, lane)
+    }
+
+    invariant every lane in 0..half.lanes {
+      every done in 0..=group {
+        is_count(sum_before(sums, digits, done, lane), cells, done * group_size, digits, lane)
+      }
+    }
+
+    for block in 0..group_size / 8 {
+      invariant cell == group * group_size + 8 * block
+      invariant every lane in 0..half.lanes {
+        is_count(value(total, lane), cells, cell, digits, lane)
+      }
+
+      eight = cells[cell * half.words..(cell + 8) * half.words]
+      prove every lane in 0..half.lanes {
+        rank_of(column(cells, lane), cell + 8)
+          == rank_of(column(cells, lane), cell) + count_eight(eight, lane)
+      } by {
+        next_eight(cells, cell, lane)
+      }
+
+      add_eight(edit total, eight)
+      cell += 8
+    }
+
+    spec earlier = sums
+    fixed.store(edit sums[group * digits..(group + 1) * digits], total)
+    proof only_one_sum_changes(earlier, sums, digits, group)
   }
 }
 
 // Takes eight cells at a time through carry-save adders, as in Harley and Seal's bit count.
-simd fn count_with<digits>(cells: [u64], group_size: Size, edit numbers: [Half]) {
-  require group_size % 8 == 0
+inline fn add_eight<digits>(edit total: [Half; digits], eight: [u64]) {
+  require eight.size == 8 * half.words
+  claim every lane in 0..half.lanes {
+    sum = value(old total, lane) + count_eight(eight, lane)
+    if sum < 1 << digits { value(total, lane) == sum }
+  } by {
+    digits_of_sum(old total, total, count_eight(eight, lane), digits, lane)
+  }
 
-  var total = [[u64(0); half.words]; digits], at = 0
-  for group in 0..numbers.size / digits {
-    for _ in 0..group_size / 8 {
-      eight = cells[at..at + 8 * half.words]
-      at += eight.size
-      var twos = [[u64(0); half.words]; 4]
-      for i in 0..4 {
-        (a, b) = (load(eight, 2 * i * half.words), load(eight, (2 * i + 1) * half.words))
-        twos[i] = add_two(edit total[0], a, b)
-      }
+  (ones, twos, fours, eights) = carry_save(total[0], total[1], total[2], eight)
+  total[0] = held(ones)
+  total[1] = held(twos)
+  total[2] = held(fours)
+  var carry = held(eights)
+  prove every lane in 0..half.lanes {
+    low_value(old total, 3, lane) == low_three(old total, lane)
+  } by {
+    unfold low_value(old total, 3, lane) 4
+  }
 
-      fours = add_two(edit total[1], twos[0], twos[1])
-      more_fours = add_two(edit total[1], twos[2], twos[3])
-      var carry = add_two(edit total[2], fours, more_fours)
-      for i in 3..digits {
-        total[i] = xor(total[i], carry)
-        carry = without(carry, total[i])
+  for i in 3..digits {
+    invariant total[0] == ones and total[1] == twos and total[2] == fours
+    invariant every j in i..digits { total[j] == (old total)[j] }
+    invariant every lane in 0..half.lanes {
+      is_set(carry, lane) == carries(old total, count_eight(eight, lane), i, lane)
+    }
+
+    invariant every j in 3..i {
+      every lane in 0..half.lanes {
+        is_set(total[j], lane)
+          == (is_set((old total)[j], lane) != carries(old total, count_eight(eight, lane), j, lane))
       }
     }
 
-    edit kept = numbers.chunk(group, digits)
-    for i in 0..digits { kept[i] = held(total[i]) }
+    total[i] = xor(total[i], carry)
+    carry = without(carry, total[i])
   }
+}
+
+// Adds eight bits to a number of three digits, and returns the four digits of the sum.
+inline fn carry_save(
+  ones: Half,
+  twos: Half,
+  fours: Half,
+  eight: [u64],
+) -> (Half, Half, Half, Half) {
+  require eight.size == 8 * half.words
+  claim every lane in 0..half.lanes {
+    bit(result.0, lane)
+        + 2 * bit(result.1, lane)
+        + 4 * bit(result.2, lane)
+        + 8 * bit(result.3, lane)
+      == bit(ones, lane) + 2 * bit(twos, lane) + 4 * bit(fours, lane) + count_eight(eight, lane)
+  }
+
+  var low = held(ones), middle = held(twos), high = held(fours)
+  first = add_four(edit low, edit middle, eight, 0)
+  second = add_four(edit low, edit middle, eight, 4)
+  carry = add_two(edit high, first, second)
+  (held(low), held(middle), held(high), held(carry))
+}
+
+// Adds four of the bits to a number of two digits, and returns the carry.
+inline fn add_four(edit ones: Half, edit twos: Half, bits: [u64], first: Size) -> Half {
+  require (first + 4) * half.words <= bits.size
+  claim every lane in 0..half.lanes {
+    bit(ones, lane) + 2 * bit(twos, lane) + 4 * bit(result, lane)
+      == bit(old ones, lane) + 2 * bit(old twos, lane) + count_four(bits, first, lane)
+  }
+
+  at = first * half.words
+  a = add_two(edit ones, load(bits, at), load(bits, at + half.words))
+  b = add_two(edit ones, load(bits, at + 2 * half.words), load(bits, at + 3 * half.words))
+  add_two(edit twos, a, b)
 }
 
 // Adds two bits to a digit, and returns the carry.
 inline fn add_two(edit digit: Half, a: Half, b: Half) -> Half {
+  claim every lane in 0..half.lanes {
+    bit(digit, lane) + 2 * bit(result, lane) == bit(old digit, lane) + bit(a, lane) + bit(b, lane)
+  }
+
   carry = majority(digit, a, b)
   digit = xor(xor(digit, a), b)
   carry
@@ -130,7 +269,7 @@ simd fn Totals.find_with<digits>(
   is_raised = if @upkeep is :raised { half.ones() } else { half.zeros() }
   var was_below = half.zeros(), at = 0
   for group in 0..found.in_group.size / half.words {
-    edit total = @numbers[at..at + digits]
+    edit total = @sums[at..at + digits]
     at += @digits
     var is_below = half.zeros()
     for i in 0..digits { is_below = majority(inverse(rank[i]), total[i], is_below) }
