@@ -59,3 +59,54 @@ pub inline fn is_less<digits, n>(a: [[u64; n]; digits], b: [[u64; n]; digits]) -
 
   held(borrow)
 }
+
+// Takes b from a. The low digits come out right, whatever the high ones hold.
+pub inline fn subtract<digits, n>(edit a: [[u64; n]; digits], b: [[u64; n]; digits]) {
+  claim every lane in 0..64 * n {
+    every low in 0..=digits { numbers.is_difference(old a, b, a, low, lane) }
+  } by {
+    numbers.digits_of_difference(old a, b, a, low, lane)
+  }
+
+  var borrow = [u64(0); n]
+  for i in 0..digits {
+    invariant every j in i..digits { a[j] == (old a)[j] }
+    invariant every lane in 0..64 * n {
+      is_set(borrow, lane) == (low_value(old a, i, lane) < low_value(b, i, lane))
+    }
+
+    invariant every j in 0..i {
+      every lane in 0..64 * n {
+        is_set(a[j], lane) == numbers.difference_digit(old a, b, j, lane)
+      }
+    }
+
+    before = held(a[i])
+    a[i] = xor(xor(before, b[i]), borrow)
+    borrow = majority(inverse(before), b[i], borrow)
+  }
+}
+
+// Stores a number in one that may have more digits, or fewer.
+pub inline fn resize<digits, n>(edit to: [[u64; n]], number: [[u64; n]; digits]) {
+  spec low = min(digits, (old to).size)
+  claim every lane in 0..64 * n { value(to, lane) == low_value(number, low, lane) } by {
+    numbers.same_digits(to, lane, number, lane, low)
+    numbers.fits_low_digits(to, low, to.size, lane)
+  }
+
+  for i in 0..digits {
+    invariant every j in 0..min(i, to.size) { to[j] == number[j] }
+
+    if i < to.size { to[i] = held(number[i]) }
+  }
+
+  for i in digits..to.size {
+    invariant every j in 0..min(digits, to.size) { to[j] == number[j] }
+    invariant every j in digits..min(i, to.size) {
+      every k in 0..n { to[j][k] == 0 }
+    }
+
+    to[i] = row.of_size<n>(_ => 0)
+  }
+}

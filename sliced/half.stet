@@ -36,6 +36,19 @@ pub inline fn store(edit to: [u64], at: Int, bits: Half) {
   for k in 0..words { place[k] = bits[k] }
 }
 
+// The same as `store`, by a half's own position.
+pub inline fn put(edit halves: [u64], i: Size, bits: Half) {
+  require i < halves.size / words
+  claim every lane in 0..lanes {
+    every j in 0..halves.size / words {
+      has_at(halves, j, lane)
+        == if j == i { row.is_set(bits, lane) } else { has_at(old halves, j, lane) }
+    }
+  }
+
+  store(edit halves, i * words, bits)
+}
+
 pub fn list(count: Size) -> List<u64> { row.buffer(words * count, u64(0)) }
 
 pub inline fn filled(word: u64) -> Half { row.of_size<words>(_ => word) }

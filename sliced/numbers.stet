@@ -77,6 +77,20 @@ pub inline fn decrement<n>(edit number: [[u64; n]], lanes: [u64; n]) -> [u64; n]
   held(borrow)
 }
 
+// Says that c is a less b, as far as these low digits go.
+pub spec fn is_difference<n>(
+  a: [[u64; n]],
+  b: [[u64; n]],
+  c: [[u64; n]],
+  digits: Int,
+  lane: Int,
+) -> Bool {
+  require 0 <= digits <= a.size, digits <= b.size, digits <= c.size
+
+  exact = low_value(a, digits, lane) - low_value(b, digits, lane)
+  low_value(c, digits, lane) == if exact < 0 { exact + (1 << digits) } else { exact }
+}
+
 // Returns the lanes in which a is less than b.
 pub inline fn is_less<n>(a: [[u64; n]], b: [[u64; n]]) -> [u64; n] {
   require a.size == b.size

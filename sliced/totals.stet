@@ -1,5 +1,5 @@
 // Running totals of the cells that are set in each lane, taken at the end of each group of cells.
-part proofs/totals
+part finding, proofs/totals
 
 import ./fixed
 import ./fold { Fold }
@@ -228,74 +228,4 @@ inline fn add_two(edit digit: Half, a: Half, b: Half) -> Half {
   carry = majority(digit, a, b)
   digit = xor(xor(digit, a), b)
   carry
-}
-
-// Finds the group that holds the cell of each lane's rank, and that cell's rank within the group.
-// Only the given lanes are in any group. The ranks may leave out digits that none of those lanes'
-// totals reach.
-pub inline fn Totals.find(edit self, ranks: [Row], side: Side, lanes: Half, edit found: Found) {
-  match ranks.size {
-    3 => @find_with<3>(ranks, side, lanes, edit found)
-    4 => @find_with<4>(ranks, side, lanes, edit found)
-    5 => @find_with<5>(ranks, side, lanes, edit found)
-    6 => @find_with<6>(ranks, side, lanes, edit found)
-    7 => @find_with<7>(ranks, side, lanes, edit found)
-    8 => @find_with<8>(ranks, side, lanes, edit found)
-    9 => @find_with<9>(ranks, side, lanes, edit found)
-    14 => @find_with<14>(ranks, side, lanes, edit found)
-    else => @find_with<32>(ranks, side, lanes, edit found)
-  }
-}
-
-// `in_group` has a half for each group, with the lanes whose cell is in it. `rank` only
-// needs enough digits for one group.
-pub data Found { in_group: List<u64>, rank: List<Half> }
-
-simd fn Totals.find_with<digits>(
-  edit self,
-  ranks: [Row],
-  side: Side,
-  lanes: Half,
-  edit found: Found,
-) {
-  require ranks.size == digits, digits <= @digits
-
-  var rank = [[u64(0); half.words]; digits], passed = [[u64(0); half.words]; digits]
-
-  // The other lanes get the largest rank, which is below no total.
-  for i in 0..digits { rank[i] = either(half.of(ranks[i], side), inverse(lanes)) }
-
-  // A cell that's raised still counts in the totals of all later groups.
-  is_raised = if @upkeep is :raised { half.ones() } else { half.zeros() }
-  var was_below = half.zeros(), at = 0
-  for group in 0..found.in_group.size / half.words {
-    edit total = @sums[at..at + digits]
-    at += @digits
-    var is_below = half.zeros()
-    for i in 0..digits { is_below = majority(inverse(rank[i]), total[i], is_below) }
-    for i in 0..min(4, digits) { passed[i] = select(is_below, passed[i], total[i]) }
-    if found.rank.size > 4 {
-      for i in 4..digits { passed[i] = select(is_below, passed[i], total[i]) }
-    }
-
-    store(edit found.in_group, group * half.words, without(is_below, was_below))
-    if @upkeep is not :recounted {
-      var borrow = without(is_below, both(was_below, is_raised))
-      for i in 0..digits {
-        before = held(total[i])
-        total[i] = xor(before, borrow)
-        borrow = without(borrow, before)
-      }
-    }
-
-    was_below = held(is_below)
-  }
-
-  var borrow = half.zeros()
-  for i in 0..digits {
-    if i < found.rank.size { found.rank[i] = xor(xor(rank[i], passed[i]), borrow) }
-    borrow = majority(inverse(rank[i]), passed[i], borrow)
-  }
-
-  for i in digits..found.rank.size { found.rank[i] = half.zeros() }
 }

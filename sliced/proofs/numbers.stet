@@ -67,3 +67,39 @@ pub proof fn same_digits<m, n>(a: [[u64; m]], in_a: Int, b: [[u64; n]], in_b: In
 
   if digits > 0 { same_digits(a, in_a, b, in_b, digits - 1) }
 }
+
+pub spec fn difference_digit<n>(a: [[u64; n]], b: [[u64; n]], i: Int, lane: Int) -> Bool {
+  require 0 <= i < a.size, i < b.size
+
+  (is_set(a[i], lane) != is_set(b[i], lane)) != (low_value(a, i, lane) < low_value(b, i, lane))
+}
+
+pub proof fn digits_of_difference<n>(
+  a: [[u64; n]],
+  b: [[u64; n]],
+  c: [[u64; n]],
+  digits: Int,
+  lane: Int,
+) {
+  require 0 <= digits <= a.size, digits <= b.size, digits <= c.size
+  require every i in 0..digits { is_set(c[i], lane) == difference_digit(a, b, i, lane) }
+  claim is_difference(a, b, c, digits, lane)
+
+  if digits > 0 { digits_of_difference(a, b, c, digits - 1, lane) }
+}
+
+pub proof fn four_low_digits<n>(number: [[u64; n]], digits: Int, lane: Int) {
+  require digits <= number.size
+  claim if digits >= 4 {
+    low_value(number, digits, lane) % 16 == low_value(number, 4, lane) and (1 << digits) % 16 == 0
+  }
+
+  if digits > 4 { four_low_digits(number, digits - 1, lane) }
+}
+
+pub proof fn all_ones_is_largest<n>(number: [[u64; n]], digits: Int, lane: Int) {
+  require 0 <= digits <= number.size, every i in 0..digits { is_set(number[i], lane) }
+  claim low_value(number, digits, lane) == (1 << digits) - 1
+
+  if digits > 0 { all_ones_is_largest(number, digits - 1, lane) }
+}

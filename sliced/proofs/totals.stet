@@ -102,3 +102,92 @@ proof fn sum_stays(earlier: [Half], later: [Half], digits: Int, group: Int, othe
     prove later[end - digits..end] == earlier[end - digits..end]
   }
 }
+
+spec fn agree(a: Int, b: Int, is_wide: Bool) -> Bool {
+  if is_wide { a == b } else { a % 16 == b % 16 }
+}
+
+// Describes a search that has got as far as this group.
+spec fn Totals.has_searched(
+  self,
+  earlier: Totals,
+  end: Int,
+  rank: Int,
+  passed: Int,
+  in_group: [u64],
+  is_wide: Bool,
+  lane: Int,
+) -> Bool {
+  every group in 0..end {
+    has_at(in_group, group, lane) == earlier.holds(group, rank, lane)
+      and (not earlier.holds(group, rank, lane)
+        or agree(passed, earlier.before(group, lane), is_wide))
+      and @before(group + 1, lane) == earlier.followed(group, rank, lane)
+  }
+}
+
+spec fn has_taken(now: [Half], before: [Half], total: [Half], kept: Half, end: Int) -> Bool {
+  before.size == now.size and total.size == now.size and every i in 0..now.size {
+    every lane in 0..half.lanes {
+      is_set(now[i], lane)
+        == if i < end and not is_set(kept, lane) {
+          is_set(total[i], lane)
+        } else {
+          is_set(before[i], lane)
+        }
+    }
+  }
+}
+
+proof fn digits_agree(a: [Half], b: [Half], is_wide: Bool, lane: Int) {
+  require a.size == b.size
+  require every i in 0..a.size {
+    (i >= 4 and not is_wide) or is_set(a[i], lane) == is_set(b[i], lane)
+  }
+
+  claim agree(value(a, lane), value(b, lane), is_wide)
+
+  numbers.same_digits(a, lane, b, lane, if is_wide { a.size } else { min(4, a.size) })
+  numbers.four_low_digits(a, a.size, lane)
+  numbers.four_low_digits(b, b.size, lane)
+}
+
+proof fn low_part_changes(before: [Half], after: [Half], digits: Int, lane: Int) {
+  require 0 <= digits <= before.size, after.size == before.size
+  require every i in digits..after.size { after[i] == before[i] }
+  claim if value(before, lane) < 1 << digits {
+    value(before, lane) == value(before[..digits], lane)
+      and value(after, lane) == value(after[..digits], lane)
+  }
+
+  numbers.fits_low_digits(before, digits, before.size, lane)
+  numbers.fits_low_digits(after, digits, after.size, lane)
+  numbers.same_digits(before, lane, before[..digits], lane, digits)
+  numbers.same_digits(after, lane, after[..digits], lane, digits)
+}
+
+proof fn small_difference(
+  rank: [Half],
+  passed: [Half],
+  left: [Half],
+  total: Int,
+  size: Int,
+  lane: Int,
+) {
+  require passed.size == rank.size, left.size == rank.size, size >= 0
+  require every low in 0..=rank.size { numbers.is_difference(rank, passed, left, low, lane) }
+
+  spec rest = value(rank, lane) - total
+  claim if total >= 0 and agree(value(passed, lane), total, size > 4) and 0 <= rest < 1 << size {
+    low_value(left, min(left.size, size), lane) == rest
+  }
+
+  spec known = if size > 4 { left.size } else { min(4, left.size) }
+  if total >= 0 and agree(value(passed, lane), total, size > 4) and 0 <= rest < 1 << size {
+    numbers.four_low_digits(rank, rank.size, lane)
+    numbers.four_low_digits(passed, passed.size, lane)
+    prove numbers.is_difference(rank, passed, left, known, lane)
+    prove low_value(left, known, lane) == rest
+    numbers.fits_low_digits(left, min(left.size, size), known, lane)
+  }
+}
