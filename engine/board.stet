@@ -72,7 +72,7 @@ pub inline fn Board.play(
   } else {
     own = plane_of(@registers, game, stones_of(mover))
     opposing = plane_of(@registers, game, stones_of(mover.other()))
-    @chooser.choose_empty(ranks, side, lanes, own, opposing)
+    @chooser.choose_empty(ranks, side, lanes, own, opposing, proof_only(game.start.size))
   }
 
   turn = game.turn(mover)

@@ -1,11 +1,15 @@
 // Picks the legal cell that has a given rank in each lane, with no branch on any one game. The
 // cells come in groups of equal size, so a choice is a group and a slot in that group.
-import ./half { Half, HalfLane, Side, load, store }
-import ./numbers { Digits }
-import ./row { Row, both, either, held, inverse, xor }
+part merging, proofs/chooser
+
+import ./fixed
+import ./half { Half, HalfLane, Side, column, has_at }
+import ./numbers { Digits, value }
+import ./ranking { has_rank, is_legal, rank_of }
+import ./row { Row, both, either, held, inverse, is_set, xor }
 import ./totals { Found, Totals, Upkeep }
 
-pub data Grouping { groups: Size, slots: Size }
+pub data Grouping { groups: Size, slots: Size } where slots > 0
 
 pub type Chooser {
   pub readonly grouping: Grouping,
@@ -19,6 +23,11 @@ pub type Chooser {
   // While a choice is being made, it says whether the slot is legal in the lane's group.
   pub readonly in_slot: List<u64>,
 }
+  where totals.groups == grouping.groups
+    and found.in_group.size == grouping.groups * half.words
+    and in_slot.size == grouping.slots * half.words
+    and own_in_group.size == in_slot.size
+  claim @grouping.slots <= 1 << @found.rank.size
 
 pub fn Chooser.new(grouping: Grouping, digits: Digits, upkeep: Upkeep) -> Chooser {
   slot_digits = max(3, u64(grouping.slots - 1).bit_width())
@@ -37,17 +46,117 @@ pub fn Chooser.new(grouping: Grouping, digits: Digits, upkeep: Upkeep) -> Choose
 // For each group, the lanes that chose it.
 pub inline fn Chooser.in_group(self) -> [u64] { @found.in_group }
 
-pub inline fn Chooser.count(edit self, legal: [u64]) { @totals.count(legal, @grouping.slots) }
+// Says whether a lane's choice includes this cell.
+pub spec fn Chooser.chose(self, cell: Int, lane: Int) -> Bool {
+  cell >= 0
+    and has_at(@found.in_group, cell / @grouping.slots, lane)
+    and has_at(@in_slot, cell % @grouping.slots, lane)
+}
+
+pub spec fn Chooser.is_idle(self, lane: Int) -> Bool { @found.has_no_group(lane) }
+
+// Says that a lane chose the legal cell that has this rank, and no other cell.
+pub spec fn Chooser.chose_by_rank(self, legal: [Bool], rank: Int, lane: Int) -> Bool {
+  every cell in 0..@grouping.groups * @grouping.slots {
+    @chose(cell, lane) == has_rank(legal, cell, rank)
+  }
+}
+
+pub spec fn Chooser.has_counted(self, legal: [Bool], lane: Int) -> Bool {
+  @totals.are_of(legal, @grouping.slots, lane)
+}
+
+// What `Ranks.draw` claims of a lane's rank, if it's given the lane's overall total.
+pub spec fn Chooser.can_take(self, ranks: [Row], side: Side, lane: Int) -> Bool {
+  value(ranks, side * half.lanes + lane) < @totals.before(@grouping.groups, lane) < 1 << ranks.size
+}
+
+pub inline fn Chooser.count(edit self, legal: [u64]) {
+  claim every lane in 0..half.lanes {
+    cells = column(legal, lane)
+    if rank_of(cells, @grouping.groups * @grouping.slots) < 1 << @totals.digits {
+      @has_counted(cells, lane)
+    }
+  }
+
+  @totals.count(legal, @grouping.slots)
+}
 
 // Chooses among the cells that were just counted, in these lanes and no others.
 pub inline fn Chooser.choose(edit self, ranks: [Row], side: Side, lanes: Half, legal: [u64]) {
+  claim every lane in 0..half.lanes { is_set(lanes, lane) or @is_idle(lane) }
+  claim every lane in 0..half.lanes {
+    cells = column(legal, lane)
+    if is_set(lanes, lane)
+        and (old self).has_counted(cells, lane)
+        and (old self).can_take(ranks, side, lane) {
+      @chose_by_rank(cells, value(ranks, side * half.lanes + lane), lane)
+    }
+  }
+
   @totals.find(ranks, side, lanes, edit @found)
   merge_groups(legal, @found.in_group, edit @in_slot)
+  spec merged = self
   @pick_slot()
+  prove every lane in 0..half.lanes {
+    cells = column(legal, lane)
+    if is_set(lanes, lane)
+        and (old self).has_counted(cells, lane)
+        and (old self).can_take(ranks, side, lane) {
+      @chose_by_rank(cells, value(ranks, side * half.lanes + lane), lane)
+    }
+  } by {
+    counts_can_be_searched(old @totals, column(legal, lane), @grouping.slots, ranks.size, lane)
+    choice_is_right(
+      old @totals,
+      merged,
+      self,
+      column(legal, lane),
+      value(ranks, side * half.lanes + lane),
+      lane,
+    )
+  }
 }
 
-// The same, for totals that follow their cells, and so need no list of the legal ones. If cells are
-// removed, any empty one is legal. If they're raised, it's the first empty one in each slot.
+// Which of its first cells have a stone, in one game.
+pub spec fn taken_cells(own: [u64], opposing: [u64], cells: Size, lane: Int) -> [Bool] {
+  opaque
+
+  claim result.size == cells
+  claim every i, is_taken in result {
+    is_taken == (has_at(own, i, lane) or has_at(opposing, i, lane))
+  }
+
+  range_list(0, cells).map(i => has_at(own, i, lane) or has_at(opposing, i, lane))
+}
+
+// If cells are removed, any empty one is legal. If they're raised, it also has to be on the floor
+// or on a stone.
+pub spec fn open_cells(taken: [Bool], slots: Size, upkeep: Upkeep) -> [Bool] {
+  opaque
+
+  claim result.size == taken.size
+  claim every i, is_open in result {
+    is_open == (not taken[i] and (upkeep is not :raised or i < slots or taken[i - slots]))
+  }
+
+  range_list(0, taken.size)
+    .map(i => not taken[i] and (upkeep is not :raised or i < slots or taken[i - slots]))
+}
+
+// Says that the totals are those of a board's open cells, and that any stacks fill a rectangle from
+// the floor up.
+pub spec fn Chooser.has_followed(self, taken: [Bool], lane: Int) -> Bool {
+  slots = @grouping.slots
+  @has_counted(open_cells(taken, slots, @totals.upkeep), lane) and match @totals.upkeep {
+    :recounted => false
+    :removed => true
+    :raised => taken.size == @grouping.groups * slots
+      and every i in slots..taken.size { taken[i - slots] or not taken[i] }
+  }
+}
+
+// The same, for totals that follow their cells, and so need no list of the legal ones.
 pub inline fn Chooser.choose_empty(
   edit self,
   ranks: [Row],
@@ -55,71 +164,90 @@ pub inline fn Chooser.choose_empty(
   lanes: Half,
   own: [u64],
   opposing: [u64],
+  cells: ProofOnly<Size>,
 ) {
-  @totals.find(ranks, side, lanes, edit @found)
-  for first in 0..@grouping.slots by 8 {
-    match @grouping.slots - first {
-      1 => @merge_stones<1>(first, own, opposing)
-      2 => @merge_stones<2>(first, own, opposing)
-      3 => @merge_stones<3>(first, own, opposing)
-      4 => @merge_stones<4>(first, own, opposing)
-      5 => @merge_stones<5>(first, own, opposing)
-      6 => @merge_stones<6>(first, own, opposing)
-      7 => @merge_stones<7>(first, own, opposing)
-      else => @merge_stones<8>(first, own, opposing)
+  require opposing.size == own.size
+  claim every lane in 0..half.lanes { is_set(lanes, lane) or @is_idle(lane) }
+  claim every lane in 0..half.lanes {
+    taken = taken_cells(own, opposing, cells, lane)
+    if is_set(lanes, lane)
+        and (old self).has_followed(taken, lane)
+        and (old self).can_take(ranks, side, lane) {
+      @chose_and_followed(taken, value(ranks, side * half.lanes + lane), lane)
     }
   }
 
+  @totals.find(ranks, side, lanes, edit @found)
+  merge_stones(
+    Stones { own, opposing, is_stacked: @totals.upkeep is :raised },
+    @found.in_group,
+    edit @in_slot,
+    edit @own_in_group,
+  )
+  spec merged = self
   @pick_slot()
+  prove every lane in 0..half.lanes {
+    taken = taken_cells(own, opposing, cells, lane)
+    if is_set(lanes, lane)
+        and (old self).has_followed(taken, lane)
+        and (old self).can_take(ranks, side, lane) {
+      @chose_and_followed(taken, value(ranks, side * half.lanes + lane), lane)
+    }
+  } by {
+    spec stones = taken_cells(own, opposing, cells, lane)
+    spec legal = open_cells(stones, @grouping.slots, @totals.upkeep)
+    spec rank = value(ranks, side * half.lanes + lane)
+    counts_can_be_searched(old @totals, legal, @grouping.slots, ranks.size, lane)
+    stones_show_open_cells(
+      Stones { own, opposing, is_stacked: @totals.upkeep is :raised },
+      cells,
+      @grouping.slots,
+      @totals.upkeep,
+      lane,
+    )
+    choice_is_right(old @totals, merged, self, legal, rank, lane)
+    totals_follow(old self, self, stones, rank, lane)
+  }
 }
 
-simd fn Chooser.merge_stones<slots>(edit self, first: Size, own: [u64], opposing: [u64]) {
-  require opposing.size == own.size
+// Says that a lane chose the open cell of this rank, and that the totals are right for the board
+// that has a stone there.
+pub spec fn Chooser.chose_and_followed(self, taken: [Bool], rank: Int, lane: Int) -> Bool {
+  legal = open_cells(taken, @grouping.slots, @totals.upkeep)
+  @chose_by_rank(legal, rank, lane) and every cell in 0..taken.size {
+    if has_rank(legal, cell, rank) { @has_followed(taken.with_item_at(cell, true), lane) }
+  }
+}
 
-  (in_group, size, step) = (@found.in_group[..], slots * half.words, @in_slot.size)
-  var ours = [[u64(0); half.words]; slots], others = [[u64(0); half.words]; slots]
-  var at = first * half.words
-  edit options = @in_slot[at..at + size]
-  edit own_in_group = @own_in_group[at..at + size]
-  if @totals.upkeep is :raised {
-    // In a stack, a cell is legal if exactly one of it and the cell below has a stone.
-    var above = half.zeros()
-    at += @grouping.groups * step
-    for group in reverse 0..in_group.size / half.words {
-      at -= step
-      lanes = load(in_group, group * half.words)
-      (mine, theirs, near) = (own[at..at + size], opposing[at..at + size], either(lanes, above))
-      for i in 0..slots {
-        stone = load(mine, i * half.words)
-        ours[i] = either(ours[i], both(lanes, stone))
-        others[i] = xor(others[i], both(near, either(stone, load(theirs, i * half.words))))
-      }
-
-      above = held(lanes)
-    }
-
-    for i in 0..slots { store(edit options, i * half.words, xor(others[i], above)) }
-  } else {
-    for group in 0..in_group.size / half.words {
-      lanes = load(in_group, group * half.words)
-      (mine, theirs) = (own[at..at + size], opposing[at..at + size])
-      for i in 0..slots {
-        ours[i] = either(ours[i], both(lanes, load(mine, i * half.words)))
-        others[i] = either(others[i], both(lanes, load(theirs, i * half.words)))
-      }
-
-      at += step
-    }
-
-    for i in 0..slots {
-      store(edit options, i * half.words, inverse(either(ours[i], others[i])))
-    }
+// Returns the position of the cell that a lane chose.
+pub fn Chooser.chosen(self, lane: HalfLane) -> Size? {
+  claim if result is some(cell) { @chose(cell, lane) }
+  claim if result is none {
+    every cell: Size { not @chose(cell, lane) }
   }
 
-  for i in 0..slots { store(edit own_in_group, i * half.words, ours[i]) }
+  group = try first_with(@found.in_group, lane)
+  group * @grouping.slots + try first_with(@in_slot, lane)
+}
+
+fn first_with(halves: [u64], lane: HalfLane) -> Size? {
+  claim if result is some(i) { has_at(halves, i, lane) }
+  claim if result is none {
+    every i in 0..halves.size / half.words { not has_at(halves, i, lane) }
+  }
+
+  for i in 0..halves.size / half.words {
+    invariant every earlier in 0..i { not has_at(halves, earlier, lane) }
+
+    if (halves[i * half.words + lane / 64] >> (lane % 64)) & 1 == 1 { return i }
+  }
+
+  none
 }
 
 inline fn Chooser.pick_slot(edit self) {
+  claim is_pick(old @in_slot, old @found.rank, @in_slot) and @found.in_group == old @found.in_group
+
   match @found.rank.size {
     3 => pick_with<3>(@found.rank, edit @in_slot)
     4 => pick_with<4>(@found.rank, edit @in_slot)
@@ -128,59 +256,30 @@ inline fn Chooser.pick_slot(edit self) {
   }
 }
 
-// Returns the position of the cell that a lane chose.
-pub fn Chooser.chosen(self, lane: HalfLane) -> Size? {
-  group = try first_with(@found.in_group, lane)
-  group * @grouping.slots + try first_with(@in_slot, lane)
-}
-
-fn first_with(halves: [u64], lane: HalfLane) -> Size? {
-  for i in 0..halves.size / half.words {
-    if (halves[i * half.words + lane / 64] >> (lane % 64)) & 1 == 1 { return i }
-  }
-
-  none
-}
-
-// Takes each lane's cells from its own group, so that the search from slot to slot is only done
-// once.
-simd fn merge_groups(cells: [u64], in_group: [u64], edit merged: [u64]) {
-  for block in 0..merged.size / (8 * half.words) {
-    var sums = [[u64(0); half.words]; 8], at = block * 8 * half.words
-    for group in 0..in_group.size / half.words {
-      (lanes, eight) = (load(in_group, group * half.words), cells[at..at + 8 * half.words])
-      for i in 0..8 {
-        sums[i] = either(sums[i], both(lanes, load(eight, i * half.words)))
-      }
-
-      at += merged.size
-    }
-
-    for i in 0..8 { store(edit merged, (block * 8 + i) * half.words, sums[i]) }
-  }
-}
-
 // Each legal cell takes one from the rank, and the one that finds it at zero is picked. The rank
 // then wraps around, and too few cells are left to bring it to zero again.
 simd fn pick(edit rank: [Half], edit in_slot: [u64]) {
-  for at in 0..in_slot.size by half.words {
-    store(edit in_slot, at, numbers.decrement(edit rank, load(in_slot, at)))
+  proved require in_slot.size / half.words <= 1 << rank.size
+  claim is_pick(old in_slot, old rank, in_slot)
+
+  for slot in 0..in_slot.size / half.words {
+    invariant is_picking(old in_slot, old rank, in_slot, rank, slot)
+
+    half.put(edit in_slot, slot, numbers.decrement(edit rank, half.get(in_slot, slot)))
   }
 }
 
 // The same, for a rank that's small enough to stay in registers.
 simd fn pick_with<digits>(rank: [Half], edit in_slot: [u64]) {
-  require rank.size >= digits
+  require rank.size == digits
+  proved require in_slot.size / half.words <= 1 << digits
+  claim is_pick(old in_slot, rank, in_slot)
 
   var left = [[u64(0); half.words]; digits]
-  for i in 0..digits { left[i] = held(rank[i]) }
+  fixed.load(edit left, rank)
   for slot in 0..in_slot.size / half.words {
-    var borrow = load(in_slot, slot * half.words)
-    for i in 0..digits {
-      left[i] = xor(left[i], borrow)
-      borrow = both(borrow, left[i])
-    }
+    invariant is_picking(old in_slot, rank, in_slot, left, slot)
 
-    store(edit in_slot, slot * half.words, borrow)
+    half.put(edit in_slot, slot, fixed.decrement(edit left, half.get(in_slot, slot)))
   }
 }

@@ -1,4 +1,5 @@
 import ./dice { Dice }
+import ./half { load }
 import ./ranks { Ranks }
 import ./samples { halves_where, number_of, set_in }
 import ./statistics { looks_uniform }

@@ -36,7 +36,14 @@ pub inline fn store(edit to: [u64], at: Int, bits: Half) {
   for k in 0..words { place[k] = bits[k] }
 }
 
-// The same as `store`, by a half's own position.
+// These are `load` and `store`, by a half's own position.
+pub inline fn get(halves: [u64], i: Size) -> Half {
+  require i < halves.size / words
+  claim every lane in 0..lanes { row.is_set(result, lane) == has_at(halves, i, lane) }
+
+  load(halves, i * words)
+}
+
 pub inline fn put(edit halves: [u64], i: Size, bits: Half) {
   require i < halves.size / words
   claim every lane in 0..lanes {
@@ -47,6 +54,15 @@ pub inline fn put(edit halves: [u64], i: Size, bits: Half) {
   }
 
   store(edit halves, i * words, bits)
+}
+
+pub inline fn some_of(halves: [u64], first: Size, count: Size) -> [u64] {
+  claim result.size == count * words
+  claim every lane in 0..lanes {
+    every i in 0..count { has_at(result, i, lane) == has_at(halves, first + i, lane) }
+  }
+
+  halves[first * words..(first + count) * words]
 }
 
 pub fn list(count: Size) -> List<u64> { row.buffer(words * count, u64(0)) }
