@@ -85,3 +85,24 @@ pub spec fn column(halves: [u64], lane: Int) -> [Bool] {
 
   range_list(0, halves.size / words).map(i => has_at(halves, i, lane))
 }
+
+// Relates the halves of a list to those of a part of it that has been edited.
+pub proof fn part_is_edited(before: [u64], after: [u64], from: Int, old_part: [u64], part: [u64]) {
+  spec to = from + part.size
+
+  require 0 <= from, to <= after.size, before.size == after.size, from % words == 0
+  require to % words == 0 or to == after.size
+  require old_part == before[from..to], part == after[from..to]
+  require every w in 0..after.size { from <= w < to or after[w] == before[w] }
+
+  claim every lane in 0..lanes {
+    every i in 0..after.size / words {
+      if from <= i * words < to {
+        has_at(after, i, lane) == has_at(part, i - from / words, lane)
+          and has_at(before, i, lane) == has_at(old_part, i - from / words, lane)
+      } else {
+        has_at(after, i, lane) == has_at(before, i, lane)
+      }
+    }
+  }
+}

@@ -2,6 +2,7 @@
 import ./chooser { Chooser }
 import ./half { Half, load, store }
 import ./lines { Bundle }
+import ./placing { place }
 import ./row { both, either, held, without }
 import ./sandwiches { Listed }
 import ./scans { RunLength, Scan }
@@ -107,8 +108,8 @@ pub inline fn run(passes: [Pass], choice: Chooser, edit registers: [u64]) -> Hal
   for pass in passes {
     match pass {
       :ops(ops) => sum = either(sum, ops.run(edit registers))
-      :mark(plane) => update(choice, edit registers[plane..], (_, chosen) => held(chosen))
-      :place(plane) => update(choice, edit registers[plane..], (had, chosen) => either(had, chosen))
+      :mark(plane) => place(choice, edit registers[plane..], adds: false)
+      :place(plane) => place(choice, edit registers[plane..], adds: true)
       :runs(plane, length, scan) =>
         sum = either(sum, scan.run(length, choice, edit registers[plane..]))
       :find_sandwiches(planes, along) => planes.open(
@@ -139,35 +140,6 @@ inline fn copy_halves(from: [u64], edit to: [u64]) {
   edit room = to[..from.size]
   for i in 0..from.size / half.words {
     store(edit room, i * half.words, load(from, i * half.words))
-  }
-}
-
-inline fn update(choice: Chooser, edit plane: [u64], change: fn(Half, Half) -> Half) {
-  slots = choice.grouping.slots
-  for eight in 0..slots / 8 { update_slots<8>(choice, 8 * eight, edit plane, change) }
-  for slot in slots - slots % 8..slots { update_slots<1>(choice, slot, edit plane, change) }
-}
-
-inline fn update_slots<slots>(
-  choice: Chooser,
-  first: Size,
-  edit plane: [u64],
-  change: fn(Half, Half) -> Half,
-) {
-  var in_slot = [[u64(0); half.words]; slots], at = first * half.words
-  for i in 0..slots { in_slot[i] = load(choice.in_slot, at + i * half.words) }
-  for group in 0..choice.in_group().size / half.words {
-    lanes = load(choice.in_group(), group * half.words)
-    edit cells = plane[at..at + slots * half.words]
-    for i in 0..slots {
-      store(
-        edit cells,
-        i * half.words,
-        change(load(cells, i * half.words), both(lanes, in_slot[i])),
-      )
-    }
-
-    at += choice.in_slot.size
   }
 }
 

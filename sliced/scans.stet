@@ -2,6 +2,7 @@
 import ./chooser { Chooser }
 import ./half { Half, load, store }
 import ./lines { Bundle, Line, by_size, longest_line }
+import ./placing { is_placed, is_placing }
 import ./row { both, either, held, majority, select }
 
 // Each length has its own code, so only the usual ones are scanned for.
@@ -31,6 +32,12 @@ pub fn Scan.of_lines(whole: [Line], length: RunLength) -> Scan {
 
 // Returns the lanes that have a run.
 pub inline fn Scan.run(self, length: RunLength, choice: Chooser, edit plane: [u64]) -> Half {
+  claim if self is :while_placing {
+    is_placed(old plane, plane, choice)
+  } else {
+    plane == old plane
+  }
+
   match length {
     3 => @run_with<3>(choice, edit plane)
     4 => @run_with<4>(choice, edit plane)
@@ -40,8 +47,13 @@ pub inline fn Scan.run(self, length: RunLength, choice: Chooser, edit plane: [u6
 }
 
 simd fn Scan.run_with<length>(self, choice: Chooser, edit plane: [u64]) -> Half {
+  claim if self is :while_placing {
+    is_placed(old plane, plane, choice)
+  } else {
+    plane == old plane
+  }
+
   var found = half.zeros()
-  (in_group, in_slot) = (choice.in_group(), choice.in_slot[..])
   match self {
     :along(bundles) => {
       for bundle in bundles {
@@ -54,7 +66,8 @@ simd fn Scan.run_with<length>(self, choice: Chooser, edit plane: [u64]) -> Half 
       }
     }
     :across_group => by_size(choice.grouping.slots, size => {
-      (own, chosen) = (choice.own_in_group[..size * half.words], in_slot[..size * half.words])
+      (own, chosen) =
+        (choice.own_in_group[..size * half.words], choice.in_slot[..size * half.words])
       scan<length>(
         edit found,
         size,
@@ -62,25 +75,39 @@ simd fn Scan.run_with<length>(self, choice: Chooser, edit plane: [u64]) -> Half 
       )
     })
     :while_placing => by_size(choice.grouping.groups, size => {
-      groups = in_group[..size * half.words]
-      edit cells = plane[..size * in_slot.size]
-      for slot in 0..in_slot.size / half.words {
-        lanes = load(in_slot, slot * half.words)
-        scan<length>(edit found, size, group => {
-          at = group * in_slot.size + slot * half.words
-          cell = either(load(cells, at), both(lanes, load(groups, group * half.words)))
-          store(edit cells, at, cell)
-          cell
-        })
-      }
+      place_and_scan<length>(edit found, size, choice, edit plane)
     })
   }
 
   held(found)
 }
 
+inline fn place_and_scan<length>(edit found: Half, size: Size, choice: Chooser, edit plane: [u64]) {
+  require size == choice.grouping.groups, size <= longest_line
+  require size * choice.in_slot.size <= plane.size
+  claim is_placed(old plane, plane, choice)
+
+  (groups, in_slot) = (choice.in_group()[..size * half.words], choice.in_slot[..])
+  for slot in 0..in_slot.size / half.words {
+    invariant is_placing(old plane, plane, choice, 0, slot, size)
+
+    spec before = plane
+    lanes = load(in_slot, slot * half.words)
+    scan<length>(edit found, size, group => {
+      invariant is_placing(before, plane, choice, slot, slot + 1, min(group, size))
+
+      at = group * in_slot.size + slot * half.words
+      prove at == (group * choice.grouping.slots + slot) * half.words
+      cell = either(load(plane, at), both(lanes, load(groups, group * half.words)))
+      store(edit plane, at, cell)
+      proof placing.next_group_is_done(choice, slot, slot + 1, group)
+      cell
+    })
+  }
+}
+
 // Asks for each cell once, in order. With a constant size, the cells stay in registers.
-inline fn scan<length>(edit found: Half, size: Size, cell: fn(Size) -> Half) {
+inline fn scan<length>(edit found: Half, size: Size, cell: fn(Int) -> Half) {
   var cells = [[u64(0); half.words]; longest_line + 2]
   for i in 0..longest_line {
     if i < size { cells[i] = cell(i) }
