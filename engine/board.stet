@@ -4,7 +4,7 @@ import ../sliced/chooser { Chooser }
 import ../sliced/fold { Fold }
 import ../sliced/half { Half, Side, load, store }
 import ../sliced/numbers
-import ../sliced/program
+import ../sliced/program { Pass }
 import ../sliced/row { Row, either, inverse, without }
 import ../sliced/totals { Totals }
 import ./compiler { Game }
@@ -38,7 +38,13 @@ pub simd fn Board.set_up(edit self, game: Game) {
     if turn.set_up.is_empty() { continue }
     var roomy = copy @registers
     roomy.grow_to(turn.set_up_register_count * half.words, 0)
-    _ = program.run(turn.set_up, @chooser, edit roomy)
+    _ = program.run(
+      turn.set_up,
+      @chooser,
+      half.zeros(),
+      edit roomy,
+      proof_only(layout.stone_planes()),
+    )
     @registers.copy_from(roomy[..@registers.size])
   }
 
@@ -53,7 +59,7 @@ pub simd fn Board.set_up(edit self, game: Game) {
 // Works out the mover's legal cells, and counts them.
 pub inline fn Board.find_moves(edit self, game: Game, mover: Player) {
   if game.layout.upkeep is not :recounted { return }
-  _ = program.run(game.turn(mover).find_legal, @chooser, edit @registers)
+  _ = @run(game, game.turn(mover).find_legal, half.zeros())
   @chooser.count(plane_of(@registers, game, game.layout.legal_for(mover)))
 }
 
@@ -77,7 +83,11 @@ pub inline fn Board.play(
 
   turn = game.turn(mover)
   skipped = Int(turn.ends_by_recording and not @is_recording)
-  program.run(turn.make_move[..turn.make_move.size - skipped], @chooser, edit @registers)
+  @run(game, turn.make_move[..turn.make_move.size - skipped], lanes)
+}
+
+inline fn Board.run(edit self, game: Game, passes: [Pass], moving: Half) -> Half {
+  program.run(passes, @chooser, moving, edit @registers, proof_only(game.layout.stone_planes()))
 }
 
 // A board whose games are all alike, with one word in place of each half.

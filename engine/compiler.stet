@@ -190,8 +190,7 @@ fn emit_flips(edit circuit: Circuit, rules: NumberedRules, view: View) {
     .map((cell, ways) => { (cell, is_flipped(edit circuit, view.opposing(cell), ways)) })
 
   for (cell, lanes) in flipped {
-    circuit.emit(:and_or(view.own(cell), view.own(cell), ones, lanes))
-    circuit.emit(:and_nor(view.opposing(cell), view.opposing(cell), lanes, zeros))
+    circuit.emit(:transfer(view.own(cell), view.opposing(cell), lanes))
   }
 }
 

@@ -45,7 +45,14 @@ test "a turn in which nothing is chosen changes no stone, on any board" (seed: u
   var rng = random.new(1), registers = program.new_registers(turn.register_count)
   for edit stones in registers[start..end] { stones = rng.next() }
   before = copy registers[start..end]
-  _ = program.run(turn.find_legal + turn.make_move, Board.blank(game).chooser, edit registers)
+  (passes, unchosen) = (turn.find_legal + turn.make_move, Board.blank(game).chooser)
+  _ = program.run(
+    passes,
+    unchosen,
+    half.ones(),
+    edit registers,
+    proof_only(game.layout.stone_planes()),
+  )
   expect registers[start..end] == before
   expect half.load(registers, zeros) == half.zeros() and half.load(registers, ones) == half.ones()
 }

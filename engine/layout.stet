@@ -5,6 +5,7 @@ import ../sliced/chooser { Grouping }
 import ../sliced/half
 import ../sliced/numbers { Digits }
 import ../sliced/program { Register }
+import ../sliced/stones { StonePlanes, constants }
 import ../sliced/totals { Upkeep }
 import ./links
 import ./runs { Goals }
@@ -22,9 +23,6 @@ pub table Plane {
 pub fn stones_of(player: Player) -> Plane {
   if player is :first { :first } else { :second }
 }
-
-// The program's two constants come before the planes.
-const constants = 2
 
 pub type Layout {
   pub readonly grouping: Grouping,
@@ -94,6 +92,8 @@ fn stacked_columns(rules: NumberedRules) -> Size? {
 
   if is_supported.has(false) { none } else { columns }
 }
+
+pub fn Layout.stone_planes(self) -> StonePlanes { StonePlanes { cells: @plane_size } }
 
 pub inline fn Layout.register(self, plane: Plane, cell: Size = 0) -> Register {
   @bounds[Int(plane)] + program.register(cell)

@@ -48,6 +48,8 @@ pub inline fn Chooser.in_group(self) -> [u64] { @found.in_group }
 
 // Says whether a lane's choice includes this cell.
 pub spec fn Chooser.chose(self, cell: Int, lane: Int) -> Bool {
+  claim if result { cell < @grouping.groups * @grouping.slots }
+
   cell >= 0
     and has_at(@found.in_group, cell / @grouping.slots, lane)
     and has_at(@in_slot, cell % @grouping.slots, lane)

@@ -1,5 +1,6 @@
 import ./half { load }
 import ./program { register }
+import ./stones { StonePlanes }
 
 // The two constants, and eight inputs.
 type Input = u32 where it < 10
@@ -13,7 +14,7 @@ fn truth_table(edit circuit: Circuit) -> List<u64> {
     }
   }
 
-  _ = circuit.take_ops().run(edit registers)
+  _ = circuit.take_ops().run(half.ones(), edit registers, proof_only(StonePlanes { cells: 0 }))
   registers
 }
 

@@ -6,7 +6,8 @@ import ./placing { place }
 import ./row { both, either, held, without }
 import ./sandwiches { Listed }
 import ./scans { RunLength, Scan }
-import ./spreads { Spread }
+import ./spreads { Spread, span_size }
+import ./stones { StonePlanes }
 
 // A half in the list of words that a program runs on, given by the position of its first word.
 pub type Register = u32
@@ -31,7 +32,7 @@ pub type Op =
   | or3(Register, Register, Register, Register)
   | and_or(Register, Register, Register, Register)
   | and_nor(Register, Register, Register, Register)
-  // Moves the third register's lanes to the first from the second.
+  // Moves a stone to the first register from the second, in the third's lanes that are moving.
   | transfer(Register, Register, Register)
 
 // The same few operations, on many registers. A plane is given by its first register, and has one
@@ -71,6 +72,32 @@ inline fn Planes.open(self, edit r: [u64], work: fn(edit [u64], edit [u64], edit
   })
 }
 
+inline fn Planes.find_sandwiches(self, along: [Listed], edit r: [u64]) {
+  claim every w in 0..min(@third, r.size) { r[w] == (old r)[w] }
+
+  @open(
+    edit r,
+    (edit own, edit opposing, edit legal) => sandwiches.find(along, own, opposing, edit legal),
+  )
+}
+
+inline fn Planes.flip_sandwiches(
+  self,
+  along: [Listed],
+  moving: Half,
+  edit r: [u64],
+  stone_planes: ProofOnly<StonePlanes>,
+) {
+  claim if @respect(stone_planes) { stone_planes.only_flip(old r, r, moving) } by {
+    stones.planes_are_slices(stone_planes, old r)
+    stones.planes_are_slices(stone_planes, r)
+  }
+
+  @open(edit r, (edit own, edit opposing, edit chosen) => {
+    sandwiches.flip(along, chosen, moving, edit own, edit opposing)
+  })
+}
+
 // Knowing how far the operations reach saves checking each index as they run.
 pub type Ops { pub readonly list: List<Op>, reach: Size } where list.all(op => op.reach() <= reach)
 
@@ -102,38 +129,111 @@ pub fn new_registers(count: Size) -> List<u64> {
   registers
 }
 
-// Returns what's left in the accumulator.
-pub inline fn run(passes: [Pass], choice: Chooser, edit registers: [u64]) -> Half {
+// Says whether a pass is of a form that can only place the chosen stone, or flip stones.
+pub fn Pass.respects(self, stone_planes: StonePlanes) -> Bool {
+  match self {
+    :ops(ops) => ops.list.all(op => op.respects(stone_planes))
+    :mark(to) | :unpack(to) | :clear(to, _) => to >= stone_planes.end()
+    :place(plane) | :runs(plane, _, _) =>
+      plane == stone_planes.first() or plane == stone_planes.second()
+    :find_sandwiches(planes, _) | :flip_sandwiches(planes, _) => planes.respect(stone_planes)
+    :capture(own, opposing, spread) =>
+      stone_planes.are_planes(own, opposing) and spread.spans.size * span_size <= stone_planes.cells
+  }
+}
+
+fn Planes.respect(self, stone_planes: StonePlanes) -> Bool {
+  stone_planes.are_planes(@own, @opposing)
+    and @size == stone_planes.cells * half.words
+    and @third >= stone_planes.end()
+}
+
+fn Op.respects(self, stone_planes: StonePlanes) -> Bool {
+  match self {
+    :all1(_)
+      | :all2(_, _)
+      | :all3(_, _, _)
+      | :all4(_, _, _, _)
+      | :all5(_, _, _, _, _)
+      | :any4(_, _, _, _) => true
+    :store(to)
+      | :and2(to, _, _)
+      | :or3(to, _, _, _)
+      | :and_or(to, _, _, _)
+      | :and_nor(to, _, _, _) => to >= stone_planes.end()
+    :transfer(to, from, _) => stone_planes.are_pair(to, from)
+  }
+}
+
+pub fn Pass.places(self) -> Bool { self is :place(_) | :runs(_, _, :while_placing) }
+
+// Returns what's left in the accumulator. Stones are only flipped in the moving lanes.
+pub inline fn run(
+  passes: [Pass],
+  choice: Chooser,
+  moving: Half,
+  edit registers: [u64],
+  stone_planes: ProofOnly<StonePlanes>,
+) -> Half {
+  spec is_safe = stone_planes.fit(choice, old registers)
+    and every pass in passes { pass.respects(stone_planes) }
+  claim if is_safe {
+    stone_planes.follow(old registers, registers, moving, choice, any pass in passes {
+      pass.places()
+    })
+  }
+
   var sum = half.zeros()
-  for pass in passes {
-    match pass {
-      :ops(ops) => sum = either(sum, ops.run(edit registers))
-      :mark(plane) => place(choice, edit registers[plane..], adds: false)
-      :place(plane) => place(choice, edit registers[plane..], adds: true)
-      :runs(plane, length, scan) =>
-        sum = either(sum, scan.run(length, choice, edit registers[plane..]))
-      :find_sandwiches(planes, along) => planes.open(
-        edit registers,
-        (edit own, edit opposing, edit legal) => {
-          sandwiches.find(along, own, opposing, edit legal)
-        },
-      )
-      :flip_sandwiches(planes, along) => planes.open(
-        edit registers,
-        (edit own, edit opposing, edit chosen) => {
-          sandwiches.flip(along, chosen, edit own, edit opposing)
-        },
-      )
-      :unpack(to) => {
-        copy_halves(choice.in_group(), edit registers[to..])
-        copy_halves(choice.in_slot, edit registers[to + choice.in_group().size..])
-      }
-      :clear(plane, spread) => spread.clear(plane, edit registers)
-      :capture(own, opposing, spread) => spread.capture(own, opposing, edit registers)
+  spec var is_placed = false
+  for done, pass in passes {
+    invariant is_placed == any i in 0..done { passes[i].places() }
+    invariant if is_safe {
+      stone_planes.follow(old registers, registers, moving, choice, is_placed)
     }
+
+    pass.run(choice, moving, edit registers, edit sum, stone_planes)
+    spec is_placed = is_placed or pass.places()
   }
 
   held(sum)
+}
+
+inline fn Pass.run(
+  self,
+  choice: Chooser,
+  moving: Half,
+  edit r: [u64],
+  edit sum: Half,
+  stone_planes: ProofOnly<StonePlanes>,
+) {
+  claim if stone_planes.fit(choice, old r) and @respects(stone_planes) {
+    stone_planes.follow(old r, r, moving, choice, @places())
+  }
+
+  match self {
+    :ops(ops) => sum = either(sum, ops.run(moving, edit r, stone_planes))
+    :mark(plane) => place(choice, edit r[plane..], adds: false)
+    :place(plane) => {
+      place(choice, edit r[plane..], adds: true)
+      proof if plane % half.words == 0 {
+        half.part_is_edited(old r, r, plane, (old r)[plane..], r[plane..])
+      }
+    }
+    :runs(plane, length, scan) => {
+      sum = either(sum, scan.run(length, choice, edit r[plane..]))
+      proof if plane % half.words == 0 {
+        half.part_is_edited(old r, r, plane, (old r)[plane..], r[plane..])
+      }
+    }
+    :find_sandwiches(planes, along) => planes.find_sandwiches(along, edit r)
+    :flip_sandwiches(planes, along) => planes.flip_sandwiches(along, moving, edit r, stone_planes)
+    :unpack(to) => {
+      copy_halves(choice.in_group(), edit r[to..])
+      copy_halves(choice.in_slot, edit r[to + choice.in_group().size..])
+    }
+    :clear(plane, spread) => spread.clear(plane, edit r)
+    :capture(own, opposing, spread) => spread.capture(own, opposing, moving, edit r, stone_planes)
+  }
 }
 
 inline fn copy_halves(from: [u64], edit to: [u64]) {
@@ -143,10 +243,20 @@ inline fn copy_halves(from: [u64], edit to: [u64]) {
   }
 }
 
-pub simd fn Ops.run(self, edit r: [u64]) -> Half {
+pub simd fn Ops.run(
+  self,
+  moving: Half,
+  edit r: [u64],
+  stone_planes: ProofOnly<StonePlanes>,
+) -> Half {
+  spec is_safe = every op in @list { op.respects(stone_planes) }
+  claim if is_safe { stone_planes.only_flip(old r, r, moving) }
+
   if r.size < @reach { panic("the operations need more registers") }
   var sum = half.zeros()
   for op in @list {
+    invariant if is_safe { stone_planes.only_flip(old r, r, moving) }
+
     match op {
       :all1(a) => sum = either(sum, load(r, a))
       :all2(a, b) => sum = either(sum, pair(r, a, b))
@@ -162,7 +272,7 @@ pub simd fn Ops.run(self, edit r: [u64]) -> Half {
       :and2(to, a, b) => store(edit r, to, pair(r, a, b))
       :or3(to, a, b, c) => store(edit r, to, either(union(r, a, b), load(r, c)))
       :transfer(to, from, a) => {
-        lanes = load(r, a)
+        lanes = both(pair(r, a, from), moving)
         store(edit r, to, either(load(r, to), lanes))
         store(edit r, from, without(load(r, from), lanes))
       }
