@@ -9,7 +9,7 @@ import ../sliced/fold { Fold }
 import ../sliced/half { Half, Side }
 import ../sliced/numbers
 import ../sliced/ranks { Ranks }
-import ../sliced/row { Lane, LaneCount, Row, both, either, without }
+import ../sliced/row { Lane, LaneCount, Row, both, either, is_set, without }
 import ../survey/tally { Tally }
 import ./board { Board, BoardSnapshot }
 import ./compiler { Game }
@@ -31,6 +31,17 @@ pub type Batch {
   // How many stones have been played in each game.
   lengths: List<Row>,
   fold: Folded? = none,
+}
+  claim every board in @boards { board.is_for(@game) }
+  claim @standings.are_live(@moving)
+
+// Only a survey folds a batch, and then it drops the boards of finished games.
+pub spec fn Batch.is_folded(self) -> Bool { @fold is not none }
+
+pub spec fn Batch.length(self, lane: Lane) -> Int { numbers.value(@lengths, lane) }
+
+spec fn rest(boards: [Board; 2], earlier: [Board; 2], game: Game, lane: Lane) -> Bool {
+  boards[lane / half.lanes].rests(earlier[lane / half.lanes], game, lane % half.lanes)
 }
 
 // The streams of one seed play independent games.
@@ -65,12 +76,31 @@ pub fn Batch.is_over(self) -> Bool { row.is_empty(@standings.live) }
 
 // Makes a random move in every game that has one.
 pub simd fn Batch.step(edit self) {
-  // A finished game keeps its result.
+  // A finished game keeps its result, its length and its stones.
   claim every lane: Lane {
     if (old self).outcome(lane) is not none { @outcome(lane) == (old self).outcome(lane) }
   } by {
     standings.outcome_stays(old @standings, @standings, lane)
   }
+
+  claim every lane: Lane {
+    if (old self).outcome(lane) is not none { @length(lane) == (old self).length(lane) }
+  }
+
+  claim every lane: Lane {
+    if (old self).outcome(lane) is not none and not @is_folded() {
+      @stones(lane) == (old self).stones(lane) and @last_move(lane) is none
+    }
+  } by {
+    spec side = lane / half.lanes
+    prove not is_set(old @moving, lane)
+    prove rest(@boards, old @boards, @game, lane)
+    prove @boards[side].chooser.is_idle(lane % half.lanes)
+    board.stones_stay((old @boards)[side], @boards[side], @game, lane % half.lanes)
+    same_owners(@stones(lane), (old self).stones(lane))
+  }
+
+  claim @is_folded() == (old self).is_folded()
 
   @ranks.draw(edit @dice, @counts, @moving)
   if edit @fold is some(folded) {
@@ -78,6 +108,11 @@ pub simd fn Batch.step(edit self) {
   } else {
     @end_turn(play(edit @boards, @game, @mover, @ranks.latest(), @moving))
   }
+}
+
+proof fn same_owners(a: Stones, b: Stones) {
+  require every name: Cell { a.get(name) == b.get(name) }
+  claim a == b
 }
 
 // Plays every game to its end.
@@ -138,15 +173,7 @@ pub fn Batch.last_move(self, lane: Lane) -> Cell? {
 }
 
 pub fn Batch.stones(self, lane: Lane) -> Stones {
-  var stones: Stones = Map()
-  board = @boards[lane / half.lanes]
-  for player in Player.all {
-    for position, cell in @game.rules.cells {
-      if half.has(board.held(@game, player, position), lane % half.lanes) { stones[cell] = player }
-    }
-  }
-
-  stones
+  @boards[lane / half.lanes].stones(@game, lane % half.lanes)
 }
 
 // Returns none until the game is over. Where the rules allow passes, that's once both players have
@@ -159,6 +186,14 @@ fn Batch.is_common_move(self, position: Size) -> Bool {
 
 // Returns the games that the move wins.
 simd fn play(edit boards: [Board; 2], game: Game, mover: Player, ranks: [Row], lanes: Row) -> Row {
+  proved require every board in boards { board.is_for(game) }
+  claim every board in boards { board.is_for(game) }
+  claim every lane: Lane {
+    is_set(lanes, lane)
+      or (rest(boards, old boards, game, lane)
+        and boards[lane / half.lanes].chooser.is_idle(lane % half.lanes))
+  }
+
   var won = row.zeros
   for turn in 0..2 {
     // Starting with the board that was played last finds it still in the cache.
@@ -173,11 +208,21 @@ simd fn play(edit boards: [Board; 2], game: Game, mover: Player, ranks: [Row], l
   won
 }
 
+// Says that no result has been taken back, and that the stones and the last choices are the same.
+spec fn Batch.keeps(self, earlier: Batch) -> Bool {
+  @standings.keeps(earlier.standings)
+    and every side in 0..2 { @boards[side].keeps(earlier.boards[side], @game) }
+}
+
 simd fn Batch.end_turn(edit self, won: Row) {
-  claim @standings.keeps(old @standings)
+  claim @keeps(old self)
+  claim every lane: Lane {
+    is_set(old @moving, lane) or @length(lane) == (old self).length(lane)
+  }
 
   @turns += 1
   numbers.increment(edit @lengths, @moving)
+  @moving = row.build(_ => 0)
   @standings.end(won, :won_by(@mover))
   @mover = @mover.other()
   @begin_turn()
@@ -185,7 +230,7 @@ simd fn Batch.end_turn(edit self, won: Row) {
 
 // A turn in which every game would pass is skipped, so each step moves in at least one.
 fn Batch.begin_turn(edit self) {
-  claim @standings.keeps(old @standings)
+  claim @keeps(old self)
 
   @find_moves()
   if not row.has_any(@moving) and not @is_over() {
@@ -195,16 +240,9 @@ fn Batch.begin_turn(edit self) {
 }
 
 simd fn Batch.find_moves(edit self) {
-  claim @standings.keeps(old @standings)
+  claim @keeps(old self)
 
-  for side, edit board in @boards {
-    if @fold is not none { break }
-    board.find_moves(@game, @mover)
-    for i, digit in board.chooser.totals.overall() {
-      half.store(edit @counts[i], side * half.words, digit)
-    }
-  }
-
+  if @fold is none { count_moves(edit @boards, @game, @mover, edit @counts) }
   var has_move = row.build(_ => 0)
   for digit in @counts { has_move = either(has_move, digit) }
   stuck = without(@standings.live, has_move)
@@ -218,7 +256,20 @@ simd fn Batch.find_moves(edit self) {
   }
 }
 
+inline fn count_moves(edit boards: [Board; 2], game: Game, mover: Player, edit counts: [Row]) {
+  proved require every board in boards { board.is_for(game) }
+  claim every side, board in boards { board.is_for(game) and board.keeps((old boards)[side], game) }
+
+  for side, edit board in boards {
+    board.find_moves(game, mover)
+    for i, digit in board.chooser.totals.overall() {
+      half.store(edit counts[i], side * half.words, digit)
+    }
+  }
+}
+
 simd fn Batch.end_stuck(edit self, lanes: Row, stuck_player: Player) {
+  proved require every k in 0..row.words { lanes[k] & @moving[k] == 0 }
   claim @standings.keeps(old @standings)
 
   if not row.has_any(lanes) { return }

@@ -1,11 +1,11 @@
 // The boards of the games in one side of a batch.
-import ../game/rules { Player }
+import ../game/rules { Cell, Player, Stones }
 import ../sliced/chooser { Chooser }
 import ../sliced/fold { Fold }
-import ../sliced/half { Half, Side, load, store }
+import ../sliced/half { Half, HalfLane, Side, load, store }
 import ../sliced/numbers
 import ../sliced/program { Pass }
-import ../sliced/row { Row, either, inverse, without }
+import ../sliced/row { Row, either, inverse, is_set, without }
 import ../sliced/totals { Totals }
 import ./compiler { Game }
 import ./layout { Plane, stones_of }
@@ -16,8 +16,33 @@ pub type Board {
   pub is_recording: Bool = true,
 }
 
+pub spec fn Board.is_for(self, game: Game) -> Bool {
+  layout = game.layout
+  @chooser.grouping == layout.grouping
+    and @chooser.totals.digits == layout.digits
+    and @chooser.totals.upkeep == layout.upkeep
+    and layout.stone_planes().end() <= @registers.size
+}
+
+// Says that one game has the same stones as it had on the earlier board.
+pub spec fn Board.rests(self, earlier: Board, game: Game, lane: Int) -> Bool {
+  planes = game.layout.stone_planes()
+  every cell in 0..planes.cells {
+    planes.on(@registers, cell, lane) == planes.on(earlier.registers, cell, lane)
+  }
+}
+
+// Says that all of the stones are the same, and so are the last choices.
+pub spec fn Board.keeps(self, earlier: Board, game: Game) -> Bool {
+  @chooser.in_group() == earlier.chooser.in_group()
+    and @chooser.in_slot == earlier.chooser.in_slot
+    and every lane in 0..half.lanes { @rests(earlier, game, lane) }
+}
+
 // Has room for a game, but has to be set up or restored.
 pub fn Board.blank(game: Game) -> Board {
+  claim result.is_for(game)
+
   layout = game.layout
   register_count = max(game.turn(:first).register_count, game.turn(:second).register_count)
   Board {
@@ -27,6 +52,9 @@ pub fn Board.blank(game: Game) -> Board {
 }
 
 pub simd fn Board.set_up(edit self, game: Game) {
+  proved require @is_for(game)
+  claim @is_for(game)
+
   layout = game.layout
   for cell, start in game.start {
     owner = start else continue
@@ -58,6 +86,9 @@ pub simd fn Board.set_up(edit self, game: Game) {
 
 // Works out the mover's legal cells, and counts them.
 pub inline fn Board.find_moves(edit self, game: Game, mover: Player) {
+  proved require @is_for(game)
+  claim @is_for(game) and @keeps(old self, game)
+
   if game.layout.upkeep is not :recounted { return }
   _ = @run(game, game.turn(mover).find_legal, half.zeros())
   @chooser.count(plane_of(@registers, game, game.layout.legal_for(mover)))
@@ -73,6 +104,12 @@ pub inline fn Board.play(
   side: Side,
   lanes: Half,
 ) -> Half {
+  proved require @is_for(game)
+  claim @is_for(game)
+  claim every lane in 0..half.lanes {
+    is_set(lanes, lane) or (@chooser.is_idle(lane) and @rests(old self, game, lane))
+  }
+
   if game.layout.upkeep is :recounted {
     @chooser.choose(ranks, side, lanes, plane_of(@registers, game, game.layout.legal_for(mover)))
   } else {
@@ -112,7 +149,56 @@ pub simd fn Board.fold_in(edit self, game: Game, high: Board, fold: Fold) {
   @chooser.totals.fold_in(high.chooser.totals, fold)
 }
 
+pub fn Board.stones(self, game: Game, lane: HalfLane) -> Stones {
+  claim every name: Cell {
+    result.get(name) == @owner(game, name, game.start.size, lane)
+  }
+
+  var stones: Stones = Map()
+  for cell, name in game.rules.cells {
+    invariant every other: Cell {
+      stones.get(other) == if @holds(game, :first, other, cell, lane) { Player.first } else { none }
+    }
+
+    if half.has(@held(game, :first, cell), lane) { stones[name] = :first }
+  }
+
+  for cell, name in game.rules.cells {
+    invariant every other: Cell { stones.get(other) == @owner(game, other, cell, lane) }
+
+    if half.has(@held(game, :second, cell), lane) { stones[name] = :second }
+  }
+
+  stones
+}
+
+// Says whether a player has a stone on a cell of this name, among those before the end.
+spec fn Board.holds(self, game: Game, player: Player, name: Cell, end: Int, lane: Int) -> Bool {
+  any cell in 0..min(end, game.rules.cells.size) {
+    pair = game.layout.stone_planes().on(@registers, cell, lane)
+    game.rules.cells[cell] == name and if player is :first { pair.0 } else { pair.1 }
+  }
+}
+
+spec fn Board.owner(self, game: Game, name: Cell, end: Int, lane: Int) -> Player? {
+  if @holds(game, :second, name, end, lane) { return :second }
+  if @holds(game, :first, name, game.start.size, lane) { :first } else { none }
+}
+
+pub proof fn stones_stay(earlier: Board, later: Board, game: Game, lane: HalfLane) {
+  require later.rests(earlier, game, lane)
+  claim every name: Cell {
+    later.owner(game, name, game.start.size, lane)
+      == earlier.owner(game, name, game.start.size, lane)
+  }
+}
+
 pub inline fn Board.held(self, game: Game, player: Player, cell: Size) -> Half {
+  claim every lane in 0..half.lanes {
+    pair = game.layout.stone_planes().on(@registers, cell, lane)
+    is_set(result, lane) == if player is :first { pair.0 } else { pair.1 }
+  }
+
   load(@registers, game.layout.register(stones_of(player), cell))
 }
 

@@ -2,10 +2,12 @@
 import ../game/numbered { NumberedBlock, NumberedRules }
 import ../game/rules { Cell, Content, Player, Rules, RulesError }
 import ../sliced/circuit { Circuit, Term }
+import ../sliced/half
 import ../sliced/lines { longest_line }
 import ../sliced/program { Pass, Planes, Register, ones, zeros }
 import ../sliced/sandwiches { Listed }
 import ../sliced/scans { Scan }
+import ../sliced/stones { StonePlanes }
 import ./layout { Layout, Plane, stones_of }
 import ./links { compile_spread }
 import ./runs { Goals, columns_of, remove_all, rows_of, sandwich_lines }
@@ -24,14 +26,26 @@ pub data Turn {
   register_count: Size = 0,
 }
 
+// Says whether the turn's only effects on the stones can be to place the chosen one, and to flip.
+internal fn Turn.is_safe(self, planes: StonePlanes) -> Bool {
+  @register_count * half.words >= planes.end()
+    and @set_up.all(pass => pass.respects(planes) and not pass.places())
+    and @find_legal.all(pass => pass.respects(planes) and not pass.places())
+    and @make_move.all(pass => pass.respects(planes))
+    and @make_move.any(pass => pass.places())
+}
+
 // Rules that have been checked and compiled.
 pub type Game {
   pub readonly rules: Rules,
-  internal positions: Map<Cell, Size>,
-  internal start: List<Player?>,
-  internal layout: Layout,
+  internal readonly positions: Map<Cell, Size>,
+  internal readonly start: List<Player?>,
+  internal readonly layout: Layout,
   turns: [Turn; 2],
 }
+  claim @rules.cells.size == @start.size
+  claim @start.size <= @layout.grouping.groups * @layout.grouping.slots
+  claim every turn in @turns { turn.is_safe(@layout.stone_planes()) }
 
 pub fn compile(rules: Rules) -> Game fails RulesError {
   numbered = NumberedRules(rules)
@@ -44,6 +58,12 @@ pub fn compile(rules: Rules) -> Game fails RulesError {
     compile_turn(numbered, goals, sandwiched, View { layout, mover: :first }),
     compile_turn(numbered, second_goals, sandwiched, View { layout, mover: :second }),
   ]
+
+  // The proofs about playing rest on this check, and not on how the turns were made.
+  if not turns.all(turn => turn.is_safe(layout.stone_planes())) {
+    panic("a compiled turn could overwrite stones")
+  }
+
   Game { rules, positions: numbered.positions, start: numbered.start, layout, turns }
 }
 

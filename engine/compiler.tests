@@ -4,6 +4,7 @@ import ../game/grid { Grid }
 import ../game/invented
 import ../game/rules { Block, Flip, Pattern }
 import ../sliced/half
+import ../sliced/program { Ops }
 import ./board { Board }
 
 expect compile(Rules { cells: [] }) fails :no_cells
@@ -60,4 +61,22 @@ test "a turn in which nothing is chosen changes no stone, on any board" (seed: u
 test "any game's operations can be listed" (seed: u64) {
   game = compile(each(invented.any_rules(seed), invented.any_grid_rules(seed)))
   expect game.listing(each(Player.all)).lines().has("choose")
+}
+
+test "a turn isn't safe if it could overwrite a stone, or never places one" {
+  game = compile(classics.tic_tac_toe())
+  (turn, planes) = (game.turn(:first), game.layout.stone_planes())
+  (own, opposing) = (game.layout.register(:first), game.layout.register(:second))
+  harmful: Pass = each(
+    Pass.mark(opposing),
+    :unpack(own),
+    :place(own + half.words),
+    :ops(Ops([:and2(opposing, ones, ones)])),
+    :ops(Ops([:transfer(own, opposing + half.words, ones)])),
+  )
+
+  expect turn.is_safe(planes)
+  expect not Turn { ..turn, make_move: turn.make_move + [harmful] }.is_safe(planes)
+  expect not Turn { ..turn, find_legal: [:place(own)] }.is_safe(planes)
+  expect not Turn { ..turn, make_move: [] }.is_safe(planes)
 }

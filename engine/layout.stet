@@ -35,8 +35,12 @@ pub type Layout {
   // Each plane's first register, and then the end of the last. A plane that isn't needed is empty.
   bounds: [Register; Plane.all.size + 1],
 }
+  claim @grouping.groups * @grouping.slots <= @plane_size
+  claim every i in 0..=2 { @bounds[i] == (constants + i * @plane_size) * half.words }
 
 pub fn Layout.new(rules: NumberedRules, goals: Goals) -> Layout {
+  claim rules.cell_count() <= result.grouping.groups * result.grouping.slots
+
   cells = rules.cell_count()
   columns = stacked_columns(rules)
   upkeep: Upkeep = if columns is not none {
@@ -56,6 +60,8 @@ pub fn Layout.new(rules: NumberedRules, goals: Goals) -> Layout {
   plane_size = u32(cells.round_up(slots).round_up(8))
   var bounds = [program.register(constants); Plane.all.size + 1]
   for i, plane in Plane.all {
+    invariant every j in 0..=min(i, 2) { bounds[j] == (constants + j * plane_size) * half.words }
+
     is_needed = match plane {
       :first | :second => true
       :legal => upkeep is :recounted

@@ -13,6 +13,7 @@ pub type Snapshot {
   standings: Standings,
   lengths: List<Row>,
 }
+  claim @standings.are_live(@moving)
 
 pub fn Snapshot.of(batch: Batch) -> Snapshot {
   Snapshot {
@@ -95,6 +96,9 @@ simd fn Folded.play(
   lanes: Row,
   edit counts: [Row],
 ) -> Row {
+  proved require board.is_for(game)
+  claim board.is_for(game)
+
   for i, digit in ranks {
     half.store(edit @ranks[i], 0, @fold.apply(half.of(digit, 0), half.of(digit, 1)))
   }

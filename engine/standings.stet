@@ -77,6 +77,10 @@ proof fn parts_add_up(mask: u64, live: u64, a: u64, b: u64, c: u64) {
   prove if live & mask == 0 { (mask & a) | (mask & b) | (mask & c) == mask } by bits
 }
 
+pub spec fn Standings.are_live(self, lanes: Row) -> Bool {
+  every k in 0..row.words { lanes[k] & ~@live[k] == 0 }
+}
+
 // Says that no result of the earlier standings has been taken back.
 pub spec fn Standings.keeps(self, earlier: Standings) -> Bool {
   every k in 0..row.words {

@@ -39,8 +39,21 @@ pub fn in_lane(number: [Row], lane: Lane) -> Int {
 
 // Adds one in these lanes.
 pub inline fn increment<n>(edit number: [[u64; n]], lanes: [u64; n]) {
+  claim every lane in 0..64 * n {
+    if not is_set(lanes, lane) { value(number, lane) == value(old number, lane) }
+  } by {
+    same_digits(number, lane, old number, lane, number.size)
+  }
+
   var carry = held(lanes)
   for edit digit in number {
+    invariant every lane in 0..64 * n {
+      is_set(lanes, lane)
+        or (not is_set(carry, lane) and every i in 0..number.size {
+          is_set(number[i], lane) == is_set((old number)[i], lane)
+        })
+    }
+
     before = held(digit)
     digit = xor(before, carry)
     carry = both(carry, before)
