@@ -1,42 +1,23 @@
 // The boards of the games in one side of a batch.
+part board_terms, proofs/board
+
 import ../game/rules { Cell, Player, Stones }
-import ../sliced/chooser { Chooser }
+import ../sliced/chooser { Chooser, open_cells }
 import ../sliced/fold { Fold }
-import ../sliced/half { Half, HalfLane, Side, load, store }
+import ../sliced/half { Half, HalfLane, Side, has_at, load, store }
 import ../sliced/numbers
 import ../sliced/program { Pass }
-import ../sliced/row { Row, either, inverse, is_set, without }
+import ../sliced/ranking { rank_of }
+import ../sliced/row { Row, either, held, inverse, is_set, without }
+import ../sliced/stones
 import ../sliced/totals { Totals }
-import ./compiler { Game }
+import ./compiler { Game, Turn }
 import ./layout { Plane, stones_of }
 
 pub type Board {
   registers: List<u64>,
   pub readonly chooser: Chooser,
   pub is_recording: Bool = true,
-}
-
-pub spec fn Board.is_for(self, game: Game) -> Bool {
-  layout = game.layout
-  @chooser.grouping == layout.grouping
-    and @chooser.totals.digits == layout.digits
-    and @chooser.totals.upkeep == layout.upkeep
-    and layout.stone_planes().end() <= @registers.size
-}
-
-// Says that one game has the same stones as it had on the earlier board.
-pub spec fn Board.rests(self, earlier: Board, game: Game, lane: Int) -> Bool {
-  planes = game.layout.stone_planes()
-  every cell in 0..planes.cells {
-    planes.on(@registers, cell, lane) == planes.on(earlier.registers, cell, lane)
-  }
-}
-
-// Says that all of the stones are the same, and so are the last choices.
-pub spec fn Board.keeps(self, earlier: Board, game: Game) -> Bool {
-  @chooser.in_group() == earlier.chooser.in_group()
-    and @chooser.in_slot == earlier.chooser.in_slot
-    and every lane in 0..half.lanes { @rests(earlier, game, lane) }
 }
 
 // Has room for a game, but has to be set up or restored.
@@ -53,41 +34,78 @@ pub fn Board.blank(game: Game) -> Board {
 
 pub simd fn Board.set_up(edit self, game: Game) {
   proved require @is_for(game)
-  claim @is_for(game)
+  claim @is_for(game) and every lane in 0..half.lanes { @is_kept_up(game, lane) }
 
+  @place_start(game)
   layout = game.layout
-  for cell, start in game.start {
-    owner = start else continue
-    store(edit @registers, layout.register(stones_of(owner), cell), half.ones())
+  if layout.upkeep is :recounted {
+    for player in Player.all { @run_once(game, game.turn(player)) }
+    return
   }
 
-  for player in Player.all {
-    turn = game.turn(player)
-    if turn.set_up.is_empty() { continue }
-    var roomy = copy @registers
-    roomy.grow_to(turn.set_up_register_count * half.words, 0)
-    _ = program.run(
-      turn.set_up,
-      @chooser,
-      half.zeros(),
-      edit roomy,
-      proof_only(layout.stone_planes()),
+  slots = layout.grouping.slots
+  open = List.filled_by(game.start.size, cell => {
+    game.start[cell] is none
+      and (layout.upkeep is :removed or cell < slots or game.start[cell - slots] is not none)
+  })
+
+  @chooser.totals.start_at(open, slots)
+  prove every lane in 0..half.lanes {
+    open == open_cells(@taken_cells(game, lane), slots, layout.upkeep)
+  }
+}
+
+inline fn Board.place_start(edit self, game: Game) {
+  spec planes = game.layout.stone_planes()
+  claim every lane in 0..half.lanes {
+    every cell, owner in game.start {
+      planes.on(@registers, cell, lane) == (owner == :first, owner == :second)
+    }
+  }
+
+  for cell, owner in game.start {
+    invariant every lane in 0..half.lanes {
+      every done in 0..cell {
+        planes.on(@registers, done, lane)
+          == (game.start[done] == :first, game.start[done] == :second)
+      }
+    }
+
+    half.put(
+      edit @registers,
+      game.layout.register(:first, cell) / half.words,
+      half.all_if(owner == :first),
     )
-    @registers.copy_from(roomy[..@registers.size])
+    half.put(
+      edit @registers,
+      game.layout.register(:second, cell) / half.words,
+      half.all_if(owner == :second),
+    )
   }
+}
 
-  var counts = List.filled(layout.grouping.groups, 0)
-  for cell in 0..game.start.size {
-    counts[cell / layout.grouping.slots] += Int(half.has(@legal(game, :first, cell), 0))
-  }
-
-  @chooser.totals.start_at(counts)
+// Setting up may need more registers than playing does.
+inline fn Board.run_once(edit self, game: Game, turn: Turn) {
+  if turn.set_up.is_empty() { return }
+  var roomy = copy @registers
+  roomy.grow_to(turn.set_up_register_count * half.words, 0)
+  _ = program.run(
+    turn.set_up,
+    @chooser,
+    half.zeros(),
+    edit roomy,
+    proof_only(game.layout.stone_planes()),
+  )
+  @registers.copy_from(roomy[..@registers.size])
 }
 
 // Works out the mover's legal cells, and counts them.
 pub inline fn Board.find_moves(edit self, game: Game, mover: Player) {
   proved require @is_for(game)
   claim @is_for(game) and @keeps(old self, game)
+  claim every lane in 0..half.lanes {
+    if (old self).is_kept_up(game, lane) { @is_counted(game, mover, lane) }
+  }
 
   if game.layout.upkeep is not :recounted { return }
   _ = @run(game, game.turn(mover).find_legal, half.zeros())
@@ -110,17 +128,75 @@ pub inline fn Board.play(
     is_set(lanes, lane) or (@chooser.is_idle(lane) and @rests(old self, game, lane))
   }
 
+  claim every lane in 0..half.lanes { @has_played(old self, game, mover, ranks, side, lanes, lane) }
+
+  @choose(game, mover, ranks, side, lanes)
+  turn = game.turn(mover)
+  skipped = Int(turn.ends_by_recording and not @is_recording)
+  won = @run(game, turn.make_move[..turn.make_move.size - skipped], lanes)
+  prove if game.layout.upkeep is not :recounted {
+    game.layout.stone_planes().follow(old @registers, @registers, lanes, @chooser, true)
+  }
+
+  prove every lane in 0..half.lanes {
+    @has_played(old self, game, mover, ranks, side, lanes, lane)
+  } by {
+    if game.layout.upkeep is not :recounted {
+      stones_follow(
+        old self,
+        self,
+        game,
+        lanes,
+        numbers.value(ranks, side * half.lanes + lane),
+        lane,
+      )
+    }
+  }
+
+  held(won)
+}
+
+inline fn Board.choose(
+  edit self,
+  game: Game,
+  mover: Player,
+  ranks: [Row],
+  side: Side,
+  lanes: Half,
+) {
+  proved require @is_for(game)
+  claim @is_for(game)
+    and every lane in 0..half.lanes { is_set(lanes, lane) or @chooser.is_idle(lane) }
+  claim every lane in 0..half.lanes {
+    if not is_set(lanes, lane) and (old @chooser).totals.are_zero(lane) {
+      @chooser.totals.are_zero(lane)
+    }
+  }
+
+  claim every lane in 0..half.lanes {
+    rank = numbers.value(ranks, side * half.lanes + lane)
+    if is_set(lanes, lane)
+        and (old self).is_counted(game, mover, lane)
+        and not (old self).overflows(game, mover, lane)
+        and (old @chooser).can_take(ranks, side, lane) {
+      @chooser.chose_by_rank((old self).legal_cells(game, mover, lane), rank, lane)
+        and (game.layout.upkeep is :recounted
+          or @chooser.chose_and_followed((old self).taken_cells(game, lane), rank, lane))
+    }
+  }
+
   if game.layout.upkeep is :recounted {
     @chooser.choose(ranks, side, lanes, plane_of(@registers, game, game.layout.legal_for(mover)))
   } else {
     own = plane_of(@registers, game, stones_of(mover))
     opposing = plane_of(@registers, game, stones_of(mover.other()))
+    proof stones.planes_are_slices(game.layout.stone_planes(), @registers)
+    prove every lane in 0..half.lanes {
+      chooser.taken_cells(own, opposing, game.start.size, lane) == @taken_cells(game, lane)
+    }
+
     @chooser.choose_empty(ranks, side, lanes, own, opposing, proof_only(game.start.size))
   }
-
-  turn = game.turn(mover)
-  skipped = Int(turn.ends_by_recording and not @is_recording)
-  @run(game, turn.make_move[..turn.make_move.size - skipped], lanes)
 }
 
 inline fn Board.run(edit self, game: Game, passes: [Pass], moving: Half) -> Half {
@@ -154,43 +230,22 @@ pub fn Board.stones(self, game: Game, lane: HalfLane) -> Stones {
     result.get(name) == @owner(game, name, game.start.size, lane)
   }
 
-  var stones: Stones = Map()
+  var found: Stones = Map()
   for cell, name in game.rules.cells {
     invariant every other: Cell {
-      stones.get(other) == if @holds(game, :first, other, cell, lane) { Player.first } else { none }
+      found.get(other) == if @holds(game, :first, other, cell, lane) { Player.first } else { none }
     }
 
-    if half.has(@held(game, :first, cell), lane) { stones[name] = :first }
+    if half.has(@held(game, :first, cell), lane) { found[name] = :first }
   }
 
   for cell, name in game.rules.cells {
-    invariant every other: Cell { stones.get(other) == @owner(game, other, cell, lane) }
+    invariant every other: Cell { found.get(other) == @owner(game, other, cell, lane) }
 
-    if half.has(@held(game, :second, cell), lane) { stones[name] = :second }
+    if half.has(@held(game, :second, cell), lane) { found[name] = :second }
   }
 
-  stones
-}
-
-// Says whether a player has a stone on a cell of this name, among those before the end.
-spec fn Board.holds(self, game: Game, player: Player, name: Cell, end: Int, lane: Int) -> Bool {
-  any cell in 0..min(end, game.rules.cells.size) {
-    pair = game.layout.stone_planes().on(@registers, cell, lane)
-    game.rules.cells[cell] == name and if player is :first { pair.0 } else { pair.1 }
-  }
-}
-
-spec fn Board.owner(self, game: Game, name: Cell, end: Int, lane: Int) -> Player? {
-  if @holds(game, :second, name, end, lane) { return :second }
-  if @holds(game, :first, name, game.start.size, lane) { :first } else { none }
-}
-
-pub proof fn stones_stay(earlier: Board, later: Board, game: Game, lane: HalfLane) {
-  require later.rests(earlier, game, lane)
-  claim every name: Cell {
-    later.owner(game, name, game.start.size, lane)
-      == earlier.owner(game, name, game.start.size, lane)
-  }
+  found
 }
 
 pub inline fn Board.held(self, game: Game, player: Player, cell: Size) -> Half {
@@ -237,12 +292,13 @@ pub simd fn Board.leads(self, game: Game) -> (Half, Half) {
 }
 
 fn Board.count_stones(self, game: Game, plane: Plane) -> Totals {
-  stones = plane_of(@registers, game, plane)
-  var totals = Totals(1, numbers.digits_for(stones.size / half.words), :recounted)
-  totals.count(stones, stones.size / half.words)
+  cells = plane_of(@registers, game, plane)
+  var totals = Totals(1, numbers.digits_for(cells.size / half.words), :recounted)
+  totals.count(cells, cells.size / half.words)
   totals
 }
 
 inline fn plane_of(registers: [u64], game: Game, plane: Plane) -> [u64] {
-  registers[game.layout.register(plane)..game.layout.end(plane)]
+  (from, to) = game.layout.span(plane)
+  registers[from..to]
 }

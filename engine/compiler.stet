@@ -8,7 +8,7 @@ import ../sliced/program { Pass, Planes, Register, ones, zeros }
 import ../sliced/sandwiches { Listed }
 import ../sliced/scans { Scan }
 import ../sliced/stones { StonePlanes }
-import ./layout { Layout, Plane, stones_of }
+import ./layout { Layout, Plane, are_stacks, stones_of }
 import ./links { compile_spread }
 import ./runs { Goals, columns_of, remove_all, rows_of, sandwich_lines }
 
@@ -45,6 +45,8 @@ pub type Game {
 }
   claim @rules.cells.size == @start.size
   claim @start.size <= @layout.grouping.groups * @layout.grouping.slots
+  claim if @layout.upkeep is :raised { are_stacks(@start, @layout.grouping) }
+  claim every turn in @turns { @layout.upkeep is :recounted or not turn.ends_by_recording }
   claim every turn in @turns { turn.is_safe(@layout.stone_planes()) }
 
 pub fn compile(rules: Rules) -> Game fails RulesError {
@@ -99,6 +101,8 @@ fn View.planes(self, third: Plane) -> Planes {
 }
 
 fn compile_turn(rules: NumberedRules, goals: Goals, sandwiched: List<Listed>?, view: View) -> Turn {
+  claim view.layout.upkeep is :recounted or not result.ends_by_recording
+
   var circuit = Circuit(view.layout.size()), turn = Turn {}, spreads = List<Pass>()
   is_recounted = view.layout.upkeep is :recounted
   keeps_legal = is_recounted and links.only_closes(rules)

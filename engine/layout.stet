@@ -40,6 +40,7 @@ pub type Layout {
 
 pub fn Layout.new(rules: NumberedRules, goals: Goals) -> Layout {
   claim rules.cell_count() <= result.grouping.groups * result.grouping.slots
+  claim if result.upkeep is :raised { are_stacks(rules.start, result.grouping) }
 
   cells = rules.cell_count()
   columns = stacked_columns(rules)
@@ -82,15 +83,30 @@ pub fn Layout.new(rules: NumberedRules, goals: Goals) -> Layout {
   }
 }
 
+// Says that the cells make a rectangle, in which no stone floats.
+pub spec fn are_stacks(owners: [Player?], grouping: Grouping) -> Bool {
+  owners.size == grouping.groups * grouping.slots and every cell in grouping.slots..owners.size {
+    owners[cell] is none or owners[cell - grouping.slots] is not none
+  }
+}
+
 // Returns the number of columns, if the board is a rectangle and its only limit on moves is
 // gravity.
 fn stacked_columns(rules: NumberedRules) -> Size? {
+  claim if result is some(slots) {
+    slots > 0 and are_stacks(rules.start, Grouping { groups: rules.cell_count() / slots, slots })
+  }
+
   first = try rules.blocks.first()
   columns = first.cell - first.neighbor
   if rules.must_flip or columns <= 0 or rules.cell_count() % columns != 0 { return none }
 
   var is_supported = List.filled_by(rules.cell_count(), cell => cell < columns)
   for block in rules.blocks {
+    invariant every cell in columns..is_supported.size {
+      not is_supported[cell] or rules.start[cell] is none or rules.start[cell - columns] is not none
+    }
+
     if block.holds is not :no_stone or block.cell - block.neighbor != columns { return none }
     if rules.start[block.cell] is not none and rules.start[block.neighbor] is none { return none }
     is_supported[block.cell] = true
@@ -103,6 +119,10 @@ pub fn Layout.stone_planes(self) -> StonePlanes { StonePlanes { cells: @plane_si
 
 pub inline fn Layout.register(self, plane: Plane, cell: Size = 0) -> Register {
   @bounds[Int(plane)] + program.register(cell)
+}
+
+pub inline fn Layout.span(self, plane: Plane) -> (Register, Register) {
+  (@bounds[Int(plane)], @end(plane))
 }
 
 pub inline fn Layout.end(self, plane: Plane) -> Register { @bounds[Int(plane) + 1] }

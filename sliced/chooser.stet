@@ -88,6 +88,10 @@ pub inline fn Chooser.count(edit self, legal: [u64]) {
 pub inline fn Chooser.choose(edit self, ranks: [Row], side: Side, lanes: Half, legal: [u64]) {
   claim every lane in 0..half.lanes { is_set(lanes, lane) or @is_idle(lane) }
   claim every lane in 0..half.lanes {
+    if not is_set(lanes, lane) and (old @totals).are_zero(lane) { @totals.are_zero(lane) }
+  }
+
+  claim every lane in 0..half.lanes {
     cells = column(legal, lane)
     if is_set(lanes, lane)
         and (old self).has_counted(cells, lane)
@@ -170,6 +174,10 @@ pub inline fn Chooser.choose_empty(
 ) {
   require opposing.size == own.size
   claim every lane in 0..half.lanes { is_set(lanes, lane) or @is_idle(lane) }
+  claim every lane in 0..half.lanes {
+    if not is_set(lanes, lane) and (old @totals).are_zero(lane) { @totals.are_zero(lane) }
+  }
+
   claim every lane in 0..half.lanes {
     taken = taken_cells(own, opposing, cells, lane)
     if is_set(lanes, lane)

@@ -10,6 +10,7 @@ pub inline fn Totals.find(edit self, ranks: [Row], side: Side, lanes: Half, edit
   claim every lane in 0..half.lanes {
     if not is_set(lanes, lane) {
       found.has_no_group(lane)
+        and (@stay(old self, lane) or not (old self).can_find(ranks.size, lane))
     } else if (old self).can_find(ranks.size, lane) {
       rank = value(ranks, side * half.lanes + lane)
       found.has(old self, rank, lane) and @follow(old self, rank, lane)
@@ -62,6 +63,10 @@ pub spec fn Found.has(self, totals: Totals, rank: Int, lane: Int) -> Bool {
   }
 }
 
+pub spec fn Totals.stay(self, earlier: Totals, lane: Int) -> Bool {
+  every group in 0..earlier.groups { @before(group + 1, lane) == earlier.before(group + 1, lane) }
+}
+
 // Says that these totals have followed the cell of this rank.
 pub spec fn Totals.follow(self, earlier: Totals, rank: Int, lane: Int) -> Bool {
   every group in 0..earlier.groups {
@@ -88,6 +93,7 @@ simd fn Totals.find_with<digits>(
   claim every lane in 0..half.lanes {
     if not is_set(lanes, lane) {
       found.has_no_group(lane)
+        and (@stay(old self, lane) or not (old self).can_find(ranks.size, lane))
     } else if (old self).can_find(ranks.size, lane) {
       rank = value(ranks, side * half.lanes + lane)
       found.has(old self, rank, lane) and @follow(old self, rank, lane)

@@ -69,6 +69,12 @@ pub fn list(count: Size) -> List<u64> { row.buffer(words * count, u64(0)) }
 
 pub inline fn filled(word: u64) -> Half { row.of_size<words>(_ => word) }
 
+pub inline fn all_if(is_full: Bool) -> Half {
+  claim every lane in 0..lanes { row.is_set(result, lane) == is_full }
+
+  filled(if is_full { u64.max_value() } else { 0 })
+}
+
 // Says whether a lane is set in one of a list's halves.
 pub spec fn has_at(halves: [u64], i: Int, lane: Int) -> Bool {
   0 <= lane < lanes

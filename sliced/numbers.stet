@@ -37,6 +37,25 @@ pub fn in_lane(number: [Row], lane: Lane) -> Int {
   sum
 }
 
+// Gives every lane the same value.
+pub inline fn fill<n>(edit number: [[u64; n]], wanted: Size) {
+  require number.size <= 32, wanted < 1 << number.size
+  claim every lane in 0..64 * n { value(number, lane) == wanted } by {
+    digits_of_value(number, wanted, number.size, lane)
+  }
+
+  var rest = wanted
+  for i, edit digit in number {
+    invariant rest == halved(wanted, i)
+    invariant every j in 0..i {
+      every lane in 0..64 * n { is_set(number[j], lane) == (halved(wanted, j) % 2 == 1) }
+    }
+
+    digit = row.of_size<n>(_ => if rest % 2 == 1 { u64.max_value() } else { 0 })
+    rest /= 2
+  }
+}
+
 // Adds one in these lanes.
 pub inline fn increment<n>(edit number: [[u64; n]], lanes: [u64; n]) {
   claim every lane in 0..64 * n {

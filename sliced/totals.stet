@@ -38,14 +38,30 @@ pub spec fn Totals.are_of(self, cells: [Bool], group_size: Int, lane: Int) -> Bo
   every group in 0..=@groups { @before(group, lane) == rank_of(cells, group * group_size) }
 }
 
-// Gives every lane these counts for its groups.
-pub inline fn Totals.start_at(edit self, counts: [Int]) {
+pub spec fn Totals.are_zero(self, lane: Int) -> Bool {
+  every group in 0..=@groups { @before(group, lane) == 0 }
+}
+
+// Gives every lane the totals of these cells.
+pub inline fn Totals.start_at(edit self, cells: [Bool], group_size: Size) {
+  claim every lane in 0..half.lanes { @are_of(cells, group_size, lane) }
+
   var total = 0
-  for group, count in counts {
-    total += count
-    for i, edit digit in @sums.chunk(group, @digits) {
-      digit = if (total >> i) & 1 == 1 { half.ones() } else { half.zeros() }
+  for group in 0..@groups {
+    invariant total == rank_of(cells, group * group_size)
+    invariant every lane in 0..half.lanes {
+      every done in 0..=group { @before(done, lane) == rank_of(cells, done * group_size) }
     }
+
+    for cell in group * group_size..(group + 1) * group_size {
+      invariant total == rank_of(cells, cell)
+
+      total += Int(cell < cells.size and cells[cell])
+    }
+
+    spec earlier = @sums
+    numbers.fill(edit @sums[group * @digits..(group + 1) * @digits], total)
+    proof only_one_sum_changes(earlier, @sums, @digits, group)
   }
 }
 

@@ -24,7 +24,7 @@ test "every combination of nine cells is counted and searched, with any number o
 test "the totals follow a cell that's removed or raised, in the lanes that took one" {
   upkeep = each(Upkeep.removed, Upkeep.raised)
   var totals = Totals(3, 3, upkeep)
-  totals.start_at([2, 0, 3])
+  totals.start_at([true, false, true, false, false, false, true, true, true], 3)
   var found = Found { in_group: half.list(3), rank: List.filled(3, half.zeros()) }
   totals.find(number_of(7, lane => lane % 5), 0, half.of(row.first_lanes(5), 0), edit found)
   after = [0, 2, 5].map(lane => [0, 1, 2].map(group => value_in(totals.through(group), lane)))

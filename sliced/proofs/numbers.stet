@@ -103,3 +103,18 @@ pub proof fn all_ones_is_largest<n>(number: [[u64; n]], digits: Int, lane: Int) 
 
   if digits > 0 { all_ones_is_largest(number, digits - 1, lane) }
 }
+
+spec fn halved(whole: Size, times: Int) -> Int {
+  claim result >= 0
+
+  if times <= 0 { whole } else { halved(whole, times - 1) / 2 }
+}
+
+proof fn digits_of_value<n>(number: [[u64; n]], whole: Size, digits: Int, lane: Int) {
+  require 0 <= digits <= number.size
+  require every i in 0..digits { is_set(number[i], lane) == (halved(whole, i) % 2 == 1) }
+  claim low_value(number, digits, lane) + halved(whole, digits) * (1 << digits) == whole
+  claim if whole < 1 << digits { low_value(number, digits, lane) == whole }
+
+  if digits > 0 { digits_of_value(number, whole, digits - 1, lane) }
+}
