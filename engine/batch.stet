@@ -1,6 +1,6 @@
 // Plays a row's worth of games in step. It's the same player's turn in all of them, so a game whose
 // player has to pass sits that turn out.
-part reusing
+part reusing, batch_terms, proofs/batch
 
 import ../game/referee { MoveError }
 import ../game/rules { Cell, Outcome, Player, Stones }
@@ -8,8 +8,9 @@ import ../sliced/dice { Dice }
 import ../sliced/fold { Fold }
 import ../sliced/half { Half, Side }
 import ../sliced/numbers
+import ../sliced/ranking
 import ../sliced/ranks { Ranks }
-import ../sliced/row { Lane, LaneCount, Row, both, either, is_set, without }
+import ../sliced/row { Lane, LaneCount, Row, both, is_set, without }
 import ../survey/tally { Tally }
 import ./board { Board, BoardSnapshot }
 import ./compiler { Game }
@@ -34,20 +35,18 @@ pub type Batch {
 }
   claim every board in @boards { board.is_for(@game) }
   claim @standings.are_live(@moving)
-
-// Only a survey folds a batch, and then it drops the boards of finished games.
-pub spec fn Batch.is_folded(self) -> Bool { @fold is not none }
-
-pub spec fn Batch.length(self, lane: Lane) -> Int { numbers.value(@lengths, lane) }
-
-spec fn rest(boards: [Board; 2], earlier: [Board; 2], game: Game, lane: Lane) -> Bool {
-  boards[lane / half.lanes].rests(earlier[lane / half.lanes], game, lane % half.lanes)
-}
+  claim @counts.size == @game.layout.digits
+  claim every pub method {
+    if (old self).is_ready() { @is_ready() }
+  }
 
 // The streams of one seed play independent games.
 pub fn Batch.new(game: Game, seed: Int, stream: Int = 0) -> Batch {
+  claim result.is_ready()
+
   var batch = Batch.blank(game, Dice(seed, stream))
-  for edit side in batch.boards { side.set_up(game) }
+  batch.boards[0].set_up(game)
+  batch.boards[1].set_up(game)
   batch.begin_turn()
   batch
 }
@@ -69,6 +68,8 @@ fn Batch.blank(game: Game, take dice: Dice) -> Batch {
 
 // Returns the same games, to be carried on with other random choices.
 pub fn Batch.reseeded(self, seed: Int, stream: Int = 0) -> Batch {
+  claim if @is_ready() { result.is_ready() }
+
   Batch { ..self, dice: Dice(seed, stream) }
 }
 
@@ -102,17 +103,23 @@ pub simd fn Batch.step(edit self) {
 
   claim @is_folded() == (old self).is_folded()
 
+  // A game that can move draws a rank below its count, and chooses just the cell of that rank.
+  claim every lane: Lane {
+    if (old self).is_ready() and (old self).can_move(lane) {
+      @drawn_rank(lane) < (old self).legal_count(lane)
+        and @chose_by_rank((old self).legal_cells(lane), @drawn_rank(lane), lane)
+    }
+  }
+
+  proof standings.live_games_have_no_outcome(@standings, @moving)
   @ranks.draw(edit @dice, @counts, @moving)
   if edit @fold is some(folded) {
     @end_turn(folded.play(edit @boards[0], @game, @mover, @ranks.latest(), @moving, edit @counts))
   } else {
-    @end_turn(play(edit @boards, @game, @mover, @ranks.latest(), @moving))
+    won = play(edit @boards, @game, @mover, @ranks.latest(), @moving)
+    proof if (old self).is_ready() { ranks_are_played(old self, self, @ranks.latest()) }
+    @end_turn(won)
   }
-}
-
-proof fn same_owners(a: Stones, b: Stones) {
-  require every name: Cell { a.get(name) == b.get(name) }
-  claim a == b
 }
 
 // Plays every game to its end.
@@ -121,6 +128,8 @@ pub fn Batch.finish(edit self) {
   claim terminates
 
   for _ in 0..=compiler.most_steps(@game) {
+    invariant if (old self).is_ready() { @is_ready() }
+
     if @is_over() { return }
     @step()
   }
@@ -141,18 +150,49 @@ pub fn Batch.common_moves(self) -> List<Cell> {
 
 // Makes the same move in all of the games, or fails and changes nothing.
 pub fn Batch.play_everywhere(edit self, cell: Cell) fails MoveError {
+  claim if fails { identical(self, old self) }
+
   if @is_over() { fail :game_over }
   position = @game.positions.get(cell) else fail :illegal(cell)
   if not @is_common_move(position) { fail :illegal(cell) }
 
-  var ranks = List.filled(@counts.size, row.zeros)
-  for side, board in @boards {
-    for i, digit in board.rank_of(@game, @mover, position) {
-      half.store(edit ranks[i], side * half.words, digit)
+  ranks = @ranks_of(position)
+  prove every lane: Lane {
+    if @is_ready() and not @overflows(lane) {
+      numbers.value(ranks, lane) < numbers.value(@counts, lane)
     }
+  } by {
+    standings.live_games_have_no_outcome(@standings, @moving)
+    unfold is_counted(@boards, @game, @mover, @counts, lane)
+    ranking.ranks_rise(
+      @legal_cells(lane),
+      position,
+      @game.layout.grouping.groups * @game.layout.grouping.slots,
+    )
   }
 
-  @end_turn(play(edit @boards, @game, @mover, ranks, @moving))
+  won = play(edit @boards, @game, @mover, ranks, @moving)
+  proof if (old self).is_ready() { ranks_are_played(old self, self, ranks) }
+  @end_turn(won)
+}
+
+fn Batch.ranks_of(self, position: Size) -> List<Row> {
+  proved require position < @game.start.size
+  claim result.size == @counts.size
+  claim every lane: Lane {
+    @boards[lane / half.lanes].is_rank(
+      numbers.value(result, lane),
+      @game,
+      @mover,
+      position,
+      lane % half.lanes,
+    )
+  }
+
+  var ranks = List.filled(@counts.size, row.zeros)
+  numbers.store_side(edit ranks, 0, @boards[0].rank_of(@game, @mover, position))
+  numbers.store_side(edit ranks, 1, @boards[1].rank_of(@game, @mover, position))
+  ranks
 }
 
 // Adds up the games that have ended in the first lanes.
@@ -181,6 +221,13 @@ pub fn Batch.stones(self, lane: Lane) -> Stones {
 pub fn Batch.outcome(self, lane: Lane) -> Outcome? { @standings.outcome(lane) }
 
 fn Batch.is_common_move(self, position: Size) -> Bool {
+  proved require position < @game.start.size
+  claim if result and @is_ready() {
+    every lane: Lane {
+      is_set(@moving, lane) and ranking.is_legal(@legal_cells(lane), position)
+    }
+  }
+
   @moving == row.ones and @boards.all(board => board.legal(@game, @mover, position) == half.ones())
 }
 
@@ -192,6 +239,20 @@ simd fn play(edit boards: [Board; 2], game: Game, mover: Player, ranks: [Row], l
     is_set(lanes, lane)
       or (rest(boards, old boards, game, lane)
         and boards[lane / half.lanes].chooser.is_idle(lane % half.lanes))
+  }
+
+  claim every side in 0..2 {
+    every lane in 0..half.lanes {
+      boards[side].has_played(
+        (old boards)[side],
+        game,
+        mover,
+        ranks,
+        side,
+        is_set(lanes, side * half.lanes + lane),
+        lane,
+      )
+    }
   }
 
   var won = row.zeros
@@ -208,14 +269,9 @@ simd fn play(edit boards: [Board; 2], game: Game, mover: Player, ranks: [Row], l
   won
 }
 
-// Says that no result has been taken back, and that the stones and the last choices are the same.
-spec fn Batch.keeps(self, earlier: Batch) -> Bool {
-  @standings.keeps(earlier.standings)
-    and every side in 0..2 { @boards[side].keeps(earlier.boards[side], @game) }
-}
-
 simd fn Batch.end_turn(edit self, won: Row) {
   claim @keeps(old self)
+  claim if (old self).is_kept_up() { @is_ready() }
   claim every lane: Lane {
     is_set(old @moving, lane) or @length(lane) == (old self).length(lane)
   }
@@ -231,6 +287,7 @@ simd fn Batch.end_turn(edit self, won: Row) {
 // A turn in which every game would pass is skipped, so each step moves in at least one.
 fn Batch.begin_turn(edit self) {
   claim @keeps(old self)
+  claim if (old self).is_kept_up() { @is_ready() }
 
   @find_moves()
   if not row.has_any(@moving) and not @is_over() {
@@ -241,12 +298,24 @@ fn Batch.begin_turn(edit self) {
 
 simd fn Batch.find_moves(edit self) {
   claim @keeps(old self)
+  claim if (old self).is_kept_up() { @is_ready() }
 
   if @fold is none { count_moves(edit @boards, @game, @mover, edit @counts) }
-  var has_move = row.build(_ => 0)
-  for digit in @counts { has_move = either(has_move, digit) }
-  stuck = without(@standings.live, has_move)
-  @moving = both(@standings.live, has_move)
+  @moving = both(@standings.live, numbers.is_positive(@counts))
+  prove every lane: Lane {
+    is_set(@moving, lane) == (is_set(@standings.live, lane) and numbers.value(@counts, lane) > 0)
+  }
+
+  @pass_or_end_stuck()
+}
+
+inline fn Batch.pass_or_end_stuck(edit self) {
+  claim @standings.keeps(old @standings)
+  claim every lane: Lane {
+    is_set(old @standings.live, lane) or not is_set(@standings.live, lane)
+  }
+
+  stuck = without(@standings.live, @moving)
   if @game.rules.passes {
     // After two passes in a row, it's the opponent who was stuck first.
     @end_stuck(both(stuck, @passing), @mover.other())
@@ -260,11 +329,14 @@ inline fn count_moves(edit boards: [Board; 2], game: Game, mover: Player, edit c
   proved require every board in boards { board.is_for(game) }
   claim every side, board in boards { board.is_for(game) and board.keeps((old boards)[side], game) }
 
+  claim every lane: Lane {
+    is_counted(boards, game, mover, counts, lane)
+      or not (old boards)[lane / half.lanes].is_kept_up(game, lane % half.lanes)
+  }
+
   for side, edit board in boards {
     board.find_moves(game, mover)
-    for i, digit in board.chooser.totals.overall() {
-      half.store(edit counts[i], side * half.words, digit)
-    }
+    numbers.store_side(edit counts, side, board.chooser.totals.overall())
   }
 }
 

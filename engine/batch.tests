@@ -20,7 +20,7 @@ fn follow(game_rules: Rules, lanes: [Int]) {
       expect (batch.last_move(lane) is not none)
         == (position.outcome is none and position.mover == before.mover)
       if batch.last_move(lane) is some(cell) {
-        expect before.legal_cells(lane) == position.legal_moves(game_rules)
+        expect before.legal_names(lane) == position.legal_moves(game_rules)
         position.play(game_rules, cell)
         lengths[i] += 1
       }
@@ -35,7 +35,7 @@ fn follow(game_rules: Rules, lanes: [Int]) {
   }
 }
 
-fn Batch.legal_cells(self, lane: Lane) -> List<Cell> {
+fn Batch.legal_names(self, lane: Lane) -> List<Cell> {
   var cells = List<Cell>()
   for position, cell in @game.rules.cells {
     if half.has(@boards[lane / half.lanes].legal(@game, @mover, position), lane % half.lanes) {

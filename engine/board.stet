@@ -128,7 +128,9 @@ pub inline fn Board.play(
     is_set(lanes, lane) or (@chooser.is_idle(lane) and @rests(old self, game, lane))
   }
 
-  claim every lane in 0..half.lanes { @has_played(old self, game, mover, ranks, side, lanes, lane) }
+  claim every lane in 0..half.lanes {
+    @has_played(old self, game, mover, ranks, side, is_set(lanes, lane), lane)
+  }
 
   @choose(game, mover, ranks, side, lanes)
   turn = game.turn(mover)
@@ -139,7 +141,7 @@ pub inline fn Board.play(
   }
 
   prove every lane in 0..half.lanes {
-    @has_played(old self, game, mover, ranks, side, lanes, lane)
+    @has_played(old self, game, mover, ranks, side, is_set(lanes, lane), lane)
   } by {
     if game.layout.upkeep is not :recounted {
       stones_follow(
@@ -258,6 +260,13 @@ pub inline fn Board.held(self, game: Game, player: Player, cell: Size) -> Half {
 }
 
 pub inline fn Board.legal(self, game: Game, mover: Player, cell: Size) -> Half {
+  proved require @is_for(game), cell < game.start.size
+  claim every lane in 0..half.lanes {
+    if @is_kept_up(game, lane) {
+      is_set(result, lane) == ranking.is_legal(@legal_cells(game, mover, lane), cell)
+    }
+  }
+
   slots = game.layout.grouping.slots
   match game.layout.upkeep {
     :recounted => load(@registers, game.layout.register(game.layout.legal_for(mover), cell))
@@ -272,10 +281,23 @@ inline fn Board.taken(self, game: Game, cell: Size) -> Half {
 
 // Returns how many legal cells come before this one.
 pub simd fn Board.rank_of(self, game: Game, mover: Player, cell: Size) -> List<Half> {
+  proved require @is_for(game), cell < game.start.size
+  claim every lane in 0..half.lanes {
+    @is_rank(numbers.value(result, lane), game, mover, cell, lane)
+  }
+
   slots = game.layout.grouping.slots
   var rank = List.filled(game.layout.digits, half.zeros())
+  prove every lane in 0..half.lanes { numbers.value(rank, lane) == 0 } by {
+    numbers.fits_low_digits(rank, 0, rank.size, lane)
+  }
+
   if cell >= slots { rank.copy_from(@chooser.totals.through(cell / slots - 1)) }
   for earlier in cell - cell % slots..cell {
+    invariant every lane in 0..half.lanes {
+      @is_rank(numbers.value(rank, lane), game, mover, earlier, lane)
+    }
+
     numbers.increment(edit rank, @legal(game, mover, earlier))
   }
 

@@ -7,6 +7,7 @@ pub spec fn Board.is_for(self, game: Game) -> Bool {
     and @chooser.totals.digits == layout.digits
     and @chooser.totals.upkeep == layout.upkeep
     and layout.stone_planes().end() <= @registers.size
+    and layout.span(:chosen).0 <= @registers.size
 }
 
 pub spec fn Board.taken_cells(self, game: Game, lane: Int) -> [Bool] {
@@ -56,6 +57,22 @@ pub spec fn Board.count(self, lane: Int) -> Int {
   @chooser.totals.before(@chooser.grouping.groups, lane)
 }
 
+// Says that this is a cell's rank, if the totals are right and there are digits enough for it.
+pub spec fn Board.is_rank(
+  self,
+  rank: Int,
+  game: Game,
+  mover: Player,
+  cell: Int,
+  lane: Int,
+) -> Bool {
+  exact = rank_of(@legal_cells(game, mover, lane), cell)
+  rank == exact
+    or exact >= 1 << game.layout.digits
+    or not @is_counted(game, mover, lane)
+    or @overflows(game, mover, lane)
+}
+
 // Says that a game that was ready to move chose the legal cell of its rank, and that the totals are
 // still right, both there and in a game that had no move.
 pub spec fn Board.has_played(
@@ -65,14 +82,14 @@ pub spec fn Board.has_played(
   mover: Player,
   ranks: [Row],
   side: Side,
-  lanes: Half,
+  is_moving: Bool,
   lane: Int,
 ) -> Bool {
   if not earlier.is_counted(game, mover, lane) or earlier.overflows(game, mover, lane) {
     return true
   }
 
-  if not is_set(lanes, lane) { return earlier.count(lane) > 0 or @is_kept_up(game, lane) }
+  if not is_moving { return earlier.count(lane) > 0 or @is_kept_up(game, lane) }
   rank = numbers.value(ranks, side * half.lanes + lane)
   not earlier.chooser.can_take(ranks, side, lane)
     or (@chooser.chose_by_rank(earlier.legal_cells(game, mover, lane), rank, lane)

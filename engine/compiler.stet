@@ -7,7 +7,6 @@ import ../sliced/lines { longest_line }
 import ../sliced/program { Pass, Planes, Register, ones, zeros }
 import ../sliced/sandwiches { Listed }
 import ../sliced/scans { Scan }
-import ../sliced/stones { StonePlanes }
 import ./layout { Layout, Plane, are_stacks, stones_of }
 import ./links { compile_spread }
 import ./runs { Goals, columns_of, remove_all, rows_of, sandwich_lines }
@@ -27,8 +26,9 @@ pub data Turn {
 }
 
 // Says whether the turn's only effects on the stones can be to place the chosen one, and to flip.
-internal fn Turn.is_safe(self, planes: StonePlanes) -> Bool {
-  @register_count * half.words >= planes.end()
+internal fn Turn.is_safe(self, layout: Layout) -> Bool {
+  planes = layout.stone_planes()
+  @register_count * half.words >= layout.end(:chosen)
     and @set_up.all(pass => pass.respects(planes) and not pass.places())
     and @find_legal.all(pass => pass.respects(planes) and not pass.places())
     and @make_move.all(pass => pass.respects(planes))
@@ -44,10 +44,12 @@ pub type Game {
   turns: [Turn; 2],
 }
   claim @rules.cells.size == @start.size
+  claim every name, cell in @positions { @rules.cells.get(cell) == name }
   claim @start.size <= @layout.grouping.groups * @layout.grouping.slots
+  claim @layout.upkeep is :raised or @start.size < 1 << @layout.digits
   claim if @layout.upkeep is :raised { are_stacks(@start, @layout.grouping) }
   claim every turn in @turns { @layout.upkeep is :recounted or not turn.ends_by_recording }
-  claim every turn in @turns { turn.is_safe(@layout.stone_planes()) }
+  claim every turn in @turns { turn.is_safe(@layout) }
 
 pub fn compile(rules: Rules) -> Game fails RulesError {
   numbered = NumberedRules(rules)
@@ -62,9 +64,7 @@ pub fn compile(rules: Rules) -> Game fails RulesError {
   ]
 
   // The proofs about playing rest on this check, and not on how the turns were made.
-  if not turns.all(turn => turn.is_safe(layout.stone_planes())) {
-    panic("a compiled turn could overwrite stones")
-  }
+  if not turns.all(turn => turn.is_safe(layout)) { panic("a compiled turn could overwrite stones") }
 
   Game { rules, positions: numbered.positions, start: numbered.start, layout, turns }
 }

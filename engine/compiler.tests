@@ -65,7 +65,7 @@ test "any game's operations can be listed" (seed: u64) {
 
 test "a turn isn't safe if it could overwrite a stone, or never places one" {
   game = compile(classics.tic_tac_toe())
-  (turn, planes) = (game.turn(:first), game.layout.stone_planes())
+  turn = game.turn(:first)
   (own, opposing) = (game.layout.register(:first), game.layout.register(:second))
   harmful: Pass = each(
     Pass.mark(opposing),
@@ -75,8 +75,8 @@ test "a turn isn't safe if it could overwrite a stone, or never places one" {
     :ops(Ops([:transfer(own, opposing + half.words, ones)])),
   )
 
-  expect turn.is_safe(planes)
-  expect not Turn { ..turn, make_move: turn.make_move + [harmful] }.is_safe(planes)
-  expect not Turn { ..turn, find_legal: [:place(own)] }.is_safe(planes)
-  expect not Turn { ..turn, make_move: [] }.is_safe(planes)
+  expect turn.is_safe(game.layout)
+  expect not Turn { ..turn, make_move: turn.make_move + [harmful] }.is_safe(game.layout)
+  expect not Turn { ..turn, find_legal: [:place(own)] }.is_safe(game.layout)
+  expect not Turn { ..turn, make_move: [] }.is_safe(game.layout)
 }

@@ -37,9 +37,17 @@ pub type Layout {
 }
   claim @grouping.groups * @grouping.slots <= @plane_size
   claim every i in 0..=2 { @bounds[i] == (constants + i * @plane_size) * half.words }
+  claim every i in 2..Plane.all.size {
+    is_plane_size(Int(@bounds[i + 1]) - @bounds[i], @plane_size, i == 2 and @upkeep is :recounted)
+  }
+
+spec fn is_plane_size(words: Int, plane_size: Int, is_needed: Bool) -> Bool {
+  words == plane_size * half.words or (words == 0 and not is_needed)
+}
 
 pub fn Layout.new(rules: NumberedRules, goals: Goals) -> Layout {
   claim rules.cell_count() <= result.grouping.groups * result.grouping.slots
+  claim result.upkeep is :raised or rules.cell_count() < 1 << result.digits
   claim if result.upkeep is :raised { are_stacks(rules.start, result.grouping) }
 
   cells = rules.cell_count()
@@ -62,6 +70,9 @@ pub fn Layout.new(rules: NumberedRules, goals: Goals) -> Layout {
   var bounds = [program.register(constants); Plane.all.size + 1]
   for i, plane in Plane.all {
     invariant every j in 0..=min(i, 2) { bounds[j] == (constants + j * plane_size) * half.words }
+    invariant every j in 2..i {
+      is_plane_size(Int(bounds[j + 1]) - bounds[j], plane_size, j == 2 and upkeep is :recounted)
+    }
 
     is_needed = match plane {
       :first | :second => true

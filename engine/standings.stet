@@ -81,6 +81,14 @@ pub spec fn Standings.are_live(self, lanes: Row) -> Bool {
   every k in 0..row.words { lanes[k] & ~@live[k] == 0 }
 }
 
+pub proof fn live_games_have_no_outcome(standings: Standings, lanes: Row) {
+  require standings.are_live(lanes)
+  claim every lane: Lane {
+    is_live = row.is_set(standings.live, lane)
+    is_live == (standings.outcome(lane) is none) and (is_live or not row.is_set(lanes, lane))
+  }
+}
+
 // Says that no result of the earlier standings has been taken back.
 pub spec fn Standings.keeps(self, earlier: Standings) -> Bool {
   every k in 0..row.words {

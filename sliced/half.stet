@@ -13,7 +13,15 @@ pub inline fn zeros() -> Half { row.of_size<words>(_ => 0) }
 
 pub inline fn ones() -> Half { row.of_size<words>(_ => u64.max_value()) }
 
-pub inline fn of(whole: Row, side: Side) -> Half { load(whole, words * side) }
+pub inline fn of(whole: Row, side: Side) -> Half {
+  claim every lane in 0..lanes {
+    row.is_set(result, lane) == row.is_set(whole, side * lanes + lane)
+  }
+
+  claim every k in 0..words { result[k] == whole[words * side + k] }
+
+  load(whole, words * side)
+}
 
 pub inline fn join(low: Half, high: Half) -> Row {
   var whole = [u64(0); row.words]

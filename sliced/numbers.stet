@@ -3,13 +3,18 @@
 // digits.
 part proofs/numbers
 
+import ./half { Half, Side }
 import ./row { Lane, Row, both, held, inverse, is_set, majority, without, xor }
 
 // How many digits a number may have. The busiest loops have a version for each.
 pub type Digits = Int where 3 <= it <= 9 or it == 14 or it == 32
 
 // Returns enough digits to reach the limit.
-pub fn digits_for(limit: Size) -> Digits { at_least(u32(limit).bit_width()) }
+pub fn digits_for(limit: Size) -> Digits {
+  claim limit < 1 << result
+
+  at_least(u32(limit).bit_width())
+}
 
 pub inline fn at_least(needed: Int) -> Digits {
   require needed <= 32
@@ -59,18 +64,21 @@ pub inline fn fill<n>(edit number: [[u64; n]], wanted: Size) {
 // Adds one in these lanes.
 pub inline fn increment<n>(edit number: [[u64; n]], lanes: [u64; n]) {
   claim every lane in 0..64 * n {
-    if not is_set(lanes, lane) { value(number, lane) == value(old number, lane) }
+    sum = value(old number, lane) + Int(is_set(lanes, lane))
+    value(number, lane) == if sum < 1 << number.size { sum } else { 0 }
   } by {
-    same_digits(number, lane, old number, lane, number.size)
+    digits_of_increment(old number, number, lanes, number.size, lane)
   }
 
   var carry = held(lanes)
-  for edit digit in number {
-    invariant every lane in 0..64 * n {
-      is_set(lanes, lane)
-        or (not is_set(carry, lane) and every i in 0..number.size {
-          is_set(number[i], lane) == is_set((old number)[i], lane)
-        })
+  for i, edit digit in number {
+    invariant every j in i..number.size { number[j] == (old number)[j] }
+    invariant every lane in 0..64 * n { is_set(carry, lane) == carries(old number, lanes, i, lane) }
+    invariant every j in 0..i {
+      every lane in 0..64 * n {
+        is_set(number[j], lane)
+          == (is_set((old number)[j], lane) != carries(old number, lanes, j, lane))
+      }
     }
 
     before = held(digit)
@@ -169,4 +177,54 @@ pub inline fn histogram(number: [Row], lanes: Row, limit: Size) -> List<Int>? {
   }
 
   none
+}
+
+// Returns the lanes in which the number isn't zero.
+pub inline fn is_positive(number: [Row]) -> Row {
+  claim every lane: Lane { is_set(result, lane) == (value(number, lane) > 0) } by {
+    fits_low_digits(number, 0, number.size, lane)
+  }
+
+  var any_set = row.build(_ => 0)
+  for i, digit in number {
+    invariant every lane: Lane { is_set(any_set, lane) == (low_value(number, i, lane) > 0) }
+
+    any_set = row.either(any_set, digit)
+  }
+
+  held(any_set)
+}
+
+// Stores the digits of one side's numbers in those of whole rows.
+pub inline fn store_side(edit whole: [Row], side: Side, part: [Half]) {
+  require part.size == whole.size
+  claim every lane: Lane {
+    value(whole, lane)
+      == if lane / half.lanes == side {
+        value(part, lane % half.lanes)
+      } else {
+        value(old whole, lane)
+      }
+  } by {
+    if lane / half.lanes == side {
+      same_digits(whole, lane, part, lane % half.lanes, whole.size)
+    } else {
+      same_digits(whole, lane, old whole, lane, whole.size)
+    }
+  }
+
+  for i, digit in part {
+    invariant every j in 0..whole.size {
+      every k in 0..row.words {
+        whole[j][k]
+          == if j < i and k / half.words == side {
+            part[j][k % half.words]
+          } else {
+            (old whole)[j][k]
+          }
+      }
+    }
+
+    half.store(edit whole[i], side * half.words, digit)
+  }
 }

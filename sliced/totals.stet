@@ -66,9 +66,17 @@ pub inline fn Totals.start_at(edit self, cells: [Bool], group_size: Size) {
 }
 
 // Returns how many cells are set in this group and the ones before it.
-pub inline fn Totals.through(self, group: Size) -> [Half] { @sums.chunk(group, @digits) }
+pub inline fn Totals.through(self, group: Size) -> [Half] {
+  claim every lane in 0..half.lanes { value(result, lane) == @before(group + 1, lane) }
 
-pub inline fn Totals.overall(self) -> [Half] { @sums.last_items(@digits) }
+  @sums[group * @digits..(group + 1) * @digits]
+}
+
+pub inline fn Totals.overall(self) -> [Half] {
+  claim every lane in 0..half.lanes { value(result, lane) == @before(@groups, lane) }
+
+  @sums[@sums.size - @digits..]
+}
 
 // Where every lane has the same totals, a word of each digit is enough to restore them.
 pub fn Totals.snapshot(self) -> List<u64> { @sums.map(digit => digit[0]) }

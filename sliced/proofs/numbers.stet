@@ -118,3 +118,32 @@ proof fn digits_of_value<n>(number: [[u64; n]], whole: Size, digits: Int, lane: 
 
   if digits > 0 { digits_of_value(number, whole, digits - 1, lane) }
 }
+
+// Whether adding one carries into this digit.
+spec fn carries<n>(number: [[u64; n]], lanes: [u64], digit: Int, lane: Int) -> Bool {
+  require 0 <= digit <= number.size
+
+  is_set(lanes, lane) and low_value(number, digit, lane) == (1 << digit) - 1
+}
+
+proof fn digits_of_increment<n>(
+  before: [[u64; n]],
+  after: [[u64; n]],
+  lanes: [u64],
+  digits: Int,
+  lane: Int,
+) {
+  require 0 <= digits <= before.size, digits <= after.size
+  require every j in 0..digits {
+    is_set(after[j], lane) == (is_set(before[j], lane) != carries(before, lanes, j, lane))
+  }
+
+  claim low_value(after, digits, lane)
+    == if carries(before, lanes, digits, lane) {
+      0
+    } else {
+      low_value(before, digits, lane) + Int(is_set(lanes, lane))
+    }
+
+  if digits > 0 { digits_of_increment(before, after, lanes, digits - 1, lane) }
+}

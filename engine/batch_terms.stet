@@ -1,0 +1,74 @@
+// The terms in which claims describe a batch.
+part of batch
+
+// Only a survey folds a batch, and then it drops the boards of finished games.
+pub spec fn Batch.is_folded(self) -> Bool { @fold is not none }
+
+pub spec fn Batch.length(self, lane: Lane) -> Int { numbers.value(@lengths, lane) }
+
+spec fn rest(boards: [Board; 2], earlier: [Board; 2], game: Game, lane: Lane) -> Bool {
+  boards[lane / half.lanes].rests(earlier[lane / half.lanes], game, lane % half.lanes)
+}
+
+// Says that no result has been taken back, and that the stones and the last choices are the same.
+spec fn Batch.keeps(self, earlier: Batch) -> Bool {
+  @standings.keeps(earlier.standings)
+    and every side in 0..2 { @boards[side].keeps(earlier.boards[side], @game) }
+}
+
+// The cells that the mover can play in one game, by their positions.
+pub spec fn Batch.legal_cells(self, lane: Lane) -> [Bool] {
+  @boards[lane / half.lanes].legal_cells(@game, @mover, lane % half.lanes)
+}
+
+// Says that each live game's count is that of its legal cells. That's so of every batch that the
+// package's callers can have.
+pub spec fn Batch.is_ready(self) -> Bool {
+  not @is_folded() and every lane: Lane {
+    if is_set(@standings.live, lane) {
+      is_counted(@boards, @game, @mover, @counts, lane)
+        and is_set(@moving, lane) == (numbers.value(@counts, lane) > 0)
+    }
+  }
+}
+
+spec fn is_counted(
+  boards: [Board; 2],
+  game: Game,
+  mover: Player,
+  counts: [Row],
+  lane: Lane,
+) -> Bool {
+  opaque
+
+  (side, seat) = (boards[lane / half.lanes], lane % half.lanes)
+  side.is_counted(game, mover, seat) and numbers.value(counts, lane) == side.count(seat)
+}
+
+spec fn Batch.is_kept_up(self) -> Bool {
+  not @is_folded() and every lane: Lane {
+    if is_set(@standings.live, lane) {
+      @boards[lane / half.lanes].is_kept_up(@game, lane % half.lanes)
+    }
+  }
+}
+
+// Says that a game is live, and has from one legal cell to as many as the board has cells.
+pub spec fn Batch.can_move(self, lane: Lane) -> Bool {
+  @outcome(lane) is none and 0 < @legal_count(lane) <= @game.rules.cells.size
+}
+
+pub spec fn Batch.legal_count(self, lane: Lane) -> Int {
+  ranking.rank_of(@legal_cells(lane), @game.layout.grouping.groups * @game.layout.grouping.slots)
+}
+
+pub spec fn Batch.drawn_rank(self, lane: Lane) -> Int { numbers.value(@ranks.latest(), lane) }
+
+// Says that a game's last choice was the one of these cells that has this rank, and no other.
+pub spec fn Batch.chose_by_rank(self, legal: [Bool], rank: Int, lane: Lane) -> Bool {
+  @boards[lane / half.lanes].chooser.chose_by_rank(legal, rank, lane % half.lanes)
+}
+
+spec fn Batch.overflows(self, lane: Lane) -> Bool {
+  @boards[lane / half.lanes].overflows(@game, @mover, lane % half.lanes)
+}
