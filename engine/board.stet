@@ -221,9 +221,33 @@ pub inline fn Board.restore(edit self, snapshot: BoardSnapshot) {
 // Takes over the other board's games that the fold moves.
 pub simd fn Board.fold_in(edit self, game: Game, high: Board, fold: Fold) {
   require game.layout.upkeep is not :recounted
+  proved require @is_for(game), high.is_for(game)
+  claim @is_for(game)
+  claim every seat: HalfLane {
+    @is_like(
+      if fold.source(seat) < half.lanes { old self } else { high },
+      game,
+      fold.source(seat) % half.lanes,
+      seat,
+    )
+  }
 
   (start, end) = (game.layout.register(:first), game.layout.end(:second))
   fold.apply_to_all(edit @registers[start..end], high.registers[start..end])
+  proof half.part_is_edited(
+    old @registers,
+    @registers,
+    start,
+    (old @registers)[start..end],
+    @registers[start..end],
+  )
+  proof half.part_is_edited(
+    high.registers,
+    high.registers,
+    start,
+    high.registers[start..end],
+    high.registers[start..end],
+  )
   @chooser.totals.fold_in(high.chooser.totals, fold)
 }
 

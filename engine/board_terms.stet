@@ -123,3 +123,11 @@ spec fn Board.owner(self, game: Game, name: Cell, end: Int, lane: Int) -> Player
   if @holds(game, :second, name, end, lane) { return :second }
   if @holds(game, :first, name, game.start.size, lane) { :first } else { none }
 }
+
+// Says that a lane has the stones and the totals that another lane has on the other board.
+pub spec fn Board.is_like(self, other: Board, game: Game, from: Int, lane: Int) -> Bool {
+  planes = game.layout.stone_planes()
+  @chooser.totals.are_like(other.chooser.totals, from, lane) and every cell in 0..planes.cells {
+    planes.on(@registers, cell, lane) == planes.on(other.registers, cell, from)
+  }
+}

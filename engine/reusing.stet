@@ -72,6 +72,18 @@ pub simd fn play_out(edit batch: Batch, lanes: LaneCount, enough_empty: Size = 8
 }
 
 inline fn Batch.try_folding(edit self) {
+  // Each live game gets a seat of its own, with its stones and totals.
+  claim if @fold is some(folded) and old @fold is none {
+    every lane: Lane {
+      seat = folded.fold.seat(lane)
+      if is_set(@standings.live, lane) {
+        seat >= 0
+          and folded.fold.source(seat) == lane
+          and @boards[0].is_like((old @boards)[lane / half.lanes], @game, lane % half.lanes, seat)
+      }
+    }
+  }
+
   if @fold is not none or @game.layout.upkeep is :recounted { return }
   fold = Fold.of(@standings.live) else return
   @boards[0].fold_in(@game, @boards[1], fold)

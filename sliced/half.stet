@@ -64,6 +64,36 @@ pub inline fn put(edit halves: [u64], i: Size, bits: Half) {
   store(edit halves, i * words, bits)
 }
 
+// Stores the sums one after another, inverted in these lanes.
+pub inline fn put_all<n>(edit to: [u64], first: Size, sums: [Half; n], inverted: Half) {
+  require first + n <= to.size / words
+  claim every lane in 0..lanes {
+    every j in 0..to.size / words {
+      has_at(to, j, lane)
+        == if first <= j < first + n {
+          row.is_set(sums[j - first], lane) != row.is_set(inverted, lane)
+        } else {
+          has_at(old to, j, lane)
+        }
+    }
+  }
+
+  for i in 0..n {
+    invariant every lane in 0..lanes {
+      every j in 0..to.size / words {
+        has_at(to, j, lane)
+          == if first <= j < first + i {
+            row.is_set(sums[j - first], lane) != row.is_set(inverted, lane)
+          } else {
+            has_at(old to, j, lane)
+          }
+      }
+    }
+
+    put(edit to, first + i, row.xor(sums[i], inverted))
+  }
+}
+
 pub inline fn some_of(halves: [u64], first: Size, count: Size) -> [u64] {
   claim result.size == count * words
   claim every lane in 0..lanes {

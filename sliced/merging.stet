@@ -47,7 +47,7 @@ simd fn merge_groups(cells: [u64], in_group: [u64], edit merged: [u64]) {
       )
     }
 
-    put_all(edit merged, 8 * block, sums, half.zeros())
+    half.put_all(edit merged, 8 * block, sums, half.zeros())
   }
 }
 
@@ -97,36 +97,6 @@ inline fn toggle<n>(edit sums: [Half; n], lanes: Half, own: [u64], opposing: [u6
     }
 
     sums[i] = xor(sums[i], both(lanes, either(half.get(own, i), half.get(opposing, i))))
-  }
-}
-
-// Stores the sums one after another, inverted in these lanes.
-inline fn put_all<n>(edit to: [u64], first: Size, sums: [Half; n], inverted: Half) {
-  require first + n <= to.size / half.words
-  claim every lane in 0..half.lanes {
-    every j in 0..to.size / half.words {
-      has_at(to, j, lane)
-        == if first <= j < first + n {
-          is_set(sums[j - first], lane) != is_set(inverted, lane)
-        } else {
-          has_at(old to, j, lane)
-        }
-    }
-  }
-
-  for i in 0..n {
-    invariant every lane in 0..half.lanes {
-      every j in 0..to.size / half.words {
-        has_at(to, j, lane)
-          == if first <= j < first + i {
-            is_set(sums[j - first], lane) != is_set(inverted, lane)
-          } else {
-            has_at(old to, j, lane)
-          }
-      }
-    }
-
-    half.put(edit to, first + i, xor(sums[i], inverted))
   }
 }
 
@@ -194,7 +164,7 @@ simd fn merge_slots<n>(
       above = held(lanes)
     }
 
-    put_all(edit legal, first, closed, above)
+    half.put_all(edit legal, first, closed, above)
   } else {
     for group in 0..in_group.size / half.words {
       invariant every lane in 0..half.lanes {
@@ -208,10 +178,10 @@ simd fn merge_slots<n>(
       stones.gather(group * slots + first, lanes, edit ours, lanes, edit closed)
     }
 
-    put_all(edit legal, first, closed, half.ones())
+    half.put_all(edit legal, first, closed, half.ones())
   }
 
-  put_all(edit own, first, ours, half.zeros())
+  half.put_all(edit own, first, ours, half.zeros())
 }
 
 inline fn Stones.gather<n>(

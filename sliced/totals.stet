@@ -3,7 +3,7 @@ part finding, proofs/totals
 
 import ./fixed
 import ./fold { Fold }
-import ./half { Half, Side, column, has_at, load, store }
+import ./half { Half, HalfLane, Side, column, has_at, load, store }
 import ./numbers { Digits, low_value, value }
 import ./ranking { rank_of }
 import ./row { Row, both, either, held, inverse, is_set, majority, select, without, xor }
@@ -85,8 +85,34 @@ pub inline fn Totals.restore(edit self, snapshot: [u64]) {
   for i, edit digit in @sums { digit = half.filled(snapshot[i]) }
 }
 
+// Says that a lane has the totals that another lane has in the other.
+pub spec fn Totals.are_like(self, other: Totals, from: Int, lane: Int) -> Bool {
+  every group in 0..=@groups { @before(group, lane) == other.before(group, from) }
+}
+
 pub inline fn Totals.fold_in(edit self, high: Totals, fold: Fold) {
-  for i, edit digit in @sums { digit = fold.apply(digit, high.sums[i]) }
+  require high.groups == @groups, high.digits == @digits
+  claim every seat: HalfLane {
+    @are_like(
+      if fold.source(seat) < half.lanes { old self } else { high },
+      fold.source(seat) % half.lanes,
+      seat,
+    )
+  } by {
+    same_totals(
+      self,
+      seat,
+      if fold.source(seat) < half.lanes { old self } else { high },
+      fold.source(seat) % half.lanes,
+    )
+  }
+
+  for i, edit digit in @sums {
+    invariant every j in 0..i { fold.gives((old @sums)[j], high.sums[j], @sums[j]) }
+    invariant every j in i..@sums.size { @sums[j] == (old @sums)[j] }
+
+    digit = fold.apply(digit, high.sums[i])
+  }
 }
 
 // Counts the cells afresh. They have to fill the groups exactly.

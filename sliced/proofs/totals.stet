@@ -191,3 +191,20 @@ proof fn small_difference(
     numbers.fits_low_digits(left, min(left.size, size), known, lane)
   }
 }
+
+proof fn same_totals(a: Totals, in_a: Int, b: Totals, in_b: Int) {
+  require a.groups == b.groups, a.digits == b.digits
+  require every i, digit in a.sums { is_set(digit, in_a) == is_set(b.sums[i], in_b) }
+  claim a.are_like(b, in_b, in_a)
+
+  prove every group in 1..=a.groups { a.before(group, in_a) == b.before(group, in_b) } by {
+    spec end = group * a.digits
+    numbers.same_digits(
+      a.sums[end - a.digits..end],
+      in_a,
+      b.sums[end - a.digits..end],
+      in_b,
+      a.digits,
+    )
+  }
+}
