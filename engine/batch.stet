@@ -6,7 +6,7 @@ import ../game/referee { MoveError }
 import ../game/rules { Cell, Outcome, Player, Stones }
 import ../sliced/dice { Dice }
 import ../sliced/fold { Fold }
-import ../sliced/half { Half, Side }
+import ../sliced/half { Half, HalfLane, Side }
 import ../sliced/numbers
 import ../sliced/ranking
 import ../sliced/ranks { Ranks }

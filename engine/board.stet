@@ -10,7 +10,7 @@ import ../sliced/program { Pass }
 import ../sliced/ranking { rank_of }
 import ../sliced/row { Row, either, held, inverse, is_set, without }
 import ../sliced/stones
-import ../sliced/totals { Totals }
+import ../sliced/totals { Totals, TotalsSnapshot }
 import ./compiler { Game, Turn }
 import ./layout { Plane, stones_of }
 
@@ -206,15 +206,47 @@ inline fn Board.run(edit self, game: Game, passes: [Pass], moving: Half) -> Half
 }
 
 // A board whose games are all alike, with one word in place of each half.
-pub data BoardSnapshot { registers: List<u64>, totals: List<u64> }
+pub type BoardSnapshot {
+  registers: List<u64>,
+  totals: TotalsSnapshot,
+  pub readonly of: ProofOnly<Board>,
+}
+  claim identical(@totals.of, @of.chooser.totals)
+  claim @registers.size == @of.registers.size / half.words
+    and every i, word in @registers { word == @of.registers[i * half.words] }
 
 pub fn Board.snapshot(self) -> BoardSnapshot {
+  claim identical(result.of, self)
+
   registers = List.filled_by(@registers.size / half.words, i => @registers[i * half.words])
-  BoardSnapshot { registers, totals: @chooser.totals.snapshot() }
+  BoardSnapshot { registers, totals: @chooser.totals.snapshot(), of: proof_only(self) }
 }
 
-pub inline fn Board.restore(edit self, snapshot: BoardSnapshot) {
-  for i, word in snapshot.registers { store(edit @registers, i * half.words, half.filled(word)) }
+pub inline fn Board.restore(edit self, snapshot: BoardSnapshot, game: ProofOnly<Game>) {
+  proved require @is_for(game), snapshot.of.is_for(game)
+  claim @is_for(game) and every lane: HalfLane { @is_like(snapshot.of, game, lane % 64, lane) }
+  claim every lane: HalfLane {
+    every mover: Player {
+      if snapshot.of.is_counted(game, mover, lane % 64) { @is_counted(game, mover, lane) }
+    }
+  } by {
+    counts_carry_over(snapshot.of, lane % 64, self, lane, game, mover)
+  }
+
+  for i, word in snapshot.registers {
+    invariant every w in 0..min(i * half.words, @registers.size) {
+      @registers[w] == snapshot.registers[w / half.words]
+    }
+
+    store(edit @registers, i * half.words, half.filled(word))
+  }
+
+  prove every lane: HalfLane {
+    every i in 0..game.layout.span(:chosen).0 / half.words {
+      has_at(@registers, i, lane) == has_at(snapshot.of.registers, i, lane % 64)
+    }
+  }
+
   @chooser.totals.restore(snapshot.totals)
 }
 

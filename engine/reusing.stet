@@ -15,31 +15,66 @@ pub type Snapshot {
 }
   claim @standings.are_live(@moving)
 
+// Says that restoring it gives a batch of this game that's ready.
+pub spec fn Snapshot.is_ready(self, game: Game) -> Bool {
+  @board.of.is_for(game) and every lane: Lane {
+    if is_set(@standings.live, lane) {
+      @board.of.is_counted(game, @mover, lane % 64)
+        and numbers.value(@counts, lane) == @board.of.count(lane % 64)
+        and is_set(@moving, lane) == (numbers.value(@counts, lane) > 0)
+    }
+  }
+}
+
+// All that it keeps comes from the first word's games, so its parts can't disagree.
 pub fn Snapshot.of(batch: Batch) -> Snapshot {
+  proved require batch.is_ready()
+  claim result.is_ready(batch.game)
+
+  counts = batch.counts.map(digit => row.like_first(digit))
+  prove every lane: Lane {
+    numbers.value(counts, lane) == numbers.value(batch.counts, lane % 64)
+  } by {
+    numbers.same_digits(counts, lane, batch.counts, lane % 64, counts.size)
+  }
+
+  proof first_word_is_counted(batch)
   Snapshot {
     board: batch.boards[0].snapshot(),
     mover: batch.mover,
     turns: batch.turns,
-    counts: batch.counts,
-    moving: batch.moving,
-    passing: batch.passing,
-    standings: batch.standings,
-    lengths: batch.lengths,
+    counts,
+    moving: row.like_first(batch.moving),
+    passing: row.like_first(batch.passing),
+    standings: batch.standings.like_first(),
+    lengths: batch.lengths.map(digit => row.like_first(digit)),
   }
 }
 
 // The box aligns the batch's rows to the cache's lines, which the stack doesn't.
 pub fn Snapshot.batch(self, game: Game, dice: Dice) -> Box<Batch> {
   from game
+  proved require @is_ready(game)
+  claim result.value.is_ready()
 
   var batch = Box.of(Batch.blank(game, dice))
   @restore(edit batch.value, dice)
   batch
 }
 
-// The batch has to be of the same game.
+pub spec fn Snapshot.suits(self, batch: Batch) -> Bool { @is_ready(batch.game) }
+
 pub simd fn Snapshot.restore(self, edit batch: Batch, dice: Dice) {
-  for edit side in batch.boards { side.restore(@board) }
+  proved require @suits(batch)
+  claim batch.is_ready()
+
+  // Nothing is left of the stones of the games that were played in it before.
+  claim every side in batch.boards {
+    every lane: HalfLane { side.is_like(@board.of, batch.game, lane % 64, lane) }
+  }
+
+  batch.boards[0].restore(@board, proof_only(batch.game))
+  batch.boards[1].restore(@board, proof_only(batch.game))
   batch.dice = dice.held()
   batch.ranks.reset()
   batch.mover = @mover
@@ -50,6 +85,14 @@ pub simd fn Snapshot.restore(self, edit batch: Batch, dice: Dice) {
   batch.standings = @standings
   batch.lengths.copy_from(@lengths)
   batch.fold = none
+  prove every lane: Lane {
+    if is_set(@standings.live, lane) {
+      is_counted(batch.boards, batch.game, @mover, batch.counts, lane)
+    }
+  } by {
+    prove lane % half.lanes % 64 == lane % 64
+    unfold is_counted(batch.boards, batch.game, @mover, batch.counts, lane)
+  }
 }
 
 // Plays the games in the first lanes to their ends, and adds them up. That gives what `finish` and
@@ -58,10 +101,14 @@ pub simd fn Snapshot.restore(self, edit batch: Batch, dice: Dice) {
 //
 // Folding costs as much as a few turns, so it's only done while enough cells are empty.
 pub simd fn play_out(edit batch: Batch, lanes: LaneCount, enough_empty: Size = 8) -> Tally {
+  proved require batch.is_ready()
   claim result.adds_up_to(lanes)
+  claim before Batch.step(games) { games.is_ready() or games.is_folded() }
 
-  for edit side in batch.boards { side.is_recording = false }
+  batch.stop_recording()
   for _ in 0..=compiler.most_steps(batch.game) {
+    invariant batch.is_ready() or batch.is_folded()
+
     if batch.standings.have_ended(lanes) { return batch.tally(lanes) }
     empty = batch.game.rules.cells.size - batch.game.rules.start.size - batch.turns
     if empty >= enough_empty { batch.try_folding() }
@@ -69,6 +116,23 @@ pub simd fn play_out(edit batch: Batch, lanes: LaneCount, enough_empty: Size = 8
   }
 
   overran()
+}
+
+inline fn Batch.stop_recording(edit self) {
+  claim if (old self).is_ready() { @is_ready() }
+
+  @boards[0].is_recording = false
+  @boards[1].is_recording = false
+  prove every lane: Lane {
+    is_counted(@boards, @game, @mover, @counts, lane)
+      == is_counted(old @boards, @game, @mover, @counts, lane)
+  } by {
+    unfold is_counted(@boards, @game, @mover, @counts, lane)
+    unfold is_counted(old @boards, @game, @mover, @counts, lane)
+    spec side = lane / half.lanes
+    prove @boards[side].taken_cells(@game, lane % half.lanes)
+      == (old @boards)[side].taken_cells(@game, lane % half.lanes)
+  }
 }
 
 inline fn Batch.try_folding(edit self) {

@@ -17,6 +17,18 @@ pub fn Standings.new() -> Standings {
   Standings { live: row.ones, first_won: row.zeros, second_won: row.zeros, drawn: row.zeros }
 }
 
+// Gives every word's games the standings of the first word's.
+pub fn Standings.like_first(self) -> Standings {
+  claim result.live == row.like_first(@live)
+
+  Standings {
+    live: row.like_first(@live),
+    first_won: row.like_first(@first_won),
+    second_won: row.like_first(@second_won),
+    drawn: row.like_first(@drawn),
+  }
+}
+
 // Ends the games in these lanes, apart from those that have already ended.
 pub inline fn Standings.end(edit self, lanes: Row, outcome: Outcome) {
   claim every k in 0..row.words { @live[k] == (old @live)[k] & ~lanes[k] }

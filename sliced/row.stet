@@ -69,6 +69,14 @@ pub spec fn is_set(bits: [u64], lane: Int) -> Bool {
   0 <= lane < 64 * bits.size and (bits[lane / 64] >> (lane % 64)) & 1 == 1
 }
 
+// Repeats a row's first word.
+pub fn like_first(whole: Row) -> Row {
+  claim every k in 0..words { result[k] == whole[0] }
+  claim every lane: Lane { is_set(result, lane) == is_set(whole, lane % 64) }
+
+  build(_ => whole[0])
+}
+
 pub inline fn is_empty(row: Row) -> Bool {
   claim result == every k in 0..words { row[k] == 0 }
 

@@ -78,11 +78,30 @@ pub inline fn Totals.overall(self) -> [Half] {
   @sums[@sums.size - @digits..]
 }
 
-// Where every lane has the same totals, a word of each digit is enough to restore them.
-pub fn Totals.snapshot(self) -> List<u64> { @sums.map(digit => digit[0]) }
+// Where every word has the same totals, the first of each digit is enough to restore them.
+pub type TotalsSnapshot { words: List<u64>, pub readonly of: ProofOnly<Totals> }
+  claim @words.size == @of.sums.size and every i, word in @words { word == @of.sums[i][0] }
 
-pub inline fn Totals.restore(edit self, snapshot: [u64]) {
-  for i, edit digit in @sums { digit = half.filled(snapshot[i]) }
+pub fn Totals.snapshot(self) -> TotalsSnapshot {
+  claim identical(result.of, self)
+
+  TotalsSnapshot { words: @sums.map(digit => digit[0]), of: proof_only(self) }
+}
+
+pub inline fn Totals.restore(edit self, snapshot: TotalsSnapshot) {
+  require snapshot.words.size == @sums.size
+  proved require snapshot.of.groups == @groups, snapshot.of.digits == @digits
+  claim every lane: HalfLane { @are_like(snapshot.of, lane % 64, lane) } by {
+    same_totals(self, lane, snapshot.of, lane % 64)
+  }
+
+  for i, edit digit in @sums {
+    invariant every j in 0..i {
+      every k in 0..half.words { @sums[j][k] == snapshot.words[j] }
+    }
+
+    digit = half.filled(snapshot.words[i])
+  }
 }
 
 // Says that a lane has the totals that another lane has in the other.

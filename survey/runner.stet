@@ -32,7 +32,8 @@ type Schedule {
   seed: Int,
   openings: List<Cell>,
   shares: List<Size>,
-}
+} where openings.size > 0 and shares.size == openings.size
+  claim @start.is_ready(@game)
 
 pub fn survey(game: Game, plan: Plan) -> Report fails MoveError {
   claim if succeeds { result.overall.adds_up_to(plan.games) }
@@ -70,6 +71,7 @@ proof fn shares_add_up(openings: [Opening], shares: [Size]) {
 // A survey keeps no moves, so this plays the game's batch again and watches its lane.
 pub fn extract(game: Game, plan: Plan, number: Size) -> Playout fails MoveError {
   require number < plan.games
+  claim before Batch.step(games) { games.is_ready() }
 
   schedule = Schedule(game, plan)
   (opening, index) = schedule.locate(number)
@@ -77,6 +79,8 @@ pub fn extract(game: Game, plan: Plan, number: Size) -> Playout fails MoveError 
   var games = schedule.open(opening, index / lanes)
   var moves = plan.after + [schedule.openings[opening]]
   for _ in 0..=compiler.most_steps(game) {
+    invariant games.value.is_ready()
+
     if games.outcome(lane) is some(outcome) {
       return Playout { moves, stones: games.stones(lane), outcome }
     }
@@ -147,6 +151,7 @@ fn Schedule.blank_tally(self) -> Tally {
 }
 
 fn Schedule.run_opening(self, opening: Size, edit total: Tally) {
+  require opening < @openings.size
   claim if (old total).adds_up_to(0) { total.adds_up_to(@shares[opening]) }
 
   games = @shares[opening]
@@ -166,7 +171,7 @@ fn Schedule.run_opening(self, opening: Size, edit total: Tally) {
 
 // Plays a range of an opening's games. The last batch is played whole, but only counted in part.
 fn Schedule.run_games(self, opening: Size, from: Size, to: Size, edit total: Tally) {
-  require from % lanes == 0, from <= to
+  require opening < @openings.size, from % lanes == 0, from <= to
   claim if (old total).adds_up_to(0) { total.adds_up_to(to - from) }
 
   // `survey` can't claim this itself, since a parallel loop would also have to be free of guards.
@@ -176,6 +181,7 @@ fn Schedule.run_games(self, opening: Size, from: Size, to: Size, edit total: Tal
   opened = Snapshot.of(games.value)
   while next < to {
     invariant if (old total).adds_up_to(0) { total.adds_up_to(next - from) }
+    invariant opened.suits(games.value) and (next > from or games.value.is_ready())
 
     if next > from {
       opened.restore(edit games.value, @dice(opening, next / lanes))
@@ -189,6 +195,9 @@ fn Schedule.run_games(self, opening: Size, from: Size, to: Size, edit total: Tal
 
 // Returns one of an opening's batches, with the opening just played.
 fn Schedule.open(self, opening: Size, number: Size) -> Box<Batch> {
+  require opening < @openings.size
+  claim result.value.is_ready()
+
   var games = @start.batch(@game, @dice(opening, number))
   games.play_everywhere(@openings[opening]) catch _ { panic("every opening is a legal move") }
   games

@@ -64,3 +64,15 @@ proof fn ranks_are_played(before: Batch, after: Batch, ranks: [Row]) {
     )
   }
 }
+
+proof fn first_word_is_counted(games: Batch) {
+  require games.is_ready()
+  claim every lane in 0..64 {
+    if is_set(games.standings.live, lane) {
+      games.boards[0].is_counted(games.game, games.mover, lane)
+        and numbers.value(games.counts, lane) == games.boards[0].count(lane)
+    }
+  } by {
+    unfold is_counted(games.boards, games.game, games.mover, games.counts, lane)
+  }
+}

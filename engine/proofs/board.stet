@@ -55,3 +55,19 @@ pub proof fn stones_stay(earlier: Board, later: Board, game: Game, lane: HalfLan
       == earlier.owner(game, name, game.start.size, lane)
   }
 }
+
+proof fn counts_carry_over(a: Board, in_a: Int, b: Board, in_b: Int, game: Game, mover: Player) {
+  require a.is_for(game), b.is_for(game), b.is_like(a, game, in_a, in_b)
+  require every i in 0..game.layout.span(:chosen).0 / half.words {
+    has_at(b.registers, i, in_b) == has_at(a.registers, i, in_a)
+  }
+
+  claim if a.is_counted(game, mover, in_a) { b.is_counted(game, mover, in_b) }
+
+  spec from = game.layout.span(game.layout.legal_for(mover)).0
+  spec to = game.layout.span(game.layout.legal_for(mover)).1
+  half.part_is_edited(a.registers, a.registers, from, a.registers[from..to], a.registers[from..to])
+  half.part_is_edited(b.registers, b.registers, from, b.registers[from..to], b.registers[from..to])
+  prove b.taken_cells(game, in_b) == a.taken_cells(game, in_a)
+  prove b.legal_cells(game, mover, in_b) == a.legal_cells(game, mover, in_a)
+}
