@@ -37,6 +37,7 @@ pub type MoveError = referee.MoveError
 pub fn replay(game_rules: Rules, moves: [Cell]) -> Position fails MoveError | RulesError {
   claim same as referee.replay_plainly
   claim if succeeds { referee.are_on_empty_cells(game_rules, moves) }
+  claim never panics
   claim terminates
 
   referee.replay(game_rules, moves)

@@ -32,7 +32,7 @@ pub type Batch {
   // How many stones have been played in each game.
   lengths: List<Row>,
   fold: Folded? = none,
-}
+} where counts.size == ranks.digits
   claim every board in @boards { board.is_for(@game) }
   claim @standings.are_live(@moving)
   claim @counts.size == @game.layout.digits
@@ -351,9 +351,7 @@ simd fn Batch.end_stuck(edit self, lanes: Row, stuck_player: Player) {
     :wins => @standings.end(lanes, :won_by(stuck_player))
     :most_stones => {
       (ahead, behind) = @leads()
-      @standings.end(both(lanes, ahead), :won_by(:first))
-      @standings.end(both(lanes, behind), :won_by(:second))
-      @standings.end(lanes, :draw)
+      @standings.end_by_lead(lanes, ahead, behind)
     }
   }
 }

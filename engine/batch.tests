@@ -3,6 +3,7 @@ import ../game/grid { Grid }
 import ../game/invented
 import ../game/referee
 import ../game/rules { Block, Content, Pattern, Rules, WhenStuck }
+import ../sliced/samples { in_lane }
 import ./compiler { compile }
 import ./plain { PlainBatch }
 
@@ -31,7 +32,7 @@ fn follow(game_rules: Rules, lanes: [Int]) {
 
   for i, lane in lanes {
     expect batch.outcome(lane) is not none and batch.outcome(lane) == positions[i].outcome
-    expect numbers.in_lane(batch.lengths, lane) == lengths[i]
+    expect in_lane(batch.lengths, lane) == lengths[i]
   }
 }
 

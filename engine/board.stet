@@ -338,6 +338,7 @@ inline fn Board.taken(self, game: Game, cell: Size) -> Half {
 // Returns how many legal cells come before this one.
 pub simd fn Board.rank_of(self, game: Game, mover: Player, cell: Size) -> List<Half> {
   proved require @is_for(game), cell < game.start.size
+  claim result.size == game.layout.digits
   claim every lane in 0..half.lanes {
     @is_rank(numbers.value(result, lane), game, mover, cell, lane)
   }

@@ -47,7 +47,9 @@ pub type Game {
   claim every name, cell in @positions { @rules.cells.get(cell) == name }
   claim @start.size <= @layout.grouping.groups * @layout.grouping.slots
   claim @layout.upkeep is :raised or @start.size < 1 << @layout.digits
-  claim if @layout.upkeep is :raised { are_stacks(@start, @layout.grouping) }
+  claim if @layout.upkeep is :raised {
+    are_stacks(@start, @layout.grouping.groups, @layout.grouping.slots)
+  }
   claim every turn in @turns { @layout.upkeep is :recounted or not turn.ends_by_recording }
   claim every turn in @turns { turn.is_safe(@layout) }
 

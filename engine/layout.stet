@@ -35,7 +35,7 @@ pub type Layout {
   // Each plane's first register, and then the end of the last. A plane that isn't needed is empty.
   bounds: [Register; Plane.all.size + 1],
 }
-  claim @grouping.groups * @grouping.slots <= @plane_size
+  claim @grouping.groups * @grouping.slots <= @plane_size and @plane_size % 8 == 0
   claim every i in 0..=2 { @bounds[i] == (constants + i * @plane_size) * half.words }
   claim every i in 2..Plane.all.size {
     is_plane_size(Int(@bounds[i + 1]) - @bounds[i], @plane_size, i == 2 and @upkeep is :recounted)
@@ -48,7 +48,9 @@ spec fn is_plane_size(words: Int, plane_size: Int, is_needed: Bool) -> Bool {
 pub fn Layout.new(rules: NumberedRules, goals: Goals) -> Layout {
   claim rules.cell_count() <= result.grouping.groups * result.grouping.slots
   claim result.upkeep is :raised or rules.cell_count() < 1 << result.digits
-  claim if result.upkeep is :raised { are_stacks(rules.start, result.grouping) }
+  claim if result.upkeep is :raised {
+    are_stacks(rules.start, result.grouping.groups, result.grouping.slots)
+  }
 
   cells = rules.cell_count()
   columns = stacked_columns(rules)
@@ -95,9 +97,9 @@ pub fn Layout.new(rules: NumberedRules, goals: Goals) -> Layout {
 }
 
 // Says that the cells make a rectangle, in which no stone floats.
-pub spec fn are_stacks(owners: [Player?], grouping: Grouping) -> Bool {
-  owners.size == grouping.groups * grouping.slots and every cell in grouping.slots..owners.size {
-    owners[cell] is none or owners[cell - grouping.slots] is not none
+pub spec fn are_stacks(owners: [Player?], groups: Int, slots: Size) -> Bool {
+  owners.size == groups * slots and every cell in slots..owners.size {
+    owners[cell] is none or owners[cell - slots] is not none
   }
 }
 
@@ -105,7 +107,7 @@ pub spec fn are_stacks(owners: [Player?], grouping: Grouping) -> Bool {
 // gravity.
 fn stacked_columns(rules: NumberedRules) -> Size? {
   claim if result is some(slots) {
-    slots > 0 and are_stacks(rules.start, Grouping { groups: rules.cell_count() / slots, slots })
+    slots > 0 and are_stacks(rules.start, rules.cell_count() / slots, slots)
   }
 
   first = try rules.blocks.first()

@@ -2,7 +2,7 @@
 // it doesn't matter whether a Grid wrote the rules.
 import ../game/numbered { NumberedPattern, NumberedRules }
 import ../game/rules { Player }
-import ../sliced/half
+import ../sliced/half { Count }
 import ../sliced/lines { Line, longest_line }
 import ../sliced/scans { RunLength }
 
@@ -11,7 +11,7 @@ import ../sliced/scans { RunLength }
 pub data Goals { lines: Map<RunLength, List<Line>>, others: List<NumberedPattern> }
 
 pub fn Goals.new(rules: NumberedRules, player: Player) -> Goals {
-  var goals = Goals { lines: Map(), others: [] }, firsts = Map<(RunLength, Size), List<Size>>()
+  var goals = Goals { lines: Map(), others: [] }, firsts = Map<(RunLength, Count), List<Size>>()
   for pattern in rules.patterns {
     if pattern.only_for == player.other() { continue }
     cells = rules.cells(pattern)
@@ -39,17 +39,12 @@ fn spacing(cells: [Size]) -> Size? {
   if step == 0 { none } else { step.abs() }
 }
 
-fn join_runs(firsts: [Size], length: RunLength, step: Size, cell_count: Size) -> List<Line> {
+fn join_runs(firsts: [Size], length: RunLength, step: Count, cell_count: Size) -> List<Line> {
   var starts_run = List.filled(cell_count, false), joined = List<Line>()
   for first in firsts { starts_run[first] = true }
   for first in 0..cell_count {
     var next = first
-    while replace(edit starts_run[next], false) {
-      decreases starts_run.count(starts => starts)
-
-      next += step
-    }
-
+    while next < cell_count and replace(edit starts_run[next], false) { next += step }
     if next > first {
       joined.push(Line.of_cells(first, next + (length - 2) * step, step))
     }
@@ -74,12 +69,12 @@ pub fn Goals.columns(self, cell_count: Size) -> Size? {
   none
 }
 
-pub fn columns_of(cell_count: Size, width: Size) -> List<Line>? {
+pub fn columns_of(cell_count: Size, width: Count) -> List<Line>? {
   if cell_count % width != 0 { return none }
   List.filled_by(width, column => Line.of_cells(column, cell_count - width + column, width))
 }
 
-pub fn rows_of(cell_count: Size, width: Size) -> List<Line>? {
+pub fn rows_of(cell_count: Size, width: Count) -> List<Line>? {
   if cell_count % width != 0 { return none }
   List.filled_by(cell_count / width, row => Line.of_cells(row * width, (row + 1) * width - 1, 1))
 }

@@ -47,6 +47,16 @@ pub inline fn Standings.end(edit self, lanes: Row, outcome: Outcome) {
   }
 }
 
+// The same, with a win for whoever leads, and otherwise a draw.
+pub inline fn Standings.end_by_lead(edit self, lanes: Row, first_leads: Row, second_leads: Row) {
+  claim every k in 0..row.words { @live[k] == (old @live)[k] & ~lanes[k] }
+  claim @keeps(old self)
+
+  @end(both(lanes, first_leads), :won_by(:first))
+  @end(both(lanes, second_leads), :won_by(:second))
+  @end(lanes, :draw)
+}
+
 pub fn Standings.outcome(self, lane: Lane) -> Outcome? {
   if row.has(@first_won, lane) { return :won_by(:first) }
   if row.has(@second_won, lane) { return :won_by(:second) }

@@ -113,6 +113,10 @@ fn index_of(names: [Cell]) -> Map<Cell, Size> fails RulesError {
 
 pub fn NumberedRules.cell_count(self) -> Size { @start.size }
 
+pub spec fn NumberedRules.has_flip(self, flip: NumberedFlip) -> Bool {
+  flip.run.start <= flip.run.end <= @listed.size
+}
+
 pub fn NumberedRules.cells(self, pattern: NumberedPattern) -> [Size] {
   @listed[pattern.cells.start..pattern.cells.end]
 }
@@ -174,7 +178,7 @@ fn NumberedRules.add_flips(edit self, rules: Rules) fails RulesError {
   proved require is_index_of(@positions, rules.cells), @flips.is_empty()
   claim if succeeds { are_flips(@flips, @listed, rules.flips, rules.cells) }
 
-  var last_named_by = List.filled(@cell_count(), -1)
+  var last_named_by = List.filled(rules.cells.size, -1)
   for number, flip in rules.flips {
     invariant are_flips(@flips, @listed, rules.flips[..number], rules.cells)
 
@@ -194,7 +198,9 @@ fn NumberedRules.add_flips(edit self, rules: Rules) fails RulesError {
 }
 
 fn NumberedRules.add_patterns(edit self, rules: Rules) fails RulesError {
-  proved require is_index_of(@positions, rules.cells), @patterns.is_empty()
+  proved require is_index_of(@positions, rules.cells),
+    @patterns.is_empty(),
+    @start.size == rules.cells.size
   proved require are_flips(@flips, @listed, rules.flips, rules.cells)
   claim if succeeds {
     are_patterns(@patterns, @listed, rules.patterns, rules.cells)

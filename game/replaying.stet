@@ -14,6 +14,9 @@ type Replay {
   patterns: List<Size>,
   moves: ProofOnly<List<Cell>>,
 }
+  where rules.cells.size == owners.size
+    and flips_at.size == owners.size
+    and blocks_on.size == owners.size
   claim @numbered.stands_for(@rules)
   claim are_owners(@owners, @position.stones, @rules.cells)
   claim is_sorted_by_cell(@flips_at, @numbered.flips.map(flip => flip.at), @owners.size)
@@ -190,7 +193,8 @@ fn Replay.place(edit self, cell: Size) {
   spec before = old @position
   spec name = rules.cells[cell]
 
-  proved require cell < @owners.size and @moves.has(@rules.cells[cell])
+  require cell < @owners.size
+  proved require @moves.has(@rules.cells[cell])
   claim identical(
     @position.stones,
     placed(
@@ -214,7 +218,13 @@ fn take_cells(
   cell: Size,
   flips: [Size],
 ) {
-  proved require every number in flips { number < numbered.flips.size }
+  require cell < owners.size
+  proved require every number in flips {
+    number < numbered.flips.size
+      and numbered.has_flip(numbered.flips[number])
+      and every flipped in numbered.run(numbered.flips[number]) { flipped < owners.size }
+  }
+
   claim every other, owner in owners {
     owner
       == if other == cell
@@ -251,7 +261,7 @@ fn take_cells(
 
 // Returns their numbers, and the flips themselves.
 fn Replay.flips_made(self, player: Player, cell: Size) -> (List<Size>, List<Flip>) {
-  proved require cell < @owners.size
+  require cell < @owners.size
   claim result.1 == flips_made(@rules.flips, @position.stones, player, @rules.cells[cell])
   claim result.0.size == result.1.size
   claim every i, number in result.0 {
@@ -343,7 +353,7 @@ fn Replay.has_move(self, player: Player) -> Bool {
 }
 
 fn Replay.can_play(self, player: Player, cell: Size) -> Bool {
-  proved require cell < @owners.size
+  require cell < @owners.size
   claim result == can_play(@rules, @position.stones, player, @rules.cells[cell])
 
   @owners[cell] is none
@@ -352,6 +362,8 @@ fn Replay.can_play(self, player: Player, cell: Size) -> Bool {
 }
 
 fn Replay.is_blocked(self, player: Player, number: Size) -> Bool {
+  proved require number < @rules.blocks.size
+
   block = @numbered.blocks[number]
   is_met(block.holds, @owners[block.neighbor], player)
 }

@@ -3,13 +3,13 @@
 part merging, proofs/chooser
 
 import ./fixed
-import ./half { Half, HalfLane, Side, column, has_at }
+import ./half { Count, Half, HalfLane, Side, column, has_at }
 import ./numbers { Digits, value }
 import ./ranking { has_rank, is_legal, rank_of }
 import ./row { Row, both, either, held, inverse, is_set, xor }
 import ./totals { Found, Totals, Upkeep }
 
-pub data Grouping { groups: Size, slots: Size } where slots > 0
+pub data Grouping { groups: Count, slots: Count }
 
 pub type Chooser {
   pub readonly grouping: Grouping,

@@ -1,7 +1,7 @@
 import ./dice { Dice }
 import ./half { load }
 import ./ranks { Ranks }
-import ./samples { halves_where, number_of, set_in }
+import ./samples { halves_where, in_lane, number_of, set_in }
 import ./statistics { looks_uniform }
 
 fn Chooser.counts(self) -> List<Row> { @totals.overall().map(digit => half.join(digit, digit)) }
@@ -28,7 +28,7 @@ fn check_every_rank(grouping: Grouping, legal: [u64], side: Side, limit: Size) {
   var chooser = Chooser(grouping, numbers.digits_for(limit), :recounted)
   chooser.count(legal)
   counts = chooser.counts()
-  for lane, cells in options { expect numbers.in_lane(counts, lane) == cells.size }
+  for lane, cells in options { expect in_lane(counts, lane) == cells.size }
   for rank in 0..limit {
     lanes = load(halves_where(1, (_, lane) => rank < options[lane].size), 0)
     chooser.choose(number_of(limit, _ => rank), side, lanes, legal)

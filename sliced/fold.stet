@@ -29,8 +29,6 @@ pub inline fn Fold.of(needed: Row) -> Fold? {
     every lane: Lane { not is_set(needed, lane) or fold.keeps(lane) }
   }
 
-  claim terminates
-
   for k in 0..half.words {
     invariant every j in 0..k {
       needed[j].count_ones() + needed[half.words + j].count_ones() <= 64
@@ -44,21 +42,22 @@ pub inline fn Fold.of(needed: Row) -> Fold? {
     counts_subtract(u64.max_value(), needed[k])
   }
 
-  while left != half.zeros() {
+  for round in 0..64 {
     invariant every k in 0..half.words { left[k].count_ones() <= free[k].count_ones() }
     invariant every i, shift in shifts { is_fresh(shift, shifts[..i]) }
     invariant is_seating(shifts, needed, free, left)
-    decreases row.size_of(left)
+    invariant every k in 0..half.words { left[k].count_ones() <= 64 - round }
 
+    if left == half.zeros() { break }
     spec earlier = shifts
     spec was_free = free
     spec was_left = left
     shift = Shift.next(edit free, edit left)
-    proof fewer_lanes(left, was_left)
     proof one_more_shift(earlier, shift, needed, was_free, was_left, free, left)
     shifts.push(shift)
   }
 
+  prove every k in 0..half.words { left[k] == 0 } by { only_zero_has_none(left[k]) }
   prove every lane: Lane {
     seat_after(shifts, lane) == -1 or source_after(shifts, seat_after(shifts, lane)) == lane
   } by {

@@ -6,6 +6,9 @@ pub const words = row.words / 2
 pub const lanes = 64 * words
 
 pub type Half = [u64; words]
+
+// A number of halves. There can't be more, since a register is a word's position in 32 bits.
+pub type Count = Int where 1 <= it <= 1 << 29
 pub type Side = Int where 0 <= it < 2
 pub type HalfLane = Int where 0 <= it < lanes
 
@@ -103,7 +106,11 @@ pub inline fn some_of(halves: [u64], first: Size, count: Size) -> [u64] {
   halves[first * words..(first + count) * words]
 }
 
-pub fn list(count: Size) -> List<u64> { row.buffer(words * count, u64(0)) }
+pub fn list(count: Count) -> List<u64> {
+  claim result.size == words * count
+
+  row.buffer(words * count, u64(0))
+}
 
 pub inline fn filled(word: u64) -> Half { row.of_size<words>(_ => word) }
 

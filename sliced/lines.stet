@@ -2,9 +2,11 @@
 import ./half
 
 // All three are counted in words.
-pub data Line { first: u32, last: u32, step: u32 } where step > 0
+pub data Line { first: u32, last: u32, step: u32 } where step > 0 and first <= last
 
 pub fn Line.of_cells(first: Size, last: Size, step: Size) -> Line {
+  require first <= last < 1 << 29 and 0 < step < 1 << 29
+
   Line {
     first: u32(first * half.words),
     last: u32(last * half.words),

@@ -36,12 +36,6 @@ pub spec fn low_value<n>(number: [[u64; n]], digits: Int, lane: Int) -> Int {
 
 pub spec fn value<n>(number: [[u64; n]], lane: Int) -> Int { low_value(number, number.size, lane) }
 
-pub fn in_lane(number: [Row], lane: Lane) -> Int {
-  var sum = 0
-  for digit in reverse number { sum = 2 * sum + Int(row.has(digit, lane)) }
-  sum
-}
-
 // Gives every lane the same value.
 pub inline fn fill<n>(edit number: [[u64; n]], wanted: Size) {
   require number.size <= 32, wanted < 1 << number.size

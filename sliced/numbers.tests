@@ -1,4 +1,4 @@
-import ./samples { number_of }
+import ./samples { in_lane, number_of }
 
 expect [0, 7, 8, 511, 512, 16_383, 16_384].map(digits_for) == [3, 3, 4, 9, 14, 14, 32]
 

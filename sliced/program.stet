@@ -60,6 +60,8 @@ pub type Pass =
 pub data Planes { own: Register, opposing: Register, third: Register, size: u32 }
 
 inline fn Planes.open(self, edit r: [u64], work: fn(edit [u64], edit [u64], edit [u64])) {
+  require Int(min(@own, @opposing)) + 2 * @size <= @third and Int(@third) + @size <= r.size
+
   size = @size
   r.edit_split(@third, (edit stones, edit third) => {
     stones[min(@own, @opposing)..].edit_split(size, (edit low, edit high) => {

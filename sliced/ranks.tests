@@ -1,5 +1,4 @@
-import ./numbers { in_lane }
-import ./samples { number_of }
+import ./samples { in_lane, number_of }
 import ./statistics { looks_uniform }
 
 test "with any number of digits, a draw is below its count and spread evenly over it" {

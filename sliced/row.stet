@@ -132,6 +132,8 @@ pub proof fn disjoint_counts_add(a: u64, b: u64) {
 // Returns a filled list whose capacity is a power of two. With so few sizes, a board can reuse the
 // memory that one of another shape has freed.
 pub fn buffer<T: Plain>(size: Size, item: T) -> List<T> {
+  claim result.size == size
+
   var items = List<T>()
   items.reserve_exact(1 << u64(max(1, size) - 1).bit_width())
   items.grow_to(size, item)

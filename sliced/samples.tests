@@ -31,3 +31,9 @@ pub fn set_in(halves: [u64], lane: HalfLane) -> List<Int> {
     .filled_by(halves.size / half.words, i => i)
     .filter(i => half.has(half.load(halves, i * half.words), lane))
 }
+
+pub fn in_lane(number: [Row], lane: Lane) -> Int {
+  var sum = 0
+  for digit in reverse number { sum = 2 * sum + Int(row.has(digit, lane)) }
+  sum
+}

@@ -7,7 +7,7 @@ import ./stones { is_flip }
 
 // Lines of one size, with their cells listed one line after another and counted in words.
 pub type Listed { pub readonly size: Size, pub readonly cells: List<u32>, reach: Size }
-  where cells.all(cell => cell + half.words <= reach)
+  where size > 0 and cells.all(cell => cell + half.words <= reach)
   claim every cell in @cells { cell % half.words == 0 }
 
 // Each line needs from 3 to `longest_line` cells.

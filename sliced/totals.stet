@@ -3,7 +3,7 @@ part finding, proofs/totals
 
 import ./fixed
 import ./fold { Fold }
-import ./half { Half, HalfLane, Side, column, has_at, load, store }
+import ./half { Count, Half, HalfLane, Side, column, has_at, load, store }
 import ./numbers { Digits, low_value, value }
 import ./ranking { rank_of }
 import ./row { Row, both, either, held, inverse, is_set, majority, select, without, xor }
@@ -13,13 +13,13 @@ import ./row { Row, both, either, held, inverse, is_set, majority, select, witho
 pub type Upkeep = recounted | removed | raised
 
 pub type Totals {
-  pub readonly groups: Size,
+  pub readonly groups: Count,
   pub readonly digits: Digits,
   pub readonly upkeep: Upkeep,
   sums: List<Half>,
 } where sums.size == groups * digits
 
-pub fn Totals.new(groups: Size, digits: Digits, upkeep: Upkeep) -> Totals {
+pub fn Totals.new(groups: Count, digits: Digits, upkeep: Upkeep) -> Totals {
   Totals { groups, digits, upkeep, sums: row.buffer(groups * digits, half.zeros()) }
 }
 
@@ -43,7 +43,7 @@ pub spec fn Totals.are_zero(self, lane: Int) -> Bool {
 }
 
 // Gives every lane the totals of these cells.
-pub inline fn Totals.start_at(edit self, cells: [Bool], group_size: Size) {
+pub inline fn Totals.start_at(edit self, cells: [Bool], group_size: Count) {
   claim every lane in 0..half.lanes { @are_of(cells, group_size, lane) }
 
   var total = 0
@@ -67,12 +67,15 @@ pub inline fn Totals.start_at(edit self, cells: [Bool], group_size: Size) {
 
 // Returns how many cells are set in this group and the ones before it.
 pub inline fn Totals.through(self, group: Size) -> [Half] {
+  require group < @groups
+  claim result.size == @digits
   claim every lane in 0..half.lanes { value(result, lane) == @before(group + 1, lane) }
 
   @sums[group * @digits..(group + 1) * @digits]
 }
 
 pub inline fn Totals.overall(self) -> [Half] {
+  claim result.size == @digits
   claim every lane in 0..half.lanes { value(result, lane) == @before(@groups, lane) }
 
   @sums[@sums.size - @digits..]
@@ -135,7 +138,7 @@ pub inline fn Totals.fold_in(edit self, high: Totals, fold: Fold) {
 }
 
 // Counts the cells afresh. They have to fill the groups exactly.
-pub inline fn Totals.count(edit self, cells: [u64], group_size: Size) {
+pub inline fn Totals.count(edit self, cells: [u64], group_size: Count) {
   require group_size % 8 == 0
   claim every lane in 0..half.lanes {
     legal = column(cells, lane)
@@ -155,7 +158,7 @@ pub inline fn Totals.count(edit self, cells: [u64], group_size: Size) {
   }
 }
 
-simd fn Totals.count_with<digits>(edit self, cells: [u64], group_size: Size) {
+simd fn Totals.count_with<digits>(edit self, cells: [u64], group_size: Count) {
   require group_size % 8 == 0, @digits == digits
   claim every lane in 0..half.lanes {
     legal = column(cells, lane)

@@ -1,5 +1,5 @@
-import ./numbers { digits_for, in_lane }
-import ./samples { halves_where, number_of, set_in }
+import ./numbers { digits_for }
+import ./samples { halves_where, in_lane, number_of, set_in }
 
 fn value_in(number: [Half], lane: Int) -> Int {
   in_lane(number.map(digit => half.join(digit, digit)), lane)

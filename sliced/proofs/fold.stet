@@ -28,7 +28,20 @@ proof fn shift_makes_progress(left: u64, free: u64, distance: Int, arrivals: u64
 
 proof fn first_lane_arrives(left: u64, free: u64) {
   spec distance = (free.trailing_zeros() - left.trailing_zeros()) & 63
-  claim left == 0 or free == 0 or left.rotate_left(distance) & free != 0 by bits
+  claim left == 0 or free == 0 or left.rotate_left(distance) & free != 0
+
+  if left != 0 and free != 0 {
+    spec seat = free.trailing_zeros()
+    first_bit_is_set(left)
+    first_bit_is_set(free)
+    prove (seat + 64 - distance) % 64 == left.trailing_zeros()
+    rotation_turns_bits(left, distance, seat)
+    prove has_bit(left.rotate_left(distance) & free, seat)
+  }
+}
+
+proof fn first_bit_is_set(word: u64) {
+  claim word == 0 or has_bit(word, word.trailing_zeros()) by bits
 }
 
 proof fn only_those_left_leave(left: u64, free: u64, distance: Int) {
@@ -61,19 +74,6 @@ proof fn rotating_keeps_count(word: u64, distance: Int) {
 
 proof fn turn_keeps_count(word: u64) {
   claim word.rotate_right(1).count_ones() == word.count_ones() by bits
-}
-
-proof fn fewer_lanes(now: Half, before: Half) {
-  require any k in 0..half.words { before[k] != 0 }
-  require every k in 0..half.words {
-    now[k].count_ones() + Int(before[k] != 0) <= before[k].count_ones()
-  }
-
-  claim row.size_of(now) < row.size_of(before)
-
-  prove every end in 0..=half.words {
-    row.size_of(now[..end]) + Int(any k in 0..end { before[k] != 0 }) <= row.size_of(before[..end])
-  }
 }
 
 // Where a rotation takes a lane, and where it brings one from.
