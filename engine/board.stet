@@ -32,7 +32,7 @@ pub fn Board.blank(game: Game) -> Board {
   }
 }
 
-pub simd fn Board.set_up(edit self, game: Game) {
+internal simd fn Board.set_up(edit self, game: Game) {
   proved require @is_for(game)
   claim @is_for(game) and every lane in 0..half.lanes { @is_kept_up(game, lane) }
 
@@ -100,7 +100,7 @@ inline fn Board.run_once(edit self, game: Game, turn: Turn) {
 }
 
 // Works out the mover's legal cells, and counts them.
-pub inline fn Board.find_moves(edit self, game: Game, mover: Player) {
+internal inline fn Board.find_moves(edit self, game: Game, mover: Player) {
   proved require @is_for(game)
   claim @is_for(game) and @keeps(old self, game)
   claim every lane in 0..half.lanes {
@@ -114,7 +114,7 @@ pub inline fn Board.find_moves(edit self, game: Game, mover: Player) {
 
 // Plays the legal cell that has each of these lanes' ranks, and returns the lanes in which the
 // mover then holds a pattern.
-pub inline fn Board.play(
+internal inline fn Board.play(
   edit self,
   game: Game,
   mover: Player,
@@ -222,12 +222,19 @@ pub fn Board.snapshot(self) -> BoardSnapshot {
   BoardSnapshot { registers, totals: @chooser.totals.snapshot(), of: proof_only(self) }
 }
 
-pub inline fn Board.restore(edit self, snapshot: BoardSnapshot, game: ProofOnly<Game>) {
-  proved require @is_for(game), snapshot.of.is_for(game)
-  claim @is_for(game) and every lane: HalfLane { @is_like(snapshot.of, game, lane % 64, lane) }
+internal inline fn Board.restore(edit self, snapshot: BoardSnapshot, game: ProofOnly<Game>) {
+  spec is_same_game = snapshot.of.is_for(game)
+  proved require @is_for(game)
+  claim @is_for(game)
+  claim if is_same_game {
+    every lane: HalfLane { @is_like(snapshot.of, game, lane % 64, lane) }
+  }
+
   claim every lane: HalfLane {
     every mover: Player {
-      if snapshot.of.is_counted(game, mover, lane % 64) { @is_counted(game, mover, lane) }
+      if is_same_game and snapshot.of.is_counted(game, mover, lane % 64) {
+        @is_counted(game, mover, lane)
+      }
     }
   } by {
     counts_carry_over(snapshot.of, lane % 64, self, lane, game, mover)
@@ -242,7 +249,7 @@ pub inline fn Board.restore(edit self, snapshot: BoardSnapshot, game: ProofOnly<
   }
 
   prove every lane: HalfLane {
-    every i in 0..game.layout.span(:chosen).0 / half.words {
+    every i in 0..min(@registers.size, snapshot.of.registers.size) / half.words {
       has_at(@registers, i, lane) == has_at(snapshot.of.registers, i, lane % 64)
     }
   }
@@ -251,7 +258,7 @@ pub inline fn Board.restore(edit self, snapshot: BoardSnapshot, game: ProofOnly<
 }
 
 // Takes over the other board's games that the fold moves.
-pub simd fn Board.fold_in(edit self, game: Game, high: Board, fold: Fold) {
+internal simd fn Board.fold_in(edit self, game: Game, high: Board, fold: Fold) {
   require game.layout.upkeep is not :recounted
   proved require @is_for(game), high.is_for(game)
   claim @is_for(game)
@@ -315,7 +322,7 @@ pub inline fn Board.held(self, game: Game, player: Player, cell: Size) -> Half {
   load(@registers, game.layout.register(stones_of(player), cell))
 }
 
-pub inline fn Board.legal(self, game: Game, mover: Player, cell: Size) -> Half {
+internal inline fn Board.legal(self, game: Game, mover: Player, cell: Size) -> Half {
   proved require @is_for(game), cell < game.start.size
   claim every lane in 0..half.lanes {
     if @is_kept_up(game, lane) {
@@ -336,7 +343,7 @@ inline fn Board.taken(self, game: Game, cell: Size) -> Half {
 }
 
 // Returns how many legal cells come before this one.
-pub simd fn Board.rank_of(self, game: Game, mover: Player, cell: Size) -> List<Half> {
+internal simd fn Board.rank_of(self, game: Game, mover: Player, cell: Size) -> List<Half> {
   proved require @is_for(game), cell < game.start.size
   claim result.size == game.layout.digits
   claim every lane in 0..half.lanes {

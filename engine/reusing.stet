@@ -28,8 +28,7 @@ pub spec fn Snapshot.is_ready(self, game: Game) -> Bool {
 
 // All that it keeps comes from the first word's games, so its parts can't disagree.
 pub fn Snapshot.of(batch: Batch) -> Snapshot {
-  proved require batch.is_ready()
-  claim result.is_ready(batch.game)
+  claim if batch.is_ready() { result.is_ready(batch.game) }
 
   counts = batch.counts.map(digit => row.like_first(digit))
   prove every lane: Lane {
@@ -38,7 +37,7 @@ pub fn Snapshot.of(batch: Batch) -> Snapshot {
     numbers.same_digits(counts, lane, batch.counts, lane % 64, counts.size)
   }
 
-  proof first_word_is_counted(batch)
+  proof if batch.is_ready() { first_word_is_counted(batch) }
   Snapshot {
     board: batch.boards[0].snapshot(),
     mover: batch.mover,
@@ -54,8 +53,7 @@ pub fn Snapshot.of(batch: Batch) -> Snapshot {
 // The box aligns the batch's rows to the cache's lines, which the stack doesn't.
 pub fn Snapshot.batch(self, game: Game, dice: Dice) -> Box<Batch> {
   from game
-  proved require @is_ready(game)
-  claim result.value.is_ready()
+  claim if @is_ready(game) { result.value.is_ready() }
 
   var batch = Box.of(Batch.blank(game, dice))
   @restore(edit batch.value, dice)
@@ -65,12 +63,13 @@ pub fn Snapshot.batch(self, game: Game, dice: Dice) -> Box<Batch> {
 pub spec fn Snapshot.suits(self, batch: Batch) -> Bool { @is_ready(batch.game) }
 
 pub simd fn Snapshot.restore(self, edit batch: Batch, dice: Dice) {
-  proved require @suits(batch)
-  claim batch.is_ready()
+  claim if @suits(old batch) { batch.is_ready() }
 
   // Nothing is left of the stones of the games that were played in it before.
-  claim every side in batch.boards {
-    every lane: HalfLane { side.is_like(@board.of, batch.game, lane % 64, lane) }
+  claim if @suits(old batch) {
+    every side in batch.boards {
+      every lane: HalfLane { side.is_like(@board.of, batch.game, lane % 64, lane) }
+    }
   }
 
   batch.boards[0].restore(@board, proof_only(batch.game))
@@ -86,7 +85,7 @@ pub simd fn Snapshot.restore(self, edit batch: Batch, dice: Dice) {
   batch.lengths.copy_from(@lengths)
   batch.fold = none
   prove every lane: Lane {
-    if is_set(@standings.live, lane) {
+    if @suits(old batch) and is_set(@standings.live, lane) {
       is_counted(batch.boards, batch.game, @mover, batch.counts, lane)
     }
   } by {
@@ -101,13 +100,14 @@ pub simd fn Snapshot.restore(self, edit batch: Batch, dice: Dice) {
 //
 // Folding costs as much as a few turns, so it's only done while enough cells are empty.
 pub simd fn play_out(edit batch: Batch, lanes: LaneCount, enough_empty: Size = 8) -> Tally {
-  proved require batch.is_ready()
   claim result.adds_up_to(lanes)
-  claim before Batch.step(games) { games.is_ready() or games.is_folded() }
+  claim before Batch.step(games) {
+    if (old batch).is_ready() { games.is_ready() or games.is_folded() }
+  }
 
   batch.stop_recording()
   for _ in 0..=compiler.most_steps(batch.game) {
-    invariant batch.is_ready() or batch.is_folded()
+    invariant if (old batch).is_ready() { batch.is_ready() or batch.is_folded() }
 
     if batch.standings.have_ended(lanes) { return batch.tally(lanes) }
     empty = batch.game.rules.cells.size - batch.game.rules.start.size - batch.turns

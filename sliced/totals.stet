@@ -93,8 +93,11 @@ pub fn Totals.snapshot(self) -> TotalsSnapshot {
 
 pub inline fn Totals.restore(edit self, snapshot: TotalsSnapshot) {
   require snapshot.words.size == @sums.size
-  proved require snapshot.of.groups == @groups, snapshot.of.digits == @digits
-  claim every lane: HalfLane { @are_like(snapshot.of, lane % 64, lane) } by {
+  claim every lane: HalfLane {
+    if snapshot.of.groups == @groups and snapshot.of.digits == @digits {
+      @are_like(snapshot.of, lane % 64, lane)
+    }
+  } by {
     same_totals(self, lane, snapshot.of, lane % 64)
   }
 

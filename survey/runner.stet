@@ -173,6 +173,7 @@ fn Schedule.run_opening(self, opening: Size, edit total: Tally) {
 fn Schedule.run_games(self, opening: Size, from: Size, to: Size, edit total: Tally) {
   require opening < @openings.size, from % lanes == 0, from <= to
   claim if (old total).adds_up_to(0) { total.adds_up_to(to - from) }
+  claim before batch.play_out(games) { games.is_ready() }
 
   // `survey` can't claim this itself, since a parallel loop would also have to be free of guards.
   claim terminates
