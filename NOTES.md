@@ -10,8 +10,9 @@
 1. Any game that was counted can be pulled out, and the plain referee replays it legally to the same board and result.
 2. A finished game never changes while its neighbors continue.
 3. Random choice favors no legal cell, and never picks any other.
-4. Wins, losses and draws add up to the games that I asked for.
+4. Wins, losses and draws add up to the games that I asked for. So do the lengths, and so do the openings.
 5. The same rules and seed give me the same report, on any number of cores.
+6. No call hangs.
 
 ## Other rules
 - Every legal opening gets an equal share of the games. The odd ones go to openings that the seed picks, with none favored.
@@ -23,4 +24,5 @@
 - A block lasts only while its condition holds, so a flip can lift it. It stops moves, and not flips.
 - Rules are refused if they have no cells, two cells of one name, an unknown cell, an empty pattern, a flip with no run or a repeated cell, or a start that's already won.
 - `listing` shows what the compiler makes today, so its text may change between versions. It leaves out what's done once before the first turn.
+- Importing the package doesn't make a program prove the package's claims.
 - A survey of a game that's already over fails with `game_over`.

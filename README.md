@@ -106,20 +106,58 @@ With only AVX2, expect about 40% of those speeds. Flips that fit none of the sha
 
 ## What's proved
 
-For every call that returns:
-- A survey's overall wins, losses and draws add up to the games requested.
-- A step of a batch never changes the result of a finished game.
-- The referee's `Position.play` refuses a move after the end, off the board or on a stone, and a refusal changes nothing.
+Unless it says otherwise, each proof is about the calls that return.
+
+**The referee**
+- `replay` gives the same position or the same failure as making each move by `Position.play`. Both refuse a move after the end, off the board or on a stone, and a refusal by `play` changes nothing.
+- `replay` never panics and always ends, on any rules and moves.
+
+That `Position.play` reads blocks, flips and endings as this page describes is only tested.
+
+**A report**
+- The overall wins, losses and draws add up to the games requested, and so do the lengths.
+- Each overall number, including the count of each length, is the sum of the openings' numbers.
+- The openings' shares differ by at most one game, and each opening's results and lengths both add up to its share.
+
+That a valid plan is accepted, that the openings are the legal moves, and that each game is counted under the right result and length are only tested.
+
+**A finished game**
+- A step of a batch never changes its result, its length or its stones, and chooses no cell for it. The exception is a survey's fold, which drops the boards of finished games, and keeps their results and lengths.
+
+**A random choice**
+- A drawn rank is below the game's count of legal cells.
+- Each legal cell has exactly one such rank, and each rank has exactly one cell.
+- At each step, a live game that has a legal cell chooses the one of its rank, and no other. That covers any `Batch` of yours, every step of `extract`, and a survey's steps until their batch is folded.
+
+Here "legal" is what the engine takes to be legal: any empty cell, the lowest empty cell of a stack, or else whatever the compiled operations mark. That this matches your rules is only tested, and so is that the ranks are equally likely.
+
+**A survey's shortcuts**
+- A batch that's restored from a snapshot has the snapshot's stones and totals, whatever it played before.
+- A fold gives each live game a place of its own, with its stones and totals, and unfolding returns each result to the game that it came from.
+
+The counts and moves after a fold are only tested. So is that `survey` and `extract` play the same games.
+
+**Ending**
+- `compile`, `extract` and `Batch.finish` always end, though that may be by one of the panics below. So do a survey's setup and each of its jobs. The parallel loops that hand out those jobs are outside the proof.
+
+## What's checked at run time
+
+Each of these panics if it fails, and no input is known to make one fail.
+- `compile` checks that its operations can only place the chosen stone or flip stones. The proofs about stones and choices rest on that check.
+- A game has no more moves than its board has cells, and ends within about twice that many steps. The proofs about lengths and ending rest on that.
+- A draw succeeds within 1,024 tries. Fair dice would miss that less than once in 2^1000 draws.
+- About 120 indexes, sums and sizes are checked, which `stet add` calls unproved guards. Some 20 are the referee's, and are proved never to fail in `replay`. Most of the others say that compiled operations stay inside their registers, or that a board fits in 32-bit positions.
+
+`compile` and `replay` fail on rules that name an unknown cell or are otherwise malformed. `extract` panics on a number outside its plan.
 
 ## What's only tested
 
-- Extracted games replay legally, to the same board and result, and are the ones that the report counted. The referee also checks the engine's legal cells and board at each step, on well-known games and on randomly invented rules.
-- `replay` agrees with `Position.play`, on legal moves and illegal ones. It sorts the rules by cell first, and doesn't call `play`.
-- A seed plays the same games as a plain batch that compiles nothing (engine/plain.tests), and a survey's shortcuts don't change their tallies.
-- A finished game's stones and length never change.
-- Random choice favors no legal cell. Each rank picks its own cell in every subset of ten cells, draws pass chi-squared tests, and surveys match the exact odds of small games.
-- Each opening's lengths add up to its games, and the ranking, edges and margins are right.
+- The compiled operations follow the rules. The referee checks the engine's legal cells and board at each step, on well-known games and on randomly invented rules.
+- Extracted games replay legally, to the same board and result, and are the ones that the report counted. test/large.sh checks that on boards from 19x19 to 129x128.
+- A seed plays the same games as a plain batch that compiles nothing (engine/plain.tests). `survey` and `extract` are both held to it, with and without folds. Batches are compared on whole games of up to 512 cells, on the first moves of 16,385, and on diagonals of five and six.
+- A seed plays the same games as it did before the engine was tuned, by checksums of 441 surveys (survey/recorded.tests).
+- Draws pass chi-squared tests with every number of digits, and surveys match the exact odds of small games.
+- The ranking, edges and margins are right.
 - A seed gives the same report on any number of cores.
-- Every survey ends.
 
-`compile` and `replay` fail on rules that name an unknown cell or are otherwise malformed. Indexes and sums are checked at run time, and `extract` panics on a number outside its plan.
+To read a file without its proofs, run `stet doc FILE --code`.
