@@ -136,6 +136,8 @@ inline fn Batch.stop_recording(edit self) {
 }
 
 inline fn Batch.try_folding(edit self) {
+  claim identical(@standings, old @standings) and @lengths == old @lengths
+
   // Each live game gets a seat of its own, with its stones and totals.
   claim if @fold is some(folded) and old @fold is none {
     every lane: Lane {
