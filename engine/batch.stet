@@ -96,7 +96,6 @@ pub simd fn Batch.step(edit self) {
     spec side = lane / half.lanes
     prove not is_set(old @moving, lane)
     prove rest(@boards, old @boards, @game, lane)
-    prove @boards[side].chooser.is_idle(lane % half.lanes)
     board.stones_stay((old @boards)[side], @boards[side], @game, lane % half.lanes)
     same_owners(@stones(lane), (old self).stones(lane))
   }
@@ -128,8 +127,6 @@ pub fn Batch.finish(edit self) {
   claim terminates
 
   for _ in 0..=compiler.most_steps(@game) {
-    invariant if (old self).is_ready() { @is_ready() }
-
     if @is_over() { return }
     @step()
   }

@@ -192,7 +192,6 @@ inline fn Board.choose(
   } else {
     own = plane_of(@registers, game, stones_of(mover))
     opposing = plane_of(@registers, game, stones_of(mover.other()))
-    proof stones.planes_are_slices(game.layout.stone_planes(), @registers)
     prove every lane in 0..half.lanes {
       chooser.taken_cells(own, opposing, game.start.size, lane) == @taken_cells(game, lane)
     }

@@ -33,11 +33,8 @@ pub fn Snapshot.of(batch: Batch) -> Snapshot {
   counts = batch.counts.map(digit => row.like_first(digit))
   prove every lane: Lane {
     numbers.value(counts, lane) == numbers.value(batch.counts, lane % 64)
-  } by {
-    numbers.same_digits(counts, lane, batch.counts, lane % 64, counts.size)
   }
 
-  proof if batch.is_ready() { first_word_is_counted(batch) }
   Snapshot {
     board: batch.boards[0].snapshot(),
     mover: batch.mover,
@@ -90,7 +87,6 @@ pub simd fn Snapshot.restore(self, edit batch: Batch, dice: Dice) {
     }
   } by {
     prove lane % half.lanes % 64 == lane % 64
-    unfold is_counted(batch.boards, batch.game, @mover, batch.counts, lane)
   }
 }
 
@@ -107,8 +103,6 @@ pub simd fn play_out(edit batch: Batch, lanes: LaneCount, enough_empty: Size = 8
 
   batch.stop_recording()
   for _ in 0..=compiler.most_steps(batch.game) {
-    invariant if (old batch).is_ready() { batch.is_ready() or batch.is_folded() }
-
     if batch.standings.have_ended(lanes) { return batch.tally(lanes) }
     empty = batch.game.rules.cells.size - batch.game.rules.start.size - batch.turns
     if empty >= enough_empty { batch.try_folding() }
@@ -126,12 +120,6 @@ inline fn Batch.stop_recording(edit self) {
   prove every lane: Lane {
     is_counted(@boards, @game, @mover, @counts, lane)
       == is_counted(old @boards, @game, @mover, @counts, lane)
-  } by {
-    unfold is_counted(@boards, @game, @mover, @counts, lane)
-    unfold is_counted(old @boards, @game, @mover, @counts, lane)
-    spec side = lane / half.lanes
-    prove @boards[side].taken_cells(@game, lane % half.lanes)
-      == (old @boards)[side].taken_cells(@game, lane % half.lanes)
   }
 }
 

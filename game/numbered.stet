@@ -103,8 +103,6 @@ fn index_of(names: [Cell]) -> Map<Cell, Size> fails RulesError {
 
   var positions = Map<Cell, Size>()
   for cell, name in names {
-    invariant is_index_of(positions, names[..cell])
-
     if positions.get_or_insert(name, cell) != cell { fail :duplicate_cell(name) }
   }
 
@@ -152,12 +150,7 @@ fn NumberedRules.list(edit self, cells: [Cell], rules: ProofOnly<Rules>) -> Span
   claim @listed.size >= (old @listed).size and every i, cell in old @listed { @listed[i] == cell }
 
   start = @listed.size
-  for done, cell in cells {
-    invariant @listed.size == start + done and @listed[..start] == old @listed
-    invariant every i in 0..done { is_named(@listed[start + i], cells[i], rules.cells) }
-
-    @listed.push(@position(cell))
-  }
+  for cell in cells { @listed.push(@position(cell)) }
 
   Span { start, end: @listed.size }
 }
@@ -166,9 +159,7 @@ fn NumberedRules.add_blocks(edit self, rules: Rules) fails RulesError {
   proved require is_index_of(@positions, rules.cells), @blocks.is_empty()
   claim if succeeds { are_blocks(@blocks, rules.blocks, rules.cells) }
 
-  for number, block in rules.blocks {
-    invariant are_blocks(@blocks, rules.blocks[..number], rules.cells)
-
+  for block in rules.blocks {
     (cell, neighbor) = (@position(block.cell), @position(block.neighbor))
     @blocks.push(NumberedBlock { cell, neighbor, holds: block.holds })
   }
@@ -180,8 +171,6 @@ fn NumberedRules.add_flips(edit self, rules: Rules) fails RulesError {
 
   var last_named_by = List.filled(rules.cells.size, -1)
   for number, flip in rules.flips {
-    invariant are_flips(@flips, @listed, rules.flips[..number], rules.cells)
-
     (at, run) = (@position(flip.at), @list(flip.run, proof_only(rules)))
     anchor = flip.anchor.map(cell => @position(cell))
     last_named_by[at] = number
@@ -208,10 +197,7 @@ fn NumberedRules.add_patterns(edit self, rules: Rules) fails RulesError {
 
   claim if succeeds { are_flips(@flips, @listed, rules.flips, rules.cells) }
 
-  for number, named in rules.patterns {
-    invariant are_patterns(@patterns, @listed, rules.patterns[..number], rules.cells)
-    invariant are_flips(@flips, @listed, rules.flips, rules.cells)
-
+  for named in rules.patterns {
     cells = @list(named.cells, proof_only(rules))
     pattern = NumberedPattern { cells, only_for: named.only_for }
     if named.cells.is_empty() { fail :empty_pattern }

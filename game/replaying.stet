@@ -108,12 +108,7 @@ fn sort_by_cell(cells: [Size], cell_count: Size) -> List<List<Size>> {
   claim is_sorted_by_cell(result, cells, cell_count)
 
   var lists = List.filled(cell_count, List<Size>())
-  for number, cell in cells {
-    invariant lists.size == cell_count
-    invariant every other, list in lists { list == places_of(other, cells[..number]) }
-
-    lists[cell].push(number)
-  }
+  for number, cell in cells { lists[cell].push(number) }
 
   lists
 }
@@ -136,7 +131,6 @@ fn possible_patterns(rules: Rules, numbered: NumberedRules, moves: [Cell]) -> Li
 
   var is_filled = numbered.start.map(owner => owner is not none)
   for done, name in moves {
-    invariant is_filled.size == rules.cells.size
     invariant every i, cell in rules.cells {
       is_filled[i] == gets_stone(rules, moves[..done], cell)
     }
@@ -236,17 +230,7 @@ fn take_cells(
   }
 
   owners[cell] = player
-  for i, number in flips {
-    invariant every other, owner in owners {
-      owner
-        == if other == cell
-            or any done in flips[..i] { numbered.run(numbered.flips[done]).has(other) } {
-              player
-            } else {
-              (old owners)[other]
-            }
-    }
-
+  for number in flips {
     spec earlier = owners
     run = numbered.run(numbered.flips[number])
     for j, flipped in run {

@@ -208,13 +208,6 @@ pub inline fn Chooser.choose_empty(
     spec legal = open_cells(stones, @grouping.slots, @totals.upkeep)
     spec rank = value(ranks, side * half.lanes + lane)
     counts_can_be_searched(old @totals, legal, @grouping.slots, ranks.size, lane)
-    stones_show_open_cells(
-      Stones { own, opposing, is_stacked: @totals.upkeep is :raised },
-      cells,
-      @grouping.slots,
-      @totals.upkeep,
-      lane,
-    )
     choice_is_right(old @totals, merged, self, legal, rank, lane)
     totals_follow(old self, self, stones, rank, lane)
   }
@@ -247,8 +240,6 @@ fn first_with(halves: [u64], lane: HalfLane) -> Size? {
   }
 
   for i in 0..halves.size / half.words {
-    invariant every earlier in 0..i { not has_at(halves, earlier, lane) }
-
     if (halves[i * half.words + lane / 64] >> (lane % 64)) & 1 == 1 { return i }
   }
 

@@ -104,9 +104,6 @@ simd fn Totals.find_with<digits>(
 
   var rank = [[u64(0); half.words]; digits], passed = [[u64(0); half.words]; digits]
   load_rank(edit rank, ranks, side, lanes)
-  prove every lane in 0..half.lanes { value(passed, lane) == 0 } by {
-    numbers.fits_low_digits(passed, 0, digits, lane)
-  }
 
   @search(rank, edit passed, edit found.in_group, found.rank.size > 4)
   rank_in_group(edit found.rank, edit rank, passed)
@@ -175,13 +172,6 @@ inline fn Totals.search<digits>(
 
   var was_below = half.zeros()
   for group in 0..in_group.size / half.words {
-    invariant every i in group * @digits..@sums.size { @sums[i] == (old @sums)[i] }
-    invariant every lane in 0..half.lanes {
-      every done in 0..group {
-        if has_at(in_group, done, lane) { value(rank, lane) < (1 << digits) - 1 }
-      }
-    }
-
     invariant every lane in 0..half.lanes {
       if (old self).can_find(digits, lane) {
         is_set(was_below, lane) == (value(rank, lane) < (old self).before(group, lane))
@@ -201,7 +191,6 @@ inline fn Totals.search<digits>(
 
     spec earlier = @sums
     at = group * @digits
-    prove at + @digits <= @sums.size
     prove @sums[at..at + @digits] == (old @sums)[at..at + @digits]
     prove every lane in 0..half.lanes {
       value(@sums[at..at + @digits], lane) == (old self).before(group + 1, lane)

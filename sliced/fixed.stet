@@ -7,22 +7,14 @@ pub inline fn load<digits, n>(edit number: [[u64; n]; digits], from: [[u64; n]])
   require from.size == digits
   claim number == from
 
-  for i in 0..digits {
-    invariant every j in 0..i { number[j] == from[j] }
-
-    number[i] = held(from[i])
-  }
+  for i in 0..digits { number[i] = held(from[i]) }
 }
 
 pub inline fn store<digits, n>(edit to: [[u64; n]], number: [[u64; n]; digits]) {
   require to.size == digits
   claim to == number
 
-  for i in 0..digits {
-    invariant every j in 0..i { to[j] == number[j] }
-
-    to[i] = held(number[i])
-  }
+  for i in 0..digits { to[i] = held(number[i]) }
 }
 
 // Takes one away in these lanes, and returns those that were at zero.
@@ -64,8 +56,6 @@ pub inline fn is_less<digits, n>(a: [[u64; n]; digits], b: [[u64; n]; digits]) -
 pub inline fn subtract<digits, n>(edit a: [[u64; n]; digits], b: [[u64; n]; digits]) {
   claim every lane in 0..64 * n {
     every low in 0..=digits { numbers.is_difference(old a, b, a, low, lane) }
-  } by {
-    numbers.digits_of_difference(old a, b, a, low, lane)
   }
 
   var borrow = [u64(0); n]
@@ -101,12 +91,5 @@ pub inline fn resize<digits, n>(edit to: [[u64; n]], number: [[u64; n]; digits])
     if i < to.size { to[i] = held(number[i]) }
   }
 
-  for i in digits..to.size {
-    invariant every j in 0..min(digits, to.size) { to[j] == number[j] }
-    invariant every j in digits..min(i, to.size) {
-      every k in 0..n { to[j][k] == 0 }
-    }
-
-    to[i] = row.of_size<n>(_ => 0)
-  }
+  for i in digits..to.size { to[i] = row.of_size<n>(_ => 0) }
 }

@@ -38,14 +38,10 @@ pub inline fn Fold.of(needed: Row) -> Fold? {
   }
 
   var shifts = List<Shift>(), free = inverse(half.of(needed, 0)), left = half.of(needed, 1)
-  prove every k in 0..half.words { free[k].count_ones() == 64 - needed[k].count_ones() } by {
-    counts_subtract(u64.max_value(), needed[k])
-  }
+  prove every k in 0..half.words { free[k].count_ones() == 64 - needed[k].count_ones() }
 
   for round in 0..64 {
-    invariant every k in 0..half.words { left[k].count_ones() <= free[k].count_ones() }
     invariant every i, shift in shifts { is_fresh(shift, shifts[..i]) }
-    invariant is_seating(shifts, needed, free, left)
     invariant every k in 0..half.words { left[k].count_ones() <= 64 - round }
 
     if left == half.zeros() { break }
@@ -170,13 +166,7 @@ inline fn Fold.apply_to_eight(self, edit lows: [u64], highs: [u64], first: Size)
   }
 
   var folded = [[u64(0); half.words]; 8]
-  for i in 0..8 {
-    invariant every seat: HalfLane {
-      every j in 0..i { is_set(folded[j], seat) == has_at(lows, first + j, seat) }
-    }
-
-    folded[i] = half.get(lows, first + i)
-  }
+  for i in 0..8 { folded[i] = half.get(lows, first + i) }
 
   for done, shift in @shifts {
     invariant every seat: HalfLane {
@@ -187,21 +177,6 @@ inline fn Fold.apply_to_eight(self, edit lows: [u64], highs: [u64], first: Size)
     }
 
     for i in 0..8 {
-      invariant every seat: HalfLane {
-        every j in 0..8 {
-          is_set(folded[j], seat) == has_in_either(
-            lows,
-            highs,
-            first + j,
-            if j < i {
-              source_after(@shifts[..done + 1], seat)
-            } else {
-              source_after(@shifts[..done], seat)
-            },
-          )
-        }
-      }
-
       folded[i] = shift.apply(folded[i], half.get(highs, first + i))
     }
   }

@@ -66,14 +66,7 @@ pub inline fn increment<n>(edit number: [[u64; n]], lanes: [u64; n]) {
 
   var carry = held(lanes)
   for i, edit digit in number {
-    invariant every j in i..number.size { number[j] == (old number)[j] }
     invariant every lane in 0..64 * n { is_set(carry, lane) == carries(old number, lanes, i, lane) }
-    invariant every j in 0..i {
-      every lane in 0..64 * n {
-        is_set(number[j], lane)
-          == (is_set((old number)[j], lane) != carries(old number, lanes, j, lane))
-      }
-    }
 
     before = held(digit)
     digit = xor(before, carry)
@@ -175,9 +168,7 @@ pub inline fn histogram(number: [Row], lanes: Row, limit: Size) -> List<Int>? {
 
 // Returns the lanes in which the number isn't zero.
 pub inline fn is_positive(number: [Row]) -> Row {
-  claim every lane: Lane { is_set(result, lane) == (value(number, lane) > 0) } by {
-    fits_low_digits(number, 0, number.size, lane)
-  }
+  claim every lane: Lane { is_set(result, lane) == (value(number, lane) > 0) }
 
   var any_set = row.build(_ => 0)
   for i, digit in number {

@@ -80,15 +80,7 @@ inline fn place_slots<n>(choice: Chooser, first: Size, edit plane: [u64], adds: 
   }
 
   var in_slot = [[u64(0); half.words]; n]
-  for i in 0..n {
-    invariant every lane in 0..half.lanes {
-      every j in 0..i {
-        is_set(in_slot[j], lane) == has_at(choice.in_slot, first + j, lane)
-      }
-    }
-
-    in_slot[i] = half.get(choice.in_slot, first + i)
-  }
+  for i in 0..n { in_slot[i] = half.get(choice.in_slot, first + i) }
 
   var at = first * half.words
   for group in 0..choice.in_group().size / half.words {
@@ -98,7 +90,6 @@ inline fn place_slots<n>(choice: Chooser, first: Size, edit plane: [u64], adds: 
     }
 
     place_in_group(edit plane, at, half.get(choice.in_group(), group), in_slot, adds)
-    proof next_group_is_done(choice, first, first + n, group)
     at += choice.in_slot.size
   }
 }

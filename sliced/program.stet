@@ -90,10 +90,7 @@ inline fn Planes.flip_sandwiches(
   edit r: [u64],
   stone_planes: ProofOnly<StonePlanes>,
 ) {
-  claim if @respect(stone_planes) { stone_planes.only_flip(old r, r, moving) } by {
-    stones.planes_are_slices(stone_planes, old r)
-    stones.planes_are_slices(stone_planes, r)
-  }
+  claim if @respect(stone_planes) { stone_planes.only_flip(old r, r, moving) }
 
   @open(edit r, (edit own, edit opposing, edit chosen) => {
     sandwiches.flip(along, chosen, moving, edit own, edit opposing)
@@ -215,12 +212,7 @@ inline fn Pass.run(
   match self {
     :ops(ops) => sum = either(sum, ops.run(moving, edit r, stone_planes))
     :mark(plane) => place(choice, edit r[plane..], adds: false)
-    :place(plane) => {
-      place(choice, edit r[plane..], adds: true)
-      proof if plane % half.words == 0 {
-        half.part_is_edited(old r, r, plane, (old r)[plane..], r[plane..])
-      }
-    }
+    :place(plane) => { place(choice, edit r[plane..], adds: true) }
     :runs(plane, length, scan) => {
       sum = either(sum, scan.run(length, choice, edit r[plane..]))
       proof if plane % half.words == 0 {

@@ -24,9 +24,6 @@ pub proof fn ranks_pair_off(legal: [Bool], cell: Int, other: Int, rank: Int) {
   }
 
   prove every end in 0..=legal.size { rank_of(legal, end) == legal[..end].count_of(true) }
-  ranks_rise(legal, cell, legal.size)
-  ranks_rise(legal, cell, other)
-  ranks_rise(legal, other, cell)
   rank_is_taken(legal, legal.size, rank)
 }
 

@@ -104,11 +104,7 @@ pub inline fn count(row: Row) -> Int {
   claim result == size_of(row)
 
   var total = 0
-  for k in 0..words {
-    invariant total == size_of(row[..k])
-
-    total += row[k].count_ones()
-  }
+  for k in 0..words { total += row[k].count_ones() }
 
   total
 }

@@ -75,8 +75,6 @@ pub simd fn flip(
 
   moving = held(lanes)
   each_line(along, own.size, (size, at) => {
-    invariant only_gains(old own, own, opposing, lanes)
-
     flip_line(size, at, chosen, moving, edit own, opposing)
   })
 

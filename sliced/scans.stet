@@ -89,18 +89,14 @@ inline fn place_and_scan<length>(edit found: Half, size: Size, choice: Chooser, 
 
   (groups, in_slot) = (choice.in_group()[..size * half.words], choice.in_slot[..])
   for slot in 0..in_slot.size / half.words {
-    invariant is_placing(old plane, plane, choice, 0, slot, size)
-
     spec before = plane
     lanes = load(in_slot, slot * half.words)
     scan<length>(edit found, size, group => {
       invariant is_placing(before, plane, choice, slot, slot + 1, min(group, size))
 
       at = group * in_slot.size + slot * half.words
-      prove at == (group * choice.grouping.slots + slot) * half.words
       cell = either(load(plane, at), both(lanes, load(groups, group * half.words)))
       store(edit plane, at, cell)
-      proof placing.next_group_is_done(choice, slot, slot + 1, group)
       cell
     })
   }

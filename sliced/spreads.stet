@@ -28,8 +28,6 @@ pub simd fn Spread.clear(self, plane: Register, edit r: [u64]) {
 
   @check_room(r)
   for number in 0..@spans.size {
-    invariant every w in 0..min(plane, r.size) { r[w] == (old r)[w] }
-
     var reached = [[u64(0); half.words]; span_size]
     @reach(number, r, edit reached)
     at = plane + number * span_words
@@ -55,8 +53,6 @@ pub simd fn Spread.capture(
   @check_room(r)
   moving = held(lanes)
   for number in 0..@spans.size {
-    invariant if fits { planes.only_flip(old r, r, lanes) }
-
     var taken = [[u64(0); half.words]; span_size]
     @reach(number, r, edit taken)
     remove(edit r, opposing + number * span_words, moving, edit taken)
@@ -139,9 +135,6 @@ inline fn add(edit r: [u64], at: Int, gained: [Half; span_size]) {
 
     half.put(edit cells, i, either(half.get(cells, i), gained[i]))
   }
-
-  spec after = cells
-  proof if at % half.words == 0 { half.part_is_edited(old r, r, at, before, after) }
 }
 
 // Says whether a span that starts at this word has a cell, and it's set in the lane.

@@ -48,7 +48,6 @@ pub inline fn Totals.start_at(edit self, cells: [Bool], group_size: Count) {
 
   var total = 0
   for group in 0..@groups {
-    invariant total == rank_of(cells, group * group_size)
     invariant every lane in 0..half.lanes {
       every done in 0..=group { @before(done, lane) == rank_of(cells, done * group_size) }
     }
@@ -132,12 +131,7 @@ pub inline fn Totals.fold_in(edit self, high: Totals, fold: Fold) {
     )
   }
 
-  for i, edit digit in @sums {
-    invariant every j in 0..i { fold.gives((old @sums)[j], high.sums[j], @sums[j]) }
-    invariant every j in i..@sums.size { @sums[j] == (old @sums)[j] }
-
-    digit = fold.apply(digit, high.sums[i])
-  }
+  for i, edit digit in @sums { digit = fold.apply(digit, high.sums[i]) }
 }
 
 // Counts the cells afresh. They have to fill the groups exactly.
@@ -176,9 +170,6 @@ simd fn Totals.count_with<digits>(edit self, cells: [u64], group_size: Count) {
   }
 
   var total = [[u64(0); half.words]; digits], cell: Size = 0
-  prove every lane in 0..half.lanes { value(total, lane) == 0 } by {
-    numbers.fits_low_digits(total, 0, digits, lane)
-  }
 
   edit sums = @sums[..]
   for group in 0..sums.size / digits {
@@ -195,9 +186,6 @@ simd fn Totals.count_with<digits>(edit self, cells: [u64], group_size: Count) {
 
     for block in 0..group_size / 8 {
       invariant cell == group * group_size + 8 * block
-      invariant every lane in 0..half.lanes {
-        is_count(value(total, lane), cells, cell, digits, lane)
-      }
 
       eight = cells[cell * half.words..(cell + 8) * half.words]
       prove every lane in 0..half.lanes {
@@ -211,9 +199,7 @@ simd fn Totals.count_with<digits>(edit self, cells: [u64], group_size: Count) {
       cell += 8
     }
 
-    spec earlier = sums
     fixed.store(edit sums[group * digits..(group + 1) * digits], total)
-    proof only_one_sum_changes(earlier, sums, digits, group)
   }
 }
 

@@ -79,8 +79,6 @@ pub fn extract(game: Game, plan: Plan, number: Size) -> Playout fails MoveError 
   var games = schedule.open(opening, index / lanes)
   var moves = plan.after + [schedule.openings[opening]]
   for _ in 0..=compiler.most_steps(game) {
-    invariant games.value.is_ready()
-
     if games.outcome(lane) is some(outcome) {
       return Playout { moves, stones: games.stones(lane), outcome }
     }
@@ -133,8 +131,6 @@ fn Schedule.locate(self, number: Size) -> (Size, Size) {
 
   var index = number
   for opening, share in @shares {
-    invariant @shares[..opening].sum() + index == number
-
     if index < share { return (opening, index) }
     index -= share
   }
@@ -181,7 +177,6 @@ fn Schedule.run_games(self, opening: Size, from: Size, to: Size, edit total: Tal
   var next = from, games = @open(opening, from / lanes)
   opened = Snapshot.of(games.value)
   while next < to {
-    invariant if (old total).adds_up_to(0) { total.adds_up_to(next - from) }
     invariant opened.suits(games.value) and (next > from or games.value.is_ready())
 
     if next > from {

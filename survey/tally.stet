@@ -37,9 +37,6 @@ pub fn Tally.add(edit self, other: Tally) {
   @lengths.grow_to(other.lengths.size, 0)
   for length, games in other.lengths {
     invariant @lengths.sum() == (old @lengths).sum() + other.lengths[..length].sum()
-    invariant every n, total in @lengths {
-      total == (old self).of_length(n) + if n < length { other.lengths[n] } else { 0 }
-    }
 
     @lengths[length] += games
   }

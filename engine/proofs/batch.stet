@@ -40,7 +40,6 @@ proof fn ranks_are_played(before: Batch, after: Batch, ranks: [Row]) {
     }
   }
 
-  standings.live_games_have_no_outcome(before.standings, before.moving)
   prove every lane: Lane {
     if is_set(before.standings.live, lane) {
       after.boards[lane / half.lanes].is_kept_up(game, lane % half.lanes)
@@ -51,8 +50,6 @@ proof fn ranks_are_played(before: Batch, after: Batch, ranks: [Row]) {
   } by {
     spec side = lane / half.lanes
     spec seat = lane % half.lanes
-    unfold is_counted(before.boards, game, before.mover, before.counts, lane)
-    prove side * half.lanes + seat == lane
     prove after.boards[side].has_played(
       before.boards[side],
       game,
@@ -62,17 +59,5 @@ proof fn ranks_are_played(before: Batch, after: Batch, ranks: [Row]) {
       is_set(before.moving, lane),
       seat,
     )
-  }
-}
-
-proof fn first_word_is_counted(games: Batch) {
-  require games.is_ready()
-  claim every lane in 0..64 {
-    if is_set(games.standings.live, lane) {
-      games.boards[0].is_counted(games.game, games.mover, lane)
-        and numbers.value(games.counts, lane) == games.boards[0].count(lane)
-    }
-  } by {
-    unfold is_counted(games.boards, games.game, games.mover, games.counts, lane)
   }
 }

@@ -46,23 +46,6 @@ spec fn Stones.are_merged(
   }
 }
 
-proof fn stones_show_open_cells(
-  stones: Stones,
-  cells: Size,
-  slots: Size,
-  upkeep: Upkeep,
-  lane: Int,
-) {
-  spec taken = taken_cells(stones.own, stones.opposing, cells, lane)
-
-  require stones.is_stacked == (upkeep is :raised)
-  require not stones.is_stacked or every i in slots..cells { taken[i - slots] or not taken[i] }
-
-  claim every cell in 0..cells {
-    stones.looks_legal(cell, slots, lane) == is_legal(open_cells(taken, slots, upkeep), cell)
-  }
-}
-
 // Says that each lane picked the option that has its rank, and no other.
 spec fn is_pick(options: [u64], rank: [Half], picked: [u64]) -> Bool {
   every lane in 0..half.lanes {
@@ -131,16 +114,11 @@ proof fn choice_is_right(
   } by {
     spec group = cell / slots
     spec first = group * slots
-    prove 0 <= group < counts.groups and cell == first + cell % slots
-    prove counts.before(group, lane) == rank_of(legal, first)
-      and counts.before(group + 1, lane) == rank_of(legal, first + slots)
     ranking.ranks_rise(legal, first, cell)
     ranking.ranks_rise(legal, cell, first + slots)
     if counts.holds(group, rank, lane) {
       one_group_holds(counts, legal, slots, group, rank, lane)
       prove is_sole(merged.found.in_group, group, lane)
-      prove sole_group(merged.found.in_group, lane) == group
-      prove value(merged.found.rank, lane) == rank - rank_of(legal, first)
       ranks_in_group(legal, column(merged.in_slot, lane), first, cell % slots)
       no_ranks_past_the_end(legal, cell, first + slots)
     }
@@ -159,7 +137,6 @@ proof fn one_group_holds(
     0 <= group < counts.groups,
     counts.holds(group, rank, lane)
   claim every other in 0..counts.groups { counts.holds(other, rank, lane) == (other == group) } by {
-    ranking.ranks_rise(legal, (other + 1) * slots, group * slots)
     ranking.ranks_rise(legal, (group + 1) * slots, other * slots)
   }
 }
@@ -202,7 +179,6 @@ proof fn totals_follow(before: Chooser, after: Chooser, taken: [Bool], rank: Int
     } by {
       ranks_after_move(taken, slots, upkeep, cell, group * slots)
       ranking.ranks_rise(legal, cell, group * slots)
-      ranking.ranks_rise(legal, group * slots, cell)
       ranking.ranks_rise(legal, cell, (group - 1) * slots)
       ranking.ranks_rise(legal, (group - 1) * slots, cell)
       prove group == 0

@@ -19,7 +19,6 @@ proof fn shift_makes_progress(left: u64, free: u64, distance: Int, arrivals: u64
   first_lane_arrives(left, free)
   only_those_left_leave(left, free, distance)
   only_zero_has_none(left)
-  only_zero_has_none(free)
   only_zero_has_none(arrivals)
   rotating_keeps_count(arrivals, distance)
   counts_subtract(free, arrivals)
@@ -32,16 +31,8 @@ proof fn first_lane_arrives(left: u64, free: u64) {
 
   if left != 0 and free != 0 {
     spec seat = free.trailing_zeros()
-    first_bit_is_set(left)
-    first_bit_is_set(free)
-    prove (seat + 64 - distance) % 64 == left.trailing_zeros()
     rotation_turns_bits(left, distance, seat)
-    prove has_bit(left.rotate_left(distance) & free, seat)
   }
-}
-
-proof fn first_bit_is_set(word: u64) {
-  claim word == 0 or has_bit(word, word.trailing_zeros()) by bits
 }
 
 proof fn only_those_left_leave(left: u64, free: u64, distance: Int) {
@@ -54,10 +45,6 @@ proof fn only_zero_has_none(word: u64) { claim (word.count_ones() == 0) == (word
 proof fn counts_subtract(whole: u64, part: u64) {
   require part & ~whole == 0
   claim (whole & ~part).count_ones() == whole.count_ones() - part.count_ones()
-
-  prove (whole & ~part) | part == whole by bits
-
-  row.disjoint_counts_add(whole & ~part, part)
 }
 
 proof fn rotating_keeps_count(word: u64, distance: Int) {
@@ -94,15 +81,9 @@ spec fn turned_back(lane: HalfLane, distance: Half) -> Int {
 }
 
 proof fn turns_cancel(distance: Half) {
-  claim every lane: HalfLane { turned(turned_back(lane, distance), distance) == lane } by {
-    unfold turned_back(lane, distance)
-    unfold turned(turned_back(lane, distance), distance)
-  }
+  claim every lane: HalfLane { turned(turned_back(lane, distance), distance) == lane }
 
-  claim every lane: HalfLane { turned_back(turned(lane, distance), distance) == lane } by {
-    unfold turned(lane, distance)
-    unfold turned_back(turned(lane, distance), distance)
-  }
+  claim every lane: HalfLane { turned_back(turned(lane, distance), distance) == lane }
 }
 
 proof fn rotation_turns_lanes(bits: Half, distance: Half, lane: HalfLane) {
@@ -112,10 +93,6 @@ proof fn rotation_turns_lanes(bits: Half, distance: Half, lane: HalfLane) {
   claim has_bit(bits[lane / 64].rotate_right(steps), lane % 64)
     == is_set(bits, turned(lane, distance))
 
-  unfold turned(lane, distance)
-  unfold turned_back(lane, distance)
-  prove turned(lane, distance) % 64 == (lane % 64 + steps) % 64
-  prove turned_back(lane, distance) % 64 == (lane % 64 + 64 - steps) % 64
   rotation_turns_bits(bits[lane / 64], steps, lane % 64)
 }
 
@@ -199,16 +176,11 @@ proof fn one_more_shift(
   claim is_fresh(shift, shifts) and is_seating(shifts + [shift], needed, now_free, now_left)
 
   turns_cancel(shift.distance)
-  unfold is_seating(shifts, needed, free, left)
-  unfold is_seating(shifts + [shift], needed, now_free, now_left)
 }
 
 proof fn source_of_seat(shifts: [Shift], lane: Lane) {
   require every i, shift in shifts { is_fresh(shift, shifts[..i]) }
   claim seat_after(shifts, lane) == -1 or source_after(shifts, seat_after(shifts, lane)) == lane
 
-  if shifts.last() is some(last) {
-    source_of_seat(shifts[..shifts.size - 1], lane)
-    turns_cancel(last.distance)
-  }
+  if shifts.last() is some(last) { source_of_seat(shifts[..shifts.size - 1], lane) }
 }

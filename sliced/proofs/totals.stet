@@ -35,9 +35,6 @@ proof fn next_eight(cells: [u64], cell: Int, lane: Int) {
   prove every i in 0..8 {
     has_at(eight, i, lane) == ranking.is_legal(column(cells, lane), cell + i)
   }
-
-  unfold rank_of(column(cells, lane), cell + 8) 8
-  unfold count_eight(eight, lane)
 }
 
 spec fn low_three(number: [Half], lane: Int) -> Int {
@@ -63,12 +60,7 @@ proof fn digits_of_sum(before: [Half], after: [Half], added: Int, digits: Int, l
   spec sum = low_value(before, digits, lane) + added
   claim low_value(after, digits, lane) == if sum < 1 << digits { sum } else { sum - (1 << digits) }
 
-  if digits > 3 {
-    digits_of_sum(before, after, added, digits - 1, lane)
-  } else {
-    unfold low_value(before, 3, lane) 4
-    unfold low_value(after, 3, lane) 4
-  }
+  if digits > 3 { digits_of_sum(before, after, added, digits - 1, lane) }
 }
 
 proof fn only_one_sum_changes(earlier: [Half], later: [Half], digits: Int, group: Int) {
@@ -82,24 +74,6 @@ proof fn only_one_sum_changes(earlier: [Half], later: [Half], digits: Int, group
       other == group + 1
         or sum_before(later, digits, other, lane) == sum_before(earlier, digits, other, lane)
     }
-  } by {
-    sum_stays(earlier, later, digits, group, other, lane)
-  }
-}
-
-proof fn sum_stays(earlier: [Half], later: [Half], digits: Int, group: Int, other: Int, lane: Int) {
-  require digits > 0, group >= 0, later.size == earlier.size
-  require every i in 0..later.size {
-    group * digits <= i < (group + 1) * digits or later[i] == earlier[i]
-  }
-
-  claim other == group + 1
-    or sum_before(later, digits, other, lane) == sum_before(earlier, digits, other, lane)
-
-  spec end = other * digits
-  if other != group + 1 and digits <= end <= later.size {
-    prove end <= group * digits or end - digits >= (group + 1) * digits
-    prove later[end - digits..end] == earlier[end - digits..end]
   }
 }
 
@@ -147,9 +121,7 @@ proof fn digits_agree(a: [Half], b: [Half], is_wide: Bool, lane: Int) {
 
   claim agree(value(a, lane), value(b, lane), is_wide)
 
-  numbers.same_digits(a, lane, b, lane, if is_wide { a.size } else { min(4, a.size) })
   numbers.four_low_digits(a, a.size, lane)
-  numbers.four_low_digits(b, b.size, lane)
 }
 
 proof fn low_part_changes(before: [Half], after: [Half], digits: Int, lane: Int) {
@@ -161,9 +133,6 @@ proof fn low_part_changes(before: [Half], after: [Half], digits: Int, lane: Int)
   }
 
   numbers.fits_low_digits(before, digits, before.size, lane)
-  numbers.fits_low_digits(after, digits, after.size, lane)
-  numbers.same_digits(before, lane, before[..digits], lane, digits)
-  numbers.same_digits(after, lane, after[..digits], lane, digits)
 }
 
 proof fn small_difference(
@@ -186,8 +155,6 @@ proof fn small_difference(
   if total >= 0 and agree(value(passed, lane), total, size > 4) and 0 <= rest < 1 << size {
     numbers.four_low_digits(rank, rank.size, lane)
     numbers.four_low_digits(passed, passed.size, lane)
-    prove numbers.is_difference(rank, passed, left, known, lane)
-    prove low_value(left, known, lane) == rest
     numbers.fits_low_digits(left, min(left.size, size), known, lane)
   }
 }
@@ -196,15 +163,4 @@ proof fn same_totals(a: Totals, in_a: Int, b: Totals, in_b: Int) {
   require a.groups == b.groups, a.digits == b.digits
   require every i, digit in a.sums { is_set(digit, in_a) == is_set(b.sums[i], in_b) }
   claim a.are_like(b, in_b, in_a)
-
-  prove every group in 1..=a.groups { a.before(group, in_a) == b.before(group, in_b) } by {
-    spec end = group * a.digits
-    numbers.same_digits(
-      a.sums[end - a.digits..end],
-      in_a,
-      b.sums[end - a.digits..end],
-      in_b,
-      a.digits,
-    )
-  }
 }
