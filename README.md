@@ -161,3 +161,4 @@ Each of these panics if it fails, and no input is known to make one fail.
 - A seed gives the same report on any number of cores.
 
 To read a file without its proofs, run `stet doc FILE --code`.
+With nothing cached, `stet prove` takes about five minutes on four cores.

@@ -41,8 +41,13 @@ pub inline fn Fold.of(needed: Row) -> Fold? {
   prove every k in 0..half.words { free[k].count_ones() == 64 - needed[k].count_ones() }
 
   for round in 0..64 {
-    invariant every i, shift in shifts { is_fresh(shift, shifts[..i]) }
+    // There are always seats enough, so each round seats a lane from every word that has any left.
+    invariant every k in 0..half.words { left[k].count_ones() <= free[k].count_ones() }
     invariant every k in 0..half.words { left[k].count_ones() <= 64 - round }
+
+    // No needed lane loses its seat, or gets a second one.
+    invariant is_seating(shifts, needed, free, left)
+    invariant every i, shift in shifts { is_fresh(shift, shifts[..i]) }
 
     if left == half.zeros() { break }
     spec earlier = shifts
