@@ -49,7 +49,7 @@ One game: b1 g1 f1 b2 b3 b4 b5 e1 b6 d1 a1 e2 c1 g2 a2 f2 g3 a3 g4 c2 e3 f3 a4 g
 The referee agrees: true
 ```
 
-`edge` is the first player's share of wins less the second's, `margin` is its 95% margin of error, and `moves` is the mean length. Openings whose edges are about a margin apart, as a1 and g1 are, can't be told apart. Each line is a `Tally`, in `report.openings` or `report.overall`, and its `lengths` counts the games of each length.
+`edge` is the first player's share of wins less the second's, `margin` is its 95% margin of error, and `moves` is the mean length. A margin from fewer than 30 games is only rough. Openings whose edges are about a margin apart, as a1 and g1 are, can't be told apart. Each line is a `Tally`, in `report.openings` or `report.overall`, and its `lengths` counts the games of each length.
 
 That program is the demo: `stet build demo/main.stet -o tmp/demo && tmp/demo`.
 
@@ -157,7 +157,7 @@ Each of these panics if it fails, and no input is known to make one fail.
 - A seed plays the same games as a plain batch that compiles nothing (engine/plain.tests). `survey` and `extract` are both held to it, with and without folds. Batches are compared on whole games of up to 512 cells, on the first moves of 16,385, and on diagonals of five and six.
 - A seed plays the same games as it did before the engine was tuned, by checksums of 441 surveys (survey/recorded.tests).
 - Draws pass chi-squared tests with every number of digits, and surveys match the exact odds of small games.
-- The ranking, edges and margins are right.
+- The ranking and edges are right, and a margin holds the true edge about 95% of the time, by the exact odds of surveys of up to 100 games.
 - A seed gives the same report on any number of cores.
 
 To read a file without its proofs, run `stet doc FILE --code`.

@@ -29,8 +29,8 @@ test "the table shows each opening, with dashes where there were no games" {
   openings = [Opening { cell: "a1", tally: played }, opening("b1", 0, 0, 0)]
   expect Report { overall: played, openings }.table_text().lines() == [
     "opening  games   first  second   drawn    edge  margin  moves",
-    "a1       1,000  50.00%  30.00%  20.00%  20.00%   5.40%   2.25",
+    "a1       1,000  50.00%  30.00%  20.00%  20.00%   5.44%   2.25",
     "b1           0       -       -       -       -       -      -",
-    "all      1,000  50.00%  30.00%  20.00%  20.00%   5.40%   2.25",
+    "all      1,000  50.00%  30.00%  20.00%  20.00%   5.44%   2.25",
   ]
 }

@@ -49,10 +49,13 @@ pub fn Tally.edge(self) -> F64? { @per_game(F64(@first_wins - @second_wins)) }
 // Returns how far `edge` may be from its true value, with about 95% confidence. It counts one more
 // win for each player, as Bonett and Price do, so that a few equal results don't look certain.
 pub fn Tally.margin(self) -> F64? {
-  if @games() == 0 { return none }
+  edge = try @edge()
   games = F64(@games()) + 2.0
   (first, second) = ((F64(@first_wins) + 1.0) / games, (F64(@second_wins) + 1.0) / games)
-  1.96 * ((first + second - (first - second).powi(2)) / games).sqrt()
+  half_width = 1.96 * ((first + second - (first - second).powi(2)) / games).sqrt()
+
+  // Those two wins also pull the middle of their interval from `edge` toward zero.
+  half_width + (edge - (first - second)).abs()
 }
 
 pub fn Tally.mean_length(self) -> F64? {
