@@ -39,6 +39,19 @@ test "Reversi's operations grow with its cells, and not with its flips" {
   expect game.listing(:first).lines().size < 38 * side * side
 }
 
+test "a long flip takes a few operations for each of its cells" {
+  cells = List.filled_by(400, i => "c{i}")
+  game = compile(Rules { cells, flips: [Flip { at: cells[0], run: cells[1..] }] })
+  expect game.listing(:first).lines().size < 8 * cells.size
+}
+
+test "Reversi along a line that's too long to scan compiles within a test's limits" {
+  board = Grid(220, 1)
+  flips = board.sandwich_flips(:orthogonal)
+  game = compile(Rules { cells: board.cells(), flips, must_flip: true })
+  expect game.listing(:first).lines().size < 12 * 220
+}
+
 test "a turn in which nothing is chosen changes no stone, on any board" (seed: u64) {
   game = compile(invented.any_rules(seed))
   turn = game.turn(each(Player.all))
