@@ -191,6 +191,10 @@ test "and on wide invented grids" (rules_seed: u64, seed: Int) {
   match_plain_batch(invented.any_wide_rules(rules_seed), seed)
 }
 
+test "and where long flips start or end alike" (rules_seed: u64, seed: Int) {
+  match_plain_batch(invented.any_long_flips(rules_seed, 18), seed)
+}
+
 test "a reseeded batch carries on from the same boards with its new stream" {
   game = compile(classics.connect_four())
   var batch = Batch(game, 1), expected = Batch(game, 2, 3)

@@ -52,6 +52,20 @@ test "Reversi along a line that's too long to scan compiles within a test's limi
   expect game.listing(:first).lines().size < 12 * 220
 }
 
+test "no game takes more than a few operations for each cell that its rules name" (seed: u64) {
+  game_rules = each(
+    invented.any_rules(seed),
+    invented.any_grid_rules(seed),
+    invented.any_long_flips(seed, 150),
+  )
+
+  named = game_rules.cells.size
+    + game_rules.patterns.sum(pattern => pattern.cells.size)
+    + game_rules.flips.sum(flip => flip.run.size + 2)
+    + 2 * game_rules.blocks.size
+  expect compile(game_rules).listing(each(Player.all)).lines().size <= 4 * named + 4
+}
+
 test "a turn in which nothing is chosen changes no stone, on any board" (seed: u64) {
   game = compile(invented.any_rules(seed))
   turn = game.turn(each(Player.all))

@@ -51,6 +51,37 @@ pub fn any_wide_rules(seed: u64) -> Rules {
   rules_on_grid(edit rng, long, short)
 }
 
+// Makes up a game whose flips run along a few strands of cells, so that many of them start or end
+// alike. Most of a strand starts as one player's, or a long run would never be flipped.
+pub fn any_long_flips(seed: u64, cell_count: Size) -> Rules {
+  var rng = random.new(seed)
+  var game = Rules {
+    cells: List.filled_by(cell_count, i => "c{i}"),
+    must_flip: rng.chance(0.3),
+    passes: true,
+    when_stuck: :most_stones,
+  }
+
+  for _ in 0..rng.between(1, 3) {
+    named = rng.sample(game.cells, rng.between(cell_count / 2, cell_count))
+    (ends, strand) = (named[..4], named[4..])
+    owner = one_of(edit rng, Player.all)
+    for cell in strand {
+      if rng.chance(0.9) { game.start[cell] = owner }
+    }
+
+    for _ in 0..rng.between(1, 12) {
+      game.flips.push(Flip {
+        at: one_of(edit rng, ends[..2]),
+        run: strand[rng.below(3)..strand.size - rng.below(3)],
+        anchor: if rng.chance(0.6) { one_of(edit rng, ends[2..]) } else { none },
+      })
+    }
+  }
+
+  game
+}
+
 fn rules_on_grid(edit rng: Rng, long: Size, short: Size) -> Rules {
   board = any_grid(edit rng, long, short)
   adjacency = one_of(edit rng, Adjacency.all)
@@ -118,4 +149,5 @@ test "invented rules are valid" (seed: u64) {
   any_rules(seed).validate()
   any_grid_rules(seed).validate()
   any_wide_rules(seed).validate()
+  any_long_flips(seed, 18).validate()
 }
