@@ -1,7 +1,9 @@
 // Compiles a designer's rules into programs of bitwise operations.
+part flips
+
 import ../game/numbered { NumberedBlock, NumberedRules }
 import ../game/rules { Cell, Content, Player, Rules, RulesError }
-import ../sliced/circuit { Circuit, Term }
+import ../sliced/circuit { Circuit, Term, alone }
 import ../sliced/half
 import ../sliced/lines { longest_line }
 import ../sliced/program { Pass, Planes, Register, ones, zeros }
@@ -172,16 +174,14 @@ fn close_cells(edit circuit: Circuit, rules: NumberedRules, view: View) -> List<
 }
 
 fn emit_legality(edit circuit: Circuit, rules: NumberedRules, view: View) {
-  flips = rules.flips.group_by(flip => flip.at)
-  for cell in 0..rules.cell_count() {
-    var flips_enough = ones
-    if rules.must_flip {
-      terms = (flips.get(cell) else []).map(flip => run_term(view, rules.run(flip), flip.anchor))
-      flips_enough = circuit.factored(terms)
-    }
+  flips_enough = if rules.must_flip {
+    would_flip(edit circuit, rules, view)
+  } else {
+    List.filled(rules.cell_count(), ones)
+  }
 
-    legal = view.legal(cell)
-    circuit.emit(:and_nor(legal, flips_enough, view.own(cell), view.opposing(cell)))
+  for cell, lanes in flips_enough {
+    circuit.emit(:and_nor(view.legal(cell), lanes, view.own(cell), view.opposing(cell)))
   }
 }
 
@@ -201,58 +201,6 @@ fn block_terms(edit circuit: Circuit, view: View, block: NumberedBlock) -> List<
     :any_stone => [[circuit.any_of([[own], [opposing]])]]
     :no_stone => [[circuit.and_nor(ones, own, opposing)]]
   }
-}
-
-// True where the opponent holds the run, and the mover holds the anchor if there is one.
-fn run_term(view: View, run: [Size], anchor: Size?) -> Term {
-  var term = run.map(cell => view.opposing(cell))
-  if anchor is some(cell) { term.push(view.own(cell)) }
-  term
-}
-
-fn emit_flips(edit circuit: Circuit, rules: NumberedRules, view: View) {
-  // Every flip is worked out before any stone changes.
-  flipped = ways_to_flip(rules, view)
-    .map((cell, ways) => { (cell, is_flipped(edit circuit, view.opposing(cell), ways)) })
-
-  for (cell, lanes) in flipped {
-    circuit.emit(:transfer(view.own(cell), view.opposing(cell), lanes))
-  }
-}
-
-// A flip as one stone of its run sees it: what has to be true from there back to the move, and from
-// there on to the anchor.
-data Way { to_move: Term, to_anchor: Term }
-
-fn ways_to_flip(rules: NumberedRules, view: View) -> Map<Size, List<Way>> {
-  var ways = Map<Size, List<Way>>()
-  for flip in rules.flips {
-    var to_move: Term = [view.layout.register(:chosen, flip.at)]
-    for i, cell in rules.run(flip) {
-      to_anchor = run_term(view, rules.run(flip)[i + 1..], flip.anchor)
-      ways.get_or_insert(cell, []).push(Way { to_move, to_anchor })
-      to_move.insert(0, view.opposing(cell))
-    }
-  }
-
-  ways
-}
-
-// Along a line, any move on one side of a stone goes with any anchor on the other. Grouping the
-// ways by their two halves finds that, and leaves one term for each direction.
-fn is_flipped(edit circuit: Circuit, stone: Register, ways: [Way]) -> Register {
-  var moves_by_anchors = Map<Register, List<Term>>()
-  for to_move, same_move in ways.group_by(way => way.to_move) {
-    is_anchored = circuit.factored(same_move.map(way => way.to_anchor))
-    moves_by_anchors.get_or_insert(is_anchored, []).push(to_move)
-  }
-
-  terms = moves_by_anchors.map((is_anchored, moves) => {
-    term: Term = [stone, is_anchored, circuit.factored(moves)]
-    term
-  })
-
-  circuit.any_of(terms)
 }
 
 fn place_and_find_runs(rules: NumberedRules, goals: Goals, view: View) -> List<Pass> {

@@ -2,7 +2,7 @@
 // them.
 import ../game/numbered { NumberedRules }
 import ../game/rules { Content }
-import ../sliced/circuit { Circuit, Term }
+import ../sliced/circuit { Circuit, Term, alone }
 import ../sliced/program { Register }
 import ../sliced/spreads { Reach, Spread, span_size }
 import ./layout { Layout }
@@ -60,5 +60,3 @@ pub fn compile_spread(edit circuit: Circuit, layout: Layout, links: [Link]) -> S
 
   Spread(spans, program.register(circuit.register_count))
 }
-
-fn alone(register: Register) -> Term { [register] }

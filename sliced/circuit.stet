@@ -4,6 +4,8 @@ import ./program { Op, Ops, Pass, Register, ones, zeros }
 // A term is true where all of its registers are.
 pub type Term = List<Register>
 
+pub fn alone(register: Register) -> Term { [register] }
+
 const widest_op = 5
 
 type Formula = any_of(List<Term>) | and_nor(Register, Register, Register)
@@ -63,36 +65,6 @@ fn Circuit.emit_sum(edit self, take terms: List<Term>) {
       next += 1
     }
   }
-}
-
-// Means the same as `any_of`, but factors out the registers that terms start with. Runs of every
-// length along a line then become one chain, which the other cells of that line share.
-// allow(deep-input): it goes no deeper than a flip's run is long.
-pub fn Circuit.factored(edit self, terms: [Term]) -> Register {
-  claim terminates
-  decreases longest(terms)
-
-  if terms.any(term => term.is_empty()) { return ones }
-  var rests = Map<Register, List<Term>>()
-  for term in terms {
-    invariant every _, rest in rests { longest(rest) < longest(terms) }
-
-    rests.get_or_insert(term[0], []).push(term[1..])
-  }
-
-  var products = List<Term>()
-  for first, rest in rests {
-    products.push(if rest is [only] { [first] + only } else { [first, @factored(rest)] })
-  }
-
-  @any_of(products)
-}
-
-spec fn longest(terms: [Term]) -> Int {
-  claim result >= 0 and every term in terms { term.size <= result }
-
-  last = terms.last() else return 0
-  max(longest(terms[..terms.size - 1]), last.size)
 }
 
 // Returns an equal term that's in order, and fits one operation.

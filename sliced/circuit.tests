@@ -20,13 +20,12 @@ fn truth_table(edit circuit: Circuit) -> List<u64> {
 
 fn check_formulas(formulas: [List<Term>]) {
   var circuit = Circuit(10)
-  results = formulas.map(terms => (circuit.any_of(terms), circuit.factored(terms)))
+  results = formulas.map(terms => circuit.any_of(terms))
   registers = truth_table(edit circuit)
-  for i, (flat, factored) in results {
-    expect load(registers, flat) == load(registers, factored)
+  for i, result in results {
     for lane in 0..256 {
       expected = formulas[i].any(term => term.all(input => half.has(load(registers, input), lane)))
-      expect half.has(load(registers, flat), lane) == expected
+      expect half.has(load(registers, result), lane) == expected
     }
   }
 }
