@@ -54,3 +54,13 @@ test "Reversi has the published number of games at each depth" {
 }
 
 expect Grid(3, 3).lines(Int.max_value(), :with_diagonals).is_empty()
+
+test "a grid with no columns is made at once, however many rows it has" {
+  expect Grid(0, 1 << 56).cells().is_empty()
+}
+
+test "a long strip's neighbors are found within a test's limits" {
+  strip = Grid(50_000, 1)
+  expect strip.neighbor_blocks(:any_stone, :orthogonal).size == 2 * 49_999
+  expect strip.neighbor_flips(:orthogonal).size == 2 * 49_999
+}
