@@ -64,3 +64,17 @@ test "a long strip's neighbors are found within a test's limits" {
   expect strip.neighbor_blocks(:any_stone, :orthogonal).size == 2 * 49_999
   expect strip.neighbor_flips(:orthogonal).size == 2 * 49_999
 }
+
+test "the time to make a grid and find its neighbors goes by its cells" {
+  breadth = each(0..=2)
+  length = if breadth == 0 { 1 << 56 } else { 30_000 }
+  board = if each(true, false) { Grid(breadth, length) } else { Grid(length, breadth) }
+  expect board.cells().size == breadth * length
+
+  // Each pair of cells that touch is listed from both sides.
+  across = max(0, breadth - 1)
+  pairs = breadth * (length - 1) + across * length + 2 * across * (length - 1)
+  expect board.neighbor_blocks(:any_stone, :with_diagonals).size == 2 * pairs
+  expect board.neighbor_flips(:with_diagonals).size == 2 * pairs
+  expect board.lines(2, :with_diagonals).size == pairs
+}
