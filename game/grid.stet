@@ -12,8 +12,9 @@ pub type Grid { names: Map<Point, Cell> }
 
 pub fn Grid.new(columns: Size, rows: Size) -> Grid {
   var names = Map<Point, Cell>()
-  for y in 0..rows {
-    for x in 0..columns { names[Point { x, y }] = cell_name(x, y) }
+  for cell in 0..columns * rows {
+    (x, y) = (cell % columns, cell / columns)
+    names[Point { x, y }] = cell_name(x, y)
   }
 
   Grid { names }
@@ -63,33 +64,33 @@ pub fn Grid.gravity(self) -> List<Block> {
 // A cell can't be played while any of its neighbors holds this.
 pub fn Grid.neighbor_blocks(self, holds: Content, adjacency: Adjacency) -> List<Block> {
   var blocks = List<Block>()
-  @each_ray(adjacency, (cell, ray) => blocks.push(Block { cell, neighbor: ray[0], holds }))
+  @each_ray(adjacency, 1, (cell, ray) => blocks.push(Block { cell, neighbor: ray[0], holds }))
   blocks
 }
 
 // A move flips each opposing stone that it touches.
 pub fn Grid.neighbor_flips(self, adjacency: Adjacency) -> List<Flip> {
   var flips = List<Flip>()
-  @each_ray(adjacency, (at, ray) => flips.push(Flip { at, run: ray[..1] }))
+  @each_ray(adjacency, 1, (at, run) => flips.push(Flip { at, run }))
   flips
 }
 
 // A move flips each line of opposing stones that ends at one of the mover's, as in Reversi.
 pub fn Grid.sandwich_flips(self, adjacency: Adjacency) -> List<Flip> {
   var flips = List<Flip>()
-  @each_ray(adjacency, (at, ray) => {
+  @each_ray(adjacency, @names.size, (at, ray) => {
     for end in 1..ray.size { flips.push(Flip { at, run: ray[..end], anchor: ray[end] }) }
   })
 
   flips
 }
 
-// Visits each cell with each ray that leaves it and isn't empty.
-fn Grid.each_ray(self, adjacency: Adjacency, visit: fn(Cell, [Cell])) {
+// Visits each cell with each ray that leaves it and isn't empty, up to a limit on its cells.
+fn Grid.each_ray(self, adjacency: Adjacency, limit: Size, visit: fn(Cell, [Cell])) {
   steps = axes(adjacency).flat_map(step => [step, Point { x: -step.x, y: -step.y }])
   for point, cell in @names {
     for step in steps {
-      ray = @line(point.plus(step), step, @names.size)
+      ray = @line(point.plus(step), step, limit)
       if not ray.is_empty() { visit(cell, ray) }
     }
   }
