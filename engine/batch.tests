@@ -207,6 +207,20 @@ test "a reseeded batch carries on from the same boards with its new stream" {
   expect other.record() == expected.record()
 }
 
+test "a batch can be reseeded in place, or played on beside a reseeded copy" {
+  game = compile(classics.connect_four())
+  var batch = Batch(game, 1)
+  batch.step()
+  var other = batch.reseeded(2)
+  batch = batch.reseeded(2)
+  while not batch.is_over() {
+    batch.step()
+    other.step()
+  }
+
+  expect other.record() == batch.record()
+}
+
 test "a formula that both blocks and wins is worked out again after the move" {
   patterns = ["a", "b"].map(cell => Pattern { cells: [cell] })
   blocks = ["a", "b"].map(neighbor => Block { cell: "c", neighbor, holds: :own_stone })
