@@ -67,7 +67,7 @@ fn Batch.blank(game: Game, take dice: Dice) -> Batch {
 }
 
 // Returns the same games, to be carried on with other random choices.
-pub fn Batch.reseeded(self, seed: Int, stream: Int = 0) -> Batch {
+pub fn Batch.reseeded(take self, seed: Int, stream: Int = 0) -> Batch {
   claim if @is_ready() { result.is_ready() }
 
   Batch { ..self, dice: Dice(seed, stream) }
