@@ -110,6 +110,7 @@ Unless it says otherwise, each proof is about the calls that return.
 
 **The referee**
 - `replay` gives the same position or the same failure as making each move by `Position.play`. Both refuse a move after the end, off the board or on a stone, and a refusal by `play` changes nothing.
+- `play` accepts just the moves that `legal_moves` offers. Before the end, it refuses an empty cell only if the rules have `must_flip` or a block on that cell. A move fills its own cell and no other, and a stone only changes hands to the mover.
 - `replay` never panics and always ends, on any rules and moves.
 
 That `Position.play` reads blocks, flips and endings as this page describes is only tested.

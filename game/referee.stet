@@ -34,6 +34,21 @@ pub fn Position.play(edit self, rules: Rules, cell: Cell) fails MoveError {
   claim if not rules.cells.has(cell) or (old @stones).has(cell) { fails }
   claim if fails { identical(self, old self) }
 
+  // It accepts just the moves that `legal_moves` offers. Only a block or `must_flip` closes a cell.
+  claim succeeds == (old self).legal_moves(rules).has(cell)
+  claim if old @outcome is none and rules.cells.has(cell) and not (old @stones).has(cell) {
+    succeeds or rules.must_flip or any block in rules.blocks { block.cell == cell }
+  }
+
+  // A move fills its own cell and no other, and a stone only ever changes hands to the mover.
+  claim if succeeds {
+    @stones.get(cell) == old @mover and every other: Cell {
+      other == cell
+        or @stones.get(other) == (old @stones).get(other)
+        or ((old @stones).has(other) and @stones.get(other) == old @mover)
+    }
+  }
+
   if @outcome is not none { fail :game_over }
   if not rules.cells.has(cell) or not can_play(rules, @stones, @mover, cell) { fail :illegal(cell) }
 
