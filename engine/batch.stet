@@ -195,11 +195,16 @@ fn Batch.ranks_of(self, position: Size) -> List<Row> {
 // Adds up the games that have ended in the first lanes.
 pub simd fn Batch.tally(self, lanes: LaneCount = row.lanes) -> Tally {
   claim if @is_over() or @standings.have_ended(lanes) { result.adds_up_to(lanes) }
+  claim @is_tallied(result, lanes)
 
   ended = without(row.first_lanes(lanes), @standings.live)
   prove if @standings.have_ended(lanes) { ended == row.first_lanes(lanes) }
   lengths = numbers.histogram(@lengths, ended, @game.rules.cells.size)
     else panic("no game has more moves than the board has cells")
+  prove every length, games in lengths { games == @games_of_length(length, lanes) } by {
+    ended_games_are_counted(self, lanes, ended, length)
+  }
+
   (first_wins, second_wins, draws) = @standings.totals(lanes)
   Tally { first_wins, second_wins, draws, lengths }
 }

@@ -6,6 +6,20 @@ pub spec fn Batch.is_folded(self) -> Bool { @fold is not none }
 
 pub spec fn Batch.length(self, lane: Lane) -> Int { numbers.value(@lengths, lane) }
 
+// Says that each finished game in the first lanes is counted under its own result and length.
+pub spec fn Batch.is_tallied(self, tally: Tally, lanes: LaneCount) -> Bool {
+  tally.first_wins == @standings.games_with(:won_by(:first), lanes)
+    and tally.second_wins == @standings.games_with(:won_by(:second), lanes)
+    and tally.draws == @standings.games_with(:draw, lanes)
+    and every length, games in tally.lengths { games == @games_of_length(length, lanes) }
+}
+
+spec fn Batch.games_of_length(self, length: Int, lanes: LaneCount) -> Int {
+  range_list(0, row.lanes).count(lane => {
+    0 <= lane < lanes and @outcome(lane) is not none and @length(lane) == length
+  })
+}
+
 spec fn rest(boards: [Board; 2], earlier: [Board; 2], game: Game, lane: Lane) -> Bool {
   boards[lane / half.lanes].rests(earlier[lane / half.lanes], game, lane % half.lanes)
 }

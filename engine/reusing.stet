@@ -96,7 +96,7 @@ pub simd fn Snapshot.restore(self, edit batch: Batch, dice: Dice) {
 //
 // Folding costs as much as a few turns, so it's only done while enough cells are empty.
 pub simd fn play_out(edit batch: Batch, lanes: LaneCount, enough_empty: Size = 8) -> Tally {
-  claim result.adds_up_to(lanes)
+  claim result.adds_up_to(lanes) and batch.is_tallied(result, lanes)
   claim before Batch.step(games) {
     if (old batch).is_ready() { games.is_ready() or games.is_folded() }
   }

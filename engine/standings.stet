@@ -1,5 +1,6 @@
 // Which of a batch's games are still going, and how the others ended.
 import ../game/rules { Outcome }
+import ../sliced/counting
 import ../sliced/row { Lane, LaneCount, Row, Word, both, either, without }
 
 pub type Standings {
@@ -73,11 +74,17 @@ pub inline fn Standings.have_ended(self, lanes: LaneCount) -> Bool {
 // Returns the first player's wins, the second's and the draws in the first lanes.
 pub inline fn Standings.totals(self, lanes: LaneCount) -> (Int, Int, Int) {
   claim if @have_ended(lanes) { result.0 + result.1 + result.2 == lanes }
+  claim result.0 == @games_with(:won_by(:first), lanes)
+  claim result.1 == @games_with(:won_by(:second), lanes)
+  claim result.2 == @games_with(:draw, lanes)
 
   counted = row.first_lanes(lanes)
   var first_wins = 0, second_wins = 0, draws = 0
   for k in 0..row.words {
     invariant if @have_ended(lanes) { first_wins + second_wins + draws == min(lanes, 64 * k) }
+    invariant first_wins == row.size_of(both(counted, @first_won)[..k])
+    invariant second_wins == row.size_of(both(counted, @second_won)[..k])
+    invariant draws == row.size_of(both(counted, @drawn)[..k])
 
     proof parts_add_up(counted[k], @live[k], @first_won[k], @second_won[k], @drawn[k])
     first_wins += (counted[k] & @first_won[k]).count_ones()
@@ -85,7 +92,36 @@ pub inline fn Standings.totals(self, lanes: LaneCount) -> (Int, Int, Int) {
     draws += (counted[k] & @drawn[k]).count_ones()
   }
 
+  proof bits_count_games(self, :won_by(:first), lanes, both(counted, @first_won))
+  proof bits_count_games(self, :won_by(:second), lanes, both(counted, @second_won))
+  proof bits_count_games(self, :draw, lanes, both(counted, @drawn))
   (first_wins, second_wins, draws)
+}
+
+// How many of the games in the first lanes have this outcome, taking them one at a time.
+pub spec fn Standings.games_with(self, outcome: Outcome, lanes: LaneCount) -> Int {
+  range_list(0, row.lanes).count(lane => 0 <= lane < lanes and @outcome(lane) == outcome)
+}
+
+proof fn bits_count_games(standings: Standings, outcome: Outcome, lanes: LaneCount, bits: Row) {
+  spec counted = row.first_lanes(lanes)
+
+  require every k in 0..row.words { bits[k] == counted[k] & standings.ended_in(outcome, k) }
+
+  claim row.size_of(bits) == standings.games_with(outcome, lanes)
+
+  prove every lane: Lane {
+    row.is_set(bits, lane) == (lane < lanes and standings.outcome(lane) == outcome)
+  } by {
+    prove row.is_set(counted, lane) == (lane < lanes)
+    prove (standings.outcome(lane) == outcome)
+      == ((standings.ended_in(outcome, lane / 64) >> (lane % 64)) & 1 == 1)
+    prove row.is_set(bits, lane)
+      == (row.is_set(counted, lane)
+        and (standings.ended_in(outcome, lane / 64) >> (lane % 64)) & 1 == 1)
+  }
+
+  counting.size_counts_lanes(bits)
 }
 
 proof fn parts_add_up(mask: u64, live: u64, a: u64, b: u64, c: u64) {

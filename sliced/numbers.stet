@@ -3,6 +3,7 @@
 // digits.
 part proofs/numbers
 
+import ./counting
 import ./half { Half, Side }
 import ./row { Lane, Row, both, held, inverse, is_set, majority, without, xor }
 
@@ -137,8 +138,15 @@ pub inline fn is_less<n>(a: [[u64; n]], b: [[u64; n]]) -> [u64; n] {
 
 // Returns the lanes in which the number is this value.
 pub inline fn equals(number: [Row], wanted: Size) -> Row {
+  claim every lane: Lane { is_set(result, lane) == (value(number, lane) == wanted) }
+
   var same = row.ones, rest = wanted
-  for digit in number {
+  for i, digit in number {
+    invariant 0 <= wanted - (rest << i) < 1 << i
+    invariant every lane: Lane {
+      is_set(same, lane) == (low_value(number, i, lane) == wanted - (rest << i))
+    }
+
     bit: u64 = if rest % 2 == 1 { u64.max_value() } else { 0 }
     same = row.build(k => same[k] & ~(digit[k] ^ bit))
     rest /= 2
@@ -147,23 +155,67 @@ pub inline fn equals(number: [Row], wanted: Size) -> Row {
   if rest == 0 { same } else { row.zeros }
 }
 
+pub spec fn lanes_with(number: [Row], lanes: Row, wanted: Int) -> Int {
+  opaque
+
+  range_list(0, row.lanes).count(lane => is_set(lanes, lane) and value(number, lane) == wanted)
+}
+
+proof fn bits_count_lanes(number: [Row], lanes: Row, wanted: Int, bits: Row) {
+  require every lane: Lane {
+    is_set(bits, lane) == (is_set(lanes, lane) and value(number, lane) == wanted)
+  }
+
+  claim row.size_of(bits) == lanes_with(number, lanes, wanted)
+
+  counting.size_counts_lanes(bits)
+  unfold lanes_with(number, lanes, wanted)
+}
+
 // Returns how many of these lanes have each value up to the limit, or none if any is above it.
 pub inline fn histogram(number: [Row], lanes: Row, limit: Size) -> List<Int>? {
   claim if result is some(counts) { counts.sum() == row.size_of(lanes) }
+  claim if result is some(counts) {
+    counts.size == limit + 1
+      and every at, count in counts { count == lanes_with(number, lanes, at) }
+  }
 
   var uncounted = held(lanes), counts = List.filled(limit + 1, 0)
   for at in 0..counts.size {
     invariant counts.sum() + row.size_of(uncounted) == row.size_of(lanes)
     invariant every later in at..counts.size { counts[later] == 0 }
+    invariant every done in 0..at { counts[done] == lanes_with(number, lanes, done) }
+    invariant every lane: Lane {
+      is_set(uncounted, lane) == (is_set(lanes, lane) and value(number, lane) >= at)
+    }
 
-    these = both(uncounted, equals(number, at))
+    these = take_lanes(edit uncounted, equals(number, at))
     counts[at] = row.count(these)
-    proof row.sizes_add(uncounted, these, without(uncounted, these), row.words)
-    uncounted = without(uncounted, these)
-    if not row.has_any(uncounted) { return counts }
+    proof bits_count_lanes(number, lanes, at, these)
+    if not row.has_any(uncounted) {
+      prove every later in at + 1..counts.size { lanes_with(number, lanes, later) == 0 } by {
+        bits_count_lanes(number, lanes, later, uncounted)
+      }
+
+      return counts
+    }
   }
 
   none
+}
+
+// Removes these lanes, and returns those of them that were there.
+inline fn take_lanes(edit from: Row, lanes: Row) -> Row {
+  claim row.size_of(result) + row.size_of(from) == row.size_of(old from)
+  claim every lane: Lane {
+    is_set(result, lane) == (is_set(old from, lane) and is_set(lanes, lane))
+      and is_set(from, lane) == (is_set(old from, lane) and not is_set(lanes, lane))
+  }
+
+  taken = both(from, lanes)
+  from = without(from, lanes)
+  proof row.sizes_add(old from, taken, from, row.words)
+  held(taken)
 }
 
 // Returns the lanes in which the number isn't zero.

@@ -52,12 +52,14 @@ pub inline fn of_size<n>(word: fn(Int) -> u64) -> [u64; n] {
 pub fn first_lanes(size: LaneCount) -> Row {
   claim every k in 0..words { result[k].count_ones() == (size - 64 * k).clamp(0, 64) }
   claim size_of(result) == size
+  claim every lane: Lane { is_set(result, lane) == (lane < size) }
 
   build(k => low_bits(size - 64 * k))
 }
 
 inline fn low_bits(size: Int) -> u64 {
   claim result.count_ones() == size.clamp(0, 64) by bits
+  claim every bit in 0..64 { ((result >> bit) & 1 == 1) == (bit < size) }
 
   if size >= 64 { u64.max_value() } else if size > 0 { (u64(1) << size) - 1 } else { 0 }
 }

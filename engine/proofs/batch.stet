@@ -61,3 +61,21 @@ proof fn ranks_are_played(before: Batch, after: Batch, ranks: [Row]) {
     )
   }
 }
+
+proof fn ended_games_are_counted(batch: Batch, lanes: LaneCount, ended: Row, length: Int) {
+  spec counted = row.first_lanes(lanes)
+
+  require every k in 0..row.words { ended[k] == counted[k] & ~batch.standings.live[k] }
+
+  claim numbers.lanes_with(batch.lengths, ended, length) == batch.games_of_length(length, lanes)
+
+  standings.live_games_have_no_outcome(batch.standings, batch.moving)
+  prove every lane: Lane {
+    is_set(ended, lane) == (lane < lanes and batch.outcome(lane) is not none)
+  } by {
+    prove is_set(counted, lane) == (lane < lanes)
+    prove is_set(ended, lane) == (is_set(counted, lane) and not is_set(batch.standings.live, lane))
+  }
+
+  unfold numbers.lanes_with(batch.lengths, ended, length)
+}
