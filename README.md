@@ -126,10 +126,11 @@ That a valid plan is accepted, that the openings are the legal moves, and that e
 **A finished game**
 - A step of a batch never changes its result, its length or its stones, and chooses no cell for it. The exception is a survey's fold, which drops the boards of finished games, and keeps their results and lengths.
 
-**A random choice**
+**A choice**
 - A drawn rank is below the game's count of legal cells.
 - Each legal cell has exactly one such rank, and each rank has exactly one cell.
 - At each step, a live game that has a legal cell chooses the one of its rank, and no other. That covers any `Batch` of yours, every step of `extract`, and a survey's steps until their batch is folded.
+- `play_everywhere`, which is how a survey plays its openings, chooses the named cell in each game and no other. It's refused once any game is over.
 
 Here "legal" is what the engine takes to be legal: any empty cell, the lowest empty cell of a stack, or else whatever the compiled operations mark. That this matches your rules is only tested, and so is that the ranks are equally likely.
 

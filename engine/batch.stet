@@ -149,10 +149,21 @@ pub fn Batch.common_moves(self) -> List<Cell> {
 pub fn Batch.play_everywhere(edit self, cell: Cell) fails MoveError {
   claim if fails { identical(self, old self) }
 
+  // It's refused once any game is over, and otherwise each game chooses that cell and no other.
+  claim every lane: Lane {
+    if (old self).outcome(lane) is not none { fails }
+  }
+
+  claim every lane: Lane {
+    if succeeds and (old self).is_ready() and (old self).can_move(lane) { @chose_only(cell, lane) }
+  }
+
   if @is_over() { fail :game_over }
   position = @game.positions.get(cell) else fail :illegal(cell)
   if not @is_common_move(position) { fail :illegal(cell) }
 
+  proof standings.live_games_have_no_outcome(@standings, @moving)
+  prove every lane: Lane { is_set(@moving, lane) }
   ranks = @ranks_of(position)
   prove every lane: Lane {
     if @is_ready() and not @overflows(lane) {
@@ -171,6 +182,13 @@ pub fn Batch.play_everywhere(edit self, cell: Cell) fails MoveError {
   won = play(edit @boards, @game, @mover, ranks, @moving)
   proof if (old self).is_ready() { ranks_are_played(old self, self, ranks) }
   @end_turn(won)
+  prove every lane: Lane {
+    if (old self).is_ready() and (old self).can_move(lane) { @chose_only(cell, lane) }
+  } by {
+    spec legal = (old self).legal_cells(lane)
+    rank_is_exact(old self, position, numbers.value(ranks, lane), lane)
+    rank_names_cell(self, legal, cell, position, lane)
+  }
 }
 
 fn Batch.ranks_of(self, position: Size) -> List<Row> {
@@ -224,6 +242,10 @@ pub fn Batch.outcome(self, lane: Lane) -> Outcome? { @standings.outcome(lane) }
 
 fn Batch.is_common_move(self, position: Size) -> Bool {
   proved require position < @game.start.size
+  claim if result {
+    every lane: Lane { is_set(@moving, lane) }
+  }
+
   claim if result and @is_ready() {
     every lane: Lane {
       is_set(@moving, lane) and ranking.is_legal(@legal_cells(lane), position)

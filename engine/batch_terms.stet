@@ -83,6 +83,13 @@ pub spec fn Batch.chose_by_rank(self, legal: [Bool], rank: Int, lane: Lane) -> B
   @boards[lane / half.lanes].chooser.chose_by_rank(legal, rank, lane % half.lanes)
 }
 
+// Says that a game's last choice was the cell of this name, and no other.
+pub spec fn Batch.chose_only(self, name: Cell, lane: Lane) -> Bool {
+  @game.positions.get(name) is some(position) and every cell: Size {
+    @boards[lane / half.lanes].chooser.chose(cell, lane % half.lanes) == (cell == position)
+  }
+}
+
 spec fn Batch.overflows(self, lane: Lane) -> Bool {
   @boards[lane / half.lanes].overflows(@game, @mover, lane % half.lanes)
 }

@@ -79,3 +79,36 @@ proof fn ended_games_are_counted(batch: Batch, lanes: LaneCount, ended: Row, len
 
   unfold numbers.lanes_with(batch.lengths, ended, length)
 }
+
+proof fn rank_names_cell(batch: Batch, legal: [Bool], name: Cell, position: Size, lane: Lane) {
+  spec rank = ranking.rank_of(legal, position)
+
+  require batch.game.positions.get(name) == position, ranking.is_legal(legal, position)
+  require batch.chose_by_rank(legal, rank, lane)
+
+  claim batch.chose_only(name, lane)
+
+  prove every cell: Size { ranking.has_rank(legal, cell, rank) == (cell == position) } by {
+    ranking.ranks_pair_off(legal, cell, position, rank)
+  }
+}
+
+proof fn rank_is_exact(batch: Batch, position: Size, rank: Int, lane: Lane) {
+  spec grouping = batch.game.layout.grouping
+
+  require batch.is_ready(), batch.can_move(lane), position < batch.game.start.size
+  require batch.boards[lane / half.lanes].is_rank(
+    rank,
+    batch.game,
+    batch.mover,
+    position,
+    lane % half.lanes,
+  )
+
+  claim rank == ranking.rank_of(batch.legal_cells(lane), position)
+
+  standings.live_games_have_no_outcome(batch.standings, batch.moving)
+  unfold is_counted(batch.boards, batch.game, batch.mover, batch.counts, lane)
+  ranking.ranks_rise(batch.legal_cells(lane), position, grouping.groups * grouping.slots)
+  prove batch.legal_count(lane) == numbers.value(batch.counts, lane)
+}
