@@ -260,5 +260,7 @@ test "and one that's large enough to play several batches in the same memory" {
     blocks: board.gravity(),
   }
 
-  match_plain_survey(game_rules, Plan { games: 3 * (jobs_per_opening + 2) * lanes - 5 })
+  match_plain_survey(game_rules, Plan {
+    games: 3 * (each(1, 2) * jobs_per_opening + 2) * lanes - 5,
+  })
 }
