@@ -5,6 +5,7 @@
 - It doesn't define "most balanced". Here that is the smallest gap between the two players' shares of wins, so an opening that is always drawn is perfectly balanced.
 - It speaks of sixty-four games in step. Each word does hold one cell of 64 games, but a batch runs several words side by side, since a processor's vectors make that much faster.
 - It doesn't say whether a seed has to play the same games from one version to the next. Here it does. That has a price: a batch's games share their tries at a draw, so a finished game's lane can't be given a new one. If seeds may change, surveys could be faster.
+- It doesn't say how large a board may be. A tally's `lengths` has an entry for every length up to the number of cells, so a report's memory grows with the square of the cells. Ending each list at its longest game would save most of that where games are short, but callers could no longer index it by any length.
 
 ## Rules that must always hold
 1. Any game that was counted can be pulled out, and the plain referee replays it legally to the same board and result.
@@ -25,4 +26,5 @@
 - Rules are refused if they have no cells, two cells of one name, an unknown cell, an empty pattern, a flip with no run or a repeated cell, or a start that's already won.
 - `listing` shows what the compiler makes today, so its text may change between versions. It leaves out what's done once before the first turn.
 - Importing the package doesn't make a program prove the package's claims.
+- A batch's streams repeat every 2^62.
 - A survey of a game that's already over fails with `game_over`.

@@ -102,7 +102,7 @@ Millions of games a second, from bench/main.stet on a busy, shared Xeon with AVX
 
 bench/study.stet is a whole study: 290 million games in 411 surveys, and 1,200 replays. It takes 3 to 5 seconds there, and peaks at 6 MB.
 
-With only AVX2, expect about 40% of those speeds. Flips that fit none of the shapes are about three times slower than Reversi's. Every turn visits the whole board, so a game's time grows with the square of its cells. An opening that gets any games costs most of a batch of 1,024.
+With only AVX2, expect about 40% of those speeds. Flips that fit none of the shapes are about three times slower than Reversi's. Every turn visits the whole board, so a game's time grows with the square of its cells. An opening that gets any games costs most of a batch of 1,024, and its tally takes 8 bytes for each cell of the board. So a report on every opening of 100x100 takes 800 MB.
 
 ## What's proved
 
@@ -132,13 +132,13 @@ That a valid plan is accepted, that the openings are the legal moves, and that e
 - At each step, a live game that has a legal cell chooses the one of its rank, and no other. That covers any `Batch` of yours, every step of `extract`, and a survey's steps until their batch is folded.
 - `play_everywhere`, which is how a survey plays its openings, chooses the named cell in each game and no other. It's refused once any game is over.
 
-Here "legal" is what the engine takes to be legal: any empty cell, the lowest empty cell of a stack, or else whatever the compiled operations mark. That this matches your rules is only tested, and so is that the ranks are equally likely.
+Here "legal" is what the engine takes to be legal: any empty cell, the lowest empty cell of a stack, or else whatever the compiled operations mark, provided that they mark no more cells than the board has. That this matches your rules is only tested, and so is that the ranks are equally likely.
 
 **A survey's shortcuts**
 - A batch that's restored from a snapshot has the snapshot's stones and totals, whatever it played before.
-- A fold gives each live game a place of its own, with its stones and totals, and unfolding returns each result to the game that it came from.
+- A fold gives each live game a place of its own, with its stones and totals, and unfolding a mask returns each bit to the game that it came from.
 
-The counts and moves after a fold are only tested. So is that `survey` and `extract` play the same games.
+The counts, moves and results after a fold are only tested, including that each result is unfolded. So is that `survey` and `extract` play the same games.
 
 **Ending**
 - `compile`, `extract` and `Batch.finish` always end, though that may be by one of the panics below. So do a survey's setup and each of its jobs. The parallel loops that hand out those jobs are outside the proof.
@@ -156,6 +156,7 @@ Each of these panics if it fails, and no input is known to make one fail.
 ## What's only tested
 
 - The compiled operations follow the rules. The referee checks the engine's legal cells and board at each step, on well-known games and on randomly invented rules.
+- The number of operations stays in proportion to the rules, however long their flips.
 - Extracted games replay legally, to the same board and result, and are the ones that the report counted. test/large.sh checks that on boards from 19x19 to 129x128.
 - A seed plays the same games as a plain batch that compiles nothing (engine/plain.tests). `survey` and `extract` are both held to it, with and without folds. Batches are compared on whole games of up to 512 cells, on the first moves of 16,385, and on diagonals of five and six.
 - A seed plays the same games as it did before the engine was tuned, by checksums of 441 surveys (survey/recorded.tests).

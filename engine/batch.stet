@@ -40,7 +40,7 @@ pub type Batch {
     if (old self).is_ready() { @is_ready() }
   }
 
-// The streams of one seed play independent games.
+// The streams of one seed play independent games, if they differ by less than 2^62.
 pub fn Batch.new(game: Game, seed: Int, stream: Int = 0) -> Batch {
   claim result.is_ready()
 

@@ -7,7 +7,7 @@ import ./row { Row }
 // gives the same bits, and saves an operation.
 pub type Dice { a: Row, b: Row, next_b: Row, d: Row }
 
-// The streams of one seed are independent of each other.
+// The streams of one seed are independent of each other, if they differ by less than 2^62.
 pub fn Dice.new(seed: Int, stream: Int) -> Dice {
   var source = random.stream(seed, stream)
   Dice.from_state(
