@@ -113,7 +113,6 @@ proof fn bits_count_games(standings: Standings, outcome: Outcome, lanes: LaneCou
   prove every lane: Lane {
     row.is_set(bits, lane) == (lane < lanes and standings.outcome(lane) == outcome)
   } by {
-    prove row.is_set(counted, lane) == (lane < lanes)
     prove (standings.outcome(lane) == outcome)
       == ((standings.ended_in(outcome, lane / 64) >> (lane % 64)) & 1 == 1)
     prove row.is_set(bits, lane)

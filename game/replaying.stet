@@ -140,7 +140,6 @@ fn possible_patterns(rules: Rules, numbered: NumberedRules, moves: [Cell]) -> Li
 
   var possible = List<Size>()
   for number, pattern in numbered.patterns {
-    invariant every i in possible { i < number }
     invariant every i in 0..number {
       possible.has(i) or any cell in rules.patterns[i].cells { not gets_stone(rules, moves, cell) }
     }

@@ -38,7 +38,6 @@ pub inline fn Fold.of(needed: Row) -> Fold? {
   }
 
   var shifts = List<Shift>(), free = inverse(half.of(needed, 0)), left = half.of(needed, 1)
-  prove every k in 0..half.words { free[k].count_ones() == 64 - needed[k].count_ones() }
 
   for round in 0..64 {
     // There are always seats enough, so each round seats a lane from every word that has any left.

@@ -169,7 +169,6 @@ proof fn bits_count_lanes(number: [Row], lanes: Row, wanted: Int, bits: Row) {
   claim row.size_of(bits) == lanes_with(number, lanes, wanted)
 
   counting.size_counts_lanes(bits)
-  unfold lanes_with(number, lanes, wanted)
 }
 
 // Returns how many of these lanes have each value up to the limit, or none if any is above it.
@@ -183,7 +182,8 @@ pub inline fn histogram(number: [Row], lanes: Row, limit: Size) -> List<Int>? {
   var uncounted = held(lanes), counts = List.filled(limit + 1, 0)
   for at in 0..counts.size {
     invariant counts.sum() + row.size_of(uncounted) == row.size_of(lanes)
-    invariant every later in at..counts.size { counts[later] == 0 }
+
+    // The smaller values have their final counts, and only their lanes have been taken.
     invariant every done in 0..at { counts[done] == lanes_with(number, lanes, done) }
     invariant every lane: Lane {
       is_set(uncounted, lane) == (is_set(lanes, lane) and value(number, lane) >= at)

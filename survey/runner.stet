@@ -177,6 +177,7 @@ fn Schedule.run_games(self, opening: Size, from: Size, to: Size, edit total: Tal
   var next = from, games = @open(opening, from / lanes)
   opened = Snapshot.of(games.value)
   while next < to {
+    // The first batch is ready as it is, and each later one can be restored in its place.
     invariant opened.suits(games.value) and (next > from or games.value.is_ready())
 
     if next > from {
