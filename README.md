@@ -121,7 +121,7 @@ That `Position.play` reads blocks, flips and endings as this page describes is o
 - The openings' shares differ by at most one game, and each opening's results and lengths both add up to its share.
 - A batch's tally counts each finished game under the result and the length that the batch recorded for it.
 
-That a valid plan is accepted, that the openings are the legal moves, and that each batch's tally goes under its own opening are only tested.
+That a valid plan is accepted, that the openings are the legal moves, that a batch records the right results and lengths, and that each batch's tally goes under its own opening are only tested.
 
 **A finished game**
 - A step of a batch never changes its result, its length or its stones, and chooses no cell for it. The exception is a survey's fold, which drops the boards of finished games, and keeps their results and lengths.
