@@ -1,22 +1,30 @@
 # Notes
 
 ## Open questions
-- The spec doesn't say how many players there are. There are two, and a report's wins and losses are the first player's.
-- It doesn't define "most balanced". Here that is the smallest gap between the two players' shares of wins, so an opening that is always drawn is perfectly balanced.
-- It speaks of sixty-four games in step. Each word does hold one cell of 64 games, but a batch runs several words side by side, since a processor's vectors make that much faster.
-- It doesn't say whether a seed has to play the same games from one version to the next. Here it does. That has a price: a batch's games share their tries at a draw, so a finished game's lane can't be given a new one. If seeds may change, surveys could be faster.
-- It doesn't say how large a board may be. A tally's `lengths` has an entry for every length up to the number of cells, so a report's memory grows with the square of the cells. Ending each list at its longest game would save most of that where games are short, but callers could no longer index it by any length.
+None.
 
 ## Rules that must always hold
 1. Any game that was counted can be pulled out, and the plain referee replays it legally to the same board and result.
 2. A finished game never changes while its neighbors continue.
-3. Random choice favors no legal cell, and never picks any other.
+3. After the opening, every move of every counted game is one that its player's style picks among, by the plain referee, and none of those moves is favored. For a random player, those are all of the legal moves.
 4. Wins, losses and draws add up to the games that I asked for. So do the lengths, and so do the openings.
-5. The same rules and seed give me the same report, on any number of cores.
+5. The same rules, styles and seed give me the same report, on any number of cores.
 6. No call hangs.
+7. Looking ahead leaves no trace in any game, finished or live.
+8. A seed plays the same games from one version to the next.
 
 ## Other rules
-- Every legal opening gets an equal share of the games. The odd ones go to openings that the seed picks, with none favored.
+- There are two players, and a report's wins and losses are the first player's.
+- The most balanced opening has the smallest gap between the two players' shares of wins, so one that is always drawn is perfectly balanced.
+- Each word holds one cell of 64 games, and a batch runs several words side by side.
+- A tally's `lengths` has an entry for every length up to the number of cells.
+- A player's style is random unless it's named. A greedy player picks among the winning moves, or else all legal moves. A careful one picks among the winning moves, or else the safe ones, or else all legal moves.
+- A move is winning if the game is over straight after it and the mover has won, in any way.
+- A move is safe unless, straight after it, the opponent has won, or is next to move and has a winning move. So a move that draws is safe, and so is one that makes the opponent pass.
+- A style belongs to its player, whatever passes or fixed moves came before, and a reseeded batch keeps its styles.
+- A plan's fixed moves and openings, and a batch's `play_everywhere`, are played whatever the styles.
+- The referee lists a style's moves in the board's order, and none once the game is over.
+- Every legal opening gets an equal share of the games, even one that the style would never pick. The odd ones go to openings that the seed picks, with none favored.
 - An opening that got no games shows dashes in the table, and isn't ranked. Equally balanced openings keep the board's order.
 - The first player is always the one who starts the game, even where `after` or a pass gives the opening to the second.
 - A game's length counts the stones played, including `after`, but not passes or starting stones.
