@@ -8,6 +8,7 @@ import ./engine/compiler
 import ./game/grid
 import ./game/referee
 import ./game/rules
+import ./game/style
 import ./sliced/row
 import ./survey/report
 import ./survey/runner
@@ -27,6 +28,9 @@ pub type Outcome = rules.Outcome
 pub type RulesError = rules.RulesError
 pub type Grid = grid.Grid
 pub type Adjacency = grid.Adjacency
+
+// Describing its players.
+pub type Style = style.Style
 
 // Playing one game by the plain referee.
 pub type Position = referee.Position

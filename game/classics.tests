@@ -1,6 +1,6 @@
 // Well-known games, for the other tests to share.
 import ./grid { Grid }
-import ./rules { Rules }
+import ./rules { Rules, WhenStuck }
 
 pub fn tic_tac_toe() -> Rules {
   board = Grid(3, 3)
@@ -29,4 +29,15 @@ pub fn snort() -> Rules {
   board = Grid(3, 3)
   blocks = board.neighbor_blocks(:opposing_stone, :orthogonal)
   Rules { cells: board.cells(), blocks, when_stuck: :loses }
+}
+
+// Any stone blocks the cells beside it.
+pub fn strip(cells: Size, when_stuck: WhenStuck) -> Rules {
+  board = Grid(cells, 1)
+  Rules { cells: board.cells(), blocks: board.neighbor_blocks(:any_stone, :orthogonal), when_stuck }
+}
+
+// A move also flips each opposing stone beside it.
+pub fn flipping_tic_tac_toe() -> Rules {
+  Rules { ..tic_tac_toe(), flips: Grid(3, 3).neighbor_flips(:orthogonal) }
 }

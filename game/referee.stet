@@ -4,6 +4,7 @@ part replaying
 
 import ./numbered { NumberedRules, are_owners }
 import ./rules { Cell, Content, Flip, Outcome, Player, Rules, Stones, WhenStuck }
+import ./style { Style }
 
 pub data Position {
   stones: Stones,
@@ -26,6 +27,38 @@ pub MoveError is Shown {
 pub fn Position.legal_moves(self, rules: Rules) -> List<Cell> {
   if @outcome is not none { return [] }
   rules.cells.filter(cell => can_play(rules, @stones, @mover, cell))
+}
+
+// Returns the moves that the mover picks among if it plays in this style, in the board's order.
+pub fn Position.picks(self, rules: Rules, style: Style) -> List<Cell> {
+  // No style makes an illegal move, or is left without a move while there's a legal one.
+  claim every cell in result { @legal_moves(rules).has(cell) }
+  claim result.is_empty() == @legal_moves(rules).is_empty()
+  claim if @outcome is not none { result.is_empty() }
+
+  legal = @legal_moves(rules)
+  if style is :random { return legal }
+
+  winning = legal.filter(cell => @is_winning(rules, cell))
+  if not winning.is_empty() { return winning }
+  if style is :greedy { return legal }
+
+  safe = legal.filter(cell => @is_safe(rules, cell))
+  if safe.is_empty() { legal } else { safe }
+}
+
+fn Position.is_winning(self, rules: Rules, cell: Cell) -> Bool {
+  @after(rules, cell).outcome == :won_by(@mover)
+}
+
+fn Position.is_safe(self, rules: Rules, cell: Cell) -> Bool {
+  (next, opponent) = (@after(rules, cell), @mover.other())
+  if next.outcome == :won_by(opponent) { return false }
+  next.mover != opponent or not next.legal_moves(rules).any(reply => next.is_winning(rules, reply))
+}
+
+fn Position.after(self, rules: Rules, cell: Cell) -> Position {
+  played(self, rules, cell) catch _ { panic("only legal moves are tried") }
 }
 
 pub fn Position.play(edit self, rules: Rules, cell: Cell) fails MoveError {

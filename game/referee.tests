@@ -1,4 +1,5 @@
 import random
+import ./classics { connect_four, flipping_tic_tac_toe, strip, tic_tac_toe }
 import ./invented
 import ./rules { Block, Pattern }
 
@@ -94,4 +95,50 @@ test "a replay agrees with playing one move at a time, legal or not" (seed: u64)
     position.play(game, cell)
     moves.push(cell)
   }
+}
+
+fn picks_after(rules: Rules, moves: Str, style: Style) -> Text {
+  replay(rules, moves.words().map(cell => copy cell)).picks(rules, style).join(" ")
+}
+
+test "a win comes before a block, and only a careful player blocks" {
+  rules = tic_tac_toe()
+  expect picks_after(rules, "a1 a2 b1 b2", each(Style.greedy, :careful)) == "c1"
+  expect picks_after(rules, "a1 a2 b1 b2", :random) == "c1 c2 a3 b3 c3"
+  expect picks_after(rules, "a1 b2 b1", :careful) == "c1"
+  expect picks_after(rules, "a1 b2 b1", :greedy) == "c1 a2 c2 a3 b3 c3"
+}
+
+test "a careful player with no safe move picks among them all" {
+  expect picks_after(tic_tac_toe(), "a1 b2 c3 c1 a3", :careful) == "b1 a2 c2 b3"
+}
+
+test "no style has a move once the game is over" {
+  expect picks_after(tic_tac_toe(), "a1 a2 b1 b2 c1", each(Style.all)) == ""
+}
+
+test "a move isn't safe if it opens a winning cell above it" {
+  expect picks_after(connect_four(), "c1 b1 b2 d1 c2 g1 d2", :careful) == "f1 g2 b3 c3 d3"
+}
+
+test "leaving a player stuck can win, or lose" {
+  expect picks_after(strip(3, :loses), "", each(Style.greedy, :careful)) == "b1"
+  expect picks_after(strip(3, :wins), "", :careful) == "a1 c1"
+  expect picks_after(strip(3, :wins), "", :greedy) == "a1 b1 c1"
+  expect picks_after(strip(5, :loses), "", :careful) == "c1"
+  expect picks_after(strip(5, :loses), "", :greedy) == "a1 b1 c1 d1 e1"
+}
+
+test "a flip can win, for the mover or in reply" {
+  expect picks_after(flipping_tic_tac_toe(), "a1 c1", :greedy) == "b1"
+  expect picks_after(flipping_tic_tac_toe(), "a1", :careful) == "b1 a2 b2 c2 b3 c3"
+}
+
+test "a move that draws is safe, and so is one that makes the opponent pass" {
+  // The second player wins by any move, but has none after "a". The first would then win by "b".
+  patterns = row.cells.map(cell => Pattern { cells: [cell], only_for: :second })
+    + [Pattern { cells: ["a", "b"] }]
+  blocks = ["b", "c", "d"].map(cell => Block { cell, neighbor: "a", holds: :opposing_stone })
+  rules = Rules { ..row, patterns, blocks, passes: each(false, true) }
+  expect picks_after(rules, "", :careful) == "a"
 }
