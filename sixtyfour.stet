@@ -31,6 +31,7 @@ pub type Adjacency = grid.Adjacency
 
 // Describing its players.
 pub type Style = style.Style
+pub type Styles = style.Styles
 
 // Playing one game by the plain referee.
 pub type Position = referee.Position

@@ -4,20 +4,24 @@ part reusing, batch_terms, proofs/batch
 
 import ../game/referee { MoveError }
 import ../game/rules { Cell, Outcome, Player, Stones }
+import ../game/style { Styles }
 import ../sliced/dice { Dice }
 import ../sliced/fold { Fold }
 import ../sliced/half { Half, HalfLane, Side }
 import ../sliced/numbers
+import ../sliced/picks { Picks }
 import ../sliced/ranking
 import ../sliced/ranks { Ranks }
 import ../sliced/row { Lane, LaneCount, Row, both, is_set, without }
 import ../survey/tally { Tally }
 import ./board { Board, BoardSnapshot }
 import ./compiler { Game }
+import ./lookahead
 import ./standings { Standings }
 
 pub type Batch {
   game: read Game,
+  styles: Styles,
   boards: [Board; 2],
   dice: Dice,
   ranks: Ranks,
@@ -36,24 +40,26 @@ pub type Batch {
   claim every board in @boards { board.is_for(@game) }
   claim @standings.are_live(@moving)
   claim @counts.size == @game.layout.digits
+  claim @fold is none or @styles == Styles {}
   claim every pub method {
     if (old self).is_ready() { @is_ready() }
   }
 
 // The streams of one seed play independent games, if they differ by less than 2^62.
-pub fn Batch.new(game: Game, seed: Int, stream: Int = 0) -> Batch {
+pub fn Batch.new(game: Game, seed: Int, stream: Int = 0, styles: Styles = Styles {}) -> Batch {
   claim result.is_ready()
 
-  var batch = Batch.blank(game, Dice(seed, stream))
+  var batch = Batch.blank(game, styles, Dice(seed, stream))
   batch.boards[0].set_up(game)
   batch.boards[1].set_up(game)
   batch.begin_turn()
   batch
 }
 
-fn Batch.blank(game: Game, take dice: Dice) -> Batch {
+fn Batch.blank(game: Game, styles: Styles, take dice: Dice) -> Batch {
   Batch {
     game,
+    styles,
     boards: [Board.blank(game), Board.blank(game)],
     dice,
     ranks: Ranks(game.layout.digits),
@@ -75,7 +81,7 @@ pub fn Batch.reseeded(take self, seed: Int, stream: Int = 0) -> Batch {
 
 pub fn Batch.is_over(self) -> Bool { row.is_empty(@standings.live) }
 
-// Makes a random move in every game that has one.
+// Makes a move in the mover's style, in every game that has one.
 pub simd fn Batch.step(edit self) {
   // A finished game keeps its result, its length and its stones.
   claim every lane: Lane {
@@ -111,6 +117,8 @@ pub simd fn Batch.step(edit self) {
   }
 
   proof standings.live_games_have_no_outcome(@standings, @moving)
+  if @styles.of(@mover) is not :random { return @play_pick() }
+
   @ranks.draw(edit @dice, @counts, @moving)
   if edit @fold is some(folded) {
     @end_turn(folded.play(edit @boards[0], @game, @mover, @ranks.latest(), @moving, edit @counts))
@@ -119,6 +127,23 @@ pub simd fn Batch.step(edit self) {
     proof if (old self).is_ready() { ranks_are_played(old self, self, @ranks.latest()) }
     @end_turn(won)
   }
+}
+
+// Draws among the mover's picks, and plays each one by its rank among the legal cells.
+fn Batch.play_pick(edit self) {
+  (picks, digits) = (@picks(), @game.layout.digits)
+  @ranks.draw(edit @dice, picks.counts(digits), @moving)
+  @play_ranks(picks.legal_ranks(@ranks.latest(), digits))
+}
+
+fn Batch.picks(self) -> Picks {
+  lookahead.picks_for(@boards, @game, @mover, @styles.of(@mover), @moving)
+}
+
+fn Batch.play_ranks(edit self, ranks: [Row]) {
+  won = play(edit @boards, @game, @mover, ranks, @moving)
+  proof if (old self).is_ready() { ranks_are_played(old self, self, ranks) }
+  @end_turn(won)
 }
 
 // Plays every game to its end.

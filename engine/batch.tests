@@ -3,18 +3,19 @@ import ../game/grid { Grid }
 import ../game/invented
 import ../game/referee
 import ../game/rules { Block, Content, Pattern, Rules, WhenStuck }
+import ../game/style { Style }
 import ../sliced/samples { in_lane }
 import ./compiler { compile }
 import ./plain { PlainBatch }
 
 // Has the referee follow some of a batch's games, and compares them after every step.
-fn follow(game_rules: Rules, lanes: [Int]) {
+fn follow(game_rules: Rules, lanes: [Int], styles: Styles = Styles {}) {
   game = compile(game_rules)
-  var batch = Batch(game, 1), lengths = List.filled(lanes.size, 0)
+  var batch = Batch(game, 1, styles: styles), lengths = List.filled(lanes.size, 0)
   var positions = List.filled(lanes.size, referee.replay(game_rules, []))
   while not batch.is_over() {
     expect not row.is_empty(batch.moving)
-    before = copy batch
+    (before, picks) = (copy batch, batch.picks())
     batch.step()
     for i, lane in lanes {
       edit position = positions[i]
@@ -22,6 +23,8 @@ fn follow(game_rules: Rules, lanes: [Int]) {
         == (position.outcome is none and position.mover == before.mover)
       if batch.last_move(lane) is some(cell) {
         expect before.legal_names(lane) == position.legal_moves(game_rules)
+        offered = position.picks(game_rules, styles.of(position.mover))
+        expect names_of(picks.picked, game_rules, lane) == offered and offered.has(cell)
         position.play(game_rules, cell)
         lengths[i] += 1
       }
@@ -45,6 +48,13 @@ fn Batch.legal_names(self, lane: Lane) -> List<Cell> {
   }
 
   cells
+}
+
+fn names_of(cells: [Row], game_rules: Rules, lane: Lane) -> List<Cell> {
+  List
+    .filled_by(cells.size, i => i)
+    .filter(i => row.has(cells[i], lane))
+    .map(i => game_rules.cells[i])
 }
 
 fn Batch.plane(self, player: Player) -> List<Row> {
@@ -87,14 +97,14 @@ fn match_stones(batch: Batch, expected: PlainBatch) {
   }
 }
 
-fn match_plain_batch(game_rules: Rules, seed: Int) {
+fn match_plain_batch(game_rules: Rules, seed: Int, styles: Styles = Styles {}) {
   game = compile(game_rules)
-  var batch = Batch(game, seed), expected = PlainBatch(game_rules, seed)
+  var batch = Batch(game, seed, 0, styles), expected = PlainBatch(game_rules, seed, 0, styles)
   while not row.is_empty(expected.live) { step_both(edit batch, edit expected) }
   match_stones(batch, expected)
 
   // A survey's way of playing gives the same tallies, however the batch was last left.
-  start = Snapshot.of(Batch(game, seed))
+  start = Snapshot.of(Batch(game, seed, 0, styles))
   var reused = start.batch(game, Dice(seed, 0))
   for (lanes, enough_empty) in [(1, 0), (600, 8), (row.lanes, 0)] {
     expect play_out(edit reused.value, lanes, enough_empty) == batch.tally(lanes)
@@ -245,9 +255,9 @@ fn Batch.record(self) -> List<Row> {
 }
 
 // Returns how many steps had finished games beside live ones.
-fn check_finished_games_rest(game_rules: Rules) -> Int {
+fn check_finished_games_rest(game_rules: Rules, styles: Styles = Styles {}) -> Int {
   game = compile(game_rules)
-  var batch = Batch(game, 2), mixed_steps = 0
+  var batch = Batch(game, 2, styles: styles), mixed_steps = 0
   for _ in 0..2 * game_rules.cells.size + 2 {
     (live, before) = (batch.standings.live, batch.record())
     mixed_steps += Int(live != row.zeros and live != row.ones)
@@ -294,4 +304,51 @@ test "games that are all passes for one player still end within the limit on ste
   var batch = Batch(game, 1)
   batch.finish()
   expect batch.tally().lengths.last() == row.lanes
+}
+
+const careful = Styles { first: :careful, second: :careful }
+
+fn well_known_game() -> Rules {
+  each(
+    classics.tic_tac_toe(),
+    classics.flipping_tic_tac_toe(),
+    classics.connect_four(),
+    classics.snort(),
+    classics.small_reversi(),
+    classics.strip(9, :wins),
+  )
+}
+
+test "each style picks among the referee's moves" {
+  styles =
+    each(Styles { first: :careful, second: :greedy }, Styles { first: :random, second: :careful })
+
+  follow(well_known_game(), some_lanes, styles)
+}
+
+test "and does so in invented games" (seed: u64, styles: Styles) {
+  follow(invented.any_rules(seed), [0, row.lanes - 1], styles)
+}
+
+test "styles play the same well-known games as the plain batch" {
+  match_plain_batch(well_known_game(), 1, each(careful, Styles { second: :greedy }))
+}
+
+test "and the same invented games, in any styles" (rules_seed: u64, seed: Int, styles: Styles) {
+  match_plain_batch(invented.any_rules(rules_seed), seed, styles)
+}
+
+test "looking ahead changes no finished game" {
+  expect check_finished_games_rest(well_known_game(), careful) > 0
+}
+
+test "a careful first player always wins a strip of five from its middle, even when reseeded" {
+  game = compile(classics.strip(5, :loses))
+  var batch = Batch(game, 1, styles: Styles { first: :careful, second: each(Style.all) })
+  if each(false, true) { batch = batch.reseeded(2) }
+  batch.step()
+  for lane in 0..row.lanes { expect batch.last_move(lane) == "c1" }
+
+  batch.finish()
+  expect batch.tally() == Tally { first_wins: row.lanes, lengths: [0, 0, 0, row.lanes, 0, 0] }
 }

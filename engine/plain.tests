@@ -3,13 +3,15 @@
 // code for playing or for drawing.
 import random
 import ../game/rules { Cell, Flip, Outcome, Player, Rules }
+import ../game/style { Styles }
 import ../sliced/row { Lane, Row, both, either, without }
 
 // A number in each lane, as binary digits from the lowest. Sums wrap around.
 type Number = List<Row>
 
 pub data PlainBatch {
-  rules: Rules,
+  rules: Frozen<Rules>,
+  styles: Styles,
   // The state of a xoshiro256++ generator for each word of a row.
   generators: List<List<u64>>,
   stones: Map<(Player, Cell), Row> = Map(),
@@ -25,24 +27,30 @@ pub data PlainBatch {
   length: Number,
 }
 
-pub fn PlainBatch.new(rules: Rules, seed: Int, stream: Int = 0) -> PlainBatch {
+pub fn PlainBatch.new(
+  rules: Rules,
+  seed: Int,
+  stream: Int = 0,
+  styles: Styles = Styles {},
+) -> PlainBatch {
   var source = random.stream(seed, stream), generators = List.filled(row.words, List<u64>())
   for _ in 0..4 {
     for edit state in generators { state.push(source.next()) }
   }
 
   zero = count(rules.cells.map(_ => row.zeros))
-  var batch = PlainBatch { rules, generators, rank: zero, length: zero }
+  var batch = PlainBatch { rules: Frozen.of(rules), styles, generators, rank: zero, length: zero }
   for cell, owner in rules.start { batch.stones[(owner, cell)] = row.ones }
   batch.begin_turn()
   batch
 }
 
 pub fn PlainBatch.step(edit self) {
-  @draw()
+  picks = @picks()
+  @draw(picks)
   var searching = @moving
   for i, cell in @rules.cells {
-    ran_out = decrement(edit @rank, @legal[i])
+    ran_out = decrement(edit @rank, picks[i])
     @chosen[cell] = both(searching, ran_out)
     searching = without(searching, ran_out)
   }
@@ -56,7 +64,58 @@ pub fn PlainBatch.play_everywhere(edit self, cell: Cell) {
   @play_chosen()
 }
 
+// A game that isn't moving keeps all of its legal cells.
+fn PlainBatch.picks(self) -> List<Row> {
+  style = if @mover is :first { @styles.first } else { @styles.second }
+  if style is :random { return @legal }
+
+  winning = @winning_moves()
+  safe = List.filled_by(@legal.size, i => if style is :careful { @is_safe(i) } else { row.zeros })
+  (can_win, can_be_safe) = (any_of(winning), any_of(safe))
+  List.filled_by(@legal.size, i => {
+    row.select(can_win, winning[i], row.select(can_be_safe, safe[i], @legal[i]))
+  })
+}
+
+fn PlainBatch.winning_moves(self) -> List<Row> {
+  List.filled_by(@legal.size, i => @after(i).map(next => next.won_by(@mover)) else row.zeros)
+}
+
+fn PlainBatch.is_safe(self, i: Size) -> Row {
+  next = @after(i) else return row.zeros
+  unsafe = either(next.won_by(@mover.other()), any_of(next.winning_moves()))
+  without(both(@moving, @legal[i]), unsafe)
+}
+
+// Returns just the games that can play this cell, straight after they have, if there are any.
+fn PlainBatch.after(self, i: Size) -> PlainBatch? {
+  lanes = both(@moving, @legal[i])
+  if row.is_empty(lanes) { return none }
+
+  chosen = Map.of_pairs([(@rules.cells[i], lanes)])
+  var next = PlainBatch { ..self, chosen, live: lanes, passing: row.zeros, endings: [] }
+  next.place_chosen()
+  next.find_moves()
+  next
+}
+
+// This includes the games that will be found to be over once the mover has passed.
+fn PlainBatch.won_by(take self, player: Player) -> Row {
+  if not row.is_empty(@passing) {
+    @live = @passing
+    @mover = @mover.other()
+    @find_moves()
+  }
+
+  any_of(@endings.filter(((_, outcome)) => outcome == :won_by(player)).map(((lanes, _)) => lanes))
+}
+
 fn PlainBatch.play_chosen(edit self) {
+  @place_chosen()
+  @begin_turn()
+}
+
+fn PlainBatch.place_chosen(edit self) {
   increment(edit @length, @moving)
   var gains = @chosen.map((cell, lanes) => (cell, lanes))
   for flip in @rules.flips {
@@ -76,7 +135,6 @@ fn PlainBatch.play_chosen(edit self) {
 
   @end(won, :won_by(@mover))
   @mover = @mover.other()
-  @begin_turn()
 }
 
 pub fn PlainBatch.held(self, player: Player, cell: Cell) -> Row {
@@ -161,8 +219,8 @@ fn PlainBatch.find_moves(edit self) {
   @end(stuck, :draw)
 }
 
-fn PlainBatch.draw(edit self) {
-  var highest = count(@legal)
+fn PlainBatch.draw(edit self, picks: [Row]) {
+  var highest = count(picks)
   _ = decrement(edit highest, row.ones)
   width = 1 + (highest.find_last_where(digit => not row.is_empty(both(digit, @moving))) else -1)
   @rank[width..].fill(row.zeros)
@@ -189,6 +247,12 @@ fn next_word(edit state: [u64]) -> u64 {
   state[2] ^= shifted
   state[3] = state[3].rotate_left(45)
   word
+}
+
+fn any_of(rows: [Row]) -> Row {
+  var found = row.zeros
+  for lanes in rows { found = either(found, lanes) }
+  found
 }
 
 fn count(rows: [Row]) -> Number {

@@ -4,6 +4,7 @@ part of batch
 
 // A batch in which no random move has been made, so that its games are all alike.
 pub type Snapshot {
+  styles: Styles,
   board: BoardSnapshot,
   mover: Player,
   turns: Size,
@@ -36,6 +37,7 @@ pub fn Snapshot.of(batch: Batch) -> Snapshot {
   }
 
   Snapshot {
+    styles: batch.styles,
     board: batch.boards[0].snapshot(),
     mover: batch.mover,
     turns: batch.turns,
@@ -52,7 +54,7 @@ pub fn Snapshot.batch(self, game: Game, dice: Dice) -> Box<Batch> {
   from game
   claim if @is_ready(game) { result.value.is_ready() }
 
-  var batch = Box.of(Batch.blank(game, dice))
+  var batch = Box.of(Batch.blank(game, @styles, dice))
   @restore(edit batch.value, dice)
   batch
 }
@@ -138,7 +140,7 @@ inline fn Batch.try_folding(edit self) {
     }
   }
 
-  if @fold is not none or @game.layout.upkeep is :recounted { return }
+  if @fold is not none or @game.layout.upkeep is :recounted or @styles != Styles {} { return }
   fold = Fold.of(@standings.live) else return
   @boards[0].fold_in(@game, @boards[1], fold)
   @fold = Folded {

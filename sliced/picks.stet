@@ -3,7 +3,7 @@ import ./numbers { Digits }
 import ./row { Row, both, either, inverse, without }
 
 // Each list has a row for every cell.
-pub type Picks { legal: List<Row>, picked: List<Row> } where picked.size == legal.size
+pub type Picks { legal: List<Row>, pub readonly picked: List<Row> } where picked.size == legal.size
 
 // At first, each lane picks among all of its legal cells.
 pub fn Picks.new(take legal: List<Row>) -> Picks { Picks { picked: legal, legal } }

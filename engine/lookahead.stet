@@ -1,0 +1,47 @@
+// Works out which cells a player picks among. It only reads the boards that it's given.
+import ../game/rules { Player }
+import ../game/style { Style }
+import ../sliced/half { Half, Side }
+import ../sliced/picks { Picks }
+import ../sliced/row { Row }
+import ./board { Board }
+import ./compiler { Game }
+import ./trials
+
+// Any other lane picks among all of its legal cells. Its count still affects the draw.
+internal fn picks_for(
+  boards: [Board; 2],
+  game: Game,
+  mover: Player,
+  style: Style,
+  lanes: Row,
+) -> Picks {
+  proved require every board in boards { board.is_for(game) }
+
+  var picks = Picks(legal_cells(boards, game, mover))
+  if style is :random { return picks }
+
+  winning = joined(side => trials.winning(boards[side], game, mover, half.of(lanes, side)))
+  winless = picks.prefer(winning, lanes)
+  if style is :greedy { return picks }
+
+  safe = joined(side => trials.safe(boards[side], game, mover, half.of(winless, side)))
+  _ = picks.prefer(safe, winless)
+  picks
+}
+
+simd fn legal_cells(boards: [Board; 2], game: Game, mover: Player) -> List<Row> {
+  proved require every board in boards { board.is_for(game) }
+
+  var cells = List.filled(game.start.size, row.zeros)
+  for cell, edit lanes in cells {
+    lanes = half.join(boards[0].legal(game, mover, cell), boards[1].legal(game, mover, cell))
+  }
+
+  cells
+}
+
+inline fn joined(cells_of: fn(Side) -> List<Half>) -> List<Row> {
+  (low, high) = (cells_of(0), cells_of(1))
+  List.filled_by(low.size, cell => half.join(low[cell], high[cell]))
+}
