@@ -64,8 +64,8 @@ pub type Report = report.Report
 pub type Opening = report.Opening
 pub type Tally = tally.Tally
 
-// Plays the plan's games at random, on all cores, with an equal share for each legal opening. It
-// fails if the plan's moves aren't legal, or leave no opening to play.
+// Plays the plan's games in its styles, on all cores, with an equal share for each legal opening.
+// It fails if the plan's moves aren't legal, or leave no opening to play.
 pub fn survey(game: Game, plan: Plan) -> Report fails MoveError {
   claim if succeeds {
     result.overall.first_wins + result.overall.second_wins + result.overall.draws == plan.games

@@ -4,6 +4,7 @@ import ../engine/batch { Batch, Snapshot }
 import ../engine/compiler { Game }
 import ../game/referee { MoveError }
 import ../game/rules { Cell, Outcome, Stones }
+import ../game/style { Styles }
 import ../sliced/dice { Dice }
 import ../sliced/row { lanes }
 import ./report { Opening, Report }
@@ -14,6 +15,8 @@ pub data Plan {
   seed: Int = 0,
   // Every game begins with these moves, and its opening is the one that follows them.
   after: List<Cell> = [],
+  // How the players choose their moves after the opening.
+  styles: Styles = Styles {},
 }
 
 // One whole game, as the bit-sliced engine played it.
@@ -103,7 +106,7 @@ fn Schedule.new(game: Game, plan: Plan) -> Schedule fails MoveError {
 
   claim terminates
 
-  var start = Batch(game, plan.seed)
+  var start = Batch(game, plan.seed, styles: plan.styles)
   for cell in plan.after { start.play_everywhere(cell) }
   openings = start.common_moves()
   if openings.is_empty() { fail :game_over }

@@ -5,7 +5,10 @@ import ../game/grid { Grid }
 import ../game/invented
 import ../game/referee { Position, replay }
 import ../game/rules { Pattern, Rules, WhenStuck }
+import ../game/style { Style }
 import ../sliced/statistics { looks_uniform }
+
+const careful = Styles { first: :careful, second: :careful }
 
 fn check_totals(found: Report, games: Int) {
   expect found.overall.first_wins + found.overall.second_wins + found.overall.draws == games
@@ -75,19 +78,19 @@ test "the moves before the opening have to be legal, and leave one to make" {
 
 data Odds { first_wins: F64 = 0.0, second_wins: F64 = 0.0, lengths: List<F64> }
 
-// Works out the exact odds of random play, by having the referee try every game.
-fn add_odds(edit odds: Odds, game_rules: Rules, position: Position, chance: F64) {
+// Works out the exact odds, by having the referee try every game.
+fn add_odds(edit odds: Odds, game_rules: Rules, styles: Styles, position: Position, chance: F64) {
   if position.outcome is some(outcome) {
     if outcome is :won_by(:first) { odds.first_wins += chance }
     if outcome is :won_by(:second) { odds.second_wins += chance }
     odds.lengths[position.stones.size - game_rules.start.size] += chance
   }
 
-  moves = position.legal_moves(game_rules)
+  moves = position.picks(game_rules, styles.of(position.mover))
   for cell in moves {
     var next = position
     next.play(game_rules, cell)
-    add_odds(edit odds, game_rules, next, chance / F64(moves.size))
+    add_odds(edit odds, game_rules, styles, next, chance / F64(moves.size))
   }
 }
 
@@ -97,10 +100,10 @@ fn is_likely(count: Int, games: Int, chance: F64) -> Bool {
   (F64(count) - mean).powi(2) <= 25.0 * mean * (1.0 - chance) + 0.25
 }
 
-fn check_odds(game_rules: Rules, after: [Cell]) {
-  for opening in survey(compile(game_rules), Plan { games: 200_000, after }).openings {
+fn check_odds(game_rules: Rules, after: [Cell], styles: Styles = Styles {}) {
+  for opening in survey(compile(game_rules), Plan { games: 200_000, after, styles }).openings {
     var odds = Odds { lengths: List.filled(game_rules.cells.size + 1, 0.0) }
-    add_odds(edit odds, game_rules, replay(game_rules, after + [opening.cell]), 1.0)
+    add_odds(edit odds, game_rules, styles, replay(game_rules, after + [opening.cell]), 1.0)
     games = opening.tally.games()
     expect is_likely(opening.tally.first_wins, games, odds.first_wins)
     expect is_likely(opening.tally.second_wins, games, odds.second_wins)
@@ -116,17 +119,43 @@ test "each opening's results and lengths match the exact odds" {
   check_odds(classics.small_reversi(), ["c1", "b1", "a1"])
 }
 
+test "and so they do in other styles" {
+  styles = each(careful, Styles { first: :greedy }, Styles { first: :greedy, second: :careful })
+  check_odds(classics.tic_tac_toe(), ["a1", "b1"], styles)
+  check_odds(classics.snort(), [], styles)
+}
+
+test "an opening that a careful player would never pick still gets its share" {
+  after: List<Cell> = ["c1", "b1", "b2", "d1", "c2", "g1", "d2"]
+  found = survey(compile(classics.connect_four()), Plan { games: 7000, after, styles: careful })
+  expect found.openings.map(opening => opening.tally.games()) == List.filled(7, 1000)
+  expect found.openings[..2].map(opening => opening.cell) == ["a1", "e1"]
+  for opening in found.openings[..2] {
+    expect opening.tally.first_wins == 1000 and opening.tally.lengths[9] == 1000
+  }
+}
+
 // Extracts a game, has the referee replay it, and tallies what the referee saw.
 fn refereed(game: Game, plan: Plan, number: Size, opening: Cell) -> Tally {
   playout = extract(game, plan, number)
   position = replay(game.rules, playout.moves)
   expect position.stones == playout.stones and position.outcome == playout.outcome
   expect playout.moves[..plan.after.size + 1] == plan.after + [opening]
+  if plan.styles != Styles {} { check_styles(game.rules, plan, playout.moves) }
+
   Tally {
     first_wins: Int(position.outcome == :won_by(:first)),
     second_wins: Int(position.outcome == :won_by(:second)),
     draws: Int(position.outcome == :draw),
     lengths: List.filled_by(game.rules.cells.size + 1, length => Int(length == playout.moves.size)),
+  }
+}
+
+fn check_styles(game_rules: Rules, plan: Plan, moves: [Cell]) {
+  var position = replay(game_rules, moves[..plan.after.size + 1])
+  for cell in moves[plan.after.size + 1..] {
+    expect position.picks(game_rules, plan.styles.of(position.mover)).has(cell)
+    position.play(game_rules, cell)
   }
 }
 
@@ -161,11 +190,18 @@ test "and under invented rules" (rules_seed: u64, seed: Int) {
   }
 }
 
+test "and in other styles, with every move after the opening one that its style picks among" {
+  styles = Styles { first: :careful, second: :greedy }
+  check_every_game(classics.tic_tac_toe(), Plan { games: 900, styles })
+  check_every_game(classics.small_reversi(), Plan { games: 30, after: ["c1"], styles })
+}
+
 test "a game deep in a large survey is the one that was counted" {
   game = compile(classics.small_reversi())
-  share = (jobs_per_opening + 1) * lanes + each(0, 700)
-  plan = Plan { games: 4 * (share + 1) }
-  without_last = survey(game, Plan { games: 4 * share })
+  (extra, styles) = each((0, Styles {}), (700, Styles {}), (700, Styles { second: :greedy }))
+  share = (jobs_per_opening + 1) * lanes + extra
+  plan = Plan { games: 4 * (share + 1), styles }
+  without_last = survey(game, Plan { ..plan, games: 4 * share })
   for i, opening in survey(game, plan).openings {
     var total = copy without_last.openings[i].tally
     total.add(refereed(game, plan, i * (share + 1) + share, opening.cell))
@@ -203,7 +239,7 @@ fn match_plain_survey(game_rules: Rules, plan: Plan) {
     var total = Tally {}
     for number in 0..opening.tally.games().ceil_div(lanes) {
       count = min(lanes, opening.tally.games() - number * lanes)
-      var games = PlainBatch(game_rules, plan.seed, 1 + number * openings.size + i)
+      var games = PlainBatch(game_rules, plan.seed, 1 + number * openings.size + i, plan.styles)
       moves = finish_plainly(edit games, plan.after + [opening.cell], count - 1)
       for lane in 0..count { count_plainly(games, lane, edit total) }
 
@@ -236,6 +272,14 @@ test "a survey of invented rules counts and extracts the plain games" (rules_see
   set_time_limit(120s)
   game_rules = each(invented.any_rules(rules_seed), invented.any_grid_rules(rules_seed))
   if any_plan(game_rules, seed) is some(plan) { match_plain_survey(game_rules, plan) }
+}
+
+test "so does one in any styles" (rules_seed: u64, seed: Int, styles: Styles) {
+  set_time_limit(120s)
+  game_rules = invented.any_rules(rules_seed)
+  if any_plan(game_rules, seed) is some(plan) {
+    match_plain_survey(game_rules, Plan { ..plan, games: plan.games / 200, styles })
+  }
 }
 
 test "so does one whose last games are folded, and then fill the board" {
