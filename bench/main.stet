@@ -1,29 +1,42 @@
 // Times surveys of several kinds of game.
-import sixtyfour { Grid, Plan, Rules }
+import sixtyfour { Grid, Plan, Rules, Style, Styles }
 import unicode
 import ./games { connect_four, in_a_row, obstruction, reversi }
 
-fn time(name: Str, rules: Rules, games: Size) -> List<Text> {
+fn time(name: Str, rules: Rules, games: Size, style: Style = :random) -> List<Text> {
+  plan = Plan { games, styles: Styles { first: style, second: style } }
   start = Clock.monotonic()
-  overall = sixtyfour.survey(sixtyfour.compile(rules), Plan { games }).overall
+  overall = sixtyfour.survey(sixtyfour.compile(rules), plan).overall
   seconds = (Clock.monotonic() - start).float_seconds()
   [
     name,
+    style.name,
     overall.first_wins.with_commas(),
     overall.second_wins.with_commas(),
     overall.draws.with_commas(),
-    (F64(games) / seconds / 1e6).to_fixed(2),
+    (F64(games) / seconds / 1e6).to_fixed(3),
   ]
 }
 
 fn main() {
-  rows: List<List<Text>> = [
-    ["game", "first", "second", "drawn", "million games/s"],
+  var rows: List<List<Text>> = [
+    ["game", "style", "first", "second", "drawn", "million games/s"],
     time("Tic-tac-toe", in_a_row(Grid(3, 3), 3), 500_000_000),
     time("Connect Four", connect_four(), 50_000_000),
     time("Obstruction 8x8", obstruction(), 50_000_000),
     time("Reversi 8x8", reversi(), 5_000_000),
     time("Gomoku 15x15", in_a_row(Grid(15, 15), 5), 2_000_000),
   ]
-  Console.print(unicode.format_table(rows, [:left, :right, :right, :right, :right]))
+
+  for style in [Style.greedy, :careful] {
+    rows += [
+      time("Tic-tac-toe", in_a_row(Grid(3, 3), 3), 50_000_000, style),
+      time("Connect Four", connect_four(), 1_000_000, style),
+      time("Obstruction 8x8", obstruction(), 100_000, style),
+      time("Reversi 8x8", reversi(), 100_000, style),
+      time("Gomoku 15x15", in_a_row(Grid(15, 15), 5), 1_000_000, style),
+    ]
+  }
+
+  Console.print(unicode.format_table(rows, [:left, :left, :right, :right, :right, :right]))
 }

@@ -18,10 +18,12 @@ import ./board { Board, BoardSnapshot }
 import ./compiler { Game }
 import ./lookahead
 import ./standings { Standings }
+import ./threats { Threats }
 
 pub type Batch {
   game: read Game,
   styles: Styles,
+  threats: Threats?,
   boards: [Board; 2],
   dice: Dice,
   ranks: Ranks,
@@ -60,6 +62,7 @@ fn Batch.blank(game: Game, styles: Styles, take dice: Dice) -> Batch {
   Batch {
     game,
     styles,
+    threats: if styles == Styles {} { none } else { Threats.of(game) },
     boards: [Board.blank(game), Board.blank(game)],
     dice,
     ranks: Ranks(game.layout.digits),
@@ -137,7 +140,13 @@ fn Batch.play_pick(edit self) {
 }
 
 fn Batch.picks(self) -> Picks {
-  lookahead.picks_for(@boards, @game, @mover, @styles.of(@mover), @moving)
+  by_threats: read Threats? = if @empty_cells() >= threats.fewest_empty { @threats } else { none }
+  lookahead.picks_for(@boards, @game, @mover, @styles.of(@mover), @moving, by_threats)
+}
+
+// That's in each live game, provided that nobody has passed.
+inline fn Batch.empty_cells(self) -> Int {
+  @game.rules.cells.size - @game.rules.start.size - @turns
 }
 
 fn Batch.play_ranks(edit self, ranks: [Row]) {

@@ -338,6 +338,19 @@ test "and the same invented games, in any styles" (rules_seed: u64, seed: Int, s
   match_plain_batch(invented.any_rules(rules_seed), seed, styles)
 }
 
+test "and where threats are read off any patterns, until the board is nearly full" (
+  rules_seed: u64,
+  seed: Int,
+  styles: Styles,
+) {
+  match_plain_batch(invented.any_patterns(rules_seed), seed, styles)
+}
+
+test "a pattern that names a cell twice is a threat like any other" {
+  patterns = [Pattern { cells: ["a", "b", "b"] }]
+  follow(Rules { cells: ["a", "b", "c", "d", "e", "f"], patterns }, some_lanes, careful)
+}
+
 test "looking ahead changes no finished game" {
   expect check_finished_games_rest(well_known_game(), careful) > 0
 }

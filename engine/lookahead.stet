@@ -6,26 +6,37 @@ import ../sliced/picks { Picks }
 import ../sliced/row { Row }
 import ./board { Board }
 import ./compiler { Game }
+import ./threats { Threats }
 import ./trials
 
-// Any other lane picks among all of its legal cells. Its count still affects the draw.
+// It goes by the threats, if it's given them, and otherwise by trials. A lane that isn't one of
+// these picks among all of its legal cells. Its count still affects the draw.
 internal fn picks_for(
   boards: [Board; 2],
   game: Game,
   mover: Player,
   style: Style,
   lanes: Row,
+  by_threats: read Threats?,
 ) -> Picks {
   proved require every board in boards { board.is_for(game) }
 
   var picks = Picks(legal_cells(boards, game, mover))
   if style is :random { return picks }
 
-  winning = joined(side => trials.winning(boards[side], game, mover, half.of(lanes, side)))
+  winning = joined(side => match by_threats {
+    some(known) => known.winning(boards[side], game, mover)
+    none => trials.winning(boards[side], game, mover, half.of(lanes, side))
+  })
+
   winless = picks.prefer(winning, lanes)
   if style is :greedy { return picks }
 
-  safe = joined(side => trials.safe(boards[side], game, mover, half.of(winless, side)))
+  safe = joined(side => match by_threats {
+    some(known) => known.safe(boards[side], game, mover)
+    none => trials.safe(boards[side], game, mover, half.of(winless, side))
+  })
+
   _ = picks.prefer(safe, winless)
   picks
 }

@@ -106,8 +106,7 @@ pub simd fn play_out(edit batch: Batch, lanes: LaneCount, enough_empty: Size = 8
   batch.stop_recording()
   for _ in 0..=compiler.most_steps(batch.game) {
     if batch.standings.have_ended(lanes) { return batch.tally(lanes) }
-    empty = batch.game.rules.cells.size - batch.game.rules.start.size - batch.turns
-    if empty >= enough_empty { batch.try_folding() }
+    if batch.empty_cells() >= enough_empty { batch.try_folding() }
     batch.step()
   }
 

@@ -82,6 +82,33 @@ pub fn any_long_flips(seed: u64, cell_count: Size) -> Rules {
   game
 }
 
+// Makes up a game with nothing but patterns of any shape, starting stones and perhaps gravity.
+pub fn any_patterns(seed: u64) -> Rules {
+  var rng = random.new(seed)
+  board = Grid(rng.between(1, 4), rng.between(1, 4))
+  var game = Rules {
+    cells: board.cells(),
+    blocks: if rng.chance(0.5) { board.gravity() } else { [] },
+    passes: rng.chance(0.5),
+    when_stuck: one_of(edit rng, WhenStuck.all),
+  }
+
+  for cell in game.cells.first_items(rng.below(4)) {
+    game.start[cell] = one_of(edit rng, Player.all)
+  }
+
+  for _ in 0..rng.below(10) {
+    pattern = Pattern {
+      cells: List.filled_by(rng.between(1, 6), _ => one_of(edit rng, game.cells)),
+      only_for: if rng.chance(0.3) { one_of(edit rng, Player.all) } else { none },
+    }
+
+    if pattern.cells.any(cell => not game.start.has(cell)) { game.patterns.push(pattern) }
+  }
+
+  game
+}
+
 fn rules_on_grid(edit rng: Rng, long: Size, short: Size) -> Rules {
   board = any_grid(edit rng, long, short)
   adjacency = one_of(edit rng, Adjacency.all)
@@ -150,4 +177,5 @@ test "invented rules are valid" (seed: u64) {
   any_grid_rules(seed).validate()
   any_wide_rules(seed).validate()
   any_long_flips(seed, 18).validate()
+  any_patterns(seed).validate()
 }
