@@ -111,11 +111,16 @@ pub simd fn Batch.step(edit self) {
 
   claim @is_folded() == (old self).is_folded()
 
-  // A game that can move draws a rank below its count, and chooses just the cell of that rank.
+  // A game that can move draws a rank below its count, and chooses just the cell of that rank. A
+  // random player counts its legal cells, and any other counts its picks.
   claim every lane: Lane {
     if (old self).is_ready() and (old self).can_move(lane) {
-      @drawn_rank(lane) < (old self).legal_count(lane)
-        and @chose_by_rank((old self).legal_cells(lane), @drawn_rank(lane), lane)
+      if @styles.of(old @mover) is :random {
+        @drawn_rank(lane) < (old self).legal_count(lane)
+          and @chose_by_rank((old self).legal_cells(lane), @drawn_rank(lane), lane)
+      } else {
+        @drew_among((old self).picks(), lane)
+      }
     }
   }
 
@@ -134,12 +139,47 @@ pub simd fn Batch.step(edit self) {
 
 // Draws among the mover's picks, and plays each one by its rank among the legal cells.
 fn Batch.play_pick(edit self) {
-  (picks, digits) = (@picks(), @game.layout.digits)
-  @ranks.draw(edit @dice, picks.counts(digits), @moving)
-  @play_ranks(picks.legal_ranks(@ranks.latest(), digits))
+  proved require not @is_folded()
+  claim @standings.keeps(old @standings) and not @is_folded()
+  claim if (old self).is_ready() { @is_ready() }
+  claim every lane: Lane {
+    is_set(old @moving, lane)
+      or (@length(lane) == (old self).length(lane)
+        and rest(@boards, old @boards, @game, lane)
+        and @boards[lane / half.lanes].chooser.is_idle(lane % half.lanes))
+  }
+
+  claim every lane: Lane {
+    if (old self).is_ready() and (old self).can_move(lane) { @drew_among((old self).picks(), lane) }
+  }
+
+  (picked, digits) = (@picks(), @game.layout.digits)
+  counts = picked.counts(digits)
+  @ranks.draw(edit @dice, counts, @moving)
+  ranks = picked.legal_ranks(@ranks.latest(), digits)
+  proof if (old self).is_ready() { picks_are_ranked(old self, picked, counts, @ranks, ranks) }
+  won = play(edit @boards, @game, @mover, ranks, @moving)
+  proof if (old self).is_ready() { ranks_are_played(old self, self, ranks) }
+  @end_turn(won)
+  prove every lane: Lane {
+    if (old self).is_ready() and (old self).can_move(lane) { @drew_among(picked, lane) }
+  } by {
+    standings.live_games_have_no_outcome(old @standings, old @moving)
+    unfold is_counted(old @boards, @game, old @mover, old @counts, lane)
+    prove is_set(old @moving, lane) and not (old self).overflows(lane)
+    prove @chose_by_rank((old self).legal_cells(lane), numbers.value(ranks, lane), lane)
+  }
 }
 
 fn Batch.picks(self) -> Picks {
+  // They're some of a live game's legal cells, and there's at least one if it has any.
+  claim result.legal.size == @game.start.size
+  claim every lane: Lane {
+    if @is_ready() and is_set(@standings.live, lane) { result.are_from(@legal_cells(lane), lane) }
+  } by {
+    unfold is_counted(@boards, @game, @mover, @counts, lane)
+  }
+
   by_threats: read Threats? = if @empty_cells() >= threats.fewest_empty { @threats } else { none }
   lookahead.picks_for(@boards, @game, @mover, @styles.of(@mover), @moving, by_threats)
 }
@@ -147,12 +187,6 @@ fn Batch.picks(self) -> Picks {
 // That's in each live game, provided that nobody has passed.
 inline fn Batch.empty_cells(self) -> Int {
   @game.rules.cells.size - @game.rules.start.size - @turns
-}
-
-fn Batch.play_ranks(edit self, ranks: [Row]) {
-  won = play(edit @boards, @game, @mover, ranks, @moving)
-  proof if (old self).is_ready() { ranks_are_played(old self, self, ranks) }
-  @end_turn(won)
 }
 
 // Plays every game to its end.

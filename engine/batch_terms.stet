@@ -83,6 +83,14 @@ pub spec fn Batch.chose_by_rank(self, legal: [Bool], rank: Int, lane: Lane) -> B
   @boards[lane / half.lanes].chooser.chose_by_rank(legal, rank, lane % half.lanes)
 }
 
+// Says that a game drew a rank below its number of picks, and chose just the pick of that rank.
+internal spec fn Batch.drew_among(self, picked: Picks, lane: Lane) -> Bool {
+  count = picks.count_of(picked.picked, lane)
+  count == 0
+    or (@drawn_rank(lane) < count
+      and @chose_by_rank(picks.column(picked.picked, lane), @drawn_rank(lane), lane))
+}
+
 // Says that a game's last choice was the cell of this name, and no other.
 pub spec fn Batch.chose_only(self, name: Cell, lane: Lane) -> Bool {
   @game.positions.get(name) is some(position) and every cell: Size {

@@ -3,7 +3,8 @@ import ../game/rules { Player }
 import ../game/style { Style }
 import ../sliced/half { Half, Side }
 import ../sliced/picks { Picks }
-import ../sliced/row { Row }
+import ../sliced/ranking
+import ../sliced/row { Lane, Row, is_set }
 import ./board { Board }
 import ./compiler { Game }
 import ./threats { Threats }
@@ -20,6 +21,8 @@ internal fn picks_for(
   by_threats: read Threats?,
 ) -> Picks {
   proved require every board in boards { board.is_for(game) }
+  claim result.legal.size == game.start.size
+  claim every lane: Lane { are_legal(result.legal, boards, game, mover, lane) }
 
   var picks = Picks(legal_cells(boards, game, mover))
   if style is :random { return picks }
@@ -41,11 +44,29 @@ internal fn picks_for(
   picks
 }
 
+// Says that these are one game's legal cells, if its totals have been kept up.
+pub spec fn are_legal(
+  cells: [Row],
+  boards: [Board; 2],
+  game: Game,
+  mover: Player,
+  lane: Lane,
+) -> Bool {
+  (board, seat) = (boards[lane / half.lanes], lane % half.lanes)
+  not board.is_kept_up(game, seat) or every cell in 0..cells.size {
+    is_set(cells[cell], lane) == ranking.is_legal(board.legal_cells(game, mover, seat), cell)
+  }
+}
+
 simd fn legal_cells(boards: [Board; 2], game: Game, mover: Player) -> List<Row> {
   proved require every board in boards { board.is_for(game) }
+  claim result.size == game.start.size
+  claim every lane: Lane { are_legal(result, boards, game, mover, lane) }
 
   var cells = List.filled(game.start.size, row.zeros)
   for cell, edit lanes in cells {
+    invariant every lane: Lane { are_legal(cells[..cell], boards, game, mover, lane) }
+
     lanes = half.join(boards[0].legal(game, mover, cell), boards[1].legal(game, mover, cell))
   }
 

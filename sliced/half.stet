@@ -27,6 +27,10 @@ pub inline fn of(whole: Row, side: Side) -> Half {
 }
 
 pub inline fn join(low: Half, high: Half) -> Row {
+  claim every lane in 0..row.lanes {
+    row.is_set(result, lane) == row.is_set(if lane < lanes { low } else { high }, lane % lanes)
+  }
+
   var whole = [u64(0); row.words]
   for k in 0..words { whole[k] = low[k] }
   for k in 0..words { whole[words + k] = high[k] }

@@ -42,3 +42,10 @@ pub proof fn rank_is_taken(legal: [Bool], end: Int, rank: Int) {
 
   if end > 0 { rank_is_taken(legal, end - 1, rank) }
 }
+
+pub proof fn fewer_rank_lower(fewer: [Bool], legal: [Bool], end: Int) {
+  require every cell in 0..end { is_legal(legal, cell) or not is_legal(fewer, cell) }
+  claim rank_of(fewer, end) <= rank_of(legal, end)
+
+  if end > 0 { fewer_rank_lower(fewer, legal, end - 1) }
+}

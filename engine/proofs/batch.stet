@@ -62,6 +62,56 @@ proof fn ranks_are_played(before: Batch, after: Batch, ranks: [Row]) {
   }
 }
 
+proof fn picks_are_ranked(batch: Batch, picked: Picks, counts: [Row], drawn: Ranks, ranks: [Row]) {
+  spec digits = batch.game.layout.digits
+  spec end = batch.game.layout.grouping.groups * batch.game.layout.grouping.slots
+
+  require batch.is_ready(), picked.legal.size <= end
+  require every lane: Lane {
+    count = picks.count_of(picked.picked, lane)
+    not is_set(batch.moving, lane)
+      or (picked.are_from(batch.legal_cells(lane), lane)
+        and (count >= 1 << digits or numbers.value(counts, lane) == count)
+        and (numbers.value(counts, lane) == 0 or drawn.is_below(numbers.value(counts, lane), lane))
+        and picked.is_legal_rank(
+          numbers.value(ranks, lane),
+          numbers.value(drawn.latest(), lane),
+          picked.legal.size,
+          digits,
+          lane,
+        ))
+  }
+
+  claim every lane: Lane {
+    (rank, drawn_rank) = (numbers.value(ranks, lane), numbers.value(drawn.latest(), lane))
+    count = picks.count_of(picked.picked, lane)
+    if is_set(batch.moving, lane) and not batch.overflows(lane) {
+      rank < numbers.value(batch.counts, lane)
+        and (count == 0
+          or (drawn_rank < count and every cell in 0..end {
+            ranking.has_rank(batch.legal_cells(lane), cell, rank)
+              == ranking.has_rank(picks.column(picked.picked, lane), cell, drawn_rank)
+          }))
+    }
+  } by {
+    standings.live_games_have_no_outcome(batch.standings, batch.moving)
+    unfold is_counted(batch.boards, batch.game, batch.mover, batch.counts, lane)
+    if is_set(batch.moving, lane) and not batch.overflows(lane) {
+      prove batch.legal_count(lane) == numbers.value(batch.counts, lane)
+      picks.picks_are_fewer(picked, batch.legal_cells(lane), end, lane)
+      picks.ranks_agree(
+        picked,
+        batch.legal_cells(lane),
+        end,
+        numbers.value(ranks, lane),
+        numbers.value(drawn.latest(), lane),
+        digits,
+        lane,
+      )
+    }
+  }
+}
+
 proof fn ended_games_are_counted(batch: Batch, lanes: LaneCount, ended: Row, length: Int) {
   spec counted = row.first_lanes(lanes)
 
