@@ -1,11 +1,11 @@
 // Surveys boards that are too large for the other tests, and has the referee check every game that
 // was counted.
-import sixtyfour { Grid, Plan, Rules, Tally }
-import ./games { in_a_row }
+import sixtyfour { Grid, Plan, Rules, Styles, Tally }
+import ./games { connect_four, in_a_row, obstruction, reversi }
 
-fn check(name: Str, rules: Rules, games: Size) {
+fn check(name: Str, rules: Rules, games: Size, styles: Styles = Styles {}) {
   game = sixtyfour.compile(rules)
-  plan = Plan { games, seed: 1 }
+  plan = Plan { games, seed: 1, styles }
   var number = 0
   for opening in sixtyfour.survey(game, plan).openings {
     var refereed = Tally {}
@@ -32,6 +32,22 @@ fn check(name: Str, rules: Rules, games: Size) {
   }
 }
 
+// The referee tries every reply to every move, so this is too slow for the very largest boards.
+fn check_picks(name: Str, rules: Rules, games: Size, styles: Styles) {
+  game = sixtyfour.compile(rules)
+  for number in 0..games {
+    moves = sixtyfour.extract(game, Plan { games, seed: 1, styles }, number).moves
+    var position = sixtyfour.replay(rules, moves[..1])
+    for cell in moves[1..] {
+      if not position.picks(rules, styles.of(position.mover)).has(cell) {
+        panic("{name}: {cell} is out of style in game {number}")
+      }
+
+      position.play(rules, cell)
+    }
+  }
+}
+
 fn main() {
   check("Gomoku 19x19", in_a_row(Grid(19, 19), 5), 400)
   check("Six in a row on 23x23", in_a_row(Grid(23, 23), 6), 50)
@@ -45,4 +61,18 @@ fn main() {
 
   blocks = huge.neighbor_blocks(:any_stone, :with_diagonals)
   check("Obstruction 129x128", Rules { cells: huge.cells(), blocks, when_stuck: :most_stones }, 2)
+
+  careful = Styles { first: :careful, second: :careful }
+  check("Careful Gomoku 19x19", in_a_row(Grid(19, 19), 5), 20, careful)
+  check("Careful Reversi", reversi(), 8, careful)
+  check("Careful three in a row on 129x128", in_a_row(huge, 3), 2, careful)
+
+  check_picks("Connect Four", connect_four(), 100, careful)
+  check_picks("Obstruction", obstruction(), 10, careful)
+  check_picks("Reversi", reversi(), 4, careful)
+  check_picks("Gomoku 11x11", in_a_row(Grid(11, 11), 5), 1, careful)
+  check_picks("Gomoku 15x15", in_a_row(Grid(15, 15), 5), 2, Styles {
+    first: :greedy,
+    second: :greedy,
+  })
 }

@@ -327,7 +327,7 @@ test "each style picks among the referee's moves" {
 }
 
 test "and does so in invented games" (seed: u64, styles: Styles) {
-  follow(invented.any_rules(seed), [0, row.lanes - 1], styles)
+  follow(each(invented.any_rules(seed), invented.any_small_rules(seed)), [0, row.lanes - 1], styles)
 }
 
 test "styles play the same well-known games as the plain batch" {
@@ -335,7 +335,8 @@ test "styles play the same well-known games as the plain batch" {
 }
 
 test "and the same invented games, in any styles" (rules_seed: u64, seed: Int, styles: Styles) {
-  match_plain_batch(invented.any_rules(rules_seed), seed, styles)
+  game_rules = each(invented.any_rules(rules_seed), invented.any_small_rules(rules_seed))
+  match_plain_batch(game_rules, seed, styles)
 }
 
 test "and where threats are read off any patterns, until the board is nearly full" (

@@ -51,6 +51,13 @@ pub fn any_wide_rules(seed: u64) -> Rules {
   rules_on_grid(edit rng, long, short)
 }
 
+// The same, on a grid that's small enough to try every reply to every move.
+pub fn any_small_rules(seed: u64) -> Rules {
+  var rng = random.new(seed)
+  (long, short) = (rng.between(2, 5), rng.between(1, 3))
+  rules_on_grid(edit rng, long, short)
+}
+
 // Makes up a game whose flips run along a few strands of cells, so that many of them start or end
 // alike. Most of a strand starts as one player's, or a long run would never be flipped.
 pub fn any_long_flips(seed: u64, cell_count: Size) -> Rules {
@@ -178,4 +185,5 @@ test "invented rules are valid" (seed: u64) {
   any_wide_rules(seed).validate()
   any_long_flips(seed, 18).validate()
   any_patterns(seed).validate()
+  any_small_rules(seed).validate()
 }

@@ -4,6 +4,7 @@ import crc
 import ../engine/compiler { compile }
 import ../game/grid { Grid }
 import ../game/rules { Block, Flip, Pattern, Rules, Stones, WhenStuck }
+import ../game/style { Styles }
 import ./runner { Plan, extract, survey }
 
 // Mixes each way to win with each way to block, to flip and to be stuck.
@@ -49,17 +50,17 @@ fn variations(board: Grid) -> List<Rules> {
   all
 }
 
-fn checksum(board: Grid) -> u32 {
+fn checksum(board: Grid, games: Size = 6000, styles: Styles = Styles {}) -> u32 {
   var record = ""
   for seed, game_rules in variations(board) {
-    (game, plan) = (compile(game_rules), Plan { games: 6000, seed })
+    (game, plan) = (compile(game_rules), Plan { games, seed, styles })
     for opening in survey(game, plan).openings {
       tally = opening.tally
       record.add("{opening.cell} {tally.first_wins} {tally.second_wins} {tally.draws}")
-      for games in tally.lengths { record.add(" {games}") }
+      for count in tally.lengths { record.add(" {count}") }
     }
 
-    record.add(extract(game, plan, 40 * seed).moves.join(" "))
+    record.add(extract(game, plan, 40 * seed % games).moves.join(" "))
   }
 
   crc.crc32(0, record)
@@ -73,4 +74,10 @@ test "surveys and extracted games are as they were first recorded" {
     (Grid.drawn(["  ...", " ....", ".....", "....", "..."]), 829_437_431),
   )
   expect checksum(board) == recorded
+}
+
+// This was recorded when styles were added.
+test "and so are those of a careful player and a greedy one" {
+  set_time_limit(120s)
+  expect checksum(Grid(4, 4), 3, Styles { first: :careful, second: :greedy }) == 182_309_007
 }

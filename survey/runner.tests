@@ -276,7 +276,7 @@ test "a survey of invented rules counts and extracts the plain games" (rules_see
 
 test "so does one in any styles" (rules_seed: u64, seed: Int, styles: Styles) {
   set_time_limit(120s)
-  game_rules = invented.any_rules(rules_seed)
+  game_rules = each(invented.any_rules(rules_seed), invented.any_small_rules(rules_seed))
   if any_plan(game_rules, seed) is some(plan) {
     match_plain_survey(game_rules, Plan { ..plan, games: plan.games / 200, styles })
   }
