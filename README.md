@@ -1,6 +1,6 @@
 # sixtyfour
 
-Is the first move too strong on this board? Describe a two-player placement game, and this Stet package compiles its rules into straight lists of bitwise operations and plays millions of random games. It reports the results by opening move, with game lengths and the most balanced starts. These are the odds of *random* play: they show a board's bias, and not who wins with best play.
+Is the first move too strong on this board? Describe a two-player placement game, and this Stet package compiles its rules into straight lists of bitwise operations and plays millions of random games. It reports the results by opening move, with game lengths and the most balanced starts. The players move at random, or look up to one reply ahead. Either way, the odds show a board's bias, and not who wins with best play.
 
 ## Start here
 
@@ -53,6 +53,57 @@ The referee agrees: true
 
 That program is the demo: `stet build demo/main.stet -o tmp/demo && tmp/demo`.
 
+## Styles of play
+
+Random players often pass up a win. A plan can give each player a better style:
+
+| Style | It picks evenly among |
+|-|-|
+| `:random`, the default | All legal moves |
+| `:greedy` | The winning moves, or else all legal moves |
+| `:careful` | The winning moves, or else the safe moves, or else all legal moves |
+
+A move is *winning* if it ends the game with a win for the mover, in any way that the rules allow. It's *safe* unless the opponent has then won, or is next to move and has a winning move.
+
+```stet
+import games/sixtyfour { Grid, Plan, Rules, Styles }
+
+fn main() {
+  board = Grid(7, 6)
+  rules = Rules {
+    cells: board.cells(),
+    patterns: board.lines(4, :with_diagonals),
+    blocks: board.gravity(),
+  }
+
+  styles = Styles { first: :careful, second: :careful }
+  report = sixtyfour.survey(sixtyfour.compile(rules), Plan { games: 700_000, seed: 1, styles })
+  Console.print(report.table_text())
+
+  // Ask the plain referee what a style picks among.
+  position = sixtyfour.replay(rules, ["c1", "b1", "b2", "d1", "c2", "g1", "d2"])
+  Console.print("Careful picks among: {position.picks(rules, :careful).join(" ")}")
+}
+```
+
+```text
+opening    games   first  second   drawn    edge  margin  moves
+a1       100,000  45.51%  44.53%   9.96%   0.98%   0.59%  30.20
+b1       100,000  46.52%  43.42%  10.06%   3.10%   0.59%  29.71
+c1       100,000  47.10%  42.15%  10.75%   4.95%   0.58%  29.39
+d1       100,000  52.08%  37.90%  10.02%  14.17%   0.58%  28.74
+e1       100,000  47.18%  42.47%  10.35%   4.71%   0.59%  29.34
+f1       100,000  46.75%  43.11%  10.13%   3.64%   0.59%  29.69
+g1       100,000  45.68%  44.34%   9.98%   1.34%   0.59%  30.21
+all      700,000  47.26%  42.56%  10.18%   4.70%   0.22%  29.61
+
+Careful picks among: f1 g2 b3 c3 d3
+```
+
+That's demo/styles.stet. Draws rise from 0.3% to 10%, and the center's edge halves. **These are still not the odds of best play,** since a careful player walks into any trap that's more than one reply deep.
+
+A plan's `after` moves and its openings are played whatever the styles, so even a losing opening gets its share.
+
 ## Describing a game
 
 A cell is a name, so a board can have any shape. `Grid(columns, rows)` names its cells as in chess and writes the usual rules for you, with `:orthogonal`, `:hexagonal` or `:with_diagonals` neighbors. `Grid.drawn(["...", ". .", "..."])` makes a board with holes.
@@ -71,7 +122,7 @@ A cell is a name, so a board can have any shape. `Grid(columns, rows)` names its
 bench/games.stet describes Reversi, Obstruction, Gomoku and a game on a hexagon this way. You can also:
 - compare the replies to a line of play, with `Plan { games: 1_000_000, after: ["d1"] }`
 - read the compiled operations, with `game.listing(:first)`
-- run games yourself, with `sixtyfour.Batch(game, seed)` and its `step()`, `last_move(lane)`, `stones(lane)` and `outcome(lane)`.
+- run games yourself, with `sixtyfour.Batch(game, seed)` and its `step()`, `last_move(lane)`, `stones(lane)` and `outcome(lane)`. `Batch(game, seed, styles: styles)` gives its players styles.
 
 ## How it works
 
@@ -88,9 +139,11 @@ The compiler looks for these shapes in the rules, whether or not a `Grid` wrote 
 
 Where totals follow the moves, a survey also folds a batch's last live games onto one board.
 
+A greedy or careful player narrows the legal cells to its picks, and draws a rank among those. Where nothing flips and only gravity closes cells, it reads the picks off the patterns that lack one stone. Under other rules, and for a board's last two cells, it tries each move and each reply on copies of the board. Such batches aren't folded.
+
 game/ has the rules and the plain referee, sliced/ the bit-sliced arithmetic, choice and operations, engine/ the compiler and batches, and survey/ the work across cores and the reports.
 
-Millions of games a second, from bench/main.stet on a busy, shared Xeon with AVX-512. When it's quiet, it's about half as fast again.
+Millions of random games a second, from bench/main.stet on a busy, shared Xeon with AVX-512. When it's quiet, it's about half as fast again.
 
 | Game | One core | Four cores |
 |-|-:|-:|
@@ -104,6 +157,18 @@ bench/study.stet is a whole study: 290 million games in 411 surveys, and 1,200 r
 
 With only AVX2, expect about 40% of those speeds. Flips that fit none of the shapes are about three times slower than Reversi's. Every turn visits the whole board, so a game's time grows with the square of its cells. An opening that gets any games costs most of a batch of 1,024, and its tally takes 8 bytes for each cell of the board. So a report on every opening of 100x100 takes 800 MB.
 
+Games a second on four cores, with both players in one style, from the same program:
+
+| Game | Greedy | Careful | So, with careful players |
+|-|-:|-:|-|
+| Tic-tac-toe | 270,000,000 | 160,000,000 | |
+| Connect Four | 21,000,000 | 9,000,000 | A million games in 0.11 s |
+| Gomoku 15x15 | 690,000 | 240,000 | A million in 4 s |
+| Obstruction 8x8 | 2,100,000 | 78,000 | 100,000 in 1.3 s |
+| Reversi 8x8 | 670,000 | 50,000 | 100,000 in 2 s |
+
+Where moves have to be tried, a greedy game's time grows with the cube of its cells, and a careful one's with the fourth power. One careful batch of Obstruction takes 7 seconds on 16x16, and nearly 3 minutes on 24x24.
+
 ## What's proved
 
 Unless it says otherwise, each proof is about the calls that return.
@@ -112,8 +177,9 @@ Unless it says otherwise, each proof is about the calls that return.
 - `replay` gives the same position or the same failure as making each move by `Position.play`. Both refuse a move after the end, off the board or on a stone, and a refusal by `play` changes nothing.
 - `play` accepts just the moves that `legal_moves` offers. Before the end, it refuses an empty cell only if the rules have `must_flip` or a block on that cell. A move fills its own cell and no other, and a stone only changes hands to the mover.
 - `replay` never panics and always ends, on any rules and moves.
+- `picks` lists only legal moves, and at least one if there are any. It lists none once the game is over.
 
-That `Position.play` reads blocks, flips and endings as this page describes is only tested.
+That `Position.play` reads blocks, flips and endings as this page describes is only tested, and so is that `picks` finds the winning and safe moves.
 
 **A report**
 - The overall wins, losses and draws add up to the games requested, and so do the lengths.
@@ -124,15 +190,18 @@ That `Position.play` reads blocks, flips and endings as this page describes is o
 That a valid plan is accepted, that the openings are the legal moves, that a batch records the right results and lengths, and that each batch's tally goes under its own opening are only tested.
 
 **A finished game**
-- A step of a batch never changes its result, its length or its stones, and chooses no cell for it. The exception is a survey's fold, which drops the boards of finished games, and keeps their results and lengths.
+- In any style, a step of a batch never changes its result, its length or its stones, and chooses no cell for it. The exception is a survey's fold, which drops the boards of finished games, and keeps their results and lengths.
 
 **A choice**
 - A drawn rank is below the game's count of legal cells.
 - Each legal cell has exactly one such rank, and each rank has exactly one cell.
 - At each step, a live game that has a legal cell chooses the one of its rank, and no other. That covers any `Batch` of yours, every step of `extract`, and a survey's steps until their batch is folded.
+- For a greedy or careful player, the same holds of its picks in place of its legal cells. They're all legal, and there's at least one if any cell of the board is legal.
 - `play_everywhere`, which is how a survey plays its openings, chooses the named cell in each game and no other. It's refused once any game is over.
 
-Here "legal" is what the engine takes to be legal: any empty cell, the lowest empty cell of a stack, or else whatever the compiled operations mark, provided that they mark no more cells than the board has. That this matches your rules is only tested, and so is that the ranks are equally likely.
+Here "legal" is what the engine takes to be legal: any empty cell, the lowest empty cell of a stack, or else whatever the compiled operations mark, provided that they mark no more cells than the board has. That this matches your rules is only tested. So is that the picks are the right ones for the style, and that the ranks are equally likely.
+
+Looking ahead can't change any game, finished or live, since it gets the batch read-only. The compiler checks that.
 
 **A survey's shortcuts**
 - A batch that's restored from a snapshot has the snapshot's stones and totals, whatever it played before.
@@ -156,13 +225,15 @@ Each of these panics if it fails, and no input is known to make one fail.
 ## What's only tested
 
 - The compiled operations follow the rules. The referee checks the engine's legal cells and board at each step, on well-known games and on randomly invented rules.
+- A style's picks are the referee's, at each step of well-known and invented games. Surveys in each style match the exact odds of small games, with a million games for each opening in test/odds.sh.
 - The number of operations stays in proportion to the rules, however long their flips.
 - Extracted games replay legally, to the same board and result, and are the ones that the report counted. test/large.sh checks that on boards from 19x19 to 129x128.
 - A seed plays the same games as a plain batch that compiles nothing (engine/plain.tests). `survey` and `extract` are both held to it, with and without folds. Batches are compared on whole games of up to 512 cells, on the first moves of 16,385, and on diagonals of five and six.
-- A seed plays the same games as it did before the engine was tuned, by checksums of 441 surveys (survey/recorded.tests).
+- Greedy and careful players are held to that plain batch too, on boards of up to 42 cells.
+- A seed plays the same games as it did before the engine was tuned, by checksums of 441 surveys (survey/recorded.tests). Another 147 record the games of a careful player and a greedy one.
 - Draws pass chi-squared tests with every number of digits, and surveys match the exact odds of small games.
 - The ranking and edges are right, and a margin holds the true edge about 95% of the time, by the exact odds of surveys of up to 100 games.
-- A seed gives the same report on any number of cores.
+- A seed gives the same report on any number of cores, with random or careful players.
 
 To read a file without its proofs, run `stet doc FILE --code`.
 With nothing cached, `stet prove` takes about five minutes on four cores.
