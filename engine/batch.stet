@@ -104,7 +104,6 @@ pub simd fn Batch.step(edit self) {
   } by {
     spec side = lane / half.lanes
     prove not is_set(old @moving, lane)
-    prove rest(@boards, old @boards, @game, lane)
     board.stones_stay((old @boards)[side], @boards[side], @game, lane % half.lanes)
     same_owners(@stones(lane), (old self).stones(lane))
   }
@@ -176,15 +175,13 @@ fn Batch.picks(self) -> Picks {
   claim result.legal.size == @game.start.size
   claim every lane: Lane {
     if @is_ready() and is_set(@standings.live, lane) { result.are_from(@legal_cells(lane), lane) }
-  } by {
-    unfold is_counted(@boards, @game, @mover, @counts, lane)
   }
 
   by_threats: read Threats? = if @empty_cells() >= threats.fewest_empty { @threats } else { none }
   lookahead.picks_for(@boards, @game, @mover, @styles.of(@mover), @moving, by_threats)
 }
 
-// That's in each live game, provided that nobody has passed.
+// Returns how many cells are empty in each live game, provided that nobody has passed.
 inline fn Batch.empty_cells(self) -> Int {
   @game.rules.cells.size - @game.rules.start.size - @turns
 }

@@ -139,6 +139,7 @@ inline fn Batch.try_folding(edit self) {
     }
   }
 
+  // Looking ahead reads both boards, so only random players' games are folded.
   if @fold is not none or @game.layout.upkeep is :recounted or @styles != Styles {} { return }
   fold = Fold.of(@standings.live) else return
   @boards[0].fold_in(@game, @boards[1], fold)

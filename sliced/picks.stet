@@ -1,4 +1,6 @@
 // Narrows each lane's legal cells down to those that it picks among.
+part proofs/picks
+
 import ./numbers { Digits, value }
 import ./ranking { has_rank, is_legal, rank_of }
 import ./row { Lane, Row, both, either, inverse, is_set, without }
@@ -77,7 +79,7 @@ pub simd fn Picks.counts(self, digits: Digits) -> List<Row> {
     if count_of(@picked, lane) < 1 << digits { value(result, lane) == count_of(@picked, lane) }
   }
 
-  var counts = zero(digits)
+  var counts = List.filled(digits, row.zeros)
   for cell, picked in @picked {
     invariant every lane: Lane {
       exact = rank_of(column(@picked, lane), cell)
@@ -97,7 +99,7 @@ pub simd fn Picks.legal_ranks(self, ranks: [Row], digits: Digits) -> List<Row> {
     @is_legal_rank(value(result, lane), value(ranks, lane), @legal.size, digits, lane)
   }
 
-  var left = copy ranks, searching = row.ones, passed = zero(digits)
+  var left = copy ranks, searching = row.ones, passed = List.filled(digits, row.zeros)
   for cell, picked in @picked {
     invariant every lane: Lane {
       rest = value(ranks, lane) - rank_of(column(@picked, lane), cell)
@@ -155,82 +157,7 @@ pub spec fn Picks.is_legal_rank(
   }
 }
 
-inline fn zero(digits: Digits) -> List<Row> {
-  claim result.size == digits and every lane: Lane { value(result, lane) == 0 }
-
-  number = List.filled(digits, row.zeros)
-  prove every lane: Lane { value(number, lane) == 0 } by {
-    numbers.fits_low_digits(number, 0, digits, lane)
-  }
-
-  number
-}
-
 // Says that the picks were made from these cells, apart from any that are only a plane's padding.
 pub spec fn Picks.are_from(self, legal: [Bool], lane: Int) -> Bool {
   every cell in 0..@legal.size { is_set(@legal[cell], lane) == is_legal(legal, cell) }
-}
-
-pub proof fn picks_are_fewer(picks: Picks, legal: [Bool], end: Int, lane: Lane) {
-  require picks.are_from(legal, lane), picks.legal.size <= end
-
-  spec size = picks.legal.size
-  claim count_of(picks.picked, lane) <= count_of(picks.legal, lane) <= rank_of(legal, end)
-  claim (count_of(picks.picked, lane) > 0) == (rank_of(legal, size) > 0)
-  claim count_of(picks.legal, lane) == rank_of(legal, size)
-
-  ranking.fewer_rank_lower(column(picks.picked, lane), column(picks.legal, lane), size)
-  ranking.fewer_rank_lower(column(picks.legal, lane), legal, size)
-  ranking.fewer_rank_lower(legal, column(picks.legal, lane), size)
-  ranking.ranks_rise(legal, size, end)
-  ranking.rank_is_taken(legal, size, 0)
-  prove every cell in 0..size {
-    if is_set(picks.picked[cell], lane) { count_of(picks.picked, lane) > 0 }
-  } by {
-    ranking.ranks_rise(column(picks.picked, lane), cell, size)
-  }
-}
-
-// Playing the legal cell of this rank plays the pick that was drawn.
-pub proof fn ranks_agree(
-  picks: Picks,
-  legal: [Bool],
-  end: Int,
-  rank: Int,
-  drawn: Int,
-  digits: Digits,
-  lane: Lane,
-) {
-  spec count = count_of(picks.picked, lane)
-
-  require picks.are_from(legal, lane), picks.legal.size <= end
-  require 0 < rank_of(legal, end) < 1 << digits, 0 <= drawn, count == 0 or drawn < count
-  require picks.is_legal_rank(rank, drawn, picks.legal.size, digits, lane)
-
-  claim rank < rank_of(legal, end)
-  claim if count > 0 {
-    every cell in 0..end {
-      has_rank(legal, cell, rank) == has_rank(column(picks.picked, lane), cell, drawn)
-    }
-  }
-
-  picks_are_fewer(picks, legal, end, lane)
-  prove every pick in 0..picks.legal.size {
-    if has_rank(column(picks.picked, lane), pick, drawn)
-        and rank == rank_of(column(picks.legal, lane), pick) {
-      rank < rank_of(legal, end) and every cell in 0..end {
-        has_rank(legal, cell, rank) == has_rank(column(picks.picked, lane), cell, drawn)
-      }
-    }
-  } by {
-    ranking.fewer_rank_lower(column(picks.legal, lane), legal, pick)
-    ranking.fewer_rank_lower(legal, column(picks.legal, lane), pick)
-    ranking.ranks_rise(legal, pick, end)
-    prove every cell in 0..end {
-      has_rank(legal, cell, rank) == has_rank(column(picks.picked, lane), cell, drawn)
-    } by {
-      ranking.ranks_pair_off(legal, cell, pick, rank)
-      ranking.ranks_pair_off(column(picks.picked, lane), cell, pick, drawn)
-    }
-  }
 }
