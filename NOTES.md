@@ -12,6 +12,8 @@ None.
 6. No call hangs.
 7. Looking ahead leaves no trace in any game, finished or live.
 8. A seed plays the same games from one version to the next.
+9. No player ever plays more stones than its supply.
+10. A supply that's too large to run out changes nothing: each seed plays the same games as without it.
 
 ## Other rules
 - There are two players, and a report's wins and losses are the first player's.
@@ -29,6 +31,11 @@ None.
 - The first player is always the one who starts the game, even where `after` or a pass gives the opening to the second.
 - A game's length counts the stones played, including `after`, but not passes or starting stones.
 - A pass is never a choice, so lists of moves leave it out. If neither player can move, the stuck one is the one whose turn it is.
+- A supply is a whole number from 0 up, and a player whose supply is left out has no limit. Its type rules out a negative one, so that isn't a `RulesError`.
+- Each move takes one stone from the mover's supply, including a plan's fixed moves and openings, and `play_everywhere`. Starting stones, flips and passes take none, and give none back.
+- A player with no stones left has no legal move, and so passes or is stuck like any other. A pattern that's made with the last stone still wins.
+- Greedy and careful players see the supplies, so a move can be winning or unsafe because someone then runs out.
+- A position that's built by hand has full supplies, unless it says how many stones were used.
 - A move's flips are all judged on the board before it, so there are no chain reactions. Flipped stones can complete a pattern, and a pattern wins before anyone is found to be stuck.
 - A block lasts only while its condition holds, so a flip can lift it. It stops moves, and not flips.
 - Rules are refused if they have no cells, two cells of one name, an unknown cell, an empty pattern, a flip with no run or a repeated cell, or a start that's already won.
