@@ -24,6 +24,8 @@ pub type Flip = rules.Flip
 pub type Block = rules.Block
 pub type Content = rules.Content
 pub type WhenStuck = rules.WhenStuck
+pub type Supply = rules.Supply
+pub type StoneCount = rules.StoneCount
 pub type Outcome = rules.Outcome
 pub type RulesError = rules.RulesError
 pub type Grid = grid.Grid
@@ -35,6 +37,7 @@ pub type Styles = style.Styles
 
 // Playing one game by the plain referee.
 pub type Position = referee.Position
+pub type Used = referee.Used
 pub type MoveError = referee.MoveError
 
 // Plays these moves from the start, without any of the bit-sliced code, and fails at the first

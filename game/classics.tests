@@ -1,6 +1,6 @@
 // Well-known games, for the other tests to share.
 import ./grid { Grid }
-import ./rules { Rules, WhenStuck }
+import ./rules { Rules, StoneCount, Supply, WhenStuck }
 
 pub fn tic_tac_toe() -> Rules {
   board = Grid(3, 3)
@@ -40,4 +40,8 @@ pub fn strip(cells: Size, when_stuck: WhenStuck) -> Rules {
 // A move also flips each opposing stone beside it.
 pub fn flipping_tic_tac_toe() -> Rules {
   Rules { ..tic_tac_toe(), flips: Grid(3, 3).neighbor_flips(:orthogonal) }
+}
+
+pub fn supplied(game: Rules, first: StoneCount?, second: StoneCount?) -> Rules {
+  Rules { ..game, supply: Supply { first, second } }
 }

@@ -1,7 +1,7 @@
 // Makes up games that no designer would, with every kind of rule mixed together.
 import random { Rng }
 import ./grid { Adjacency, Grid }
-import ./rules { Block, Cell, Content, Flip, Pattern, Player, Rules, WhenStuck }
+import ./rules { Block, Cell, Content, Flip, Pattern, Player, Rules, StoneCount, Supply, WhenStuck }
 
 pub fn any_rules(seed: u64) -> Rules {
   var rng = random.new(seed)
@@ -114,6 +114,23 @@ pub fn any_patterns(seed: u64) -> Rules {
   }
 
   game
+}
+
+// Gives a game supplies that often run out. They have a stream of their own, so the same seed can
+// make up the game too.
+pub fn with_any_supply(game: Rules, seed: u64) -> Rules {
+  var rng = random.stream(seed, 1)
+  most = (game.cells.size - game.start.size) / 2 + 1
+  first = rng.between(0, most)
+
+  // A game ends differently if the second player runs out just before the first, or just after.
+  second = if rng.chance(0.5) { max(0, first + rng.between(-2, 1)) } else { rng.between(0, most) }
+  supply = Supply { first: or_no_limit(edit rng, first), second: or_no_limit(edit rng, second) }
+  Rules { ..game, supply }
+}
+
+fn or_no_limit(edit rng: Rng, stones: StoneCount) -> StoneCount? {
+  if rng.chance(0.2) { none } else { stones }
 }
 
 fn rules_on_grid(edit rng: Rng, long: Size, short: Size) -> Rules {

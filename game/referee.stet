@@ -3,7 +3,7 @@
 part replaying
 
 import ./numbered { NumberedRules, are_owners }
-import ./rules { Cell, Content, Flip, Outcome, Player, Rules, Stones, WhenStuck }
+import ./rules { Cell, Content, Flip, Outcome, Player, Rules, StoneCount, Stones, WhenStuck }
 import ./style { Style }
 
 pub data Position {
@@ -11,6 +11,14 @@ pub data Position {
   mover: Player,
   // This is none until the game is over.
   outcome: Outcome? = none,
+  used: Used = Used {},
+}
+
+// How many stones each player has taken from its supply. It stays 0 for one who has no limit.
+pub data Used { first: StoneCount = 0, second: StoneCount = 0 }
+
+pub fn Used.by(self, player: Player) -> StoneCount {
+  if player is :first { @first } else { @second }
 }
 
 pub type MoveError = game_over | illegal(Cell)
@@ -24,8 +32,14 @@ pub MoveError is Shown {
   }
 }
 
+// Returns none if the player has no limit.
+pub fn Position.stones_left(self, rules: Rules, player: Player) -> StoneCount? {
+  // A position from other rules may have used more than these give.
+  max(try rules.supply.of(player) - @used.by(player), 0)
+}
+
 pub fn Position.legal_moves(self, rules: Rules) -> List<Cell> {
-  if @outcome is not none { return [] }
+  if @outcome is not none or not @has_stone(rules, @mover) { return [] }
   rules.cells.filter(cell => can_play(rules, @stones, @mover, cell))
 }
 
@@ -67,10 +81,25 @@ pub fn Position.play(edit self, rules: Rules, cell: Cell) fails MoveError {
   claim if not rules.cells.has(cell) or (old @stones).has(cell) { fails }
   claim if fails { identical(self, old self) }
 
-  // It accepts just the moves that `legal_moves` offers. Only a block or `must_flip` closes a cell.
+  // A move needs one of the mover's stones, and takes just that one.
+  claim if (old self).stones_left(rules, old @mover) == 0 { fails }
+  claim every player: Player {
+    if succeeds {
+      match (old self).stones_left(rules, player) {
+        some(left) => @stones_left(rules, player) == left - Int(player == old @mover)
+        none => @stones_left(rules, player) is none
+      }
+    }
+  }
+
+  // It accepts just the moves that `legal_moves` offers. While the mover has a stone, only a block
+  // or `must_flip` closes a cell.
   claim succeeds == (old self).legal_moves(rules).has(cell)
   claim if old @outcome is none and rules.cells.has(cell) and not (old @stones).has(cell) {
-    succeeds or rules.must_flip or any block in rules.blocks { block.cell == cell }
+    succeeds
+      or (old self).stones_left(rules, old @mover) == 0
+      or rules.must_flip
+      or any block in rules.blocks { block.cell == cell }
   }
 
   // A move fills its own cell and no other, and a stone only ever changes hands to the mover.
@@ -84,7 +113,9 @@ pub fn Position.play(edit self, rules: Rules, cell: Cell) fails MoveError {
 
   if @outcome is not none { fail :game_over }
   if not rules.cells.has(cell) or not can_play(rules, @stones, @mover, cell) { fail :illegal(cell) }
+  if not @has_stone(rules, @mover) { fail :illegal(cell) }
 
+  @use_stone(rules)
   flips = flips_made(rules.flips, @stones, @mover, cell)
   @stones = placed(replace(edit @stones, Map()), @mover, cell, flips)
 
@@ -95,6 +126,15 @@ pub fn Position.play(edit self, rules: Rules, cell: Cell) fails MoveError {
     @mover = @mover.other()
     @pass_or_end_if_stuck(rules)
   }
+}
+
+fn Position.has_stone(self, rules: Rules, player: Player) -> Bool {
+  @stones_left(rules, player) != 0
+}
+
+fn Position.use_stone(edit self, rules: Rules) {
+  if rules.supply.of(@mover) is none { return }
+  if @mover is :first { @used.first += 1 } else { @used.second += 1 }
 }
 
 fn flips_made(flips: [Flip], stones: Stones, player: Player, cell: Cell) -> List<Flip> {
@@ -133,8 +173,8 @@ spec fn is_taken(cell: Cell, move: Cell, flips: [Flip]) -> Bool {
 }
 
 fn Position.pass_or_end_if_stuck(edit self, rules: Rules) {
-  if has_move(rules, @stones, @mover) { return }
-  if rules.passes and has_move(rules, @stones, @mover.other()) {
+  if @has_move(rules, @mover) { return }
+  if rules.passes and @has_move(rules, @mover.other()) {
     @mover = @mover.other()
     return
   }
@@ -161,8 +201,8 @@ fn by_most_stones(stones: Stones) -> Outcome {
   }
 }
 
-fn has_move(rules: Rules, stones: Stones, player: Player) -> Bool {
-  rules.cells.any(cell => can_play(rules, stones, player, cell))
+fn Position.has_move(self, rules: Rules, player: Player) -> Bool {
+  @has_stone(rules, player) and rules.cells.any(cell => can_play(rules, @stones, player, cell))
 }
 
 fn can_play(rules: Rules, stones: Stones, player: Player, cell: Cell) -> Bool {

@@ -1,5 +1,7 @@
 import random
-import ./classics { connect_four, flipping_tic_tac_toe, strip, tic_tac_toe }
+import ./classics {
+  connect_four, flipping_tic_tac_toe, small_reversi, strip, supplied, tic_tac_toe,
+}
 import ./invented
 import ./rules { Block, Pattern }
 
@@ -72,7 +74,8 @@ test "the rules say what being stuck means" {
 }
 
 test "a replay agrees with playing one move at a time, legal or not" (seed: u64) {
-  game = each(invented.any_rules(seed), invented.any_grid_rules(seed))
+  unlimited = each(invented.any_rules(seed), invented.any_grid_rules(seed))
+  game = each(unlimited, invented.with_any_supply(unlimited, seed))
   var position = Position { stones: game.start, mover: :first }
   position.pass_or_end_if_stuck(game)
 
@@ -97,8 +100,12 @@ test "a replay agrees with playing one move at a time, legal or not" (seed: u64)
   }
 }
 
+fn after(rules: Rules, moves: Str) -> Position {
+  replay(rules, moves.words().map(cell => copy cell))
+}
+
 fn picks_after(rules: Rules, moves: Str, style: Style) -> Text {
-  replay(rules, moves.words().map(cell => copy cell)).picks(rules, style).join(" ")
+  after(rules, moves).picks(rules, style).join(" ")
 }
 
 test "a win comes before a block, and only a careful player blocks" {
@@ -141,4 +148,69 @@ test "a move that draws is safe, and so is one that makes the opponent pass" {
   blocks = ["b", "c", "d"].map(cell => Block { cell, neighbor: "a", holds: :opposing_stone })
   rules = Rules { ..row, patterns, blocks, passes: each(false, true) }
   expect picks_after(rules, "", :careful) == "a"
+}
+
+fn left_after(rules: Rules, moves: Str) -> (Int?, Int?) {
+  position = after(rules, moves)
+  (position.stones_left(rules, :first), position.stones_left(rules, :second))
+}
+
+test "each move takes a stone, and the last one can still win" {
+  rules = supplied(tic_tac_toe(), 3, 3)
+  expect left_after(rules, "a1 b1 c1") == (1, 2)
+  expect left_after(rules, "a1 a2 b1 b2 c1") == (0, 1)
+  expect after(rules, "a1 a2 b1 b2 c1").outcome == :won_by(:first)
+  expect after(rules, "a1 a2 b1 b2 c3 c2").outcome == :won_by(:second)
+
+  drawn = after(rules, "a1 b1 c1 a2 b2 c2")
+  expect drawn.outcome == :draw and drawn.stones.size == 6
+  expect after(rules, "a1 b1 c1 a2 b2 c2 a3") fails MoveError.game_over
+}
+
+test "a player with no stones is stuck, or passes" {
+  rules = supplied(tic_tac_toe(), 2, none)
+  expect after(rules, "b2 a1 c3 b1").outcome == :draw
+
+  passing = Rules { ..rules, passes: true }
+  position = after(passing, "b2 a1 c3 b1")
+  expect position.outcome is none and position.mover is :second
+  expect after(passing, "b2 a1 c3 b1 c1").outcome == :won_by(:second)
+  expect left_after(passing, "b2 a1 c3 b1 c1") == (0, none)
+}
+
+test "starting stones and flips take nothing from a supply, and give nothing back" {
+  rules = supplied(small_reversi(), 4, 4)
+  expect left_after(rules, "") == (4, 4)
+  expect left_after(rules, "c1") == (3, 4)
+  expect left_after(rules, "c1 b1") == (3, 3)
+}
+
+test "a supply can be any whole number" {
+  rules = supplied(tic_tac_toe(), Int.max_value(), 0)
+  expect left_after(rules, "a1") == (Int.max_value() - 1, 0)
+  expect after(rules, "a1").outcome == :draw
+}
+
+test "a position that's built by hand can't overdraw a supply" {
+  rules = supplied(row, 1, 1)
+  expect Position { stones: Map(), mover: :first }.stones_left(rules, :first) == 1
+
+  var position = Position { stones: Map(), mover: :first, used: Used { first: each(1, 2) } }
+  expect position.stones_left(rules, :first) == 0 and position.legal_moves(rules).is_empty()
+  expect position.play(rules, "a") fails MoveError.illegal("a")
+}
+
+test "without a supply, a position is just its stones, mover and outcome" {
+  stones: Stones = Map.of_pairs([("a", :first), ("b", :second)])
+  expect after(row, "a b") == Position { stones, mover: :first }
+  expect left_after(row, "a b") == (none, none)
+}
+
+test "running out of stones can make a move winning, or leave nothing to fear" {
+  expect picks_after(supplied(tic_tac_toe(), 2, 2), "a1 b2 b1", :careful) == "c1 a2 c2 a3 b3 c3"
+
+  // The second player is stuck after any move, so completing the row is no better.
+  rules = Rules { ..supplied(tic_tac_toe(), 3, 2), when_stuck: :loses }
+  expect picks_after(rules, "a1 a2 b1 b2", :greedy) == "c1 c2 a3 b3 c3"
+  expect picks_after(rules, "a1 b2 b1", :careful) == "c1 a2 c2 a3 b3 c3"
 }

@@ -170,8 +170,9 @@ fn Replay.play(edit self, name: Cell) fails MoveError {
   mover = @position.mover
   if @position.outcome is not none { fail :game_over }
   cell: Size = @numbered.positions.get(name) else fail :illegal(name)
-  if not @can_play(mover, cell) { fail :illegal(name) }
+  if not @can_play(mover, cell) or not @position.has_stone(@rules, mover) { fail :illegal(name) }
 
+  @position.use_stone(@rules)
   @place(cell)
   if @has_won(mover) {
     @position.outcome = :won_by(mover)
@@ -326,8 +327,9 @@ fn Replay.holds_pattern(self, player: Player, number: Size) -> Bool {
 }
 
 fn Replay.has_move(self, player: Player) -> Bool {
-  claim result == has_move(@rules, @position.stones, player)
+  claim result == @position.has_move(@rules, player)
 
+  if not @position.has_stone(@rules, player) { return false }
   for cell in 0..@owners.size {
     if @can_play(player, cell) { return true }
   }

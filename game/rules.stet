@@ -33,6 +33,16 @@ pub data Block { cell: Cell, neighbor: Cell, holds: Content }
 // happens to that player.
 pub type WhenStuck = draw | loses | wins | most_stones
 
+pub type StoneCount = Int where it >= 0
+
+// How many stones each player may play, where none means no limit. Only a move takes one, and a
+// player who has run out has no move.
+pub data Supply { first: StoneCount? = none, second: StoneCount? = none }
+
+pub fn Supply.of(self, player: Player) -> StoneCount? {
+  if player is :first { @first } else { @second }
+}
+
 pub data Rules {
   cells: List<Cell>,
   patterns: List<Pattern> = [],
@@ -44,6 +54,7 @@ pub data Rules {
   // A player with no move passes, provided that the opponent has one.
   passes: Bool = false,
   when_stuck: WhenStuck = :draw,
+  supply: Supply = Supply {},
 }
 
 pub type RulesError =
