@@ -18,6 +18,7 @@ import ./board { Board, BoardSnapshot }
 import ./compiler { Game }
 import ./lookahead
 import ./standings { Standings }
+import ./stock { Stock }
 import ./threats { Threats }
 
 pub type Batch {
@@ -31,12 +32,14 @@ pub type Batch {
   turns: Size = 0,
   // How many legal cells the mover has in each game, even in one that's over.
   counts: List<Row>,
-  // The live games in which the mover has a legal cell, and those in which it has none.
+  // The live games in which the mover has a legal cell and a stone for it, and those that pass.
   moving: Row,
   passing: Row,
   standings: Standings,
   // How many stones have been played in each game.
   lengths: List<Row>,
+  // The first player's, and the second's.
+  stocks: [Stock; 2],
   fold: Folded? = none,
 } where counts.size == ranks.digits
   claim every board in @boards { board.is_for(@game) }
@@ -59,6 +62,7 @@ pub fn Batch.new(game: Game, seed: Int, stream: Int = 0, styles: Styles = Styles
 }
 
 fn Batch.blank(game: Game, styles: Styles, take dice: Dice) -> Batch {
+  (supply, cells) = (game.rules.supply, game.rules.cells.size)
   Batch {
     game,
     styles,
@@ -71,7 +75,8 @@ fn Batch.blank(game: Game, styles: Styles, take dice: Dice) -> Batch {
     moving: row.zeros,
     passing: row.zeros,
     standings: Standings(),
-    lengths: numbers.zero(game.rules.cells.size),
+    lengths: numbers.zero(cells),
+    stocks: [Stock(supply.first, cells), Stock(supply.second, cells)],
   }
 }
 
@@ -181,7 +186,9 @@ fn Batch.picks(self) -> Picks {
   lookahead.picks_for(@boards, @game, @mover, @styles.of(@mover), @moving, by_threats)
 }
 
-// Returns how many cells are empty in each live game, provided that nobody has passed.
+inline fn Batch.stock(self, player: Player) -> read Stock { @stocks[Int(player is :second)] }
+
+// Returns how many cells are empty in each live game, provided that they've all passed alike.
 inline fn Batch.empty_cells(self) -> Int {
   @game.rules.cells.size - @game.rules.start.size - @turns
 }
@@ -367,6 +374,7 @@ simd fn Batch.end_turn(edit self, won: Row) {
 
   @turns += 1
   numbers.increment(edit @lengths, @moving)
+  @stocks[Int(@mover is :second)].spend(@moving)
   @moving = row.build(_ => 0)
   @standings.end(won, :won_by(@mover))
   @mover = @mover.other()
@@ -390,7 +398,9 @@ simd fn Batch.find_moves(edit self) {
   claim if (old self).is_kept_up() { @is_ready() }
 
   if @fold is none { count_moves(edit @boards, @game, @mover, edit @counts) }
-  @moving = both(@standings.live, numbers.is_positive(@counts))
+
+  // A game without a stone keeps its count, since the draw reads the counts of idle games too.
+  @moving = @stock(@mover).can_play(both(@standings.live, numbers.is_positive(@counts)))
   prove every lane: Lane {
     is_set(@moving, lane) == (is_set(@standings.live, lane) and numbers.value(@counts, lane) > 0)
   }

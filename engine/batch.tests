@@ -1,4 +1,4 @@
-import ../game/classics
+import ../game/classics { supplied }
 import ../game/grid { Grid }
 import ../game/invented
 import ../game/referee
@@ -12,7 +12,7 @@ import ./plain { PlainBatch }
 fn follow(game_rules: Rules, lanes: [Int], styles: Styles = Styles {}) {
   game = compile(game_rules)
   var batch = Batch(game, 1, styles: styles), lengths = List.filled(lanes.size, 0)
-  var positions = List.filled(lanes.size, referee.replay(game_rules, []))
+  var positions = List.filled(lanes.size, referee.replay(game_rules, [])), firsts = copy lengths
   while not batch.is_over() {
     expect not row.is_empty(batch.moving)
     (before, picks) = (copy batch, batch.picks())
@@ -27,6 +27,7 @@ fn follow(game_rules: Rules, lanes: [Int], styles: Styles = Styles {}) {
         expect names_of(picks.picked, game_rules, lane) == offered and offered.has(cell)
         position.play(game_rules, cell)
         lengths[i] += 1
+        firsts[i] += Int(before.mover is :first)
       }
 
       expect batch.stones(lane) == position.stones
@@ -36,6 +37,8 @@ fn follow(game_rules: Rules, lanes: [Int], styles: Styles = Styles {}) {
   for i, lane in lanes {
     expect batch.outcome(lane) is not none and batch.outcome(lane) == positions[i].outcome
     expect in_lane(batch.lengths, lane) == lengths[i]
+    if game_rules.supply.first is some(stones) { expect firsts[i] <= stones }
+    if game_rules.supply.second is some(stones) { expect lengths[i] - firsts[i] <= stones }
   }
 }
 
@@ -365,4 +368,54 @@ test "a careful first player always wins a strip of five from its middle, even w
 
   batch.finish()
   expect batch.tally() == Tally { first_wins: row.lanes, lengths: [0, 0, 0, row.lanes, 0, 0] }
+}
+
+// Makes up a game of any kind, with supplies that often run out.
+fn any_supplied_game(seed: u64) -> Rules {
+  game_rules =
+    each(invented.any_rules(seed), invented.any_small_rules(seed), invented.any_patterns(seed))
+  invented.with_any_supply(game_rules, seed)
+}
+
+test "the referee agrees where stones run out" (seed: u64) {
+  follow(any_supplied_game(seed), some_lanes)
+}
+
+test "and where passes leave each game with its own number of stones" {
+  (first, second) = each((4, 4), (6, 5), (3, 7), (7, 2))
+  follow(supplied(classics.small_reversi(), first, second), List.filled_by(94, i => 11 * i))
+}
+
+test "a seed plays the same games as the plain batch where stones run out" (
+  rules_seed: u64,
+  seed: Int,
+) {
+  match_plain_batch(any_supplied_game(rules_seed), seed)
+  match_plain_batch(invented.with_any_supply(invented.any_grid_rules(rules_seed), rules_seed), seed)
+}
+
+test "and where they run out after a fold" {
+  (first, second) = each((12, 12), (13, 11), (10, 15))
+  game_rules = Rules {
+    ..classics.connect_four(),
+    passes: each(false, true),
+    when_stuck: each(WhenStuck.all),
+  }
+
+  match_plain_batch(supplied(game_rules, first, second), 1)
+}
+
+test "a game that has run out of stones never changes" (seed: u64) {
+  _ = check_finished_games_rest(any_supplied_game(seed))
+}
+
+test "a move that's played everywhere takes a stone, and a reseeded batch gets none back" {
+  game = compile(Rules { ..supplied(classics.tic_tac_toe(), 1, 2), passes: true })
+  var batch = Batch(game, 1)
+  for cell in ["a1", "b1"] { batch.play_everywhere(cell) }
+  batch = batch.reseeded(2)
+  batch.play_everywhere("c1")
+  expect batch.stones(0).get("c1") == :second
+  expect batch.is_over() and batch.common_moves().is_empty()
+  expect batch.play_everywhere("a2") fails :game_over
 }

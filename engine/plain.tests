@@ -25,6 +25,8 @@ pub data PlainBatch {
   rank: Number,
   // How many stones have been played.
   length: Number,
+  // How many of those each player has played.
+  played: Map<Player, Number>,
 }
 
 pub fn PlainBatch.new(
@@ -39,7 +41,16 @@ pub fn PlainBatch.new(
   }
 
   zero = count(rules.cells.map(_ => row.zeros))
-  var batch = PlainBatch { rules: Frozen.of(rules), styles, generators, rank: zero, length: zero }
+  played = Map.of(Player.all, player => (player, zero))
+  var batch = PlainBatch {
+    rules: Frozen.of(rules),
+    styles,
+    generators,
+    rank: zero,
+    length: zero,
+    played,
+  }
+
   for cell, owner in rules.start { batch.stones[(owner, cell)] = row.ones }
   batch.begin_turn()
   batch
@@ -117,6 +128,7 @@ fn PlainBatch.play_chosen(edit self) {
 
 fn PlainBatch.place_chosen(edit self) {
   increment(edit @length, @moving)
+  increment(edit @played[@mover], @moving)
   var gains = @chosen.map((cell, lanes) => (cell, lanes))
   for flip in @rules.flips {
     lanes = both(@can_flip(flip), @chosen.get(flip.at) else row.zeros)
@@ -182,6 +194,19 @@ fn PlainBatch.can_play(self, cell: Cell) -> Row {
   without(lanes, either(@held(:first, cell), @held(:second, cell)))
 }
 
+// Returns the games in which the mover has played its whole supply.
+fn PlainBatch.run_out(self) -> Row {
+  limit = if @mover is :first { @rules.supply.first } else { @rules.supply.second }
+  var rest: Int = limit else return row.zeros
+  var lanes = row.ones
+  for digit in @played[@mover] {
+    lanes = if rest % 2 == 1 { both(lanes, digit) } else { without(lanes, digit) }
+    rest /= 2
+  }
+
+  if rest == 0 { lanes } else { row.zeros }
+}
+
 fn PlainBatch.end(edit self, lanes: Row, outcome: Outcome) {
   if not row.is_empty(both(@live, lanes)) { @endings.push((both(@live, lanes), outcome)) }
   @live = without(@live, lanes)
@@ -199,6 +224,7 @@ fn PlainBatch.find_moves(edit self) {
   @legal = @rules.cells.map(cell => @can_play(cell))
   var stuck = @live, stuck_player = @mover
   for lanes in @legal { stuck = without(stuck, lanes) }
+  stuck = either(stuck, both(@live, @run_out()))
   @moving = without(@live, stuck)
   if @rules.passes {
     (stuck, @passing) = (both(stuck, @passing), without(stuck, @passing))

@@ -13,6 +13,7 @@ pub type Snapshot {
   passing: Row,
   standings: Standings,
   lengths: List<Row>,
+  stocks: [Stock; 2],
 }
   claim @standings.are_live(@moving)
 
@@ -46,6 +47,7 @@ pub fn Snapshot.of(batch: Batch) -> Snapshot {
     passing: row.like_first(batch.passing),
     standings: batch.standings.like_first(),
     lengths: batch.lengths.map(digit => row.like_first(digit)),
+    stocks: [batch.stocks[0].like_first(), batch.stocks[1].like_first()],
   }
 }
 
@@ -82,6 +84,7 @@ pub simd fn Snapshot.restore(self, edit batch: Batch, dice: Dice) {
   batch.passing = @passing
   batch.standings = @standings
   batch.lengths.copy_from(@lengths)
+  batch.stocks = @stocks
   batch.fold = none
   prove every lane: Lane {
     if @suits(old batch) and is_set(@standings.live, lane) {

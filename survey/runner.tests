@@ -1,6 +1,6 @@
 import ../engine/compiler { compile }
 import ../engine/plain { PlainBatch }
-import ../game/classics
+import ../game/classics { supplied }
 import ../game/grid { Grid }
 import ../game/invented
 import ../game/referee { Position, replay }
@@ -307,4 +307,88 @@ test "and one that's large enough to play several batches in the same memory" {
   match_plain_survey(game_rules, Plan {
     games: 3 * (each(1, 2) * jobs_per_opening + 2) * lanes - 5,
   })
+}
+
+// Returns the lengths that any of the games had.
+fn lengths_of(total: Tally) -> List<Int> {
+  List.filled_by(total.lengths.size, length => length).filter(length => total.lengths[length] > 0)
+}
+
+test "with three stones each, tic-tac-toe takes 5 or 6 moves" {
+  game_rules = supplied(classics.tic_tac_toe(), 3, 3)
+  expect lengths_of(survey(compile(game_rules), Plan { games: 9000 }).overall) == [5, 6]
+  check_odds(game_rules, ["b2"])
+}
+
+test "a player with no limit plays on while the other passes" {
+  game_rules = Rules { ..supplied(classics.tic_tac_toe(), 2, none), passes: true }
+  expect survey(compile(game_rules), Plan { games: 90_000 }).overall.second_wins == 90_000
+}
+
+test "whoever runs out first is the one who's stuck" {
+  (first, length, is_first_stuck) = each((2, 4, true), (3, 5, false))
+  when_stuck = each(WhenStuck.loses, :wins)
+  game_rules = supplied(Rules { cells: Grid(6, 1).cells(), when_stuck }, first, 2)
+  total = survey(compile(game_rules), Plan { games: 6000 }).overall
+  expect lengths_of(total) == [length] and total.draws == 0
+  expect total.first_wins == if is_first_stuck == (when_stuck is :wins) { 6000 } else { 0 }
+}
+
+test "a plan's moves and its opening take stones too" {
+  game = compile(supplied(classics.connect_four(), 4, 4))
+  after: List<Cell> = ["a1", "b1", "a2", "b2", "a3", "b3"]
+  openings = survey(game, Plan { games: 7000, after }).openings
+  expect openings.size == 7
+  for opening in openings {
+    expect lengths_of(opening.tally) == [if opening.cell == "a4" { 7 } else { 8 }]
+    expect opening.tally.first_wins == if opening.cell == "a4" { 1000 } else { 0 }
+    expect (opening.tally.draws == 1000) == (opening.cell == "b4")
+  }
+
+  expect survey(game, Plan { games: 1, after: after + ["c1", "d1"] }) fails :game_over
+}
+
+test "a first player with no stones ends the game, or leaves it all to the second" {
+  game_rules = supplied(classics.tic_tac_toe(), 0, 3)
+  expect survey(compile(game_rules), Plan { games: 9 }) fails :game_over
+
+  passing = Rules { ..game_rules, passes: true }
+  found = survey(compile(passing), Plan { games: 9000 })
+  expect found.openings.size == 9 and lengths_of(found.overall) == [3]
+  check_odds(passing, [])
+  expect survey(compile(supplied(passing, 0, 0)), Plan { games: 9 }) fails :game_over
+}
+
+test "a survey counts and extracts the plain games where stones run out" (
+  rules_seed: u64,
+  seed: Int,
+) {
+  set_time_limit(120s)
+  unlimited = each(invented.any_rules(rules_seed), invented.any_grid_rules(rules_seed))
+  game_rules = invented.with_any_supply(unlimited, rules_seed)
+  if any_plan(game_rules, seed) is some(plan) { match_plain_survey(game_rules, plan) }
+}
+
+test "each batch that's played in the same memory starts with its own stones" {
+  board = Grid(3, 3)
+  game_rules = Rules {
+    ..supplied(classics.tic_tac_toe(), 3, 4),
+    blocks: board.gravity(),
+    passes: true,
+  }
+
+  match_plain_survey(game_rules, Plan { games: 3 * (jobs_per_opening + 2) * lanes })
+}
+
+test "a supply that's too large to run out changes no game" (rules_seed: u64, seed: Int) {
+  game_rules = each(invented.any_rules(rules_seed), invented.any_patterns(rules_seed))
+  plan = any_plan(game_rules, seed) else return
+
+  // The first of these is just enough, and may be used up by the last move.
+  empty = game_rules.cells.size - game_rules.start.size
+  enough = if game_rules.passes { (empty, empty) } else { ((empty + 1) / 2, empty / 2) }
+  (first, second) = each(enough, (Int.max_value(), 1_000_000))
+  (game, limited) = (compile(game_rules), compile(supplied(game_rules, first, second)))
+  expect survey(limited, plan) == survey(game, plan)
+  expect extract(limited, plan, plan.games - 1) == extract(game, plan, plan.games - 1)
 }
