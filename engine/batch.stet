@@ -18,7 +18,7 @@ import ./board { Board, BoardSnapshot }
 import ./compiler { Game }
 import ./lookahead
 import ./standings { Standings }
-import ./stock { Stock }
+import ./stock { Outlook, Stock }
 import ./threats { Threats }
 
 pub type Batch {
@@ -183,7 +183,9 @@ fn Batch.picks(self) -> Picks {
   }
 
   by_threats: read Threats? = if @empty_cells() >= threats.fewest_empty { @threats } else { none }
-  lookahead.picks_for(@boards, @game, @mover, @styles.of(@mover), @moving, by_threats)
+  (own, opposing) = (@stock(@mover), @stock(@mover.other()))
+  outlooks = [Outlook(own, opposing, 0), Outlook(own, opposing, 1)]
+  lookahead.picks_for(@boards, @game, @mover, @styles.of(@mover), outlooks, @moving, by_threats)
 }
 
 inline fn Batch.stock(self, player: Player) -> read Stock { @stocks[Int(player is :second)] }

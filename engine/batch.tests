@@ -419,3 +419,28 @@ test "a move that's played everywhere takes a stone, and a reseeded batch gets n
   expect batch.is_over() and batch.common_moves().is_empty()
   expect batch.play_everywhere("a2") fails :game_over
 }
+
+test "each style picks among the referee's moves where stones run out" (seed: u64, styles: Styles) {
+  follow(any_supplied_game(seed), [0, row.lanes - 1], styles)
+}
+
+test "and plays the same games as the plain batch" (rules_seed: u64, seed: Int, styles: Styles) {
+  match_plain_batch(any_supplied_game(rules_seed), seed, styles)
+}
+
+test "a careful player sees who runs out first, and how that ends the game" {
+  set_time_limit(120s)
+  (first, second) = each((3, 2), (3, 3), (3, 4), (3, 5), (4, 3), (5, 2), (1, 3))
+  game_rules = Rules {
+    ..each(classics.tic_tac_toe(), classics.flipping_tic_tac_toe()),
+    passes: each(false, true),
+    when_stuck: each(WhenStuck.all),
+  }
+
+  match_plain_batch(supplied(game_rules, first, second), 1, careful)
+}
+
+test "and does so where passes leave each game with its own number of stones" {
+  (first, second) = each((4, 4), (6, 5), (3, 7))
+  match_plain_batch(supplied(classics.small_reversi(), first, second), 1, careful)
+}

@@ -7,6 +7,7 @@ import ../sliced/ranking
 import ../sliced/row { Lane, Row, is_set }
 import ./board { Board }
 import ./compiler { Game }
+import ./stock { Outlook }
 import ./threats { Threats }
 import ./trials
 
@@ -17,6 +18,7 @@ internal fn picks_for(
   game: Game,
   mover: Player,
   style: Style,
+  outlooks: [Outlook; 2],
   lanes: Row,
   by_threats: read Threats?,
 ) -> Picks {
@@ -29,7 +31,7 @@ internal fn picks_for(
 
   winning = joined(side => match by_threats {
     some(known) => known.winning(boards[side], game, mover)
-    none => trials.winning(boards[side], game, mover, half.of(lanes, side))
+    none => trials.winning(boards[side], game, mover, outlooks[side], half.of(lanes, side))
   })
 
   winless = picks.prefer(winning, lanes)
@@ -37,7 +39,7 @@ internal fn picks_for(
 
   safe = joined(side => match by_threats {
     some(known) => known.safe(boards[side], game, mover)
-    none => trials.safe(boards[side], game, mover, half.of(winless, side))
+    none => trials.safe(boards[side], game, mover, outlooks[side], half.of(winless, side))
   })
 
   _ = picks.prefer(safe, winless)

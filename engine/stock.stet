@@ -1,5 +1,6 @@
 // How many stones a player has left, in each game of a batch. Games differ once some have passed.
 import ../game/rules { StoneCount }
+import ../sliced/half { Half, Side }
 import ../sliced/numbers
 import ../sliced/row { Lane, Row, is_set }
 
@@ -44,4 +45,22 @@ pub inline fn Stock.spend(edit self, lanes: Row) {
 // Gives every word's games the stones of the first word's.
 pub fn Stock.like_first(self) -> Stock {
   Stock { counts: @counts.map(counts => counts.map(digit => row.like_first(digit))) }
+}
+
+// The lanes of one side in which each player still has a stone, straight after a move.
+pub data Stocked { mover: Half, opponent: Half }
+
+// In `after_reply`, the mover is the one who replies.
+pub data Outlook { after_move: Stocked, after_reply: Stocked }
+
+pub fn Outlook.new(own: Stock, opposing: Stock, side: Side) -> Outlook {
+  spare = half.of(own.has_two(), side)
+  Outlook {
+    after_move: Stocked { mover: spare, opponent: half.of(opposing.can_play(row.ones), side) },
+    after_reply: Stocked { mover: half.of(opposing.has_two(), side), opponent: spare },
+  }
+}
+
+fn Stock.has_two(self) -> Row {
+  if @counts is some(counts) { numbers.is_positive(counts[1..]) } else { row.ones }
 }

@@ -1,7 +1,7 @@
 // Reads the winning moves and the safe ones off the patterns, without trying any. That's only right
 // where nothing flips and nobody can be stuck within two moves. A player's threat is then a cell
 // that's the last one it lacks of some pattern.
-import ../game/rules { Pattern, Player }
+import ../game/rules { Pattern, Player, Supply }
 import ../sliced/half { Half }
 import ../sliced/row { both, either, inverse, without }
 import ./board { Board }
@@ -13,9 +13,10 @@ pub type Threats { first: List<List<Size>>, second: List<List<Size>> }
 // A move and its reply have to leave a cell, or a full board could end the game.
 pub const fewest_empty = 3
 
-// Returns none if stones can flip, or anything but gravity can close a cell.
+// Returns none if stones can flip or run out, or anything but gravity can close a cell.
 pub fn Threats.of(game: Game) -> Threats? {
   if game.layout.upkeep is :recounted or not game.rules.flips.is_empty() { return none }
+  if game.rules.supply != Supply {} { return none }
   Threats { first: patterns_for(game, :first), second: patterns_for(game, :second) }
 }
 

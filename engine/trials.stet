@@ -7,25 +7,45 @@ import ../sliced/numbers
 import ../sliced/row { Row, both, either, without }
 import ./board { Board }
 import ./compiler { Game }
+import ./stock { Outlook, Stocked }
 
 // Returns, for each cell, those of these lanes in which a move there wins. The mover's legal cells
 // have to have been found.
-internal fn winning(board: Board, game: Game, mover: Player, lanes: Half) -> List<Half> {
+internal fn winning(
+  board: Board,
+  game: Game,
+  mover: Player,
+  outlook: Outlook,
+  lanes: Half,
+) -> List<Half> {
   proved require board.is_for(game)
 
   var cells = List.filled(game.start.size, half.zeros())
-  try_each(board, game, mover, lanes, trial => trial.mark(edit cells, trial.won))
+  try_each(
+    board,
+    game,
+    mover,
+    outlook.after_move,
+    lanes,
+    trial => trial.mark(edit cells, trial.won),
+  )
   cells
 }
 
 // The same, for the moves that are safe.
-internal fn safe(board: Board, game: Game, mover: Player, lanes: Half) -> List<Half> {
+internal fn safe(
+  board: Board,
+  game: Game,
+  mover: Player,
+  outlook: Outlook,
+  lanes: Half,
+) -> List<Half> {
   proved require board.is_for(game)
 
   var cells = List.filled(game.start.size, half.zeros())
-  try_each(board, game, mover, lanes, trial => {
+  try_each(board, game, mover, outlook.after_move, lanes, trial => {
     var unsafe = trial.lost
-    try_each(trial.board, game, mover.other(), trial.replying, reply => {
+    try_each(trial.board, game, mover.other(), outlook.after_reply, trial.replying, reply => {
       unsafe = either(unsafe, reply.won)
     })
 
@@ -39,7 +59,14 @@ internal fn safe(board: Board, game: Game, mover: Player, lanes: Half) -> List<H
 // the mover has won, those in which it has lost, and those in which the opponent is next to move.
 data Trial { board: Board, won: Half, lost: Half, replying: Half }
 
-inline fn try_each(board: Board, game: Game, mover: Player, lanes: Half, visit: fn(Trial)) {
+inline fn try_each(
+  board: Board,
+  game: Game,
+  mover: Player,
+  stocked: Stocked,
+  lanes: Half,
+  visit: fn(Trial),
+) {
   proved require board.is_for(game)
 
   var ranks = List.filled(game.layout.digits, row.zeros), trying = half.join(lanes, half.zeros())
@@ -47,28 +74,35 @@ inline fn try_each(board: Board, game: Game, mover: Player, lanes: Half, visit: 
   for _ in 0..game.start.size {
     trying = without(trying, numbers.decrement(edit ranks, trying))
     if not row.has_any(trying) { return }
-    visit(try_move(copy board, game, mover, ranks, half.of(trying, 0)))
+    visit(try_move(copy board, game, mover, stocked, ranks, half.of(trying, 0)))
   }
 }
 
-simd fn try_move(take board: Board, game: Game, mover: Player, ranks: [Row], lanes: Half) -> Trial {
+simd fn try_move(
+  take board: Board,
+  game: Game,
+  mover: Player,
+  stocked: Stocked,
+  ranks: [Row],
+  lanes: Half,
+) -> Trial {
   proved require board.is_for(game)
   claim result.board.is_for(game)
 
   by_pattern = both(lanes, board.play(game, mover, ranks, 0, lanes))
   going_on = without(lanes, by_pattern)
-  replying = both(going_on, find_moves(edit board, game, mover.other()))
+  replying = both(both(going_on, stocked.opponent), find_moves(edit board, game, mover.other()))
   var stuck = without(going_on, replying)
   if game.rules.passes and stuck != half.zeros() {
     var passed = copy board
-    stuck = without(stuck, find_moves(edit passed, game, mover))
+    stuck = without(stuck, both(stocked.mover, find_moves(edit passed, game, mover)))
   }
 
   (won, lost) = when_opponent_is_stuck(board, game, mover, stuck)
   Trial { board, won: either(by_pattern, won), lost, replying }
 }
 
-// Returns the lanes in which the player has a move.
+// Returns the lanes in which the player has a move, if it has a stone.
 inline fn find_moves(edit board: Board, game: Game, player: Player) -> Half {
   proved require board.is_for(game)
   claim board.is_for(game)

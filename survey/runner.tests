@@ -380,9 +380,13 @@ test "each batch that's played in the same memory starts with its own stones" {
   match_plain_survey(game_rules, Plan { games: 3 * (jobs_per_opening + 2) * lanes })
 }
 
-test "a supply that's too large to run out changes no game" (rules_seed: u64, seed: Int) {
+test "a supply that's too large to run out changes no game" (
+  rules_seed: u64,
+  seed: Int,
+  styles: Styles,
+) {
   game_rules = each(invented.any_rules(rules_seed), invented.any_patterns(rules_seed))
-  plan = any_plan(game_rules, seed) else return
+  plan = Plan { ..any_plan(game_rules, seed) else return, styles: each(Styles {}, styles) }
 
   // The first of these is just enough, and may be used up by the last move.
   empty = game_rules.cells.size - game_rules.start.size
@@ -391,4 +395,14 @@ test "a supply that's too large to run out changes no game" (rules_seed: u64, se
   (game, limited) = (compile(game_rules), compile(supplied(game_rules, first, second)))
   expect survey(limited, plan) == survey(game, plan)
   expect extract(limited, plan, plan.games - 1) == extract(game, plan, plan.games - 1)
+}
+
+test "styles match the exact odds where stones run out" {
+  game_rules = Rules {
+    ..classics.tic_tac_toe(),
+    passes: true,
+    when_stuck: each(WhenStuck.draw, :loses),
+  }
+
+  check_odds(supplied(game_rules, 4, 3), ["a1", "b1"], careful)
 }
