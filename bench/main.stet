@@ -1,5 +1,5 @@
 // Times surveys of several kinds of game.
-import sixtyfour { Grid, Plan, Rules, Style, Styles }
+import sixtyfour { Grid, Plan, Rules, Style, Styles, Supply }
 import unicode
 import ./games { connect_four, in_a_row, obstruction, reversi }
 
@@ -36,6 +36,11 @@ fn main() {
       time("Reversi 8x8", reversi(), 100_000, style),
       time("Gomoku 15x15", in_a_row(Grid(15, 15), 5), 1_000_000, style),
     ]
+  }
+
+  boxed = Rules { ..in_a_row(Grid(15, 15), 5), supply: Supply { first: 50, second: 50 } }
+  for style in Style.all {
+    rows.push(time("Gomoku, 50 stones each", boxed, 1_000_000, style))
   }
 
   Console.print(unicode.format_table(rows, [:left, :left, :right, :right, :right, :right]))

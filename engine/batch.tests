@@ -444,3 +444,18 @@ test "and does so where passes leave each game with its own number of stones" {
   (first, second) = each((4, 4), (6, 5), (3, 7))
   match_plain_batch(supplied(classics.small_reversi(), first, second), 1, careful)
 }
+
+test "and where starting stones decide who has the most when stones run out" {
+  set_time_limit(120s)
+  board = Grid(4, 3)
+  game_rules = Rules {
+    cells: board.cells(),
+    patterns: board.lines(3, :with_diagonals),
+    blocks: each([], board.gravity()),
+    start: Map.of_pairs([("a1", each(Player.all))]),
+    passes: each(false, true),
+    when_stuck: :most_stones,
+  }
+
+  match_plain_batch(supplied(game_rules, 3, each(1..=5)), 1, careful)
+}

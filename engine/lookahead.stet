@@ -30,7 +30,7 @@ internal fn picks_for(
   if style is :random { return picks }
 
   winning = joined(side => match by_threats {
-    some(known) => known.winning(boards[side], game, mover)
+    some(known) => known.winning(boards[side], game, mover, outlooks[side])
     none => trials.winning(boards[side], game, mover, outlooks[side], half.of(lanes, side))
   })
 
@@ -38,7 +38,7 @@ internal fn picks_for(
   if style is :greedy { return picks }
 
   safe = joined(side => match by_threats {
-    some(known) => known.safe(boards[side], game, mover)
+    some(known) => known.safe(boards[side], game, mover, outlooks[side])
     none => trials.safe(boards[side], game, mover, outlooks[side], half.of(winless, side))
   })
 

@@ -115,7 +115,7 @@ inline fn find_moves(edit board: Board, game: Game, player: Player) -> Half {
 }
 
 // Returns those of these lanes that the mover has won, and those that it has lost.
-inline fn when_opponent_is_stuck(
+internal inline fn when_opponent_is_stuck(
   board: Board,
   game: Game,
   mover: Player,
