@@ -183,8 +183,7 @@ fn Batch.picks(self) -> Picks {
   }
 
   by_threats: read Threats? = if @empty_cells() >= threats.fewest_empty { @threats } else { none }
-  (own, opposing) = (@stock(@mover), @stock(@mover.other()))
-  outlooks = [Outlook(own, opposing, 0), Outlook(own, opposing, 1)]
+  outlooks = Outlook.of_sides(@stock(@mover), @stock(@mover.other()))
   lookahead.picks_for(@boards, @game, @mover, @styles.of(@mover), outlooks, @moving, by_threats)
 }
 

@@ -84,7 +84,8 @@ pub simd fn Snapshot.restore(self, edit batch: Batch, dice: Dice) {
   batch.passing = @passing
   batch.standings = @standings
   batch.lengths.copy_from(@lengths)
-  batch.stocks = @stocks
+  batch.stocks[0].restore(@stocks[0])
+  batch.stocks[1].restore(@stocks[1])
   batch.fold = none
   prove every lane: Lane {
     if @suits(old batch) and is_set(@standings.live, lane) {

@@ -1,6 +1,7 @@
 // How many stones a player has left, in each game of a batch. Games differ once some have passed.
+import arrays
 import ../game/rules { StoneCount }
-import ../sliced/half { Half, Side }
+import ../sliced/half { Half }
 import ../sliced/numbers
 import ../sliced/row { Lane, Row, is_set }
 
@@ -47,20 +48,25 @@ pub fn Stock.like_first(self) -> Stock {
   Stock { counts: @counts.map(counts => counts.map(digit => row.like_first(digit))) }
 }
 
+// A plain assignment would slow a survey of a small game, even with nothing to copy.
+pub inline fn Stock.restore(edit self, saved: Stock) {
+  if @counts is not none or saved.counts is not none { self = saved }
+}
+
 // The lanes of one side in which each player still has a stone, straight after a move.
 pub data Stocked { mover: Half, opponent: Half }
 
 // In `after_reply`, the mover is the one who replies.
 pub data Outlook { after_move: Stocked, after_reply: Stocked }
 
-pub fn Outlook.new(own: Stock, opposing: Stock, side: Side) -> Outlook {
-  spare = half.of(own.has_two(), side)
-  Outlook {
-    after_move: Stocked { mover: spare, opponent: half.of(opposing.can_play(row.ones), side) },
-    after_reply: Stocked { mover: half.of(opposing.has_two(), side), opponent: spare },
-  }
+pub simd fn Outlook.of_sides(own: Stock, opposing: Stock) -> [Outlook; 2] {
+  (spare, reply, spare_reply) = (own.has_two(), opposing.can_play(row.ones), opposing.has_two())
+  arrays.map([0, 1], side => Outlook {
+    after_move: Stocked { mover: half.of(spare, side), opponent: half.of(reply, side) },
+    after_reply: Stocked { mover: half.of(spare_reply, side), opponent: half.of(spare, side) },
+  })
 }
 
-fn Stock.has_two(self) -> Row {
+inline fn Stock.has_two(self) -> Row {
   if @counts is some(counts) { numbers.is_positive(counts[1..]) } else { row.ones }
 }
