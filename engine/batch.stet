@@ -54,6 +54,15 @@ pub type Batch {
 pub fn Batch.new(game: Game, seed: Int, stream: Int = 0, styles: Styles = Styles {}) -> Batch {
   claim result.is_ready()
 
+  // Each game starts with the whole of each supply that could run out.
+  claim every lane: Lane {
+    every player: Player {
+      if game.rules.supply.of(player) is some(stones) and stones < game.rules.cells.size {
+        result.stones_left(player, lane) == stones
+      }
+    }
+  }
+
   var batch = Batch.blank(game, styles, Dice(seed, stream))
   batch.boards[0].set_up(game)
   batch.boards[1].set_up(game)
@@ -83,6 +92,7 @@ fn Batch.blank(game: Game, styles: Styles, take dice: Dice) -> Batch {
 // Returns the same games, to be carried on with other random choices.
 pub fn Batch.reseeded(take self, seed: Int, stream: Int = 0) -> Batch {
   claim if @is_ready() { result.is_ready() }
+  claim identical(result.stocks, @stocks)
 
   Batch { ..self, dice: Dice(seed, stream) }
 }
@@ -115,6 +125,17 @@ pub simd fn Batch.step(edit self) {
 
   claim @is_folded() == (old self).is_folded()
 
+  // Each move is paid for, and nobody plays a stone that it doesn't have.
+  claim every lane: Lane {
+    if (old self).is_ready() {
+      @has_paid(old self, lane) and (is_set(old @moving, lane) or @sat_out(old self, lane))
+    }
+  }
+
+  claim every lane: Lane {
+    if (old self).is_ready() and not (old self).has_stone(lane) { @sat_out(old self, lane) }
+  }
+
   // A game that can move draws a rank below its count, and chooses just the cell of that rank. A
   // random player counts its legal cells, and any other counts its picks.
   claim every lane: Lane {
@@ -146,11 +167,9 @@ fn Batch.play_pick(edit self) {
   proved require not @is_folded()
   claim @standings.keeps(old @standings) and not @is_folded()
   claim if (old self).is_ready() { @is_ready() }
+  claim every lane: Lane { is_set(old @moving, lane) or @sat_out(old self, lane) }
   claim every lane: Lane {
-    is_set(old @moving, lane)
-      or (@length(lane) == (old self).length(lane)
-        and rest(@boards, old @boards, @game, lane)
-        and @boards[lane / half.lanes].chooser.is_idle(lane % half.lanes))
+    if (old self).is_ready() { @has_paid(old self, lane) }
   }
 
   claim every lane: Lane {
@@ -229,6 +248,13 @@ pub fn Batch.play_everywhere(edit self, cell: Cell) fails MoveError {
 
   claim every lane: Lane {
     if succeeds and (old self).is_ready() and (old self).can_move(lane) { @chose_only(cell, lane) }
+  }
+
+  // It takes one of the mover's stones in each game, and is refused if any game has none.
+  claim every lane: Lane {
+    if succeeds and (old self).is_ready() {
+      is_set(old @moving, lane) and (old self).has_stone(lane) and @has_paid(old self, lane)
+    }
   }
 
   if @is_over() { fail :game_over }
@@ -373,6 +399,10 @@ simd fn Batch.end_turn(edit self, won: Row) {
     is_set(old @moving, lane) or @length(lane) == (old self).length(lane)
   }
 
+  claim every lane: Lane {
+    if not is_set(old @moving, lane) or (old self).has_stone(lane) { @has_paid(old self, lane) }
+  }
+
   @turns += 1
   numbers.increment(edit @lengths, @moving)
   @stocks[Int(@mover is :second)].spend(@moving)
@@ -403,7 +433,8 @@ simd fn Batch.find_moves(edit self) {
   // A game without a stone keeps its count, since the draw reads the counts of idle games too.
   @moving = @stock(@mover).can_play(both(@standings.live, numbers.is_positive(@counts)))
   prove every lane: Lane {
-    is_set(@moving, lane) == (is_set(@standings.live, lane) and numbers.value(@counts, lane) > 0)
+    is_set(@moving, lane)
+      == (is_set(@standings.live, lane) and numbers.value(@counts, lane) > 0 and @has_stone(lane))
   }
 
   @pass_or_end_stuck()

@@ -30,7 +30,30 @@ spec fn Batch.keeps(self, earlier: Batch) -> Bool {
     and every side in 0..2 { @boards[side].keeps(earlier.boards[side], @game) }
 }
 
-// The cells that the mover can play in one game, by their positions.
+// It's none for a player whose supply has no limit, or could fill the board.
+pub spec fn Batch.stones_left(self, player: Player, lane: Lane) -> Int? {
+  @stock(player).left(lane)
+}
+
+pub spec fn Batch.has_stone(self, lane: Lane) -> Bool { @stones_left(@mover, lane) != 0 }
+
+// Says that a game that was due to move took one of the mover's stones, and that no other was
+// taken.
+pub spec fn Batch.has_paid(self, earlier: Batch, lane: Lane) -> Bool {
+  every player: Player {
+    stones = Int(player == earlier.mover and is_set(earlier.moving, lane))
+    @stock(player).has_spent(earlier.stock(player), stones, lane)
+  }
+}
+
+// Says that a game chose no cell, and has the stones and the length that it had.
+pub spec fn Batch.sat_out(self, earlier: Batch, lane: Lane) -> Bool {
+  @length(lane) == earlier.length(lane)
+    and rest(@boards, earlier.boards, @game, lane)
+    and @boards[lane / half.lanes].chooser.is_idle(lane % half.lanes)
+}
+
+// The cells that the mover can play in one game if it has a stone, by their positions.
 pub spec fn Batch.legal_cells(self, lane: Lane) -> [Bool] {
   @boards[lane / half.lanes].legal_cells(@game, @mover, lane % half.lanes)
 }
@@ -41,7 +64,7 @@ pub spec fn Batch.is_ready(self) -> Bool {
   not @is_folded() and every lane: Lane {
     if is_set(@standings.live, lane) {
       is_counted(@boards, @game, @mover, @counts, lane)
-        and is_set(@moving, lane) == (numbers.value(@counts, lane) > 0)
+        and is_set(@moving, lane) == (numbers.value(@counts, lane) > 0 and @has_stone(lane))
     }
   }
 }
@@ -67,9 +90,10 @@ spec fn Batch.is_kept_up(self) -> Bool {
   }
 }
 
-// Says that a game is live, and has from one legal cell to as many as the board has cells.
+// Says that a game is live, that its mover has a stone, and that it has from one legal cell to as
+// many as the board has cells.
 pub spec fn Batch.can_move(self, lane: Lane) -> Bool {
-  @outcome(lane) is none and 0 < @legal_count(lane) <= @game.rules.cells.size
+  @outcome(lane) is none and @has_stone(lane) and 0 < @legal_count(lane) <= @game.rules.cells.size
 }
 
 pub spec fn Batch.legal_count(self, lane: Lane) -> Int {

@@ -170,9 +170,7 @@ inline fn Board.choose(
   claim @is_for(game)
     and every lane in 0..half.lanes { is_set(lanes, lane) or @chooser.is_idle(lane) }
   claim every lane in 0..half.lanes {
-    if not is_set(lanes, lane) and (old @chooser).totals.are_zero(lane) {
-      @chooser.totals.are_zero(lane)
-    }
+    is_set(lanes, lane) or @chooser.totals.are_like((old @chooser).totals, lane, lane)
   }
 
   claim every lane in 0..half.lanes {

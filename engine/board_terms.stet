@@ -74,7 +74,7 @@ pub spec fn Board.is_rank(
 }
 
 // Says that a game that was ready to move chose the legal cell of its rank, and that the totals are
-// still right, both there and in a game that had no move.
+// still right, both there and in a game that didn't move.
 pub spec fn Board.has_played(
   self,
   earlier: Board,
@@ -89,7 +89,7 @@ pub spec fn Board.has_played(
     return true
   }
 
-  if not is_moving { return earlier.count(lane) > 0 or @is_kept_up(game, lane) }
+  if not is_moving { return @is_kept_up(game, lane) }
   rank = numbers.value(ranks, side * half.lanes + lane)
   not earlier.chooser.can_take(ranks, side, lane)
     or (@chooser.chose_by_rank(earlier.legal_cells(game, mover, lane), rank, lane)

@@ -23,7 +23,8 @@ pub spec fn Snapshot.is_ready(self, game: Game) -> Bool {
     if is_set(@standings.live, lane) {
       @board.of.is_counted(game, @mover, lane % 64)
         and numbers.value(@counts, lane) == @board.of.count(lane % 64)
-        and is_set(@moving, lane) == (numbers.value(@counts, lane) > 0)
+        and is_set(@moving, lane)
+          == (numbers.value(@counts, lane) > 0 and @stocks[Int(@mover is :second)].left(lane) != 0)
     }
   }
 }
@@ -31,6 +32,9 @@ pub spec fn Snapshot.is_ready(self, game: Game) -> Bool {
 // All that it keeps comes from the first word's games, so its parts can't disagree.
 pub fn Snapshot.of(batch: Batch) -> Snapshot {
   claim if batch.is_ready() { result.is_ready(batch.game) }
+  claim every lane: Lane {
+    every i, kept in result.stocks { kept.left(lane) == batch.stocks[i].left(lane % 64) }
+  }
 
   counts = batch.counts.map(digit => row.like_first(digit))
   prove every lane: Lane {
@@ -65,6 +69,7 @@ pub spec fn Snapshot.suits(self, batch: Batch) -> Bool { @is_ready(batch.game) }
 
 pub simd fn Snapshot.restore(self, edit batch: Batch, dice: Dice) {
   claim if @suits(old batch) { batch.is_ready() }
+  claim identical(batch.stocks, @stocks)
 
   // Nothing is left of the stones of the games that were played in it before.
   claim if @suits(old batch) {

@@ -10,6 +10,13 @@ pub type Stock { counts: List<Row>? }
 
 pub spec fn Stock.left(self, lane: Int) -> Int? { numbers.value(try @counts, lane) }
 
+pub spec fn Stock.has_spent(self, earlier: Stock, stones: Int, lane: Int) -> Bool {
+  match earlier.left(lane) {
+    some(before) => @left(lane) == before - stones
+    none => @left(lane) is none
+  }
+}
+
 // Each move fills a cell, so a supply that could fill the whole board is as good as no limit.
 pub fn Stock.new(supply: StoneCount?, cells: Size) -> Stock {
   claim every lane: Lane {
@@ -40,16 +47,32 @@ pub inline fn Stock.can_play(self, lanes: Row) -> Row {
 
 // Takes one stone in each of these lanes.
 pub inline fn Stock.spend(edit self, lanes: Row) {
+  claim every lane: Lane {
+    if not is_set(lanes, lane) or (old self).left(lane) != 0 {
+      @has_spent(old self, Int(is_set(lanes, lane)), lane)
+    }
+  }
+
   if edit @counts is some(counts) { _ = numbers.decrement(edit counts, lanes) }
 }
 
 // Gives every word's games the stones of the first word's.
 pub fn Stock.like_first(self) -> Stock {
-  Stock { counts: @counts.map(counts => counts.map(digit => row.like_first(digit))) }
+  claim every lane: Lane { result.left(lane) == @left(lane % 64) }
+
+  counts = @counts else return Stock { counts: none }
+  alike = counts.map(digit => row.like_first(digit))
+  prove every lane: Lane {
+    numbers.value(alike, lane) == numbers.value(counts, lane % 64)
+  }
+
+  Stock { counts: alike }
 }
 
 // A plain assignment would slow a survey of a small game, even with nothing to copy.
 pub inline fn Stock.restore(edit self, saved: Stock) {
+  claim identical(self, saved)
+
   if @counts is not none or saved.counts is not none { self = saved }
 }
 

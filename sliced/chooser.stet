@@ -88,7 +88,7 @@ pub inline fn Chooser.count(edit self, legal: [u64]) {
 pub inline fn Chooser.choose(edit self, ranks: [Row], side: Side, lanes: Half, legal: [u64]) {
   claim every lane in 0..half.lanes { is_set(lanes, lane) or @is_idle(lane) }
   claim every lane in 0..half.lanes {
-    if not is_set(lanes, lane) and (old @totals).are_zero(lane) { @totals.are_zero(lane) }
+    is_set(lanes, lane) or @totals.are_like(old @totals, lane, lane)
   }
 
   claim every lane in 0..half.lanes {
@@ -175,7 +175,7 @@ pub inline fn Chooser.choose_empty(
   require opposing.size == own.size
   claim every lane in 0..half.lanes { is_set(lanes, lane) or @is_idle(lane) }
   claim every lane in 0..half.lanes {
-    if not is_set(lanes, lane) and (old @totals).are_zero(lane) { @totals.are_zero(lane) }
+    is_set(lanes, lane) or @totals.are_like(old @totals, lane, lane)
   }
 
   claim every lane in 0..half.lanes {

@@ -9,8 +9,7 @@ pub inline fn Totals.find(edit self, ranks: [Row], side: Side, lanes: Half, edit
   require found.in_group.size == @groups * half.words
   claim every lane in 0..half.lanes {
     if not is_set(lanes, lane) {
-      found.has_no_group(lane)
-        and (@stay(old self, lane) or not (old self).can_find(ranks.size, lane))
+      found.has_no_group(lane) and @stay(old self, lane)
     } else if (old self).can_find(ranks.size, lane) {
       rank = value(ranks, side * half.lanes + lane)
       found.has(old self, rank, lane) and @follow(old self, rank, lane)
@@ -92,8 +91,7 @@ simd fn Totals.find_with<digits>(
   require ranks.size == digits, digits <= @digits, found.in_group.size == @groups * half.words
   claim every lane in 0..half.lanes {
     if not is_set(lanes, lane) {
-      found.has_no_group(lane)
-        and (@stay(old self, lane) or not (old self).can_find(ranks.size, lane))
+      found.has_no_group(lane) and @stay(old self, lane)
     } else if (old self).can_find(ranks.size, lane) {
       rank = value(ranks, side * half.lanes + lane)
       found.has(old self, rank, lane) and @follow(old self, rank, lane)
@@ -157,6 +155,10 @@ inline fn Totals.search<digits>(
   }
 
   claim every lane in 0..half.lanes {
+    if value(rank, lane) == (1 << digits) - 1 { @stay(old self, lane) }
+  }
+
+  claim every lane in 0..half.lanes {
     if (old self).can_find(digits, lane) {
       @has_searched(
         old self,
@@ -172,6 +174,10 @@ inline fn Totals.search<digits>(
 
   var was_below = half.zeros()
   for group in 0..in_group.size / half.words {
+    invariant every lane in 0..half.lanes {
+      if value(rank, lane) == (1 << digits) - 1 { @stay(old self, lane) }
+    }
+
     invariant every lane in 0..half.lanes {
       if (old self).can_find(digits, lane) {
         is_set(was_below, lane) == (value(rank, lane) < (old self).before(group, lane))
@@ -231,6 +237,12 @@ inline fn pass<digits>(
   require digits <= sum.size
   claim every lane in 0..half.lanes {
     if is_set(result, lane) { value(rank, lane) < (1 << digits) - 1 }
+  }
+
+  claim every lane in 0..half.lanes {
+    is_set(result, lane) or value(sum, lane) == value(old sum, lane)
+  } by {
+    high_part_stays(old sum, sum, digits, sum.size, lane)
   }
 
   claim every lane in 0..half.lanes {

@@ -38,10 +38,6 @@ pub spec fn Totals.are_of(self, cells: [Bool], group_size: Int, lane: Int) -> Bo
   every group in 0..=@groups { @before(group, lane) == rank_of(cells, group * group_size) }
 }
 
-pub spec fn Totals.are_zero(self, lane: Int) -> Bool {
-  every group in 0..=@groups { @before(group, lane) == 0 }
-}
-
 // Gives every lane the totals of these cells.
 pub inline fn Totals.start_at(edit self, cells: [Bool], group_size: Count) {
   claim every lane in 0..half.lanes { @are_of(cells, group_size, lane) }

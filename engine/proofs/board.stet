@@ -35,16 +35,6 @@ proof fn stones_follow(
     }
   }
 
-  claim if earlier.chooser.has_followed(taken, lane) and earlier.count(lane) <= 0 {
-    earlier.chooser.totals.are_zero(lane)
-  } by {
-    prove every group in 0..=game.layout.grouping.groups {
-      earlier.chooser.totals.before(group, lane) == 0
-    } by {
-      ranking.ranks_rise(legal, group * slots, game.layout.grouping.groups * slots)
-    }
-  }
-
   claim if later.chooser.is_idle(lane) { later.taken_cells(game, lane) == taken }
 }
 

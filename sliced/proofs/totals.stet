@@ -135,6 +135,17 @@ proof fn low_part_changes(before: [Half], after: [Half], digits: Int, lane: Int)
   numbers.fits_low_digits(before, digits, before.size, lane)
 }
 
+proof fn high_part_stays(before: [Half], after: [Half], digits: Int, end: Int, lane: Int) {
+  require 0 <= digits <= end <= before.size, after.size == before.size
+  require every i in digits..after.size { after[i] == before[i] }
+  claim low_value(after, end, lane) - value(after[..digits], lane)
+    == low_value(before, end, lane) - value(before[..digits], lane)
+
+  numbers.same_digits(before, lane, before[..digits], lane, digits)
+  numbers.same_digits(after, lane, after[..digits], lane, digits)
+  if end > digits { high_part_stays(before, after, digits, end - 1, lane) }
+}
+
 proof fn small_difference(
   rank: [Half],
   passed: [Half],
