@@ -45,6 +45,7 @@ pub type MoveError = referee.MoveError
 pub fn replay(game_rules: Rules, moves: [Cell]) -> Position fails MoveError | RulesError {
   claim same as referee.replay_plainly
   claim if succeeds { referee.are_on_empty_cells(game_rules, moves) }
+  claim if succeeds { result.is_within_supply(game_rules, moves.size) }
   claim never panics
   claim terminates
 

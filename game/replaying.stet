@@ -52,10 +52,21 @@ pub spec fn are_on_empty_cells(rules: Rules, moves: [Cell]) -> Bool {
   }
 }
 
+// Says that nobody has used more than its supply. If both have one, each move used a stone.
+pub spec fn Position.is_within_supply(self, rules: Rules, moves: Int) -> Bool {
+  (every player: Player {
+    if rules.supply.of(player) is some(stones) { @used.by(player) <= stones }
+  })
+    and (rules.supply.first is none
+      or rules.supply.second is none
+      or @used.first + @used.second == moves)
+}
+
 // Plays these moves from the start. A pass is never a choice, so it isn't written down.
 pub fn replay(game_rules: Rules, moves: [Cell]) -> Position {
   claim same as replay_plainly
   claim if succeeds { are_on_empty_cells(game_rules, moves) }
+  claim if succeeds { result.is_within_supply(game_rules, moves.size) }
 
   var game = Replay(game_rules, NumberedRules(game_rules), moves)
   game.pass_or_end_if_stuck()
@@ -63,6 +74,7 @@ pub fn replay(game_rules: Rules, moves: [Cell]) -> Position {
     invariant identical(game.rules, game_rules) and game.moves == moves
     invariant identical(game.position, replay_plainly.after(done).position)
     invariant are_on_empty_cells(game_rules, moves[..done])
+    invariant game.position.is_within_supply(game_rules, done)
     invariant every other: Cell {
       if gets_stone(game_rules, moves[..done], other) { game.position.stones.has(other) }
     }
@@ -164,6 +176,12 @@ fn Replay.play(edit self, name: Cell) fails MoveError {
   claim if succeeds {
     every other: Cell {
       @position.stones.has(other) == (other == name or (old @position.stones).has(other))
+    }
+  }
+
+  claim every done: Size {
+    if succeeds and (old @position).is_within_supply(@rules, done) {
+      @position.is_within_supply(@rules, done + 1)
     }
   }
 
