@@ -1,6 +1,6 @@
 // Surveys boards that are too large for the other tests, and has the referee check every game that
 // was counted.
-import sixtyfour { Grid, Plan, Rules, Styles, Tally }
+import sixtyfour { Grid, Plan, Rules, Styles, Supply, Tally }
 import ./games { connect_four, in_a_row, obstruction, reversi }
 
 fn check(name: Str, rules: Rules, games: Size, styles: Styles = Styles {}) {
@@ -66,6 +66,23 @@ fn main() {
   check("Careful Gomoku 19x19", in_a_row(Grid(19, 19), 5), 20, careful)
   check("Careful Reversi", reversi(), 8, careful)
   check("Careful three in a row on 129x128", in_a_row(huge, 3), 2, careful)
+
+  // The second player plays on alone, and has enough stones to need 14 digits.
+  check(
+    "Supplies on 129x128",
+    Rules {
+      cells: huge.cells(),
+      passes: true,
+      when_stuck: :most_stones,
+      supply: Supply { first: 300, second: 600 },
+    },
+    2,
+  )
+
+  supply = Supply { first: 25, second: 26 }
+  boxed_gomoku = Rules { ..in_a_row(Grid(19, 19), 5), passes: true, when_stuck: :loses, supply }
+  check("Careful Gomoku 19x19 with supplies", boxed_gomoku, 20, careful)
+  check_picks("Reversi with supplies", Rules { ..reversi(), supply }, 2, careful)
 
   check_picks("Connect Four", connect_four(), 100, careful)
   check_picks("Obstruction", obstruction(), 10, careful)

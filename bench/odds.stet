@@ -1,6 +1,7 @@
-// Holds surveys of a million games for each opening to the exact odds of greedy and careful play.
-import sixtyfour { Grid, Plan, Report, Rules, Styles }
-import ./games { in_a_row, reversi }
+// Holds surveys of a million games for each opening to the exact odds of greedy and careful play,
+// and of games whose stones run out.
+import sixtyfour { Grid, Plan, Report, Rules, Styles, Supply }
+import ./games { connect_four, in_a_row, reversi }
 
 // Takes the shares of the first player's wins, the second's and the draws, in percent.
 fn check(report: Report, cell: Str, shares: [F64; 3]) {
@@ -13,11 +14,21 @@ fn check(report: Report, cell: Str, shares: [F64; 3]) {
   }
 }
 
-fn survey(rules: Rules, games: Size, styles: Styles) -> Report {
+fn survey(rules: Rules, games: Size, styles: Styles = Styles {}) -> Report {
   sixtyfour.survey(sixtyfour.compile(rules), Plan { games, styles })
 }
 
-fn main() {
+fn small_reversi() -> Rules {
+  board = Grid(4, 4)
+  Rules {
+    ..reversi(),
+    cells: board.cells(),
+    flips: board.sandwich_flips(:with_diagonals),
+    start: Map.of_pairs([("c2", :first), ("b3", :first), ("b2", :second), ("c3", :second)]),
+  }
+}
+
+fn check_styles() {
   tic_tac_toe = in_a_row(Grid(3, 3), 3)
   greedy = survey(tic_tac_toe, 9_000_000, Styles { first: :greedy, second: :greedy })
   check(greedy, "a1", [72.79, 23.08, 4.14])
@@ -29,18 +40,48 @@ fn main() {
   check(careful, "b1", [26.89, 25.89, 47.21])
   check(careful, "b2", [30.00, 4.17, 65.83])
 
-  board = Grid(4, 4)
-  small_reversi = Rules {
-    ..reversi(),
-    cells: board.cells(),
-    flips: board.sandwich_flips(:with_diagonals),
-    start: Map.of_pairs([("c2", :first), ("b3", :first), ("b2", :second), ("c3", :second)]),
-  }
-
-  careful_first = survey(small_reversi, 4_000_000, Styles { first: :careful })
-  careful_second = survey(small_reversi, 4_000_000, Styles { second: :careful })
+  careful_first = survey(small_reversi(), 4_000_000, Styles { first: :careful })
+  careful_second = survey(small_reversi(), 4_000_000, Styles { second: :careful })
   for cell in ["b1", "a2", "d3", "c4"] {
     check(careful_first, cell, [39.02, 50.77, 10.21])
     check(careful_second, cell, [33.63, 56.75, 9.62])
   }
+}
+
+fn check_lengths(report: Report, shortest: Size, longest: Size) {
+  lengths = report.overall.lengths
+  if lengths.find_where(games => games > 0) != shortest
+      or lengths.find_last_where(games => games > 0) != longest {
+    panic("the games don't have from {shortest} to {longest} moves")
+  }
+}
+
+fn check_supplies() {
+  tic_tac_toe = in_a_row(Grid(3, 3), 3)
+  three_each = survey(Rules { ..tic_tac_toe, supply: Supply { first: 3, second: 3 } }, 9_000_000)
+  check(three_each, "a1", [10.71, 8.21, 81.07])
+  check(three_each, "b1", [7.14, 10.00, 82.86])
+  check(three_each, "b2", [14.29, 6.43, 79.29])
+  check_lengths(three_each, 5, 6)
+
+  alone =
+    survey(Rules { ..tic_tac_toe, passes: true, supply: Supply { first: 0, second: 3 } }, 9_000_000)
+  check(alone, "b2", [0.0, 14.29, 85.71])
+  check_lengths(alone, 3, 3)
+
+  supply = Supply { first: 4, second: 4 }
+  flipped = survey(Rules { ..small_reversi(), supply }, 4_000_000)
+  for cell in ["b1", "a2", "d3", "c4"] { check(flipped, cell, [18.99, 54.36, 26.65]) }
+  check_lengths(flipped, 6, 8)
+
+  plan = Plan { games: 7_000_000, after: ["a1", "b1", "a2", "b2", "a3", "b3"] }
+  stacked = sixtyfour.survey(sixtyfour.compile(Rules { ..connect_four(), supply }), plan)
+  check(stacked, "a4", [100.0, 0.0, 0.0])
+  check(stacked, "b4", [0.0, 0.0, 100.0])
+  for cell in ["c1", "d1", "e1", "f1", "g1"] { check(stacked, cell, [0.0, 14.29, 85.71]) }
+}
+
+fn main() {
+  check_styles()
+  check_supplies()
 }

@@ -30,3 +30,13 @@ grep -q ':random' src/main.stet
 stet build -o named
 ./named > printed
 block text 1 | diff - printed
+
+# Nor does a supply that's too large to run out.
+for stones in 21 1_000_000; do
+  block stet 1 |
+    sed "s/gravity(),/gravity(), supply: sixtyfour.Supply { first: $stones, second: $stones },/" > src/main.stet
+  grep -q 'Supply' src/main.stet
+  stet build -o supplied
+  ./supplied > printed
+  block text 1 | diff - printed
+done
