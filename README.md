@@ -115,9 +115,12 @@ A cell is a name, so a board can have any shape. `Grid(columns, rows)` names its
 | `flips` | A move `at` a cell turns over a `run` of opposing stones, perhaps only if the mover holds an `anchor` | `neighbor_flips(adjacency)`, `sandwich_flips(adjacency)` |
 | `blocks` | A `cell` is closed while its `neighbor` holds an `:own_stone`, an `:opposing_stone`, `:any_stone` or `:no_stone` | `neighbor_blocks(holds, adjacency)`, `gravity()` |
 | `start` | Stones that are already on the board | |
+| `supply` | How many stones each player may play, as in `Supply { first: 50, second: 49 }`. One that's left out has no limit | |
 | `must_flip` | A move has to flip something | |
 | `passes` | A player with no move passes, if the opponent has one | |
 | `when_stuck` | Otherwise the game ends: it's a `:draw`, that player `:loses` or `:wins`, or `:most_stones` wins | |
+
+Each move takes one stone from the mover's supply, including a plan's `after` moves and its openings. Starting stones, flips and passes take none. A player who has run out has no move, and so passes or is stuck, but a pattern that's made with the last stone still wins. Greedy and careful players see that coming. `position.stones_left(rules, :first)` asks the referee how many are left, and is `none` if there's no limit.
 
 bench/games.stet describes Reversi, Obstruction, Gomoku and a game on a hexagon this way. You can also:
 - compare the replies to a line of play, with `Plan { games: 1_000_000, after: ["d1"] }`
@@ -126,7 +129,7 @@ bench/games.stet describes Reversi, Obstruction, Gomoku and a game on a hexagon 
 
 ## How it works
 
-Each word holds one cell from 64 games. A batch has two boards of 8 words each, which is one AVX-512 vector. On each turn, every game draws a rank below its number of legal cells, by rejection. Running totals find the group of cells that has that rank, and masks find the slot in the group. A list of operations then places and flips stones and looks for patterns. Finished games are masked out of the choice.
+Each word holds one cell from 64 games. A batch has two boards of 8 words each, which is one AVX-512 vector. On each turn, every game draws a rank below its number of legal cells, by rejection. Running totals find the group of cells that has that rank, and masks find the slot in the group. A list of operations then places and flips stones and looks for patterns. Finished games are masked out of the choice, and so are those whose mover has no stones left.
 
 The compiler looks for these shapes in the rules, whether or not a `Grid` wrote them, and turns anything else into ordinary ANDs and ORs:
 
@@ -175,11 +178,17 @@ Unless it says otherwise, each proof is about the calls that return.
 
 **The referee**
 - `replay` gives the same position or the same failure as making each move by `Position.play`. Both refuse a move after the end, off the board or on a stone, and a refusal by `play` changes nothing.
-- `play` accepts just the moves that `legal_moves` offers. Before the end, it refuses an empty cell only if the rules have `must_flip` or a block on that cell. A move fills its own cell and no other, and a stone only changes hands to the mover.
+- `play` accepts just the moves that `legal_moves` offers. Before the end, it refuses an empty cell only if the mover has no stones left, or the rules have `must_flip` or a block on that cell. A move fills its own cell and no other, and a stone only changes hands to the mover.
 - `replay` never panics and always ends, on any rules and moves.
 - `picks` lists only legal moves, and at least one if there are any. It lists none once the game is over.
 
 That `Position.play` reads blocks, flips and endings as this page describes is only tested, and so is that `picks` finds the winning and safe moves.
+
+**A supply**
+- `Position.play` refuses a mover who has no stones left. A move takes exactly one of the mover's, and none of the opponent's. No replayed game uses more than a supply.
+- A new batch gives each game the whole of each supply. A step or `play_everywhere` takes one of the mover's stones in each game that moves, and no others. A game whose mover has none chooses no cell, and keeps its board and its length. Reseeding gives none back, and a restored batch has its snapshot's.
+
+That covers a survey's steps until their batch is folded. A batch doesn't count a supply that could fill the whole board, and relies there on the run-time check of a game's length. Who passes or wins when stones run out is only tested, and so is that a supply that's too large to run out changes no game.
 
 **A report**
 - The overall wins, losses and draws add up to the games requested, and so do the lengths.
@@ -195,7 +204,7 @@ That a valid plan is accepted, that the openings are the legal moves, that a bat
 **A choice**
 - A drawn rank is below the game's count of legal cells.
 - Each legal cell has exactly one such rank, and each rank has exactly one cell.
-- At each step, a live game that has a legal cell chooses the one of its rank, and no other. That covers any `Batch` of yours, every step of `extract`, and a survey's steps until their batch is folded.
+- At each step, a live game that has a legal cell, and a stone for it, chooses the one of its rank, and no other. That covers any `Batch` of yours, every step of `extract`, and a survey's steps until their batch is folded.
 - For a greedy or careful player, the same holds of its picks in place of its legal cells. They're all legal, and there's at least one if any cell of the board is legal.
 - `play_everywhere`, which is how a survey plays its openings, chooses the named cell in each game and no other. It's refused once any game is over.
 
@@ -226,6 +235,7 @@ Each of these panics if it fails, and no input is known to make one fail.
 
 - The compiled operations follow the rules. The referee checks the engine's legal cells and board at each step, on well-known games and on randomly invented rules.
 - A style's picks are the referee's, at each step of well-known and invented games. Surveys in each style match the exact odds of small games, with a million games for each opening in test/odds.sh.
+- Supplies are held to the referee and the plain batch in every style, on well-known and invented games, and to exact odds in test/odds.sh.
 - The number of operations stays in proportion to the rules, however long their flips.
 - Extracted games replay legally, to the same board and result, and are the ones that the report counted. test/large.sh checks that on boards from 19x19 to 129x128.
 - A seed plays the same games as a plain batch that compiles nothing (engine/plain.tests). `survey` and `extract` are both held to it, with and without folds. Batches are compared on whole games of up to 512 cells, on the first moves of 16,385, and on diagonals of five and six.
