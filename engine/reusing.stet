@@ -127,10 +127,6 @@ inline fn Batch.stop_recording(edit self) {
 
   @boards[0].is_recording = false
   @boards[1].is_recording = false
-  prove every lane: Lane {
-    is_counted(@boards, @game, @mover, @counts, lane)
-      == is_counted(old @boards, @game, @mover, @counts, lane)
-  }
 }
 
 inline fn Batch.try_folding(edit self) {

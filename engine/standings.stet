@@ -115,9 +115,6 @@ proof fn bits_count_games(standings: Standings, outcome: Outcome, lanes: LaneCou
   } by {
     prove (standings.outcome(lane) == outcome)
       == ((standings.ended_in(outcome, lane / 64) >> (lane % 64)) & 1 == 1)
-    prove row.is_set(bits, lane)
-      == (row.is_set(counted, lane)
-        and (standings.ended_in(outcome, lane / 64) >> (lane % 64)) & 1 == 1)
   }
 
   counting.size_counts_lanes(bits)

@@ -61,12 +61,7 @@ pub fn Stock.like_first(self) -> Stock {
   claim every lane: Lane { result.left(lane) == @left(lane % 64) }
 
   counts = @counts else return Stock { counts: none }
-  alike = counts.map(digit => row.like_first(digit))
-  prove every lane: Lane {
-    numbers.value(alike, lane) == numbers.value(counts, lane % 64)
-  }
-
-  Stock { counts: alike }
+  Stock { counts: counts.map(digit => row.like_first(digit)) }
 }
 
 // A plain assignment would slow a survey of a small game, even with nothing to copy.

@@ -122,8 +122,6 @@ proof fn ended_games_are_counted(batch: Batch, lanes: LaneCount, ended: Row, len
   standings.live_games_have_no_outcome(batch.standings, batch.moving)
   prove every lane: Lane {
     is_set(ended, lane) == (lane < lanes and batch.outcome(lane) is not none)
-  } by {
-    prove is_set(ended, lane) == (is_set(counted, lane) and not is_set(batch.standings.live, lane))
   }
 
   unfold numbers.lanes_with(batch.lengths, ended, length)

@@ -8,7 +8,6 @@ pub proof fn picks_are_fewer(picks: Picks, legal: [Bool], end: Int, lane: Lane) 
   claim (count_of(picks.picked, lane) > 0) == (rank_of(legal, size) > 0)
   claim count_of(picks.legal, lane) == rank_of(legal, size)
 
-  ranking.fewer_rank_lower(column(picks.picked, lane), column(picks.legal, lane), size)
   ranking.rank_is_taken(legal, size, 0)
   prove every cell in 0..size {
     if is_set(picks.picked[cell], lane) { count_of(picks.picked, lane) > 0 }

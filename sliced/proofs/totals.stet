@@ -141,8 +141,6 @@ proof fn high_part_stays(before: [Half], after: [Half], digits: Int, end: Int, l
   claim low_value(after, end, lane) - value(after[..digits], lane)
     == low_value(before, end, lane) - value(before[..digits], lane)
 
-  numbers.same_digits(before, lane, before[..digits], lane, digits)
-  numbers.same_digits(after, lane, after[..digits], lane, digits)
   if end > digits { high_part_stays(before, after, digits, end - 1, lane) }
 }
 
