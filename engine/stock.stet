@@ -1,7 +1,6 @@
 // How many stones a player has left, in each game of a batch. Games differ once some have passed.
-import arrays
 import ../game/rules { StoneCount }
-import ../sliced/half { Half }
+import ../sliced/half { Half, Side }
 import ../sliced/numbers
 import ../sliced/row { Lane, Row, is_set }
 
@@ -78,11 +77,15 @@ pub data Stocked { mover: Half, opponent: Half }
 pub data Outlook { after_move: Stocked, after_reply: Stocked }
 
 pub simd fn Outlook.of_sides(own: Stock, opposing: Stock) -> [Outlook; 2] {
-  (spare, reply, spare_reply) = (own.has_two(), opposing.can_play(row.ones), opposing.has_two())
-  arrays.map([0, 1], side => Outlook {
-    after_move: Stocked { mover: half.of(spare, side), opponent: half.of(reply, side) },
-    after_reply: Stocked { mover: half.of(spare_reply, side), opponent: half.of(spare, side) },
-  })
+  [Outlook.of_side(own, opposing, 0), Outlook.of_side(own, opposing, 1)]
+}
+
+inline fn Outlook.of_side(own: Stock, opposing: Stock, side: Side) -> Outlook {
+  spare = half.of(own.has_two(), side)
+  Outlook {
+    after_move: Stocked { mover: spare, opponent: half.of(opposing.can_play(row.ones), side) },
+    after_reply: Stocked { mover: half.of(opposing.has_two(), side), opponent: spare },
+  }
 }
 
 inline fn Stock.has_two(self) -> Row {
