@@ -246,4 +246,4 @@ Each of these panics if it fails, and no input is known to make one fail.
 - A seed gives the same report on any number of cores, with random or careful players.
 
 To read a file without its proofs, run `stet doc FILE --code`.
-With nothing cached, `stet prove` takes about seven minutes on four cores.
+With nothing cached, `stet prove` takes about eleven minutes on four cores.
