@@ -174,21 +174,26 @@ Where moves have to be tried, a greedy game's time grows with the cube of its ce
 
 ## What's proved
 
-Unless it says otherwise, each proof is about the calls that return.
+The proofs are about keeping count and choosing moves. **That a report gives the right odds for your rules is only tested.** Three limits apply throughout:
+- Nothing proves that a batch follows your rules: which cells are legal, whose stone is placed, what flips, who passes and who wins. For a batch, "legal" below means what the engine takes to be legal, provided that it marks no more cells than the board has.
+- A survey of random players may *fold* a batch, which moves its last live games onto one board and drops the finished boards. The choices, supplies and results after that are only tested. `extract` never folds, and nor does a `Batch` of yours.
+- Unless it says otherwise, each proof is about the calls that return, and doesn't rule out a panic.
 
 **The referee**
-- `replay` gives the same position or the same failure as making each move by `Position.play`. Both refuse a move after the end, off the board or on a stone, and a refusal by `play` changes nothing.
-- `play` accepts just the moves that `legal_moves` offers. Before the end, it refuses an empty cell only if the mover has no stones left, or the rules have `must_flip` or a block on that cell. A move fills its own cell and no other, and a stone only changes hands to the mover.
-- `replay` never panics and always ends, on any rules and moves.
+- `Position.play` accepts just the moves that `legal_moves` offers, and a refusal changes nothing.
+- It refuses a move after the end, off the board or on a stone. It refuses any other only if the mover has no stones left, or the rules have `must_flip` or a block on that cell.
+- A move fills its own cell and no other, and a stone only changes hands to the mover.
+- `replay` gives the same position or the same failure as making each move by `play`. It never panics and always ends, on any rules and moves.
 - `picks` lists only legal moves, and at least one if there are any. It lists none once the game is over.
 
-That `Position.play` reads blocks, flips and endings as this page describes is only tested, and so is that `picks` finds the winning and safe moves.
+That `play` reads blocks, flips, passes and endings as this page describes is only tested, and so is that `picks` finds the winning and safe moves.
 
 **A supply**
-- `Position.play` refuses a mover who has no stones left. A move takes exactly one of the mover's, and none of the opponent's. No replayed game uses more than a supply.
-- A new batch gives each game the whole of each supply. A step or `play_everywhere` takes one of the mover's stones in each game that moves, and no others. A game whose mover has none chooses no cell, and keeps its board and its length. Reseeding gives none back, and a restored batch has its snapshot's.
+- The referee refuses a mover who has no stones left. A move takes exactly one of the mover's, and none of the opponent's. No replayed game uses more than a supply.
+- A new batch gives each game the whole of each supply, and reseeding gives no stones back. A supply that could fill the whole board isn't counted.
+- A step or `play_everywhere` takes one of the mover's stones in each game that moves, and no others. A game whose mover has none stays as it is, with the same board and length.
 
-That covers a survey's steps until their batch is folded. A batch doesn't count a supply that could fill the whole board, and relies there on the run-time check of a game's length. Who passes or wins when stones run out is only tested, and so is that a supply that's too large to run out changes no game.
+That a supply that's too large to run out changes no game is only tested.
 
 **A report**
 - The overall wins, losses and draws add up to the games requested, and so do the lengths.
@@ -196,27 +201,25 @@ That covers a survey's steps until their batch is folded. A batch doesn't count 
 - The openings' shares differ by at most one game, and each opening's results and lengths both add up to its share.
 - A batch's tally counts each finished game under the result and the length that the batch recorded for it.
 
-That a valid plan is accepted, that the openings are the legal moves, that a batch records the right results and lengths, and that each batch's tally goes under its own opening are only tested.
+That the right games are counted is only tested: that a valid plan is accepted, that the openings are the legal moves, and that each game starts with the plan's `after` moves and the opening that it's counted under, and is played in the plan's styles. So is that `extract` returns those same games, with their moves.
 
 **A finished game**
-- In any style, a step of a batch never changes its result, its length or its stones, and chooses no cell for it. The exception is a survey's fold, which drops the boards of finished games, and keeps their results and lengths.
+- In any style, a step never changes a finished game's result or length. Until a fold, it doesn't change its stones or choose a cell for it either.
+- Looking ahead can't change any game, finished or live. It gets the batch read-only, which Stet's compiler checks.
 
 **A choice**
-- A drawn rank is below the game's count of legal cells.
-- Each legal cell has exactly one such rank, and each rank has exactly one cell.
-- At each step, a live game that has a legal cell, and a stone for it, chooses the one of its rank, and no other. That covers any `Batch` of yours, every step of `extract`, and a survey's steps until their batch is folded.
-- For a greedy or careful player, the same holds of its picks in place of its legal cells. They're all legal, and there's at least one if any cell of the board is legal.
-- `play_everywhere`, which is how a survey plays its openings, chooses the named cell in each game and no other. It's refused once any game is over.
 
-Here "legal" is what the engine takes to be legal: any empty cell, the lowest empty cell of a stack, or else whatever the compiled operations mark, provided that they mark no more cells than the board has. That this matches your rules is only tested. So is that the picks are the right ones for the style, and that the ranks are equally likely.
+A game chooses by drawing a *rank*, which is a place in the list of its legal cells.
+- Each legal cell has exactly one rank, and each rank below their count has exactly one cell. So fair ranks make a fair choice.
+- At each step, a live game that has a legal cell, and a stone for it, draws such a rank. It chooses that cell, and no other.
+- A greedy or careful player does the same among its picks. They're all legal, and there's at least one if any cell is legal.
+- `play_everywhere` chooses the named cell in each game, and no other. It's refused once any game is over.
 
-Looking ahead can't change any game, finished or live, since it gets the batch read-only. The compiler checks that.
+That the ranks are equally likely is only tested, and so is that the picks are the right ones for the style.
 
 **A survey's shortcuts**
-- A batch that's restored from a snapshot has the snapshot's stones and totals, whatever it played before.
-- A fold gives each live game a place of its own, with its stones and totals, and unfolding a mask returns each bit to the game that it came from.
-
-The counts, moves and results after a fold are only tested, including that each result is unfolded. So is that `survey` and `extract` play the same games.
+- A survey reuses a batch by restoring a saved start. The batch then has the saved stones, supplies and counts of legal cells, whatever it played before.
+- A fold gives each live game a place of its own, with its stones and its counts of legal cells. What's read back from that place goes to the game that it came from.
 
 **Ending**
 - `compile`, `extract` and `Batch.finish` always end, though that may be by one of the panics below. So do a survey's setup and each of its jobs. The parallel loops that hand out those jobs are outside the proof.
