@@ -406,3 +406,16 @@ test "styles match the exact odds where stones run out" {
 
   check_odds(supplied(game_rules, 4, 3), ["a1", "b1"], careful)
 }
+
+// An opening on one of these cells wins at once, and any other loses.
+fn settled_by_opening(cells: List<Cell>, winners: [Cell]) -> Rules {
+  patterns = winners.map(cell => Pattern { cells: [cell] })
+  supplied(Rules { cells, patterns, when_stuck: :loses }, 1, none)
+}
+
+test "a fair game doesn't look certainly unfair when only its winning openings get games" {
+  cells = Grid(10, 10).cells()
+  found = survey(compile(settled_by_opening(cells, cells[..50])), Plan { games: 50, seed: 9 })
+  expect found.overall.edge() == 1.0
+  expect found.overall.margin() is some(margin) and margin >= 1.0
+}
