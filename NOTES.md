@@ -14,6 +14,7 @@ None.
 8. A seed plays the same games from one version to the next.
 9. No player ever plays more stones than its supply.
 10. A supply that's too large to run out changes nothing: each seed plays the same games as without it.
+11. The overall margin holds the true edge, which is the mean of the openings' true edges, about 95% of the time or more, for any rules and any number of games from 30 up.
 
 ## Other rules
 - There are two players, and a report's wins and losses are the first player's.
@@ -27,6 +28,7 @@ None.
 - A plan's fixed moves and openings, and a batch's `play_everywhere`, are played whatever the styles.
 - The referee lists a style's moves in the board's order, and none once the game is over.
 - Every legal opening gets an equal share of the games, even one that the style would never pick. The odd ones go to openings that the seed picks, with none favored.
+- The overall margin is widened by the most that uneven shares could tilt the edge, even if that takes it past 100%. The overall tally keeps that in `uneven_games`, which `add` adds up, so a tally that a caller sums from the openings has the counts but not the wider margin.
 - An opening that got no games shows dashes in the table, and isn't ranked. Equally balanced openings keep the board's order.
 - The first player is always the one who starts the game, even where `after` or a pass gives the opening to the second.
 - A game's length counts the stones played, including `after`, but not passes or starting stones.

@@ -51,6 +51,8 @@ The referee agrees: true
 
 `edge` is the first player's share of wins less the second's, `margin` is its 95% margin of error, and `moves` is the mean length. A margin from fewer than 30 games is only rough. Openings whose edges are about a margin apart, as a1 and g1 are, can't be told apart. Each line is a `Tally`, in `report.openings` or `report.overall`, and its `lengths` counts the games of each length.
 
+The true edge of the `all` line is the mean of the openings' true edges. **Its margin is wider when the games don't divide evenly among the openings,** since those that get an extra game may all be good ones. It grows by at most the number of openings divided by the number of games, so it only matters where each opening has few. To avoid that, ask for a multiple of the number of openings. `report.overall.margin()` is the same number, and an opening's own margin is never widened.
+
 That program is the demo: `stet build demo/main.stet -o tmp/demo && tmp/demo`.
 
 ## Styles of play
@@ -197,7 +199,7 @@ That a supply that's too large to run out changes no game is only tested.
 
 **A report**
 - The overall wins, losses and draws add up to the games requested, and so do the lengths.
-- Each overall number, including the count of each length, is the sum of the openings' numbers.
+- The overall wins, losses, draws and count of each length are the sums of the openings'.
 - The openings' shares differ by at most one game, and each opening's results and lengths both add up to its share.
 - A batch's tally counts each finished game under the result and the length that the batch recorded for it.
 
@@ -245,7 +247,7 @@ Each of these panics if it fails, and no input is known to make one fail.
 - Greedy and careful players are held to that plain batch too, on boards of up to 42 cells.
 - A seed plays the same games as it did before the engine was tuned, by checksums of 441 surveys (survey/recorded.tests). Another 147 record the games of a careful player and a greedy one.
 - Draws pass chi-squared tests with every number of digits, and surveys match the exact odds of small games.
-- The ranking and edges are right, and a margin holds the true edge about 95% of the time, by the exact odds of surveys of up to 100 games.
+- The ranking and edges are right, and a margin holds the true edge about 95% of the time, by the exact odds of surveys of up to 100 games. The overall margin does so for openings of any odds, however the games divide, and in two lopsided games in test/margins.sh.
 - A seed gives the same report on any number of cores, with random or careful players.
 
 To read a file without its proofs, run `stet doc FILE --code`.

@@ -16,7 +16,7 @@ pub spec fn Report.is_shared_equally(self, games: Int) -> Bool {
   }
 }
 
-// Says that each number in `overall` is the sum of that number in the openings.
+// Says that each count of results or lengths in `overall` is the sum of that count in the openings.
 pub spec fn Report.sums_its_openings(self) -> Bool { is_total_of(@overall, @openings) }
 
 spec fn is_total_of(total: Tally, openings: [Opening]) -> Bool {
@@ -30,6 +30,7 @@ spec fn is_total_of(total: Tally, openings: [Opening]) -> Bool {
 }
 
 internal fn total_of(openings: [Opening]) -> Tally {
+  require openings.size > 0
   claim is_total_of(result, openings)
 
   var total = Tally {}
@@ -39,7 +40,14 @@ internal fn total_of(openings: [Opening]) -> Tally {
     total.add(opening.tally)
   }
 
+  total.uneven_games = uneven_games(openings, total.games())
   total
+}
+
+// An equal share may be a fraction, so this counts in parts of a game, with one for each opening.
+fn uneven_games(openings: [Opening], games: Int) -> Int {
+  parts = openings.sum(opening => (opening.tally.games() * openings.size - games).abs())
+  parts.ceil_div(openings.size)
 }
 
 // Returns up to this many openings, starting with the one whose edge is nearest to zero. Ties keep

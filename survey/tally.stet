@@ -7,6 +7,9 @@ pub data Tally {
   // `lengths[n]` games lasted n moves. Passes and starting stones aren't moves. The list may be
   // empty if there were no games.
   lengths: List<Int> = [],
+  // In a report's overall tally, how many games the openings got above or below an equal share, in
+  // all, rounded up.
+  uneven_games: Int = 0,
 }
 
 pub fn Tally.games(self) -> Int { @first_wins + @second_wins + @draws }
@@ -24,6 +27,7 @@ pub fn Tally.add(edit self, other: Tally) {
   claim @first_wins == old @first_wins + other.first_wins
   claim @second_wins == old @second_wins + other.second_wins
   claim @draws == old @draws + other.draws
+  claim @uneven_games == old @uneven_games + other.uneven_games
   claim every n: Size {
     @of_length(n) == (old self).of_length(n) + other.of_length(n)
   }
@@ -33,6 +37,7 @@ pub fn Tally.add(edit self, other: Tally) {
   @first_wins += other.first_wins
   @second_wins += other.second_wins
   @draws += other.draws
+  @uneven_games += other.uneven_games
   @lengths.reserve_exact(max(0, other.lengths.size - @lengths.size))
   @lengths.grow_to(other.lengths.size, 0)
   for length, games in other.lengths {
@@ -55,7 +60,10 @@ pub fn Tally.margin(self) -> F64? {
   half_width = 1.96 * ((first + second - (first - second).powi(2)) / games).sqrt()
 
   // Those two wins also pull the middle of their interval from `edge` toward zero.
-  half_width + (edge - (first - second)).abs()
+  pull = (edge - (first - second)).abs()
+
+  // The true edge counts the openings equally. Each uneven game can tilt `edge` by a win or a loss.
+  half_width + pull + F64(@uneven_games) / F64(@games())
 }
 
 pub fn Tally.mean_length(self) -> F64? {

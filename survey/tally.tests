@@ -60,3 +60,10 @@ test "a margin holds the true edge about 95% of the time, however lopsided the g
     expect mean <= 0.97 and confidences.all(found => found >= 0.93)
   }
 }
+
+test "tallies that are added up keep the room that their uneven games need" {
+  tilted = Tally { first_wins: 50, uneven_games: 50 }
+  var total = Tally {}
+  for _ in 0..10 { total.add(tilted) }
+  expect total.margin() is some(margin) and 1.0 <= margin <= 1.1
+}
