@@ -16,3 +16,18 @@ test "the referee accepts an extracted game, and no move after it" {
   expect position.outcome == playout.outcome and position.stones == playout.stones
   expect replay(game_rules, playout.moves + ["d3"]) fails MoveError.game_over
 }
+
+test "any tally can be asked for any length, even if it has no games" {
+  game = compile(classics.tic_tac_toe())
+  found = survey(game, Plan { games: 5 })
+  (a1, b2) = (found.openings[0].tally, found.openings[4].tally)
+  expect a1.of_length(7) == 0 and b2.of_length(7) == 1 and found.overall.of_length(7) == 5
+  expect a1.lengths.is_empty()
+  for length in [-1, 9, 1000] {
+    expect found.overall.of_length(length) == 0
+    expect found.openings.all(opening => opening.tally.of_length(length) == 0)
+  }
+
+  unplayed = survey(game, Plan { games: 0 }).overall
+  for length in -1..=10 { expect unplayed.of_length(length) == 0 }
+}
