@@ -67,3 +67,14 @@ test "tallies that are added up keep the room that their uneven games need" {
   for _ in 0..10 { total.add(tilted) }
   expect total.margin() is some(margin) and 1.0 <= margin <= 1.1
 }
+
+test "a tally says how many of its games had any length" (lengths: List<u8>, other: Int) {
+  var total = Tally {}
+  for length in lengths {
+    total.add(Tally { draws: 1, lengths: List.filled(length, 0) + [1] })
+  }
+
+  for asked in lengths.map(length => Int(length)) + [other, -1, total.lengths.size] {
+    expect total.of_length(asked) == lengths.count(length => length == asked)
+  }
+}
