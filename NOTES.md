@@ -20,7 +20,8 @@ None.
 - There are two players, and a report's wins and losses are the first player's.
 - The most balanced opening has the smallest gap between the two players' shares of wins, so one that is always drawn is perfectly balanced.
 - Each word holds one cell of 64 games, and a batch runs several words side by side.
-- A tally's `lengths` has an entry for every length up to the number of cells.
+- A tally's `of_length(n)` answers for any n, with 0 where no game had that length.
+- A tally's `lengths` has an entry for every length up to the number of cells. But it's empty for an opening with no games, to save memory, and for the overall tally of a survey of none.
 - A player's style is random unless it's named. A greedy player picks among the winning moves, or else all legal moves. A careful one picks among the winning moves, or else the safe ones, or else all legal moves.
 - A move is winning if the game is over straight after it and the mover has won, in any way.
 - A move is safe unless, straight after it, the opponent has won, or is next to move and has a winning move. So a move that draws is safe, and so is one that makes the opponent pass.

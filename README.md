@@ -49,7 +49,7 @@ One game: b1 g1 f1 b2 b3 b4 b5 e1 b6 d1 a1 e2 c1 g2 a2 f2 g3 a3 g4 c2 e3 f3 a4 g
 The referee agrees: true
 ```
 
-`edge` is the first player's share of wins less the second's, `margin` is its 95% margin of error, and `moves` is the mean length. A margin from fewer than 30 games is only rough. Openings whose edges are about a margin apart, as a1 and g1 are, can't be told apart. Each line is a `Tally`, in `report.openings` or `report.overall`, and its `lengths` counts the games of each length.
+`edge` is the first player's share of wins less the second's, `margin` is its 95% margin of error, and `moves` is the mean length. A margin from fewer than 30 games is only rough. Openings whose edges are about a margin apart, as a1 and g1 are, can't be told apart. Each line is a `Tally`, in `report.openings` or `report.overall`. Its `of_length(n)` says how many games had n moves, and is 0 where there were none, even if n is negative or longer than the board. Its `lengths` lists those counts, but **that list is empty for an opening with no games,** and so is the overall one in a survey of none.
 
 The true edge of the `all` line is the mean of the openings' true edges. **Its margin is wider when the games don't divide evenly among the openings,** since those that get an extra game may all be good ones. It grows by at most the number of openings divided by the number of games, so it only matters where each opening has few. To avoid that, ask for a multiple of the number of openings. `report.overall.margin()` is the same number, and an opening's own margin is never widened.
 
@@ -201,6 +201,7 @@ That a supply that's too large to run out changes no game is only tested.
 - The overall wins, losses and draws add up to the games requested, and so do the lengths.
 - The overall wins, losses, draws and count of each length are the sums of the openings'.
 - The openings' shares differ by at most one game, and each opening's results and lengths both add up to its share.
+- `of_length` never panics. It gives the entry in `lengths`, or 0 if there's none.
 - A batch's tally counts each finished game under the result and the length that the batch recorded for it.
 
 That the right games are counted is only tested: that a valid plan is accepted, that the openings are the legal moves, and that each game starts with the plan's `after` moves and the opening that it's counted under, and is played in the plan's styles. So is that `extract` returns those same games, with their moves.

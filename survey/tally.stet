@@ -5,7 +5,7 @@ pub data Tally {
   second_wins: Int = 0,
   draws: Int = 0,
   // `lengths[n]` games lasted n moves. Passes and starting stones aren't moves. The list may be
-  // empty if there were no games.
+  // empty if there were no games, so `of_length` is the safe way to read it.
   lengths: List<Int> = [],
   // In a report's overall tally, how many games the openings got above or below an equal share, in
   // all, rounded up.
@@ -19,7 +19,12 @@ pub spec fn Tally.adds_up_to(self, games: Int) -> Bool {
   @first_wins + @second_wins + @draws == games and @lengths.sum() == games
 }
 
-pub spec fn Tally.of_length(self, length: Int) -> Int {
+// Returns how many games lasted this many moves, which may be any number.
+pub fn Tally.of_length(self, length: Int) -> Int {
+  claim never panics
+  claim every n, games in @lengths { n != length or result == games }
+  claim result == 0 or 0 <= length < @lengths.size
+
   if 0 <= length < @lengths.size { @lengths[length] } else { 0 }
 }
 
