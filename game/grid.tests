@@ -19,6 +19,24 @@ test "nothing reaches across a hole" {
   expect ring.gravity().map(block => block.cell) == ["a2", "c2", "a3"]
 }
 
+test "each character that a person sees is one column of a drawing" {
+  mark = each(
+    "\u{2B1C}\u{FE0F}",                     // A white square, shown as an emoji.
+    "e\u{301}",                             // A letter with an accent.
+    "\u{1F1EF}\u{1F1F5}",                   // A flag.
+    "\u{1F469}\u{1F3FD}\u{200D}\u{1F680}",  // An astronaut, joined from three emoji.
+    "\u{1112}\u{1161}\u{11AB}",             // A Korean syllable, in its parts.
+    " \u{301}",                             // An accent on a space.
+    "\u{3000}",                             // A wide space.
+    "\t",
+  )
+
+  expect Grid.drawn([mark.repeat(2)]).cells() == ["a1", "b1"]
+  expect Grid.drawn(["{mark} ."]).cells() == ["a1", "c1"]
+  expect Grid.drawn([mark.repeat(3), "{mark} {mark}", mark.repeat(3)]).cells()
+    == ["a1", "b1", "c1", "a2", "c2", "a3", "b3", "c3"]
+}
+
 test "a hexagonal cell has six neighbors" {
   flips = Grid(3, 3).neighbor_flips(:hexagonal).filter(flip => flip.at == "b2")
   expect flips.flat_map(flip => flip.run).sorted() == ["a1", "a2", "b1", "b3", "c2", "c3"]
