@@ -108,7 +108,7 @@ A plan's `after` moves and its openings are played whatever the styles, so even 
 
 ## Describing a game
 
-A cell is a name, so a board can have any shape. `Grid(columns, rows)` names its cells as in chess and writes the usual rules for you, with `:orthogonal`, `:hexagonal` or `:with_diagonals` neighbors. `Grid.drawn(["...", ". .", "..."])` makes a board with holes.
+A cell is a name, so a board can have any shape. `Grid(columns, rows)` names its cells as in chess and writes the usual rules for you, with `:orthogonal`, `:hexagonal` or `:with_diagonals` neighbors. `Grid.drawn(["...", ". .", "..."])` makes a board with holes. In a drawing, each character that a person sees (a Unicode grapheme cluster) is one column, however wide it's shown. A plain space is a hole, and anything else is a cell.
 
 | Field of `Rules` | What it says | From a `Grid` |
 |-|-|-|

@@ -1,4 +1,5 @@
 // Writes the cells, patterns, flips and blocks of a board that's laid out in rows and columns.
+import unicode
 import ./rules { Block, Cell, Content, Flip, Pattern }
 
 // Which cells touch. A hexagonal board is a rhombus in which a1 touches b1, a2 and b2.
@@ -20,13 +21,14 @@ pub fn Grid.new(columns: Size, rows: Size) -> Grid {
   Grid { names }
 }
 
-// Makes a board of any shape from its rows, top first. A space is a hole, and any other character
-// is a cell. No line crosses a hole.
+// Makes a board of any shape from its rows, top first. Each character that a person sees is one
+// column, however wide. A plain space is a hole, and anything else is a cell. No line crosses a
+// hole.
 pub fn Grid.drawn(rows: [Str]) -> Grid {
   var names = Map<Point, Cell>()
   for y in 0..rows.size {
-    for x, mark in rows[rows.size - 1 - y].char_list() {
-      if mark != ' ' { names[Point { x, y }] = cell_name(x, y) }
+    for x, mark in unicode.graphemes(rows[rows.size - 1 - y]).list() {
+      if mark != " " { names[Point { x, y }] = cell_name(x, y) }
     }
   }
 
