@@ -309,6 +309,28 @@ test "games that are all passes for one player still end within the limit on ste
   expect batch.tally().lengths.last() == row.lanes
 }
 
+test "a game of Reversi has its result straight after its last move" {
+  start: Stones = Map.of_pairs([("c2", :first), ("b3", :first), ("b2", :second), ("c3", :second)])
+  game = compile(Rules { ..classics.small_reversi(), start })
+  var batch = Batch(game, 1), moves = List.filled(row.lanes, List<Cell>())
+  for steps in 1..=12 {
+    batch.step()
+    for lane, edit played in moves {
+      if batch.last_move(lane) is some(cell) { played.push(cell) }
+    }
+
+    if steps == 7 {
+      expect moves[447].join(" ") == "a2 a3 a4 a1 c1 d4" and batch.outcome(447) == :won_by(:first)
+      expect batch.tally() is Tally { first_wins: 3, second_wins: 0, draws: 0, .. }
+    }
+  }
+
+  expect moves[1].join(" ") == "d3 d2 b1 b4 d1 a1 c4 d4 a2 a3 a4 c1"
+  expect batch.outcome(1) == :won_by(:second)
+  expect batch.tally() is Tally { first_wins: 118, second_wins: 342, draws: 82, .. }
+  expect List.filled_by(row.lanes, lane => batch.outcome(lane)).count(found => found is none) == 482
+}
+
 const careful = Styles { first: :careful, second: :careful }
 
 fn well_known_game() -> Rules {
