@@ -30,7 +30,7 @@ fn follow(game_rules: Rules, lanes: [Int], styles: Styles = Styles {}) {
         firsts[i] += Int(before.mover is :first)
       }
 
-      expect batch.stones(lane) == position.stones
+      expect batch.stones(lane) == position.stones and batch.outcome(lane) == position.outcome
     }
   }
 
@@ -329,6 +329,55 @@ test "a game of Reversi has its result straight after its last move" {
   expect batch.outcome(1) == :won_by(:second)
   expect batch.tally() is Tally { first_wins: 118, second_wins: 342, draws: 82, .. }
   expect List.filled_by(row.lanes, lane => batch.outcome(lane)).count(found => found is none) == 482
+}
+
+// Each item of `plays` makes a move everywhere, if it names one that's common, and otherwise steps.
+test "after any step or move, a batch's results and its tally are the referee's" (
+  seed: u64,
+  plays: [u8?; 24],
+) {
+  passing = Rules { ..each(invented.any_rules(seed), invented.any_small_rules(seed)), passes: true }
+  game = compile(each(passing, invented.with_any_supply(passing, seed)))
+  var batch = Batch(game, 1), positions = List.filled(16, referee.replay(game.rules, []))
+  for choice in plays {
+    common = batch.common_moves()
+    if choice is some(number) and not common.is_empty() {
+      batch.play_everywhere(common[number % common.size])
+    } else {
+      batch.step()
+    }
+
+    for lane, edit position in positions {
+      if batch.last_move(lane) is some(cell) { position.play(game.rules, cell) }
+      expect batch.outcome(lane) == position.outcome
+    }
+
+    total = batch.tally(positions.size)
+    expect total.first_wins == positions.count(position => position.outcome == :won_by(:first))
+    expect total.second_wins == positions.count(position => position.outcome == :won_by(:second))
+    expect total.draws == positions.count(position => position.outcome == :draw)
+  }
+}
+
+test "a move that's played everywhere can end some games and not others" {
+  // The first player's last stone goes on c, and then the second can play d only if it holds a.
+  blocks = [
+    Block { cell: "c", neighbor: "a", holds: :no_stone },
+    Block { cell: "c", neighbor: "b", holds: :no_stone },
+    Block { cell: "d", neighbor: "c", holds: :no_stone },
+    Block { cell: "d", neighbor: "a", holds: :opposing_stone },
+  ]
+
+  game_rules = Rules { cells: ["a", "b", "c", "d"], blocks, passes: true, when_stuck: :loses }
+  game = compile(supplied(game_rules, 2, none))
+  var batch = Batch(game, 1)
+  for _ in 0..2 { batch.step() }
+  batch.play_everywhere("c")
+  expect 0 < batch.tally().games() < row.lanes
+  for lane in 0..row.lanes {
+    is_stuck = batch.stones(lane).get("a") == :first
+    expect batch.outcome(lane) == if is_stuck { Outcome.won_by(:first) } else { none }
+  }
 }
 
 const careful = Styles { first: :careful, second: :careful }

@@ -19,7 +19,6 @@ pub data PlainBatch {
   mover: Player = :first,
   live: Row = row.ones,
   moving: Row = row.zeros,
-  passing: Row = row.zeros,
   endings: List<(Row, Outcome)> = [],
   legal: List<Row> = [],
   rank: Number,
@@ -104,20 +103,13 @@ fn PlainBatch.after(self, i: Size) -> PlainBatch? {
   if row.is_empty(lanes) { return none }
 
   chosen = Map.of_pairs([(@rules.cells[i], lanes)])
-  var next = PlainBatch { ..self, chosen, live: lanes, passing: row.zeros, endings: [] }
+  var next = PlainBatch { ..self, chosen, live: lanes, endings: [] }
   next.place_chosen()
   next.find_moves()
   next
 }
 
-// This includes the games that will be found to be over once the mover has passed.
-fn PlainBatch.won_by(take self, player: Player) -> Row {
-  if not row.is_empty(@passing) {
-    @live = @passing
-    @mover = @mover.other()
-    @find_moves()
-  }
-
+fn PlainBatch.won_by(self, player: Player) -> Row {
   any_of(@endings.filter(((_, outcome)) => outcome == :won_by(player)).map(((lanes, _)) => lanes))
 }
 
@@ -220,21 +212,21 @@ fn PlainBatch.begin_turn(edit self) {
   }
 }
 
+fn PlainBatch.legal_cells(self) -> List<Row> { @rules.cells.map(cell => @can_play(cell)) }
+
 fn PlainBatch.find_moves(edit self) {
-  @legal = @rules.cells.map(cell => @can_play(cell))
-  var stuck = @live, stuck_player = @mover
-  for lanes in @legal { stuck = without(stuck, lanes) }
-  stuck = either(stuck, both(@live, @run_out()))
-  @moving = without(@live, stuck)
-  if @rules.passes {
-    (stuck, @passing) = (both(stuck, @passing), without(stuck, @passing))
-    stuck_player = @mover.other()
+  @legal = @legal_cells()
+  @moving = both(@live, without(any_of(@legal), @run_out()))
+  var stuck = without(@live, @moving)
+  if @rules.passes and not row.is_empty(stuck) {
+    passed = PlainBatch { ..self, mover: @mover.other() }
+    stuck = without(stuck, without(any_of(passed.legal_cells()), passed.run_out()))
   }
 
   match @rules.when_stuck {
     :draw => {}
-    :loses => @end(stuck, :won_by(stuck_player.other()))
-    :wins => @end(stuck, :won_by(stuck_player))
+    :loses => @end(stuck, :won_by(@mover.other()))
+    :wins => @end(stuck, :won_by(@mover))
     :most_stones => {
       totals = Player.all.map(player => count(@rules.cells.map(cell => @held(player, cell))))
       @end(both(stuck, is_above(totals[0], totals[1])), :won_by(:first))
