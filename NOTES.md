@@ -15,6 +15,7 @@ None.
 9. No player ever plays more stones than its supply.
 10. A supply that's too large to run out changes nothing: each seed plays the same games as without it.
 11. The overall margin holds the true edge, which is the mean of the openings' true edges, about 95% of the time or more, for any rules and any number of games from 30 up.
+12. A batch and the referee always agree on which games are over, and how they ended, straight after any step or `play_everywhere`.
 
 ## Other rules
 - There are two players, and a report's wins and losses are the first player's.

@@ -127,7 +127,7 @@ Each move takes one stone from the mover's supply, including a plan's `after` mo
 bench/games.stet describes Reversi, Obstruction, Gomoku and a game on a hexagon this way. You can also:
 - compare the replies to a line of play, with `Plan { games: 1_000_000, after: ["d1"] }`
 - read the compiled operations, with `game.listing(:first)`
-- run games yourself, with `sixtyfour.Batch(game, seed)` and its `step()`, `last_move(lane)`, `stones(lane)` and `outcome(lane)`. `Batch(game, seed, styles: styles)` gives its players styles.
+- run games yourself, with `sixtyfour.Batch(game, seed)` and its `step()`, `last_move(lane)`, `stones(lane)` and `outcome(lane)`. `Batch(game, seed, styles: styles)` gives its players styles. Straight after any `step()` or `play_everywhere(cell)`, each game's `outcome` is the referee's, and `tally()` counts every game that's over.
 
 ## How it works
 
@@ -239,7 +239,7 @@ Each of these panics if it fails, and no input is known to make one fail.
 
 ## What's only tested
 
-- The compiled operations follow the rules. The referee checks the engine's legal cells and board at each step, on well-known games and on randomly invented rules.
+- The compiled operations follow the rules. The referee checks the engine's legal cells, board and results at each step, on well-known games and on randomly invented rules.
 - A style's picks are the referee's, at each step of well-known and invented games. Surveys in each style match the exact odds of small games, with a million games for each opening in test/odds.sh.
 - Supplies are held to the referee and the plain batch in every style, on well-known and invented games, and to exact odds in test/odds.sh.
 - The number of operations stays in proportion to the rules, however long their flips.

@@ -20,6 +20,7 @@ import ./lookahead
 import ./standings { Standings }
 import ./stock { Outlook, Stock }
 import ./threats { Threats }
+import ./trials
 
 pub type Batch {
   game: read Game,
@@ -41,6 +42,9 @@ pub type Batch {
   // The first player's, and the second's.
   stocks: [Stock; 2],
   fold: Folded? = none,
+  // Whether a caller can see the results between steps. If not, a game in which neither player can
+  // move is left to end at its second pass, which saves looking for the opponent's moves.
+  is_watched: Bool = false,
 } where counts.size == ranks.digits
   claim every board in @boards { board.is_for(@game) }
   claim @standings.are_live(@moving)
@@ -64,6 +68,7 @@ pub fn Batch.new(game: Game, seed: Int, stream: Int = 0, styles: Styles = Styles
   }
 
   var batch = Batch.blank(game, styles, Dice(seed, stream))
+  batch.is_watched = true
   batch.boards[0].set_up(game)
   batch.boards[1].set_up(game)
   batch.begin_turn()
@@ -218,6 +223,7 @@ pub fn Batch.finish(edit self) {
   claim @is_over()
   claim terminates
 
+  @is_watched = false
   for _ in 0..=compiler.most_steps(@game) {
     if @is_over() { return }
     @step()
@@ -335,8 +341,7 @@ pub fn Batch.stones(self, lane: Lane) -> Stones {
   @boards[lane / half.lanes].stones(@game, lane % half.lanes)
 }
 
-// Returns none until the game is over. Where the rules allow passes, that's once both players have
-// been found to be stuck, which may take a step after the last move.
+// Returns none until the game is over.
 pub fn Batch.outcome(self, lane: Lane) -> Outcome? { @standings.outcome(lane) }
 
 fn Batch.is_common_move(self, position: Size) -> Bool {
@@ -422,6 +427,23 @@ fn Batch.begin_turn(edit self) {
     @mover = @mover.other()
     @find_moves()
   }
+
+  if @is_watched and row.has_any(@passing) { @end_if_both_stuck() }
+}
+
+// Ends each game that would pass to an opponent who has no move either.
+simd fn Batch.end_if_both_stuck(edit self) {
+  claim @keeps(old self)
+  claim if (old self).is_ready() { @is_ready() }
+
+  opponent = @mover.other()
+  has_cell = half.join(
+    trials.would_have_move(@boards[0], @game, opponent),
+    trials.would_have_move(@boards[1], @game, opponent),
+  )
+
+  @passing = both(@passing, @stock(opponent).can_play(has_cell))
+  @end_stuck(without(without(@standings.live, @moving), @passing), @mover)
 }
 
 simd fn Batch.find_moves(edit self) {

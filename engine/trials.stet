@@ -94,8 +94,7 @@ simd fn try_move(
   replying = both(both(going_on, stocked.opponent), find_moves(edit board, game, mover.other()))
   var stuck = without(going_on, replying)
   if game.rules.passes and stuck != half.zeros() {
-    var passed = copy board
-    stuck = without(stuck, both(stocked.mover, find_moves(edit passed, game, mover)))
+    stuck = without(stuck, both(stocked.mover, would_have_move(board, game, mover)))
   }
 
   (won, lost) = when_opponent_is_stuck(board, game, mover, stuck)
@@ -112,6 +111,14 @@ inline fn find_moves(edit board: Board, game: Game, player: Player) -> Half {
   for digit in board.chooser.totals.overall() { found = either(found, digit) }
 
   found
+}
+
+// The same, on a copy, so that the legal cells that the board has found stay as they are.
+internal inline fn would_have_move(board: Board, game: Game, player: Player) -> Half {
+  proved require board.is_for(game)
+
+  var passed = copy board
+  find_moves(edit passed, game, player)
 }
 
 // Returns those of these lanes that the mover has won, and those that it has lost.
