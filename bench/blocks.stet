@@ -1,0 +1,56 @@
+// Checks that gravity or a few blocks don't make greedy and careful surveys much slower.
+import sixtyfour { Block, Grid, Plan, Rules, Styles, Tally }
+import ./games { connect_four, in_a_row }
+
+const careful = Styles { first: :careful, second: :careful }
+
+fn survey(rules: Rules, games: Size, styles: Styles = careful) -> Tally {
+  sixtyfour.survey(sixtyfour.compile(rules), Plan { games, seed: 1, styles }).overall
+}
+
+fn time(rules: Rules, games: Size, styles: Styles) -> Duration {
+  start = Clock.monotonic()
+  _ = survey(rules, games, styles)
+  Clock.monotonic() - start
+}
+
+// Other programs can only add to a time, so this compares the best of a few tries.
+fn check_speed(name: Str, rules: Rules, plain: Rules, games: Size, styles: Styles = careful) {
+  var best = Duration.from_seconds(3600), plain_best = best
+  for _ in 0..3 {
+    plain_best = min(plain_best, time(plain, games, styles))
+    best = min(best, time(rules, games, styles))
+  }
+
+  Console.print("{name}: {best.ms()} ms, against {plain_best.ms()} ms")
+  if best > plain_best * 5 { panic("{name} is over five times as slow") }
+}
+
+fn check_counts(rules: Rules, games: Size, counts: (Int, Int, Int)) {
+  found = survey(rules, games)
+  if (found.first_wins, found.second_wins, found.draws) != counts {
+    panic("the games have changed")
+  }
+}
+
+fn gomoku(size: Size) -> Rules { in_a_row(Grid(size, size), 5) }
+
+fn with_block(rules: Rules) -> Rules {
+  Rules { ..rules, blocks: [Block { cell: "a1", neighbor: "b1", holds: :any_stone }] }
+}
+
+fn main() {
+  chipped = Grid.drawn([" ......", ".......", ".......", ".......", ".......", "......."])
+  without_corner = Rules { ..in_a_row(chipped, 4), blocks: chipped.gravity() }
+  check_counts(without_corner, 700_000, (334_602, 289_282, 76_116))
+  check_speed("Connect Four without a6", without_corner, connect_four(), 700_000)
+
+  sorted = Rules { ..connect_four(), cells: connect_four().cells.sorted() }
+  check_speed("Connect Four, sorted by name", sorted, connect_four(), 700_000)
+
+  check_counts(with_block(gomoku(9)), 81_000, (34_356, 31_304, 15_340))
+  check_counts(with_block(gomoku(11)), 121, (62, 56, 3))
+  for (size, games) in [(9, 81_000), (11, 121), (15, 225)] {
+    check_speed("Gomoku of {size} with a block", with_block(gomoku(size)), gomoku(size), games)
+  }
+}
