@@ -1,5 +1,6 @@
 // Checks that gravity or a few blocks don't make greedy and careful surveys much slower.
-import sixtyfour { Block, Grid, Plan, Rules, Styles, Tally }
+import random { Rng }
+import sixtyfour { Block, Content, Grid, Plan, Rules, Style, Styles, Supply, Tally }
 import ./games { connect_four, in_a_row }
 
 const careful = Styles { first: :careful, second: :careful }
@@ -39,7 +40,46 @@ fn with_block(rules: Rules) -> Rules {
   Rules { ..rules, blocks: [Block { cell: "a1", neighbor: "b1", holds: :any_stone }] }
 }
 
+// Makes up a game on a rectangle, and the same with holes, reordered cells and gravity or blocks.
+fn check_invented(seed: Int) {
+  var rng = random.stream(seed, 0)
+  (columns, rows, length) = (rng.between(6, 11), rng.between(6, 11), rng.between(4, 5))
+  var plain = Rules { ..in_a_row(Grid(columns, rows), length), passes: rng.chance(0.5) }
+  if rng.chance(0.4) {
+    plain.supply = Supply { first: rng.between(5, 40), second: rng.between(5, 40) }
+  }
+
+  drawing = List.filled_by(
+    rows,
+    _ => List.filled_by(columns, _ => if rng.chance(0.03) { " " } else { "." }).join(""),
+  )
+  board = Grid.drawn(drawing.map(line => line[..]))
+  var rules = Rules {
+    ..plain,
+    cells: board.cells(),
+    patterns: board.lines(length, :with_diagonals),
+  }
+
+  if rng.chance(0.5) { rng.shuffle(edit rules.cells) }
+  if rng.chance(0.3) {
+    plain.blocks = Grid(columns, rows).gravity()
+    rules.blocks = board.gravity()
+  }
+
+  for _ in 0..rng.below(5) { rules.blocks.push(any_block(edit rng, rules.cells)) }
+
+  style = if rng.chance(0.5) { Style.greedy } else { :careful }
+  check_speed("Game {seed}", rules, plain, 20_000, Styles { first: style, second: style })
+}
+
+fn any_block(edit rng: Rng, cells: [Text]) -> Block {
+  pair = rng.sample(cells, 2)
+  Block { cell: pair[0], neighbor: pair[1], holds: Content.all[rng.below(Content.all.size)] }
+}
+
 fn main() {
+  for seed in 0..40 { check_invented(seed) }
+
   chipped = Grid.drawn([" ......", ".......", ".......", ".......", ".......", "......."])
   without_corner = Rules { ..in_a_row(chipped, 4), blocks: chipped.gravity() }
   check_counts(without_corner, 700_000, (334_602, 289_282, 76_116))

@@ -530,3 +530,16 @@ test "and where starting stones decide who has the most when stones run out" {
 
   match_plain_batch(supplied(game_rules, 3, each(1..=5)), 1, careful)
 }
+
+fn any_blocked_game(seed: u64) -> Rules {
+  game_rules = invented.any_blocks(seed)
+  each(game_rules, invented.with_any_supply(game_rules, seed))
+}
+
+test "careful players pick among the referee's moves under any blocks" (seed: u64) {
+  follow(any_blocked_game(seed), [0, row.lanes - 1], careful)
+}
+
+test "and play the same games as the plain batch" (rules_seed: u64, seed: Int) {
+  match_plain_batch(any_blocked_game(rules_seed), seed, careful)
+}

@@ -116,6 +116,36 @@ pub fn any_patterns(seed: u64) -> Rules {
   game
 }
 
+// Makes up a game in which nothing flips and being stuck is a draw. Its short patterns make many
+// threats at once, and its blocks are of every kind, often with several on one cell or one pair.
+pub fn any_blocks(seed: u64) -> Rules {
+  var rng = random.new(seed)
+  board = any_grid(edit rng, rng.between(2, 5), rng.between(1, 3))
+  var game = Rules { cells: board.cells(), passes: rng.chance(0.5) }
+  if rng.chance(0.3) { game.blocks += board.gravity() }
+  if rng.chance(0.3) { game.blocks += board.neighbor_blocks(one_of(edit rng, Content.all), :orthogonal) }
+  for _ in 0..rng.below(game.cells.size + 1) {
+    (cell, neighbor) = (one_of(edit rng, game.cells), one_of(edit rng, game.cells))
+    for _ in 0..rng.between(1, 2) {
+      game.blocks.push(Block { cell, neighbor, holds: one_of(edit rng, Content.all) })
+    }
+  }
+
+  for cell in rng.sample(game.cells, rng.below(3)) { game.start[cell] = one_of(edit rng, Player.all) }
+
+  for _ in 0..rng.below(2 * game.cells.size) {
+    pattern = Pattern {
+      cells: rng.sample(game.cells, rng.between(2, 4)),
+      only_for: if rng.chance(0.3) { one_of(edit rng, Player.all) } else { none },
+    }
+
+    if pattern.cells.any(cell => not game.start.has(cell)) { game.patterns.push(pattern) }
+  }
+
+  rng.shuffle(edit game.cells)
+  game
+}
+
 // Gives a game supplies that often run out. They have a stream of their own, so the same seed can
 // make up the game too.
 pub fn with_any_supply(game: Rules, seed: u64) -> Rules {
@@ -203,4 +233,5 @@ test "invented rules are valid" (seed: u64) {
   any_long_flips(seed, 18).validate()
   any_patterns(seed).validate()
   any_small_rules(seed).validate()
+  any_blocks(seed).validate()
 }
