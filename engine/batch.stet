@@ -25,7 +25,8 @@ import ./trials
 pub type Batch {
   game: read Game,
   styles: Styles,
-  threats: Threats?,
+  // A survey's batches all share these.
+  threats: Frozen<Threats>?,
   boards: [Board; 2],
   dice: Dice,
   ranks: Ranks,
@@ -67,7 +68,8 @@ pub fn Batch.new(game: Game, seed: Int, stream: Int = 0, styles: Styles = Styles
     }
   }
 
-  var batch = Batch.blank(game, styles, Dice(seed, stream))
+  known = if styles == Styles {} { none } else { Threats.of(game).map(found => Frozen.of(found)) }
+  var batch = Batch.blank(game, styles, known, Dice(seed, stream))
   batch.is_watched = true
   batch.boards[0].set_up(game)
   batch.boards[1].set_up(game)
@@ -75,12 +77,12 @@ pub fn Batch.new(game: Game, seed: Int, stream: Int = 0, styles: Styles = Styles
   batch
 }
 
-fn Batch.blank(game: Game, styles: Styles, take dice: Dice) -> Batch {
+fn Batch.blank(game: Game, styles: Styles, take known: Frozen<Threats>?, take dice: Dice) -> Batch {
   (supply, cells) = (game.rules.supply, game.rules.cells.size)
   Batch {
     game,
     styles,
-    threats: if styles == Styles {} { none } else { Threats.of(game) },
+    threats: known,
     boards: [Board.blank(game), Board.blank(game)],
     dice,
     ranks: Ranks(game.layout.digits),
@@ -206,7 +208,8 @@ fn Batch.picks(self) -> Picks {
     if @is_ready() and is_set(@standings.live, lane) { result.are_from(@legal_cells(lane), lane) }
   }
 
-  by_threats: read Threats? = if @empty_cells() >= threats.fewest_empty { @threats } else { none }
+  are_exact = @empty_cells() >= threats.fewest_empty
+  by_threats: read Frozen<Threats>? = if are_exact { @threats } else { none }
   outlooks = Outlook.of_sides(@stock(@mover), @stock(@mover.other()))
   lookahead.picks_for(@boards, @game, @mover, @styles.of(@mover), outlooks, @moving, by_threats)
 }

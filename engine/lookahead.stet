@@ -20,7 +20,7 @@ internal fn picks_for(
   style: Style,
   outlooks: [Outlook; 2],
   lanes: Row,
-  by_threats: read Threats?,
+  by_threats: read Frozen<Threats>?,
 ) -> Picks {
   proved require every board in boards { board.is_for(game) }
   claim result.legal.size == game.start.size

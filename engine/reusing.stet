@@ -5,6 +5,7 @@ part of batch
 // A batch in which no random move has been made, so that its games are all alike.
 pub type Snapshot {
   styles: Styles,
+  threats: Frozen<Threats>?,
   board: BoardSnapshot,
   mover: Player,
   turns: Size,
@@ -43,6 +44,7 @@ pub fn Snapshot.of(batch: Batch) -> Snapshot {
 
   Snapshot {
     styles: batch.styles,
+    threats: batch.threats,
     board: batch.boards[0].snapshot(),
     mover: batch.mover,
     turns: batch.turns,
@@ -60,7 +62,7 @@ pub fn Snapshot.batch(self, game: Game, dice: Dice) -> Box<Batch> {
   from game
   claim if @is_ready(game) { result.value.is_ready() }
 
-  var batch = Box.of(Batch.blank(game, @styles, dice))
+  var batch = Box.of(Batch.blank(game, @styles, @threats, dice))
   @restore(edit batch.value, dice)
   batch
 }

@@ -123,7 +123,10 @@ pub fn any_blocks(seed: u64) -> Rules {
   board = any_grid(edit rng, rng.between(2, 5), rng.between(1, 3))
   var game = Rules { cells: board.cells(), passes: rng.chance(0.5) }
   if rng.chance(0.3) { game.blocks += board.gravity() }
-  if rng.chance(0.3) { game.blocks += board.neighbor_blocks(one_of(edit rng, Content.all), :orthogonal) }
+  if rng.chance(0.3) {
+    game.blocks += board.neighbor_blocks(one_of(edit rng, Content.all), :orthogonal)
+  }
+
   for _ in 0..rng.below(game.cells.size + 1) {
     (cell, neighbor) = (one_of(edit rng, game.cells), one_of(edit rng, game.cells))
     for _ in 0..rng.between(1, 2) {
@@ -131,7 +134,9 @@ pub fn any_blocks(seed: u64) -> Rules {
     }
   }
 
-  for cell in rng.sample(game.cells, rng.below(3)) { game.start[cell] = one_of(edit rng, Player.all) }
+  for cell in rng.sample(game.cells, rng.below(3)) {
+    game.start[cell] = one_of(edit rng, Player.all)
+  }
 
   for _ in 0..rng.below(2 * game.cells.size) {
     pattern = Pattern {
