@@ -26,6 +26,7 @@ None.
 - A player's style is random unless it's named. A greedy player picks among the winning moves, or else all legal moves. A careful one picks among the winning moves, or else the safe ones, or else all legal moves.
 - A move is winning if the game is over straight after it and the mover has won, in any way.
 - A move is safe unless, straight after it, the opponent has won, or is next to move and has a winning move. So a move that draws is safe, and so is one that makes the opponent pass.
+- Where nothing flips and being stuck is a draw, greedy and careful surveys stay quick under any blocks. With gravity or a few blocks, they take at most five times as long as on a plain rectangle.
 - A style belongs to its player, whatever passes or fixed moves came before, and a reseeded batch keeps its styles.
 - A plan's fixed moves and openings, and a batch's `play_everywhere`, are played whatever the styles.
 - The referee lists a style's moves in the board's order, and none once the game is over.

@@ -144,7 +144,7 @@ The compiler looks for these shapes in the rules, whether or not a `Grid` wrote 
 
 Where totals follow the moves, a survey also folds a batch's last live games onto one board.
 
-A greedy or careful player narrows the legal cells to its picks, and draws a rank among those. Where nothing flips and only gravity closes cells, it reads the picks off the patterns that lack one stone. Under other rules, and for a board's last two cells, it tries each move and each reply on copies of the board. Such batches aren't folded.
+A greedy or careful player narrows the legal cells to its picks, and draws a rank among those. Where it can, it reads the picks off the patterns that lack one stone, and the blocks on the cells that they lack. Under the slow rules below, it tries each move and each reply on copies of the board. So it does for a board's last two cells, unless being stuck is a draw. Greedy and careful batches aren't folded.
 
 game/ has the rules and the plain referee, sliced/ the bit-sliced arithmetic, choice and operations, engine/ the compiler and batches, and survey/ the work across cores and the reports.
 
@@ -172,7 +172,13 @@ Games a second on four cores, with both players in one style, from the same prog
 | Obstruction 8x8 | 2,100,000 | 78,000 | 100,000 in 1.3 s |
 | Reversi 8x8 | 670,000 | 50,000 | 100,000 in 2 s |
 
-Where moves have to be tried, a greedy game's time grows with the cube of its cells, and a careful one's with the fourth power. One careful batch of Obstruction takes 7 seconds on 16x16, and nearly 3 minutes on 24x24.
+**Just two kinds of rules are slow for greedy and careful players,** because their moves have to be tried:
+- Rules with any `flips`, such as Reversi's.
+- Rules with any `blocks`, if `when_stuck` isn't `:draw`, such as Obstruction's. The exception is plain gravity on a whole rectangle, whose cells are listed row by row from the bottom, with no starting stone above an empty cell.
+
+All others are quick. So where nothing flips and being stuck is a draw, you can have any blocks, on any shape of board, with passes and supplies. With gravity or a few blocks, a survey takes up to about twice as long as on a plain rectangle, and test/blocks.sh holds it to five times.
+
+Under the slow rules, a greedy game's time grows with the cube of its cells, and a careful one's with the fourth power. One careful batch of Obstruction takes 7 seconds on 16x16, and nearly 3 minutes on 24x24.
 
 ## What's proved
 
@@ -241,6 +247,7 @@ Each of these panics if it fails, and no input is known to make one fail.
 
 - The compiled operations follow the rules. The referee checks the engine's legal cells, board and results at each step, on well-known games and on randomly invented rules.
 - A style's picks are the referee's, at each step of well-known and invented games. Surveys in each style match the exact odds of small games, with a million games for each opening in test/odds.sh.
+- Picks under blocks of every kind are held to the referee and the plain batch, on invented games.
 - Supplies are held to the referee and the plain batch in every style, on well-known and invented games, and to exact odds in test/odds.sh.
 - The number of operations stays in proportion to the rules, however long their flips.
 - Extracted games replay legally, to the same board and result, and are the ones that the report counted. test/large.sh checks that on boards from 19x19 to 129x128.

@@ -15,10 +15,13 @@ fn time(rules: Rules, games: Size, styles: Styles) -> Duration {
   Clock.monotonic() - start
 }
 
-// Other programs can only add to a time, so this compares the best of a few tries.
+// Other programs can only add to a time, so this compares the best of a few tries, or of many
+// if they're short.
 fn check_speed(name: Str, rules: Rules, plain: Rules, games: Size, styles: Styles = careful) {
   var best = Duration.from_seconds(3600), plain_best = best
-  for _ in 0..3 {
+  var tries = 0
+  while tries < 3 or plain_best * tries < 30ms {
+    tries += 1
     plain_best = min(plain_best, time(plain, games, styles))
     best = min(best, time(rules, games, styles))
   }

@@ -67,6 +67,9 @@ fn main() {
   check("Careful Reversi", reversi(), 8, careful)
   check("Careful three in a row on 129x128", in_a_row(huge, 3), 2, careful)
 
+  snort = huge.neighbor_blocks(:opposing_stone, :orthogonal)
+  check("Careful blocks on 129x128", Rules { ..in_a_row(huge, 3), blocks: snort }, 2, careful)
+
   // The second player plays on alone, and has enough stones to need 14 digits.
   check(
     "Supplies on 129x128",
@@ -88,6 +91,14 @@ fn main() {
   check_picks("Obstruction", obstruction(), 10, careful)
   check_picks("Reversi", reversi(), 4, careful)
   check_picks("Gomoku 11x11", in_a_row(Grid(11, 11), 5), 1, careful)
+  small = Grid(8, 8)
+  mixed = small.gravity() + small.neighbor_blocks(:opposing_stone, :orthogonal)[..60]
+  check_picks(
+    "Mixed blocks",
+    Rules { ..in_a_row(small, 4), blocks: mixed, passes: true },
+    20,
+    careful,
+  )
   check_picks("Gomoku 15x15", in_a_row(Grid(15, 15), 5), 2, Styles {
     first: :greedy,
     second: :greedy,

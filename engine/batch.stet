@@ -208,7 +208,7 @@ fn Batch.picks(self) -> Picks {
     if @is_ready() and is_set(@standings.live, lane) { result.are_from(@legal_cells(lane), lane) }
   }
 
-  are_exact = @empty_cells() >= threats.fewest_empty
+  are_exact = threats.are_exact(@game, @empty_cells())
   by_threats: read Frozen<Threats>? = if are_exact { @threats } else { none }
   outlooks = Outlook.of_sides(@stock(@mover), @stock(@mover.other()))
   lookahead.picks_for(@boards, @game, @mover, @styles.of(@mover), outlooks, @moving, by_threats)

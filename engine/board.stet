@@ -319,6 +319,13 @@ pub inline fn Board.held(self, game: Game, player: Player, cell: Size) -> Half {
   load(@registers, game.layout.register(stones_of(player), cell))
 }
 
+// The same, for all of the cells. A loop that reads many is quicker with this.
+internal inline fn Board.all_held(self, game: Game, player: Player) -> [u64] {
+  from self, game
+
+  plane_of(@registers, game, stones_of(player))
+}
+
 internal inline fn Board.legal(self, game: Game, mover: Player, cell: Size) -> Half {
   proved require @is_for(game), cell < game.start.size
   claim every lane in 0..half.lanes {

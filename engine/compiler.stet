@@ -75,6 +75,11 @@ pub fn compile(rules: Rules) -> Game fails RulesError {
 
 internal fn Game.turn(self, player: Player) -> read Turn { @turns[Int(player is :second)] }
 
+// Takes a cell that the rules name.
+internal fn Game.position(self, cell: Cell) -> Size {
+  @positions.get(cell) else panic("the rules were checked")
+}
+
 // Each move fills a cell, and a game ends at its second pass in a row.
 pub fn most_steps(game: Game) -> Int { 2 * game.rules.cells.size + 1 }
 

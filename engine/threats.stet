@@ -1,35 +1,39 @@
 // Reads the winning moves and the safe ones off the patterns, without trying any. That's only right
-// where nothing flips and nobody can lack an open cell within two moves. A player's threat is then
-// a cell that's the last one it lacks of some pattern. If stones run out, they do so whichever cell
-// is played.
-import ../game/rules { Pattern, Player }
+// where nothing flips, and where it can't matter who runs out of open cells within two moves. A
+// player's threat is then a cell that's the last one it lacks of some pattern. If stones run out,
+// they do so whichever cell is played.
+import ../game/rules { Player }
 import ../sliced/half { Half }
 import ../sliced/row { both, either, inverse, without }
 import ./board { Board }
 import ./compiler { Game }
+import ./gates { Gates }
 import ./stock { Outlook, Stocked }
 import ./trials { when_opponent_is_stuck }
 
 // Each player's patterns, as the positions of their cells, with none listed twice.
-pub type Threats { first: List<List<Size>>, second: List<List<Size>> }
+pub type Threats { first: List<List<Size>>, second: List<List<Size>>, gates: Gates }
 
-// A move and its reply have to leave a cell, or a full board could end the game.
-pub const fewest_empty = 3
+// Unless a full board is a draw, a move and its reply have to leave a cell.
+pub fn are_exact(game: Game, empty_cells: Int) -> Bool {
+  game.rules.when_stuck is :draw or empty_cells >= 3
+}
 
-// Returns none if stones can flip, or anything but gravity can close a cell.
+// Returns none if stones can flip, or if blocks can leave a player stuck and that isn't a draw.
 pub fn Threats.of(game: Game) -> Threats? {
-  if game.layout.upkeep is :recounted or not game.rules.flips.is_empty() { return none }
-  Threats { first: patterns_for(game, :first), second: patterns_for(game, :second) }
+  if not game.rules.flips.is_empty() { return none }
+  if game.rules.when_stuck is not :draw and game.layout.upkeep is :recounted { return none }
+  Threats {
+    first: patterns_for(game, :first),
+    second: patterns_for(game, :second),
+    gates: Gates(game),
+  }
 }
 
 fn patterns_for(game: Game, player: Player) -> List<List<Size>> {
   game.rules.patterns.filter_map(pattern => {
     if pattern.only_for == player.other() { return none }
-    var cells =
-      pattern.cells.map(cell => game.positions.get(cell) else panic("the rules were checked"))
-    cells.sort()
-    cells.dedup()
-    cells
+    gates.distinct(pattern.cells.map(cell => game.position(cell)))
   })
 }
 
@@ -63,10 +67,11 @@ inline fn run_out(game: Game, stocked: Stocked) -> Half {
 
 simd fn Threats.of_player(self, board: Board, game: Game, player: Player) -> List<Half> {
   var cells = List.filled(game.start.size, half.zeros())
+  own = board.all_held(game, player)
   for pattern in if player is :first { @first[..] } else { @second[..] } {
     var lacks_one = half.zeros(), lacks_two = half.zeros()
     for cell in pattern {
-      lacks = inverse(board.held(game, player, cell))
+      lacks = inverse(half.get(own, cell))
       lacks_two = either(lacks_two, both(lacks_one, lacks))
       lacks_one = either(lacks_one, lacks)
     }
@@ -77,8 +82,7 @@ simd fn Threats.of_player(self, board: Board, game: Game, player: Player) -> Lis
   cells
 }
 
-// Finds the moves that leave the opponent no threat to play. Such a move fills the only one that's
-// open, if there is one, and doesn't open another above it. It finds none if the opponent has no
+// Finds the moves that leave the opponent no threat to play. It finds none if the opponent has no
 // stone, or wins by any reply, since no move is then safer than another.
 internal simd fn Threats.safe(
   self,
@@ -87,28 +91,10 @@ internal simd fn Threats.safe(
   mover: Player,
   outlook: Outlook,
 ) -> List<Half> {
-  proved require board.is_for(game)
-
   // A move and its reply leave the lead in stones as it is.
   (doomed, _) =
     when_opponent_is_stuck(board, game, mover.other(), run_out(game, outlook.after_reply))
   can_matter = without(outlook.after_move.opponent, doomed)
-  threats = @of_player(board, game, mover.other())
-  var one_open = half.zeros(), two_open = half.zeros()
-  for cell, threat in threats {
-    open = both(threat, board.legal(game, mover.other(), cell))
-    two_open = either(two_open, both(one_open, open))
-    one_open = either(one_open, open)
-  }
-
-  var cells = List.filled(threats.size, half.zeros())
-  for cell, edit safe in cells {
-    safe = both(can_matter, without(either(threats[cell], inverse(one_open)), two_open))
-    above = cell + game.layout.grouping.slots
-    if game.layout.upkeep is :raised and above < threats.size {
-      safe = without(safe, threats[above])
-    }
-  }
-
-  cells
+  opponent = mover.other()
+  @gates.shutting_out(board, game, opponent, @of_player(board, game, opponent), can_matter)
 }
