@@ -431,6 +431,7 @@ fn Batch.begin_turn(edit self) {
     @find_moves()
   }
 
+  prove @keeps(old self)
   if @is_watched and row.has_any(@passing) { @end_if_both_stuck() }
 }
 
