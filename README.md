@@ -239,7 +239,7 @@ Each of these panics if it fails, and no input is known to make one fail.
 - `compile` checks that its operations can only place the chosen stone or flip stones. The proofs about stones and choices rest on that check.
 - A game has no more moves than its board has cells, and ends within about twice that many steps. The proofs about lengths and ending rest on that.
 - A draw succeeds within 1,024 tries. Fair dice would miss that less than once in 2^1000 draws.
-- About 140 indexes, sums and sizes are checked, which `stet add` calls unproved guards. Some 20 are the referee's, and are proved never to fail in `replay`. Most of the others say that compiled operations stay inside their registers, or that a board fits in 32-bit positions.
+- About 155 indexes, sums and sizes are checked, which `stet add` calls unproved guards. Some 20 are the referee's, and are proved never to fail in `replay`. Most of the others say that compiled operations stay inside their registers, or that a board fits in 32-bit positions.
 
 `compile` and `replay` fail on rules that name an unknown cell or are otherwise malformed. `extract` panics on a number outside its plan.
 
