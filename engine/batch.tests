@@ -250,6 +250,27 @@ test "a move that's only legal in some games can't be played everywhere" {
   expect batch.record() == before
 }
 
+test "no move can be played everywhere once some games are over" {
+  game = compile(Rules {
+    cells: ["a", "b", "c"],
+    patterns: [Pattern { cells: ["a"] }],
+    blocks: [Block { cell: "c", neighbor: "b", holds: :no_stone }],
+  })
+
+  var batch = Batch(game, 1)
+  expect batch.common_moves() == ["a", "b"]
+  batch.step()
+  won = Tally { first_wins: 514, lengths: [0, 514, 0, 0] }
+  expect batch.tally() == won
+  for lane in 0..row.lanes {
+    expect batch.outcome(lane) is not none or batch.legal_names(lane).has("c")
+  }
+
+  expect batch.common_moves().is_empty()
+  expect batch.play_everywhere("c") fails :illegal("c")
+  expect batch.tally() == won
+}
+
 // Everything that's kept about the games: their boards, lengths and results.
 fn Batch.record(self) -> List<Row> {
   var rows = @lengths + @plane(:first) + @plane(:second)
@@ -309,9 +330,35 @@ test "games that are all passes for one player still end within the limit on ste
   expect batch.tally().lengths.last() == row.lanes
 }
 
-test "a game of Reversi has its result straight after its last move" {
+fn usual_small_reversi() -> Rules {
   start: Stones = Map.of_pairs([("c2", :first), ("b3", :first), ("b2", :second), ("c3", :second)])
-  game = compile(Rules { ..classics.small_reversi(), start })
+  Rules { ..classics.small_reversi(), start }
+}
+
+test "games of Reversi end alike whether they're stepped or finished, at once or partway" {
+  game = compile(usual_small_reversi())
+  var batch = Batch(game, 1)
+  steps = each(0, 12, 16)
+  for _ in 0..steps {
+    expect not batch.is_over()
+    batch.step()
+  }
+
+  if steps < 16 { batch.finish() }
+  expect batch.is_over()
+  lengths: List<Int> = [0, 0, 0, 0, 0, 0, 3, 2, 0, 19, 27, 67, 906, 0, 0, 0, 0]
+  expect batch.tally() == Tally { first_wins: 339, second_wins: 575, draws: 110, lengths }
+}
+
+test "a reseeded batch still has each result straight after the last move" {
+  game = compile(usual_small_reversi())
+  var batch = Batch(game, 5).reseeded(1)
+  for _ in 0..12 { batch.step() }
+  expect batch.tally() is Tally { first_wins: 118, second_wins: 342, draws: 82, .. }
+}
+
+test "a game of Reversi has its result straight after its last move" {
+  game = compile(usual_small_reversi())
   var batch = Batch(game, 1), moves = List.filled(row.lanes, List<Cell>())
   for steps in 1..=12 {
     batch.step()

@@ -27,6 +27,16 @@ test "a move has to be on an empty cell of the board" {
   expect replay(row, ["x"]) fails MoveError.illegal("x")
 }
 
+fn refusal_of(moves: [Cell]) -> Text? {
+  _ = replay(Rules { cells: ["a", "b", "c"] }, moves) catch error { return "{error}" }
+  none
+}
+
+test "a refused move says why" {
+  expect refusal_of(["a", "a"]) == "a isn't a legal move"
+  expect refusal_of(["a", "b", "c", "a"]) == "the game is already over"
+}
+
 test "a block looks at its neighbor from the mover's side" {
   holds = each(Content.all)
   rules = Rules { ..row, blocks: [Block { cell: "b", neighbor: "a", holds }] }

@@ -38,3 +38,23 @@ test "nobody may have won before the first move" {
   rules.patterns[0].only_for = :first
   rules.validate()
 }
+
+fn refusal_of(rules: Rules) -> Text? {
+  rules.validate() catch error { return "{error}" }
+  none
+}
+
+test "refused rules say what's wrong with them" {
+  expect refusal_of(Rules { cells: [] }) == "the board has no cells"
+  expect refusal_of(Rules { cells: ["a", "a"] }) == "two cells are named a"
+  expect refusal_of(Rules { ..row, patterns: [Pattern { cells: ["x"] }] })
+    == "the board has no cell named x"
+  expect refusal_of(Rules { ..row, patterns: [Pattern { cells: [] }] })
+    == "a winning pattern has no cells"
+  expect refusal_of(Rules { ..row, flips: [Flip { at: "a", run: [] }] })
+    == "a flip at a has an empty run, or names a cell twice"
+
+  start: Stones = Map.of_pairs([("a", :second)])
+  expect refusal_of(Rules { ..row, patterns: [Pattern { cells: ["a"] }], start })
+    == "the second player has won before the first move"
+}
