@@ -8,7 +8,7 @@ import ../sliced/half { Half, HalfLane, Side, has_at, load, store }
 import ../sliced/numbers
 import ../sliced/program { Pass }
 import ../sliced/ranking { rank_of }
-import ../sliced/row { Row, either, held, inverse, is_set, without }
+import ../sliced/row { Row, either, copied, inverse, is_set, without }
 import ../sliced/stones
 import ../sliced/totals { Totals, TotalsSnapshot }
 import ./compiler { Game, Turn }
@@ -155,7 +155,7 @@ internal inline fn Board.play(
     }
   }
 
-  held(won)
+  copied(won)
 }
 
 inline fn Board.choose(

@@ -28,7 +28,7 @@ pub data Turn {
 }
 
 // Says whether the turn's only effects on the stones can be to place the chosen one, and to flip.
-internal fn Turn.is_safe(self, layout: Layout) -> Bool {
+internal fn Turn.respects_stones(self, layout: Layout) -> Bool {
   planes = layout.stone_planes()
   @register_count * half.words >= layout.end(:chosen)
     and @set_up.all(pass => pass.respects(planes) and not pass.places())
@@ -53,7 +53,7 @@ pub type Game {
     are_stacks(@start, @layout.grouping.groups, @layout.grouping.slots)
   }
   claim every turn in @turns { @layout.upkeep is :recounted or not turn.ends_by_recording }
-  claim every turn in @turns { turn.is_safe(@layout) }
+  claim every turn in @turns { turn.respects_stones(@layout) }
 
 pub fn compile(rules: Rules) -> Game fails RulesError {
   numbered = NumberedRules(rules)
@@ -68,7 +68,9 @@ pub fn compile(rules: Rules) -> Game fails RulesError {
   ]
 
   // The proofs about playing rest on this check, and not on how the turns were made.
-  if not turns.all(turn => turn.is_safe(layout)) { panic("a compiled turn could overwrite stones") }
+  if not turns.all(turn => turn.respects_stones(layout)) {
+    panic("a compiled turn could overwrite stones")
+  }
 
   Game { rules, positions: numbered.positions, start: numbered.start, layout, turns }
 }

@@ -102,8 +102,8 @@ test "a turn isn't safe if it could overwrite a stone, or never places one" {
     :ops(Ops([:transfer(own, opposing + half.words, ones)])),
   )
 
-  expect turn.is_safe(game.layout)
-  expect not Turn { ..turn, make_move: turn.make_move + [harmful] }.is_safe(game.layout)
-  expect not Turn { ..turn, find_legal: [:place(own)] }.is_safe(game.layout)
-  expect not Turn { ..turn, make_move: [] }.is_safe(game.layout)
+  expect turn.respects_stones(game.layout)
+  expect not Turn { ..turn, make_move: turn.make_move + [harmful] }.respects_stones(game.layout)
+  expect not Turn { ..turn, find_legal: [:place(own)] }.respects_stones(game.layout)
+  expect not Turn { ..turn, make_move: [] }.respects_stones(game.layout)
 }

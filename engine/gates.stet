@@ -118,7 +118,7 @@ inline fn keep_if_taking_all(edit moves: [Half], open: [Half], taken_by: [List<S
 
   var left = copy total
   for cell, edit move in moves {
-    for i, edit digit in left { digit = row.held(total[i]) }
+    for i, edit digit in left { digit = row.copied(total[i]) }
     for taken in taken_by[cell] { _ = numbers.decrement(edit left, open[taken]) }
     for digit in left { move = without(move, digit) }
   }

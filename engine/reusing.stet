@@ -82,7 +82,7 @@ pub simd fn Snapshot.restore(self, edit batch: Batch, dice: Dice) {
 
   batch.boards[0].restore(@board, proof_only(batch.game))
   batch.boards[1].restore(@board, proof_only(batch.game))
-  batch.dice = dice.held()
+  batch.dice = dice.copied()
   batch.ranks.reset()
   batch.mover = @mover
   batch.turns = @turns

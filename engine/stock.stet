@@ -40,7 +40,7 @@ pub inline fn Stock.can_play(self, lanes: Row) -> Row {
   if @counts is some(counts) {
     row.both(lanes, numbers.is_positive(counts))
   } else {
-    row.held(lanes)
+    row.copied(lanes)
   }
 }
 

@@ -6,7 +6,7 @@ import ./fixed
 import ./half { Count, Half, HalfLane, Side, column, has_at }
 import ./numbers { Digits, value }
 import ./ranking { has_rank, is_legal, rank_of }
-import ./row { Row, both, either, held, inverse, is_set, xor }
+import ./row { Row, both, either, copied, inverse, is_set, xor }
 import ./totals { Found, Totals, Upkeep }
 
 pub data Grouping { groups: Count, slots: Count }
@@ -189,7 +189,7 @@ pub inline fn Chooser.choose_empty(
 
   @totals.find(ranks, side, lanes, edit @found)
   merge_stones(
-    Stones { own, opposing, is_stacked: @totals.upkeep is :raised },
+    PlanePair { own, opposing, is_stacked: @totals.upkeep is :raised },
     @found.in_group,
     edit @in_slot,
     edit @own_in_group,

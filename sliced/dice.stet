@@ -34,6 +34,6 @@ pub inline fn Dice.roll(edit self) -> Row {
 }
 
 // Returns a copy that can stay in the processor's registers.
-pub inline fn Dice.held(self) -> Dice {
-  Dice { a: row.held(@a), b: row.held(@b), next_b: row.held(@next_b), d: row.held(@d) }
+pub inline fn Dice.copied(self) -> Dice {
+  Dice { a: row.copied(@a), b: row.copied(@b), next_b: row.copied(@next_b), d: row.copied(@d) }
 }

@@ -221,7 +221,7 @@ inline fn Totals.search<digits>(
     }
 
     half.put(edit in_group, group, here)
-    was_below = held(is_below)
+    was_below = copied(is_below)
   }
 }
 
@@ -273,7 +273,7 @@ inline fn pass<digits>(
   }
 
   prove sum[..digits] == low
-  held(below)
+  copied(below)
 }
 
 // A cell that's raised still counts in the totals of all later groups.

@@ -1,20 +1,20 @@
 // Arithmetic on numbers that have a fixed count of digits, for the busiest loops. Such a number
 // stays in the processor's registers, unless it's passed as a slice, as it would be to `numbers`.
 import ./numbers { low_value, value }
-import ./row { both, held, inverse, is_set, majority, xor }
+import ./row { both, copied, inverse, is_set, majority, xor }
 
 pub inline fn load<digits, n>(edit number: [[u64; n]; digits], from: [[u64; n]]) {
   require from.size == digits
   claim number == from
 
-  for i in 0..digits { number[i] = held(from[i]) }
+  for i in 0..digits { number[i] = copied(from[i]) }
 }
 
 pub inline fn store<digits, n>(edit to: [[u64; n]], number: [[u64; n]; digits]) {
   require to.size == digits
   claim to == number
 
-  for i in 0..digits { to[i] = held(number[i]) }
+  for i in 0..digits { to[i] = copied(number[i]) }
 }
 
 // Takes one away in these lanes, and returns those that were at zero.
@@ -25,7 +25,7 @@ pub inline fn decrement<digits, n>(edit number: [[u64; n]; digits], lanes: [u64;
     numbers.digits_of_decrement(old number, number, lanes, digits, lane)
   }
 
-  var borrow = held(lanes)
+  var borrow = copied(lanes)
   for i in 0..digits {
     invariant numbers.is_decrementing(old number, number, lanes, borrow, i)
 
@@ -33,7 +33,7 @@ pub inline fn decrement<digits, n>(edit number: [[u64; n]; digits], lanes: [u64;
     borrow = both(borrow, number[i])
   }
 
-  held(borrow)
+  copied(borrow)
 }
 
 // Returns the lanes in which a is less than b.
@@ -49,7 +49,7 @@ pub inline fn is_less<digits, n>(a: [[u64; n]; digits], b: [[u64; n]; digits]) -
     borrow = majority(inverse(a[i]), b[i], borrow)
   }
 
-  held(borrow)
+  copied(borrow)
 }
 
 // Takes b from a. The low digits come out right, whatever the high ones hold.
@@ -71,7 +71,7 @@ pub inline fn subtract<digits, n>(edit a: [[u64; n]; digits], b: [[u64; n]; digi
       }
     }
 
-    before = held(a[i])
+    before = copied(a[i])
     a[i] = xor(xor(before, b[i]), borrow)
     borrow = majority(inverse(before), b[i], borrow)
   }
@@ -88,7 +88,7 @@ pub inline fn resize<digits, n>(edit to: [[u64; n]], number: [[u64; n]; digits])
   for i in 0..digits {
     invariant every j in 0..min(i, to.size) { to[j] == number[j] }
 
-    if i < to.size { to[i] = held(number[i]) }
+    if i < to.size { to[i] = copied(number[i]) }
   }
 
   for i in digits..to.size { to[i] = row.of_size<n>(_ => 0) }

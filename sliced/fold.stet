@@ -3,7 +3,7 @@
 part proofs/fold
 
 import ./half { Half, HalfLane, has_at }
-import ./row { Lane, Row, both, either, held, inverse, is_set, select, without }
+import ./row { Lane, Row, both, either, copied, inverse, is_set, select, without }
 
 // Each word of the high half is rotated by its own distance, and gives these lanes of the low half.
 data Shift { distance: Half, arrivals: Half }
@@ -121,14 +121,14 @@ inline fn Shift.apply(self, low: Half, high: Half) -> Half {
 pub inline fn Fold.apply(self, low: Half, high: Half) -> Half {
   claim @gives(low, high, result)
 
-  var folded = held(low)
+  var folded = copied(low)
   for i, shift in @shifts {
     invariant is_folded(@shifts[..i], low, high, folded)
 
     folded = shift.apply(folded, high)
   }
 
-  held(folded)
+  copied(folded)
 }
 
 // Folds each half of one list into the other. Their number has to be a multiple of eight.
@@ -192,7 +192,7 @@ inline fn Fold.apply_to_eight(self, edit lows: [u64], highs: [u64], first: Size)
 pub inline fn Fold.undo(self, folded: Half) -> Row {
   claim every lane: Lane { is_set(result, lane) == is_set(folded, @seat(lane)) }
 
-  var low = held(folded), high = half.zeros()
+  var low = copied(folded), high = half.zeros()
   for i, shift in @shifts {
     invariant every lane: HalfLane {
       is_set(low, lane) == is_set(folded, seat_after(@shifts[..i], lane))

@@ -100,10 +100,11 @@ inline fn toggle<n>(edit sums: [Half; n], lanes: Half, own: [u64], opposing: [u6
   }
 }
 
-data Stones { own: [u64], opposing: [u64], is_stacked: Bool }
+// The mover's stones and the opponent's.
+data PlanePair { own: [u64], opposing: [u64], is_stacked: Bool }
 
 // Merges the legal cells of a board that has no list of them, and also the mover's stones.
-inline fn merge_stones(stones: Stones, in_group: [u64], edit legal: [u64], edit own: [u64]) {
+inline fn merge_stones(stones: PlanePair, in_group: [u64], edit legal: [u64], edit own: [u64]) {
   require own.size == legal.size
   claim every lane in 0..half.lanes {
     stones.are_merged(legal, 0, legal.size / half.words, in_group, lane)
@@ -130,7 +131,7 @@ inline fn merge_stones(stones: Stones, in_group: [u64], edit legal: [u64], edit 
 }
 
 simd fn merge_slots<n>(
-  stones: Stones,
+  stones: PlanePair,
   in_group: [u64],
   first: Size,
   edit legal: [u64],
@@ -161,7 +162,7 @@ simd fn merge_slots<n>(
 
       lanes = half.get(in_group, group)
       stones.gather(group * slots + first, lanes, edit ours, either(lanes, above), edit closed)
-      above = held(lanes)
+      above = copied(lanes)
     }
 
     half.put_all(edit legal, first, closed, above)
@@ -184,7 +185,7 @@ simd fn merge_slots<n>(
   half.put_all(edit own, first, ours, half.zeros())
 }
 
-inline fn Stones.gather<n>(
+inline fn PlanePair.gather<n>(
   self,
   first: Size,
   lanes: Half,

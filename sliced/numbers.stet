@@ -5,7 +5,7 @@ part proofs/numbers
 
 import ./counting
 import ./half { Half, Side }
-import ./row { Lane, Row, both, held, inverse, is_set, majority, without, xor }
+import ./row { Lane, Row, both, copied, inverse, is_set, majority, without, xor }
 
 // How many digits a number may have. The busiest loops have a version for each.
 pub type Digits = Int where 3 <= it <= 9 or it == 14 or it == 32
@@ -65,11 +65,11 @@ pub inline fn increment<n>(edit number: [[u64; n]], lanes: [u64; n]) {
     digits_of_increment(old number, number, lanes, number.size, lane)
   }
 
-  var carry = held(lanes)
+  var carry = copied(lanes)
   for i, edit digit in number {
     invariant every lane in 0..64 * n { is_set(carry, lane) == carries(old number, lanes, i, lane) }
 
-    before = held(digit)
+    before = copied(digit)
     digit = xor(before, carry)
     carry = both(carry, before)
   }
@@ -93,16 +93,16 @@ pub inline fn decrement<n>(edit number: [[u64; n]], lanes: [u64; n]) -> [u64; n]
     digits_of_decrement(old number, number, lanes, number.size, lane)
   }
 
-  var borrow = held(lanes)
+  var borrow = copied(lanes)
   for i, edit digit in number {
     invariant is_decrementing(old number, number, lanes, borrow, i)
 
-    before = held(digit)
+    before = copied(digit)
     digit = xor(before, borrow)
     borrow = without(borrow, before)
   }
 
-  held(borrow)
+  copied(borrow)
 }
 
 // Says that c is a less b, as far as these low digits go.
@@ -133,7 +133,7 @@ pub inline fn is_less<n>(a: [[u64; n]], b: [[u64; n]]) -> [u64; n] {
     borrow = majority(inverse(a[i]), b[i], borrow)
   }
 
-  held(borrow)
+  copied(borrow)
 }
 
 // Returns the lanes in which the number is this value.
@@ -179,7 +179,7 @@ pub inline fn histogram(number: [Row], lanes: Row, limit: Size) -> List<Int>? {
       and every at, count in counts { count == lanes_with(number, lanes, at) }
   }
 
-  var uncounted = held(lanes), counts = List.filled(limit + 1, 0)
+  var uncounted = copied(lanes), counts = List.filled(limit + 1, 0)
   for at in 0..counts.size {
     invariant counts.sum() + row.size_of(uncounted) == row.size_of(lanes)
 
@@ -215,7 +215,7 @@ inline fn take_lanes(edit from: Row, lanes: Row) -> Row {
   taken = both(from, lanes)
   from = without(from, lanes)
   proof row.sizes_add(old from, taken, from, row.words)
-  held(taken)
+  copied(taken)
 }
 
 // Returns the lanes in which the number isn't zero.
@@ -229,7 +229,7 @@ pub inline fn is_positive(number: [Row]) -> Row {
     any_set = row.either(any_set, digit)
   }
 
-  held(any_set)
+  copied(any_set)
 }
 
 // Stores the digits of one side's numbers in those of whole rows.

@@ -3,7 +3,7 @@ import ./chooser { Chooser }
 import ./half { Half, load, store }
 import ./lines { Bundle }
 import ./placing { place }
-import ./row { both, either, held, without }
+import ./row { both, either, copied, without }
 import ./sandwiches { Listed }
 import ./scans { RunLength, Scan }
 import ./spreads { Spread, span_size }
@@ -174,9 +174,9 @@ pub inline fn run(
   edit registers: [u64],
   stone_planes: ProofOnly<StonePlanes>,
 ) -> Half {
-  spec is_safe = stone_planes.fit(choice, old registers)
+  spec respects_stones = stone_planes.fit(choice, old registers)
     and every pass in passes { pass.respects(stone_planes) }
-  claim if is_safe {
+  claim if respects_stones {
     stone_planes.follow(old registers, registers, moving, choice, any pass in passes {
       pass.places()
     })
@@ -186,7 +186,7 @@ pub inline fn run(
   spec var is_placed = false
   for done, pass in passes {
     invariant is_placed == any i in 0..done { passes[i].places() }
-    invariant if is_safe {
+    invariant if respects_stones {
       stone_planes.follow(old registers, registers, moving, choice, is_placed)
     }
 
@@ -194,7 +194,7 @@ pub inline fn run(
     spec is_placed = is_placed or pass.places()
   }
 
-  held(sum)
+  copied(sum)
 }
 
 inline fn Pass.run(
@@ -243,13 +243,13 @@ pub simd fn Ops.run(
   edit r: [u64],
   stone_planes: ProofOnly<StonePlanes>,
 ) -> Half {
-  spec is_safe = every op in @list { op.respects(stone_planes) }
-  claim if is_safe { stone_planes.only_flip(old r, r, moving) }
+  spec respects_stones = every op in @list { op.respects(stone_planes) }
+  claim if respects_stones { stone_planes.only_flip(old r, r, moving) }
 
   if r.size < @reach { panic("the operations need more registers") }
   var sum = half.zeros()
   for op in @list {
-    invariant if is_safe { stone_planes.only_flip(old r, r, moving) }
+    invariant if respects_stones { stone_planes.only_flip(old r, r, moving) }
 
     match op {
       :all1(a) => sum = either(sum, load(r, a))
@@ -275,7 +275,7 @@ pub simd fn Ops.run(
     }
   }
 
-  held(sum)
+  copied(sum)
 }
 
 inline fn pair(r: [u64], a: Register, b: Register) -> Half { both(load(r, a), load(r, b)) }

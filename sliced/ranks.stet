@@ -156,10 +156,10 @@ inline fn redraw<digits>(
   var reached = row.build(_ => 0), in_use = [[u64(0); row.words]; digits]
   for i in reverse 0..digits {
     reached = either(reached, highest[i])
-    in_use[i] = row.held(reached)
+    in_use[i] = row.copied(reached)
   }
 
-  var rolling = dice.held(), waiting = row.held(lanes)
+  var rolling = dice.copied(), waiting = row.copied(lanes)
   for _ in 0..most_tries {
     for i in reverse 0..digits {
       if i < width {
@@ -170,7 +170,7 @@ inline fn redraw<digits>(
     waiting = fixed.is_less(highest, drawn)
     if not row.has_any(waiting) {
       prove every lane in 0..row.lanes { not is_set(waiting, lane) }
-      dice = rolling.held()
+      dice = rolling.copied()
       return
     }
   }

@@ -41,7 +41,7 @@ pub inline fn majority<n>(a: [u64; n], b: [u64; n], c: [u64; n]) -> [u64; n] {
 }
 
 // Copies a word at a time. Assigning a whole array would keep it in memory, and not in registers.
-pub inline fn held<n>(a: [u64; n]) -> [u64; n] { of_size<n>(k => a[k]) }
+pub inline fn copied<n>(a: [u64; n]) -> [u64; n] { of_size<n>(k => a[k]) }
 
 pub inline fn of_size<n>(word: fn(Int) -> u64) -> [u64; n] {
   var bits = [u64(0); n]

@@ -2,7 +2,7 @@
 // the mover's.
 import ./half { Half, has_at, load, store }
 import ./lines { by_size, longest_line }
-import ./row { both, either, held, is_set, without }
+import ./row { both, either, copied, is_set, without }
 import ./stones { is_flip }
 
 // Lines of one size, with their cells listed one line after another and counted in words.
@@ -40,7 +40,7 @@ pub simd fn find(along: [Listed], own: [u64], opposing: [u64], edit legal: [u64]
     for i in 0..longest_line {
       if i < size {
         (ours[i], theirs[i]) = (load(own, at[i]), load(opposing, at[i]))
-        before[i] = held(run)
+        before[i] = copied(run)
         if i > 0 { run = both(theirs[i], either(ours[i - 1], run)) }
       }
     }
@@ -73,7 +73,7 @@ pub simd fn flip(
     }
   }
 
-  moving = held(lanes)
+  moving = copied(lanes)
   each_line(along, own.size, (size, at) => {
     flip_line(size, at, chosen, moving, edit own, opposing)
   })

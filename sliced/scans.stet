@@ -3,7 +3,7 @@ import ./chooser { Chooser }
 import ./half { Half, load, store }
 import ./lines { Bundle, Line, by_size, longest_line }
 import ./placing { is_placed, is_placing }
-import ./row { both, either, held, majority, select }
+import ./row { both, either, copied, majority, select }
 
 // Each length has its own code, so only the usual ones are scanned for.
 pub type RunLength = Int where 3 <= it <= 6
@@ -79,7 +79,7 @@ simd fn Scan.run_with<length>(self, choice: Chooser, edit plane: [u64]) -> Half 
     })
   }
 
-  held(found)
+  copied(found)
 }
 
 inline fn place_and_scan<length>(edit found: Half, size: Size, choice: Chooser, edit plane: [u64]) {

@@ -2,7 +2,7 @@
 // group and a slot, that takes a few operations for each cell, however many links it has.
 import ./half { Half, has_at, load }
 import ./program { Register }
-import ./row { both, either, held, is_set, without }
+import ./row { both, either, copied, is_set, without }
 import ./stones { StonePlanes }
 
 pub const span_size = 8
@@ -51,7 +51,7 @@ pub simd fn Spread.capture(
   claim if fits { planes.only_flip(old r, r, lanes) }
 
   @check_room(r)
-  moving = held(lanes)
+  moving = copied(lanes)
   for number in 0..@spans.size {
     var taken = [[u64(0); half.words]; span_size]
     @reach(number, r, edit taken)

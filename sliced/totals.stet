@@ -6,7 +6,7 @@ import ./fold { Fold }
 import ./half { Count, Half, HalfLane, Side, column, has_at, load, store }
 import ./numbers { Digits, low_value, value }
 import ./ranking { rank_of }
-import ./row { Row, both, either, held, inverse, is_set, majority, select, without, xor }
+import ./row { Row, both, either, copied, inverse, is_set, majority, select, without, xor }
 
 // What becomes of a cell that's found. It may be `removed`, or `raised` to the next group, and the
 // totals then follow it. Otherwise they have to be `recounted`.
@@ -210,10 +210,10 @@ inline fn add_eight<digits>(edit total: [Half; digits], eight: [u64]) {
   }
 
   (ones, twos, fours, eights) = carry_save(total[0], total[1], total[2], eight)
-  total[0] = held(ones)
-  total[1] = held(twos)
-  total[2] = held(fours)
-  var carry = held(eights)
+  total[0] = copied(ones)
+  total[1] = copied(twos)
+  total[2] = copied(fours)
+  var carry = copied(eights)
   prove every lane in 0..half.lanes {
     low_value(old total, 3, lane) == low_three(old total, lane)
   } by {
@@ -255,11 +255,11 @@ inline fn carry_save(
       == bit(ones, lane) + 2 * bit(twos, lane) + 4 * bit(fours, lane) + count_eight(eight, lane)
   }
 
-  var low = held(ones), middle = held(twos), high = held(fours)
+  var low = copied(ones), middle = copied(twos), high = copied(fours)
   first = add_four(edit low, edit middle, eight, 0)
   second = add_four(edit low, edit middle, eight, 4)
   carry = add_two(edit high, first, second)
-  (held(low), held(middle), held(high), held(carry))
+  (copied(low), copied(middle), copied(high), copied(carry))
 }
 
 // Adds four of the bits to a number of two digits, and returns the carry.

@@ -24,15 +24,15 @@ spec fn is_sole(in_group: [u64], group: Int, lane: Int) -> Bool {
   }
 }
 
-spec fn Stones.has(self, cell: Int, lane: Int) -> Bool {
+spec fn PlanePair.has(self, cell: Int, lane: Int) -> Bool {
   has_at(@own, cell, lane) or has_at(@opposing, cell, lane)
 }
 
-spec fn Stones.looks_legal(self, cell: Int, slots: Int, lane: Int) -> Bool {
+spec fn PlanePair.looks_legal(self, cell: Int, slots: Int, lane: Int) -> Bool {
   @has(cell, lane) != (not @is_stacked or cell < slots or @has(cell - slots, lane))
 }
 
-spec fn Stones.are_merged(
+spec fn PlanePair.are_merged(
   self,
   merged: [u64],
   from: Int,
