@@ -18,7 +18,7 @@ import ./board { Board, BoardSnapshot }
 import ./compiler { Game }
 import ./lookahead
 import ./standings { Standings }
-import ./stock { Outlook, Stock }
+import ./supply_left { SupplyAhead, SupplyLeft }
 import ./threats { Threats }
 import ./trials
 
@@ -41,7 +41,7 @@ pub type Batch {
   // How many stones have been played in each game.
   lengths: List<Row>,
   // The first player's, and the second's.
-  stocks: [Stock; 2],
+  supplies: [SupplyLeft; 2],
   fold: Folded? = none,
   // Whether a caller can see the results between steps. If not, a game in which neither player can
   // move is left to end at its second pass, which saves looking for the opponent's moves.
@@ -92,14 +92,14 @@ fn Batch.blank(game: Game, styles: Styles, take known: Frozen<Threats>?, take di
     passing: row.zeros,
     standings: Standings(),
     lengths: numbers.zero(cells),
-    stocks: [Stock(supply.first, cells), Stock(supply.second, cells)],
+    supplies: [SupplyLeft(supply.first, cells), SupplyLeft(supply.second, cells)],
   }
 }
 
 // Returns the same games, to be carried on with other random choices.
 pub fn Batch.reseeded(take self, seed: Int, stream: Int = 0) -> Batch {
   claim if @is_ready() { result.is_ready() }
-  claim identical(result.stocks, @stocks)
+  claim identical(result.supplies, @supplies)
 
   Batch { ..self, dice: Dice(seed, stream) }
 }
@@ -210,11 +210,13 @@ fn Batch.picks(self) -> Picks {
 
   are_exact = threats.are_exact(@game, @empty_cells())
   by_threats: read Frozen<Threats>? = if are_exact { @threats } else { none }
-  outlooks = Outlook.of_sides(@stock(@mover), @stock(@mover.other()))
-  lookahead.picks_for(@boards, @game, @mover, @styles.of(@mover), outlooks, @moving, by_threats)
+  supplies = SupplyAhead.of_sides(@supply_of(@mover), @supply_of(@mover.other()))
+  lookahead.picks_for(@boards, @game, @mover, @styles.of(@mover), supplies, @moving, by_threats)
 }
 
-inline fn Batch.stock(self, player: Player) -> read Stock { @stocks[Int(player is :second)] }
+inline fn Batch.supply_of(self, player: Player) -> read SupplyLeft {
+  @supplies[Int(player is :second)]
+}
 
 // Returns how many cells are empty in each live game, provided that they've all passed alike.
 inline fn Batch.empty_cells(self) -> Int {
@@ -413,7 +415,7 @@ simd fn Batch.end_turn(edit self, won: Row) {
 
   @turns += 1
   numbers.increment(edit @lengths, @moving)
-  @stocks[Int(@mover is :second)].spend(@moving)
+  @supplies[Int(@mover is :second)].spend(@moving)
   @moving = row.build(_ => 0)
   @standings.end(won, :won_by(@mover))
   @mover = @mover.other()
@@ -446,7 +448,7 @@ simd fn Batch.end_if_both_stuck(edit self) {
     trials.would_have_move(@boards[1], @game, opponent),
   )
 
-  @passing = both(@passing, @stock(opponent).can_play(has_cell))
+  @passing = both(@passing, @supply_of(opponent).can_play(has_cell))
   @end_stuck(without(without(@standings.live, @moving), @passing), @mover)
 }
 
@@ -457,7 +459,7 @@ simd fn Batch.find_moves(edit self) {
   if @fold is none { count_moves(edit @boards, @game, @mover, edit @counts) }
 
   // A game without a stone keeps its count, since the draw reads the counts of idle games too.
-  @moving = @stock(@mover).can_play(both(@standings.live, numbers.is_positive(@counts)))
+  @moving = @supply_of(@mover).can_play(both(@standings.live, numbers.is_positive(@counts)))
   prove every lane: Lane {
     is_set(@moving, lane)
       == (is_set(@standings.live, lane) and numbers.value(@counts, lane) > 0 and @has_stone(lane))

@@ -32,7 +32,7 @@ spec fn Batch.keeps(self, earlier: Batch) -> Bool {
 
 // It's none for a player whose supply has no limit, or could fill the board.
 pub spec fn Batch.stones_left(self, player: Player, lane: Lane) -> Int? {
-  @stock(player).left(lane)
+  @supply_of(player).left(lane)
 }
 
 pub spec fn Batch.has_stone(self, lane: Lane) -> Bool { @stones_left(@mover, lane) != 0 }
@@ -42,7 +42,7 @@ pub spec fn Batch.has_stone(self, lane: Lane) -> Bool { @stones_left(@mover, lan
 pub spec fn Batch.has_paid(self, earlier: Batch, lane: Lane) -> Bool {
   every player: Player {
     stones = Int(player == earlier.mover and is_set(earlier.moving, lane))
-    @stock(player).has_spent(earlier.stock(player), stones, lane)
+    @supply_of(player).has_spent(earlier.supply_of(player), stones, lane)
   }
 }
 

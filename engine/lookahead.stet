@@ -7,7 +7,7 @@ import ../sliced/ranking
 import ../sliced/row { Lane, Row, is_set }
 import ./board { Board }
 import ./compiler { Game }
-import ./stock { Outlook }
+import ./supply_left { SupplyAhead }
 import ./threats { Threats }
 import ./trials
 
@@ -18,7 +18,7 @@ internal fn picks_for(
   game: Game,
   mover: Player,
   style: Style,
-  outlooks: [Outlook; 2],
+  supplies: [SupplyAhead; 2],
   lanes: Row,
   by_threats: read Frozen<Threats>?,
 ) -> Picks {
@@ -30,16 +30,16 @@ internal fn picks_for(
   if style is :random { return picks }
 
   winning = joined(side => match by_threats {
-    some(known) => known.winning(boards[side], game, mover, outlooks[side])
-    none => trials.winning(boards[side], game, mover, outlooks[side], half.of(lanes, side))
+    some(known) => known.winning(boards[side], game, mover, supplies[side])
+    none => trials.winning(boards[side], game, mover, supplies[side], half.of(lanes, side))
   })
 
   winless = picks.prefer(winning, lanes)
   if style is :greedy { return picks }
 
   safe = joined(side => match by_threats {
-    some(known) => known.safe(boards[side], game, mover, outlooks[side])
-    none => trials.safe(boards[side], game, mover, outlooks[side], half.of(winless, side))
+    some(known) => known.safe(boards[side], game, mover, supplies[side])
+    none => trials.safe(boards[side], game, mover, supplies[side], half.of(winless, side))
   })
 
   _ = picks.prefer(safe, winless)

@@ -14,7 +14,7 @@ pub type Snapshot {
   passing: Row,
   standings: Standings,
   lengths: List<Row>,
-  stocks: [Stock; 2],
+  supplies: [SupplyLeft; 2],
 }
   claim @standings.are_live(@moving)
 
@@ -25,7 +25,8 @@ pub spec fn Snapshot.is_ready(self, game: Game) -> Bool {
       @board.of.is_counted(game, @mover, lane % 64)
         and numbers.value(@counts, lane) == @board.of.count(lane % 64)
         and is_set(@moving, lane)
-          == (numbers.value(@counts, lane) > 0 and @stocks[Int(@mover is :second)].left(lane) != 0)
+          == (numbers.value(@counts, lane) > 0
+            and @supplies[Int(@mover is :second)].left(lane) != 0)
     }
   }
 }
@@ -34,7 +35,7 @@ pub spec fn Snapshot.is_ready(self, game: Game) -> Bool {
 pub fn Snapshot.of(batch: Batch) -> Snapshot {
   claim if batch.is_ready() { result.is_ready(batch.game) }
   claim every lane: Lane {
-    every i, kept in result.stocks { kept.left(lane) == batch.stocks[i].left(lane % 64) }
+    every i, kept in result.supplies { kept.left(lane) == batch.supplies[i].left(lane % 64) }
   }
 
   counts = batch.counts.map(digit => row.like_first(digit))
@@ -53,7 +54,7 @@ pub fn Snapshot.of(batch: Batch) -> Snapshot {
     passing: row.like_first(batch.passing),
     standings: batch.standings.like_first(),
     lengths: batch.lengths.map(digit => row.like_first(digit)),
-    stocks: [batch.stocks[0].like_first(), batch.stocks[1].like_first()],
+    supplies: [batch.supplies[0].like_first(), batch.supplies[1].like_first()],
   }
 }
 
@@ -71,7 +72,7 @@ pub spec fn Snapshot.suits(self, batch: Batch) -> Bool { @is_ready(batch.game) }
 
 pub simd fn Snapshot.restore(self, edit batch: Batch, dice: Dice) {
   claim if @suits(old batch) { batch.is_ready() }
-  claim identical(batch.stocks, @stocks)
+  claim identical(batch.supplies, @supplies)
 
   // Nothing is left of the stones of the games that were played in it before.
   claim if @suits(old batch) {
@@ -91,8 +92,8 @@ pub simd fn Snapshot.restore(self, edit batch: Batch, dice: Dice) {
   batch.passing = @passing
   batch.standings = @standings
   batch.lengths.copy_from(@lengths)
-  batch.stocks[0].restore(@stocks[0])
-  batch.stocks[1].restore(@stocks[1])
+  batch.supplies[0].restore(@supplies[0])
+  batch.supplies[1].restore(@supplies[1])
   batch.fold = none
   prove every lane: Lane {
     if @suits(old batch) and is_set(@standings.live, lane) {

@@ -8,7 +8,7 @@ import ../sliced/row { both, either, inverse, without }
 import ./board { Board }
 import ./compiler { Game }
 import ./gates { Gates }
-import ./stock { Outlook, Stocked }
+import ./supply_left { HasSupply, SupplyAhead }
 import ./trials { when_opponent_is_stuck }
 
 // Each player's patterns, as the positions of their cells, with none listed twice.
@@ -44,10 +44,10 @@ internal simd fn Threats.winning(
   board: Board,
   game: Game,
   mover: Player,
-  outlook: Outlook,
+  supply: SupplyAhead,
 ) -> List<Half> {
   var cells = @of_player(board, game, mover)
-  ending = run_out(game, outlook.after_move)
+  ending = run_out(game, supply.after_move)
   if ending == half.zeros() { return cells }
 
   // The move's own stone isn't on the board yet, and breaks a tie.
@@ -59,10 +59,9 @@ internal simd fn Threats.winning(
 }
 
 // Returns the lanes in which a move ends the game, because the opponent has no stone to reply with.
-inline fn run_out(game: Game, stocked: Stocked) -> Half {
-  inverse(
-    if game.rules.passes { either(stocked.opponent, stocked.mover) } else { stocked.opponent }
-  )
+inline fn run_out(game: Game, has_supply: HasSupply) -> Half {
+  (mover, opponent) = (has_supply.mover, has_supply.opponent)
+  inverse(if game.rules.passes { either(opponent, mover) } else { opponent })
 }
 
 simd fn Threats.of_player(self, board: Board, game: Game, player: Player) -> List<Half> {
@@ -89,12 +88,12 @@ internal simd fn Threats.safe(
   board: Board,
   game: Game,
   mover: Player,
-  outlook: Outlook,
+  supply: SupplyAhead,
 ) -> List<Half> {
   // A move and its reply leave the lead in stones as it is.
   (doomed, _) =
-    when_opponent_is_stuck(board, game, mover.other(), run_out(game, outlook.after_reply))
-  can_matter = without(outlook.after_move.opponent, doomed)
+    when_opponent_is_stuck(board, game, mover.other(), run_out(game, supply.after_reply))
+  can_matter = without(supply.after_move.opponent, doomed)
   opponent = mover.other()
   @gates.shutting_out(board, game, opponent, @of_player(board, game, opponent), can_matter)
 }

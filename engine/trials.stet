@@ -7,7 +7,7 @@ import ../sliced/numbers
 import ../sliced/row { Row, both, either, without }
 import ./board { Board }
 import ./compiler { Game }
-import ./stock { Outlook, Stocked }
+import ./supply_left { HasSupply, SupplyAhead }
 
 // Returns, for each cell, those of these lanes in which a move there wins. The mover's legal cells
 // have to have been found.
@@ -15,20 +15,13 @@ internal fn winning(
   board: Board,
   game: Game,
   mover: Player,
-  outlook: Outlook,
+  supply: SupplyAhead,
   lanes: Half,
 ) -> List<Half> {
   proved require board.is_for(game)
 
   var cells = List.filled(game.start.size, half.zeros())
-  try_each(
-    board,
-    game,
-    mover,
-    outlook.after_move,
-    lanes,
-    trial => trial.mark(edit cells, trial.won),
-  )
+  try_each(board, game, mover, supply.after_move, lanes, trial => trial.mark(edit cells, trial.won))
   cells
 }
 
@@ -37,15 +30,15 @@ internal fn safe(
   board: Board,
   game: Game,
   mover: Player,
-  outlook: Outlook,
+  supply: SupplyAhead,
   lanes: Half,
 ) -> List<Half> {
   proved require board.is_for(game)
 
   var cells = List.filled(game.start.size, half.zeros())
-  try_each(board, game, mover, outlook.after_move, lanes, trial => {
+  try_each(board, game, mover, supply.after_move, lanes, trial => {
     var unsafe = trial.lost
-    try_each(trial.board, game, mover.other(), outlook.after_reply, trial.replying, reply => {
+    try_each(trial.board, game, mover.other(), supply.after_reply, trial.replying, reply => {
       unsafe = either(unsafe, reply.won)
     })
 
@@ -63,7 +56,7 @@ inline fn try_each(
   board: Board,
   game: Game,
   mover: Player,
-  stocked: Stocked,
+  has_supply: HasSupply,
   lanes: Half,
   visit: fn(Trial),
 ) {
@@ -74,7 +67,7 @@ inline fn try_each(
   for _ in 0..game.start.size {
     trying = without(trying, numbers.decrement(edit ranks, trying))
     if not row.has_any(trying) { return }
-    visit(try_move(copy board, game, mover, stocked, ranks, half.of(trying, 0)))
+    visit(try_move(copy board, game, mover, has_supply, ranks, half.of(trying, 0)))
   }
 }
 
@@ -82,7 +75,7 @@ simd fn try_move(
   take board: Board,
   game: Game,
   mover: Player,
-  stocked: Stocked,
+  has_supply: HasSupply,
   ranks: [Row],
   lanes: Half,
 ) -> Trial {
@@ -91,10 +84,10 @@ simd fn try_move(
 
   by_pattern = both(lanes, board.play(game, mover, ranks, 0, lanes))
   going_on = without(lanes, by_pattern)
-  replying = both(both(going_on, stocked.opponent), find_moves(edit board, game, mover.other()))
+  replying = both(both(going_on, has_supply.opponent), find_moves(edit board, game, mover.other()))
   var stuck = without(going_on, replying)
   if game.rules.passes and stuck != half.zeros() {
-    stuck = without(stuck, both(stocked.mover, would_have_move(board, game, mover)))
+    stuck = without(stuck, both(has_supply.mover, would_have_move(board, game, mover)))
   }
 
   (won, lost) = when_opponent_is_stuck(board, game, mover, stuck)
