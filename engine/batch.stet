@@ -16,11 +16,11 @@ import ../sliced/row { Lane, LaneCount, Row, both, is_set, without }
 import ../survey/tally { Tally }
 import ./board { Board, BoardSnapshot }
 import ./compiler { Game }
+import ./endings
 import ./lookahead
 import ./standings { Standings }
 import ./supply_left { SupplyAhead, SupplyLeft }
 import ./threats { Threats }
-import ./trials
 
 pub type Batch {
   game: read Game,
@@ -444,8 +444,8 @@ simd fn Batch.end_if_both_stuck(edit self) {
 
   opponent = @mover.other()
   has_cell = half.join(
-    trials.would_have_move(@boards[0], @game, opponent),
-    trials.would_have_move(@boards[1], @game, opponent),
+    @boards[0].would_have_move(@game, opponent),
+    @boards[1].would_have_move(@game, opponent),
   )
 
   @passing = both(@passing, @supply_of(opponent).can_play(has_cell))
@@ -504,15 +504,8 @@ simd fn Batch.end_stuck(edit self, lanes: Row, stuck_player: Player) {
   claim @standings.keeps(old @standings)
 
   if not row.has_any(lanes) { return }
-  match @game.rules.when_stuck {
-    :draw => @standings.end(lanes, :draw)
-    :loses => @standings.end(lanes, :won_by(stuck_player.other()))
-    :wins => @standings.end(lanes, :won_by(stuck_player))
-    :most_stones => {
-      (ahead, behind) = @leads()
-      @standings.end_by_lead(lanes, ahead, behind)
-    }
-  }
+  (first, second) = endings.winners<row.words>(@game, stuck_player, () => @leads())
+  @standings.end_with_winners(lanes, first, second)
 }
 
 // Returns the live games in which the first player has more stones, and those in which the second

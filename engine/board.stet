@@ -112,6 +112,27 @@ internal inline fn Board.find_moves(edit self, game: Game, mover: Player) {
   @chooser.count(plane_of(@registers, game, game.layout.legal_for(mover)))
 }
 
+// Finds the player's legal cells, and returns the lanes that have any. A board knows nothing of
+// supplies, so the player may still lack a stone.
+internal inline fn Board.find_any_move(edit self, game: Game, player: Player) -> Half {
+  proved require @is_for(game)
+  claim @is_for(game)
+
+  @find_moves(game, player)
+  var found = half.zeros()
+  for digit in @chooser.totals.overall() { found = either(found, digit) }
+
+  found
+}
+
+// The same, on a copy, so that the legal cells that the board has found stay as they are.
+internal inline fn Board.would_have_move(self, game: Game, player: Player) -> Half {
+  proved require @is_for(game)
+
+  var passed = copy self
+  passed.find_any_move(game, player)
+}
+
 // Plays the legal cell that has each of these lanes' ranks, and returns the lanes in which the
 // mover then holds a pattern.
 internal inline fn Board.play(

@@ -48,13 +48,13 @@ pub inline fn Standings.end(edit self, lanes: Row, outcome: Outcome) {
   }
 }
 
-// The same, with a win for whoever leads, and otherwise a draw.
-pub inline fn Standings.end_by_lead(edit self, lanes: Row, first_leads: Row, second_leads: Row) {
+// The same, given the lanes that each player wins. The others are drawn.
+pub inline fn Standings.end_with_winners(edit self, lanes: Row, first: Row, second: Row) {
   claim every k in 0..row.words { @live[k] == (old @live)[k] & ~lanes[k] }
   claim @keeps(old self)
 
-  @end(both(lanes, first_leads), :won_by(:first))
-  @end(both(lanes, second_leads), :won_by(:second))
+  @end(both(lanes, first), :won_by(:first))
+  @end(both(lanes, second), :won_by(:second))
   @end(lanes, :draw)
 }
 

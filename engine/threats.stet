@@ -7,9 +7,9 @@ import ../sliced/half { Half }
 import ../sliced/row { both, either, inverse, without }
 import ./board { Board }
 import ./compiler { Game }
+import ./endings { when_opponent_is_stuck }
 import ./gates { Gates }
 import ./supply_left { HasSupply, SupplyAhead }
-import ./trials { when_opponent_is_stuck }
 
 // Each player's patterns, as the positions of their cells, with none listed twice.
 pub type Threats { first: List<List<Size>>, second: List<List<Size>>, gates: Gates }

@@ -7,6 +7,7 @@ import ../sliced/numbers
 import ../sliced/row { Row, both, either, without }
 import ./board { Board }
 import ./compiler { Game }
+import ./endings { when_opponent_is_stuck }
 import ./supply_left { HasSupply, SupplyAhead }
 
 // Returns, for each cell, those of these lanes in which a move there wins. The mover's legal cells
@@ -84,54 +85,14 @@ simd fn try_move(
 
   by_pattern = both(lanes, board.play(game, mover, ranks, 0, lanes))
   going_on = without(lanes, by_pattern)
-  replying = both(both(going_on, has_supply.opponent), find_moves(edit board, game, mover.other()))
+  replying = both(both(going_on, has_supply.opponent), board.find_any_move(game, mover.other()))
   var stuck = without(going_on, replying)
   if game.rules.passes and stuck != half.zeros() {
-    stuck = without(stuck, both(has_supply.mover, would_have_move(board, game, mover)))
+    stuck = without(stuck, both(has_supply.mover, board.would_have_move(game, mover)))
   }
 
   (won, lost) = when_opponent_is_stuck(board, game, mover, stuck)
   Trial { board, won: either(by_pattern, won), lost, replying }
-}
-
-// Returns the lanes in which the player has a move, if it has a stone.
-inline fn find_moves(edit board: Board, game: Game, player: Player) -> Half {
-  proved require board.is_for(game)
-  claim board.is_for(game)
-
-  board.find_moves(game, player)
-  var found = half.zeros()
-  for digit in board.chooser.totals.overall() { found = either(found, digit) }
-
-  found
-}
-
-// The same, on a copy, so that the legal cells that the board has found stay as they are.
-internal inline fn would_have_move(board: Board, game: Game, player: Player) -> Half {
-  proved require board.is_for(game)
-
-  var passed = copy board
-  find_moves(edit passed, game, player)
-}
-
-// Returns those of these lanes that the mover has won, and those that it has lost.
-internal inline fn when_opponent_is_stuck(
-  board: Board,
-  game: Game,
-  mover: Player,
-  lanes: Half,
-) -> (Half, Half) {
-  if lanes == half.zeros() { return (lanes, lanes) }
-  match game.rules.when_stuck {
-    :draw => (half.zeros(), half.zeros())
-    :loses => (lanes, half.zeros())
-    :wins => (half.zeros(), lanes)
-    :most_stones => {
-      (first, second) = board.leads(game)
-      (ahead, behind) = if mover is :first { (first, second) } else { (second, first) }
-      (both(lanes, ahead), both(lanes, behind))
-    }
-  }
 }
 
 // Adds each of these lanes to the cell that it tried, if it tried one.
