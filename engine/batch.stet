@@ -1,6 +1,6 @@
 // Plays a row's worth of games in step. It's the same player's turn in all of them, so a game whose
 // player has to pass sits that turn out.
-part reusing, batch_terms, proofs/batch
+part passing, reusing, batch_terms, proofs/batch
 
 import ../game/referee { MoveError }
 import ../game/rules { Cell, Outcome, Player, Stones }
@@ -43,9 +43,7 @@ pub type Batch {
   // The first player's, and the second's.
   supplies: [SupplyLeft; 2],
   fold: Folded? = none,
-  // Whether a caller can see the results between steps. If not, a game in which neither player can
-  // move is left to end at its second pass, which saves looking for the opponent's moves.
-  is_watched: Bool = false,
+  stuck_check: StuckCheck,
 } where counts.size == ranks.digits
   claim every board in @boards { board.is_for(@game) }
   claim @standings.are_live(@moving)
@@ -69,15 +67,20 @@ pub fn Batch.new(game: Game, seed: Int, stream: Int = 0, styles: Styles = Styles
   }
 
   known = if styles == Styles {} { none } else { Threats.of(game).map(found => Frozen.of(found)) }
-  var batch = Batch.blank(game, styles, known, Dice(seed, stream))
-  batch.is_watched = true
+  var batch = Batch.blank(game, styles, known, Dice(seed, stream), :at_once)
   batch.boards[0].set_up(game)
   batch.boards[1].set_up(game)
   batch.begin_turn()
   batch
 }
 
-fn Batch.blank(game: Game, styles: Styles, take known: Frozen<Threats>?, take dice: Dice) -> Batch {
+fn Batch.blank(
+  game: Game,
+  styles: Styles,
+  take known: Frozen<Threats>?,
+  take dice: Dice,
+  stuck_check: StuckCheck,
+) -> Batch {
   (supply, cells) = (game.rules.supply, game.rules.cells.size)
   Batch {
     game,
@@ -93,6 +96,7 @@ fn Batch.blank(game: Game, styles: Styles, take known: Frozen<Threats>?, take di
     standings: Standings(),
     lengths: numbers.zero(cells),
     supplies: [SupplyLeft(supply.first, cells), SupplyLeft(supply.second, cells)],
+    stuck_check,
   }
 }
 
@@ -228,7 +232,8 @@ pub fn Batch.finish(edit self) {
   claim @is_over()
   claim terminates
 
-  @is_watched = false
+  // Nobody can read a result until all of the games are over.
+  @stuck_check = :at_second_pass
   for _ in 0..=compiler.most_steps(@game) {
     if @is_over() { return }
     @step()
@@ -428,28 +433,15 @@ fn Batch.begin_turn(edit self) {
   claim if (old self).is_kept_up() { @is_ready() }
 
   @find_moves()
-  if not row.has_any(@moving) and not @is_over() {
-    @mover = @mover.other()
-    @find_moves()
-  }
+  if row.has_any(@moving) { return @pass_or_end_stuck(@stuck_check) }
 
-  prove @keeps(old self)
-  if @is_watched and row.has_any(@passing) { @end_if_both_stuck() }
-}
+  // Any second pass comes within this step, so no batch gains by looking sooner.
+  @pass_or_end_stuck(:at_second_pass)
+  if @is_over() { return }
 
-// Ends each game that would pass to an opponent who has no move either.
-simd fn Batch.end_if_both_stuck(edit self) {
-  claim @keeps(old self)
-  claim if (old self).is_ready() { @is_ready() }
-
-  opponent = @mover.other()
-  has_cell = half.join(
-    @boards[0].would_have_move(@game, opponent),
-    @boards[1].would_have_move(@game, opponent),
-  )
-
-  @passing = both(@passing, @supply_of(opponent).can_play(has_cell))
-  @end_stuck(without(without(@standings.live, @moving), @passing), @mover)
+  @mover = @mover.other()
+  @find_moves()
+  @pass_or_end_stuck(:at_second_pass)
 }
 
 simd fn Batch.find_moves(edit self) {
@@ -463,24 +455,6 @@ simd fn Batch.find_moves(edit self) {
   prove every lane: Lane {
     is_set(@moving, lane)
       == (is_set(@standings.live, lane) and numbers.value(@counts, lane) > 0 and @has_stone(lane))
-  }
-
-  @pass_or_end_stuck()
-}
-
-inline fn Batch.pass_or_end_stuck(edit self) {
-  claim @standings.keeps(old @standings)
-  claim every lane: Lane {
-    is_set(old @standings.live, lane) or not is_set(@standings.live, lane)
-  }
-
-  stuck = without(@standings.live, @moving)
-  if @game.rules.passes {
-    // After two passes in a row, it's the opponent who was stuck first.
-    @end_stuck(both(stuck, @passing), @mover.other())
-    @passing = without(stuck, @passing)
-  } else {
-    @end_stuck(stuck, @mover)
   }
 }
 
@@ -497,22 +471,4 @@ inline fn count_moves(edit boards: [Board; 2], game: Game, mover: Player, edit c
     board.find_moves(game, mover)
     numbers.store_side(edit counts, side, board.chooser.totals.overall())
   }
-}
-
-simd fn Batch.end_stuck(edit self, lanes: Row, stuck_player: Player) {
-  proved require every k in 0..row.words { lanes[k] & @moving[k] == 0 }
-  claim @standings.keeps(old @standings)
-
-  if not row.has_any(lanes) { return }
-  (first, second) = endings.winners<row.words>(@game, stuck_player, () => @leads())
-  @standings.end_with_winners(lanes, first, second)
-}
-
-// Returns the live games in which the first player has more stones, and those in which the second
-// has.
-inline fn Batch.leads(self) -> (Row, Row) {
-  low = @boards[0].leads(@game)
-  if @fold is some(folded) { return (folded.fold.undo(low.0), folded.fold.undo(low.1)) }
-  high = @boards[1].leads(@game)
-  (half.join(low.0, high.0), half.join(low.1, high.1))
 }

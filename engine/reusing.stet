@@ -63,7 +63,7 @@ pub fn Snapshot.batch(self, game: Game, dice: Dice) -> Box<Batch> {
   from game
   claim if @is_ready(game) { result.value.is_ready() }
 
-  var batch = Box.of(Batch.blank(game, @styles, @threats, dice))
+  var batch = Box.of(Batch.blank(game, @styles, @threats, dice, :at_second_pass))
   @restore(edit batch.value, dice)
   batch
 }
