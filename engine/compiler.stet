@@ -7,11 +7,11 @@ import ../sliced/circuit { Circuit, Term, alone }
 import ../sliced/half
 import ../sliced/lines { longest_line }
 import ../sliced/program { Pass, Planes, Register, ones, zeros }
-import ../sliced/sandwiches { Listed }
 import ../sliced/scans { Scan }
-import ./layout { Layout, Plane, are_stacks, stones_of }
+import ./layout { Layout, Plane, stones_of }
 import ./links { compile_spread }
-import ./runs { Goals, columns_of, remove_all, rows_of, sandwich_lines }
+import ./recipe { Recipe, are_stacks }
+import ./runs { Goals, columns_of, remove_all, rows_of }
 
 // One player's turn. A legal plane is filled either by `find_legal` on every turn, or by `set_up`
 // just once. When a cell has been chosen, `make_move` flips and places stones, and leaves the
@@ -60,11 +60,11 @@ pub fn compile(rules: Rules) -> Game fails RulesError {
   goals = Goals(numbered, :first)
   is_symmetric = numbered.patterns.all(pattern => pattern.only_for is none)
   second_goals = if is_symmetric { copy goals } else { Goals(numbered, :second) }
-  layout = Layout(numbered, goals)
-  sandwiched = sandwich_lines(numbered).map(found => sandwiches.by_line_size(found))
+  recipe = Recipe(numbered)
+  layout = Layout(numbered, recipe, goals)
   turns = [
-    compile_turn(numbered, goals, sandwiched, View { layout, mover: :first }),
-    compile_turn(numbered, second_goals, sandwiched, View { layout, mover: :second }),
+    compile_turn(numbered, recipe, goals, View { layout, mover: :first }),
+    compile_turn(numbered, recipe, second_goals, View { layout, mover: :second }),
   ]
 
   // The proofs about playing rest on this check, and not on how the turns were made.
@@ -111,56 +111,55 @@ fn View.planes(self, third: Plane) -> Planes {
   Planes { own: @own(), opposing: @opposing(), third: @layout.register(third), size }
 }
 
-fn compile_turn(rules: NumberedRules, goals: Goals, sandwiched: List<Listed>?, view: View) -> Turn {
+// The passes run in the order in which they're compiled. They share one circuit, which works out
+// each formula only once, so a later pass may read what an earlier one left in a register.
+fn compile_turn(rules: NumberedRules, recipe: Recipe, goals: Goals, view: View) -> Turn {
+  proved require view.layout.upkeep == recipe.legality.upkeep()
   claim view.layout.upkeep is :recounted or not result.ends_by_recording
 
-  var circuit = Circuit(view.layout.size()), turn = Turn {}, spreads = List<Pass>()
-  is_recounted = view.layout.upkeep is :recounted
-  keeps_legal = is_recounted and links.only_closes(rules)
-  if keeps_legal {
-    var once = Circuit(view.layout.size())
-    turn.set_up = find_legal(edit once, rules, sandwiched, view)
-    turn.set_up_register_count = once.register_count
-  } else if is_recounted {
-    turn.find_legal = find_legal(edit circuit, rules, sandwiched, view)
-  }
-
-  chosen = view.layout.register(:chosen)
-  if sandwiched is some(along) {
-    turn.make_move = [:mark(chosen), :flip_sandwiches(view.planes(:chosen), along)]
-  } else if links.captures(rules) is some(captured) {
-    if not captured.is_empty() {
-      spread = compile_spread(edit circuit, view.layout, captured)
-      spreads.push(:capture(view.own(), view.opposing(), spread))
+  var circuit = Circuit(view.layout.size())
+  var turn = Turn { ends_by_recording: never_reads_stones(rules, recipe) }
+  match recipe.legality {
+    // The chooser reads these off the stones.
+    :any_empty_cell | :plain_gravity(_) => {}
+    :found_each_turn => turn.find_legal = find_legal(edit circuit, rules, recipe, view)
+    :only_closing(_) => {
+      // This runs before the first move only, so no turn may reuse its formulas.
+      var once = Circuit(view.layout.size())
+      turn.set_up = find_legal(edit once, rules, recipe, view)
+      turn.set_up_register_count = once.register_count
     }
-  } else {
-    emit_flips(edit circuit, rules, view)
-    turn.make_move = [:mark(chosen)] + circuit.take_passes()
   }
 
-  if keeps_legal { spreads += close_cells(edit circuit, rules, view) }
-  if not spreads.is_empty() {
-    turn.make_move += [:unpack(view.layout.in_group(0))] + circuit.take_passes() + spreads
-  }
+  // Flips are judged on the board before the move, so they come before the stone is placed.
+  turn.make_move = flip_runs(edit circuit, rules, recipe, view)
+  turn.make_move += capture_and_close(edit circuit, rules, recipe, view)
 
-  turn.ends_by_recording =
-    keeps_legal and rules.flips.is_empty() and rules.patterns.is_empty() and not rules.counts_stones
-  turn.make_move += place_and_find_runs(rules, goals, view)
+  // Patterns are judged on the board after it, when no earlier formula can be relied on.
   circuit.forget()
-  circuit.accumulate(goals.others.map(pattern => rules.cells(pattern).map(cell => view.own(cell))))
-  turn.make_move += circuit.take_passes()
+  turn.make_move += place_and_find_runs(rules, goals, view)
+  turn.make_move += find_other_patterns(edit circuit, rules, goals, view)
+
   turn.register_count = circuit.register_count
   turn
+}
+
+// Says whether games can be played to their results by the legal cells alone, as in Obstruction.
+fn never_reads_stones(rules: NumberedRules, recipe: Recipe) -> Bool {
+  recipe.legality is :only_closing(_)
+    and recipe.flipping is :no_flips
+    and rules.patterns.is_empty()
+    and not rules.counts_stones
 }
 
 fn find_legal(
   edit circuit: Circuit,
   rules: NumberedRules,
-  sandwiched: List<Listed>?,
+  recipe: Recipe,
   view: View,
 ) -> List<Pass> {
   var passes = List<Pass>()
-  if rules.must_flip and sandwiched is some(along) {
+  if rules.must_flip and recipe.flipping is :sandwiches(along) {
     passes.push(:find_sandwiches(view.planes(:legal), along))
   } else {
     emit_legality(edit circuit, rules, view)
@@ -168,6 +167,43 @@ fn find_legal(
 
   emit_blocks(edit circuit, rules, view)
   passes + circuit.take_passes()
+}
+
+// Makes the flips that depend on other stones. They read the move from the `chosen` plane.
+fn flip_runs(
+  edit circuit: Circuit,
+  rules: NumberedRules,
+  recipe: Recipe,
+  view: View,
+) -> List<Pass> {
+  mark = Pass.mark(view.layout.register(:chosen))
+  match recipe.flipping {
+    :no_flips | :captures(_) => []
+    :sandwiches(along) => [mark, :flip_sandwiches(view.planes(:chosen), along)]
+    :any_runs => {
+      emit_flips(edit circuit, rules, view)
+      [mark] + circuit.take_passes()
+    }
+  }
+}
+
+// Makes the changes that depend only on which cell was chosen. The choice is unpacked first, the
+// circuit then takes unions of its groups and slots, and all of the spreads read those.
+fn capture_and_close(
+  edit circuit: Circuit,
+  rules: NumberedRules,
+  recipe: Recipe,
+  view: View,
+) -> List<Pass> {
+  var spreads = List<Pass>()
+  if recipe.flipping is :captures(captured) {
+    spread = compile_spread(edit circuit, view.layout, captured)
+    spreads.push(:capture(view.own(), view.opposing(), spread))
+  }
+
+  if recipe.legality is :only_closing(_) { spreads += close_cells(edit circuit, rules, view) }
+  if spreads.is_empty() { return [] }
+  [Pass.unpack(view.layout.in_group(0))] + circuit.take_passes() + spreads
 }
 
 fn close_cells(edit circuit: Circuit, rules: NumberedRules, view: View) -> List<Pass> {
@@ -235,4 +271,14 @@ fn place_and_find_runs(rules: NumberedRules, goals: Goals, view: View) -> List<P
   }
 
   passes
+}
+
+fn find_other_patterns(
+  edit circuit: Circuit,
+  rules: NumberedRules,
+  goals: Goals,
+  view: View,
+) -> List<Pass> {
+  circuit.accumulate(goals.others.map(pattern => rules.cells(pattern).map(cell => view.own(cell))))
+  circuit.take_passes()
 }

@@ -7,7 +7,7 @@ import ../sliced/numbers { Digits }
 import ../sliced/program { Register }
 import ../sliced/stones { StonePlanes, constants }
 import ../sliced/totals { Upkeep }
-import ./links
+import ./recipe { Recipe, are_stacks }
 import ./runs { Goals }
 
 // Each plane has a register for every cell. The first two hold the players' stones. The second
@@ -45,22 +45,17 @@ spec fn is_plane_size(words: Int, plane_size: Int, is_needed: Bool) -> Bool {
   words == plane_size * half.words or (words == 0 and not is_needed)
 }
 
-pub fn Layout.new(rules: NumberedRules, goals: Goals) -> Layout {
+internal fn Layout.new(rules: NumberedRules, recipe: Recipe, goals: Goals) -> Layout {
+  proved require recipe.legality.suits(rules)
+  claim result.upkeep == recipe.legality.upkeep()
   claim rules.cell_count() <= result.grouping.groups * result.grouping.slots
   claim result.upkeep is :raised or rules.cell_count() < 1 << result.digits
   claim if result.upkeep is :raised {
     are_stacks(rules.start, result.grouping.groups, result.grouping.slots)
   }
 
-  cells = rules.cell_count()
-  columns = stacked_columns(rules)
-  upkeep: Upkeep = if columns is not none {
-    :raised
-  } else if rules.blocks.is_empty() and not rules.must_flip {
-    :removed
-  } else {
-    :recounted
-  }
+  (cells, upkeep) = (rules.cell_count(), recipe.legality.upkeep())
+  columns: Size? = if recipe.legality is :plain_gravity(count) { count } else { none }
 
   // Runs are cheapest to find if each of the board's rows is a group, unless it's a very short one.
   var slots = columns else cells.isqrt().round_up(8)
@@ -79,9 +74,8 @@ pub fn Layout.new(rules: NumberedRules, goals: Goals) -> Layout {
     is_needed = match plane {
       :first | :second => true
       :legal => upkeep is :recounted
-      :second_legal =>
-        links.only_closes(rules) and rules.blocks.any(block => block.holds is not :any_stone)
-      :chosen => links.captures(rules) is none
+      :second_legal => recipe.legality is :only_closing(:each_apart)
+      :chosen => recipe.flipping is :sandwiches(_) | :any_runs
     }
 
     bounds[i + 1] = bounds[i] + program.register(if is_needed { plane_size } else { 0 })
@@ -94,38 +88,6 @@ pub fn Layout.new(rules: NumberedRules, goals: Goals) -> Layout {
     plane_size,
     bounds,
   }
-}
-
-// Says that the cells make a rectangle, in which no stone floats.
-pub spec fn are_stacks(owners: [Player?], groups: Int, slots: Size) -> Bool {
-  owners.size == groups * slots and every cell in slots..owners.size {
-    owners[cell] is none or owners[cell - slots] is not none
-  }
-}
-
-// Returns the number of columns, if the board is a rectangle and its only limit on moves is
-// gravity.
-fn stacked_columns(rules: NumberedRules) -> Size? {
-  claim if result is some(slots) {
-    slots > 0 and are_stacks(rules.start, rules.cell_count() / slots, slots)
-  }
-
-  first = try rules.blocks.first()
-  columns = first.cell - first.neighbor
-  if rules.must_flip or columns <= 0 or rules.cell_count() % columns != 0 { return none }
-
-  var is_supported = List.filled_by(rules.cell_count(), cell => cell < columns)
-  for block in rules.blocks {
-    invariant every cell in columns..is_supported.size {
-      not is_supported[cell] or rules.start[cell] is none or rules.start[cell - columns] is not none
-    }
-
-    if block.holds is not :no_stone or block.cell - block.neighbor != columns { return none }
-    if rules.start[block.cell] is not none and rules.start[block.neighbor] is none { return none }
-    is_supported[block.cell] = true
-  }
-
-  if is_supported.has(false) { none } else { columns }
 }
 
 pub fn Layout.stone_planes(self) -> StonePlanes { StonePlanes { cells: @plane_size } }

@@ -3,7 +3,7 @@ import ../game/rules { Rules }
 
 fn upkeep_of(game: Rules) -> Upkeep {
   checked = NumberedRules(game)
-  Layout(checked, Goals(checked, :first)).upkeep
+  Layout(checked, Recipe(checked), Goals(checked, :first)).upkeep
 }
 
 expect upkeep_of(classics.tic_tac_toe()) is :removed
