@@ -17,7 +17,10 @@ import ./layout { Plane, stones_of }
 pub type Board {
   registers: List<u64>,
   pub readonly chooser: Chooser,
-  pub is_recording: Bool = true,
+  // Whether to place even the stones that no rule will read, so that `stones` can show them. A
+  // survey turns this off, since it only counts results and lengths, and those can't depend on such
+  // stones. Under most rules every stone is read, and this changes nothing.
+  pub records_stones: Bool = true,
 }
 
 // Has room for a game, but has to be set up or restored.
@@ -154,9 +157,7 @@ internal inline fn Board.play(
   }
 
   @choose(game, mover, ranks, side, lanes)
-  turn = game.turn(mover)
-  skipped = Int(turn.ends_by_recording and not @is_recording)
-  won = @run(game, turn.make_move[..turn.make_move.size - skipped], lanes)
+  won = @run(game, game.turn(mover).move_passes(@records_stones), lanes)
   prove if game.layout.upkeep is not :recounted {
     game.layout.stone_planes().follow(old @registers, @registers, lanes, @chooser, true)
   }

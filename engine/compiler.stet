@@ -22,9 +22,14 @@ pub data Turn {
   set_up_register_count: Size = 0,
   find_legal: List<Pass> = [],
   make_move: List<Pass> = [],
-  // The last pass only places the stone, and the rules never look at it again.
+  // The last pass of `make_move` places a stone that no rule will read, just to record the move.
   ends_by_recording: Bool = false,
   register_count: Size = 0,
+}
+
+// Returns the passes that a board has to run to make a move.
+internal inline fn Turn.move_passes(self, records_stones: Bool) -> [Pass] {
+  @make_move[..@make_move.size - Int(@ends_by_recording and not records_stones)]
 }
 
 // Says whether the turn's only effects on the stones can be to place the chosen one, and to flip.

@@ -105,8 +105,8 @@ pub simd fn Snapshot.restore(self, edit batch: Batch, dice: Dice) {
 }
 
 // Plays the games in the first lanes to their ends, and adds them up. That gives what `finish` and
-// `tally` would, but it's quicker, since it needn't keep the boards of finished games. So the
-// batch is only fit to be restored afterward.
+// `tally` would, but it's quicker, since it needn't keep the boards of finished games, or stones
+// that no rule reads. So the batch is only fit to be restored afterward.
 //
 // Folding costs as much as a few turns, so it's only done while enough cells are empty.
 pub simd fn play_out(edit batch: Batch, lanes: LaneCount, enough_empty: Size = 8) -> Tally {
@@ -115,7 +115,7 @@ pub simd fn play_out(edit batch: Batch, lanes: LaneCount, enough_empty: Size = 8
     if (old batch).is_ready() { games.is_ready() or games.is_folded() }
   }
 
-  batch.stop_recording()
+  batch.stop_recording_stones()
   for _ in 0..=compiler.most_steps(batch.game) {
     if batch.standings.have_ended(lanes) { return batch.tally(lanes) }
     if batch.empty_cells() >= enough_empty { batch.try_folding() }
@@ -125,11 +125,11 @@ pub simd fn play_out(edit batch: Batch, lanes: LaneCount, enough_empty: Size = 8
   overran()
 }
 
-inline fn Batch.stop_recording(edit self) {
+inline fn Batch.stop_recording_stones(edit self) {
   claim if (old self).is_ready() { @is_ready() }
 
-  @boards[0].is_recording = false
-  @boards[1].is_recording = false
+  @boards[0].records_stones = false
+  @boards[1].records_stones = false
 }
 
 inline fn Batch.try_folding(edit self) {
