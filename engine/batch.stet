@@ -207,7 +207,7 @@ fn Batch.play_pick(edit self) {
 
 fn Batch.picks(self) -> Picks {
   // They're some of a live game's legal cells, and there's at least one if it has any.
-  claim result.legal.size == @game.start.size
+  claim result.legal.size == @game.cell_count()
   claim every lane: Lane {
     if @is_ready() and is_set(@standings.live, lane) { result.are_from(@legal_cells(lane), lane) }
   }
@@ -246,7 +246,7 @@ pub fn overran() -> never { panic("a game outlasted its board") }
 
 // Returns the cells that the mover can play in all of the games.
 pub fn Batch.common_moves(self) -> List<Cell> {
-  @game.positions.filter_map((cell, position) => if @is_common_move(position) {
+  @game.numbered.positions.filter_map((cell, position) => if @is_common_move(position) {
     cell
   } else {
     none
@@ -274,7 +274,7 @@ pub fn Batch.play_everywhere(edit self, cell: Cell) fails MoveError {
   }
 
   if @is_over() { fail :game_over }
-  position = @game.positions.get(cell) else fail :illegal(cell)
+  position = @game.numbered.positions.get(cell) else fail :illegal(cell)
   if not @is_common_move(position) { fail :illegal(cell) }
 
   proof standings.live_games_have_no_outcome(@standings, @moving)
@@ -307,7 +307,7 @@ pub fn Batch.play_everywhere(edit self, cell: Cell) fails MoveError {
 }
 
 fn Batch.ranks_of(self, position: Size) -> List<Row> {
-  proved require position < @game.start.size
+  proved require position < @game.cell_count()
   claim result.size == @counts.size
   claim every lane: Lane {
     @boards[lane / half.lanes].is_rank(
@@ -355,7 +355,7 @@ pub fn Batch.stones(self, lane: Lane) -> Stones {
 pub fn Batch.outcome(self, lane: Lane) -> Outcome? { @standings.outcome(lane) }
 
 fn Batch.is_common_move(self, position: Size) -> Bool {
-  proved require position < @game.start.size
+  proved require position < @game.cell_count()
   claim if result {
     every lane: Lane { is_set(@moving, lane) }
   }

@@ -117,7 +117,7 @@ internal spec fn Batch.drew_among(self, picked: Picks, lane: Lane) -> Bool {
 
 // Says that a game's last choice was the cell of this name, and no other.
 pub spec fn Batch.chose_only(self, name: Cell, lane: Lane) -> Bool {
-  @game.positions.get(name) is some(position) and every cell: Size {
+  @game.numbered.positions.get(name) is some(position) and every cell: Size {
     @boards[lane / half.lanes].chooser.chose(cell, lane % half.lanes) == (cell == position)
   }
 }

@@ -47,9 +47,11 @@ internal simd fn Board.set_up(edit self, game: Game) {
   }
 
   slots = layout.grouping.slots
-  open = List.filled_by(game.start.size, cell => {
-    game.start[cell] is none
-      and (layout.upkeep is :removed or cell < slots or game.start[cell - slots] is not none)
+  open = List.filled_by(game.cell_count(), cell => {
+    game.numbered.start[cell] is none
+      and (layout.upkeep is :removed
+        or cell < slots
+        or game.numbered.start[cell - slots] is not none)
   })
 
   @chooser.totals.start_at(open, slots)
@@ -61,16 +63,16 @@ internal simd fn Board.set_up(edit self, game: Game) {
 inline fn Board.place_start(edit self, game: Game) {
   spec planes = game.layout.stone_planes()
   claim every lane in 0..half.lanes {
-    every cell, owner in game.start {
+    every cell, owner in game.numbered.start {
       planes.on(@registers, cell, lane) == (owner == :first, owner == :second)
     }
   }
 
-  for cell, owner in game.start {
+  for cell, owner in game.numbered.start {
     invariant every lane in 0..half.lanes {
       every done in 0..cell {
         planes.on(@registers, done, lane)
-          == (game.start[done] == :first, game.start[done] == :second)
+          == (game.numbered.start[done] == :first, game.numbered.start[done] == :second)
       }
     }
 
@@ -213,10 +215,10 @@ inline fn Board.choose(
     own = plane_of(@registers, game, stones_of(mover))
     opposing = plane_of(@registers, game, stones_of(mover.other()))
     prove every lane in 0..half.lanes {
-      chooser.taken_cells(own, opposing, game.start.size, lane) == @taken_cells(game, lane)
+      chooser.taken_cells(own, opposing, game.cell_count(), lane) == @taken_cells(game, lane)
     }
 
-    @chooser.choose_empty(ranks, side, lanes, own, opposing, proof_only(game.start.size))
+    @chooser.choose_empty(ranks, side, lanes, own, opposing, proof_only(game.cell_count()))
   }
 }
 
@@ -311,7 +313,7 @@ internal simd fn Board.fold_in(edit self, game: Game, high: Board, fold: Fold) {
 
 pub fn Board.stones(self, game: Game, lane: HalfLane) -> Stones {
   claim every name: Cell {
-    result.get(name) == @owner(game, name, game.start.size, lane)
+    result.get(name) == @owner(game, name, game.cell_count(), lane)
   }
 
   var found: Stones = Map()
@@ -349,7 +351,7 @@ internal inline fn Board.all_held(self, game: Game, player: Player) -> [u64] {
 }
 
 internal inline fn Board.legal(self, game: Game, mover: Player, cell: Size) -> Half {
-  proved require @is_for(game), cell < game.start.size
+  proved require @is_for(game), cell < game.cell_count()
   claim every lane in 0..half.lanes {
     if @is_kept_up(game, lane) {
       is_set(result, lane) == ranking.is_legal(@legal_cells(game, mover, lane), cell)
@@ -370,7 +372,7 @@ inline fn Board.taken(self, game: Game, cell: Size) -> Half {
 
 // Returns how many legal cells come before this one.
 internal simd fn Board.rank_of(self, game: Game, mover: Player, cell: Size) -> List<Half> {
-  proved require @is_for(game), cell < game.start.size
+  proved require @is_for(game), cell < game.cell_count()
   claim result.size == game.layout.digits
   claim every lane in 0..half.lanes {
     @is_rank(numbers.value(result, lane), game, mover, cell, lane)

@@ -13,12 +13,12 @@ pub spec fn Board.is_for(self, game: Game) -> Bool {
 pub spec fn Board.taken_cells(self, game: Game, lane: Int) -> [Bool] {
   opaque
 
-  claim result.size == game.start.size
+  claim result.size == game.cell_count()
   claim every cell, is_taken in result {
     is_taken == (game.layout.stone_planes().on(@registers, cell, lane) != (false, false))
   }
 
-  range_list(0, game.start.size)
+  range_list(0, game.cell_count())
     .map(cell => game.layout.stone_planes().on(@registers, cell, lane) != (false, false))
 }
 
@@ -121,7 +121,7 @@ spec fn Board.holds(self, game: Game, player: Player, name: Cell, end: Int, lane
 
 spec fn Board.owner(self, game: Game, name: Cell, end: Int, lane: Int) -> Player? {
   if @holds(game, :second, name, end, lane) { return :second }
-  if @holds(game, :first, name, game.start.size, lane) { :first } else { none }
+  if @holds(game, :first, name, game.cell_count(), lane) { :first } else { none }
 }
 
 // Says that a lane has the stones and the totals that another lane has on the other board.

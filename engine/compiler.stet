@@ -2,7 +2,7 @@
 part flips
 
 import ../game/numbered { NumberedBlock, NumberedRules }
-import ../game/rules { Cell, Content, Player, Rules, RulesError }
+import ../game/rules { Content, Player, Rules, RulesError }
 import ../sliced/circuit { Circuit, Term, alone }
 import ../sliced/half
 import ../sliced/lines { longest_line }
@@ -45,17 +45,16 @@ internal fn Turn.respects_stones(self, layout: Layout) -> Bool {
 // Rules that have been checked and compiled.
 pub type Game {
   pub readonly rules: Rules,
-  internal readonly positions: Map<Cell, Size>,
-  internal readonly start: List<Player?>,
+  internal readonly numbered: NumberedRules,
   internal readonly layout: Layout,
   turns: [Turn; 2],
 }
-  claim @rules.cells.size == @start.size
-  claim every name, cell in @positions { @rules.cells.get(cell) == name }
-  claim @start.size <= @layout.grouping.groups * @layout.grouping.slots
-  claim @layout.upkeep is :raised or @start.size < 1 << @layout.digits
+  claim @rules.cells.size == @numbered.cell_count()
+  claim every name, cell in @numbered.positions { @rules.cells.get(cell) == name }
+  claim @numbered.cell_count() <= @layout.grouping.groups * @layout.grouping.slots
+  claim @layout.upkeep is :raised or @numbered.cell_count() < 1 << @layout.digits
   claim if @layout.upkeep is :raised {
-    are_stacks(@start, @layout.grouping.groups, @layout.grouping.slots)
+    are_stacks(@numbered.start, @layout.grouping.groups, @layout.grouping.slots)
   }
   claim every turn in @turns { @layout.upkeep is :recounted or not turn.ends_by_recording }
   claim every turn in @turns { turn.respects_stones(@layout) }
@@ -77,15 +76,12 @@ pub fn compile(rules: Rules) -> Game fails RulesError {
     panic("a compiled turn could overwrite stones")
   }
 
-  Game { rules, positions: numbered.positions, start: numbered.start, layout, turns }
+  Game { rules, numbered, layout, turns }
 }
 
 internal fn Game.turn(self, player: Player) -> read Turn { @turns[Int(player is :second)] }
 
-// Takes a cell that the rules name.
-internal fn Game.position(self, cell: Cell) -> Size {
-  @positions.get(cell) else panic("the rules were checked")
-}
+internal inline fn Game.cell_count(self) -> Size { @numbered.cell_count() }
 
 // Each move fills a cell, and a game ends at its second pass in a row.
 pub fn most_steps(game: Game) -> Int { 2 * game.rules.cells.size + 1 }

@@ -1,6 +1,6 @@
 // Works out what a move does to the opponent's choice of cells, where nothing flips. A stone then
 // stays where it is, so a cell that it closes never opens again.
-import ../game/numbered { NumberedBlock }
+import ../game/numbered { NumberedBlock, distinct }
 import ../game/rules { Content, Player }
 import ../sliced/half { Half }
 import ../sliced/numbers
@@ -22,15 +22,14 @@ pub type Gates {
 data Supported { cell: Size, supports: List<Size>, openers: List<Size> }
 
 pub fn Gates.new(game: Game) -> Gates {
-  var closings = List<NumberedBlock>(), supports_of = List.filled(game.start.size, List<Size>())
-  var taken_by = List<List<Size>>.filled_by(game.start.size, cell => [cell])
-  for block in game.rules.blocks {
-    (cell, neighbor) = (game.position(block.cell), game.position(block.neighbor))
+  var closings = List<NumberedBlock>(), supports_of = List.filled(game.cell_count(), List<Size>())
+  var taken_by = List<List<Size>>.filled_by(game.cell_count(), cell => [cell])
+  for block in game.numbered.blocks {
     if block.holds is :no_stone {
-      supports_of[cell].push(neighbor)
+      supports_of[block.cell].push(block.neighbor)
     } else {
-      closings.push(NumberedBlock { cell, neighbor, holds: block.holds })
-      if block.holds is not :own_stone { taken_by[neighbor].push(cell) }
+      closings.push(block)
+      if block.holds is not :own_stone { taken_by[block.neighbor].push(block.cell) }
     }
   }
 
@@ -44,12 +43,6 @@ pub fn Gates.new(game: Game) -> Gates {
 
   takes_others = taken_by.any(cells => cells.size > 1)
   Gates { closings, taken_by: if takes_others { taken_by } else { none }, supported }
-}
-
-internal fn distinct(take cells: List<Size>) -> List<Size> {
-  cells.sort()
-  cells.dedup()
-  cells
 }
 
 // Returns, for each cell, those of these lanes in which a move there leaves the opponent none of

@@ -23,7 +23,7 @@ internal fn picks_for(
   by_threats: read Frozen<Threats>?,
 ) -> Picks {
   proved require every board in boards { board.is_for(game) }
-  claim result.legal.size == game.start.size
+  claim result.legal.size == game.cell_count()
   claim every lane: Lane { are_legal(result.legal, boards, game, mover, lane) }
 
   var picks = Picks(legal_cells(boards, game, mover))
@@ -62,10 +62,10 @@ pub spec fn are_legal(
 
 simd fn legal_cells(boards: [Board; 2], game: Game, mover: Player) -> List<Row> {
   proved require every board in boards { board.is_for(game) }
-  claim result.size == game.start.size
+  claim result.size == game.cell_count()
   claim every lane: Lane { are_legal(result, boards, game, mover, lane) }
 
-  var cells = List.filled(game.start.size, row.zeros)
+  var cells = List.filled(game.cell_count(), row.zeros)
   for cell, edit lanes in cells {
     invariant every lane: Lane { are_legal(cells[..cell], boards, game, mover, lane) }
 

@@ -2,6 +2,7 @@
 // where nothing flips, and where it can't matter who runs out of open cells within two moves. A
 // player's threat is then a cell that's the last one it lacks of some pattern. If stones run out,
 // they do so whichever cell is played.
+import ../game/numbered { distinct }
 import ../game/rules { Player }
 import ../sliced/half { Half }
 import ../sliced/row { both, either, inverse, without }
@@ -31,9 +32,9 @@ pub fn Threats.of(game: Game) -> Threats? {
 }
 
 fn patterns_for(game: Game, player: Player) -> List<List<Size>> {
-  game.rules.patterns.filter_map(pattern => {
+  game.numbered.patterns.filter_map(pattern => {
     if pattern.only_for == player.other() { return none }
-    gates.distinct(pattern.cells.map(cell => game.position(cell)))
+    distinct(game.numbered.cells(pattern))
   })
 }
 
@@ -65,7 +66,7 @@ inline fn run_out(game: Game, has_supply: HasSupply) -> Half {
 }
 
 simd fn Threats.of_player(self, board: Board, game: Game, player: Player) -> List<Half> {
-  var cells = List.filled(game.start.size, half.zeros())
+  var cells = List.filled(game.cell_count(), half.zeros())
   own = board.all_held(game, player)
   for pattern in if player is :first { @first[..] } else { @second[..] } {
     var lacks_one = half.zeros(), lacks_two = half.zeros()

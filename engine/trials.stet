@@ -21,7 +21,7 @@ internal fn winning(
 ) -> List<Half> {
   proved require board.is_for(game)
 
-  var cells = List.filled(game.start.size, half.zeros())
+  var cells = List.filled(game.cell_count(), half.zeros())
   try_each(board, game, mover, supply.after_move, lanes, trial => trial.mark(edit cells, trial.won))
   cells
 }
@@ -36,7 +36,7 @@ internal fn safe(
 ) -> List<Half> {
   proved require board.is_for(game)
 
-  var cells = List.filled(game.start.size, half.zeros())
+  var cells = List.filled(game.cell_count(), half.zeros())
   try_each(board, game, mover, supply.after_move, lanes, trial => {
     var unsafe = trial.lost
     try_each(trial.board, game, mover.other(), supply.after_reply, trial.replying, reply => {
@@ -65,7 +65,7 @@ inline fn try_each(
 
   var ranks = List.filled(game.layout.digits, row.zeros), trying = half.join(lanes, half.zeros())
   numbers.store_side(edit ranks, 0, board.chooser.totals.overall())
-  for _ in 0..game.start.size {
+  for _ in 0..game.cell_count() {
     trying = without(trying, numbers.decrement(edit ranks, trying))
     if not row.has_any(trying) { return }
     visit(try_move(copy board, game, mover, has_supply, ranks, half.of(trying, 0)))

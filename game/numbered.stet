@@ -123,6 +123,13 @@ pub fn NumberedRules.run(self, flip: NumberedFlip) -> [Size] {
   @listed[flip.run.start..flip.run.end]
 }
 
+// Rules may name a cell more than once. This lists each just once, in order.
+pub fn distinct(take cells: List<Size>) -> List<Size> {
+  cells.sort()
+  cells.dedup()
+  cells
+}
+
 internal fn NumberedRules.is_won_by(
   self,
   pattern: NumberedPattern,

@@ -130,7 +130,7 @@ proof fn ended_games_are_counted(batch: Batch, lanes: LaneCount, ended: Row, len
 proof fn rank_names_cell(batch: Batch, legal: [Bool], name: Cell, position: Size, lane: Lane) {
   spec rank = ranking.rank_of(legal, position)
 
-  require batch.game.positions.get(name) == position, ranking.is_legal(legal, position)
+  require batch.game.numbered.positions.get(name) == position, ranking.is_legal(legal, position)
   require batch.chose_by_rank(legal, rank, lane)
 
   claim batch.chose_only(name, lane)
@@ -143,7 +143,7 @@ proof fn rank_names_cell(batch: Batch, legal: [Bool], name: Cell, position: Size
 proof fn rank_is_exact(batch: Batch, position: Size, rank: Int, lane: Lane) {
   spec grouping = batch.game.layout.grouping
 
-  require batch.is_ready(), batch.can_move(lane), position < batch.game.start.size
+  require batch.is_ready(), batch.can_move(lane), position < batch.game.cell_count()
   require batch.boards[lane / half.lanes].is_rank(
     rank,
     batch.game,

@@ -41,8 +41,8 @@ proof fn stones_follow(
 pub proof fn stones_stay(earlier: Board, later: Board, game: Game, lane: HalfLane) {
   require later.rests(earlier, game, lane)
   claim every name: Cell {
-    later.owner(game, name, game.start.size, lane)
-      == earlier.owner(game, name, game.start.size, lane)
+    later.owner(game, name, game.cell_count(), lane)
+      == earlier.owner(game, name, game.cell_count(), lane)
   }
 }
 
