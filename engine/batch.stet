@@ -17,16 +17,14 @@ import ../survey/tally { Tally }
 import ./board { Board, BoardSnapshot }
 import ./compiler { Game }
 import ./endings
-import ./lookahead
+import ./lookahead { Lookahead }
 import ./standings { Standings }
 import ./supply_left { SupplyAhead, SupplyLeft }
-import ./threats { Threats }
 
 pub type Batch {
   game: read Game,
   styles: Styles,
-  // A survey's batches all share these.
-  threats: Frozen<Threats>?,
+  lookahead: Lookahead,
   boards: [Board; 2],
   dice: Dice,
   ranks: Ranks,
@@ -66,8 +64,7 @@ pub fn Batch.new(game: Game, seed: Int, stream: Int = 0, styles: Styles = Styles
     }
   }
 
-  known = if styles == Styles {} { none } else { Threats.of(game).map(found => Frozen.of(found)) }
-  var batch = Batch.blank(game, styles, known, Dice(seed, stream), :at_once)
+  var batch = Batch.blank(game, styles, Lookahead(game, styles), Dice(seed, stream), :at_once)
   batch.boards[0].set_up(game)
   batch.boards[1].set_up(game)
   batch.begin_turn()
@@ -77,7 +74,7 @@ pub fn Batch.new(game: Game, seed: Int, stream: Int = 0, styles: Styles = Styles
 fn Batch.blank(
   game: Game,
   styles: Styles,
-  take known: Frozen<Threats>?,
+  take lookahead: Lookahead,
   take dice: Dice,
   stuck_check: StuckCheck,
 ) -> Batch {
@@ -85,7 +82,7 @@ fn Batch.blank(
   Batch {
     game,
     styles,
-    threats: known,
+    lookahead,
     boards: [Board.blank(game), Board.blank(game)],
     dice,
     ranks: Ranks(game.layout.digits),
@@ -212,10 +209,8 @@ fn Batch.picks(self) -> Picks {
     if @is_ready() and is_set(@standings.live, lane) { result.are_from(@legal_cells(lane), lane) }
   }
 
-  are_exact = threats.are_exact(@game, @empty_cells())
-  by_threats: read Frozen<Threats>? = if are_exact { @threats } else { none }
   supplies = SupplyAhead.of_sides(@supply_of(@mover), @supply_of(@mover.other()))
-  lookahead.picks_for(@boards, @game, @mover, @styles.of(@mover), supplies, @moving, by_threats)
+  @lookahead.picks(@boards, @game, @mover, @styles.of(@mover), supplies, @empty_cells(), @moving)
 }
 
 inline fn Batch.supply_of(self, player: Player) -> read SupplyLeft {

@@ -10,7 +10,7 @@ import ../sliced/program { Pass, Planes, Register, ones, zeros }
 import ../sliced/scans { Scan }
 import ./layout { Layout, Plane, stones_of }
 import ./links { compile_spread }
-import ./recipe { Recipe, are_stacks }
+import ./recipe { Legality, Recipe, are_stacks }
 import ./runs { Goals, columns_of, remove_all, rows_of }
 
 // One player's turn. A legal plane is filled either by `find_legal` on every turn, or by `set_up`
@@ -46,6 +46,7 @@ internal fn Turn.respects_stones(self, layout: Layout) -> Bool {
 pub type Game {
   pub readonly rules: Rules,
   internal readonly numbered: NumberedRules,
+  internal readonly legality: Legality,
   internal readonly layout: Layout,
   turns: [Turn; 2],
 }
@@ -76,7 +77,7 @@ pub fn compile(rules: Rules) -> Game fails RulesError {
     panic("a compiled turn could overwrite stones")
   }
 
-  Game { rules, numbered, layout, turns }
+  Game { rules, numbered, legality: recipe.legality, layout, turns }
 }
 
 internal fn Game.turn(self, player: Player) -> read Turn { @turns[Int(player is :second)] }

@@ -1,6 +1,10 @@
 // Works out which cells a player picks among. It only reads the boards that it's given.
+//
+// There are two ways to find the winning and safe moves, and this module chooses between them.
+// Trials play each move on a copy of the board, which is always right but slow. Threats are read
+// off the patterns, which is quick, but they see neither flips nor a player who has no open cell.
 import ../game/rules { Player }
-import ../game/style { Style }
+import ../game/style { Style, Styles }
 import ../sliced/half { Half, Side }
 import ../sliced/picks { Picks }
 import ../sliced/ranking
@@ -11,16 +15,46 @@ import ./supply_left { SupplyAhead }
 import ./threats { Threats }
 import ./trials
 
-// It goes by the threats, if it's given them, and otherwise by trials. A lane that isn't one of
-// these picks among all of its legal cells. Its count still affects the draw.
-internal fn picks_for(
+// A survey's batches all share its threats. It has none if they would never be used.
+pub type Lookahead { threats: Frozen<Threats>? }
+
+pub fn Lookahead.new(game: Game, styles: Styles) -> Lookahead {
+  if styles == Styles {} or always_needs_trials(game) { return Lookahead { threats: none } }
+  Lookahead { threats: Frozen.of(Threats(game)) }
+}
+
+// These are the rules that README.md calls slow.
+fn always_needs_trials(game: Game) -> Bool {
+  not game.rules.flips.is_empty() or (being_stuck_matters(game) and can_be_blocked_out(game))
+}
+
+// Other rules need them only where a move and its reply could fill the board.
+fn needs_trials_now(game: Game, empty_cells: Int) -> Bool {
+  being_stuck_matters(game) and empty_cells <= 2
+}
+
+// A draw makes no move winning or unsafe.
+fn being_stuck_matters(game: Game) -> Bool { game.rules.when_stuck is not :draw }
+
+// Says whether a player could have no open cell before the board is full.
+fn can_be_blocked_out(game: Game) -> Bool {
+  match game.legality {
+    :any_empty_cell | :plain_gravity(_) => false
+    :only_closing(_) | :found_each_turn => true
+  }
+}
+
+// A lane that isn't one of these picks among all of its legal cells. Its count still affects the
+// draw.
+internal fn Lookahead.picks(
+  self,
   boards: [Board; 2],
   game: Game,
   mover: Player,
   style: Style,
   supplies: [SupplyAhead; 2],
+  empty_cells: Int,
   lanes: Row,
-  by_threats: read Frozen<Threats>?,
 ) -> Picks {
   proved require every board in boards { board.is_for(game) }
   claim result.legal.size == game.cell_count()
@@ -28,6 +62,12 @@ internal fn picks_for(
 
   var picks = Picks(legal_cells(boards, game, mover))
   if style is :random { return picks }
+
+  by_threats: read Frozen<Threats>? = if needs_trials_now(game, empty_cells) {
+    none
+  } else {
+    @threats
+  }
 
   winning = joined(side => match by_threats {
     some(known) => known.winning(boards[side], game, mover, supplies[side])

@@ -5,7 +5,7 @@ part of batch
 // A batch in which no random move has been made, so that its games are all alike.
 pub type Snapshot {
   styles: Styles,
-  threats: Frozen<Threats>?,
+  lookahead: Lookahead,
   board: BoardSnapshot,
   mover: Player,
   turns: Size,
@@ -45,7 +45,7 @@ pub fn Snapshot.of(batch: Batch) -> Snapshot {
 
   Snapshot {
     styles: batch.styles,
-    threats: batch.threats,
+    lookahead: batch.lookahead,
     board: batch.boards[0].snapshot(),
     mover: batch.mover,
     turns: batch.turns,
@@ -63,7 +63,7 @@ pub fn Snapshot.batch(self, game: Game, dice: Dice) -> Box<Batch> {
   from game
   claim if @is_ready(game) { result.value.is_ready() }
 
-  var batch = Box.of(Batch.blank(game, @styles, @threats, dice, :at_second_pass))
+  var batch = Box.of(Batch.blank(game, @styles, @lookahead, dice, :at_second_pass))
   @restore(edit batch.value, dice)
   batch
 }

@@ -1,7 +1,6 @@
-// Reads the winning moves and the safe ones off the patterns, without trying any. That's only right
-// where nothing flips, and where it can't matter who runs out of open cells within two moves. A
-// player's threat is then a cell that's the last one it lacks of some pattern. If stones run out,
-// they do so whichever cell is played.
+// Reads the winning moves and the safe ones off the patterns, without trying any. A player's threat
+// is a cell that's the last one it lacks of some pattern. If stones run out, they do so whichever
+// cell is played. lookahead.stet says when that's all there is to know.
 import ../game/numbered { distinct }
 import ../game/rules { Player }
 import ../sliced/half { Half }
@@ -9,25 +8,17 @@ import ../sliced/row { both, either, inverse, without }
 import ./board { Board }
 import ./compiler { Game }
 import ./endings { when_opponent_is_stuck }
-import ./gates { Gates }
+import ./blocking { Blocking }
 import ./supply_left { HasSupply, SupplyAhead }
 
 // Each player's patterns, as the positions of their cells, with none listed twice.
-pub type Threats { first: List<List<Size>>, second: List<List<Size>>, gates: Gates }
+pub type Threats { first: List<List<Size>>, second: List<List<Size>>, blocking: Blocking }
 
-// Unless a full board is a draw, a move and its reply have to leave a cell.
-pub fn are_exact(game: Game, empty_cells: Int) -> Bool {
-  game.rules.when_stuck is :draw or empty_cells >= 3
-}
-
-// Returns none if stones can flip, or if blocks can leave a player stuck and that isn't a draw.
-pub fn Threats.of(game: Game) -> Threats? {
-  if not game.rules.flips.is_empty() { return none }
-  if game.rules.when_stuck is not :draw and game.layout.upkeep is :recounted { return none }
+pub fn Threats.new(game: Game) -> Threats {
   Threats {
     first: patterns_for(game, :first),
     second: patterns_for(game, :second),
-    gates: Gates(game),
+    blocking: Blocking(game),
   }
 }
 
@@ -96,5 +87,5 @@ internal simd fn Threats.safe(
     when_opponent_is_stuck(board, game, mover.other(), run_out(game, supply.after_reply))
   can_matter = without(supply.after_move.opponent, doomed)
   opponent = mover.other()
-  @gates.shutting_out(board, game, opponent, @of_player(board, game, opponent), can_matter)
+  @blocking.shutting_out(board, game, opponent, @of_player(board, game, opponent), can_matter)
 }

@@ -8,7 +8,8 @@ import ../sliced/row { both, either, inverse, without }
 import ./board { Board }
 import ./compiler { Game }
 
-pub type Gates {
+// A game's blocks, arranged by which cells a move closes or opens.
+pub type Blocking {
   // The blocks that a stone brings about, which are all but those of `:no_stone`.
   closings: List<NumberedBlock>,
   // For each cell, those that a move there takes from the opponent. It's none if no move takes
@@ -21,7 +22,7 @@ pub type Gates {
 // to the opponent, unless that move also takes it. The openers are the supports that don't.
 data Supported { cell: Size, supports: List<Size>, openers: List<Size> }
 
-pub fn Gates.new(game: Game) -> Gates {
+pub fn Blocking.new(game: Game) -> Blocking {
   var closings = List<NumberedBlock>(), supports_of = List.filled(game.cell_count(), List<Size>())
   var taken_by = List<List<Size>>.filled_by(game.cell_count(), cell => [cell])
   for block in game.numbered.blocks {
@@ -42,13 +43,13 @@ pub fn Gates.new(game: Game) -> Gates {
   }
 
   takes_others = taken_by.any(cells => cells.size > 1)
-  Gates { closings, taken_by: if takes_others { taken_by } else { none }, supported }
+  Blocking { closings, taken_by: if takes_others { taken_by } else { none }, supported }
 }
 
 // Returns, for each cell, those of these lanes in which a move there leaves the opponent none of
 // its targets to play. Such a move takes all that are open, and opens no other. It means nothing
 // for a cell that has a stone.
-internal simd fn Gates.shutting_out(
+internal simd fn Blocking.shutting_out(
   self,
   board: Board,
   game: Game,
@@ -69,17 +70,17 @@ internal simd fn Gates.shutting_out(
     targets[block.cell] = without(targets[block.cell], seen.has(block.neighbor, block.holds))
   }
 
-  for gate in @supported {
+  for supported in @supported {
     var lacks_one = half.zeros(), lacks_two = half.zeros()
-    for support in gate.supports {
+    for support in supported.supports {
       lacks = seen.has(support, :no_stone)
       lacks_two = either(lacks_two, both(lacks_one, lacks))
       lacks_one = either(lacks_one, lacks)
     }
 
-    opened = without(targets[gate.cell], lacks_two)
-    for opener in gate.openers { moves[opener] = without(moves[opener], opened) }
-    targets[gate.cell] = without(targets[gate.cell], lacks_one)
+    opened = without(targets[supported.cell], lacks_two)
+    for opener in supported.openers { moves[opener] = without(moves[opener], opened) }
+    targets[supported.cell] = without(targets[supported.cell], lacks_one)
   }
 
   match @taken_by {
