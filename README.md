@@ -124,7 +124,7 @@ A cell is a name, so a board can have any shape. `Grid(columns, rows)` names its
 
 Each move takes one stone from the mover's supply, including a plan's `after` moves and its openings. Starting stones, flips and passes take none. A player who has run out has no move, and so passes or is stuck, but a pattern that's made with the last stone still wins. Greedy and careful players see that coming. `position.stones_left(rules, :first)` asks the referee how many are left, and is `none` if there's no limit.
 
-bench/games.stet describes Reversi, Obstruction, Gomoku and a game on a hexagon this way. You can also:
+game/classics.stet describes Reversi, Obstruction, Gomoku and a game on a hexagon this way. You can also:
 - compare the replies to a line of play, with `Plan { games: 1_000_000, after: ["d1"] }`
 - read the compiled operations, with `game.listing(:first)`
 - run games yourself, with `sixtyfour.Batch(game, seed)` and its `step()`, `last_move(lane)`, `stones(lane)` and `outcome(lane)`. `Batch(game, seed, styles: styles)` gives its players styles. Straight after any `step()` or `play_everywhere(cell)`, each game's `outcome` is the referee's, and `tally()` counts every game that's over.

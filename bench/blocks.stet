@@ -1,7 +1,7 @@
 // Checks that gravity or a few blocks don't make greedy and careful surveys much slower.
 import random { Rng }
 import sixtyfour { Block, Content, Grid, Plan, Rules, Style, Styles, Supply, Tally }
-import ./games { connect_four, in_a_row }
+import ../game/classics { connect_four, gomoku, in_a_row }
 
 const careful = Styles { first: :careful, second: :careful }
 
@@ -36,8 +36,6 @@ fn check_counts(rules: Rules, games: Size, counts: (Int, Int, Int)) {
     panic("the games have changed")
   }
 }
-
-fn gomoku(size: Size) -> Rules { in_a_row(Grid(size, size), 5) }
 
 fn with_block(rules: Rules) -> Rules {
   Rules { ..rules, blocks: [Block { cell: "a1", neighbor: "b1", holds: :any_stone }] }

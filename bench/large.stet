@@ -1,7 +1,7 @@
 // Surveys boards that are too large for the other tests, and has the referee check every game that
 // was counted.
 import sixtyfour { Grid, Plan, Rules, Styles, Supply, Tally }
-import ./games { connect_four, in_a_row, obstruction, reversi }
+import ../game/classics { connect_four, gomoku, in_a_row, obstruction, reversi }
 
 fn check(name: Str, rules: Rules, games: Size, styles: Styles = Styles {}) {
   game = sixtyfour.compile(rules)
@@ -49,7 +49,7 @@ fn check_picks(name: Str, rules: Rules, games: Size, styles: Styles) {
 }
 
 fn main() {
-  check("Gomoku 19x19", in_a_row(Grid(19, 19), 5), 400)
+  check("Gomoku 19x19", gomoku(19), 400)
   check("Six in a row on 23x23", in_a_row(Grid(23, 23), 6), 50)
 
   wide = Grid(520, 4)
@@ -63,7 +63,7 @@ fn main() {
   check("Obstruction 129x128", Rules { cells: huge.cells(), blocks, when_stuck: :most_stones }, 2)
 
   careful = Styles { first: :careful, second: :careful }
-  check("Careful Gomoku 19x19", in_a_row(Grid(19, 19), 5), 20, careful)
+  check("Careful Gomoku 19x19", gomoku(19), 20, careful)
   check("Careful Reversi", reversi(), 8, careful)
   check("Careful three in a row on 129x128", in_a_row(huge, 3), 2, careful)
 
@@ -83,14 +83,14 @@ fn main() {
   )
 
   supply = Supply { first: 25, second: 26 }
-  boxed_gomoku = Rules { ..in_a_row(Grid(19, 19), 5), passes: true, when_stuck: :loses, supply }
+  boxed_gomoku = Rules { ..gomoku(19), passes: true, when_stuck: :loses, supply }
   check("Careful Gomoku 19x19 with supplies", boxed_gomoku, 20, careful)
   check_picks("Reversi with supplies", Rules { ..reversi(), supply }, 2, careful)
 
   check_picks("Connect Four", connect_four(), 100, careful)
   check_picks("Obstruction", obstruction(), 10, careful)
   check_picks("Reversi", reversi(), 4, careful)
-  check_picks("Gomoku 11x11", in_a_row(Grid(11, 11), 5), 1, careful)
+  check_picks("Gomoku 11x11", gomoku(11), 1, careful)
   small = Grid(8, 8)
   mixed = small.gravity() + small.neighbor_blocks(:opposing_stone, :orthogonal)[..60]
   check_picks(
@@ -99,8 +99,5 @@ fn main() {
     20,
     careful,
   )
-  check_picks("Gomoku 15x15", in_a_row(Grid(15, 15), 5), 2, Styles {
-    first: :greedy,
-    second: :greedy,
-  })
+  check_picks("Gomoku 15x15", gomoku(15), 2, Styles { first: :greedy, second: :greedy })
 }

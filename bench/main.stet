@@ -1,7 +1,7 @@
 // Times surveys of several kinds of game.
-import sixtyfour { Grid, Plan, Rules, Style, Styles, Supply }
+import sixtyfour { Plan, Rules, Style, Styles, Supply }
 import unicode
-import ./games { connect_four, in_a_row, obstruction, reversi }
+import ../game/classics { connect_four, gomoku, obstruction, reversi, tic_tac_toe }
 
 fn time(name: Str, rules: Rules, games: Size, style: Style = :random) -> List<Text> {
   plan = Plan { games, styles: Styles { first: style, second: style } }
@@ -21,24 +21,24 @@ fn time(name: Str, rules: Rules, games: Size, style: Style = :random) -> List<Te
 fn main() {
   var rows: List<List<Text>> = [
     ["game", "style", "first", "second", "drawn", "million games/s"],
-    time("Tic-tac-toe", in_a_row(Grid(3, 3), 3), 500_000_000),
+    time("Tic-tac-toe", tic_tac_toe(), 500_000_000),
     time("Connect Four", connect_four(), 50_000_000),
     time("Obstruction 8x8", obstruction(), 50_000_000),
     time("Reversi 8x8", reversi(), 5_000_000),
-    time("Gomoku 15x15", in_a_row(Grid(15, 15), 5), 2_000_000),
+    time("Gomoku 15x15", gomoku(15), 2_000_000),
   ]
 
   for style in [Style.greedy, :careful] {
     rows += [
-      time("Tic-tac-toe", in_a_row(Grid(3, 3), 3), 50_000_000, style),
+      time("Tic-tac-toe", tic_tac_toe(), 50_000_000, style),
       time("Connect Four", connect_four(), 1_000_000, style),
       time("Obstruction 8x8", obstruction(), 100_000, style),
       time("Reversi 8x8", reversi(), 100_000, style),
-      time("Gomoku 15x15", in_a_row(Grid(15, 15), 5), 1_000_000, style),
+      time("Gomoku 15x15", gomoku(15), 1_000_000, style),
     ]
   }
 
-  boxed = Rules { ..in_a_row(Grid(15, 15), 5), supply: Supply { first: 50, second: 50 } }
+  boxed = Rules { ..gomoku(15), supply: Supply { first: 50, second: 50 } }
   for style in Style.all {
     rows.push(time("Gomoku, 50 stones each", boxed, 1_000_000, style))
   }

@@ -1,7 +1,7 @@
 // Counts how often the overall margin holds the true edge, in games where one region's openings are
 // much better than another's.
 import sixtyfour { Grid, Pattern, Plan, Rules, Supply }
-import ./games { in_a_row }
+import ../game/classics { gomoku }
 
 fn check(name: Str, rules: Rules, true_edge: F64, games: Size) {
   game = sixtyfour.compile(rules)
@@ -46,7 +46,7 @@ fn camps() -> Rules {
 
 // Where each opening has many games, the odd ones hardly widen the margin.
 fn check_large_survey() {
-  game = sixtyfour.compile(in_a_row(Grid(15, 15), 5))
+  game = sixtyfour.compile(gomoku(15))
   table_text = sixtyfour.survey(game, Plan { games: 1_000_000, seed: 1 }).table_text()
   last_line = table_text.lines().last() else panic("no table")
   if last_line.words().list() is not ["all", _, _, _, _, "1.78%", "0.20%" | "0.21%" | "0.22%", _] {

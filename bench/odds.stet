@@ -1,7 +1,7 @@
 // Holds surveys of a million games for each opening to the exact odds of greedy and careful play,
 // and of games whose stones run out.
 import sixtyfour { Grid, Plan, Report, Rules, Styles, Supply }
-import ./games { connect_four, in_a_row, reversi }
+import ../game/classics { connect_four, in_a_row, small_reversi }
 
 // Takes the shares of the first player's wins, the second's and the draws, in percent.
 fn check(report: Report, cell: Str, shares: [F64; 3]) {
@@ -16,16 +16,6 @@ fn check(report: Report, cell: Str, shares: [F64; 3]) {
 
 fn survey(rules: Rules, games: Size, styles: Styles = Styles {}) -> Report {
   sixtyfour.survey(sixtyfour.compile(rules), Plan { games, styles })
-}
-
-fn small_reversi() -> Rules {
-  board = Grid(4, 4)
-  Rules {
-    ..reversi(),
-    cells: board.cells(),
-    flips: board.sandwich_flips(:with_diagonals),
-    start: Map.of_pairs([("c2", :first), ("b3", :first), ("b2", :second), ("c3", :second)]),
-  }
 }
 
 fn check_styles() {

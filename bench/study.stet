@@ -1,7 +1,7 @@
 // A designer's study, from describing the rules to printing the tables. Each part's time is logged,
 // so that what's printed is the same on every run.
 import sixtyfour { Grid, Plan, Rules }
-import ./games { connect_four, hexagon, in_a_row, obstruction, reversi }
+import ../game/classics { connect_four, gomoku, hexagon, in_a_row, obstruction, reversi }
 
 fn study_deeply(name: Str, rules: Rules, games: Size) {
   start = Clock.monotonic()
@@ -43,7 +43,7 @@ fn sweep() {
 
 fn replies() {
   start = Clock.monotonic()
-  rules = in_a_row(Grid(9, 9), 5)
+  rules = gomoku(9)
   game = sixtyfour.compile(rules)
   for cell in rules.cells {
     report = sixtyfour.survey(game, Plan { games: 100_000, seed: 1, after: [cell] })
@@ -58,8 +58,8 @@ fn main() {
   study_deeply("Obstruction 8x8", obstruction(), 100_000_000)
   study_deeply("Reversi 8x8", reversi(), 20_000_000)
   study_deeply("Hexagon", hexagon(), 20_000_000)
-  study_deeply("Gomoku 15x15", in_a_row(Grid(15, 15), 5), 10_000_000)
-  study_deeply("Gomoku 19x19", in_a_row(Grid(19, 19), 5), 2_000_000)
+  study_deeply("Gomoku 15x15", gomoku(15), 10_000_000)
+  study_deeply("Gomoku 19x19", gomoku(19), 2_000_000)
   sweep()
   replies()
 }

@@ -330,13 +330,8 @@ test "games that are all passes for one player still end within the limit on ste
   expect batch.tally().lengths.last() == row.lanes
 }
 
-fn usual_small_reversi() -> Rules {
-  start: Stones = Map.of_pairs([("c2", :first), ("b3", :first), ("b2", :second), ("c3", :second)])
-  Rules { ..classics.small_reversi(), start }
-}
-
 test "games of Reversi end alike whether they're stepped or finished, at once or partway" {
-  game = compile(usual_small_reversi())
+  game = compile(classics.small_reversi())
   var batch = Batch(game, 1)
   steps = each(0, 12, 16)
   for _ in 0..steps {
@@ -351,14 +346,14 @@ test "games of Reversi end alike whether they're stepped or finished, at once or
 }
 
 test "a reseeded batch still has each result straight after the last move" {
-  game = compile(usual_small_reversi())
+  game = compile(classics.small_reversi())
   var batch = Batch(game, 5).reseeded(1)
   for _ in 0..12 { batch.step() }
   expect batch.tally() is Tally { first_wins: 118, second_wins: 342, draws: 82, .. }
 }
 
 test "a game of Reversi has its result straight after its last move" {
-  game = compile(usual_small_reversi())
+  game = compile(classics.small_reversi())
   var batch = Batch(game, 1), moves = List.filled(row.lanes, List<Cell>())
   for steps in 1..=12 {
     batch.step()

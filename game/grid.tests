@@ -48,17 +48,10 @@ fn moves_after(game: Rules, moves: [Cell]) -> Text {
 
 expect moves_after(classics.connect_four(), ["d1"]) == "a1 b1 c1 e1 f1 g1 d2"
 expect moves_after(classics.snort(), ["b2"]) == "a1 c1 a3 c3"
-expect moves_after(classics.small_reversi(), []) == "c1 d2 a3 b4"
+expect moves_after(classics.small_reversi(), []) == "b1 a2 d3 c4"
 
 test "Reversi has the published number of games at each depth" {
-  board = Grid(8, 8)
-  reversi = Rules {
-    ..classics.small_reversi(),
-    cells: board.cells(),
-    flips: board.sandwich_flips(:with_diagonals),
-    start: Map.of_pairs([("d5", :first), ("e4", :first), ("d4", :second), ("e5", :second)]),
-  }
-
+  reversi = classics.reversi()
   var positions: List<Position> = [replay(reversi, [])]
   for expected in [4, 12, 56, 244] {
     positions = positions.flat_map(position => position.legal_moves(reversi).map(cell => {

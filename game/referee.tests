@@ -191,8 +191,8 @@ test "a player with no stones is stuck, or passes" {
 test "starting stones and flips take nothing from a supply, and give nothing back" {
   rules = supplied(small_reversi(), 4, 4)
   expect left_after(rules, "") == (4, 4)
-  expect left_after(rules, "c1") == (3, 4)
-  expect left_after(rules, "c1 b1") == (3, 3)
+  expect left_after(rules, "b1") == (3, 4)
+  expect left_after(rules, "b1 c1") == (3, 3)
 }
 
 test "a supply can be any whole number" {

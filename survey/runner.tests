@@ -116,7 +116,7 @@ fn check_odds(game_rules: Rules, after: [Cell], styles: Styles = Styles {}) {
 test "each opening's results and lengths match the exact odds" {
   check_odds(classics.tic_tac_toe(), ["a1", "b1"])
   check_odds(classics.snort(), [])
-  check_odds(classics.small_reversi(), ["c1", "b1", "a1"])
+  check_odds(classics.small_reversi(), ["b1", "c1", "d1"])
 }
 
 test "and so they do in other styles" {
@@ -193,7 +193,7 @@ test "and under invented rules" (rules_seed: u64, seed: Int) {
 test "and in other styles, with every move after the opening one that its style picks among" {
   styles = Styles { first: :careful, second: :greedy }
   check_every_game(classics.tic_tac_toe(), Plan { games: 900, styles })
-  check_every_game(classics.small_reversi(), Plan { games: 30, after: ["c1"], styles })
+  check_every_game(classics.small_reversi(), Plan { games: 30, after: ["b1"], styles })
 }
 
 test "a game deep in a large survey is the one that was counted" {
