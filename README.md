@@ -176,7 +176,7 @@ Games a second on four cores, with both players in one style, from the same prog
 - Rules with any `flips`, such as Reversi's.
 - Rules with any `blocks`, if `when_stuck` isn't `:draw`, such as Obstruction's. The exception is plain gravity on a whole rectangle, whose cells are listed row by row from the bottom, with no starting stone above an empty cell.
 
-All others are quick. So where nothing flips and being stuck is a draw, you can have any blocks, on any shape of board, with passes and supplies. With gravity or a few blocks, a survey takes up to about twice as long as on a plain rectangle, and test/blocks.sh holds it to five times.
+All others are quick. So where nothing flips and being stuck is a draw, you can have any blocks, on any shape of board, with passes and supplies. With gravity or a few blocks, a survey takes up to about twice as long as on a plain rectangle, and test/optimized/blocks.stet holds it to five times.
 
 Under the slow rules, a greedy game's time grows with the cube of its cells, and a careful one's with the fourth power. One careful batch of Obstruction takes 7 seconds on 16x16, and nearly 3 minutes on 24x24.
 
@@ -246,16 +246,16 @@ Each of these panics if it fails, and no input is known to make one fail.
 ## What's only tested
 
 - The compiled operations follow the rules. The referee checks the engine's legal cells, board and results at each step, on well-known games and on randomly invented rules.
-- A style's picks are the referee's, at each step of well-known and invented games. Surveys in each style match the exact odds of small games, with a million games for each opening in test/odds.sh.
+- A style's picks are the referee's, at each step of well-known and invented games. Surveys in each style match the exact odds of small games, with a million games for each opening in test/optimized/odds.stet.
 - Picks under blocks of every kind are held to the referee and the plain batch, on invented games.
-- Supplies are held to the referee and the plain batch in every style, on well-known and invented games, and to exact odds in test/odds.sh.
+- Supplies are held to the referee and the plain batch in every style, on well-known and invented games, and to exact odds in test/optimized/odds.stet.
 - The number of operations stays in proportion to the rules, however long their flips.
-- Extracted games replay legally, to the same board and result, and are the ones that the report counted. test/large.sh checks that on boards from 19x19 to 129x128.
+- Extracted games replay legally, to the same board and result, and are the ones that the report counted. test/optimized/large.stet checks that on boards from 19x19 to 129x128.
 - A seed plays the same games as a plain batch that compiles nothing (engine/plain.tests). `survey` and `extract` are both held to it, with and without folds. Batches are compared on whole games of up to 512 cells, on the first moves of 16,385, and on diagonals of five and six.
 - Greedy and careful players are held to that plain batch too, on boards of up to 42 cells.
 - A seed plays the same games as it did before the engine was tuned, by checksums of 441 surveys (survey/recorded.tests). Another 147 record the games of a careful player and a greedy one.
 - Draws pass chi-squared tests with every number of digits, and surveys match the exact odds of small games.
-- The ranking and edges are right, and a margin holds the true edge about 95% of the time, by the exact odds of surveys of up to 100 games. The overall margin does so for openings of any odds, however the games divide, and in two lopsided games in test/margins.sh.
+- The ranking and edges are right, and a margin holds the true edge about 95% of the time, by the exact odds of surveys of up to 100 games. The overall margin does so for openings of any odds, however the games divide, and in two lopsided games in test/optimized/margins.stet.
 - A seed gives the same report on any number of cores, with random or careful players.
 
 To read a file without its proofs, run `stet doc FILE --code`.

@@ -1,4 +1,4 @@
-import ../game/classics { supplied }
+import ../game/classics { careful, supplied }
 import ../game/grid { Grid }
 import ../game/invented
 import ../game/referee
@@ -142,7 +142,7 @@ test "and where counts take 9 digits, or 14" {
   match_plain_batch(Rules { cells: board.cells(), patterns, blocks, when_stuck: :most_stones }, 6)
 }
 
-// A whole game there is too slow for the plain batch, so test/large.sh plays those.
+// A whole game there is too slow for the plain batch, so test/optimized/large.stet plays those.
 test "and the same first moves, as counts fall from one number of digits to the next" {
   set_time_limit(120s)
   cells = List.filled_by(each(257, 513, 16_385), i => "c{i}")
@@ -421,8 +421,6 @@ test "a move that's played everywhere can end some games and not others" {
     expect batch.outcome(lane) == if is_stuck { Outcome.won_by(:first) } else { none }
   }
 }
-
-const careful = Styles { first: :careful, second: :careful }
 
 fn well_known_game() -> Rules {
   each(

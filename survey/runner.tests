@@ -1,14 +1,13 @@
 import ../engine/compiler { compile }
 import ../engine/plain { PlainBatch }
-import ../game/classics { supplied }
+import ../game/classics { careful, supplied }
 import ../game/grid { Grid }
 import ../game/invented
 import ../game/referee { Position, replay }
 import ../game/rules { Pattern, Rules, WhenStuck }
 import ../game/style { Style }
 import ../sliced/statistics { looks_uniform }
-
-const careful = Styles { first: :careful, second: :careful }
+import ../test/support/surveys { check_every_game, check_every_pick, check_picks, refereed }
 
 fn check_totals(found: Report, games: Int) {
   expect found.overall.first_wins + found.overall.second_wins + found.overall.draws == games
@@ -135,44 +134,6 @@ test "an opening that a careful player would never pick still gets its share" {
   }
 }
 
-// Extracts a game, has the referee replay it, and tallies what the referee saw.
-fn refereed(game: Game, plan: Plan, number: Size, opening: Cell) -> Tally {
-  playout = extract(game, plan, number)
-  position = replay(game.rules, playout.moves)
-  expect position.stones == playout.stones and position.outcome == playout.outcome
-  expect playout.moves[..plan.after.size + 1] == plan.after + [opening]
-  if plan.styles != Styles {} { check_styles(game.rules, plan, playout.moves) }
-
-  Tally {
-    first_wins: Int(position.outcome == :won_by(:first)),
-    second_wins: Int(position.outcome == :won_by(:second)),
-    draws: Int(position.outcome == :draw),
-    lengths: List.filled_by(game.rules.cells.size + 1, length => Int(length == playout.moves.size)),
-  }
-}
-
-fn check_styles(game_rules: Rules, plan: Plan, moves: [Cell]) {
-  var position = replay(game_rules, moves[..plan.after.size + 1])
-  for cell in moves[plan.after.size + 1..] {
-    expect position.picks(game_rules, plan.styles.of(position.mover)).has(cell)
-    position.play(game_rules, cell)
-  }
-}
-
-fn check_every_game(game_rules: Rules, plan: Plan) {
-  game = compile(game_rules)
-  var number = 0
-  for opening in survey(game, plan).openings {
-    var total = Tally {}
-    for _ in 0..opening.tally.games() {
-      total.add(refereed(game, plan, number, opening.cell))
-      number += 1
-    }
-
-    expect total == opening.tally
-  }
-}
-
 test "the extracted games replay legally, and are the ones that the report counted" {
   game_rules = each(classics.tic_tac_toe(), classics.connect_four(), classics.small_reversi())
   check_every_game(game_rules, Plan { games: 100, seed: 3 })
@@ -192,8 +153,13 @@ test "and under invented rules" (rules_seed: u64, seed: Int) {
 
 test "and in other styles, with every move after the opening one that its style picks among" {
   styles = Styles { first: :careful, second: :greedy }
-  check_every_game(classics.tic_tac_toe(), Plan { games: 900, styles })
-  check_every_game(classics.small_reversi(), Plan { games: 30, after: ["b1"], styles })
+  (game_rules, plan) = each(
+    (classics.tic_tac_toe(), Plan { games: 900, styles }),
+    (classics.small_reversi(), Plan { games: 30, after: ["b1"], styles }),
+  )
+
+  check_every_game(game_rules, plan)
+  check_every_pick(game_rules, plan)
 }
 
 test "a game deep in a large survey is the one that was counted" {
@@ -204,8 +170,10 @@ test "a game deep in a large survey is the one that was counted" {
   without_last = survey(game, Plan { ..plan, games: 4 * share })
   for i, opening in survey(game, plan).openings {
     var total = copy without_last.openings[i].tally
-    total.add(refereed(game, plan, i * (share + 1) + share, opening.cell))
+    last = i * (share + 1) + share
+    total.add(refereed(game, plan, last, opening.cell))
     expect total == opening.tally
+    check_picks(game, plan, last)
   }
 }
 
@@ -246,6 +214,7 @@ fn match_plain_survey(game_rules: Rules, plan: Plan) {
       counted += count
       expect extract(game, plan, counted - 1).moves == moves
       _ = refereed(game, plan, counted - 1, opening.cell)
+      if plan.styles != Styles {} { check_picks(game, plan, counted - 1) }
     }
 
     expect total == opening.tally

@@ -1,9 +1,10 @@
 // Counts how often the overall margin holds the true edge, in games where one region's openings are
 // much better than another's.
 import sixtyfour { Grid, Pattern, Plan, Rules, Supply }
-import ../game/classics { gomoku }
+import ../../game/classics { gomoku }
+import ../support/surveys { survey_of }
 
-fn check(name: Str, rules: Rules, true_edge: F64, games: Size) {
+fn check_confidence(name: Str, rules: Rules, true_edge: F64, games: Size) {
   game = sixtyfour.compile(rules)
   var held = 0
   for seed in 0..1000 {
@@ -46,16 +47,15 @@ fn camps() -> Rules {
 
 // Where each opening has many games, the odd ones hardly widen the margin.
 fn check_large_survey() {
-  game = sixtyfour.compile(gomoku(15))
-  table_text = sixtyfour.survey(game, Plan { games: 1_000_000, seed: 1 }).table_text()
+  table_text = survey_of(gomoku(15), Plan { games: 1_000_000, seed: 1 }).table_text()
   last_line = table_text.lines().last() else panic("no table")
   if last_line.words().list() is not ["all", _, _, _, _, "1.78%", "0.20%" | "0.21%" | "0.22%", _] {
     panic("Gomoku: {last_line}")
   }
 }
 
-fn main() {
+pub fn run() {
   check_large_survey()
-  for games in [30, 50, 150, 250] { check("Halves", halves(), 0.0, games) }
-  for games in [50, 250] { check("Camps", camps(), -0.087, games) }
+  for games in [30, 50, 150, 250] { check_confidence("Halves", halves(), 0.0, games) }
+  for games in [50, 250] { check_confidence("Camps", camps(), -0.087, games) }
 }

@@ -1,17 +1,12 @@
 // Checks that gravity or a few blocks don't make greedy and careful surveys much slower.
 import random { Rng }
-import sixtyfour { Block, Content, Grid, Plan, Rules, Style, Styles, Supply, Tally }
-import ../game/classics { connect_four, gomoku, in_a_row }
-
-const careful = Styles { first: :careful, second: :careful }
-
-fn survey(rules: Rules, games: Size, styles: Styles = careful) -> Tally {
-  sixtyfour.survey(sixtyfour.compile(rules), Plan { games, seed: 1, styles }).overall
-}
+import sixtyfour { Block, Content, Grid, Plan, Rules, Style, Styles, Supply }
+import ../../game/classics { careful, connect_four, gomoku, in_a_row }
+import ../support/surveys { survey_of }
 
 fn time(rules: Rules, games: Size, styles: Styles) -> Duration {
   start = Clock.monotonic()
-  _ = survey(rules, games, styles)
+  _ = survey_of(rules, Plan { games, seed: 1, styles })
   Clock.monotonic() - start
 }
 
@@ -31,7 +26,7 @@ fn check_speed(name: Str, rules: Rules, plain: Rules, games: Size, styles: Style
 }
 
 fn check_counts(rules: Rules, games: Size, counts: (Int, Int, Int)) {
-  found = survey(rules, games)
+  found = survey_of(rules, Plan { games, seed: 1, styles: careful }).overall
   if (found.first_wins, found.second_wins, found.draws) != counts {
     panic("the games have changed")
   }
@@ -78,7 +73,7 @@ fn any_block(edit rng: Rng, cells: [Text]) -> Block {
   Block { cell: pair[0], neighbor: pair[1], holds: Content.all[rng.below(Content.all.size)] }
 }
 
-fn main() {
+pub fn run() {
   for seed in 0..40 { check_invented(seed) }
 
   chipped = Grid.drawn([" ......", ".......", ".......", ".......", ".......", "......."])

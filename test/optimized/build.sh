@@ -1,0 +1,6 @@
+# A script sources this to build the tests in this folder, as the program "$work/tests".
+set -e
+work=$(mktemp -d)
+trap 'rm -r "$work"' EXIT
+
+stet build test/optimized/main.stet -o "$work/tests"
