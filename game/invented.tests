@@ -1,7 +1,9 @@
 // Makes up games that no designer would, with every kind of rule mixed together.
 import random { Rng }
 import ./grid { Adjacency, Grid }
-import ./rules { Block, Cell, Content, Flip, Pattern, Player, Rules, StoneCount, Supply, WhenStuck }
+import ./rules {
+  Block, Cell, Content, Flip, Pattern, Player, Rules, StoneCount, Stones, Supply, WhenStuck,
+}
 
 pub fn any_rules(seed: u64) -> Rules {
   var rng = random.new(seed)
@@ -13,9 +15,8 @@ pub fn any_rules(seed: u64) -> Rules {
     when_stuck: one_of(edit rng, WhenStuck.all),
   }
 
-  for cell in rng.sample(cells, rng.below(cells.size / 2 + 2)) {
-    game.start[cell] = one_of(edit rng, Player.all)
-  }
+  occupied = rng.sample(cells, rng.below(cells.size / 2 + 2))
+  game.start = any_owners(edit rng, occupied)
 
   for _ in 0..rng.below(cells.size + 1) {
     (cell, neighbor) = (one_of(edit rng, cells), one_of(edit rng, cells))
@@ -25,12 +26,8 @@ pub fn any_rules(seed: u64) -> Rules {
   for _ in 0..rng.below(8 * (cells.size - 1) + 1) { game.flips.push(any_flip(edit rng, cells)) }
 
   for _ in 0..rng.below(6) {
-    pattern = Pattern {
-      cells: rng.sample(cells, rng.between(1, 8)),
-      only_for: if rng.chance(0.3) { one_of(edit rng, Player.all) } else { none },
-    }
-
-    if pattern.cells.any(cell => not game.start.has(cell)) { game.patterns.push(pattern) }
+    named = rng.sample(cells, rng.between(1, 8))
+    add_pattern(edit rng, edit game, named)
   }
 
   game
@@ -100,17 +97,12 @@ pub fn any_patterns(seed: u64) -> Rules {
     when_stuck: one_of(edit rng, WhenStuck.all),
   }
 
-  for cell in game.cells.first_items(rng.below(4)) {
-    game.start[cell] = one_of(edit rng, Player.all)
-  }
+  occupied = game.cells.first_items(rng.below(4))
+  game.start = any_owners(edit rng, occupied)
 
   for _ in 0..rng.below(10) {
-    pattern = Pattern {
-      cells: List.filled_by(rng.between(1, 6), _ => one_of(edit rng, game.cells)),
-      only_for: if rng.chance(0.3) { one_of(edit rng, Player.all) } else { none },
-    }
-
-    if pattern.cells.any(cell => not game.start.has(cell)) { game.patterns.push(pattern) }
+    named = List.filled_by(rng.between(1, 6), _ => one_of(edit rng, game.cells))
+    add_pattern(edit rng, edit game, named)
   }
 
   game
@@ -134,17 +126,12 @@ pub fn any_blocks(seed: u64) -> Rules {
     }
   }
 
-  for cell in rng.sample(game.cells, rng.below(3)) {
-    game.start[cell] = one_of(edit rng, Player.all)
-  }
+  occupied = rng.sample(game.cells, rng.below(3))
+  game.start = any_owners(edit rng, occupied)
 
   for _ in 0..rng.below(2 * game.cells.size) {
-    pattern = Pattern {
-      cells: rng.sample(game.cells, rng.between(2, 4)),
-      only_for: if rng.chance(0.3) { one_of(edit rng, Player.all) } else { none },
-    }
-
-    if pattern.cells.any(cell => not game.start.has(cell)) { game.patterns.push(pattern) }
+    named = rng.sample(game.cells, rng.between(2, 4))
+    add_pattern(edit rng, edit game, named)
   }
 
   rng.shuffle(edit game.cells)
@@ -187,9 +174,8 @@ fn rules_on_grid(edit rng: Rng, long: Size, short: Size) -> Rules {
   if rng.chance(0.3) { game.flips += board.sandwich_flips(adjacency) }
   game.must_flip = not game.flips.is_empty() and rng.chance(0.4)
   if game.must_flip or rng.chance(0.3) {
-    for cell in rng.sample(game.cells, rng.below(game.cells.size / 2 + 2)) {
-      game.start[cell] = one_of(edit rng, Player.all)
-    }
+    occupied = rng.sample(game.cells, rng.below(game.cells.size / 2 + 2))
+    game.start = any_owners(edit rng, occupied)
   }
 
   if rng.chance(0.4) { add_flaws(edit rng, edit game) }
@@ -221,6 +207,16 @@ fn disturb<T: Copy>(edit rng: Rng, edit items: List<T>) {
   if rng.chance(0.5) { _ = items.remove(rng.below(items.size)) }
   if rng.chance(0.5) { items.push(one_of(edit rng, items)) }
   if rng.chance(0.3) { rng.shuffle(edit items) }
+}
+
+fn any_owners(edit rng: Rng, cells: [Cell]) -> Stones {
+  Map.of(cells, cell => (cell, one_of(edit rng, Player.all)))
+}
+
+// The pattern may be for just one player. It's left out if the starting stones could have made it.
+fn add_pattern(edit rng: Rng, edit game: Rules, cells: [Cell]) {
+  only_for: Player? = if rng.chance(0.3) { one_of(edit rng, Player.all) } else { none }
+  if cells.any(cell => not game.start.has(cell)) { game.patterns.push(Pattern { cells, only_for }) }
 }
 
 fn any_flip(edit rng: Rng, cells: [Cell]) -> Flip {
