@@ -151,6 +151,16 @@ pub fn with_any_supply(game: Rules, seed: u64) -> Rules {
   Rules { ..game, supply }
 }
 
+// Runs a test with a few kinds of game, whose supplies often run out.
+pub fn each_supplied_game(seed: u64) -> Rules {
+  with_any_supply(each(any_rules(seed), any_small_rules(seed), any_patterns(seed)), seed)
+}
+
+// Runs a test with the game as it is, and again with supplies.
+pub fn with_and_without_supply(game: Rules, seed: u64) -> Rules {
+  each(game, with_any_supply(game, seed))
+}
+
 fn or_no_limit(edit rng: Rng, stones: StoneCount) -> StoneCount? {
   if rng.chance(0.2) { none } else { stones }
 }

@@ -85,7 +85,7 @@ test "the rules say what being stuck means" {
 
 test "a replay agrees with playing one move at a time, legal or not" (seed: u64) {
   unlimited = each(invented.any_rules(seed), invented.any_grid_rules(seed))
-  game = each(unlimited, invented.with_any_supply(unlimited, seed))
+  game = invented.with_and_without_supply(unlimited, seed)
   var position = Position { stones: game.start, mover: :first }
   position.pass_or_end_if_stuck(game)
 
