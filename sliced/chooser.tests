@@ -17,7 +17,7 @@ test "each rank picks its own legal cell, in every subset of ten cells" {
   check_every_rank(Grouping { groups: 3, slots: 8 }, legal, side, 10)
 }
 
-test "and in groups of every size, whether they're sparse or full" {
+test "each rank picks its own legal cell, in sparse or full groups of every size" {
   slots = each(8, 16, 24, 32, 40)
   legal = halves_where(2 * slots, (cell, lane) => (cell + lane) % (1 + lane % 7) == 0)
   check_every_rank(Grouping { groups: 2, slots }, legal, 0, 2 * slots)

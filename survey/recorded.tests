@@ -77,7 +77,7 @@ test "surveys and extracted games are as they were first recorded" {
 }
 
 // This was recorded when styles were added.
-test "and so are those of a careful player and a greedy one" {
+test "the games of a careful player and a greedy one are as they were first recorded" {
   set_time_limit(120s)
   expect checksum(Grid(4, 4), 3, Styles { first: :careful, second: :greedy }) == 182_309_007
 }

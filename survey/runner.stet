@@ -23,7 +23,7 @@ pub data Plan {
 pub data Playout { moves: List<Cell>, stones: Stones, outcome: Outcome }
 
 // An opening's batches are split into at most this many jobs, for the cores to share.
-const jobs_per_opening = 64
+internal const jobs_per_opening = 64
 
 // Each job has to set up a batch and a tally, so openings are split less where there are many.
 const enough_jobs = 512
@@ -115,7 +115,7 @@ fn Schedule.new(game: Game, plan: Plan) -> Schedule fails MoveError {
 }
 
 // The odd games go to a run of openings that starts at a random one, so that none is favored.
-fn share_out(games: Size, openings: Size, seed: Int) -> List<Size> {
+internal fn share_out(games: Size, openings: Size, seed: Int) -> List<Size> {
   require openings > 0
   claim result.size == openings and result.sum() == games
   claim every share in result { games / openings <= share <= games / openings + 1 }
