@@ -72,7 +72,7 @@ test "the overall margin holds the mean of the openings' true edges, whatever th
   expect held >= 450
 }
 
-test "only the overall margin is widened, by at most the openings over the games, if they don't divide" {
+test "uneven shares widen only the overall margin, by at most the openings over the games" {
   (openings, games) = (each(1..=7), each(1..=15))
   cells = Grid(openings, 1).cells()
   found = survey(compile(settled_by_opening(cells, cells[..openings / 2])), Plan { games })
