@@ -423,7 +423,7 @@ simd fn Batch.end_turn(edit self, won: Row) {
 }
 
 // A turn in which every game would pass is skipped, so each step moves in at least one.
-fn Batch.begin_turn(edit self) {
+simd fn Batch.begin_turn(edit self) {
   claim @keeps(old self)
   claim if (old self).is_kept_up() { @is_ready() }
 

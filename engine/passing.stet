@@ -15,7 +15,7 @@ type StuckCheck =
   | at_second_pass
 
 // Follows `find_moves`, and settles each live game that isn't moving.
-simd fn Batch.pass_or_end_stuck(edit self, check: StuckCheck) {
+inline fn Batch.pass_or_end_stuck(edit self, check: StuckCheck) {
   claim @keeps(old self)
   claim if (old self).is_ready() { @is_ready() }
   claim every lane: Lane {
