@@ -213,7 +213,8 @@ The proofs rest on a few checks at run time, each of which panics if it fails:
 | sliced/ | Bit-sliced arithmetic, choice and operations |
 | engine/ | The compiler and batches. recipe.stet chooses how rules are compiled, lookahead.stet how players look ahead, and passing.stet how stuck games end |
 | survey/ | The work across cores, and the reports |
-| test/ | Scripts, and the tests that need an optimized build. The other tests are beside the code |
+| test/ | Test scripts and shared checks. Most tests are beside the code |
+| optimized_tests/ | Tests that need an optimized build, which test/answers.sh and test/speed.sh run |
 | bench/ | Benchmarks |
 
 The referee, its `Replay`, the plain batch in engine/plain.tests and the spec functions look like copies of what they check. Keep them apart from it, or one slip would change both.

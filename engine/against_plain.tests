@@ -127,7 +127,7 @@ test "boards whose counts take 9 digits, or 14, match the plain batch" {
   match_plain_batch(Rules { cells: board.cells(), patterns, blocks, when_stuck: :most_stones }, 6)
 }
 
-// A whole game there is too slow for the plain batch, so test/optimized/large.stet plays those.
+// A whole game there is too slow for the plain batch, so optimized_tests/large.stet plays those.
 test "first moves match the plain batch, as counts fall from one number of digits to the next" {
   set_time_limit(120s)
   cells = List.filled_by(each(257, 513, 16_385), i => "c{i}")

@@ -1,4 +1,4 @@
 #!/bin/sh
 # The largest boards and millions of games are only quick enough when they're optimized.
-. test/optimized/build.sh
+. optimized_tests/build.sh
 "$work/tests" large odds margins

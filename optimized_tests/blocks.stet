@@ -1,8 +1,8 @@
 // Checks that gravity or a few blocks don't make greedy and careful surveys much slower.
 import random { Rng }
 import sixtyfour { Block, Content, Grid, Plan, Rules, Style, Styles, Supply }
-import ../../game/classics { careful, connect_four, gomoku, in_a_row }
-import ../support/surveys { survey_of }
+import ../game/classics { careful, connect_four, gomoku, in_a_row }
+import ../test/support/surveys { survey_of }
 
 fn time(rules: Rules, games: Size, styles: Styles) -> Duration {
   start = Clock.monotonic()

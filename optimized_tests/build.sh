@@ -3,4 +3,4 @@ set -e
 work=$(mktemp -d)
 trap 'rm -r "$work"' EXIT
 
-stet build test/optimized/main.stet -o "$work/tests"
+stet build optimized_tests/main.stet -o "$work/tests"

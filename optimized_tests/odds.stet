@@ -1,8 +1,8 @@
 // Holds surveys of a million games for each opening to the exact odds of greedy and careful play,
 // and of games whose stones run out.
 import sixtyfour { Plan, Report, Rules, Styles }
-import ../../game/classics { careful, connect_four, small_reversi, supplied, tic_tac_toe }
-import ../support/surveys { survey_of }
+import ../game/classics { careful, connect_four, small_reversi, supplied, tic_tac_toe }
+import ../test/support/surveys { survey_of }
 
 // Takes the shares of the first player's wins, the second's and the draws, in percent.
 fn check_shares(report: Report, cell: Str, shares: [F64; 3]) {

@@ -1,8 +1,8 @@
 // Counts how often the overall margin holds the true edge, in games where one region's openings are
 // much better than another's.
 import sixtyfour { Grid, Pattern, Plan, Rules, Supply }
-import ../../game/classics { gomoku }
-import ../support/surveys { survey_of }
+import ../game/classics { gomoku }
+import ../test/support/surveys { survey_of }
 
 fn check_confidence(name: Str, rules: Rules, true_edge: F64, games: Size) {
   game = sixtyfour.compile(rules)

@@ -1,9 +1,7 @@
 // Has the referee check the games of boards that are too large for the other tests.
 import sixtyfour { Grid, Plan, Rules, Styles }
-import ../../game/classics {
-  careful, connect_four, gomoku, in_a_row, obstruction, reversi, supplied,
-}
-import ../support/surveys { check_every_game, check_every_pick }
+import ../game/classics { careful, connect_four, gomoku, in_a_row, obstruction, reversi, supplied }
+import ../test/support/surveys { check_every_game, check_every_pick }
 
 pub fn run() {
   check_random_games()
